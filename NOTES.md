@@ -1,0 +1,29 @@
+# Notes
+
+## Open questions
+- **May a member check out someone who has plainly gone home?** For now only a manager may, since otherwise anyone could close an area that someone else is using. The cost is that one forgotten check-out keeps the real last person from ticking that area's chores and the building's, though the board still shows them.
+- **When is "overnight"?** The brief doesn't say. The day ends at an hour that the manager sets, which starts as 4 AM, and the report is what was undone then.
+- **Who gets a chore that's passed on?** Nobody by name. It's offered to everyone who leaves later, and it falls to the last one out.
+
+## Rules that always hold
+1. Entering an area makes its finished chores due again.
+2. Nobody ticks a chore in an area that someone else is using, or ticks one in another's name.
+3. Whoever empties the workshop by checking out is recorded as last, and nobody else is. So of two people who check out at once, exactly one is last.
+4. The last one out is shown every chore that remains, and none that someone else has done.
+5. Nobody is in an area without being checked in.
+6. Only you can put yourself on the board, and only once you've been let in. Only you, a manager or the end of the day can take you off it.
+7. Only a manager changes the areas, the chores and the settings, and an area isn't removed while it's in use.
+8. A past visit or an overnight report is never changed.
+
+Who may see and do what:
+
+| Who | Sees | Does |
+|-|-|-|
+| A visitor | Nothing | Joins, or signs in |
+| Someone waiting to be let in | Their own name | Changes their name and password |
+| A member | The board, their own chores and their own visits | Checks in and out, marks areas, ticks chores and passes them on |
+| A manager | All that, and the overnight reports, everyone's visits and email addresses | Sets up the workshop, lets people in, and checks out someone who forgot |
+
+## Other rules
+- Everyone who is checked in is using "Whole building", which has chores such as locking the door. It can't be renamed or removed.
+- Marking an area checks you in, and checking out takes you out of every area.
