@@ -1,0 +1,11 @@
+// The first screen, which says who is in and what they're using.
+import ../../src/board
+import ./layout { Shell }
+
+view BoardScreen() at "/" in Shell {
+  live areas = await Server.board.show()
+
+  <h1>"Board"</h1>
+  if @areas.is_empty() { <p class="empty">"No areas have been set up yet."</p> }
+  for area in @areas { <h2>{area.name}</h2> }
+}
