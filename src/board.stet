@@ -6,5 +6,5 @@ import ./state { State }
 pub data AreaCard { key id: Text, name: Text }
 
 export query show(user: User, db: State) -> List<AreaCard> {
-  access.areas(db, user).map(((id, area)) => AreaCard { id, name: area.name })
+  access.areas(db, access.member(user)).map(((id, area)) => AreaCard { id, name: area.name })
 }

@@ -17,8 +17,21 @@ view ErrorPage(error: CallError) at else in Porch {
   // If a session has just ended, the layout is already offering a sign-in.
   if error.kind is :signed_out and not Server.session_ended {
     <SignInForm/>
+  } else if error.code == "waiting" {
+    <Waiting/>
   } else {
     <h1>{error.message}</h1>
     <a href="/">"Go to the board"</a>
   }
+}
+
+// The board takes its place as soon as a manager lets them in.
+view Waiting() {
+  task live { await Server.follow_changes() }
+
+  <div class="card stack sign-in">
+    <h1>"You're on the list"</h1>
+    <p>"Ask the workshop's manager to let you in. The board will appear here when they have."</p>
+    <button on.click={Server.sign_out("/")}>"Sign out"</button>
+  </div>
 }

@@ -2,6 +2,7 @@
 import avatar { Avatar }
 import icons { Icon }
 import router
+import widgets/toasts
 import ../../src/account
 import ./sign_in { SignInAgain }
 
@@ -22,8 +23,7 @@ pub view Porch(children: view()) in Layout { <main class="flow narrow">children(
 
 // Goes around the screens that need an account.
 pub view Shell(children: view()) in Layout {
-  live name = await Server.account.my_name()
-  live is_staff = await Server.account.is_staff()
+  live me = await Server.account.profile()
 
   task live { await Server.follow_changes() }
 
@@ -32,17 +32,18 @@ pub view Shell(children: view()) in Layout {
       <a class="brand" href="/"><Icon name={icons.lamp_ceiling}/>"Last One Out"</a>
       <nav>
         <a href="/" aria-current={current("")}><Icon name={icons.layout_grid}/>"Board"</a>
-        if @is_staff {
+        if @me.role is :manager {
           <a href="/people" aria-current={current("people")}><Icon name={icons.users}/>"People"</a>
         }
       </nav>
       <div class="row">
-        <a href="/account" aria-label="Your account"><Avatar name={@name}/></a>
+        <a href="/account" aria-label="Your account"><Avatar name={@me.name}/></a>
         <button class="ghost small" on.click={Server.sign_out("/")}>"Sign out"</button>
       </div>
     </header>
     <main class="flow">children()</main>
   </div>
+  <toasts.ToastList/>
 }
 
 // The `aria-current` of a link to the screens whose path starts with `section`.
