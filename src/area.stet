@@ -1,6 +1,113 @@
-// A part of the workshop.
+// A part of the workshop, with the people who are using it and its closing chores. They're one
+// value because the brief's rules tie them together.
+import calls
+import ./chore { Chore, Mark, Remark }
 
 pub type AreaName = Text
   where not it.is_blank() and it.char_count() <= 40, "Enter a name of up to 40 characters."
 
-pub data Area { name: AreaName }
+pub data Area {
+  name: AreaName,
+  chores: List<Chore> = [],
+  users: Map<Text, Moment> = Map(),  // When each of them came in, by account id.
+  last_out: Mark? = none,
+
+  // This goes up whenever someone enters, which tells a tick from an earlier round apart.
+  round: Int = 0,
+} where users.is_empty() or last_out is none
+
+pub fn Area.is_used_by_other_than(self, person: Str) -> Bool {
+  claim result == (any id, _ in @users { id != person })
+
+  @users.any((id, _) => id != person)
+}
+
+// Entering twice is the same as entering once, so a second tap undoes no ticks.
+pub fn Area.enter(edit self, mark: Mark) {
+  claim @users.has(mark.by)
+  claim if not (old @users).has(mark.by) {
+    every chore in @chores { chore.status is :due }
+  }
+
+  if @users.has(mark.by) { return }
+  @last_out = none
+  @users[mark.by] = mark.at
+  @round = @round +% 1
+  @chores = @chores.map(chore => chore.due_again())
+}
+
+pub fn Area.leave(edit self, mark: Mark) {
+  spec was_alone = every id: Text { (old @users).has(id) == (id == mark.by) }
+  claim every id: Text { @users.has(id) == ((old @users).has(id) and id != mark.by) }
+  claim if was_alone { @last_out == mark } else { @last_out == old @last_out }
+
+  if not @users.has(mark.by) { return }
+  @users.swap_remove(mark.by)
+  if @users.is_empty() { @last_out = mark }
+}
+
+// For someone who went home without saying so. Nobody knows when, so they aren't recorded as last.
+pub fn Area.forget(edit self, person: Str) { @users.swap_remove(person) }
+
+// Whichever of the last two people leaves second is the last one out, and the other never is.
+pub proof fn one_of_two_is_last(area: Area, first: Mark, second: Mark) {
+  require first.by != second.by
+  require every id: Text { area.users.has(id) == (id == first.by or id == second.by) }
+  claim left_by(area, first).last_out is none
+  claim left_by(left_by(area, first), second).last_out == second
+
+  prove area.users.has(second.by)
+}
+
+fn left_by(area: Area, mark: Mark) -> Area {
+  var after = copy area
+  after.leave(mark)
+  after
+}
+
+pub fn Area.position_of(self, chore_id: Str) -> Size {
+  claim if succeeds { result < @chores.size and @chores[result].id == chore_id }
+
+  @chores.find_where(chore => chore.id == chore_id)
+    else fail calls.not_found("That chore has been taken off the list.")
+}
+
+// `round` is the one that the person's screen showed. If it's done already, whoever did it keeps
+// the credit.
+pub fn Area.tick(edit self, chore_id: Str, round: Int, mark: Mark) {
+  // This says exactly when a tick is accepted, since refusing them all would break no other rule.
+  claim succeeds
+    == (round == old @round
+      and (every id, _ in old @users { id == mark.by })
+      and (any chore in old @chores { chore.id == chore_id }))
+  claim if succeeds {
+    any chore in @chores { chore.id == chore_id and chore.status is :done(_) }
+  }
+
+  @check_can_close(mark.by, round)
+  position = @position_of(chore_id)
+  if not @chores[position].is_done() { @chores[position].status = :done(mark) }
+}
+
+pub fn Area.untick(edit self, chore_id: Str, round: Int, person: Str) {
+  @check_can_close(person, round)
+  position = @position_of(chore_id)
+  if @chores[position].is_done() { @chores[position].status = :due }
+}
+
+pub fn Area.pass_on(edit self, chore_id: Str, round: Int, mark: Mark, note: Remark) {
+  @check_can_close(mark.by, round)
+  position = @position_of(chore_id)
+  if @chores[position].is_done() { fail calls.invalid("That chore has just been done.") }
+  @chores[position].pass_on(mark, note)
+}
+
+fn Area.check_can_close(self, person: Str, round: Int) {
+  if @is_used_by_other_than(person) {
+    fail calls.forbidden("Someone else is using “{@name}”, so it can't be closed yet.")
+  }
+
+  if round != @round {
+    fail calls.invalid("Someone has been in “{@name}” since you looked. Check it again.")
+  }
+}
