@@ -4,6 +4,7 @@ import server/members
 import server/saved_state
 import server/store
 import ./area { Area }
+import ./area_rules
 import ./roles { Role }
 
 // A form shows the message that follows each `where`.
@@ -13,6 +14,9 @@ pub type UserName = Text
 pub type State {
   // By user id. Show these to others, and not email addresses.
   pub names: store.Table<Text, UserName> = store.Table(),
+
+  // Everyone who is checked in is using this, so its last one out is the workshop's.
+  pub building: Area = Area { name: "Whole building" },
   pub areas: store.Table<Text, Area> = store.Table(),  // by id
 }
 
@@ -36,15 +40,115 @@ pub State is saved_state.Stored {
   staff_role = Role.manager.rank()  // The lowest rank for an export that takes `Staff`.
 
   // This runs after every change, whichever mutation, job or sign-up made it. If a rule is broken,
-  // nothing is saved. To add a rule, copy one of these, and test it in state.tests.
+  // nothing is saved.
   fn rules(before: State, after: State, edit tx: saved_state.Tx) {
-    // A new table won't compile until it's listed here. Give it a rule, or write `name: _`.
-    State { names, areas: _ } = after
+    // A new table won't compile until it's listed here.
+    State { names, building: _, areas } = after
+    (caller, is_member, is_manager) =
+      (copy tx.user_id, roles.is_member(tx.role), roles.is_manager(tx.role))
 
-    only_own_name = names.all_changes(before.names, (member_id, _, _) => member_id == tx.user_id)
-    tx.guard_rule(
-      "only a manager can set someone else's name",
-      only_own_name or roles.is_manager(tx.role),
+    only_own_name = names.all_changes(before.names, (id, _, _) => id == caller)
+    tx.guard_rule("only a manager can set someone else's name", only_own_name or is_manager)
+
+    kept_due_again = tx.keeps_rule(
+      "entering an area makes its finished chores due again",
+      in_every_area(before, after, area_rules.entering_makes_chores_due),
     )
+    proved require kept_due_again
+
+    kept_closing = tx.keeps_rule(
+      "nobody ticks a chore in an area that someone else is using, or in another's name",
+      in_every_area(
+        before,
+        after,
+        (was, now) => area_rules.is_only_closed_when_free(was, now, caller),
+      ),
+    )
+    proved require kept_closing
+
+    kept_recorded = tx.keeps_rule(
+      "whoever leaves an area empty is recorded as last",
+      in_every_area(before, after, (was, now) => area_rules.last_out_is_recorded(was, now, caller)),
+    )
+    proved require kept_recorded
+
+    kept_alone = tx.keeps_rule(
+      "nobody else is recorded as last",
+      in_every_area(before, after, (was, now) => area_rules.last_out_was_alone(was, now, caller)),
+    )
+    proved require kept_alone
+
+    kept_entering = tx.keeps_rule(
+      "only a member goes on the board, and only by their own hand",
+      in_every_area(
+        before,
+        after,
+        (was, now) => area_rules.only_caller_enters(was, now, caller, is_member),
+      ),
+    )
+    proved require kept_entering
+
+    kept_leaving = tx.keeps_rule(
+      "only a manager takes someone else off the board",
+      is_manager
+        or in_every_area(
+          before,
+          after,
+          (was, now) => area_rules.only_caller_leaves(was, now, caller),
+        ),
+    )
+    proved require kept_leaving
+
+    same_areas =
+      areas.all_changes(before.areas, (_, was, now) => was is not none and now is not none)
+    kept_setup = tx.keeps_rule(
+      "only a manager sets up the workshop",
+      is_manager or (same_areas and in_every_area(before, after, area_rules.has_same_setup)),
+    )
+    proved require kept_setup
+
+    kept_in_use = tx.keeps_rule(
+      "an area isn't removed while it's in use",
+      areas.all_changes(
+        before.areas,
+        (_, was, now) => now is not none or (was else nowhere).users.is_empty(),
+      ),
+    )
+    proved require kept_in_use
   }
+
+  fn invariants(_before: State, after: State, edit checks: saved_state.Checks) {
+    State { building, areas, .. } = after
+    are_checked_in =
+      areas.all().values().all(area => area.users.all((id, _) => building.users.has(id)))
+    checks.guard_rule("nobody is in an area without being checked in", are_checked_in)
+  }
+}
+
+// This stands in for an area before it's added, and after it's removed.
+const nowhere = Area { name: "Nowhere" }
+
+// Whether `rule` allows what happened to the building, and to each area that has changed.
+fn in_every_area(before: State, after: State, rule: fn(Area, Area) -> Bool) -> Bool {
+  rule(before.building, after.building)
+    and after.areas.all_changes(
+      before.areas,
+      (_, was, now) => rule(was else nowhere, now else nowhere),
+    )
+}
+
+// The id by which the page names the building, as it would any other area.
+pub const building_id = "building"
+
+pub fn State.area(self, id: Str) -> Area? {
+  if id == building_id { @building } else { @areas.get(id) }
+}
+
+pub fn State.put_area(edit self, id: Str, take area: Area) {
+  if id == building_id { @building = area } else { @areas.put(id, area) }
+}
+
+// The building comes last, since locking it does.
+pub fn State.all_areas(self) -> List<(Text, Area)> {
+  @areas.all().to_list() + [(building_id, @building)]
 }

@@ -1,17 +1,84 @@
-// These tests break each rule in `State.rules` on purpose. The mutations never do, so nothing else
-// would notice if a rule were weakened or removed. The same works for a rule that you add.
+// These tests break each rule on purpose. The mutations never do, so nothing else would notice if a
+// rule were weakened or removed.
+import ./area { mark, used_by }
+import ./chore
 
-// Returns whether the rules let `user_id` make this edit.
-fn is_allowed(user_id: Str, role: Int = 0, make_edit: fn(edit State)) -> Bool {
-  before = State {}
-  var after = copy before, tx = saved_state.fake_tx(user_id, Moment.epoch(), role)
+// Ann and Bo are checked in. Ann is in the wood shop, and has ticked its first chore.
+fn sample_state() -> State {
+  var sample = State { building: used_by(["ann", "bo"]) }, wood = used_by(["ann"])
+  wood.tick("saw", wood.round, mark("ann"))
+  sample.areas.insert("wood", wood)
+  sample
+}
+
+// Returns the name of the rule that stops `caller` from making this edit, or "" if none does.
+fn broken_rule(caller: Str, role: Role = :member, make_edit: fn(edit State)) -> Text {
+  before = sample_state()
+  var after = copy before, tx = saved_state.fake_tx(caller, Moment.epoch(), role.rank())
   make_edit(edit after)
   saved_state.run_rules(before, after, edit tx)
-  tx.broken_rule is none  // It's an Error, whose text() is the rule's message, or else its name.
+  if tx.broken_rule is some(rule) { "{rule.text()}" } else { "" }
+}
+
+fn broken_in_wood(caller: Str, role: Role = :member, make_edit: fn(edit Area)) -> Text {
+  broken_rule(caller, role, current => { _ = current.areas.update("wood", make_edit) })
 }
 
 test "only a manager can set someone else's name" {
-  expect is_allowed("ann", current => current.names.put("ann", "Ann"))
-  expect not is_allowed("bo", current => current.names.put("ann", "Ann"))
-  expect is_allowed("bo", Role.manager.rank(), current => current.names.put("ann", "Ann"))
+  expect broken_rule("ann", current => current.names.put("ann", "Ann")) == ""
+  expect broken_rule("bo", :manager, current => current.names.put("ann", "Ann")) == ""
+  expect broken_rule("bo", current => current.names.put("ann", "Ann")).contains("else's name")
+}
+
+test "entering an area makes its finished chores due again" {
+  expect broken_in_wood("bo", wood => wood.enter(mark("bo"))) == ""
+  expect broken_in_wood("bo", wood => { wood.users["bo"] = Moment.epoch() }).contains("due again")
+}
+
+test "not even a manager can close an area that someone else is using, or tick for another" {
+  role = each(Role.member, Role.manager)
+  (anns, bos) = (chore.Status.done(mark("ann")), chore.Status.done(mark("bo")))
+  expect broken_in_wood("ann", role, wood => { wood.chores[1].status = anns }) == ""
+  expect broken_in_wood(each("ann", "bo"), role, wood => { wood.chores[1].status = bos })
+    .contains("nobody ticks")
+}
+
+test "whoever leaves an area empty is recorded as last, and nobody else is" {
+  expect broken_in_wood("ann", wood => wood.leave(mark("ann"))) == ""
+  expect broken_in_wood("ann", wood => wood.forget("ann")).contains("whoever leaves")
+  expect broken_in_wood("bo", :manager, wood => wood.leave(mark("ann"))).contains("nobody else")
+  pushes_ahead = broken_rule("bo", :manager, current => {
+    current.building.forget("ann")
+    current.building.leave(mark("bo"))
+  })
+
+  expect pushes_ahead.contains("nobody else")
+}
+
+test "only a member goes on the board, and only by their own hand" {
+  expect broken_in_wood("ann", :manager, wood => wood.enter(mark("bo"))).contains("own hand")
+  expect broken_in_wood("bo", :waiting, wood => wood.enter(mark("bo"))).contains("own hand")
+}
+
+test "a member can't take someone else off the board" {
+  expect broken_in_wood("bo", :manager, wood => wood.forget("ann")) == ""
+  expect broken_in_wood(each("bo", ""), wood => wood.forget("ann")).contains("off the board")
+}
+
+test "only a manager sets up the workshop" {
+  expect broken_in_wood("bo", :manager, wood => wood.chores.reverse()) == ""
+  expect broken_in_wood("ann", wood => wood.chores.clear()).contains("sets up")
+  expect broken_in_wood("ann", wood => { wood.name = "Ann's" }).contains("sets up")
+  expect broken_in_wood("ann", wood => { wood.chores[1].details.title = "Relax" })
+    .contains("sets up")
+  expect broken_rule("ann", current => current.areas.put("new", nowhere)).contains("sets up")
+}
+
+test "an area isn't removed while it's in use" {
+  expect broken_rule("bo", :manager, current => current.areas.remove("wood")).contains("in use")
+}
+
+test "nobody is in an area without being checked in" {
+  expect broken_in_wood("cy", wood => wood.enter(mark("cy"))).contains("checked in")
+  expect broken_rule("ann", current => current.building.leave(mark("ann"))).contains("checked in")
 }
