@@ -1,7 +1,7 @@
 // Who may see and do what. Queries and mutations get their rows from these functions, and don't
 // test the caller themselves. An export that takes `Staff` is for managers alone.
 import calls
-import server/backend { User }
+import server/backend { Staff, User }
 import ./area { Area }
 import ./roles
 import ./state { State }
@@ -20,3 +20,11 @@ pub fn member(user: User) -> Member {
 }
 
 pub fn areas(db: State, _member: Member) -> List<(Text, Area)> { db.areas.all().to_list() }
+
+pub fn areas_to_set_up(db: State, _manager: Staff) -> List<(Text, Area)> { db.all_areas() }
+
+pub fn area_to_set_up(db: State, _manager: Staff, id: Str) -> Area { found(db.area(id)) }
+
+fn found(take area: Area?) -> Area {
+  area else fail calls.not_found("That area has been removed.")
+}

@@ -4,6 +4,8 @@ import server/two_worlds
 import ./account { joined, signed_in }
 import ./main { play }
 import ./people { invited }
+import ./setup
+import ./chore
 
 // This fails if a user can see or change what's another's, or use what's only for managers. It
 // finds each export by itself.
@@ -43,10 +45,12 @@ fn set_up_users(name: Str) -> Customer {
   (signed_out, newcomer, manager) =
     (joined("old-{name}"), joined("new-{name}"), signed_in("manager"))
   expect signed_out.post("/_calls/sign_out", "").status() == 204
+  bench = manager.send(Server.setup.add_area("Bench {name.size}"))
+  manager.send(Server.setup.add_chore(bench, chore.Details { title: "Sweep" }))
   Customer {
     people: [member],
     staff: [copy manager],  // They may see every member's data.
-    staff_only: ["/_calls/people/*"],
+    staff_only: ["/_calls/people/*", "/_calls/setup/*"],
     refused: [(signed_out, "/_calls/account/profile"), (newcomer, only_for_members)],
     leavers: [(leaver, manager.new_call(Server.people.set_disabled(leaver_id, true)))],
   }

@@ -1,0 +1,90 @@
+import server/scenarios { TestClient }
+import ./account { signed_in }
+import ./main { play }
+import ./people { invited }
+
+with scenarios
+
+// The manager, and the ids of the two areas in the scenes' small workshop.
+pub data Workshop { manager: TestClient, wood: Text, metal: Text }
+
+pub fn small_workshop() -> Workshop {
+  manager = signed_in("manager")
+  wood = manager.send(Server.setup.add_area("Wood shop"))
+  metal = manager.send(Server.setup.add_area("Metal shop"))
+  manager.send(Server.setup.add_chore(wood, Details { title: "Sweep" }))
+  manager.send(Server.setup.add_chore(wood, Details { title: "Shut windows" }))
+  manager.send(Server.setup.add_chore(metal, Details { title: "Compressor off", is_safety: true }))
+  manager.send(Server.setup.add_chore(building_id, Details { title: "Lock up", is_safety: true }))
+  Workshop { manager, wood, metal }
+}
+
+pub fn Workshop.plans(self) -> List<AreaPlan> { @manager.send(Server.setup.areas()) }
+
+fn titles(plan: AreaPlan) -> List<Text> { plan.chores.map(chore => Text(chore.details.title)) }
+
+test "the sample is only loaded into an empty workshop" {
+  play(() => {
+    manager = signed_in("manager")
+    manager.send(Server.setup.load_sample())
+    expect manager.send(Server.setup.load_sample()) fails e and e.message.contains("no areas")
+    expect manager.send(Server.setup.areas()).map(plan => plan.chores.size) == [4, 3, 2, 2, 2, 2, 4]
+  })
+}
+
+test "two areas can't have the same name, however it's typed" {
+  play(() => {
+    shop = small_workshop()
+    expect shop.manager.send(Server.setup.add_area(" wood SHOP")) fails e
+      and e.message == "There's already an area called “Wood shop”."
+    expect shop.manager.send(
+      Server.setup.rename_area(shop.metal, Edit.of("Metal shop", "Wood shop"))
+    ) fails _
+    _ = shop.manager.send(Server.setup.rename_area(shop.wood, Edit.of("Wood shop", "Wood Shop")))
+  })
+}
+
+test "the whole building can't be renamed or removed" {
+  play(() => {
+    shop = small_workshop()
+    renaming = Server.setup.rename_area(building_id, Edit.of("Whole building", "Shed"))
+    expect shop.manager.send(renaming) fails e and e.message.contains("can't be renamed")
+    expect shop.manager.send(Server.setup.remove_area(Seen.of(shop.plans()[2]))) fails e
+      and e.message.contains("can't be removed")
+  })
+}
+
+test "an area isn't removed from a screen that hasn't shown its newest chore" {
+  play(() => {
+    shop = small_workshop()
+    seen = Seen.of(shop.plans()[0])
+    shop.manager.send(Server.setup.add_chore(shop.wood, Details { title: "Oil the planer" }))
+    expect shop.manager.send(Server.setup.remove_area(seen)) fails e
+      and e.code == "changed_elsewhere"
+  })
+}
+
+test "a chore moves ahead of another, or to the end" {
+  play(() => {
+    shop = small_workshop()
+    ids = shop.plans()[0].chores.map(chore => chore.id)
+    shop.manager.send(Server.setup.move_chore(shop.wood, ids[1], ids[0]))
+    expect titles(shop.plans()[0]) == ["Shut windows", "Sweep"]
+    shop.manager.send(Server.setup.move_chore(shop.wood, ids[1], none))
+    expect titles(shop.plans()[0]) == ["Sweep", "Shut windows"]
+  })
+}
+
+test "a member can't change the setup" {
+  play(() => {
+    (shop, (ann, _)) = (small_workshop(), invited("ann"))
+    wood = copy shop.plans()[0]
+    for call in [
+      Server.setup.remove_area(Seen.of(wood)),
+      Server.setup.remove_chore(wood.id, Seen.of(wood.chores[0])),
+      Server.setup.add_chore(wood.id, Details { title: "Make Ann tea" }),
+    ] {
+      expect ann.send(call) fails e and e.kind is :forbidden
+    }
+  })
+}
