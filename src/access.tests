@@ -45,7 +45,7 @@ fn set_up_users(name: Str) -> Customer {
   (signed_out, newcomer, manager) =
     (joined("old-{name}"), joined("new-{name}"), signed_in("manager"))
   expect signed_out.post("/_calls/sign_out", "").status() == 204
-  bench = manager.send(Server.setup.add_area("Bench {name.size}"))
+  bench = manager.send(Server.setup.add_area("{name}'s bench"))
   manager.send(Server.setup.add_chore(bench, chore.Details { title: "Sweep" }))
   Customer {
     people: [member],

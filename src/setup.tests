@@ -1,3 +1,4 @@
+import test_tabs { css }
 import server/scenarios { TestClient }
 import ./account { signed_in }
 import ./main { play }
@@ -86,5 +87,50 @@ test "a member can't change the setup" {
     ] {
       expect ann.send(call) fails e and e.kind is :forbidden
     }
+  })
+}
+
+// ## Through the page
+
+test "a manager adds an area and a chore, edits both, and removes them" with test_tabs {
+  play(() => {
+    tab = signed_in("manager").open_tab("/setup")
+    tab.type("New area", "Forge")
+    tab.click("Add area")
+    expect not tab.is_visible("Load a sample workshop")
+    tab.click("Add a chore to Forge")
+    tab.type("What to do", " ")
+    tab.click("Save")
+    expect tab.is_visible("Say what to do, in up to 80 characters.")
+    tab.type("What to do", "Rake the fire")
+    tab.click("Save")
+    expect tab.texts(css(".chore-title")) == ["Rake the fire"] and not tab.is_visible("Safety")
+
+    tab.click("Edit Rake the fire")
+    tab.type("What to do", "Put the fire out")
+    tab.click("It matters for safety")
+    tab.click("Save")
+    expect tab.texts(css(".chore-title")) == ["Put the fire out"] and tab.is_visible("Safety")
+    tab.click("Rename Forge")
+    tab.type("Name", "Smithy")
+    tab.click("Save")
+    expect tab.texts(css(".plans h2")) == ["Smithy", "Whole building"]
+
+    for button in ["Remove Put the fire out", "Remove", "Remove Smithy", "Remove"] {
+      tab.click(button)
+    }
+
+    expect tab.texts(css(".plans h2")) == ["Whole building"]
+  })
+}
+
+test "a manager drags a chore up its list" with test_tabs {
+  play(() => {
+    shop = small_workshop()
+    tab = shop.manager.open_tab("/setup")
+    tab.press_in("Move Shut windows", "space")
+    tab.press("up")
+    tab.press("space")
+    expect titles(shop.plans()[0]) == ["Shut windows", "Sweep"]
   })
 }
