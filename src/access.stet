@@ -1,25 +1,39 @@
 // Who may see and do what. Queries and mutations get their rows from these functions, and don't
 // test the caller themselves. An export that takes `Staff` is for managers alone.
 import calls
-import server/backend { Staff, User }
+import server/backend { Staff, Tx, User }
 import ./area { Area }
+import ./chore { Mark }
 import ./roles
 import ./state { State }
 
 // A caller who has been let in. Only this module can make one.
 pub check Member { pub readonly id: Text }
 
-pub fn member(user: User) -> Member {
-  claim succeeds == roles.is_member(user.role)
+fn admit(id: Str, rank: Int) -> Member {
+  claim succeeds == (rank >= roles.Role.member.rank())
 
-  if not roles.is_member(user.role) {
+  if not roles.is_member(rank) {
     fail calls.forbidden("A manager has to let you in first.").with_code("waiting")
   }
 
-  Member { id: user.id }
+  Member { id }
 }
 
-pub fn areas(db: State, _member: Member) -> List<(Text, Area)> { db.areas.all().to_list() }
+pub fn member(user: User) -> Member { admit(user.id, user.role) }
+
+// The same for a mutation. It goes by the Tx, since that's what `State.rules` sees.
+pub fn caller(tx: Tx) -> Member { admit(tx.user_id, tx.role) }
+
+// What the caller signs this change with.
+pub fn mark(tx: Tx) -> Mark { Mark { by: caller(tx).id, at: tx.now } }
+
+// ## Areas
+// Every member sees every area.
+
+pub fn areas(db: State, _member: Member) -> List<(Text, Area)> { db.all_areas() }
+
+pub fn area(db: State, _member: Member, id: Str) -> Area { found(db.area(id)) }
 
 pub fn areas_to_set_up(db: State, _manager: Staff) -> List<(Text, Area)> { db.all_areas() }
 

@@ -6,6 +6,7 @@ import ./main { play }
 import ./people { invited }
 import ./setup
 import ./chore
+import ./presence
 
 // This fails if a user can see or change what's another's, or use what's only for managers. It
 // finds each export by itself.
@@ -15,6 +16,7 @@ test "each route keeps users apart" with scenarios {
     :shared("/_calls/account/join"),
     :shared("/_calls/reset/*"),
     :shared("/_calls/board/*"),
+    :shared_input("/_calls/presence/*", "area_id"),  // Any member may use any area.
   ])
 }
 
@@ -47,10 +49,11 @@ fn set_up_users(name: Str) -> Customer {
   expect signed_out.post("/_calls/sign_out", "").status() == 204
   bench = manager.send(Server.setup.add_area("{name}'s bench"))
   manager.send(Server.setup.add_chore(bench, chore.Details { title: "Sweep" }))
+  member.send(Server.presence.enter(bench))
   Customer {
     people: [member],
     staff: [copy manager],  // They may see every member's data.
-    staff_only: ["/_calls/people/*", "/_calls/setup/*"],
+    staff_only: ["/_calls/people/*", "/_calls/setup/*", "/_calls/presence/check_out_other"],
     refused: [(signed_out, "/_calls/account/profile"), (newcomer, only_for_members)],
     leavers: [(leaver, manager.new_call(Server.people.set_disabled(leaver_id, true)))],
   }

@@ -46,23 +46,29 @@ pub fn Area.leave(edit self, mark: Mark) {
   if @users.is_empty() { @last_out = mark }
 }
 
+pub fn Area.left_by(self, mark: Mark) -> Area {
+  var after = copy self
+  after.leave(mark)
+  after
+}
+
 // For someone who went home without saying so. Nobody knows when, so they aren't recorded as last.
 pub fn Area.forget(edit self, person: Str) { @users.swap_remove(person) }
+
+pub fn Area.without(self, person: Str) -> Area {
+  var after = copy self
+  after.forget(person)
+  after
+}
 
 // Whichever of the last two people leaves second is the last one out, and the other never is.
 pub proof fn one_of_two_is_last(area: Area, first: Mark, second: Mark) {
   require first.by != second.by
   require every id: Text { area.users.has(id) == (id == first.by or id == second.by) }
-  claim left_by(area, first).last_out is none
-  claim left_by(left_by(area, first), second).last_out == second
+  claim area.left_by(first).last_out is none
+  claim area.left_by(first).left_by(second).last_out == second
 
   prove area.users.has(second.by)
-}
-
-fn left_by(area: Area, mark: Mark) -> Area {
-  var after = copy area
-  after.leave(mark)
-  after
 }
 
 pub fn Area.position_of(self, chore_id: Str) -> Size {

@@ -11,6 +11,7 @@ import server/password_reset
 import ./account
 import ./account { UserName }
 import ./account_mail
+import ./presence
 import ./roles { Role }
 import ./state { database, State }
 
@@ -93,16 +94,18 @@ export mutation set_role(staff: Staff, edit _db: State, edit tx: Tx, id: Text, r
   members.set_role(edit tx, id, role.rank(), members.as_staff(staff), database)
 }
 
-// For someone who has left. They're signed out and can't sign in, and their rows stay.
+// For someone who has left. They come off the board, are signed out and can't sign in.
 export mutation set_disabled(
   staff: Staff,
-  edit _db: State,
+  edit db: State,
   edit tx: Tx,
   id: Text,
   is_disabled: Bool,
 ) {
+  if id == tx.user_id { fail calls.forbidden("You can't disable your own account.") }
   if is_disabled {
     members.disable(edit tx, id, members.as_staff(staff), database)
+    presence.take_off_board(edit db, id)
   } else {
     members.enable(edit tx, id, members.as_staff(staff), database)
   }

@@ -14,7 +14,9 @@ pub fn invited(name: Str, role: GivenRole = :member) -> (TestClient, Text) {
   (signed_in(name), id_of(manager, name))
 }
 
-pub fn id_of(manager: TestClient, name: Str) -> Text {
+pub fn member(name: Str) -> TestClient { invited(name).0 }
+
+fn id_of(manager: TestClient, name: Str) -> Text {
   everyone = manager.send(Server.people.list())
   copy (everyone.first_where(it => it.email == "{name}@example.com") else panic("not listed")).id
 }

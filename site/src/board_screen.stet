@@ -3,9 +3,9 @@ import ../../src/board
 import ./layout { Shell }
 
 view BoardScreen() at "/" in Shell {
-  live areas = await Server.board.show()
+  live board = await Server.board.show()
 
   <h1>"Board"</h1>
-  if @areas.is_empty() { <p class="empty">"No areas have been set up yet."</p> }
-  for area in @areas { <h2>{area.name}</h2> }
+  if @board.areas.is_empty() { <p class="empty">"No areas have been set up yet."</p> }
+  for area in @board.areas { <h2>{area.name}</h2> }
 }

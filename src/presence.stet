@@ -1,0 +1,65 @@
+// Coming and going. Changes take effect one at a time, so of two people who check out at once, the
+// second finds the first gone.
+import calls { Seen }
+import server/backend { Staff, Tx }
+import ./access
+import ./board { Arrival }
+import ./chore { Mark }
+import ./state { building_id, State }
+
+export mutation check_in(edit db: State, edit tx: Tx) { db.building.enter(access.mark(tx)) }
+
+export mutation enter(edit db: State, edit tx: Tx, area_id: Text) {
+  mark = access.mark(tx)
+  db.building.enter(mark)
+  var area = access.area(db, access.caller(tx), area_id)
+  area.enter(mark)
+  db.put_area(area_id, area)
+}
+
+export mutation leave(edit db: State, edit tx: Tx, area_id: Text) {
+  var area = access.area(db, access.caller(tx), area_id)
+  if area_id == building_id { fail calls.invalid("To leave the building, check out.") }
+  area.leave(access.mark(tx))
+  db.put_area(area_id, area)
+}
+
+// Returns whether they were the last one out.
+export mutation check_out(edit db: State, edit tx: Tx) -> Bool {
+  mark = access.mark(tx)
+  if not db.building.users.has(mark.by) { fail calls.invalid("You're already checked out.") }
+  walk_out(edit db, mark)
+  db.building.last_out == mark
+}
+
+fn walk_out(edit db: State, mark: Mark) {
+  for (id, area) in db.areas.all().to_list() {
+    if area.users.has(mark.by) { db.areas.put(id, area.left_by(mark)) }
+  }
+
+  db.building.leave(mark)
+}
+
+// For someone who has gone home without checking out. If they've come back since the manager saw
+// them, it's refused.
+export mutation check_out_other(_manager: Staff, edit db: State, edit tx: Tx, seen: Seen<Arrival>) {
+  person = seen.value.person_id
+  if person == tx.user_id {
+    fail calls.invalid("To check yourself out, choose “I'm leaving”.")
+  }
+
+  since = db.building.users.get(person) else fail calls.invalid("They've already checked out.")
+  seen.check_unchanged(
+    Arrival { person_id: person, since },
+    message: "They've just checked in again.",
+  )
+  take_off_board(edit db, person)
+}
+
+pub fn take_off_board(edit db: State, person: Str) {
+  for (id, area) in db.areas.all().to_list() {
+    if area.users.has(person) { db.areas.put(id, area.without(person)) }
+  }
+
+  db.building.forget(person)
+}

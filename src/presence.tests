@@ -1,0 +1,113 @@
+import tasks
+import server/scenarios { TestClient, anonymous, kill, start, wait }
+import ./account { joined }
+import ./board { Board }
+import ./main { play }
+import ./people { invited, member }
+import ./setup { small_workshop }
+
+with scenarios
+
+pub fn board_of(client: TestClient) -> Board { client.send(Server.board.show()) }
+pub fn who_is_in(client: TestClient) -> List<Text> { board_of(client).people.map(it => it.name) }
+
+// Returns whether they were the last one out.
+pub fn go_home(client: TestClient) -> ignorable Bool { client.send(Server.presence.check_out()) }
+
+test "marking an area checks you in, and checking out frees every area" {
+  play(() => {
+    (shop, ann) = (small_workshop(), member("ann"))
+    ann.send(Server.presence.enter(shop.wood))
+    ann.send(Server.presence.enter(shop.metal))
+    expect board_of(ann).people[0].areas == ["Wood shop", "Metal shop"]
+    expect ann.send(Server.presence.leave(building_id)) fails e and e.message.contains("check out")
+    expect go_home(ann)
+    expect board_of(ann).areas.all(area => area.users.is_empty() and area.last_out?.name == "ann")
+    expect go_home(ann) fails e and e.message == "You're already checked out."
+  })
+}
+
+test "of four people who check out at once, exactly one is last" {
+  play(() => {
+    simulate(only: [], () => {
+      names = ["ann", "bo", "cy", "di"]
+      everyone = names.map(name => member(name))
+      for person in everyone { person.send(Server.presence.check_in()) }
+      was_last = tasks.map_index(everyone.size, i => go_home(everyone[i]))
+      expect was_last.count(it => it) == 1
+      expect board_of(everyone[0]).building.last_out?.name == names[was_last.find(true) else never]
+    })
+  })
+}
+
+test "a check-out that's sent again after a restart gets the same answer" {
+  play(() => {
+    (ann, bo) = (member("ann"), member("bo"))
+    ann.send(Server.presence.check_in())
+    same_call = ann.with_header("idempotency-key", "home-time")
+    expect go_home(same_call)
+    bo.send(Server.presence.check_in())
+    kill()
+    start([])
+    expect go_home(same_call) and who_is_in(ann) == ["bo"]
+  })
+}
+
+test "a visitor or a newcomer can't go on the board" {
+  play(() => {
+    (shop, newcomer) = (small_workshop(), joined("mal"))
+    for call in [Server.presence.check_in(), Server.presence.enter(shop.wood)] {
+      expect anonymous().send(call) fails e and e.kind is :signed_out
+      expect newcomer.send(call) fails e and e.message == "A manager has to let you in first."
+    }
+  })
+}
+
+test "only a manager checks out someone else, who then isn't recorded as last" {
+  play(() => {
+    (shop, ann, bo) = (small_workshop(), member("ann"), member("bo"))
+    ann.send(Server.presence.enter(shop.wood))
+    call = Server.presence.check_out_other(Seen.of(board_of(bo).people[0].arrival))
+    expect bo.send(call) fails e and e.kind is :forbidden
+    shop.manager.send(call)
+    board = board_of(bo)
+    expect board.people.is_empty() and board.areas[0].users.is_empty()
+    expect board.building.last_out is none
+  })
+}
+
+test "a manager's old screen doesn't check out someone who has come back" {
+  play(() => {
+    (shop, ann) = (small_workshop(), member("ann"))
+    ann.send(Server.presence.check_in())
+    call = Server.presence.check_out_other(Seen.of(board_of(ann).people[0].arrival))
+    go_home(ann)
+    expect shop.manager.send(call) fails e and e.message == "They've already checked out."
+    wait(1m)
+    ann.send(Server.presence.check_in())
+    expect shop.manager.send(call) fails e and e.message == "They've just checked in again."
+  })
+}
+
+test "someone who is disabled comes off the board" {
+  play(() => {
+    (shop, (ann, ann_id)) = (small_workshop(), invited("ann"))
+    ann.send(Server.presence.enter(shop.wood))
+    shop.manager.send(Server.people.set_disabled(ann_id, true))
+    expect who_is_in(shop.manager).is_empty()
+  })
+}
+
+test "an area can't be removed while it's in use, or entered once it's gone" {
+  play(() => {
+    (shop, ann) = (small_workshop(), member("ann"))
+    removal = Server.setup.remove_area(Seen.of(shop.plans()[0]))
+    ann.send(Server.presence.enter(shop.wood))
+    expect shop.manager.send(removal) fails e and e.message.contains("Someone is using")
+    go_home(ann)
+    shop.manager.send(removal)
+    expect ann.send(Server.presence.enter(shop.wood)) fails e
+      and e.message == "That area has been removed."
+    expect who_is_in(ann).is_empty()
+  })
+}
