@@ -2,7 +2,7 @@
 
 @palette { color: #d97706; gray: warm; buttons: ink }
 
-:root { --font-size: 15px }
+:root { --font-size: 15px; --lamp: #fbbf24; --ember: #f97352; --dusk: #1e2438; --wall: #11141f }
 
 /* Signing in */
 .sign-in { width: 100%; max-width: 24rem; margin-inline: auto }
@@ -14,13 +14,46 @@
 fieldset[name=code] { display: contents }
 
 /* Parts of several screens */
-.card-title { display: flex; align-items: center; gap: .25rem }
+.card-title { display: flex; align-items: center; gap: .25rem; margin: 0 }
 .card-title h2 { flex: 1; min-width: 0; margin: 0; overflow-wrap: anywhere }
 .chore-text { display: grid; flex: 1; min-width: 0; overflow-wrap: anywhere }
 .chore-title { margin-inline-end: .5rem; font-weight: 500 }
 
+/* The banner, and the drawing of the workshop in it */
+.banner {
+  display: flex; flex-wrap: wrap; justify-content: space-between; align-items: end; column-gap: 2rem;
+  padding: 0 clamp(1.25rem, 4vw, 2.5rem); border-radius: 1rem; overflow: hidden;
+  background: linear-gradient(var(--dusk), #3b3652 70%, #5c4356); color: #fff;
+}
+.banner > .stack { flex: 1 1 18rem; padding-block: clamp(1.25rem, 4vw, 2.25rem) }
+.banner h1 { font-size: clamp(1.5rem, 4vw, 2.1rem); line-height: 1.15 }
+.banner p { margin-top: .35rem; color: #d9d8e6; font-size: 1rem }
+.lamp { min-height: 3rem; padding-inline: 1.5rem; border: 0; background: var(--lamp); color: #261a00; font-size: 1.05rem; font-weight: 600 }
+.lamp:hover { background: #fcd34d }
+.facade { flex: 0 1 28rem; width: 100%; min-width: 0; height: auto; max-height: 8.5rem }
+.facade .wall { fill: var(--wall) }
+.facade .bars { stroke: var(--wall); stroke-width: 2 }
+.facade .pane { fill: #2b3048; transition: fill .6s }
+.facade .light-in_use { fill: var(--lamp); filter: drop-shadow(0 0 5px #fbbf24a0) }
+.facade .light-left_open { fill: #5a2f2c; stroke: var(--ember); stroke-width: 1.5 }
+
+/* The board */
+.board { display: grid; gap: 2rem; align-items: start; margin-top: 1.75rem }
+@media (width > 56rem) { .board { grid-template-columns: 1fr 19rem } }
+.areas { display: grid; gap: .75rem; grid-template-columns: repeat(auto-fill, minmax(min(16rem, 100%), 1fr)); padding: 0; list-style: none }
+.area { display: grid; gap: .25rem; grid-template-rows: auto auto 1fr auto; margin: 0; padding: 1rem; overflow-wrap: anywhere }
+.area footer { display: flex; justify-content: space-between; align-items: center; gap: .5rem; margin-top: .6rem }
+.area h3 { margin: 0; font-size: 1.1rem }
+.area.light-in_use { --bulb: var(--lamp); background: color-mix(in oklab, var(--lamp) 13%, var(--card)) }
+.area.light-left_open { --bulb: var(--ember) }
+.area.light-closed { --bulb: var(--success-mark) }
+.area.mine { border-color: var(--warning-mark); box-shadow: 0 0 0 1px var(--warning-mark) }
+.bulb { display: flex; flex: none; align-items: center; gap: .4rem; font-size: .8rem; font-weight: 500 }
+.bulb::before { content: ""; width: .6rem; height: .6rem; border-radius: 50%; background: var(--bulb) }
+.people-in small { white-space: normal }
+
 /* Setup */
 .plans { display: grid; gap: 1rem; grid-template-columns: repeat(auto-fill, minmax(min(26rem, 100%), 1fr)) }
-.plans > * { align-content: start }
+.plans > * { --gap: .5rem; align-content: start }
 .chore-plan { display: flex; flex: 1; align-items: center; gap: .25rem }
 .add-chore { place-self: start }

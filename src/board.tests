@@ -1,14 +1,61 @@
-import test_tabs { open_tab }
-import server/scenarios
+import test_tabs { css, open_tab }
+import server/scenarios { wait }
 import ./account { sign_in_by_form }
 import ./main { play }
+import ./people { member }
+import ./presence { who_is_in }
+import ./setup { small_workshop }
 
-test "a new workshop's board is empty, and a sign-out clears every tab" with scenarios, test_tabs {
+with scenarios
+
+test "a new workshop's board is empty, and a sign-out clears every tab" with test_tabs {
   play(() => {
     tab = open_tab("/")
     sign_in_by_form(tab, "manager", "a-password")
     expect tab.is_visible("No areas have been set up yet.")
     open_tab("/").click("Sign out")
     expect tab.is_visible("Sign in") and not tab.is_visible("No areas have been set up yet.")
+  })
+}
+
+test "the board follows who is in, and what they're using" with test_tabs {
+  play(() => {
+    (shop, bo, cy) = (small_workshop(), member("bo"), member("cy"))
+    tab = member("ann").open_tab("/")
+    expect tab.is_visible("The workshop is empty")
+    tab.click("Check in")
+    expect tab.is_visible("You're the only one in")
+
+    wait(10m)
+    cy.send(Server.presence.enter(shop.metal))
+    cy.send(Server.presence.leave(shop.metal))
+    wait(5m)
+    bo.send(Server.presence.enter(shop.wood))
+    wait(1s)
+    tab.click("Use Wood shop")
+    expect tab.is_visible("3 people are in")
+    expect tab.texts(css(".people-in div > span")) == ["ann (you)", "cy", "bo"]
+    expect tab.texts(css(".people-in small"))
+      == ["Since 9:00 AM · Wood shop", "Since 9:10 AM", "Since 9:15 AM · Wood shop"]
+    expect tab.texts(css(".area p")) == ["bo and ann", "Last used by cy, 9:10 AM"]
+    expect tab.texts(css(".area .bulb")) == ["In use", "Not closed"]
+
+    // In the drawing, the wood shop's window and the door are lit.
+    expect tab.count(css(".pane.light-in_use")) == 2
+      and tab.count(css(".pane.light-left_open")) == 1
+    tab.click("Finish in Wood shop")
+    expect tab.texts(css(".area p"))[0] == "bo"
+  })
+}
+
+test "only a manager is offered to check someone else out" with test_tabs {
+  play(() => {
+    (shop, ann) = (small_workshop(), member("ann"))
+    ann.send(Server.presence.check_in())
+    expect not member("bo").open_tab("/").is_visible("Check out ann")
+    office = shop.manager.open_tab("/")
+    office.click("Check out ann")
+    office.click("They've gone")
+    expect who_is_in(ann).is_empty()
   })
 }

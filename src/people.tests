@@ -9,7 +9,7 @@ import ./board
 // Returns someone whom the first manager has invited, and their account's id.
 pub fn invited(name: Str, role: GivenRole = :member) -> (TestClient, Text) {
   (manager, since) = (signed_in("manager"), checkpoint())
-  manager.send(Server.people.invite(name, "{name}@example.com", role))
+  manager.send(Server.people.invite(name, "{name.lower_ascii()}@example.com", role))
   anonymous().send(Server.reset.set_password(mailed_code(name, since), "a-password"))
   (signed_in(name), id_of(manager, name))
 }
@@ -18,7 +18,8 @@ pub fn member(name: Str) -> TestClient { invited(name).0 }
 
 fn id_of(manager: TestClient, name: Str) -> Text {
   everyone = manager.send(Server.people.list())
-  copy (everyone.first_where(it => it.email == "{name}@example.com") else panic("not listed")).id
+  copy (everyone.first_where(it => it.email == "{name.lower_ascii()}@example.com")
+    else panic("not listed")).id
 }
 
 test "a newcomer sees the board once a manager lets them in" with scenarios, test_tabs {

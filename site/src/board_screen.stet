@@ -1,11 +1,138 @@
 // The first screen, which says who is in and what they're using.
-import ../../src/board
+import avatar { Avatar }
+import calls
+import icons { Icon }
+import locale
+import widgets/dialog
+import ../../src/account
+import ../../src/board { AreaCard, Board, PersonIn }
+import ../../src/presence
+import ./facade { Facade, light }
 import ./layout { Shell }
+import ./wording { When }
 
 view BoardScreen() at "/" in Shell {
   live board = await Server.board.show()
+  live me = await Server.account.profile()
+  live is_manager = @me.role is :manager
 
-  <h1>"Board"</h1>
-  if @board.areas.is_empty() { <p class="empty">"No areas have been set up yet."</p> }
-  for area in @board.areas { <h2>{area.name}</h2> }
+  <Banner board={@board}/>
+  <div class="board">
+    <div class="stack">
+      <h2>"Areas"</h2>
+      if @board.areas.is_empty() {
+        <div class="empty">
+          <p>"No areas have been set up yet."</p>
+          if @is_manager { <a class="button" href="/setup">"Set up the workshop"</a> }
+        </div>
+      }
+      <ul class="areas">
+        for area in @board.areas { <AreaTile area={area}/> }
+      </ul>
+    </div>
+    <div class="stack">
+      <h2>"Who's in"</h2>
+      if @board.people.is_empty() { <p class="empty">"Nobody is checked in."</p> }
+      <ul class="list people-in">
+        for person in @board.people key person.arrival.person_id {
+          <PersonRow person={person} may_check_out={@is_manager and not person.is_me}/>
+        }
+      </ul>
+    </div>
+  </div>
+}
+
+view Banner(board: Board) {
+  live me = board.people.first_where(person => person.is_me)
+
+  <div class="banner dark">
+    <div class="stack">
+      <hgroup>
+        <h1>
+          match board.people.size {
+            0 => "The workshop is empty"
+            1 if @me is not none => "You're the only one in"
+            1 => "1 person is in"
+            else => "{board.people.size} people are in"
+          }
+        </h1>
+        <p>
+          if @me is some(me) {
+            "You've been in since " <When at={me.arrival.since}/> "."
+          } else if board.building.last_out is some(last) {
+            "{last.name} was last out (" <When at={last.at}/> ")."
+          } else {
+            "You aren't checked in."
+          }
+        </p>
+      </hgroup>
+      <div class="row">
+        if @me is none {
+          <button class="lamp" on.click={await Server.presence.check_in()}>
+            <Icon name={icons.log_in}/>
+            "Check in"
+          </button>
+        } else {
+          <button class="lamp" on.click={_ = await Server.presence.check_out()}>"Check out"</button>
+        }
+      </div>
+    </div>
+    <Facade windows={board.areas.map(light)} door={light(board.building)}/>
+  </div>
+}
+
+view AreaTile(area: AreaCard) {
+  <li class="card area light-{light(area).name}" class.mine={area.is_mine}>
+    <span class="bulb">{light(area).label}</span>
+    <h3>{area.name}</h3>
+    <p class="muted">
+      if not area.users.is_empty() {
+        {locale.list(area.users)}
+      } else if area.last_out is some(last) {
+        "Last used by {last.name}, " <When at={last.at}/>
+      } else {
+        "Nobody is here"
+      }
+    </p>
+    <footer>
+      if area.is_mine {
+        <button aria-label="Finish in {area.name}" on.click={await Server.presence.leave(area.id)}>
+          "I've finished"
+        </button>
+      } else {
+        <button aria-label="Use {area.name}" on.click={await Server.presence.enter(area.id)}>
+          "Use this area"
+        </button>
+      }
+    </footer>
+  </li>
+}
+
+view PersonRow(person: PersonIn, may_check_out: Bool) {
+  live decision = calls.deciding_on(person.arrival)
+
+  fn check_out() {
+    detail = "Only do this if they've gone home, since others can then close their areas."
+    if await dialog.confirm("Check {person.name} out?", detail: detail, accept: "They've gone") {
+      await Server.presence.check_out_other(@decision.seen)
+    }
+  }
+
+  <li>
+    <Avatar name={person.name}/>
+    <div>
+      <span>
+        {person.name} if person.is_me { " (you)" }
+      </span>
+      <small>
+        "Since " <When at={person.arrival.since}/>
+        if not person.areas.is_empty() { " · {person.areas.join(", ")}" }
+      </small>
+    </div>
+    if may_check_out {
+      <button class="ghost small" aria-label="Check out {person.name}" on.click={await check_out()}>
+        "Check out"
+      </button>
+    }
+  </li>
 }
