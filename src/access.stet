@@ -4,6 +4,7 @@ import calls
 import server/backend { Staff, Tx, User }
 import ./area { Area }
 import ./chore { Mark }
+import ./duty { Duty }
 import ./roles
 import ./state { State }
 
@@ -34,6 +35,24 @@ pub fn mark(tx: Tx) -> Mark { Mark { by: caller(tx).id, at: tx.now } }
 pub fn areas(db: State, _member: Member) -> List<(Text, Area)> { db.all_areas() }
 
 pub fn area(db: State, _member: Member, id: Str) -> Area { found(db.area(id)) }
+
+pub type ChoreAction = tick | pass_on
+
+// The area itself refuses while someone else is using it.
+table chore_refusal(person_has: Duty, action: ChoreAction) -> Str? {
+  :not_here | _        => "Check in first."
+  :may_help | :pass_on => "That chore isn't yours to pass on."
+  _         | _        => none
+}
+
+pub fn area_to_close(db: State, closer: Member, id: Str, action: ChoreAction) -> Area {
+  closing = found(db.area(id))
+  if chore_refusal(duty.duty_in(closing, db.building, closer.id), action) is some(reason) {
+    fail calls.forbidden(reason)
+  }
+
+  closing
+}
 
 pub fn areas_to_set_up(db: State, _manager: Staff) -> List<(Text, Area)> { db.all_areas() }
 

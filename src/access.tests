@@ -16,6 +16,7 @@ test "each route keeps users apart" with scenarios {
     :shared("/_calls/account/join"),
     :shared("/_calls/reset/*"),
     :shared("/_calls/board/*"),
+    :shared("/_calls/closing/*"),
     :shared_input("/_calls/presence/*", "area_id"),  // Any member may use any area.
   ])
 }

@@ -4,6 +4,7 @@ import server/http
 import ./account
 import ./account_mail
 import ./board
+import ./closing
 import ./people
 import ./presence
 import ./reset
@@ -21,6 +22,7 @@ pub fn config() -> http.Config {
 pub fn add(edit router: backend.Router) {
   account.add_routes(edit router)
   board.add_routes(edit router)
+  closing.add_routes(edit router)
   people.add_routes(edit router)
   presence.add_routes(edit router)
   reset.add_routes(edit router)

@@ -1,0 +1,115 @@
+import calls { ExportCall }
+import tasks
+import server/scenarios { TestClient, wait }
+import ./main { play }
+import ./people { member }
+import ./presence { go_home }
+import ./setup { small_workshop }
+
+with scenarios
+
+// Returns a chore's id and its area's round, as this person's screen would have them now.
+fn as_seen(client: TestClient, area_id: Str, title: Str) -> (Text, Int) {
+  list = client.send(Server.closing.checklist(area_id))
+  chore = list.chores.first_where(it => it.details.title == title) else panic("not listed")
+  (chore.id, list.round)
+}
+
+fn ticking(client: TestClient, area_id: Str, title: Str) -> ExportCall<()> {
+  (id, round) = as_seen(client, area_id, title)
+  Server.closing.set_done(id, area_id, round, true)
+}
+
+pub fn tick(client: TestClient, area_id: Str, title: Str) {
+  client.send(ticking(client, area_id, title))
+}
+
+pub fn pass(client: TestClient, area_id: Str, title: Str, note: Remark = "") {
+  (id, round) = as_seen(client, area_id, title)
+  client.send(Server.closing.pass_on(id, area_id, round, note))
+}
+
+fn titles(lists: [Checklist]) -> List<Text> {
+  lists.flat_map(list => list.chores.map(chore => Text(chore.details.title)))
+}
+
+fn own(client: TestClient) -> List<Text> { titles(client.send(Server.closing.leaving()).own) }
+fn spare(client: TestClient) -> List<Text> { titles(client.send(Server.closing.leaving()).spare) }
+
+test "an area's chores go to whoever uses it last, and can't be closed before that" {
+  play(() => {
+    (shop, ann, bo, cy) = (small_workshop(), member("ann"), member("bo"), member("cy"))
+    ann.send(Server.presence.enter(shop.wood))
+    bo.send(Server.presence.enter(shop.wood))
+    cy.send(Server.presence.check_in())
+    expect own(ann).is_empty() and own(bo).is_empty()
+    expect tick(ann, shop.wood, "Sweep") fails e
+      and e.message == "Someone else is using “Wood shop”, so it can't be closed yet."
+    expect tick(cy, building_id, "Lock up") fails e and e.kind is :forbidden
+    expect pass(ann, shop.wood, "Sweep") fails e and e.kind is :forbidden
+
+    go_home(ann)
+    bo.send(Server.presence.leave(shop.wood))
+    expect own(bo) == ["Sweep", "Shut windows"] and own(ann).is_empty() and own(cy).is_empty()
+  })
+}
+
+test "others are offered a chore once it's passed on, or its owner has gone" {
+  play(() => {
+    (shop, ann, bo, cy) = (small_workshop(), member("ann"), member("bo"), member("cy"))
+    ann.send(Server.presence.enter(shop.wood))
+    ann.send(Server.presence.leave(shop.wood))
+    bo.send(Server.presence.check_in())
+    cy.send(Server.presence.enter(shop.metal))
+    expect spare(bo).is_empty()
+    expect pass(bo, shop.wood, "Sweep") fails e
+      and e.message == "That chore isn't yours to pass on."
+    pass(ann, shop.wood, "Shut windows")
+    expect spare(bo) == ["Shut windows"]
+    go_home(ann)
+    expect spare(bo) == ["Sweep", "Shut windows"]
+  })
+}
+
+test "the last one out can still tick after checking out, until someone else comes in" {
+  play(() => {
+    (shop, ann, bo) = (small_workshop(), member("ann"), member("bo"))
+    ann.send(Server.presence.check_in())
+    go_home(ann)
+    expect tick(bo, shop.wood, "Sweep") fails e and e.message == "Check in first."
+    tick(ann, building_id, "Lock up")
+    expect own(ann) == ["Sweep", "Shut windows", "Compressor off", "Lock up"]
+    wait(61m)
+    expect own(ann) == ["Sweep", "Shut windows", "Compressor off"]
+
+    bo.send(Server.presence.check_in())
+    expect own(ann).is_empty() and own(bo).has("Lock up")
+    expect tick(ann, shop.wood, "Sweep") fails e and e.message == "Check in first."
+  })
+}
+
+test "a tick that arrives after someone has come and gone is refused" {
+  play(() => {
+    (shop, ann, bo) = (small_workshop(), member("ann"), member("bo"))
+    ann.send(Server.presence.check_in())
+    late_tick = ticking(ann, shop.metal, "Compressor off")
+    bo.send(Server.presence.enter(shop.metal))
+    go_home(bo)
+    expect ann.send(late_tick) fails e and e.message.contains("since you looked")
+  })
+}
+
+test "if one person ticks just as another enters, the chore ends up due" {
+  play(() => {
+    simulate(only: [], () => {
+      (shop, ann, bo) = (small_workshop(), member("ann"), member("bo"))
+      ann.send(Server.presence.enter(shop.metal))
+      racers = [
+        (copy ann, ticking(ann, shop.metal, "Compressor off")),
+        (bo, Server.presence.enter(shop.metal)),
+      ]
+      _ = tasks.map_index(2, i => racers[i].0.post_call(racers[i].1))
+      expect ann.send(Server.closing.checklist(shop.metal)).chores[0].progress is :due
+    })
+  })
+}

@@ -1,0 +1,64 @@
+// Whose job each chore is. These are plain functions of an area, the building and a person.
+import ./area { Area }
+import ./chore { Chore }
+
+pub type Duty =
+  | in_use    // Someone else is using the area.
+  | yours     // You were the last to use it, or you're the last one out.
+  | may_help  // It's free, and you're in the building.
+  | not_here
+
+// True both of someone who is alone in an area or the building, and of whoever has left it empty.
+pub fn is_last(area: Area, person: Str) -> Bool {
+  area.last_out?.by == person or (area.users.has(person) and not area.is_used_by_other_than(person))
+}
+
+// An area stays yours after you check out, since that may be when you learn that you were its last.
+pub fn duty_in(area: Area, building: Area, person: Str) -> Duty {
+  claim (result is :in_use) == (any id, _ in area.users { id != person })
+
+  if area.is_used_by_other_than(person) { return :in_use }
+  if is_last(area, person) or is_last(building, person) { return :yours }
+  if building.users.has(person) { :may_help } else { :not_here }
+}
+
+// A person's own tick stays on their list for this long, so that a slip can be undone.
+const time_to_undo = 1h
+
+fn is_fresh_tick(chore: Chore, person: Str, now: Moment) -> Bool {
+  chore.status is :done(mark) and mark.by == person and now < mark.at + time_to_undo
+}
+
+// The chores of this area that someone is asked to do as they leave.
+pub fn own_chores(area: Area, building: Area, person: Str, now: Moment) -> List<Chore> {
+  spec is_free = every id, _ in area.users { id == person }
+  spec is_alone = every id: Text { building.users.has(id) == (id == person) }
+  spec was_last_here = area.users.has(person) or area.last_out?.by == person
+
+  // Nothing that's undone is hidden from the area's last user, or from the last one out.
+  claim if is_free and (was_last_here or is_alone or building.last_out?.by == person) {
+    every chore in area.chores { chore.status is :done(_) or result.has(chore) }
+  }
+
+  // Nobody is asked to redo another's work, or to switch things off around them.
+  claim every chore in result {
+    if chore.status is :done(mark) { mark.by == person }
+  }
+
+  claim is_free or result.is_empty()
+
+  if duty_in(area, building, person) is not :yours { return [] }
+  area.chores.filter(chore => not chore.is_done() or is_fresh_tick(chore, person, now))
+}
+
+// The chores that they could spare the last one out: those that have been passed on, and those
+// whose owner has gone.
+pub fn spare_chores(area: Area, building: Area, person: Str, now: Moment) -> List<Chore> {
+  if duty_in(area, building, person) is not :may_help { return [] }
+  is_owner_in = area.last_out is some(mark) and building.users.has(mark.by)
+  area.chores.filter(chore => match chore.status {
+    :due => not is_owner_in
+    :passed_on(_) => true
+    :done(_) => is_fresh_tick(chore, person, now)
+  })
+}
