@@ -28,6 +28,7 @@ fieldset[name=code] { display: contents }
 .banner > .stack { flex: 1 1 18rem; padding-block: clamp(1.25rem, 4vw, 2.25rem) }
 .banner h1 { font-size: clamp(1.5rem, 4vw, 2.1rem); line-height: 1.15 }
 .banner p { margin-top: .35rem; color: #d9d8e6; font-size: 1rem }
+.banner a:not(.button) { margin-inline-start: .5rem; color: inherit; text-decoration: underline }
 .lamp { min-height: 3rem; padding-inline: 1.5rem; border: 0; background: var(--lamp); color: #261a00; font-size: 1.05rem; font-weight: 600 }
 .lamp:hover { background: #fcd34d }
 .facade { flex: 0 1 28rem; width: 100%; min-width: 0; height: auto; max-height: 8.5rem }
@@ -51,6 +52,25 @@ fieldset[name=code] { display: contents }
 .bulb { display: flex; flex: none; align-items: center; gap: .4rem; font-size: .8rem; font-weight: 500 }
 .bulb::before { content: ""; width: .6rem; height: .6rem; border-radius: 50%; background: var(--bulb) }
 .people-in small { white-space: normal }
+
+/* Chores to tick, which are sized for a thumb */
+.sheet { width: 100%; max-width: 42rem; margin-inline: auto }
+.sheet .banner hgroup { gap: 0 }
+.sheet .banner { outline: none; scroll-margin-top: 6rem }
+.own:empty { display: none }
+.checklist { margin: 0; padding: 0; list-style: none }
+.checklist > li { display: grid; grid-template-columns: 1fr auto; align-items: center; column-gap: .75rem; margin: 0; padding-block: .7rem }
+.checklist > li + li { border-top: 1px solid var(--border) }
+.checklist > li:last-child { padding-bottom: 0 }
+.checklist:first-child > li:first-child { padding-top: 0 }
+.checklist > li > label { display: flex; align-items: start; gap: .75rem; font-size: 1rem }
+.checklist [type=checkbox] { flex: none; width: 1.5rem; height: 1.5rem; margin: 0 }
+.checklist .done .chore-title { color: var(--muted-foreground); text-decoration: line-through }
+.checklist .chore-story { grid-column: 1 / -1; padding-inline-start: 2.25rem }
+.note { margin-top: .25rem; padding: .3rem .6rem; border-radius: var(--radius); background: var(--warning-soft); overflow-wrap: anywhere }
+.check-out { display: flex; justify-content: space-between; align-items: center; gap: 1rem }
+.check-out p { margin: 0 }
+.check-out button { flex: none }
 
 /* Setup */
 .plans { display: grid; gap: 1rem; grid-template-columns: repeat(auto-fill, minmax(min(26rem, 100%), 1fr)) }

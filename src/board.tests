@@ -28,7 +28,7 @@ test "the board follows who is in, and what they're using" with test_tabs {
 
     wait(10m)
     cy.send(Server.presence.enter(shop.metal))
-    cy.send(Server.presence.leave(shop.metal))
+    expect cy.send(Server.presence.leave(shop.metal))
     wait(5m)
     bo.send(Server.presence.enter(shop.wood))
     wait(1s)

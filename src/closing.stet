@@ -9,7 +9,7 @@ import ./duty { Duty }
 import ./state { building_id, State }
 
 pub type Progress = due | passed_on(Stamp) | done(Stamp)
-pub data ShownNote { stamp: Stamp, text: Text }
+pub data ShownNote { author: Text, text: Text }
 pub data ShownChore { key id: Text, details: Details, progress: Progress, notes: List<ShownNote> }
 
 pub fn ShownChore.new(db: State, chore: Chore) -> ShownChore {
@@ -21,7 +21,10 @@ pub fn ShownChore.new(db: State, chore: Chore) -> ShownChore {
       :passed_on(mark) => :passed_on(Stamp(db, mark))
       :done(mark) => :done(Stamp(db, mark))
     },
-    notes: chore.notes.map(note => ShownNote { stamp: Stamp(db, note.mark), text: note.text }),
+    notes: chore.notes.map(note => ShownNote {
+      author: name_of(db, note.mark.by),
+      text: note.text,
+    }),
   }
 }
 
@@ -32,7 +35,6 @@ pub data Checklist {
   round: Int,
   duty: Duty,
   other_users: List<Text>,
-  last_out: Stamp?,
   chores: List<ShownChore>,
 }
 
@@ -43,7 +45,6 @@ fn Checklist.new(db: State, person: Str, area_id: Str, area: Area, chores: [Chor
     round: area.round,
     duty: duty.duty_in(area, db.building, person),
     other_users: others_in(db, area, person),
-    last_out: area.last_out.map(mark => Stamp(db, mark)),
     chores: chores.map(chore => ShownChore(db, chore)),
   }
 }

@@ -49,7 +49,7 @@ test "an area's chores go to whoever uses it last, and can't be closed before th
     expect pass(ann, shop.wood, "Sweep") fails e and e.kind is :forbidden
 
     go_home(ann)
-    bo.send(Server.presence.leave(shop.wood))
+    expect bo.send(Server.presence.leave(shop.wood))
     expect own(bo) == ["Sweep", "Shut windows"] and own(ann).is_empty() and own(cy).is_empty()
   })
 }
@@ -58,7 +58,7 @@ test "others are offered a chore once it's passed on, or its owner has gone" {
   play(() => {
     (shop, ann, bo, cy) = (small_workshop(), member("ann"), member("bo"), member("cy"))
     ann.send(Server.presence.enter(shop.wood))
-    ann.send(Server.presence.leave(shop.wood))
+    expect ann.send(Server.presence.leave(shop.wood))
     bo.send(Server.presence.check_in())
     cy.send(Server.presence.enter(shop.metal))
     expect spare(bo).is_empty()

@@ -17,11 +17,13 @@ export mutation enter(edit db: State, edit tx: Tx, area_id: Text) {
   db.put_area(area_id, area)
 }
 
-export mutation leave(edit db: State, edit tx: Tx, area_id: Text) {
+// Returns whether that has left them any chores, as the last to use it.
+export mutation leave(edit db: State, edit tx: Tx, area_id: Text) -> Bool {
   var area = access.area(db, access.caller(tx), area_id)
   if area_id == building_id { fail calls.invalid("To leave the building, check out.") }
   area.leave(access.mark(tx))
   db.put_area(area_id, area)
+  area.last_out?.by == tx.user_id and area.chores.any(chore => not chore.is_done())
 }
 
 // Returns whether they were the last one out.

@@ -3,7 +3,9 @@ import calls { CallError }
 import site
 import ./layout { Porch }
 import ./account_screen
+import ./area_screen
 import ./board_screen
+import ./leaving_screen
 import ./people_screen
 import ./reset_screens
 import ./setup_screen

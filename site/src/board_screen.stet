@@ -3,20 +3,24 @@ import avatar { Avatar }
 import calls
 import icons { Icon }
 import locale
+import router
 import widgets/dialog
 import ../../src/account
 import ../../src/board { AreaCard, Board, PersonIn }
 import ../../src/presence
+import ./checklist { count_undone }
 import ./facade { Facade, light }
 import ./layout { Shell }
 import ./wording { When }
+import ../../src/closing
 
 view BoardScreen() at "/" in Shell {
   live board = await Server.board.show()
+  live leaving = await Server.closing.leaving()
   live me = await Server.account.profile()
   live is_manager = @me.role is :manager
 
-  <Banner board={@board}/>
+  <Banner board={@board} my_chores={count_undone(@leaving.own)}/>
   <div class="board">
     <div class="stack">
       <h2>"Areas"</h2>
@@ -29,6 +33,7 @@ view BoardScreen() at "/" in Shell {
       <ul class="areas">
         for area in @board.areas { <AreaTile area={area}/> }
       </ul>
+      <p><a href="/areas/{@board.building.id}">"Chores for the whole building"</a></p>
     </div>
     <div class="stack">
       <h2>"Who's in"</h2>
@@ -42,7 +47,7 @@ view BoardScreen() at "/" in Shell {
   </div>
 }
 
-view Banner(board: Board) {
+view Banner(board: Board, my_chores: Int) {
   live me = board.people.first_where(person => person.is_me)
 
   <div class="banner dark">
@@ -73,7 +78,10 @@ view Banner(board: Board) {
             "Check in"
           </button>
         } else {
-          <button class="lamp" on.click={_ = await Server.presence.check_out()}>"Check out"</button>
+          <a class="button lamp" href="/leaving"><Icon name={icons.door_open}/>"I'm leaving"</a>
+        }
+        if my_chores > 0 {
+          <a href="/leaving">"{wording.chores(my_chores)} on your list"</a>
         }
       </div>
     </div>
@@ -82,6 +90,10 @@ view Banner(board: Board) {
 }
 
 view AreaTile(area: AreaCard) {
+  fn finish() {
+    if await Server.presence.leave(area.id) { router.push("/areas/{area.id}") }
+  }
+
   <li class="card area light-{light(area).name}" class.mine={area.is_mine}>
     <span class="bulb">{light(area).label}</span>
     <h3>{area.name}</h3>
@@ -96,7 +108,7 @@ view AreaTile(area: AreaCard) {
     </p>
     <footer>
       if area.is_mine {
-        <button aria-label="Finish in {area.name}" on.click={await Server.presence.leave(area.id)}>
+        <button aria-label="Finish in {area.name}" on.click={await finish()}>
           "I've finished"
         </button>
       } else {
@@ -104,6 +116,9 @@ view AreaTile(area: AreaCard) {
           "Use this area"
         </button>
       }
+      <a href="/areas/{area.id}" aria-label="Chores in {area.name}">
+        if light(area) is :left_open { "{wording.chores(area.chores_left)} left" } else { "Chores" }
+      </a>
     </footer>
   </li>
 }

@@ -1,5 +1,7 @@
 // How a chore is worded on every screen.
 import ../../src/chore { Details }
+import ../../src/closing { ShownChore }
+import ./wording { When }
 
 pub view ChoreText(details: Details) {
   <span class="chore-text">
@@ -9,4 +11,20 @@ pub view ChoreText(details: Details) {
     </span>
     if not details.hint.is_blank() { <small class="muted">{details.hint}</small> }
   </span>
+}
+
+// Who did it or passed it on, and what they said.
+pub view ChoreStory(chore: ShownChore) {
+  <div class="chore-story">
+    match chore.progress {
+      :due => {}
+      :passed_on(stamp) => <small class="warning">
+        "Passed on by {stamp.name}, " <When at={stamp.at}/>
+      </small>
+      :done(stamp) => <small class="success">"Done by {stamp.name}, " <When at={stamp.at}/></small>
+    }
+    for i, note in chore.notes key i {
+      <p class="note">"“{note.text}” " <small class="muted">{note.author}</small></p>
+    }
+  </div>
 }

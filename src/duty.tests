@@ -1,0 +1,119 @@
+// What each person is shown as they leave, read back from the page.
+import test_tabs { BrowserTab, css }
+import server/scenarios { becomes_true, wait }
+import ./closing { tick }
+import ./main { play }
+import ./people { member }
+import ./presence { board_of, go_home }
+import ./setup { small_workshop }
+
+with scenarios
+
+fn own(tab: BrowserTab) -> List<Text> { tab.texts(css(".own .chore-title")) }
+
+test "chores are spread over an evening, and the last one out sees only what remains"
+    with test_tabs {
+  play(() => {
+    _ = small_workshop()
+    (ann, bo) = (member("ann").open_tab("/"), member("bo").open_tab("/"))
+    ann.click("Use Wood shop")
+    bo.click("Use Metal shop")
+    expect ann.is_visible("2 chores on your list")
+
+    ann.click("I'm leaving")
+    expect own(ann) == ["Sweep", "Shut windows"]
+    ann.click("Sweep")
+    expect ann.is_visible("The areas that you were last to use have 1 chore left. bo is still in.")
+    ann.click("Pass on: Shut windows")
+    ann.type("What should they know? (optional)", "Varnish is drying")
+    ann.click("Pass it on")
+    ann.click("Check out")
+    expect ann.is_visible("You're checked out")
+    expect bo.texts(css(".area footer a")) == ["1 chore left", "Chores"]
+
+    bo.click("I'm leaving")
+    expect bo.is_visible("Everyone else has gone, which leaves 3 chores.")
+    expect own(bo) == ["Shut windows", "Compressor off", "Lock up"]
+    expect bo.is_visible("Passed on by ann, 9:00 AM") and bo.is_visible("“Varnish is drying” ann")
+    for title in own(bo) { bo.click(title) }
+    bo.click("Check out")
+    expect bo.is_visible("All closed up")
+    bo.click("Back to the board")
+    expect bo.texts(css(".area .bulb")) == ["Closed", "Closed"]
+    expect bo.is_visible("bo was last out (9:00 AM).") and bo.count(css(".pane.light-closed")) == 3
+  })
+}
+
+test "of two who check out at once, one is told that they were last, and is shown the chores"
+    with test_tabs {
+  play(() => {
+    (shop, ann, bo) = (small_workshop(), member("ann"), member("bo"))
+    ann.send(Server.presence.enter(shop.wood))
+    bo.send(Server.presence.enter(shop.wood))
+    tick(bo, shop.metal, "Compressor off")
+    (slow, quick) = (ann.open_tab("/leaving"), bo.open_tab("/leaving"))
+    expect slow.is_visible("You're free to go") and quick.is_visible("You're free to go")
+
+    slow.set_network(each(:late_request(2s), :lost_request(1)))
+    slow.click("Check out")
+    quick.click("Check out")
+    wait(45s)
+    last_name = board_of(ann).building.last_out?.name
+    (last, other) = if last_name == "ann" { (slow, quick) } else { (quick, slow) }
+    expect last.is_visible("You were the last one out")
+    expect own(last).filter(title => not last.is_checked(title))
+      == ["Sweep", "Shut windows", "Lock up"]
+    expect other.is_visible("You're checked out") and own(other).is_empty()
+  })
+}
+
+test "the last one out is asked before leaving chores, and a lost reply doesn't hide them"
+    with test_tabs {
+  play(() => {
+    (_, ann) = (small_workshop(), member("ann"))
+    ann.send(Server.presence.check_in())
+    tab = ann.open_tab("/leaving")
+    tab.click("Check out")
+    expect tab.is_visible("Leave 4 chores undone?")
+    tab.set_network(:lost_reply(1))
+    tab.click("Check out anyway")
+    wait(45s)
+    expect tab.is_visible("You were the last one out") and own(tab).size == 4
+    expect not tab.screen().contains("already checked out")
+  })
+}
+
+test "a tick goes back, with the reason, if someone has just walked in" with test_tabs {
+  play(() => {
+    (shop, ann, bo) = (small_workshop(), member("ann"), member("bo"))
+    ann.send(Server.presence.enter(shop.metal))
+    tab = ann.open_tab("/areas/{shop.metal}")
+    tab.set_network(:late_request(2s))
+    tab.click("Compressor off")
+    expect tab.is_checked("Compressor off")
+    bo.send(Server.presence.enter(shop.metal))
+    expect becomes_true(10s, () => tab.screen().contains("Someone else is using “Metal shop”"))
+    wait(10s)
+    expect not tab.is_checked("Compressor off") and tab.is_disabled("Compressor off")
+  })
+}
+
+test "finishing in an area shows its chores, and a tick can be undone" with test_tabs {
+  play(() => {
+    (shop, ann, bo) = (small_workshop(), member("ann"), member("bo"))
+    bo.send(Server.presence.enter(shop.metal))
+    tab = ann.open_tab("/")
+    tab.click("Use Wood shop")
+    tab.click("Finish in Wood shop")
+    expect tab.is_visible("It's yours to close, now or when you leave.")
+    tab.click("Sweep")
+    expect board_of(ann).areas[0].chores_left == 1
+    tab.click("Sweep")
+    expect board_of(ann).areas[0].chores_left == 2
+
+    shop.manager.send(Server.presence.check_in())
+    go_home(bo)
+    tab.visit("/leaving")
+    expect tab.texts(css(".spare .chore-title")) == ["Compressor off"]
+  })
+}
