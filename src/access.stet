@@ -2,9 +2,11 @@
 // test the caller themselves. An export that takes `Staff` is for managers alone.
 import calls
 import server/backend { Staff, Tx, User }
+import server/private_rows { Private }
 import ./area { Area }
 import ./chore { Mark }
 import ./duty { Duty }
+import ./records { Visit }
 import ./roles
 import ./state { State }
 
@@ -60,4 +62,19 @@ pub fn area_to_set_up(db: State, _manager: Staff, id: Str) -> Area { found(db.ar
 
 fn found(take area: Area?) -> Area {
   area else fail calls.not_found("That area has been removed.")
+}
+
+// ## The past
+// It would show a stranger anyone's habits, so its rows are private.
+
+pub fn latest_visits(db: State, user: User, count: Size) -> List<(Text, Private<Visit>)> {
+  if roles.is_manager(user.role) { return db.visits.all().reversed().limit(count).to_list() }
+  db.visits.all_with_key(it => it.person, member(user).id).reversed().limit(count).to_list()
+}
+
+pub fn read_visit(user: User, stored: Private<Visit>) -> Visit? {
+  claim (result is not none) == (stored.owner == user.id or user.role >= roles.Role.manager.rank())
+
+  reader = if roles.is_manager(user.role) { stored.owner } else { user.id }
+  stored.read(private_rows.read_as(reader))
 }

@@ -2,9 +2,11 @@
 // second finds the first gone.
 import calls { Seen }
 import server/backend { Staff, Tx }
+import server/private_rows { Private }
 import ./access
 import ./board { Arrival }
 import ./chore { Mark }
+import ./records { Visit }
 import ./state { building_id, State }
 
 export mutation check_in(edit db: State, edit tx: Tx) { db.building.enter(access.mark(tx)) }
@@ -29,9 +31,12 @@ export mutation leave(edit db: State, edit tx: Tx, area_id: Text) -> Bool {
 // Returns whether they were the last one out.
 export mutation check_out(edit db: State, edit tx: Tx) -> Bool {
   mark = access.mark(tx)
-  if not db.building.users.has(mark.by) { fail calls.invalid("You're already checked out.") }
+  arrived = db.building.users.get(mark.by) else fail calls.invalid("You're already checked out.")
   walk_out(edit db, mark)
-  db.building.last_out == mark
+  is_last = db.building.last_out == mark
+  visit = Visit { arrived, left: mark.at, ending: if is_last { :last_out } else { :checked_out } }
+  db.visits.insert(tx.new_id(), Private(mark.by, visit))
+  is_last
 }
 
 fn walk_out(edit db: State, mark: Mark) {
@@ -55,10 +60,12 @@ export mutation check_out_other(_manager: Staff, edit db: State, edit tx: Tx, se
     Arrival { person_id: person, since },
     message: "They've just checked in again.",
   )
-  take_off_board(edit db, person)
+  take_off_board(edit db, edit tx, person)
 }
 
-pub fn take_off_board(edit db: State, person: Str) {
+pub fn take_off_board(edit db: State, edit tx: Tx, person: Str) {
+  arrived = db.building.users.get(person) else return
+  db.visits.insert(tx.new_id(), Private(person, Visit { arrived, left: none, ending: :by_manager }))
   for (id, area) in db.areas.all().to_list() {
     if area.users.has(person) { db.areas.put(id, area.without(person)) }
   }

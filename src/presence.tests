@@ -5,6 +5,7 @@ import ./board { Board }
 import ./main { play }
 import ./people { invited, member }
 import ./setup { small_workshop }
+import ./visits
 
 with scenarios
 
@@ -36,6 +37,8 @@ test "of four people who check out at once, exactly one is last" {
       was_last = tasks.map_index(everyone.size, i => go_home(everyone[i]))
       expect was_last.count(it => it) == 1
       expect board_of(everyone[0]).building.last_out?.name == names[was_last.find(true) else never]
+      endings = everyone.map(person => person.send(Server.visits.latest()).rows[0].ending)
+      expect endings.map(ending => ending is :last_out) == was_last
     })
   })
 }

@@ -1,10 +1,12 @@
 // What the server saves, and the rules that it follows. Rows are held in memory, and each change is
 // synced to a log on disk before the reply is sent.
 import server/members
+import server/private_rows { Private }
 import server/saved_state
 import server/store
 import ./area { Area }
 import ./area_rules
+import ./records { Visit, VisitIndexes }
 import ./roles { Role }
 
 // A form shows the message that follows each `where`.
@@ -18,6 +20,7 @@ pub type State {
   // Everyone who is checked in is using this, so its last one out is the workshop's.
   pub building: Area = Area { name: "Whole building" },
   pub areas: store.Table<Text, Area> = store.Table(),  // by id
+  pub visits: store.Table<Text, Private<Visit>, store.InMemory, VisitIndexes> = store.Table(),
 }
 
 pub State is store.Tables
@@ -43,7 +46,7 @@ pub State is saved_state.Stored {
   // nothing is saved.
   fn rules(before: State, after: State, edit tx: saved_state.Tx) {
     // A new table won't compile until it's listed here.
-    State { names, building: _, areas } = after
+    State { names, building: _, areas, visits } = after
     (caller, is_member, is_manager) =
       (copy tx.user_id, roles.is_member(tx.role), roles.is_manager(tx.role))
 
@@ -115,6 +118,10 @@ pub State is saved_state.Stored {
       ),
     )
     proved require kept_in_use
+
+    kept_past =
+      tx.keeps_rule("the past is never changed", visits.all_old_rows(before.visits, _ => false))
+    proved require kept_past
   }
 
   fn invariants(_before: State, after: State, edit checks: saved_state.Checks) {

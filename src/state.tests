@@ -8,6 +8,8 @@ fn sample_state() -> State {
   var sample = State { building: used_by(["ann", "bo"]) }, wood = used_by(["ann"])
   wood.tick("saw", wood.round, mark("ann"))
   sample.areas.insert("wood", wood)
+  visit = Visit { arrived: Moment.epoch(), left: none, ending: :by_manager }
+  sample.visits.insert("1", Private("ann", visit))
   sample
 }
 
@@ -81,4 +83,8 @@ test "an area isn't removed while it's in use" {
 test "nobody is in an area without being checked in" {
   expect broken_in_wood("cy", wood => wood.enter(mark("cy"))).contains("checked in")
   expect broken_rule("ann", current => current.building.leave(mark("ann"))).contains("checked in")
+}
+
+test "the past is never changed" {
+  expect broken_rule("ann", :manager, current => current.visits.remove("1")).contains("the past")
 }

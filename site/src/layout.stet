@@ -33,6 +33,9 @@ pub view Shell(children: view()) in Layout {
       <a class="brand" href="/"><Icon name={icons.lamp_ceiling}/>"Last One Out"</a>
       <nav>
         <a href="/" aria-current={current("")}><Icon name={icons.layout_grid}/>"Board"</a>
+        <a href="/visits" aria-current={current("visits")}>
+          <Icon name={icons.book_open}/>"Visits"
+        </a>
         if @me.role is :manager {
           <a href="/setup" aria-current={current("setup")}><Icon name={icons.wrench}/>"Setup"</a>
           <a href="/people" aria-current={current("people")}><Icon name={icons.users}/>"People"</a>

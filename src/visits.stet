@@ -1,0 +1,29 @@
+// The sign-in book, which has each visit that has ended.
+import fields
+import server/backend { User }
+import ./access
+import ./account { name_of }
+import ./records { Ending }
+import ./state { State }
+
+pub data VisitRow { key id: Text, name: Text, arrived: Moment, left: Moment?, ending: Ending }
+
+pub VisitRow is fields.Fields
+
+// `has_older` says that the book goes back further than these rows.
+pub data Book { rows: List<VisitRow>, has_older: Bool }
+
+const max_rows = 1_000
+
+// The visit that ended last comes first.
+export query latest(user: User, db: State) -> Book {
+  var rows = access.latest_visits(db, user, max_rows + 1).filter_map(((id, stored)) => {
+    visit = try access.read_visit(user, stored)
+    name = name_of(db, stored.owner)
+    some(VisitRow { id, name, arrived: visit.arrived, left: visit.left, ending: visit.ending })
+  })
+
+  has_older = rows.size > max_rows
+  rows.truncate(max_rows)
+  Book { rows, has_older }
+}

@@ -1,0 +1,28 @@
+import calls { Seen }
+import test_tabs { css }
+import server/scenarios { wait }
+import ./account { signed_in }
+import ./main { play }
+import ./people { member }
+import ./presence { board_of, go_home }
+
+test "a manager sees how each visit ended, and a member sees only their own"
+    with scenarios, test_tabs {
+  play(() => {
+    (manager, ann, bo, cy) = (signed_in("manager"), member("ann"), member("bo"), member("cy"))
+    for person in [cy, copy bo, copy ann] {
+      person.send(Server.presence.check_in())
+      wait(10m)
+    }
+
+    go_home(bo)
+    manager.send(Server.presence.check_out_other(Seen.of(board_of(ann).people[0].arrival)))
+    wait(1h)
+    go_home(ann)
+    anns: List<Text> = ["ann", "Mar 1, 2027, 9:20 AM", "10:30 AM", "Last one out"]
+    cys: List<Text> = ["cy", "Mar 1, 2027, 9:00 AM", "Not known", "Checked out by a manager"]
+    bos: List<Text> = ["bo", "Mar 1, 2027, 9:10 AM", "9:30 AM", "Checked out"]
+    expect manager.open_tab("/visits").texts(css("tbody :is(th, td)")) == anns + cys + bos
+    expect bo.open_tab("/visits").texts(css("tbody :is(th, td)")) == bos
+  })
+}
