@@ -61,6 +61,11 @@ pub fn Area.without(self, person: Str) -> Area {
   after
 }
 
+// Yesterday's last one out no longer answers for it.
+pub fn Area.next_morning(take self, forgotten: [Text]) -> Area {
+  Area { ..self, users: @users.filter((id, _) => not forgotten.has(id)), last_out: none }
+}
+
 // Whichever of the last two people leaves second is the last one out, and the other never is.
 pub proof fn one_of_two_is_last(area: Area, first: Mark, second: Mark) {
   require first.by != second.by

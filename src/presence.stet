@@ -6,14 +6,20 @@ import server/private_rows { Private }
 import ./access
 import ./board { Arrival }
 import ./chore { Mark }
+import ./days
 import ./records { Visit }
 import ./state { building_id, State }
 
-export mutation check_in(edit db: State, edit tx: Tx) { db.building.enter(access.mark(tx)) }
+export mutation check_in(edit db: State, edit tx: Tx) { walk_in(edit db, access.mark(tx)) }
+
+fn walk_in(edit db: State, mark: Mark) {
+  days.open(edit db, mark.at)
+  db.building.enter(mark)
+}
 
 export mutation enter(edit db: State, edit tx: Tx, area_id: Text) {
   mark = access.mark(tx)
-  db.building.enter(mark)
+  walk_in(edit db, mark)
   var area = access.area(db, access.caller(tx), area_id)
   area.enter(mark)
   db.put_area(area_id, area)

@@ -1,8 +1,10 @@
 // What's kept of the past. None of it changes once it's written.
+import time
 import server/private_rows { Private }
 import server/store
+import ./chore { Chore, Mark }
 
-pub type Ending = checked_out | last_out | by_manager
+pub type Ending = checked_out | last_out | by_manager | forgot
 
 // A visit's owner is the person who made it. Unless they checked out, nobody knows when they left.
 pub data Visit { arrived: Moment, left: Moment?, ending: Ending }
@@ -12,3 +14,18 @@ pub data VisitIndexes { person: store.Index<Text> }
 pub VisitIndexes is store.Indexes<Text, Private<Visit>> {
   fn add_keys(edit self, _id: Text, visit: Private<Visit>) { @person.add(visit.owner) }
 }
+
+// How the workshop was left at the end of a day. People are named by their account ids.
+pub data Night {
+  date: time.Date,
+  last_out: Mark?,
+  forgotten: List<Text>,
+  still_working: List<Text>,
+  areas: List<AreaOvernight>,
+}
+
+// `chores` has those that were undone, and those that were done that day.
+pub data AreaOvernight { name: Text, last_users: List<Text>, chores: List<Chore> }
+
+// The owner of every Night.
+pub const managers = "managers"

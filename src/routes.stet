@@ -1,10 +1,12 @@
 // The server's routes.
 import server/backend
 import server/http
+import server/jobs
 import ./account
 import ./account_mail
 import ./board
 import ./closing
+import ./days
 import ./people
 import ./presence
 import ./reset
@@ -30,6 +32,9 @@ pub fn add(edit router: backend.Router) {
   setup.add_routes(edit router)
   visits.add_routes(edit router)
   backend.add_sign_out(edit router, database)
+  router.background(
+    () => jobs.when_due(database, db => db.open_days.times(it => it.ends), days.end)
+  )
   router.background(() => account_mail.send_codes(database))
   router.background(() => account_mail.send_links(database))
 }

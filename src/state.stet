@@ -6,8 +6,9 @@ import server/saved_state
 import server/store
 import ./area { Area }
 import ./area_rules
-import ./records { Visit, VisitIndexes }
+import ./records { Night, Visit, VisitIndexes }
 import ./roles { Role }
+import ./schedule { OpenDay, Schedule }
 
 // A form shows the message that follows each `where`.
 pub type UserName = Text
@@ -21,6 +22,19 @@ pub type State {
   pub building: Area = Area { name: "Whole building" },
   pub areas: store.Table<Text, Area> = store.Table(),  // by id
   pub visits: store.Table<Text, Private<Visit>, store.InMemory, VisitIndexes> = store.Table(),
+  pub nights: store.Table<Text, Private<Night>> = store.Table(),
+  pub schedule: Schedule = Schedule {},
+
+  // This has at most one row, under `today`. It's a table so that a job can wait for its time.
+  pub open_days: store.Table<Text, OpenDay, store.InMemory, DayIndexes> = store.Table(),
+}
+
+pub const today = "today"
+
+pub data DayIndexes { ends: store.Due }
+
+pub DayIndexes is store.Indexes<Text, OpenDay> {
+  fn add_keys(edit self, _key: Text, day: OpenDay) { @ends.add(day.ends) }
 }
 
 pub State is store.Tables
@@ -46,7 +60,7 @@ pub State is saved_state.Stored {
   // nothing is saved.
   fn rules(before: State, after: State, edit tx: saved_state.Tx) {
     // A new table won't compile until it's listed here.
-    State { names, building: _, areas, visits } = after
+    State { names, building: _, areas, visits, nights, schedule, open_days: _ } = after
     (caller, is_member, is_manager) =
       (copy tx.user_id, roles.is_member(tx.role), roles.is_manager(tx.role))
 
@@ -91,9 +105,11 @@ pub State is saved_state.Stored {
     )
     proved require kept_entering
 
+    is_day_over = before.open_days.get(today) is some(day) and day.ends <= tx.now
     kept_leaving = tx.keeps_rule(
-      "only a manager takes someone else off the board",
+      "only a manager, or the end of the day, takes someone else off the board",
       is_manager
+        or is_day_over
         or in_every_area(
           before,
           after,
@@ -106,7 +122,10 @@ pub State is saved_state.Stored {
       areas.all_changes(before.areas, (_, was, now) => was is not none and now is not none)
     kept_setup = tx.keeps_rule(
       "only a manager sets up the workshop",
-      is_manager or (same_areas and in_every_area(before, after, area_rules.has_same_setup)),
+      is_manager
+        or (same_areas
+          and schedule == before.schedule
+          and in_every_area(before, after, area_rules.has_same_setup)),
     )
     proved require kept_setup
 
@@ -119,8 +138,11 @@ pub State is saved_state.Stored {
     )
     proved require kept_in_use
 
-    kept_past =
-      tx.keeps_rule("the past is never changed", visits.all_old_rows(before.visits, _ => false))
+    kept_past = tx.keeps_rule(
+      "the past is never changed",
+      visits.all_old_rows(before.visits, _ => false)
+        and nights.all_old_rows(before.nights, _ => false),
+    )
     proved require kept_past
   }
 

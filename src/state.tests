@@ -10,6 +10,10 @@ fn sample_state() -> State {
   sample.areas.insert("wood", wood)
   visit = Visit { arrived: Moment.epoch(), left: none, ending: :by_manager }
   sample.visits.insert("1", Private("ann", visit))
+  day = sample.schedule.day_at(Moment.epoch())
+  sample.open_days.insert(today, day)
+  night = Night { date: day.date, last_out: none, forgotten: [], still_working: [], areas: [] }
+  sample.nights.insert("1", Private(records.managers, night))
   sample
 }
 
@@ -73,6 +77,7 @@ test "only a manager sets up the workshop" {
   expect broken_in_wood("ann", wood => { wood.name = "Ann's" }).contains("sets up")
   expect broken_in_wood("ann", wood => { wood.chores[1].details.title = "Relax" })
     .contains("sets up")
+  expect broken_rule("ann", current => { current.schedule.end_hour = 0 }).contains("sets up")
   expect broken_rule("ann", current => current.areas.put("new", nowhere)).contains("sets up")
 }
 
@@ -87,4 +92,5 @@ test "nobody is in an area without being checked in" {
 
 test "the past is never changed" {
   expect broken_rule("ann", :manager, current => current.visits.remove("1")).contains("the past")
+  expect broken_rule("ann", :manager, current => current.nights.remove("1")).contains("the past")
 }

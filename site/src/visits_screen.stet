@@ -10,6 +10,7 @@ table ending_label(ending: Ending) -> Str {
   :checked_out => "Checked out"
   :last_out    => "Last one out"
   :by_manager  => "Checked out by a manager"
+  :forgot      => "Never checked out"
 }
 
 view VisitsScreen() at "/visits" in Shell {

@@ -1,0 +1,65 @@
+// The workshop's day opens when the first person checks in. When it ends, what's undone is saved
+// for the manager, and those who forgot to check out come off the board.
+import server/backend { Tx }
+import server/private_rows { Private }
+import ./area { Area }
+import ./records { AreaOvernight, managers, Night, Visit }
+import ./schedule { OpenDay }
+import ./state { State, today }
+
+// Someone who has entered an area this recently is taken to be working through the night.
+const still_working_for = 4h
+
+pub fn open(edit db: State, now: Moment) {
+  if not db.open_days.has(today) { db.open_days.insert(today, db.schedule.day_at(now)) }
+}
+
+pub fn end(edit db: State, edit tx: Tx, _key: Str) {
+  day = db.open_days.get(today) else panic("a day that's due is there")
+  if tx.now < day.ends { panic("a day isn't due before it ends") }
+
+  forgotten = db.building.users.keys().filter(person => not is_still_working(db, person, tx.now))
+  db.nights.insert(tx.new_id(), Private(managers, report(db, day, forgotten)))
+  for person in forgotten {
+    visit = Visit { arrived: db.building.users[person], left: none, ending: :forgot }
+    db.visits.insert(tx.new_id(), Private(person, visit))
+  }
+
+  clear_board(edit db, tx, forgotten)
+  db.open_days.remove(today)
+  if not db.building.users.is_empty() { open(edit db, tx.now) }
+}
+
+fn is_still_working(db: State, person: Str, now: Moment) -> Bool {
+  db.all_areas()
+    .any(((_, area)) => area.users.get(person) is some(since) and now < since + still_working_for)
+}
+
+fn clear_board(edit db: State, tx: Tx, forgotten: [Text]) {
+  require not forgotten.has(tx.user_id)  // No person asks for this change.
+
+  for (id, area) in db.areas.all().to_list() { db.areas.put(id, area.next_morning(forgotten)) }
+  db.building = db.building.next_morning(forgotten)
+}
+
+// An area that someone is still working in hasn't been left, so it isn't reported.
+fn report(db: State, day: OpenDay, forgotten: [Text]) -> Night {
+  left_areas = db.all_areas().filter(((_, area)) => area.users.all((id, _) => forgotten.has(id)))
+  Night {
+    date: day.date,
+    last_out: db.building.last_out,
+    forgotten,
+    still_working: db.building.users.keys().filter(person => not forgotten.has(person)),
+    areas: left_areas.map(((_, area)) => overnight(area, day)),
+  }
+}
+
+fn overnight(area: Area, day: OpenDay) -> AreaOvernight {
+  claim every chore in area.chores { chore.status is :done(_) or result.chores.has(chore) }
+
+  AreaOvernight {
+    name: area.name,
+    last_users: if area.last_out is some(mark) { [mark.by] } else { area.users.keys() },
+    chores: area.chores.filter(chore => not (chore.status is :done(mark) and mark.at < day.began)),
+  }
+}

@@ -1,0 +1,48 @@
+import server/scenarios { kill, start, wait }
+import ./closing { tick }
+import ./main { play }
+import ./people { member }
+import ./presence { board_of, go_home, who_is_in }
+import ./setup { small_workshop }
+import ./visits
+
+with scenarios
+
+// A scene starts just after 9 AM, so its first day ends 19 hours later.
+
+test "whoever forgot to check out is off the board by morning, and a night owl isn't" {
+  play(() => {
+    (shop, ann, owl) = (small_workshop(), member("ann"), member("owl"))
+    ann.send(Server.presence.enter(shop.wood))
+    owl.send(Server.presence.check_in())
+    wait(18h)
+    owl.send(Server.presence.enter(shop.metal))
+    expect who_is_in(ann).size == 2
+    wait(2h)
+    expect who_is_in(ann) == ["owl"] and board_of(ann).areas.map(area => area.users.size) == [0, 1]
+    expect ann.send(Server.visits.latest()).rows[0].ending is :forgot
+    wait(24h)
+    expect who_is_in(ann).is_empty()
+  })
+}
+
+test "last night's last one out can't tick anything the next day" {
+  play(() => {
+    (shop, ann) = (small_workshop(), member("ann"))
+    ann.send(Server.presence.enter(shop.wood))
+    go_home(ann)
+    wait(20h)
+    expect tick(ann, shop.wood, "Sweep") fails e and e.message == "Check in first."
+  })
+}
+
+test "a day that ended while the server was down is ended when it starts" {
+  play(() => {
+    ann = member("ann")
+    ann.send(Server.presence.check_in())
+    kill()
+    wait(50h)
+    start([])
+    expect who_is_in(ann).is_empty()
+  })
+}

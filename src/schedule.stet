@@ -1,0 +1,36 @@
+// When the workshop's day ends.
+import time
+import tzdata
+import zone
+
+// It's in the small hours, so that one evening is never split between two reports.
+pub type EndHour = Int where 0 <= it <= 8, "Choose an hour from midnight to 8 AM."
+
+pub data Schedule { zone_name: Text = "UTC", end_hour: EndHour = 4 }
+
+// A day that someone has come in on, and that hasn't been reported yet.
+pub data OpenDay { date: time.Date, began: Moment, ends: Moment }
+
+// Returns the day that `now` falls in.
+pub fn Schedule.day_at(self, now: Moment) -> OpenDay {
+  claim now < result.ends
+
+  local = tzdata.load(@zone_name) else panic("a zone is checked before it's saved")
+  var date = shifted(local.to_local(now).date, -1)
+  loop {
+    ends = @end_of(local, date)
+    if now < ends { return OpenDay { date, began: now, ends } }
+    date = shifted(date, 1)
+  }
+}
+
+fn Schedule.end_of(self, local: zone.Zone, date: time.Date) -> Moment {
+  hour = time.TimeOfDay { hour: @end_hour, minute: 0, second: 0, ms: 0 }
+  match local.to_moment(zone.LocalTime { date: shifted(date, 1), time: hour }) {
+    :unique(moment) | :ambiguous(_, moment) | :skipped(_, moment) => moment
+  }
+}
+
+fn shifted(date: time.Date, days: Int) -> time.Date {
+  date.plus_days(days) else panic("the clock is within the years 1 to 9998")
+}
