@@ -14,8 +14,11 @@
 fieldset[name=code] { display: contents }
 
 /* Parts of several screens */
+.with-aside { display: grid; gap: 2rem; align-items: start; margin-top: 1.75rem }
+@media (width > 56rem) { .with-aside { grid-template-columns: 1fr 19rem } }
+.with-aside .list small { white-space: normal }
 .card-title { display: flex; align-items: center; gap: .25rem; margin: 0 }
-.card-title h2 { flex: 1; min-width: 0; margin: 0; overflow-wrap: anywhere }
+.card-title :is(h2, h3) { flex: 1; min-width: 0; margin: 0; overflow-wrap: anywhere }
 .chore-text { display: grid; flex: 1; min-width: 0; overflow-wrap: anywhere }
 .chore-title { margin-inline-end: .5rem; font-weight: 500 }
 
@@ -26,7 +29,8 @@ fieldset[name=code] { display: contents }
   background: linear-gradient(var(--dusk), #3b3652 70%, #5c4356); color: #fff;
 }
 .banner > .stack { flex: 1 1 18rem; padding-block: clamp(1.25rem, 4vw, 2.25rem) }
-.banner h1 { font-size: clamp(1.5rem, 4vw, 2.1rem); line-height: 1.15 }
+.banner hgroup { gap: 0 }
+.banner :is(h1, h2) { margin: 0; font-size: clamp(1.5rem, 4vw, 2.1rem); line-height: 1.15 }
 .banner p { margin-top: .35rem; color: #d9d8e6; font-size: 1rem }
 .banner a:not(.button) { margin-inline-start: .5rem; color: inherit; text-decoration: underline }
 .lamp { min-height: 3rem; padding-inline: 1.5rem; border: 0; background: var(--lamp); color: #261a00; font-size: 1.05rem; font-weight: 600 }
@@ -39,8 +43,6 @@ fieldset[name=code] { display: contents }
 .facade .light-left_open { fill: #5a2f2c; stroke: var(--ember); stroke-width: 1.5 }
 
 /* The board */
-.board { display: grid; gap: 2rem; align-items: start; margin-top: 1.75rem }
-@media (width > 56rem) { .board { grid-template-columns: 1fr 19rem } }
 .areas { display: grid; gap: .75rem; grid-template-columns: repeat(auto-fill, minmax(min(16rem, 100%), 1fr)); padding: 0; list-style: none }
 .area { display: grid; gap: .25rem; grid-template-rows: auto auto 1fr auto; margin: 0; padding: 1rem; overflow-wrap: anywhere }
 .area footer { display: flex; justify-content: space-between; align-items: center; gap: .5rem; margin-top: .6rem }
@@ -51,11 +53,9 @@ fieldset[name=code] { display: contents }
 .area.mine { border-color: var(--warning-mark); box-shadow: 0 0 0 1px var(--warning-mark) }
 .bulb { display: flex; flex: none; align-items: center; gap: .4rem; font-size: .8rem; font-weight: 500 }
 .bulb::before { content: ""; width: .6rem; height: .6rem; border-radius: 50%; background: var(--bulb) }
-.people-in small { white-space: normal }
 
 /* Chores to tick, which are sized for a thumb */
 .sheet { width: 100%; max-width: 42rem; margin-inline: auto }
-.sheet .banner hgroup { gap: 0 }
 .sheet .banner { outline: none; scroll-margin-top: 6rem }
 .own:empty { display: none }
 .checklist { margin: 0; padding: 0; list-style: none }
@@ -71,6 +71,12 @@ fieldset[name=code] { display: contents }
 .check-out { display: flex; justify-content: space-between; align-items: center; gap: 1rem }
 .check-out p { margin: 0 }
 .check-out button { flex: none }
+
+/* Overnight */
+#report { scroll-margin-top: 6rem }
+.reported .chore-story { padding: 0 }
+.finished .card { margin-top: .75rem }
+.habits progress { width: 100%; margin-top: .35rem }
 
 /* Setup */
 .plans { display: grid; gap: 1rem; grid-template-columns: repeat(auto-fill, minmax(min(26rem, 100%), 1fr)) }

@@ -6,7 +6,7 @@ import server/private_rows { Private }
 import ./area { Area }
 import ./chore { Mark }
 import ./duty { Duty }
-import ./records { Visit }
+import ./records { managers, Night, Visit }
 import ./roles
 import ./state { State }
 
@@ -77,4 +77,14 @@ pub fn read_visit(user: User, stored: Private<Visit>) -> Visit? {
 
   reader = if roles.is_manager(user.role) { stored.owner } else { user.id }
   stored.read(private_rows.read_as(reader))
+}
+
+pub fn night(db: State, _manager: Staff, id: Str) -> Night? {
+  stored = try db.nights.get(id)
+  stored.read(private_rows.read_as(managers))
+}
+
+pub fn latest_nights(db: State, manager: Staff, count: Size) -> List<(Text, Night)> {
+  ids = db.nights.all().reversed().limit(count).keys()
+  ids.filter_map(id => some((id, try night(db, manager, id))))
 }

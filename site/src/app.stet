@@ -6,6 +6,7 @@ import ./account_screen
 import ./area_screen
 import ./board_screen
 import ./leaving_screen
+import ./overnight_screen
 import ./people_screen
 import ./reset_screens
 import ./setup_screen

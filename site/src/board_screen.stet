@@ -21,7 +21,7 @@ view BoardScreen() at "/" in Shell {
   live is_manager = @me.role is :manager
 
   <Banner board={@board} my_chores={count_undone(@leaving.own)}/>
-  <div class="board">
+  <div class="with-aside">
     <div class="stack">
       <h2>"Areas"</h2>
       if @board.areas.is_empty() {

@@ -32,13 +32,12 @@ pub view Shell(children: view()) in Layout {
     <header>
       <a class="brand" href="/"><Icon name={icons.lamp_ceiling}/>"Last One Out"</a>
       <nav>
-        <a href="/" aria-current={current("")}><Icon name={icons.layout_grid}/>"Board"</a>
-        <a href="/visits" aria-current={current("visits")}>
-          <Icon name={icons.book_open}/>"Visits"
-        </a>
+        <NavLink section="" label="Board" icon={icons.layout_grid}/>
+        <NavLink section="visits" label="Visits" icon={icons.book_open}/>
         if @me.role is :manager {
-          <a href="/setup" aria-current={current("setup")}><Icon name={icons.wrench}/>"Setup"</a>
-          <a href="/people" aria-current={current("people")}><Icon name={icons.users}/>"People"</a>
+          <NavLink section="overnight" label="Overnight" icon={icons.moon}/>
+          <NavLink section="setup" label="Setup" icon={icons.wrench}/>
+          <NavLink section="people" label="People" icon={icons.users}/>
         }
       </nav>
       <div class="row">
@@ -52,9 +51,12 @@ pub view Shell(children: view()) in Layout {
   <toasts.ToastList/>
 }
 
-// The `aria-current` of a link to the screens whose path starts with `section`.
-fn current(section: Str) -> Literal? {
-  if (router.segments().first() else "") == section { "page" } else { none }
+view NavLink(section: Str, label: Str, icon: icons.Drawing) {
+  live is_current = (router.segments().first() else "") == section
+
+  <a href="/{section}" aria-current={if @is_current { "page" }}>
+    <Icon name={icon}/>{label}
+  </a>
 }
 
 // An input and its label. If what's typed is refused, Stet puts the reason after the label, inside

@@ -1,0 +1,60 @@
+// How the workshop was left on one night.
+import locale
+import ../../src/nights { Report, ReportedArea }
+import ./chore_text { ChoreStory, ChoreText }
+import ./wording
+
+fn count_chores(areas: [ReportedArea]) -> Int { areas.sum(area => area.chores.size) }
+
+pub view NightReport(report: Report) {
+  <div class="stack">
+    <div class="banner dark">
+      <hgroup class="stack">
+        <p>"The night of {locale.date(report.date, style: :full)}"</p>
+        <h2>{verdict(report)}</h2>
+        <p>
+          if report.last_out is some(last) {
+            "{last.name} was last out, at {locale.moment_time(last.at)}."
+          } else {
+            "Nobody checked out last."
+          }
+        </p>
+      </hgroup>
+    </div>
+    if not report.forgotten.is_empty() {
+      <p class="alert warning">"{locale.list(report.forgotten)} never checked out."</p>
+    }
+    if not report.still_working.is_empty() {
+      <p class="alert">
+        "{locale.list(report.still_working)} had come in late, so the building and their areas are left out."
+      </p>
+    }
+    for i, area in report.undone key i { <div class="card undone"><AreaReport area={area}/></div> }
+    if not report.done.is_empty() {
+      <details class="finished">
+        <summary>"{wording.chores(count_chores(report.done))} done that day"</summary>
+        for i, area in report.done key i { <div class="card"><AreaReport area={area}/></div> }
+      </details>
+    }
+  </div>
+}
+
+fn verdict(report: Report) -> Text {
+  undone = count_chores(report.undone)
+  if undone > 0 { return "{wording.chores(undone)} left undone" }
+  if report.still_working.is_empty() { "All closed up" } else { "Still open" }
+}
+
+view AreaReport(area: ReportedArea) {
+  <header class="card-title">
+    <h3>{area.name}</h3>
+    if not area.last_users.is_empty() {
+      <small class="muted">"Last used by {locale.list(area.last_users)}"</small>
+    }
+  </header>
+  <ul class="checklist reported">
+    for chore in area.chores {
+      <li><ChoreText details={chore.details}/><ChoreStory chore={chore}/></li>
+    }
+  </ul>
+}

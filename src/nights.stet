@@ -1,0 +1,117 @@
+// The overnight reports, which tell the managers what was left undone.
+import calls
+import fields
+import time
+import server/backend { Staff }
+import ./access
+import ./account { name_of }
+import ./board { Stamp }
+import ./chore { Chore }
+import ./closing { ShownChore }
+import ./records { Night }
+import ./state { State, today }
+
+pub data ReportedArea { name: Text, last_users: List<Text>, chores: List<ShownChore> }
+
+pub data Report {
+  id: Text,
+  date: time.Date,
+  last_out: Stamp?,
+  forgotten: List<Text>,
+  still_working: List<Text>,
+  undone: List<ReportedArea>,
+  done: List<ReportedArea>,
+}
+
+// With no id, this gives the latest, if there is one.
+export query report(manager: Staff, db: State, id: Text?) -> Report? {
+  chosen_id = id else (try access.latest_nights(db, manager, 1).first()).0
+  night = access.night(db, manager, chosen_id) else fail calls.not_found("There's no such report.")
+  Report {
+    id: chosen_id,
+    date: night.date,
+    last_out: night.last_out.map(mark => Stamp(db, mark)),
+    forgotten: names_of(db, night.forgotten),
+    still_working: names_of(db, night.still_working),
+    undone: reported_areas(db, night, is_done: false),
+    done: reported_areas(db, night, is_done: true),
+  }
+}
+
+fn names_of(db: State, ids: [Text]) -> List<Text> { ids.map(id => name_of(db, id)).sorted() }
+
+fn reported_areas(db: State, night: Night, is_done: Bool) -> List<ReportedArea> {
+  areas = night.areas.map(area => ReportedArea {
+    name: area.name,
+    last_users: names_of(db, area.last_users),
+    chores: area.chores
+      .filter(chore => chore.is_done() == is_done)
+      .map(chore => ShownChore(db, chore)),
+  })
+
+  areas.filter(area => not area.chores.is_empty())
+}
+
+pub data NightRow {
+  key id: Text,
+  date: time.Date,
+  last_out: Text?,
+  undone: Int,
+  safety_undone: Int,
+}
+
+pub NightRow is fields.Fields
+
+// A chore that keeps being left, and on how many nights it was.
+pub data Habit { key id: Text, title: Text, area: Text, nights: Int }
+
+// `habits` is counted over the latest `recent_count` nights.
+pub data History {
+  nights: List<NightRow>,
+  habits: List<Habit>,
+  recent_count: Int,
+  next_report: Moment?,
+}
+
+const nights_listed = 366
+const nights_for_habits = 30
+const habits_listed = 5
+
+export query history(manager: Staff, db: State) -> History {
+  nights = access.latest_nights(db, manager, nights_listed)
+  recent = nights[..min(nights.size, nights_for_habits)].map(((_, night)) => night)
+  History {
+    nights: nights.map(((id, night)) => NightRow(db, id, night)),
+    habits: habits(recent),
+    recent_count: recent.size,
+    next_report: db.open_days.get(today)?.ends,
+  }
+}
+
+fn NightRow.new(db: State, id: Str, night: Night) -> NightRow {
+  left = night.areas.flat_map(area => undone(area.chores))
+  NightRow {
+    id,
+    date: night.date,
+    last_out: night.last_out.map(mark => name_of(db, mark.by)),
+    undone: left.size,
+    safety_undone: left.count(chore => chore.details.is_safety),
+  }
+}
+
+fn undone(chores: [Chore]) -> List<Chore> { chores.filter(chore => not chore.is_done()) }
+
+// `nights` has the newest first, so a chore that has been reworded goes by its latest title.
+fn habits(nights: [Night]) -> List<Habit> {
+  var by_id = Map<Text, Habit>()
+  for area in nights.flat_map(night => night.areas) {
+    for chore in undone(area.chores) {
+      first = Habit { id: chore.id, title: chore.details.title, area: area.name, nights: 0 }
+      by_id.get_or_insert(chore.id, first).nights += 1
+    }
+  }
+
+  var repeated = by_id.values().filter(habit => habit.nights > 1).sorted_by(habit => -habit.nights)
+  repeated.truncate(habits_listed)
+  repeated
+}

@@ -1,0 +1,87 @@
+import calls { Seen }
+import test_tabs { css }
+import server/scenarios { kill, start, wait }
+import ./closing { pass, tick }
+import ./main { play }
+import ./people { member }
+import ./presence { go_home }
+import ./setup { small_workshop }
+import ./state { building_id }
+
+with scenarios
+
+test "the manager reads back three nights" with test_tabs {
+  play(() => {
+    (shop, ann, bo) = (small_workshop(), member("ann"), member("bo"))
+
+    // On Monday, Ann leaves the windows and the compressor.
+    ann.send(Server.presence.enter(shop.wood))
+    tick(ann, shop.wood, "Sweep")
+    pass(ann, shop.wood, "Shut windows", "The latch is broken")
+    go_home(ann)
+    tick(ann, building_id, "Lock up")
+    wait(24h)
+
+    // On Tuesday, Bo shuts the windows, and never checks out.
+    bo.send(Server.presence.enter(shop.metal))
+    tick(bo, shop.wood, "Shut windows")
+    wait(24h)
+
+    // On Wednesday, Ann does the rest. Nobody comes on Thursday.
+    ann.send(Server.presence.check_in())
+    tick(ann, shop.metal, "Compressor off")
+    tick(ann, building_id, "Lock up")
+    go_home(ann)
+    wait(48h)
+
+    tab = shop.manager.open_tab("/overnight")
+    expect tab.is_visible("All closed up") and tab.is_visible("2 chores done that day")
+    expect tab.texts(css("tbody :is(th, td)")).chunks(4).map(row => row.join(" | "))
+      == ["Mar 3, 2027 | ann | 0 | 0", "Mar 2, 2027 | Nobody | 2 | 2", "Mar 1, 2027 | ann | 2 | 1"]
+    expect tab.texts(css(".habits :is(span, small)"))
+      == ["Compressor off", "Metal shop · 2 of 3 nights"]
+
+    tab.click("Mar 2, 2027")
+    expect tab.texts(css(".undone .chore-title")) == ["Compressor off", "Lock up"]
+    expect tab.is_visible("bo never checked out.") and tab.is_visible("Last used by bo")
+
+    tab.click("Mar 1, 2027")
+    expect tab.is_visible("2 chores left undone")
+      and tab.is_visible("ann was last out, at 9:00 AM.")
+    expect tab.texts(css(".undone .chore-title")) == ["Shut windows", "Compressor off"]
+    expect tab.is_visible("“The latch is broken” ann")
+  })
+}
+
+test "a report outlasts the next morning's ticks, a removed area and a restart" {
+  play(() => {
+    (shop, ann) = (small_workshop(), member("ann"))
+    ann.send(Server.presence.check_in())
+    go_home(ann)
+    expect shop.manager.send(Server.nights.report(none)) is none
+    wait(24h)
+    as_written = shop.manager.send(Server.nights.report(none))
+    expect as_written?.undone.size == 3
+
+    ann.send(Server.presence.check_in())
+    tick(ann, shop.wood, "Sweep")
+    shop.manager.send(Server.setup.remove_area(Seen.of(shop.plans()[1])))
+    kill()
+    start([])
+    expect shop.manager.send(Server.nights.report(none)) == as_written
+    expect ann.send(Server.nights.report(none)) fails e and e.kind is :forbidden
+  })
+}
+
+test "an area that someone is still working in isn't reported as left" with test_tabs {
+  play(() => {
+    (shop, owl) = (small_workshop(), member("owl"))
+    wait(17h)
+    owl.send(Server.presence.enter(shop.wood))
+    tick(owl, shop.metal, "Compressor off")
+    wait(3h)
+    tab = shop.manager.open_tab("/overnight")
+    expect tab.is_visible("The night of Monday, March 1, 2027") and tab.is_visible("Still open")
+    expect tab.is_visible("Next report: Mar 3, 4:00 AM.")
+  })
+}
