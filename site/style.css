@@ -83,3 +83,4 @@ fieldset[name=code] { display: contents }
 .plans > * { --gap: .5rem; align-content: start }
 .chore-plan { display: flex; flex: 1; align-items: center; gap: .25rem }
 .add-chore { place-self: start }
+.hours { align-items: end; max-width: 40rem }

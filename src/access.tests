@@ -55,7 +55,8 @@ fn set_up_users(name: Str) -> Customer {
     people: [member],
     staff: [copy manager],  // They may see every member's data.
     staff_only: [
-      "/_calls/nights/*", "/_calls/people/*", "/_calls/setup/*", "/_calls/presence/check_out_other",
+      "/_calls/hours/*", "/_calls/nights/*", "/_calls/people/*", "/_calls/setup/*",
+      "/_calls/presence/check_out_other",
     ],
     refused: [(signed_out, "/_calls/account/profile"), (newcomer, only_for_members)],
     leavers: [(leaver, manager.new_call(Server.people.set_disabled(leaver_id, true)))],

@@ -7,6 +7,7 @@ import ./account_mail
 import ./board
 import ./closing
 import ./days
+import ./hours
 import ./nights
 import ./people
 import ./presence
@@ -27,6 +28,7 @@ pub fn add(edit router: backend.Router) {
   account.add_routes(edit router)
   board.add_routes(edit router)
   closing.add_routes(edit router)
+  hours.add_routes(edit router)
   nights.add_routes(edit router)
   people.add_routes(edit router)
   presence.add_routes(edit router)

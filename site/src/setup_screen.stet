@@ -3,12 +3,15 @@ import calls
 import editing { Draft }
 import icons { Icon }
 import widgets/dialog
+import ../../src/hours
 import ../../src/setup { AreaPlan }
 import ./chore_plans { ChorePlans }
+import ./hours_form { HoursForm, ZoneWarning }
 import ./layout { Field, Shell }
 
 view SetupScreen() at "/setup" in Shell {
   live areas = await Server.setup.areas()
+  live saved_hours = await Server.hours.show()
 
   <title>"Setup"</title>
   <header>
@@ -18,6 +21,7 @@ view SetupScreen() at "/setup" in Shell {
     </hgroup>
     <NewAreaForm/>
   </header>
+  <ZoneWarning hours={@saved_hours}/>
   if @areas.all(area => area.is_building and area.chores.is_empty()) {
     <div class="empty">
       <p>"Add your first area, or start from a typical workshop and edit it to match yours."</p>
@@ -27,6 +31,13 @@ view SetupScreen() at "/setup" in Shell {
   <div class="plans">
     for area in @areas { <AreaPlanCard area={area}/> }
   </div>
+  <section>
+    <hgroup>
+      <h2>"The end of the day"</h2>
+      <p>"That's when the overnight report is made, and anyone who forgot is checked out."</p>
+    </hgroup>
+    <HoursForm hours={@saved_hours}/>
+  </section>
 }
 
 view NewAreaForm() {

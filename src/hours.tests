@@ -1,0 +1,45 @@
+import test_tabs
+import time
+import server/scenarios
+import ./account { sign_in_by_form, signed_in }
+import ./main { play }
+import ./presence
+import ./nights
+
+with scenarios
+
+test "a manager moves the end of a day that's under way" with test_tabs {
+  play(() => {
+    manager = signed_in("manager")
+    manager.send(Server.presence.check_in())
+    tab = manager.open_tab("/setup")
+    tab.type("The day ends at", "2 AM")
+    tab.type("Time zone", "new york")
+    tab.click("America/New York")
+    tab.click("Save the time")
+    expect manager.send(Server.nights.history()).next_report == time.parse("2027-03-02T07:00:00Z")
+  })
+}
+
+test "a manager who isn't in UTC is offered their own zone" with test_tabs {
+  play(() => {
+    manager = signed_in("manager")
+    tab = test_tabs.open_blank_tab()
+    tab.set_time_zone("Europe/Berlin")
+    tab.visit("/setup")
+    sign_in_by_form(tab, "manager", "a-password")
+    tab.click("Use Europe/Berlin")
+    expect manager.send(Server.hours.show()) == Hours { zone_name: "Europe/Berlin", end_hour: 4 }
+    expect tab.value("Time zone") == "Europe/Berlin"
+  })
+}
+
+test "a zone that doesn't exist is refused" {
+  play(() => {
+    manager = signed_in("manager")
+    saved = manager.send(Server.hours.show())
+    typed = Hours { ..saved, zone_name: each(none, some("Mars/Olympus")) }
+    expect manager.send(Server.hours.change(Edit.of(saved, typed))) fails e
+      and e.message == "Choose a time zone from the list."
+  })
+}
