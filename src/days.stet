@@ -43,7 +43,7 @@ fn clear_board(edit db: State, tx: Tx, forgotten: [Text]) {
 }
 
 // An area that someone is still working in hasn't been left, so it isn't reported.
-fn report(db: State, day: OpenDay, forgotten: [Text]) -> Night {
+pub fn report(db: State, day: OpenDay, forgotten: [Text]) -> Night {
   left_areas = db.all_areas().filter(((_, area)) => area.users.all((id, _) => forgotten.has(id)))
   Night {
     date: day.date,

@@ -8,6 +8,7 @@ import ./account { name_of }
 import ./board { Stamp }
 import ./chore { Chore }
 import ./closing { ShownChore }
+import ./days
 import ./records { Night }
 import ./state { State, today }
 
@@ -15,6 +16,7 @@ pub data ReportedArea { name: Text, last_users: List<Text>, chores: List<ShownCh
 
 pub data Report {
   id: Text,
+  is_final: Bool,
   date: time.Date,
   last_out: Stamp?,
   forgotten: List<Text>,
@@ -23,12 +25,23 @@ pub data Report {
   done: List<ReportedArea>,
 }
 
-// With no id, this gives the latest, if there is one.
+// The id `today` gives the day so far. With no id, or if that day has ended, this gives the latest
+// report that there is.
 export query report(manager: Staff, db: State, id: Text?) -> Report? {
-  chosen_id = id else (try access.latest_nights(db, manager, 1).first()).0
+  latest = access.latest_nights(db, manager, 1)
+  if db.open_days.get(today) is some(day) and (id == today or latest.is_empty()) {
+    return Report(db, today, days.report(db, day, []))
+  }
+
+  chosen_id = if id is some(asked) and asked != today { asked } else { (try latest.first()).0 }
   night = access.night(db, manager, chosen_id) else fail calls.not_found("There's no such report.")
+  Report(db, chosen_id, night)
+}
+
+fn Report.new(db: State, id: Str, night: Night) -> Report {
   Report {
-    id: chosen_id,
+    id,
+    is_final: id != today,
     date: night.date,
     last_out: night.last_out.map(mark => Stamp(db, mark)),
     forgotten: names_of(db, night.forgotten),

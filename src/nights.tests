@@ -56,9 +56,10 @@ test "the manager reads back three nights" with test_tabs {
 test "a report outlasts the next morning's ticks, a removed area and a restart" {
   play(() => {
     (shop, ann) = (small_workshop(), member("ann"))
+    expect shop.manager.send(Server.nights.report(none)) is none
     ann.send(Server.presence.check_in())
     go_home(ann)
-    expect shop.manager.send(Server.nights.report(none)) is none
+    expect shop.manager.send(Server.nights.report(none))?.is_final == false
     wait(24h)
     as_written = shop.manager.send(Server.nights.report(none))
     expect as_written?.undone.size == 3
@@ -73,7 +74,7 @@ test "a report outlasts the next morning's ticks, a removed area and a restart" 
   })
 }
 
-test "an area that someone is still working in isn't reported as left" with test_tabs {
+test "an area that someone is still working in is reported only once they go" with test_tabs {
   play(() => {
     (shop, owl) = (small_workshop(), member("owl"))
     wait(17h)
@@ -82,6 +83,11 @@ test "an area that someone is still working in isn't reported as left" with test
     wait(3h)
     tab = shop.manager.open_tab("/overnight")
     expect tab.is_visible("The night of Monday, March 1, 2027") and tab.is_visible("Still open")
-    expect tab.is_visible("Next report: Mar 3, 4:00 AM.")
+    expect tab.is_visible("Next report: Mar 3, 4:00 AM. See today so far")
+
+    go_home(owl)
+    tab.click("See today so far")
+    expect tab.is_visible("Tuesday, March 2, 2027, so far")
+    expect tab.texts(css(".undone .chore-title")) == ["Sweep", "Shut windows", "Lock up"]
   })
 }

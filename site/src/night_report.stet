@@ -10,12 +10,15 @@ pub view NightReport(report: Report) {
   <div class="stack">
     <div class="banner dark">
       <hgroup class="stack">
-        <p>"The night of {locale.date(report.date, style: :full)}"</p>
+        date = locale.date(report.date, style: :full)
+        <p>
+          if report.is_final { "The night of {date}" } else { "{date}, so far" }
+        </p>
         <h2>{verdict(report)}</h2>
         <p>
           if report.last_out is some(last) {
             "{last.name} was last out, at {locale.moment_time(last.at)}."
-          } else {
+          } else if report.still_working.is_empty() {
             "Nobody checked out last."
           }
         </p>
@@ -26,7 +29,7 @@ pub view NightReport(report: Report) {
     }
     if not report.still_working.is_empty() {
       <p class="alert">
-        "{locale.list(report.still_working)} had come in late, so the building and their areas are left out."
+        "Still working: {locale.list(report.still_working)}. Their areas and the building are left out."
       </p>
     }
     for i, area in report.undone key i { <div class="card undone"><AreaReport area={area}/></div> }

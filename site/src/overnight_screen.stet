@@ -15,7 +15,8 @@ view OvernightScreen(night: Text? = none) at "/overnight" in Shell {
     <h1>"Overnight"</h1>
     <p>
       if @history.next_report is some(next) {
-        "Next report: " <When at={next}/> "."
+        "Next report: " <When at={next}/> ". "
+        if @chosen?.is_final == true { <a href="/overnight?night=today">"See today so far"</a> }
       } else {
         "Nobody has been in today."
       }
@@ -26,10 +27,12 @@ view OvernightScreen(night: Text? = none) at "/overnight" in Shell {
       <NightReport report={report}/>
       <Habits history={@history}/>
     </div>
-    <section>
-      <h2>"Night by night"</h2>
-      <NightTable nights={@history.nights} chosen_id={report.id}/>
-    </section>
+    if not @history.nights.is_empty() {
+      <section>
+        <h2>"Night by night"</h2>
+        <NightTable nights={@history.nights} chosen_id={report.id}/>
+      </section>
+    }
   } else {
     <p class="empty">
       "After each day that anyone comes in, what they left undone is reported here."
