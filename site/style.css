@@ -5,7 +5,9 @@
 :root { --font-size: 15px; --lamp: #fbbf24; --ember: #f97352; --dusk: #1e2438; --wall: #11141f }
 
 /* Signing in */
-.sign-in { width: 100%; max-width: 24rem; margin-inline: auto }
+.porch { max-width: 30rem; margin-inline: auto; padding-inline: 1rem }
+.porch .banner { padding-inline: 1.5rem }
+.sign-in { width: 100% }
 .signed-out { visibility: hidden }
 .sign-in-again { width: 26rem; border: 0; background: none; box-shadow: none }
 .sign-in-again[open] { display: grid; gap: 1rem }
@@ -14,6 +16,7 @@
 fieldset[name=code] { display: contents }
 
 /* Parts of several screens */
+.account { display: flex; align-items: center; gap: .6rem; color: inherit; text-decoration: none }
 .with-aside { display: grid; gap: 2rem; align-items: start; margin-top: 1.75rem }
 @media (width > 56rem) { .with-aside { grid-template-columns: 1fr 19rem } }
 .with-aside .list small { white-space: normal }
@@ -67,7 +70,7 @@ fieldset[name=code] { display: contents }
 .checklist [type=checkbox] { flex: none; width: 1.5rem; height: 1.5rem; margin: 0 }
 .checklist .done .chore-title { color: var(--muted-foreground); text-decoration: line-through }
 .checklist .chore-story { grid-column: 1 / -1; padding-inline-start: 2.25rem }
-.note { margin-top: .25rem; padding: .3rem .6rem; border-radius: var(--radius); background: var(--warning-soft); overflow-wrap: anywhere }
+.note { width: fit-content; margin-top: .25rem; padding: .3rem .6rem; border-radius: var(--radius); background: var(--warning-soft); overflow-wrap: anywhere }
 .check-out { display: flex; justify-content: space-between; align-items: center; gap: 1rem }
 .check-out p { margin: 0 }
 .check-out button { flex: none }
@@ -75,6 +78,7 @@ fieldset[name=code] { display: contents }
 /* Overnight */
 #report { scroll-margin-top: 6rem }
 .reported .chore-story { padding: 0 }
+.undone .chore-title::before { content: ""; display: inline-block; width: .6rem; height: .6rem; margin-inline-end: .5rem; border-radius: 50%; background: var(--ember) }
 .finished .card { margin-top: .75rem }
 .habits progress { width: 100%; margin-top: .35rem }
 
@@ -83,4 +87,5 @@ fieldset[name=code] { display: contents }
 .plans > * { --gap: .5rem; align-content: start }
 .chore-plan { display: flex; flex: 1; align-items: center; gap: .25rem }
 .add-chore { place-self: start }
-.hours { align-items: end; max-width: 40rem }
+.hours { display: flex; flex-flow: row wrap; align-items: end; gap: .75rem }
+.hours > * { margin: 0 }

@@ -13,7 +13,7 @@ test "a new workshop's board is empty, and a sign-out clears every tab" with tes
     tab = open_tab("/")
     sign_in_by_form(tab, "manager", "a-password")
     expect tab.is_visible("No areas have been set up yet.")
-    open_tab("/").click("Sign out")
+    open_tab("/account").click("Sign out")
     expect tab.is_visible("Sign in") and not tab.is_visible("No areas have been set up yet.")
   })
 }
@@ -23,6 +23,7 @@ test "the board follows who is in, and what they're using" with test_tabs {
     (shop, bo, cy) = (small_workshop(), member("bo"), member("cy"))
     tab = member("ann").open_tab("/")
     expect tab.is_visible("The workshop is empty")
+    expect tab.is_visible("You aren't checked in. 4 chores left undone.")
     tab.click("Check in")
     expect tab.is_visible("You're the only one in")
 
@@ -57,5 +58,14 @@ test "only a manager is offered to check someone else out" with test_tabs {
     office.click("Check out ann")
     office.click("They've gone")
     expect who_is_in(ann).is_empty()
+  })
+}
+
+test "an address that doesn't exist leads back to the board" with test_tabs {
+  play(() => {
+    expect open_tab("/nowhere").is_visible("Sign in")
+    tab = member("ann").open_tab(each("/nowhere", "/areas/gone", "/setup"))
+    tab.click("Go to the board")
+    expect tab.is_visible("The workshop is empty")
   })
 }

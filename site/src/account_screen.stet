@@ -8,7 +8,13 @@ view AccountScreen() at "/account" in Shell {
   live me = await Server.account.profile()
 
   <title>"Your account"</title>
-  <h1>"Your account"</h1>
+  <header>
+    <hgroup>
+      <h1>"Your account"</h1>
+      <p>"Signing out of this device doesn't check you out of the workshop."</p>
+    </hgroup>
+    <button on.click={Server.sign_out("/")}>"Sign out"</button>
+  </header>
   <div class="columns">
     <div><NameForm name={@me.name}/></div>
     <div><PasswordForm/></div>

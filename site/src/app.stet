@@ -1,7 +1,7 @@
 // The page. Each screen is a view with an address.
 import calls { CallError }
 import site
-import ./layout { Porch }
+import ./layout { Porch, Shell }
 import ./account_screen
 import ./area_screen
 import ./board_screen
@@ -18,10 +18,10 @@ const config = site.Config {}
 
 // This takes a screen's place if there's no such address, or if a query that the screen awaits is
 // refused.
-view ErrorPage(error: CallError) at else in Porch {
+view ErrorPage(error: CallError) at else in Shell {
   // If a session has just ended, the layout is already offering a sign-in.
   if error.kind is :signed_out and not Server.session_ended {
-    <SignInForm/>
+    <Porch><SignInForm/></Porch>
   } else if error.code == "waiting" {
     <Waiting/>
   } else {
@@ -32,11 +32,8 @@ view ErrorPage(error: CallError) at else in Porch {
 
 // The board takes its place as soon as a manager lets them in.
 view Waiting() {
-  task live { await Server.follow_changes() }
-
-  <div class="card stack sign-in">
+  <hgroup>
     <h1>"You're on the list"</h1>
     <p>"Ask the workshop's manager to let you in. The board will appear here when they have."</p>
-    <button on.click={Server.sign_out("/")}>"Sign out"</button>
-  </div>
+  </hgroup>
 }

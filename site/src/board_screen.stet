@@ -49,6 +49,7 @@ view BoardScreen() at "/" in Shell {
 
 view Banner(board: Board, my_chores: Int) {
   live me = board.people.first_where(person => person.is_me)
+  live undone = board.areas.sum(area => area.chores_left) + board.building.chores_left
 
   <div class="banner dark">
     <div class="stack">
@@ -69,6 +70,7 @@ view Banner(board: Board, my_chores: Int) {
           } else {
             "You aren't checked in."
           }
+          if board.people.is_empty() and @undone > 0 { " {wording.chores(@undone)} left undone." }
         </p>
       </hgroup>
       <div class="row">

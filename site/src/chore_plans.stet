@@ -11,6 +11,7 @@ import ./layout { Field }
 
 pub view ChorePlans(area: AreaPlan) {
   var is_adding = false
+  var edited_id: Text? = none
 
   // A move shows at once, and goes back if it's refused.
   live chores = {
@@ -30,7 +31,9 @@ pub view ChorePlans(area: AreaPlan) {
     label="Chores for {area.name}"
     on.move={Server.setup.move_chore(area.id, value.id, value.before)}
   >
-    view row(chore) { <ChorePlanRow area_id={area.id} chore={chore}/> }
+    view row(chore) {
+      <ChorePlanRow area_id={area.id} chore={chore} on.open={@edited_id = chore.id}/>
+    }
   </Sortable>
   <button
     class="ghost add-chore"
@@ -43,6 +46,9 @@ pub view ChorePlans(area: AreaPlan) {
   if @is_adding {
     <NewChoreDialog area={area} on.close={@is_adding = false}/>
   }
+  if area.chores.first_where(chore => chore.id == @edited_id) is some(chore) {
+    <EditChoreDialog area_id={area.id} chore={chore} on.close={@edited_id = none}/>
+  }
 }
 
 fn move(edit chores: List<ChorePlan>, id: Str, next_id: Text?) {
@@ -50,10 +56,9 @@ fn move(edit chores: List<ChorePlan>, id: Str, next_id: Text?) {
   chores.insert(chores.find_where(chore => chore.id == next_id) else chores.size, moved)
 }
 
-view ChorePlanRow(area_id: Text, chore: ChorePlan) {
+view ChorePlanRow(area_id: Text, chore: ChorePlan, on.open) {
   live decision = calls.deciding_on(chore)
   live title = chore.details.title
-  var is_editing = false
 
   fn remove() {
     if await dialog.confirm("Remove “{@title}”?", accept: "Remove", is_destructive: true) {
@@ -63,16 +68,13 @@ view ChorePlanRow(area_id: Text, chore: ChorePlan) {
 
   <div class="chore-plan">
     <ChoreText details={chore.details}/>
-    <button class="ghost icon small" aria-label="Edit {@title}" on.click={@is_editing = true}>
+    <button class="ghost icon small" aria-label="Edit {@title}" on.click={on.open()}>
       <Icon name={icons.pencil}/>
     </button>
     <button class="ghost icon small" aria-label="Remove {@title}" on.click={await remove()}>
       <Icon name={icons.x}/>
     </button>
   </div>
-  if @is_editing {
-    <EditChoreDialog area_id={area_id} chore={chore} on.close={@is_editing = false}/>
-  }
 }
 
 view NewChoreDialog(area: AreaPlan, on.close) {

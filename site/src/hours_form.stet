@@ -35,7 +35,7 @@ pub view HoursForm(hours: Hours) {
   })
 
   <form
-    class="row hours"
+    class="hours"
     edits={edit @draft}
     key="hours"
     on.submit={

@@ -5,6 +5,7 @@ import router
 import widgets/dialog
 import widgets/toasts
 import ../../src/account
+import ./facade { Facade }
 import ./sign_in { SignInAgain }
 
 // Goes around every screen.
@@ -20,7 +21,22 @@ pub view Layout(children: view()) {
 }
 
 // Goes around the screens that need no account.
-pub view Porch(children: view()) in Layout { <main class="flow narrow">children()</main> }
+pub view Outside(children: view()) in Layout { <Porch>children()</Porch> }
+
+pub view Porch(children: view()) {
+  <main class="flow porch">
+    <div class="banner dark">
+      <hgroup class="stack">
+        <h1>"Last One Out"</h1>
+        <p>
+          "Check in, do your share of closing up, and leave the last one out only what's really left."
+        </p>
+      </hgroup>
+      <Facade windows={[:closed, :closed, :in_use, :closed, :closed]} door={:in_use}/>
+    </div>
+    children()
+  </main>
+}
 
 // Goes around the screens that need an account.
 pub view Shell(children: view()) in Layout {
@@ -41,8 +57,11 @@ pub view Shell(children: view()) in Layout {
         }
       </nav>
       <div class="row">
-        <a href="/account" aria-label="Your account"><Avatar name={@me.name}/></a>
-        <button class="ghost small" on.click={Server.sign_out("/")}>"Sign out"</button>
+        // Signing out is kept to that screen, where it won't be mistaken for checking out.
+        <a class="account" href="/account" aria-label="Your account">
+          <span class="wide-only">{@me.name}</span>
+          <Avatar name={@me.name}/>
+        </a>
       </div>
     </header>
     <main class="flow">children()</main>

@@ -34,6 +34,13 @@ view LeavingScreen() at "/leaving" in Shell {
     }
     if @leaving.is_in {
       <CheckOutBar is_last={@leaving.is_last} undone={@undone}/>
+      if not @leaving.is_last {
+        <small class="muted">
+          "Has everyone really gone? Ask a manager to check them out, and see "
+          <a href="/">"the board"</a>
+          " for what's still open."
+        </small>
+      }
     } else {
       <a class="button" href="/">"Back to the board"</a>
     }

@@ -6,7 +6,7 @@ var now = Clock.now()
 
 task keep_time {
   loop {
-    await sleep(10m)
+    await sleep(1m)
     @now = Clock.now()
   }
 }
