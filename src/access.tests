@@ -7,6 +7,7 @@ import ./people { invited }
 import ./setup
 import ./chore
 import ./presence
+import ./closing
 
 // This fails if a user can see or change what's another's, or use what's only for managers. It
 // finds each export by itself.
@@ -33,6 +34,20 @@ test "only a manager can tell what a member's email address is" with scenarios {
       () => manager.post_call(Server.people.invite("Ann", "ann@example.com", :member)),
       () => manager.post_call(Server.people.invite("Ann", "amy@example.com", :member)),
     )
+  })
+}
+
+test "someone who hasn't been let in can't tell whether anyone is there" with scenarios {
+  set_time_limit(5m)
+  two_worlds.run(play, worlds => {
+    (shop, (ann, _), newcomer) = (setup.small_workshop(), invited("ann"), joined("mal"))
+    _ = worlds.secretly(owner: ann, outsiders: [newcomer, anonymous()], () => {
+      ann.send(Server.presence.check_in())
+      closing.pass(ann, shop.wood, "Shut windows", "The latch is broken")
+      ann.post_call(Server.presence.enter(shop.metal))
+    })
+
+    expect newcomer.send(Server.presence.check_out()) fails e and e.kind is :forbidden
   })
 }
 

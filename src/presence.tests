@@ -56,6 +56,17 @@ test "a check-out that's sent again after a restart gets the same answer" {
   })
 }
 
+test "the last one out is recorded once, even if the server crashes or its disk fails" {
+  play(() => {
+    ann = member("ann")
+    ann.send(Server.presence.check_in())
+    same_call = ann.with_header("idempotency-key", "home-time")
+    _ = simulate(() => same_call.post_call(Server.presence.check_out()))
+    expect go_home(same_call)
+    expect ann.send(Server.visits.latest()).rows.map(visit => visit.ending) == [:last_out]
+  })
+}
+
 test "a visitor or a newcomer can't go on the board" {
   play(() => {
     (shop, newcomer) = (small_workshop(), joined("mal"))
