@@ -1,9 +1,10 @@
-// How an area may change. Each function compares it before and after one change, and `State.rules`
-// asks them about every area. They share no code with the methods that make the changes.
+// How an area may change. Each function compares it before and after the caller's change, and
+// `State.rules` asks them about every area. They share no code with the methods that make the
+// changes.
 import ./area { Area }
 import ./chore { Chore }
 
-pub fn entering_makes_chores_due(before: Area, after: Area) -> Bool {
+pub fn entering_makes_chores_due(before: Area, after: Area, _caller: Str) -> Bool {
   after.users.all((id, _) => before.users.has(id))
     or after.chores.all(chore => chore.status is not :done(_))
 }
@@ -33,15 +34,19 @@ pub fn last_out_was_alone(before: Area, after: Area, caller: Str) -> Bool {
   before.last_out == mark or (mark.by == caller and was_alone)
 }
 
-pub fn only_caller_enters(before: Area, after: Area, caller: Str, is_member: Bool) -> Bool {
-  after.users.all((id, _) => before.users.has(id) or (id == caller and is_member))
+pub fn only_caller_enters(before: Area, after: Area, caller: Str) -> Bool {
+  after.users.all((id, _) => before.users.has(id) or id == caller)
+}
+
+pub fn nobody_enters(before: Area, after: Area, _caller: Str) -> Bool {
+  after.users.all((id, _) => before.users.has(id))
 }
 
 pub fn only_caller_leaves(before: Area, after: Area, caller: Str) -> Bool {
   before.users.all((id, _) => after.users.has(id) or id == caller)
 }
 
-pub fn has_same_setup(before: Area, after: Area) -> Bool {
+pub fn has_same_setup(before: Area, after: Area, _caller: Str) -> Bool {
   before.name == after.name
     and before.chores.map(chore => (chore.id, chore.details))
       == after.chores.map(chore => (chore.id, chore.details))

@@ -69,39 +69,32 @@ pub State is saved_state.Stored {
 
     kept_due_again = tx.keeps_rule(
       "entering an area makes its finished chores due again",
-      in_every_area(before, after, area_rules.entering_makes_chores_due),
+      in_every_area(before, after, caller, area_rules.entering_makes_chores_due),
     )
     proved require kept_due_again
 
     kept_closing = tx.keeps_rule(
       "nobody ticks a chore in an area that someone else is using, or in another's name",
-      in_every_area(
-        before,
-        after,
-        (was, now) => area_rules.is_only_closed_when_free(was, now, caller),
-      ),
+      in_every_area(before, after, caller, area_rules.is_only_closed_when_free),
     )
     proved require kept_closing
 
     kept_recorded = tx.keeps_rule(
       "whoever leaves an area empty is recorded as last",
-      in_every_area(before, after, (was, now) => area_rules.last_out_is_recorded(was, now, caller)),
+      in_every_area(before, after, caller, area_rules.last_out_is_recorded),
     )
     proved require kept_recorded
 
     kept_alone = tx.keeps_rule(
       "nobody else is recorded as last",
-      in_every_area(before, after, (was, now) => area_rules.last_out_was_alone(was, now, caller)),
+      in_every_area(before, after, caller, area_rules.last_out_was_alone),
     )
     proved require kept_alone
 
     kept_entering = tx.keeps_rule(
       "only a member goes on the board, and only by their own hand",
-      in_every_area(
-        before,
-        after,
-        (was, now) => area_rules.only_caller_enters(was, now, caller, is_member),
-      ),
+      in_every_area(before, after, caller, area_rules.only_caller_enters)
+        and (is_member or in_every_area(before, after, caller, area_rules.nobody_enters)),
     )
     proved require kept_entering
 
@@ -110,11 +103,7 @@ pub State is saved_state.Stored {
       "only a manager, or the end of the day, takes someone else off the board",
       is_manager
         or is_day_over
-        or in_every_area(
-          before,
-          after,
-          (was, now) => area_rules.only_caller_leaves(was, now, caller),
-        ),
+        or in_every_area(before, after, caller, area_rules.only_caller_leaves),
     )
     proved require kept_leaving
 
@@ -125,7 +114,7 @@ pub State is saved_state.Stored {
       is_manager
         or (same_areas
           and schedule == before.schedule
-          and in_every_area(before, after, area_rules.has_same_setup)),
+          and in_every_area(before, after, caller, area_rules.has_same_setup)),
     )
     proved require kept_setup
 
@@ -158,11 +147,16 @@ pub State is saved_state.Stored {
 const nowhere = Area { name: "Nowhere" }
 
 // Whether `rule` allows what happened to the building, and to each area that has changed.
-fn in_every_area(before: State, after: State, rule: fn(Area, Area) -> Bool) -> Bool {
-  rule(before.building, after.building)
+fn in_every_area(
+  before: State,
+  after: State,
+  caller: Str,
+  rule: fn(Area, Area, Str) -> Bool,
+) -> Bool {
+  rule(before.building, after.building, caller)
     and after.areas.all_changes(
       before.areas,
-      (_, was, now) => rule(was else nowhere, now else nowhere),
+      (_, was, now) => rule(was else nowhere, now else nowhere, caller),
     )
 }
 
