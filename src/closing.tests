@@ -68,6 +68,8 @@ test "others are offered a chore once it's passed on, or its owner has gone" {
     expect spare(bo) == ["Shut windows"]
     go_home(ann)
     expect spare(bo) == ["Sweep", "Shut windows"]
+    tick(cy, shop.wood, "Sweep")
+    expect spare(bo) == ["Shut windows"]
   })
 }
 

@@ -13,12 +13,13 @@ with scenarios
 test "whoever forgot to check out is off the board by morning, and a night owl isn't" {
   play(() => {
     (shop, ann, owl) = (small_workshop(), member("ann"), member("owl"))
-    ann.send(Server.presence.enter(shop.wood))
     owl.send(Server.presence.check_in())
-    wait(18h)
+    wait(14h + 50m)
+    ann.send(Server.presence.enter(shop.wood))
+    wait(20m)
     owl.send(Server.presence.enter(shop.metal))
     expect who_is_in(ann).size == 2
-    wait(2h)
+    wait(4h)
     expect who_is_in(ann) == ["owl"] and board_of(ann).areas.map(area => area.users.size) == [0, 1]
     expect ann.send(Server.visits.latest()).rows[0].ending is :forgot
     wait(24h)

@@ -24,6 +24,7 @@ test "chores are spread over an evening, and the last one out sees only what rem
     expect own(ann) == ["Sweep", "Shut windows"]
     ann.click("Sweep")
     expect ann.is_visible("The areas that you were last to use have 1 chore left. bo is still in.")
+    expect ann.is_visible("1 left")
     ann.click("Pass on: Shut windows")
     ann.type("What should they know? (optional)", "Varnish is drying")
     ann.click("Pass it on")

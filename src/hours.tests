@@ -5,19 +5,23 @@ import ./account { sign_in_by_form, signed_in }
 import ./main { play }
 import ./presence
 import ./nights
+import ./setup
+import ./closing
 
 with scenarios
 
 test "a manager moves the end of a day that's under way" with test_tabs {
   play(() => {
-    manager = signed_in("manager")
+    setup.Workshop { manager, wood, .. } = setup.small_workshop()
     manager.send(Server.presence.check_in())
+    closing.tick(manager, wood, "Sweep")
     tab = manager.open_tab("/setup")
     tab.type("The day ends at", "2 AM")
     tab.type("Time zone", "new york")
     tab.click("America/New York")
     tab.click("Save the time")
     expect manager.send(Server.nights.history()).next_report == time.parse("2027-03-02T07:00:00Z")
+    expect manager.send(Server.nights.report(none))?.done.size == 1
   })
 }
 

@@ -40,6 +40,7 @@ test "the manager reads back three nights" with test_tabs {
       == ["Mar 3, 2027 | ann | 0 | 0", "Mar 2, 2027 | Nobody | 2 | 2", "Mar 1, 2027 | ann | 2 | 1"]
     expect tab.texts(css(".habits :is(span, small)"))
       == ["Compressor off", "Metal shop · 2 of 3 nights"]
+    expect tab.attribute(css("progress"), "value") == "2"
 
     tab.click("Mar 2, 2027")
     expect tab.texts(css(".undone .chore-title")) == ["Compressor off", "Lock up"]
@@ -50,6 +51,7 @@ test "the manager reads back three nights" with test_tabs {
       and tab.is_visible("ann was last out, at 9:00 AM.")
     expect tab.texts(css(".undone .chore-title")) == ["Shut windows", "Compressor off"]
     expect tab.is_visible("“The latch is broken” ann")
+    expect tab.texts(css(".undone header small")) == ["Last used by ann"]
   })
 }
 
@@ -89,5 +91,24 @@ test "an area that someone is still working in is reported only once they go" wi
     tab.click("See today so far")
     expect tab.is_visible("Tuesday, March 2, 2027, so far")
     expect tab.texts(css(".undone .chore-title")) == ["Sweep", "Shut windows", "Lock up"]
+  })
+}
+
+test "the chore that's left most comes first, counting only the latest 30 nights" {
+  set_time_limit(2m)
+  play(() => {
+    shop = small_workshop()
+    for night in 1..=32 {
+      manager = account.signed_in("manager")  // A session doesn't last that long.
+      manager.send(Server.presence.check_in())
+      if night == 4 { tick(manager, shop.wood, "Sweep") }
+      if night == 10 { tick(manager, shop.wood, "Shut windows") }
+      tick(manager, building_id, "Lock up")
+      wait(24h)
+    }
+
+    habits = account.signed_in("manager").send(Server.nights.history()).habits
+    expect habits.map(habit => "{habit.title}: {habit.nights}")
+      == ["Compressor off: 30", "Shut windows: 7"]
   })
 }

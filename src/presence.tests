@@ -28,6 +28,19 @@ test "marking an area checks you in, and checking out frees every area" {
   })
 }
 
+test "people stay in the order that they came in" {
+  play(() => {
+    everyone = ["di", "cy", "bo"].map(name => member(name))
+    for person in everyone {
+      person.send(Server.presence.check_in())
+      wait(1m)
+    }
+
+    go_home(everyone[0])
+    expect who_is_in(everyone[0]) == ["cy", "bo"]
+  })
+}
+
 test "of four people who check out at once, exactly one is last" {
   play(() => {
     simulate(only: [], () => {
