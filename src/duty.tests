@@ -30,6 +30,8 @@ test "chores are spread over an evening, and the last one out sees only what rem
     ann.click("Pass it on")
     ann.click("Check out")
     expect ann.is_visible("You're checked out")
+    ann.click("Back to the board")
+    expect not ann.screen().contains("on your list") and bo.is_visible("3 chores on your list")
     expect bo.texts(css(".area footer a")) == ["1 chore left", "Chores"]
 
     bo.click("I'm leaving")

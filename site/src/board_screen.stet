@@ -12,7 +12,7 @@ import ./checklist { count_undone }
 import ./facade { Facade, light }
 import ./layout { Shell }
 import ./wording { When }
-import ../../src/closing
+import ../../src/closing { Leaving }
 
 view BoardScreen() at "/" in Shell {
   live board = await Server.board.show()
@@ -20,7 +20,7 @@ view BoardScreen() at "/" in Shell {
   live me = await Server.account.profile()
   live is_manager = @me.role is :manager
 
-  <Banner board={@board} my_chores={count_undone(@leaving.own)}/>
+  <Banner board={@board} my_chores={count_owed(@leaving)}/>
   <div class="with-aside">
     <div class="stack">
       <h2>"Areas"</h2>
@@ -45,6 +45,12 @@ view BoardScreen() at "/" in Shell {
       </ul>
     </div>
   </div>
+}
+
+// A chore that they've passed on is no longer theirs, unless it has come back to them as the last.
+fn count_owed(leaving: Leaving) -> Int {
+  if leaving.is_last { return count_undone(leaving.own) }
+  leaving.own.sum(list => list.chores.count(chore => chore.progress is :due))
 }
 
 view Banner(board: Board, my_chores: Int) {
