@@ -4,6 +4,7 @@
 - **May a member check out someone who has plainly gone home?** For now only a manager may, since otherwise anyone could close an area that someone else is using. The cost is that one forgotten check-out keeps the real last person from ticking that area's chores and the building's, though the board still shows them.
 - **When is "overnight"?** The brief doesn't say. The day ends at an hour that the manager sets, which starts as 4 AM, and the report is what was undone then.
 - **Who gets a chore that's passed on?** Nobody by name. It's offered to everyone who leaves later, and it falls to the last one out.
+- **Does anyone work all night?** When the day ends, anyone who hasn't checked in or entered an area for four hours is taken to have forgotten, and is checked out. If they're really there, they have to mark their areas again.
 
 ## Rules that always hold
 1. Entering an area makes its finished chores due again.
@@ -21,9 +22,21 @@ Who may see and do what:
 |-|-|-|
 | A visitor | Nothing | Joins, or signs in |
 | Someone waiting to be let in | Their own name | Changes their name and password |
-| A member | The board, their own chores and their own visits | Checks in and out, marks areas, ticks chores and passes them on |
+| A member | The board, every area's chores, and their own visits | Checks in and out, marks areas, ticks chores and passes them on |
 | A manager | All that, and the overnight reports, everyone's visits and email addresses | Sets up the workshop, lets people in, and checks out someone who forgot |
 
 ## Other rules
 - Everyone who is checked in is using "Whole building", which has chores such as locking the door. It can't be renamed or removed.
 - Marking an area checks you in, and checking out takes you out of every area.
+- Anyone who is checked in may tick or untick a chore in an area that nobody else is using. Only the person it falls to may pass it on.
+- A tick is refused if someone has entered the area since the screen showed it.
+- Your own tick stays on your list for an hour, so that you can undo it. It stands if you carry on working there without leaving.
+- Checking out never waits for chores. What you leave unticked is offered to the others, as if you'd passed it on.
+- After checking out, you can still tick what fell to you, until someone enters or the day ends.
+- A chore's notes stay until it has been done and falls due again. Each person has one, which a later note replaces.
+- A new chore starts out due. Rewording one doesn't make it due again.
+- Two areas can't share a name. The sample workshop only loads into an empty one.
+- Someone whom a manager checks out or disables, or who forgets, isn't recorded as last, and has no time of leaving.
+- A day on which nobody was in has no report. A report leaves out the areas that someone is still working in, and then the building too.
+- "Often left" has up to five chores that are in more than one of the latest 30 reports. The screens list the latest 366 reports and 1,000 visits.
+- The day ends by the workshop's time zone, which starts as UTC. Times are shown in the device's.
