@@ -103,13 +103,13 @@ test "a tick that arrives after someone has come and gone is refused" {
 
 test "if one person ticks just as another enters, the chore ends up due" {
   play(() => {
+    (shop, ann, bo) = (small_workshop(), member("ann"), member("bo"))
+    ann.send(Server.presence.enter(shop.metal))
+    racers = [
+      (copy ann, ticking(ann, shop.metal, "Compressor off")),
+      (bo, Server.presence.enter(shop.metal)),
+    ]
     simulate(only: [], () => {
-      (shop, ann, bo) = (small_workshop(), member("ann"), member("bo"))
-      ann.send(Server.presence.enter(shop.metal))
-      racers = [
-        (copy ann, ticking(ann, shop.metal, "Compressor off")),
-        (bo, Server.presence.enter(shop.metal)),
-      ]
       _ = tasks.map_index(2, i => racers[i].0.post_call(racers[i].1))
       expect ann.send(Server.closing.checklist(shop.metal)).chores[0].progress is :due
     })

@@ -43,10 +43,10 @@ test "people stay in the order that they came in" {
 
 test "of four people who check out at once, exactly one is last" {
   play(() => {
+    names = ["ann", "bo", "cy", "di"]
+    everyone = names.map(name => member(name))
+    for person in everyone { person.send(Server.presence.check_in()) }
     simulate(only: [], () => {
-      names = ["ann", "bo", "cy", "di"]
-      everyone = names.map(name => member(name))
-      for person in everyone { person.send(Server.presence.check_in()) }
       was_last = tasks.map_index(everyone.size, i => go_home(everyone[i]))
       expect was_last.count(it => it) == 1
       expect board_of(everyone[0]).building.last_out?.name == names[was_last.find(true) else never]
