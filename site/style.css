@@ -51,6 +51,7 @@ fieldset[name=code] { display: contents }
 .area footer { display: flex; justify-content: space-between; align-items: center; gap: .5rem; margin-top: .6rem }
 .area h3 { margin: 0; font-size: 1.1rem }
 .area.light-in_use { --bulb: var(--lamp); background: color-mix(in oklab, var(--lamp) 13%, var(--card)) }
+.area.light-in_use button { background: color-mix(in oklab, var(--lamp) 30%, var(--card)) }
 .area.light-left_open { --bulb: var(--ember) }
 .area.light-closed { --bulb: var(--success-mark) }
 .area.mine { border-color: var(--warning-mark); box-shadow: 0 0 0 1px var(--warning-mark) }
