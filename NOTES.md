@@ -40,3 +40,4 @@ Who may see and do what:
 - A day on which nobody was in has no report. A report leaves out the areas that someone is still working in, and then the building too.
 - "Often left" has up to five chores that are in more than one of the latest 30 reports. The screens list the latest 366 reports and 1,000 visits.
 - The day ends by the workshop's time zone, which starts as UTC. Times are shown in the device's.
+- New hours apply to the day that's under way. If its night has already passed by them, it ends at once. If they put the end back past a report that has just been made, that date can get a second one.

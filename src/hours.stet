@@ -2,7 +2,7 @@
 import calls { Edit }
 import tzdata
 import server/backend { Staff, Tx }
-import ./schedule { EndHour, OpenDay, Schedule }
+import ./schedule { EndHour, Schedule }
 import ./state { State, today }
 
 // The zone is none if its field has been cleared.
@@ -25,7 +25,7 @@ export mutation change(_manager: Staff, edit db: State, edit tx: Tx, hours: Edit
 
   db.schedule = Schedule { zone_name, end_hour: typed.end_hour }
   if db.open_days.get(today) is some(day) {
-    db.open_days.put(today, OpenDay { ..db.schedule.day_at(tx.now), began: day.began })
+    db.open_days.put(today, db.schedule.rescheduled(day, tx.now))
   }
 
   typed

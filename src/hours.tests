@@ -1,6 +1,6 @@
 import test_tabs
 import time
-import server/scenarios
+import server/scenarios { wait }
 import ./account { sign_in_by_form, signed_in }
 import ./main { play }
 import ./presence
@@ -22,6 +22,19 @@ test "a manager moves the end of a day that's under way" with test_tabs {
     tab.click("Save the time")
     expect manager.send(Server.nights.history()).next_report == time.parse("2027-03-02T07:00:00Z")
     expect manager.send(Server.nights.report(none))?.done.size == 1
+  })
+}
+
+test "moving the end of the day to an hour that has passed doesn't lose the night's report" {
+  play(() => {
+    manager = setup.small_workshop().manager
+    manager.send(Server.presence.check_in())
+    wait(18h)  // It's now 3 AM on Tuesday.
+    saved = manager.send(Server.hours.show())
+    _ = manager.send(Server.hours.change(Edit.of(saved, Hours { ..saved, end_hour: 2 })))
+    wait(6h)
+    rows = manager.send(Server.nights.history()).nights
+    expect rows.map(night => "{night.date}: {night.undone}") == ["2027-03-01: 4"]
   })
 }
 

@@ -24,6 +24,18 @@ pub fn Schedule.day_at(self, now: Moment) -> OpenDay {
   }
 }
 
+// Returns a day that began under other hours, as it stands under these. If its night has already
+// passed, it ends at once, since running on into the next day would lose its report.
+pub fn Schedule.rescheduled(self, day: OpenDay, now: Moment) -> OpenDay {
+  if day.ends <= now { return day }
+  current = @day_at(now)
+  if day.date < current.date and @day_at(day.began).ends <= now {
+    return OpenDay { ..day, ends: now }
+  }
+
+  OpenDay { ..current, began: day.began }
+}
+
 fn Schedule.end_of(self, local: zone.Zone, date: time.Date) -> Moment {
   hour = time.TimeOfDay { hour: @end_hour, minute: 0, second: 0, ms: 0 }
   match local.to_moment(zone.LocalTime { date: shifted(date, 1), time: hour }) {

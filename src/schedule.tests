@@ -14,3 +14,22 @@ test "a day ends once, even if the clocks skip its hour or repeat it" {
   expect autumn.ends == at("2027-10-31T01:00:00Z")
   expect schedule.day_at(autumn.ends).ends == at("2027-11-01T01:00:00Z")
 }
+
+test "new hours end a day at once if its night has passed, and never put off one that's over" {
+  monday = Schedule {}.day_at(at("2027-03-01T09:00:00Z"))
+  three_am = at("2027-03-02T03:00:00Z")
+  expect Schedule { end_hour: each(2, 3) }.rescheduled(monday, three_am)
+    == OpenDay { ..monday, ends: three_am }
+  expect Schedule { end_hour: 8 }.rescheduled(monday, three_am).ends == at("2027-03-02T08:00:00Z")
+  expect Schedule { end_hour: 8 }.rescheduled(monday, monday.ends) == monday
+}
+
+test "setting the zone corrects a day's date, and doesn't end it in the middle" {
+  began = at("2027-03-01T22:00:00Z")  // That's 9 AM on Tuesday in Sydney.
+  day = Schedule { zone_name: "Australia/Sydney" }.rescheduled(
+    Schedule {}.day_at(began),
+    began + 5h,
+  )
+  expect "{day.date}" == "2027-03-02" and day.began == began
+  expect day.ends == at("2027-03-02T17:00:00Z")
+}
