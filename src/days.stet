@@ -30,9 +30,14 @@ pub fn end(edit db: State, edit tx: Tx, _key: Str) {
   if not db.building.users.is_empty() { open(edit db, tx.now) }
 }
 
+// This asks the areas too, since data from the first release has nothing in `last_entered`.
 fn is_still_working(db: State, person: Str, now: Moment) -> Bool {
-  db.all_areas()
-    .any(((_, area)) => area.users.get(person) is some(since) and now < since + still_working_for)
+  is_recent(db.last_entered.get(person), now)
+    or db.all_areas().any(((_, area)) => is_recent(area.users.get(person), now))
+}
+
+fn is_recent(entered: Moment?, now: Moment) -> Bool {
+  entered is some(since) and now < since + still_working_for
 }
 
 fn clear_board(edit db: State, tx: Tx, forgotten: [Text]) {

@@ -27,6 +27,19 @@ test "whoever forgot to check out is off the board by morning, and a night owl i
   })
 }
 
+test "a night owl who has just finished in an area isn't taken to have forgotten" {
+  play(() => {
+    (shop, owl) = (small_workshop(), member("owl"))
+    owl.send(Server.presence.check_in())
+    wait(18h)
+    owl.send(Server.presence.enter(shop.wood))
+    wait(50m)
+    _ = owl.send(Server.presence.leave(shop.wood))
+    wait(20m)
+    expect who_is_in(owl) == ["owl"]
+  })
+}
+
 test "last night's last one out can't tick anything the next day" {
   play(() => {
     (shop, ann) = (small_workshop(), member("ann"))

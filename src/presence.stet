@@ -15,6 +15,7 @@ export mutation check_in(edit db: State, edit tx: Tx) { walk_in(edit db, access.
 fn walk_in(edit db: State, mark: Mark) {
   days.open(edit db, mark.at)
   db.building.enter(mark)
+  db.last_entered.put(mark.by, mark.at)
 }
 
 export mutation enter(edit db: State, edit tx: Tx, area_id: Text) {

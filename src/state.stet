@@ -21,6 +21,9 @@ pub type State {
   // Everyone who is checked in is using this, so its last one out is the workshop's.
   pub building: Area = Area { name: "Whole building" },
   pub areas: store.Table<Text, Area> = store.Table(),  // by id
+
+  // When each person last checked in or marked an area. An area forgets that once they've left it.
+  pub last_entered: store.Table<Text, Moment> = store.Table(),
   pub visits: store.Table<Text, Private<Visit>, store.InMemory, VisitIndexes> = store.Table(),
   pub nights: store.Table<Text, Private<Night>> = store.Table(),
   pub schedule: Schedule = Schedule {},
@@ -60,7 +63,8 @@ pub State is saved_state.Stored {
   // nothing is saved.
   fn rules(before: State, after: State, edit tx: saved_state.Tx) {
     // A new table won't compile until it's listed here.
-    State { names, building: _, areas, visits, nights, schedule, open_days: _ } = after
+    State { names, building: _, areas, last_entered: _, visits, nights, schedule, open_days: _ } =
+      after
     (caller, is_member, is_manager) =
       (copy tx.user_id, roles.is_member(tx.role), roles.is_manager(tx.role))
 
