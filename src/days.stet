@@ -42,8 +42,22 @@ fn is_recent(entered: Moment?, now: Moment) -> Bool {
 
 fn clear_board(edit db: State, tx: Tx, forgotten: [Text]) {
   require not forgotten.has(tx.user_id)  // No person asks for this change.
+  claim if (old db).is_valid() { db.is_valid() }
 
-  for (id, area) in db.areas.all().to_list() { db.areas.put(id, area.next_morning(forgotten)) }
+  rows = db.areas.all().to_list()
+  for done, (id, area) in rows {
+    invariant if (old db).is_valid() { db.is_valid() }
+    invariant every other: Text {
+      every person: Text {
+        if db.is_using(other, person) and forgotten.has(person) {
+          any i in done..rows.size { rows[i].0 == other }
+        }
+      }
+    }
+
+    db.areas.put(id, area.next_morning(forgotten))
+  }
+
   db.building = db.building.next_morning(forgotten)
 }
 

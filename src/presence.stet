@@ -47,7 +47,16 @@ export mutation check_out(edit db: State, edit tx: Tx) -> Bool {
 }
 
 fn walk_out(edit db: State, mark: Mark) {
-  for (id, area) in db.areas.all().to_list() {
+  claim every id: Text { not db.is_using(id, mark.by) }
+
+  rows = db.areas.all().to_list()
+  for done, (id, area) in rows {
+    invariant every other: Text {
+      if db.is_using(other, mark.by) {
+        any i in done..rows.size { rows[i].0 == other and rows[i].1.users.has(mark.by) }
+      }
+    }
+
     if area.users.has(mark.by) { db.areas.put(id, area.left_by(mark)) }
   }
 
@@ -73,7 +82,20 @@ export mutation check_out_other(_manager: Staff, edit db: State, edit tx: Tx, se
 pub fn take_off_board(edit db: State, edit tx: Tx, person: Str) {
   arrived = db.building.users.get(person) else return
   db.visits.insert(tx.new_id(), Private(person, Visit { arrived, left: none, ending: :by_manager }))
-  for (id, area) in db.areas.all().to_list() {
+  forget(edit db, person)
+}
+
+fn forget(edit db: State, person: Str) {
+  claim every id: Text { not db.is_using(id, person) }
+
+  rows = db.areas.all().to_list()
+  for done, (id, area) in rows {
+    invariant every other: Text {
+      if db.is_using(other, person) {
+        any i in done..rows.size { rows[i].0 == other and rows[i].1.users.has(person) }
+      }
+    }
+
     if area.users.has(person) { db.areas.put(id, area.without(person)) }
   }
 

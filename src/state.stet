@@ -137,15 +137,39 @@ pub State is saved_state.Stored {
         and nights.all_old_rows(before.nights, _ => false),
     )
     proved require kept_past
+
+    // Each change keeps the State valid by itself, without the guards in `invariants`.
+    if not tx.skips_proof {
+      proved require if before.is_valid() { after.is_valid() }
+    }
   }
 
+  // A release also runs this on the rows that it starts with, which is where that proof begins.
   fn invariants(_before: State, after: State, edit checks: saved_state.Checks) {
-    State { building, areas, .. } = after
-    are_checked_in =
-      areas.all().values().all(area => area.users.all((id, _) => building.users.has(id)))
-    checks.guard_rule("nobody is in an area without being checked in", are_checked_in)
+    checks.guard_rule("nobody is in an area without being checked in", after.are_users_checked_in())
   }
 }
+
+// Nobody is in an area without being checked in.
+pub spec fn State.is_valid(self) -> Bool {
+  every id: Text {
+    every person: Text {
+      if @is_using(id, person) { @building.users.has(person) }
+    }
+  }
+}
+
+pub spec fn State.is_using(self, id: Str, person: Str) -> Bool {
+  @areas.row(id) is some(area) and area.users.has(person)
+}
+
+fn State.are_users_checked_in(self) -> Bool {
+  claim if result { @is_valid() }
+
+  @areas.all().to_list().all(((_, area)) => area.users.all((id, _) => @building.users.has(id)))
+}
+
+pub proof fn new_state_is_valid() { claim State {}.is_valid() }
 
 // This stands in for an area before it's added, and after it's removed.
 const nowhere = Area { name: "Nowhere" }
