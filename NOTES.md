@@ -7,8 +7,8 @@
 - **Does anyone work all night?** When the day ends, anyone who hasn't checked in or entered an area for four hours is taken to have forgotten, and is checked out. If they're really there, they have to mark their areas again.
 
 ## Rules that always hold
-1. Entering an area makes its finished chores due again.
-2. Nobody ticks a chore in an area that someone else is using, or ticks one in another's name.
+1. Entering an area makes its finished chores due again, and starts a new round, so that a tick from before then is refused.
+2. Nobody ticks, unticks or passes on a chore in an area that someone else is using, in another's name, or before they've been let in. Nobody changes another's note.
 3. Whoever empties the workshop by checking out is recorded as last, and nobody else is. So of two people who check out at once, exactly one is last.
 4. The last one out is shown every chore that remains, and none that someone else has done.
 5. Nobody is in an area without being checked in.

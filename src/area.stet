@@ -95,12 +95,25 @@ pub fn Area.tick(edit self, chore_id: Str, round: Int, mark: Mark) {
     any chore in @chores { chore.id == chore_id and chore.status is :done(_) }
   }
 
+  claim @chores.size == (old @chores).size
+  claim every i in 0..@chores.size {
+    @chores[i] == (old @chores)[i]
+      or (@chores[i].id == chore_id
+        and @chores[i] == Chore { ..(old @chores)[i], status: :done(mark) })
+  }
+
   @check_can_close(mark.by, round)
   position = @position_of(chore_id)
   if not @chores[position].is_done() { @chores[position].status = :done(mark) }
 }
 
 pub fn Area.untick(edit self, chore_id: Str, round: Int, person: Str) {
+  claim @chores.size == (old @chores).size
+  claim every i in 0..@chores.size {
+    @chores[i] == (old @chores)[i]
+      or (@chores[i].id == chore_id and @chores[i] == Chore { ..(old @chores)[i], status: :due })
+  }
+
   @check_can_close(person, round)
   position = @position_of(chore_id)
   if @chores[position].is_done() { @chores[position].status = :due }

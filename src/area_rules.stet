@@ -4,22 +4,77 @@
 import ./area { Area }
 import ./chore { Chore }
 
-pub fn entering_makes_chores_due(before: Area, after: Area, _caller: Str) -> Bool {
-  after.users.all((id, _) => before.users.has(id))
-    or after.chores.all(chore => chore.status is not :done(_))
+pub fn entering_makes_chores_due(before: Area, after: Area, caller: Str) -> Bool {
+  nobody_enters(before, after, caller) or after.chores.all(chore => chore.status is :due)
 }
 
-// A new tick is in the caller's name, and nobody else is there.
+// If an entry kept the round, a tick from before it would still be accepted.
+pub fn each_entry_starts_a_round(before: Area, after: Area, caller: Str) -> Bool {
+  after.round == if nobody_enters(before, after, caller) { before.round } else { before.round +% 1 }
+}
+
+// A chore that's newly ticked or passed on is in the caller's name, and nobody else is there.
 pub fn is_only_closed_when_free(before: Area, after: Area, caller: Str) -> Bool {
-  is_free = before.users.all((id, _) => id == caller) and after.users.all((id, _) => id == caller)
-  after.chores.all(chore => match chore.status {
-    :done(mark) => (is_free and mark.by == caller) or has_status_of(before, chore)
-    else => true
+  is_free = is_free_for(before, caller) and is_free_for(after, caller)
+  after.chores.all(chore => {
+    has_status_of(before, chore)
+      or chore.status is :due
+      or (is_free and is_signed_by(chore, caller))
   })
 }
 
+fn is_signed_by(chore: Chore, person: Str) -> Bool {
+  match chore.status {
+    :done(mark) => mark.by == person
+    :passed_on(mark) => mark.by == person
+    :due => false
+  }
+}
+
+// That covers unticking and notes too.
+pub fn is_left_alone_while_in_use(before: Area, after: Area, caller: Str) -> Bool {
+  is_free_for(before, caller) or nobody_works_on_chores(before, after, caller)
+}
+
+// Unless someone enters, each chore keeps its status and its notes. Chores may come and go.
+pub fn nobody_works_on_chores(before: Area, after: Area, caller: Str) -> Bool {
+  not nobody_enters(before, after, caller)
+    or after.chores.all(chore => has_progress_of(before, chore) or is_added(before, after, chore))
+}
+
+// Other people's notes only go when a chore that was done falls due again.
+pub fn keeps_others_notes(before: Area, after: Area, caller: Str) -> Bool {
+  someone_enters = not nobody_enters(before, after, caller)
+  after.chores.all(chore => {
+    before.chores.any(was => {
+      is_cleared = someone_enters and was.status is :done(_) and chore.notes.is_empty()
+      was.id == chore.id and (is_cleared or differ_only_in_notes_by(was, chore, caller))
+    }) or is_added(before, after, chore)
+  })
+}
+
+fn differ_only_in_notes_by(was: Chore, now: Chore, person: Str) -> Bool {
+  was.notes.all(note => note.mark.by == person or now.notes.has(note))
+    and now.notes.all(note => note.mark.by == person or was.notes.has(note))
+}
+
+fn is_free_for(area: Area, person: Str) -> Bool { area.users.all((id, _) => id == person) }
+
 fn has_status_of(area: Area, chore: Chore) -> Bool {
   area.chores.any(other => other.id == chore.id and other.status == chore.status)
+}
+
+fn has_progress_of(area: Area, chore: Chore) -> Bool {
+  area.chores.any(
+    other => other.id == chore.id and other.status == chore.status and other.notes == chore.notes
+  )
+}
+
+// A new chore is blank, and doesn't take the place of another.
+fn is_added(before: Area, after: Area, chore: Chore) -> Bool {
+  chore.status is :due
+    and chore.notes.is_empty()
+    and before.chores.all(was => has_progress_of(after, was))
 }
 
 // If the caller was in it and now nobody is, they're recorded as last.

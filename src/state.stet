@@ -77,11 +77,35 @@ pub State is saved_state.Stored {
     )
     proved require kept_due_again
 
+    kept_rounds = tx.keeps_rule(
+      "each entry starts a new round, and nothing else does",
+      in_every_kept_area(before, after, caller, area_rules.each_entry_starts_a_round),
+    )
+    proved require kept_rounds
+
     kept_closing = tx.keeps_rule(
-      "nobody ticks a chore in an area that someone else is using, or in another's name",
+      "nobody ticks or passes on a chore in an area that someone else is using, or in another's name",
       in_every_area(before, after, caller, area_rules.is_only_closed_when_free),
     )
     proved require kept_closing
+
+    kept_left_alone = tx.keeps_rule(
+      "nobody unticks a chore or changes its notes in an area that someone else is using",
+      in_every_area(before, after, caller, area_rules.is_left_alone_while_in_use),
+    )
+    proved require kept_left_alone
+
+    kept_notes = tx.keeps_rule(
+      "nobody writes or removes another's note",
+      in_every_area(before, after, caller, area_rules.keeps_others_notes),
+    )
+    proved require kept_notes
+
+    kept_members_only = tx.keeps_rule(
+      "only a member works on chores",
+      is_member or in_every_area(before, after, caller, area_rules.nobody_works_on_chores),
+    )
+    proved require kept_members_only
 
     kept_recorded = tx.keeps_rule(
       "whoever leaves an area empty is recorded as last",
@@ -186,6 +210,20 @@ fn in_every_area(
       before.areas,
       (_, was, now) => rule(was else nowhere, now else nowhere, caller),
     )
+}
+
+// The same, leaving out an area that's added or removed.
+fn in_every_kept_area(
+  before: State,
+  after: State,
+  caller: Str,
+  rule: fn(Area, Area, Str) -> Bool,
+) -> Bool {
+  rule(before.building, after.building, caller)
+    and after.areas.all_changes(before.areas, (_, was, now) => match (was, now) {
+      (some(old_area), some(new_area)) => rule(old_area, new_area, caller)
+      else => true
+    })
 }
 
 // The id by which the page names the building, as it would any other area.

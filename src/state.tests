@@ -3,10 +3,12 @@
 import ./area { mark, used_by }
 import ./chore
 
-// Ann and Bo are checked in. Ann is in the wood shop, and has ticked its first chore.
+// Ann and Bo are checked in. Ann is in the wood shop, and has ticked its first chore. The second
+// has a note from her.
 fn sample_state() -> State {
   var sample = State { building: used_by(["ann", "bo"]) }, wood = used_by(["ann"])
   wood.tick("saw", wood.round, mark("ann"))
+  wood.chores[1].notes.push(note_by("ann"))
   sample.areas.insert("wood", wood)
   visit = Visit { arrived: Moment.epoch(), left: none, ending: :by_manager }
   sample.visits.insert("1", Private("ann", visit))
@@ -16,6 +18,8 @@ fn sample_state() -> State {
   sample.nights.insert("1", Private(records.managers, night))
   sample
 }
+
+fn note_by(person: Str) -> chore.Note { chore.Note { mark: mark(person), text: "It's jammed" } }
 
 // Returns the name of the rule that stops `caller` from making this edit, or "" if none does.
 fn broken_rule(caller: Str, role: Role = :member, make_edit: fn(edit State)) -> Text {
@@ -47,6 +51,48 @@ test "not even a manager can close an area that someone else is using, or tick f
   expect broken_in_wood("ann", role, wood => { wood.chores[1].status = anns }) == ""
   expect broken_in_wood(each("ann", "bo"), role, wood => { wood.chores[1].status = bos })
     .contains("nobody ticks")
+}
+
+test "each entry starts a new round, and nothing else does" {
+  expect broken_in_wood("ann", wood => { wood.round += 1 }).contains("new round")
+  keeps_round = broken_in_wood("bo", wood => {
+    wood.enter(mark("bo"))
+    wood.round -= 1
+  })
+
+  expect keeps_round.contains("new round")
+}
+
+test "a chore isn't passed on around someone else, or in their name" {
+  role = each(Role.member, Role.manager)
+  expect broken_in_wood("ann", role, wood => wood.chores[1].pass_on(mark("ann"), "Sorry")) == ""
+  expect broken_in_wood(each("ann", "bo"), role, wood => wood.chores[1].pass_on(mark("bo"), ""))
+    .contains("passes on")
+}
+
+test "a chore isn't unticked or given a note around someone else" {
+  role = each(Role.member, Role.manager)
+  expect broken_in_wood("ann", role, wood => { wood.chores[0].status = :due }) == ""
+  expect broken_in_wood("bo", role, wood => { wood.chores[0].status = :due }).contains("unticks")
+  expect broken_in_wood("bo", role, wood => wood.chores[1].notes.push(note_by("bo")))
+    .contains("unticks")
+}
+
+test "nobody writes or removes another's note" {
+  expect broken_in_wood("ann", wood => wood.chores[1].notes.clear()) == ""
+  expect broken_in_wood("ann", wood => wood.chores[1].notes.push(note_by("bo")))
+    .contains("another's note")
+  wipes_on_entering = broken_in_wood("bo", wood => {
+    wood.enter(mark("bo"))
+    wood.chores[1].notes.clear()
+  })
+
+  expect wipes_on_entering.contains("another's note")
+}
+
+test "only a member works on chores" {
+  expect broken_in_wood("ann", :waiting, wood => { wood.chores[0].status = :due })
+    .contains("only a member works")
 }
 
 test "whoever leaves an area empty is recorded as last, and nobody else is" {
