@@ -63,6 +63,10 @@ pub fn Area.without(self, person: Str) -> Area {
 
 // Yesterday's last one out no longer answers for it.
 pub fn Area.next_morning(take self, forgotten: [Text]) -> Area {
+  claim every id: Text {
+    result.users.has(id) == (@users.has(id) and not forgotten.has(id))
+  }
+
   Area { ..self, users: @users.filter((id, _) => not forgotten.has(id)), last_out: none }
 }
 

@@ -89,6 +89,12 @@ pub fn last_out_was_alone(before: Area, after: Area, caller: Str) -> Bool {
   before.last_out == mark or (mark.by == caller and was_alone)
 }
 
+pub fn last_out_stays(before: Area, after: Area, caller: Str) -> Bool {
+  before.last_out is none
+    or after.last_out == before.last_out
+    or not nobody_enters(before, after, caller)
+}
+
 pub fn only_caller_enters(before: Area, after: Area, caller: Str) -> Bool {
   after.users.all((id, _) => before.users.has(id) or id == caller)
 }

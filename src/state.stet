@@ -6,6 +6,7 @@ import server/saved_state
 import server/store
 import ./area { Area }
 import ./area_rules
+import ./day_rules
 import ./records { Night, Visit, VisitIndexes }
 import ./roles { Role }
 import ./schedule { OpenDay, Schedule }
@@ -63,7 +64,7 @@ pub State is saved_state.Stored {
   // nothing is saved.
   fn rules(before: State, after: State, edit tx: saved_state.Tx) {
     // A new table won't compile until it's listed here.
-    State { names, building: _, areas, last_entered: _, visits, nights, schedule, open_days: _ } =
+    State { names, building: _, areas, last_entered, visits, nights, schedule, open_days: _ } =
       after
     (caller, is_member, is_manager) =
       (copy tx.user_id, roles.is_member(tx.role), roles.is_manager(tx.role))
@@ -126,14 +127,37 @@ pub State is saved_state.Stored {
     )
     proved require kept_entering
 
-    is_day_over = before.open_days.get(today) is some(day) and day.ends <= tx.now
+    kept_entry_time = tx.keeps_rule(
+      "the time of each person's latest entry is kept",
+      last_entered.all_changes(
+        before.last_entered,
+        (id, _, time) => id == caller and time == tx.now,
+      )
+        and (last_entered.get(caller) == tx.now
+          or in_every_area(before, after, caller, area_rules.nobody_enters)),
+    )
+    proved require kept_entry_time
+
+    ends_day = day_rules.ends_day(before, after, tx.now)
+    only_idle_leave = in_every_area(
+      before,
+      after,
+      caller,
+      (was, now, _) => day_rules.only_idle_leave(before, was, now, tx.now),
+    )
     kept_leaving = tx.keeps_rule(
-      "only a manager, or the end of the day, takes someone else off the board",
+      "only a manager takes someone else off the board, or the end of the day if they're idle",
       is_manager
-        or is_day_over
+        or (ends_day and only_idle_leave)
         or in_every_area(before, after, caller, area_rules.only_caller_leaves),
     )
     proved require kept_leaving
+
+    kept_last_out = tx.keeps_rule(
+      "the last one out stays recorded until someone enters or the day ends",
+      ends_day or in_every_kept_area(before, after, caller, area_rules.last_out_stays),
+    )
+    proved require kept_last_out
 
     same_areas =
       areas.all_changes(before.areas, (_, was, now) => was is not none and now is not none)
@@ -239,5 +263,16 @@ pub fn State.put_area(edit self, id: Str, take area: Area) {
 
 // The building comes last, since locking it does.
 pub fn State.all_areas(self) -> List<(Text, Area)> {
+  claim any (id, area) in result { id == building_id and identical(area, @building) }
+  claim every id: Text {
+    if @areas.row(id) is some(area) {
+      any row in result { row.0 == id and identical(row.1, area) }
+    }
+  }
+
+  claim every (id, area) in result {
+    (id == building_id and identical(area, @building)) or identical(@areas.row(id), some(area))
+  }
+
   @areas.all().to_list() + [(building_id, @building)]
 }

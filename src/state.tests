@@ -2,14 +2,21 @@
 // rule were weakened or removed.
 import ./area { mark, used_by }
 import ./chore
+import ./days
 
-// Ann and Bo are checked in. Ann is in the wood shop, and has ticked its first chore. The second
-// has a note from her.
+// When the sample's day ends.
+const closing_time = Moment.epoch() + 4h
+
+// Ann, Bo and a night owl are checked in, and Bo was last out of the metal shop. Ann is in the wood
+// shop, where she has ticked the first chore and left a note on the second.
 fn sample_state() -> State {
-  var sample = State { building: used_by(["ann", "bo"]) }, wood = used_by(["ann"])
+  var sample = State { building: used_by(["ann", "bo", "owl"]) }, wood = used_by(["ann"])
   wood.tick("saw", wood.round, mark("ann"))
   wood.chores[1].notes.push(note_by("ann"))
   sample.areas.insert("wood", wood)
+  sample.areas.insert("metal", used_by(["bo"]).left_by(mark("bo")))
+  for person in ["ann", "bo", "cy"] { sample.last_entered.put(person, Moment.epoch()) }
+  sample.last_entered.put("owl", closing_time - 4h + 1ms)
   visit = Visit { arrived: Moment.epoch(), left: none, ending: :by_manager }
   sample.visits.insert("1", Private("ann", visit))
   day = sample.schedule.day_at(Moment.epoch())
@@ -22,9 +29,14 @@ fn sample_state() -> State {
 fn note_by(person: Str) -> chore.Note { chore.Note { mark: mark(person), text: "It's jammed" } }
 
 // Returns the name of the rule that stops `caller` from making this edit, or "" if none does.
-fn broken_rule(caller: Str, role: Role = :member, make_edit: fn(edit State)) -> Text {
+fn broken_rule(
+  caller: Str,
+  role: Role = :member,
+  now: Moment = Moment.epoch(),
+  make_edit: fn(edit State),
+) -> Text {
   before = sample_state()
-  var after = copy before, tx = saved_state.fake_tx(caller, Moment.epoch(), role.rank())
+  var after = copy before, tx = saved_state.fake_tx(caller, now, role.rank())
   make_edit(edit after)
   saved_state.run_rules(before, after, edit tx)
   if tx.broken_rule is some(rule) { "{rule.text()}" } else { "" }
@@ -101,6 +113,7 @@ test "whoever leaves an area empty is recorded as last, and nobody else is" {
   expect broken_in_wood("bo", :manager, wood => wood.leave(mark("ann"))).contains("nobody else")
   pushes_ahead = broken_rule("bo", :manager, current => {
     current.building.forget("ann")
+    current.building.forget("owl")
     current.building.leave(mark("bo"))
   })
 
@@ -115,6 +128,45 @@ test "only a member goes on the board, and only by their own hand" {
 test "a member can't take someone else off the board" {
   expect broken_in_wood("bo", :manager, wood => wood.forget("ann")) == ""
   expect broken_in_wood(each("bo", ""), wood => wood.forget("ann")).contains("off the board")
+}
+
+// Ends the day as it should be, apart from this further edit.
+fn broken_by_ending(make_edit: fn(edit State)) -> Text {
+  broken_rule("", :waiting, closing_time, current => {
+    var tx = saved_state.fake_tx("", closing_time)
+    days.end(edit current, edit tx, today)
+    make_edit(edit current)
+  })
+}
+
+test "a day that's over doesn't let just any change take someone off the board" {
+  takes_ann_off = broken_rule(each("bo", ""), now: closing_time, current => {
+    _ = current.areas.update("wood", wood => wood.forget("ann"))
+  })
+
+  expect takes_ann_off.contains("off the board")
+}
+
+test "the end of the day can't take off someone who is still working" {
+  expect broken_by_ending(_ => {}) == ""
+  expect broken_by_ending(current => current.building.forget("owl")).contains("off the board")
+}
+
+test "the time of each person's latest entry is kept" {
+  expect broken_rule("bo", :manager, current => current.last_entered.remove("owl"))
+    .contains("latest entry")
+  expect broken_rule("di", current => current.building.enter(mark("di"))).contains("latest entry")
+}
+
+test "the last one out stays recorded until someone enters" {
+  erases = broken_rule("bo", :manager, each(Moment.epoch(), closing_time), current => {
+    _ = current.areas.update("metal", metal => { metal.last_out = none })
+  })
+
+  expect erases.contains("stays recorded")
+  expect broken_rule("ann", current => {
+    _ = current.areas.update("metal", metal => metal.enter(mark("ann")))
+  }) == ""
 }
 
 test "only a manager sets up the workshop" {

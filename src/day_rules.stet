@@ -1,0 +1,21 @@
+// How a day may end. `State.rules` asks these about every change. They share no code with
+// days.stet, which ends it, and they have their own copy of its four hours.
+import ./area { Area }
+import ./state { State, today }
+
+// Whether this change closes a day whose time has come.
+pub fn ends_day(before: State, after: State, now: Moment) -> Bool {
+  is_overdue(before, now) and not is_overdue(after, now)
+}
+
+fn is_overdue(db: State, now: Moment) -> Bool {
+  db.open_days.get(today) is some(day) and day.ends <= now
+}
+
+// Nobody goes from this area who has entered it, or anywhere else, in the last four hours.
+pub fn only_idle_leave(db: State, before: Area, after: Area, now: Moment) -> Bool {
+  before.users.all((id, since) => {
+    latest = db.last_entered.get(id) else since
+    after.users.has(id) or (since + 4h <= now and latest + 4h <= now)
+  })
+}
