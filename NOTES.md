@@ -15,6 +15,7 @@
 6. Only you can put yourself on the board, and only once you've been let in. Only you or a manager can take you off it, or the end of the day if you haven't checked in or entered an area for four hours.
 7. Only a manager changes the areas, the chores and the settings, and an area isn't removed while it's in use.
 8. A past visit or an overnight report is never changed.
+9. Each day that anyone was in ends with exactly one report for the managers, which has every chore that's undone in every area that's left empty.
 
 Who may see and do what:
 

@@ -12,6 +12,13 @@ fn is_overdue(db: State, now: Moment) -> Bool {
   db.open_days.get(today) is some(day) and day.ends <= now
 }
 
+// A day that doesn't end stays open. A manager may move its end, but only before that has come.
+pub fn keeps_day_open(before: State, after: State, now: Moment, is_manager: Bool) -> Bool {
+  was = before.open_days.get(today) else return true
+  day = after.open_days.get(today) else return false
+  day == was or (is_manager and now < was.ends and day.began == was.began)
+}
+
 // Nobody goes from this area who has entered it, or anywhere else, in the last four hours.
 pub fn only_idle_leave(db: State, before: Area, after: Area, now: Moment) -> Bool {
   before.users.all((id, since) => {

@@ -186,6 +186,18 @@ pub State is saved_state.Stored {
     )
     proved require kept_past
 
+    kept_one_report = tx.keeps_rule(
+      "a day that ends gets exactly one report, and there are no others",
+      nights.size() - before.nights.size() == if ends_day { 1 } else { 0 },
+    )
+    proved require kept_one_report
+
+    kept_day = tx.keeps_rule(
+      "a day stays open until it's reported",
+      ends_day or day_rules.keeps_day_open(before, after, tx.now, is_manager),
+    )
+    proved require kept_day
+
     // Each change keeps the State valid by itself, without the guards in `invariants`.
     if not tx.skips_proof {
       proved require if before.is_valid() { after.is_valid() }
@@ -195,12 +207,13 @@ pub State is saved_state.Stored {
   // A release also runs this on the rows that it starts with, which is where that proof begins.
   fn invariants(_before: State, after: State, edit checks: saved_state.Checks) {
     checks.guard_rule("nobody is in an area without being checked in", after.are_users_checked_in())
+    checks.guard_rule("a day is open whenever someone is in", after.has_day_if_in_use())
   }
 }
 
-// Nobody is in an area without being checked in.
+// Nobody is in an area without being checked in, or checked in on a day that won't be reported.
 pub spec fn State.is_valid(self) -> Bool {
-  every id: Text {
+  @has_day_if_in_use() and every id: Text {
     every person: Text {
       if @is_using(id, person) { @building.users.has(person) }
     }
@@ -211,8 +224,10 @@ pub spec fn State.is_using(self, id: Str, person: Str) -> Bool {
   @areas.row(id) is some(area) and area.users.has(person)
 }
 
+fn State.has_day_if_in_use(self) -> Bool { @building.users.is_empty() or @open_days.has(today) }
+
 fn State.are_users_checked_in(self) -> Bool {
-  claim if result { @is_valid() }
+  claim if result and @has_day_if_in_use() { @is_valid() }
 
   @areas.all().to_list().all(((_, area)) => area.users.all((id, _) => @building.users.has(id)))
 }

@@ -152,6 +152,28 @@ test "the end of the day can't take off someone who is still working" {
   expect broken_by_ending(current => current.building.forget("owl")).contains("off the board")
 }
 
+test "a day that ends gets exactly one report, and there are no others" {
+  extra = sample_state().nights.get("1") else panic("it's in the sample")
+  expect broken_by_ending(current => current.nights.insert("2", extra)).contains("one report")
+  expect broken_rule("bo", :manager, current => current.nights.insert("2", extra))
+    .contains("one report")
+  expect broken_rule("bo", :manager, closing_time, current => current.open_days.remove(today))
+    .contains("one report")
+  expect broken_rule("bo", :manager, closing_time, put_off_the_end).contains("one report")
+}
+
+fn put_off_the_end(edit current: State) {
+  _ = current.open_days.update(today, day => { day.ends += 1h })
+}
+
+test "a day stays open until it's reported" {
+  expect broken_rule("bo", :manager, put_off_the_end) == ""
+  expect broken_rule("bo", put_off_the_end).contains("stays open")
+  expect broken_rule("bo", :manager, current => current.open_days.remove(today))
+    .contains("stays open")
+  expect broken_by_ending(current => current.open_days.remove(today)).contains("a day is open")
+}
+
 test "the time of each person's latest entry is kept" {
   expect broken_rule("bo", :manager, current => current.last_entered.remove("owl"))
     .contains("latest entry")
