@@ -4,12 +4,10 @@ import server/backend { Tx }
 import server/private_rows { Private }
 import ./area { Area }
 import ./day_rules
-import ./records { AreaOvernight, managers, Night, Visit }
+import ./forgetful
+import ./records { AreaOvernight, managers, Night }
 import ./schedule { OpenDay }
 import ./state { State, today }
-
-// Someone who has entered an area this recently is taken to be working through the night.
-const still_working_for = 4h
 
 pub fn open(edit db: State, now: Moment) {
   if not db.open_days.has(today) { db.open_days.insert(today, db.schedule.day_at(now)) }
@@ -17,12 +15,6 @@ pub fn open(edit db: State, now: Moment) {
 
 pub fn end(edit db: State, edit tx: Tx, _key: Str) {
   claim day_rules.ends_day(old db, db, tx.now)
-  claim day_rules.only_idle_leave(old db, old db.building, db.building, tx.now)
-  claim every id: Text {
-    if (old db).areas.row(id) is some(was) {
-      db.areas.row(id) is some(area) and day_rules.only_idle_leave(old db, was, area, tx.now)
-    }
-  }
 
   // The report that's saved has what's undone in every area that's now empty.
   claim any id: Text {
@@ -35,63 +27,13 @@ pub fn end(edit db: State, edit tx: Tx, _key: Str) {
   day = db.open_days.get(today) else panic("a day that's due is there")
   if tx.now < day.ends { panic("a day isn't due before it ends") }
 
-  forgotten = db.building.users.keys().filter(person => not is_still_working(db, person, tx.now))
-  prove every person: Text {
-    if forgotten.has(person) { is_idle(old db, person, old tx.now) }
-  }
-
+  forgotten = forgetful.find(db, tx.now)
   (report_id, tonight) = (tx.new_id(), report(db, day, forgotten))
-  spec saved = tonight
-  db.nights.insert(report_id, Private(managers, tonight))
-  for person in forgotten {
-    visit = Visit { arrived: db.building.users[person], left: none, ending: :forgot }
-    db.visits.insert(tx.new_id(), Private(person, visit))
-  }
-
-  prove tx.now == old tx.now
-  prove identical(db.building, old db.building)
-  clear_board(edit db, tx, forgotten)
-  prove every person, _ in old db.building.users {
-    db.building.users.has(person) or is_idle(old db, person, tx.now)
-  }
-
+  forgetful.clear_board(edit db, edit tx, forgotten)
   db.open_days.remove(today)
   if not db.building.users.is_empty() { open(edit db, tx.now) }
-  prove tells_what_was_left(saved, old db, db)
-  prove db.nights.row(report_id) is some(stored)
-    and stored.read(private_rows.read_as(managers)) is some(night)
-    and identical(night, saved)
-}
-
-// This asks the areas too, since data from the first release has nothing in `last_entered`.
-fn is_still_working(db: State, person: Str, now: Moment) -> Bool {
-  claim if not result { is_idle(db, person, now) }
-
-  is_recent(db.last_entered.get(person), now)
-    or db.all_areas().any(((_, area)) => is_recent(area.users.get(person), now))
-}
-
-fn is_recent(entered: Moment?, now: Moment) -> Bool {
-  entered is some(since) and now < since + still_working_for
-}
-
-fn clear_board(edit db: State, tx: Tx, forgotten: [Text]) {
-  require not forgotten.has(tx.user_id)  // No person asks for this change.
-  claim every id: Text { is_cleared(old db, db, id, forgotten) }
-  claim every id: Text {
-    db.building.users.has(id) == ((old db).building.users.has(id) and not forgotten.has(id))
-  }
-
-  rows = db.areas.all().to_list()
-  for done, (id, area) in rows {
-    invariant every other: Text {
-      is_cleared(old db, db, other, forgotten) or any i in done..rows.size { rows[i].0 == other }
-    }
-
-    db.areas.put(id, area.next_morning(forgotten))
-  }
-
-  db.building = db.building.next_morning(forgotten)
+  prove tells_what_was_left(tonight, old db, db)
+  db.nights.insert(report_id, Private(managers, tonight))
 }
 
 // An area that someone is still working in hasn't been left, so it isn't reported.
@@ -148,21 +90,6 @@ spec fn is_report_of(part: AreaOvernight, area: Area) -> Bool {
   part.name == area.name
     and (every chore in area.chores { chore.status is :done(_) or part.chores.has(chore) })
     and (every chore in part.chores { area.chores.has(chore) })
-}
-
-spec fn is_idle(db: State, person: Str, now: Moment) -> Bool {
-  not is_recent(db.last_entered.row(person), now)
-    and not is_recent(db.building.users.get(person), now)
-    and every id: Text {
-      if db.areas.row(id) is some(area) { not is_recent(area.users.get(person), now) }
-    }
-}
-
-spec fn is_cleared(before: State, after: State, id: Str, forgotten: [Text]) -> Bool {
-  was = before.areas.row(id) else return after.areas.row(id) is none
-  after.areas.row(id) is some(area) and every person: Text {
-    area.users.has(person) == (was.users.has(person) and not forgotten.has(person))
-  }
 }
 
 spec fn is_left(area: Area, forgotten: [Text]) -> Bool {

@@ -17,8 +17,8 @@ import ./people
 import ./routes
 import ./state { database }
 
-// Nothing else can look inside a private row.
-claim never uses private_rows.read_as except [access.read_visit, access.night]
+// Nothing else can look inside a private row. The rules return nothing, so they can't show one.
+claim never uses private_rows.read_as except [access.read_visit, access.night, state.State.rules]
 
 fn main() {
   system.private_file_modes()  // so that this machine's other users can't read what it saves

@@ -8,9 +8,15 @@ import ./board { Arrival }
 import ./chore { Mark }
 import ./days
 import ./records { Visit }
+import ./roles { Role }
 import ./state { building_id, State }
 
-export mutation check_in(edit db: State, edit tx: Tx) { walk_in(edit db, access.mark(tx)) }
+export mutation check_in(edit db: State, edit tx: Tx) {
+  claim succeeds == (tx.role >= Role.member.rank())
+  claim if succeeds { db.building.users.has(tx.user_id) }
+
+  walk_in(edit db, access.mark(tx))
+}
 
 fn walk_in(edit db: State, mark: Mark) {
   days.open(edit db, mark.at)
@@ -19,6 +25,11 @@ fn walk_in(edit db: State, mark: Mark) {
 }
 
 export mutation enter(edit db: State, edit tx: Tx, area_id: Text) {
+  claim succeeds == (tx.role >= Role.member.rank() and (old db).area(area_id) is not none)
+  claim if succeeds {
+    db.area(area_id) is some(entered) and entered.users.has(tx.user_id)
+  }
+
   mark = access.mark(tx)
   walk_in(edit db, mark)
   var area = access.area(db, access.caller(tx), area_id)
@@ -37,6 +48,26 @@ export mutation leave(edit db: State, edit tx: Tx, area_id: Text) -> Bool {
 
 // Returns whether they were the last one out.
 export mutation check_out(edit db: State, edit tx: Tx) -> Bool {
+  spec person = old tx.user_id
+  spec was_alone = every id, _ in old db.building.users { id == person }
+  claim succeeds == (tx.role >= Role.member.rank() and (old db).building.users.has(person))
+
+  // The answer, the board and the book of visits all agree on who was last.
+  claim if succeeds { result == was_alone and not db.building.users.has(person) }
+  claim if succeeds {
+    db.building.last_out == if result { some(Mark { by: person, at: tx.now }) } else { none }
+  }
+
+  claim if succeeds {
+    any id: Text {
+      (old db).visits.row(id) is none
+        and db.visits.row(id) is some(stored)
+        and stored.read(private_rows.read_as(person)) is some(saved)
+        and saved.left == tx.now
+        and saved.ending == if result { :last_out } else { :checked_out }
+    }
+  }
+
   mark = access.mark(tx)
   arrived = db.building.users.get(mark.by) else fail calls.invalid("You're already checked out.")
   walk_out(edit db, mark)

@@ -186,6 +186,16 @@ pub State is saved_state.Stored {
     )
     proved require kept_past
 
+    kept_visits = tx.keeps_rule(
+      "a visit is booked as it ends, and only says “last out” of whoever is recorded as last",
+      visits.all_changes(
+        before.visits,
+        (_, _, now) => now is some(stored)
+          and matches_board(stored, before.building, after.building),
+      ),
+    )
+    proved require kept_visits
+
     kept_one_report = tx.keeps_rule(
       "a day that ends gets exactly one report, and there are no others",
       nights.size() - before.nights.size() == if ends_day { 1 } else { 0 },
@@ -233,6 +243,13 @@ fn State.are_users_checked_in(self) -> Bool {
 }
 
 pub proof fn new_state_is_valid() { claim State {}.is_valid() }
+
+pub fn matches_board(stored: Private<Visit>, before: Area, after: Area) -> Bool {
+  visit = stored.read(private_rows.read_as(stored.owner)) else return false
+  before.users.has(stored.owner)
+    and not after.users.has(stored.owner)
+    and (visit.ending is :last_out) == (after.last_out?.by == stored.owner)
+}
 
 // This stands in for an area before it's added, and after it's removed.
 const nowhere = Area { name: "Nowhere" }

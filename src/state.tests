@@ -120,6 +120,25 @@ test "whoever leaves an area empty is recorded as last, and nobody else is" {
   expect pushes_ahead.contains("nobody else")
 }
 
+// Bo books this visit, after checking out or without doing so. Others are still in.
+fn broken_by_booking(owner: Str, ending: records.Ending, does_leave: Bool = true) -> Text {
+  broken_rule("bo", current => {
+    if does_leave { current.building.leave(mark("bo")) }
+    current.visits.insert("2", Private(owner, Visit {
+      arrived: Moment.epoch(),
+      left: none,
+      ending,
+    }))
+  })
+}
+
+test "the book of visits agrees with the board" {
+  expect broken_by_booking("bo", :checked_out) == ""
+  expect broken_by_booking("bo", :last_out).contains("is booked")
+  expect broken_by_booking("bo", :checked_out, does_leave: false).contains("is booked")
+  expect broken_by_booking("cy", :checked_out).contains("is booked")
+}
+
 test "only a member goes on the board, and only by their own hand" {
   expect broken_in_wood("ann", :manager, wood => wood.enter(mark("bo"))).contains("own hand")
   expect broken_in_wood("bo", :waiting, wood => wood.enter(mark("bo"))).contains("own hand")

@@ -1,0 +1,105 @@
+// When a day ends, those who forgot to check out come off the board.
+import server/backend { Tx }
+import server/private_rows { Private }
+import ./area { Area }
+import ./day_rules
+import ./records { Visit }
+import ./state { State }
+
+// Someone who has entered an area this recently is taken to be working through the night.
+const still_working_for = 4h
+
+pub fn find(db: State, now: Moment) -> List<Text> {
+  claim every person: Text {
+    if result.has(person) { is_idle(db, person, now) }
+  }
+
+  db.building.users.keys().filter(person => not is_still_working(db, person, now))
+}
+
+// This asks the areas too, since data from the first release has nothing in `last_entered`.
+fn is_still_working(db: State, person: Str, now: Moment) -> Bool {
+  claim if not result { is_idle(db, person, now) }
+
+  is_recent(db.last_entered.get(person), now)
+    or db.all_areas().any(((_, area)) => is_recent(area.users.get(person), now))
+}
+
+fn is_recent(entered: Moment?, now: Moment) -> Bool {
+  entered is some(since) and now < since + still_working_for
+}
+
+// Its claims are what the proofs of `State.rules` need.
+pub fn clear_board(edit db: State, edit tx: Tx, forgotten: [Text]) {
+  require not forgotten.has(tx.user_id)  // No person asks for this change.
+  proved require every person: Text {
+    if forgotten.has(person) { is_idle(db, person, tx.now) }
+  }
+
+  claim day_rules.only_idle_leave(old db, old db.building, db.building, old tx.now)
+  claim every id: Text {
+    if (old db).areas.row(id) is some(was) {
+      db.areas.row(id) is some(area) and day_rules.only_idle_leave(old db, was, area, old tx.now)
+    }
+  }
+
+  claim every id: Text { is_cleared(old db, db, id, forgotten) }
+  claim are_booked_right(old db, db, old db.building)
+
+  clear_areas(edit db, forgotten)
+  evening = replace(edit db.building, db.building.next_morning(forgotten))
+  book_visits(edit db, edit tx, evening, forgotten)
+}
+
+fn clear_areas(edit db: State, forgotten: [Text]) {
+  claim every id: Text { is_cleared(old db, db, id, forgotten) }
+
+  rows = db.areas.all().to_list()
+  for done, (id, area) in rows {
+    invariant every other: Text {
+      is_cleared(old db, db, other, forgotten) or any i in done..rows.size { rows[i].0 == other }
+    }
+
+    db.areas.put(id, area.next_morning(forgotten))
+  }
+}
+
+// `evening` is the building as it was while they were still on the board.
+fn book_visits(edit db: State, edit tx: Tx, evening: Area, forgotten: [Text]) {
+  proved require db.building.last_out is none
+  proved require every person in forgotten { not db.building.users.has(person) }
+  claim are_booked_right(old db, db, evening)
+
+  for person in forgotten {
+    invariant are_booked_right(old db, db, evening)
+
+    stored = Private(person, Visit { arrived: evening.users[person], left: none, ending: :forgot })
+    prove state.matches_board(stored, evening, db.building)
+    db.visits.insert(tx.new_id(), stored)
+  }
+}
+
+// ## The terms that those claims use
+
+spec fn is_idle(db: State, person: Str, now: Moment) -> Bool {
+  not is_recent(db.last_entered.row(person), now)
+    and not is_recent(db.building.users.get(person), now)
+    and every id: Text {
+      if db.areas.row(id) is some(area) { not is_recent(area.users.get(person), now) }
+    }
+}
+
+spec fn is_cleared(before: State, after: State, id: Str, forgotten: [Text]) -> Bool {
+  was = before.areas.row(id) else return after.areas.row(id) is none
+  after.areas.row(id) is some(area) and every person: Text {
+    area.users.has(person) == (was.users.has(person) and not forgotten.has(person))
+  }
+}
+
+spec fn are_booked_right(before: State, after: State, evening: Area) -> Bool {
+  every id: Text {
+    identical(after.visits.row(id), before.visits.row(id))
+      or (after.visits.row(id) is some(stored)
+        and state.matches_board(stored, evening, after.building))
+  }
+}
