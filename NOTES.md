@@ -10,7 +10,7 @@
 1. Entering an area makes its finished chores due again, and starts a new round, so that a tick from before then is refused.
 2. Nobody ticks, unticks or passes on a chore in an area that someone else is using, in another's name, or before they've been let in. Nobody changes another's note.
 3. Whoever empties the workshop by checking out is recorded as last, and nobody else is. So of two people who check out at once, exactly one is last. The check-out's answer and the book of visits say the same, and the record stays until someone enters or the day ends.
-4. The last one out is shown every chore that remains, and none that someone else has done.
+4. The last one out is shown every chore that remains, and none that someone else has done. Anyone else is given just the chores of the areas that they were last to use.
 5. Nobody is in an area without being checked in.
 6. Only you can put yourself on the board, and only once you've been let in. Only you or a manager can take you off it, or the end of the day if you haven't checked in or entered an area for four hours.
 7. Only a manager changes the areas, the chores and the settings, and an area isn't removed while it's in use.

@@ -6,6 +6,7 @@ import ./area { Area }
 import ./board { Stamp }
 import ./chore { Chore, Details, Remark }
 import ./duty { Duty }
+import ./roles { Role }
 import ./state { building_id, State }
 
 pub type Progress = due | passed_on(Stamp) | done(Stamp)
@@ -13,6 +14,8 @@ pub data ShownNote { author: Text, text: Text }
 pub data ShownChore { key id: Text, details: Details, progress: Progress, notes: List<ShownNote> }
 
 pub fn ShownChore.new(db: State, chore: Chore) -> ShownChore {
+  claim shows(result, chore)
+
   ShownChore {
     id: chore.id,
     details: chore.details,
@@ -39,6 +42,15 @@ pub data Checklist {
 }
 
 fn Checklist.new(db: State, person: Str, area_id: Str, area: Area, chores: [Chore]) -> Checklist {
+  claim result.area_id == area_id and result.round == area.round
+  claim every chore in chores {
+    any shown in result.chores { shows(shown, chore) }
+  }
+
+  claim every shown in result.chores {
+    any chore in chores { shows(shown, chore) }
+  }
+
   Checklist {
     area_id,
     name: area.name,
@@ -62,22 +74,70 @@ pub data Leaving {
 }
 
 export query leaving(user: User, db: State, now: Now) -> Leaving {
+  claim succeeds == (user.role >= Role.member.rank())
+  claim if succeeds { result.is_last == duty.was_last_in(db.building, user.id) }
+
+  // Everyone is shown what's undone in the areas that fall to them.
+  claim if succeeds {
+    every id: Text {
+      if db.area(id) is some(area) and duty.falls_to(area, db.building, user.id) {
+        has_undone_of(result.own, id, area)
+      }
+    }
+  }
+
+  // For the last one out, that's every chore that remains anywhere.
+  claim if succeeds and result.is_last and db.is_valid() {
+    every id: Text {
+      if db.area(id) is some(area) { has_undone_of(result.own, id, area) }
+    }
+  }
+
+  // Nobody is given another's area, or a chore that someone else has done.
+  claim if succeeds {
+    every list in result.own { is_fairly_given(db, list, user.id) }
+  }
+
   member = access.member(user)
   building = access.area(db, member, building_id)
-  var shown = Leaving {
+  areas = access.areas(db, member)
+  Leaving {
     is_in: building.users.has(member.id),
     is_last: duty.is_last(building, member.id),
     others_in: others_in(db, building, member.id),
+    own: own_lists(db, areas, member.id, now),
+    spare: spare_lists(db, areas, member.id, now),
+  }
+}
+
+fn own_lists(db: State, areas: [(Text, Area)], person: Str, now: Moment) -> List<Checklist> {
+  claim every (id, area) in areas {
+    if duty.falls_to(area, db.building, person) { has_undone_of(result, id, area) }
   }
 
-  for (id, area) in access.areas(db, member) {
-    own = duty.own_chores(area, building, member.id, now)
-    spare = duty.spare_chores(area, building, member.id, now)
-    if not own.is_empty() { shown.own.push(Checklist(db, member.id, id, area, own)) }
-    if not spare.is_empty() { shown.spare.push(Checklist(db, member.id, id, area, spare)) }
+  claim every list in result {
+    any (id, area) in areas {
+      list.area_id == id and is_own_list(list, area, db.building, person)
+    }
   }
 
-  shown
+  var lists = List<Checklist>()
+  for (id, area) in areas {
+    chores = duty.own_chores(area, db.building, person, now)
+    if not chores.is_empty() { lists.push(Checklist(db, person, id, area, chores)) }
+  }
+
+  lists
+}
+
+fn spare_lists(db: State, areas: [(Text, Area)], person: Str, now: Moment) -> List<Checklist> {
+  var lists = List<Checklist>()
+  for (id, area) in areas {
+    chores = duty.spare_chores(area, db.building, person, now)
+    if not chores.is_empty() { lists.push(Checklist(db, person, id, area, chores)) }
+  }
+
+  lists
 }
 
 export query checklist(user: User, db: State, area_id: Text) -> Checklist {
@@ -109,4 +169,36 @@ export mutation pass_on(
   var area = access.area_to_close(db, access.caller(tx), area_id, :pass_on)
   area.pass_on(id, round, access.mark(tx), note)
   db.put_area(area_id, area)
+}
+
+// ## The terms that the claims use
+
+spec fn shows(shown: ShownChore, chore: Chore) -> Bool {
+  shown.id == chore.id
+    and shown.details == chore.details
+    and (shown.progress is :done(_)) == (chore.status is :done(_))
+}
+
+// Each is listed with the round in which a tick would be accepted.
+spec fn has_undone_of(lists: [Checklist], area_id: Str, area: Area) -> Bool {
+  every chore in area.chores {
+    chore.status is :done(_) or any list in lists {
+      list.area_id == area_id
+        and list.round == area.round
+        and any shown in list.chores { shows(shown, chore) }
+    }
+  }
+}
+
+spec fn is_fairly_given(db: State, list: Checklist, person: Str) -> Bool {
+  (list.area_id == building_id and is_own_list(list, db.building, db.building, person))
+    or (db.areas.row(list.area_id) is some(area) and is_own_list(list, area, db.building, person))
+}
+
+spec fn is_own_list(list: Checklist, area: Area, building: Area, person: Str) -> Bool {
+  duty.falls_to(area, building, person) and every shown in list.chores {
+    any chore in area.chores {
+      shows(shown, chore) and (if chore.status is :done(mark) { mark.by == person })
+    }
+  }
 }
