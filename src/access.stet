@@ -80,6 +80,8 @@ pub fn read_visit(user: User, stored: Private<Visit>) -> Visit? {
 }
 
 pub fn night(db: State, _manager: Staff, id: Str) -> Night? {
+  claim (result is not none) == (db.nights.row(id)?.owner == managers)
+
   stored = try db.nights.get(id)
   stored.read(private_rows.read_as(managers))
 }

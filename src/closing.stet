@@ -153,6 +153,17 @@ export mutation set_done(
   round: Int,
   is_done: Bool,
 ) {
+  spec person = old tx.user_id
+  claim succeeds
+    == (tx.role >= Role.member.rank()
+      and (old db).area(area_id) is some(was)
+      and is_open_to(was, id, round, person)
+      and (duty.falls_to(was, old db.building, person) or (old db).building.users.has(person)))
+  claim if succeeds {
+    db.area(area_id) is some(saved)
+      and any chore in saved.chores { chore.id == id and (chore.status is :done(_)) == is_done }
+  }
+
   var area = access.area_to_close(db, access.caller(tx), area_id, :tick)
   if is_done { area.tick(id, round, access.mark(tx)) } else { area.untick(id, round, tx.user_id) }
   db.put_area(area_id, area)
@@ -166,6 +177,13 @@ export mutation pass_on(
   round: Int,
   note: Remark,
 ) {
+  spec person = old tx.user_id
+  claim if succeeds {
+    (old db).area(area_id) is some(was)
+      and is_open_to(was, id, round, person)
+      and duty.falls_to(was, old db.building, person)
+  }
+
   var area = access.area_to_close(db, access.caller(tx), area_id, :pass_on)
   area.pass_on(id, round, access.mark(tx), note)
   db.put_area(area_id, area)
@@ -173,10 +191,16 @@ export mutation pass_on(
 
 // ## The terms that the claims use
 
-spec fn shows(shown: ShownChore, chore: Chore) -> Bool {
+pub spec fn shows(shown: ShownChore, chore: Chore) -> Bool {
   shown.id == chore.id
     and shown.details == chore.details
     and (shown.progress is :done(_)) == (chore.status is :done(_))
+}
+
+spec fn is_open_to(area: Area, chore_id: Str, round: Int, person: Str) -> Bool {
+  duty.is_free_for(area, person)
+    and round == area.round
+    and any chore in area.chores { chore.id == chore_id }
 }
 
 // Each is listed with the round in which a tick would be accepted.

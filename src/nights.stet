@@ -28,17 +28,40 @@ pub data Report {
 // The id `today` gives the day so far. With no id, or if that day has ended, this gives the latest
 // report that there is.
 export query report(manager: Staff, db: State, id: Text?) -> Report? {
+  // A manager who asks for a saved report is sent everything that it has as undone.
+  claim if id is some(asked)
+      and asked != today
+      and access.night(db, manager, asked) is some(saved) {
+    succeeds and result is some(shown) and shows_undone(shown.undone, saved)
+  }
+
+  if id is some(asked) and asked != today { return saved_report(db, manager, asked) }
   latest = access.latest_nights(db, manager, 1)
   if db.open_days.get(today) is some(day) and (id == today or latest.is_empty()) {
     return Report(db, today, days.report(db, day, []))
   }
 
-  chosen_id = if id is some(asked) and asked != today { asked } else { (try latest.first()).0 }
-  night = access.night(db, manager, chosen_id) else fail calls.not_found("There's no such report.")
-  Report(db, chosen_id, night)
+  saved_report(db, manager, (try latest.first()).0)
+}
+
+fn saved_report(db: State, manager: Staff, id: Str) -> Report {
+  night = access.night(db, manager, id) else fail calls.not_found("There's no such report.")
+  Report(db, id, night)
+}
+
+spec fn shows_undone(areas: [ReportedArea], night: Night) -> Bool {
+  every part in night.areas {
+    every chore in part.chores {
+      chore.status is :done(_) or any area in areas {
+        area.name == part.name and any shown in area.chores { closing.shows(shown, chore) }
+      }
+    }
+  }
 }
 
 fn Report.new(db: State, id: Str, night: Night) -> Report {
+  claim shows_undone(result.undone, night)
+
   Report {
     id,
     is_final: id != today,
@@ -54,6 +77,8 @@ fn Report.new(db: State, id: Str, night: Night) -> Report {
 fn names_of(db: State, ids: [Text]) -> List<Text> { ids.map(id => name_of(db, id)).sorted() }
 
 fn reported_areas(db: State, night: Night, is_done: Bool) -> List<ReportedArea> {
+  claim is_done or shows_undone(result, night)
+
   areas = night.areas.map(area => ReportedArea {
     name: area.name,
     last_users: names_of(db, area.last_users),

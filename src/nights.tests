@@ -62,6 +62,7 @@ test "a report outlasts the next morning's ticks, a removed area and a restart" 
     ann.send(Server.presence.check_in())
     go_home(ann)
     expect shop.manager.send(Server.nights.report(none))?.is_final == false
+    expect shop.manager.send(Server.nights.report("made-up")) fails e and e.kind is :not_found
     wait(24h)
     as_written = shop.manager.send(Server.nights.report(none))
     expect as_written?.undone.size == 3
