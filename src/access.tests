@@ -1,5 +1,6 @@
+import calls { Seen }
 import server/access_test { Customer }
-import server/scenarios { anonymous }
+import server/scenarios { Reply, TestClient, anonymous, wait }
 import server/two_worlds
 import ./account { joined, signed_in }
 import ./main { play }
@@ -34,7 +35,42 @@ test "only a manager can tell what a member's email address is" with scenarios {
       () => manager.post_call(Server.people.invite("Ann", "ann@example.com", :member)),
       () => manager.post_call(Server.people.invite("Ann", "amy@example.com", :member)),
     )
+
+    try_check_outs(bo)
   })
+}
+
+// The board shows who is in, and who was last out, so this asks on the day after.
+test "a member can't tell who came in yesterday" with scenarios {
+  set_time_limit(5m)
+  two_worlds.run(play, worlds => {
+    (shop, ann, bo, cy) =
+      (setup.small_workshop(), people.member("ann"), people.member("bo"), people.member("cy"))
+    _ = worlds.secretly_either(
+      owner: shop.manager,
+      outsiders: [bo],
+      () => come_and_go(ann, shop.wood),
+      () => come_and_go(cy, shop.wood),
+    )
+
+    wait(24h)
+    expect bo.send(Server.setup.load_sample()) fails e and e.kind is :forbidden
+    try_check_outs(bo)
+  })
+}
+
+fn come_and_go(client: TestClient, area_id: Str) -> Reply {
+  client.send(Server.presence.enter(area_id))
+  client.post_call(Server.presence.check_out())
+}
+
+// two_worlds can't make these up, since they need someone to be in.
+fn try_check_outs(outsider: TestClient) {
+  outsider.send(Server.presence.check_in())
+  seen = Seen.of(presence.board_of(outsider).people[0].arrival)
+  expect outsider.send(Server.presence.check_out_other(seen)) fails e and e.kind is :forbidden
+  expect presence.go_home(outsider)
+  outsider.send(Server.presence.check_in())
 }
 
 test "someone who hasn't been let in can't tell whether anyone is there" with scenarios {
@@ -65,6 +101,9 @@ fn set_up_users(name: Str) -> Customer {
   expect signed_out.post("/_calls/sign_out", "").status() == 204
   bench = manager.send(Server.setup.add_area("{name}'s bench"))
   manager.send(Server.setup.add_chore(bench, chore.Details { title: "Sweep" }))
+  manager.send(Server.setup.add_chore(bench, chore.Details { title: "Unplug the iron" }))
+  chores = member.send(Server.closing.checklist(bench)).chores
+  manager.send(Server.setup.move_chore(bench, chores[1].id, chores[0].id))
   member.send(Server.presence.enter(bench))
   Customer {
     people: [member],

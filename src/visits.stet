@@ -4,6 +4,7 @@ import server/backend { User }
 import ./access
 import ./account { name_of }
 import ./records { Ending }
+import ./roles { Role }
 import ./state { State }
 
 pub data VisitRow { key id: Text, name: Text, arrived: Moment, left: Moment?, ending: Ending }
@@ -17,6 +18,10 @@ const max_rows = 1_000
 
 // The visit that ended last comes first.
 export query latest(user: User, db: State) -> Book {
+  claim if succeeds and user.role < Role.manager.rank() {
+    every row in result.rows { db.visits.row(row.id)?.owner == user.id }
+  }
+
   var rows = access.latest_visits(db, user, max_rows + 1).filter_map(((id, stored)) => {
     visit = try access.read_visit(user, stored)
     name = name_of(db, stored.owner)

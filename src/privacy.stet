@@ -1,0 +1,70 @@
+// Proves that the queries which aren't just for managers keep their secrets. Nothing calls this
+// code. Each proof asks twice, with different secrets, and compares the replies and the refusals.
+import calls { CallError }
+import error
+import server/backend { Now, User }
+import ./board { Board }
+import ./closing { Checklist, Leaving }
+import ./roles { Role }
+import ./state { State }
+import ./visits { Book }
+
+// Add a case for each new query about the workshop that doesn't take `Staff`.
+pub type Query = board | leaving | checklist(area_id: Text) | visits
+
+type Outcome =
+  | board(Board)
+  | leaving(Leaving)
+  | checklist(Checklist)
+  | visits(Book)
+  | refused(CallError)
+  | failed(error.Error)
+
+fn ask(user: User, db: State, now: Now, asked: Query) -> Outcome {
+  match asked {
+    :board => Outcome.board(board.show(user, db))
+    :leaving => Outcome.leaving(closing.leaving(user, db, now))
+    :checklist(area_id) => Outcome.checklist(closing.checklist(user, db, area_id))
+    :visits => Outcome.visits(visits.latest(user, db))
+  } catch refusal {
+    match refusal {
+      CallError(reason) => :refused(reason)
+      error.Error(reason) => :failed(reason)
+    }
+  }
+}
+
+// Someone who hasn't been let in gets the same answer, whatever is saved.
+pub fn newcomer_learns_nothing(
+  user: User,
+  db: State,
+  other: State,
+  now: Now,
+  asked: Query,
+) -> ProofOnly<Bool> fails nothing {
+  claim result
+
+  if user.role >= Role.member.rank() { return proof_only(true) }
+  (first, second) = (ask(user, db, now, asked), ask(user, other, now, asked))
+  proof_only(identical(first, second))
+}
+
+// The board and the chores give away nothing from the tables of the past. `visits.latest` has to
+// read those, so it has a claim of its own.
+pub fn past_changes_no_reply(
+  user: User,
+  edit db: State,
+  other: State,
+  now: Now,
+  asked: Query,
+) -> ProofOnly<Bool> fails nothing {
+  claim result
+
+  if asked is :visits { return proof_only(true) }
+  first = ask(user, db, now, asked)
+  db.visits = copy other.visits
+  db.nights = copy other.nights
+  db.last_entered = copy other.last_entered
+  second = ask(user, db, now, asked)
+  proof_only(identical(first, second))
+}
