@@ -1,110 +1,224 @@
-// Three people do things in any order, and the server is compared with a plain model after each
-// step. The model shares no code with it.
-import server/scenarios { TestClient }
-import ./closing { pass, tick }
+// Three members and a manager do things in any order, while days pass and the server restarts.
+// After each step, everything that they can see is compared with the model in model.tests.
+import calls { Edit, Seen }
+import server/scenarios { TestClient, kill, start, wait }
+import ./board { Arrival }
+import ./chore { Details }
+import ./closing { ShownChore }
+import ./hours { Hours }
 import ./main { play }
-import ./people { member }
-import ./presence { go_home }
-import ./setup { small_workshop, Workshop }
+import ./model { Act, Job, Model, Order, Overnight, Place, Screens, Sheet, Who, Work }
+import ./nights { Report }
+import ./people { invited }
+import ./presence { board_of, go_home }
+import ./setup { AreaPlan, ChorePlan, small_workshop }
+import ./visits
 
-type Who = ann | bo | cy
-type Place = wood | metal | building
+// The real server, and the people who use it.
+type Scene {
+  manager: TestClient,
+  members: List<(TestClient, Text)>,
+  area_ids: List<Text>,
 
-table Job    | place: Place | title: Str {
-  sweep      | :wood        | "Sweep"
-  windows    | :wood        | "Shut windows"
-  compressor | :metal       | "Compressor off"
-  lock       | :building    | "Lock up"
+  // Each chore's id, its area's id and its round, as a person's screen last showed them.
+  shown: Map<(Who, Job), (Text, Text, Int)> = Map(),
 }
 
-type Step = enter(Place) | leave(Place) | tick(Job) | pass(Job)
-
-type Model {
-  using: Set<(Who, Place)> = Set(),
-  latest_to_leave: Map<Place, Who> = Map(),
-  done: Set<Job> = Set(),
+fn Scene.new() -> Scene {
+  shop = small_workshop()
+  members = Who.all.map(who => invited(who.name))
+  wait(14h + 30m)  // The model starts at 11:30 PM.
+  Scene { manager: shop.manager, members, area_ids: [shop.wood, shop.metal, state.building_id] }
 }
 
-fn Model.is_free_for(self, who: Who, place: Place) -> Bool {
-  Who.all.all(other => other == who or not @using.has((other, place)))
-}
+fn Scene.client(self, who: Who) -> TestClient { @members[Int(who)].0 }
+fn Scene.id_of(self, place: Place) -> Text { @area_ids[Int(place)] }
 
-fn Model.is_last_in(self, who: Who, place: Place) -> Bool {
-  @is_free_for(who, place) and (@using.has((who, place)) or @latest_to_leave.get(place) == who)
-}
-
-fn Model.owns(self, who: Who, job: Job) -> Bool {
-  @is_last_in(who, job.place) or @is_last_in(who, :building)
-}
-
-// Returns whether the step is allowed.
-fn Model.take_step(edit self, who: Who, step: Step) -> Bool {
-  is_in = @using.has((who, :building))
-  match step {
-    :enter(chosen) => for place in [Place.building, chosen] {
-      if @using.has((who, place)) { continue }
-      @using.add((who, place))
-      @done.retain(job => job.place != place)
-    }
-    :leave(chosen) => {
-      if chosen is :building and not is_in { return false }
-      for place in Place.all.filter(it => it == chosen or chosen is :building) {
-        if @using.swap_remove((who, place)) { @latest_to_leave[place] = who }
-      }
-    }
-    :tick(job) => {
-      if not (@owns(who, job) or (is_in and @is_free_for(who, job.place))) { return false }
-      @done.add(job)
-    }
-    :pass(job) => return @owns(who, job) and not @done.has(job)
-  }
-
-  true
-}
-
-fn id_of(shop: Workshop, place: Place) -> Text {
-  match place {
-    :wood => shop.wood
-    :metal => shop.metal
-    :building => state.building_id
-  }
-}
-
-fn send_step(shop: Workshop, client: TestClient, step: Step) {
-  match step {
-    :enter(:building) => client.send(Server.presence.check_in())
-    :enter(place) => client.send(Server.presence.enter(id_of(shop, place)))
-    :leave(:building) => _ = go_home(client)
-    :leave(place) => _ = client.send(Server.presence.leave(id_of(shop, place)))
-    :tick(job) => tick(client, id_of(shop, job.place), job.title)
-    :pass(job) => pass(client, id_of(shop, job.place), job.title)
-  }
-}
-
-fn is_accepted(shop: Workshop, client: TestClient, step: Step) -> Bool {
-  send_step(shop, client, step) catch refusal {
+fn is_accepted(send: fn() fails calls.CallError) -> Bool {
+  send() catch refusal {
     expect refusal.kind is :forbidden | :invalid
+      or refusal.kind is :not_found and is_about_removal(refusal.message)
     return false
   }
 
   true
 }
 
-test "after any steps, everyone is asked to do just what the model says" (steps: [(Who, Step); 25])
-    with scenarios {
-  set_time_limit(5m)
-  play(() => {
-    (shop, clients) = (small_workshop(), Who.all.map(who => member(who.name)))
-    var model = Model {}
-    for (actor, step) in steps {
-      expect is_accepted(shop, clients[Int(actor)], step) == model.take_step(actor, step)
-      for who in Who.all {
-        shown = clients[Int(who)].send(Server.closing.leaving())
-        undone = shown.own.flat_map(list => list.chores).filter(it => it.progress is not :done(_))
-        owed = Job.all.filter(job => model.owns(who, job) and not model.done.has(job))
-        expect undone.map(it => Text(it.details.title)) == owed.map(job => Text(job.title))
-        expect shown.is_last == model.is_last_in(who, :building)
-      }
+fn is_about_removal(message: Str) -> Bool {
+  message == "That area has been removed." or message == "That chore has been taken off the list."
+}
+
+// ## Members
+
+fn Scene.reload(edit self, who: Who) {
+  for card in cards(@client(who)) {
+    list = @client(who).send(Server.closing.checklist(card.id))
+    for job in Job.all {
+      listed = list.chores.first_where(it => it.details.title == job.title) else continue
+      @shown[(who, job)] = (listed.id, card.id, list.round)
     }
+  }
+}
+
+fn Scene.act(self, who: Who, act: Act) -> Bool {
+  client = @client(who)
+  is_accepted(() => match act {
+    :enter(:building) => client.send(Server.presence.check_in())
+    :enter(place) => client.send(Server.presence.enter(@id_of(place)))
+    :leave(:building) => _ = go_home(client)
+    :leave(place) => _ = client.send(Server.presence.leave(@id_of(place)))
+    :work(job, work) | :work_unseen(job, work) => @work(who, job, work)
+  })
+}
+
+fn Scene.work(self, who: Who, job: Job, work: Work) {
+  (id, area_id, round) = @shown.get((who, job)) else (Text("unseen"), @id_of(job.place), 0)
+  @client(who).send(match work {
+    :tick => Server.closing.set_done(id, area_id, round, true)
+    :untick => Server.closing.set_done(id, area_id, round, false)
+    :pass(excuse) => Server.closing.pass_on(id, area_id, round, excuse.text)
+  })
+}
+
+// ## The manager
+
+fn Scene.obey(edit self, order: Order) -> Bool { is_accepted(() => @send_order(order)) }
+
+fn Scene.send_order(edit self, order: Order) {
+  match order {
+    :check_out(who) => {
+      listed = board_of(@manager).people.first_where(it => it.name == who.name)?.arrival
+      arrival = listed else Arrival { person_id: @members[Int(who)].1, since: Moment.epoch() }
+      @manager.send(Server.presence.check_out_other(Seen.of(arrival)))
+    }
+    :remove_or_add(job) => if @plan_of(job) is some(plan) {
+      @manager.send(Server.setup.remove_chore(@id_of(job.place), Seen.of(plan)))
+    } else {
+      @manager.send(Server.setup.add_chore(@id_of(job.place), Details { title: job.title }))
+    }
+    :reword(job) => {
+      plan = @plan_of(job) else ChorePlan { id: "gone", details: Details { title: job.title } }
+      typed = Edit.of(plan.details, Details { ..plan.details, hint: "{plan.details.hint}!" })
+      _ = @manager.send(Server.setup.edit_chore(@id_of(job.place), plan.id, typed))
+    }
+    :move_last(job) =>
+      @manager.send(Server.setup.move_chore(@id_of(job.place), @plan_of(job)?.id else "gone", none))
+    :remove_or_add_metal_shop => if @area_plan(:metal) is some(plan) {
+      @manager.send(Server.setup.remove_area(Seen.of(plan)))
+    } else {
+      @area_ids[Int(Place.metal)] = @manager.send(Server.setup.add_area("Metal shop"))
+    }
+    :end_day_at(chosen) => {
+      saved = @manager.send(Server.hours.show())
+      _ = @manager.send(Server.hours.change(Edit.of(saved, Hours {
+        ..saved,
+        end_hour: chosen.hour,
+      })))
+    }
+  }
+}
+
+fn Scene.area_plan(self, place: Place) -> AreaPlan? {
+  @manager.send(Server.setup.areas()).first_where(it => it.id == @id_of(place))
+}
+
+fn Scene.plan_of(self, job: Job) -> ChorePlan? {
+  (try @area_plan(job.place)).chores.first_where(it => it.details.title == job.title)
+}
+
+// ## What people see
+
+fn Scene.screens(self) -> Screens {
+  Screens {
+    sheets: Who.all.map(who => sheet(@client(who))),
+    board: cards(@manager).map(
+      it => "{it.users.sorted().join(" ")}, {it.chores_left} left, last {it.last_out?.name else "nobody"}"
+    ),
+    visits: Who.all.map(
+      who => @client(who).send(Server.visits.latest()).rows.map(it => Text(it.ending.name))
+    ),
+    nights: @manager.send(Server.nights.history()).nights
+      .filter_map(row => @manager.send(Server.nights.report(row.id)).map(overnight)),
+  }
+}
+
+fn cards(client: TestClient) -> List<board.AreaCard> {
+  shown = board_of(client)
+  shown.areas + [shown.building]
+}
+
+fn sheet(client: TestClient) -> Sheet {
+  shown = client.send(Server.closing.leaving())
+  Sheet {
+    is_in: shown.is_in,
+    is_last: shown.is_last,
+    own: shown.own.flat_map(list => list.chores.map(line)),
+    spare: shown.spare.flat_map(list => list.chores.map(line)),
+  }
+}
+
+fn overnight(report: Report) -> Overnight {
+  Overnight {
+    day: report.date.day - 1,  // No run lasts beyond March.
+    last_out: report.last_out?.name,
+    forgotten: report.forgotten,
+    still_working: report.still_working,
+    undone: report.undone.flat_map(area => area.chores.map(line)),
+    done: report.done.flat_map(area => area.chores.map(line)),
+  }
+}
+
+fn line(shown: ShownChore) -> Text {
+  progress: Text = match shown.progress {
+    :due => "due"
+    :passed_on(stamp) => "passed on by {stamp.name}"
+    :done(stamp) => "done by {stamp.name}"
+  }
+
+  notes = shown.notes.map(note => "{note.author}: {note.text}").join(", ")
+  "{shown.details.title}{shown.details.hint}, {progress} ({notes})"
+}
+
+// ## The tests
+
+table Pause | hours: Int {
+  short     | 1
+  medium    | 3
+  long      | 17
+}
+
+type Event = order(Order) | pause(Pause) | restart
+
+// Most of what happens is what members do.
+data Turn { acts: [(Who, Act); 3], event: Event }
+
+fn take_turn(edit scene: Scene, edit plain: Model, turn: Turn) {
+  for (who, act) in turn.acts {
+    if act is :work(_, _) { scene.reload(who) }
+    expect scene.act(who, act) == plain.act(who, act)
+    expect scene.screens() == plain.screens()
+  }
+
+  match turn.event {
+    :order(order) => expect scene.obey(order) == plain.obey(order)
+    :pause(pause) => {
+      wait(1h * pause.hours)
+      plain.wait(pause.hours)
+    }
+    :restart => {
+      kill()
+      start([])
+    }
+  }
+
+  wait(2s)  // New hours may end the day, which is done in the background.
+  expect scene.screens() == plain.screens()
+}
+
+test "after any steps, everyone sees just what the model says" (turns: [Turn; 14]) with scenarios {
+  set_time_limit(10m)
+  play(() => {
+    var scene = Scene(), plain = Model.new()
+    for turn in turns { take_turn(edit scene, edit plain, turn) }
   })
 }

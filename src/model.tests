@@ -1,0 +1,290 @@
+// A plain model of the small workshop, written from SPEC.md and NOTES.md. It shares no code with
+// the server, which routes.tests compares with it.
+
+
+pub type Who = ann | bo | cy
+pub type Place = wood | metal | building
+
+pub table Job | place: Place | title: Str {
+  sweep       | :wood        | "Sweep"
+  windows     | :wood        | "Shut windows"
+  compressor  | :metal       | "Compressor off"
+  lock        | :building    | "Lock up"
+}
+
+pub table Excuse | text: Str {
+  jammed         | "It's jammed"
+  no_time        | "No time"
+  blank          | ""
+}
+
+pub type Work = tick | untick | pass(Excuse)
+
+// `work` reloads the person's screen first, and `work_unseen` goes by what it last showed.
+pub type Act = enter(Place) | leave(Place) | work(Job, Work) | work_unseen(Job, Work)
+
+pub table Closing | hour: u8 {
+  midnight        | 0
+  two             | 2
+  eight           | 8
+}
+
+// What the manager does.
+pub type Order =
+  | check_out(Who)
+  | remove_or_add(Job)
+  | reword(Job)
+  | move_last(Job)
+  | remove_or_add_metal_shop
+  | end_day_at(Closing)
+
+// What one person is shown as they leave, with a line for each chore.
+pub data Sheet { is_in: Bool, is_last: Bool, own: List<Text>, spare: List<Text> }
+
+pub data Overnight {
+  day: Int,  // The first Monday is 0.
+  last_out: Text?,
+  forgotten: List<Text>,
+  still_working: List<Text>,
+  undone: List<Text>,
+  done: List<Text>,
+}
+
+// Everything that anyone can see. `visits` has how each person's ended. Those and the nights are newest first.
+pub data Screens { sheets: List<Sheet>, board: List<Text>, visits: List<List<Text>>, nights: List<Overnight> }
+
+type Progress = due | passed(Who) | done(Who, Minute)
+data Task { job: Job, hint: Text = "", progress: Progress = :due, notes: List<(Who, Excuse)> = [], was_ticked_today: Bool = false }
+
+fn Task.is_done(self) -> Bool { @progress is :done(_, _) }
+
+fn Task.line(self) -> Text {
+  progress: Text = match @progress {
+    :due => "due"
+    :passed(who) => "passed on by {who.name}"
+    :done(who, _) => "done by {who.name}"
+  }
+
+  notes = @notes.map(((who, excuse)) => "{who.name}: {excuse.text}").join(", ")
+  "{@job.title}{@hint}, {progress} ({notes})"
+}
+
+// Counted from the start of the first Monday.
+type Minute = Int
+const hour = 60
+const whole_day = 24 * hour
+
+data Day { number: Int, began: Minute }
+
+pub type Model {
+  // Everything happens at half past the hour, so that nothing ties with the end of a day.
+  now: Minute = 23 * hour + 30,
+  end_hour: Int = 4,
+  day: Day? = none,
+  places: List<Place> = [:wood, :metal, :building],
+  tasks: List<Task> = Job.all.map(job => Task { job }),
+  using: Set<(Who, Place)> = Set(),
+  last_entered: Map<Who, Minute> = Map(),
+  last_out: Map<Place, Who> = Map(),
+  up_to_date: Set<(Who, Job)> = Set(),
+  visits: List<List<Text>> = [[], [], []],
+  nights: List<Overnight> = [],
+}
+
+pub fn Model.new() -> Model { Model {} }
+
+fn Model.users(self, place: Place) -> List<Who> { Who.all.filter(who => @using.has((who, place))) }
+fn Model.is_in(self, who: Who) -> Bool { @using.has((who, Place.building)) }
+fn Model.is_free_for(self, who: Who, place: Place) -> Bool { @users(place).all(it => it == who) }
+
+fn Model.is_last_in(self, who: Who, place: Place) -> Bool {
+  @users(place) == [who] or @last_out.get(place) == who
+}
+
+fn Model.owns(self, who: Who, job: Job) -> Bool {
+  @is_last_in(who, job.place) or @is_last_in(who, :building)
+}
+
+// ## Members
+
+// Returns whether it's allowed.
+pub fn Model.act(edit self, who: Who, act: Act) -> Bool {
+  match act {
+    :enter(chosen) => @enter(who, chosen)
+    :leave(chosen) => @leave(who, chosen)
+    :work_unseen(job, work) => @work(who, job, work)
+    :work(job, work) => {
+      @reload(who)
+      @work(who, job, work)
+    }
+  }
+}
+
+pub fn Model.reload(edit self, who: Who) {
+  for task in @tasks { @up_to_date.add((who, task.job)) }
+}
+
+fn Model.enter(edit self, who: Who, chosen: Place) -> Bool {
+  if not @places.has(chosen) { return false }
+  if @day is none { @day = Day { number: @day_of(@now), began: @now } }
+  @last_entered[who] = @now
+  for place in [Place.building, chosen] {
+    if @using.has((who, place)) { continue }
+    @using.add((who, place))
+    @last_out.swap_remove(place)
+    @up_to_date.retain(((_, job)) => job.place != place)
+    for edit task in @tasks {
+      if task.job.place != place { continue }
+      if task.is_done() { task.notes.clear() }
+      task.progress = :due
+    }
+  }
+
+  true
+}
+
+fn Model.leave(edit self, who: Who, chosen: Place) -> Bool {
+  if not @places.has(chosen) { return false }
+  if chosen is :building {
+    if not @is_in(who) { return false }
+    @book(who, if @users(:building) == [who] { "last_out" } else { "checked_out" })
+  }
+
+  for place in Place.all.filter(it => it == chosen or chosen is :building) {
+    if @users(place) == [who] { @last_out[place] = who }
+    @using.swap_remove((who, place))
+  }
+
+  true
+}
+
+fn Model.book(edit self, who: Who, ending: Str) { @visits[Int(who)].insert(0, ending) }
+
+fn Model.work(edit self, who: Who, job: Job, work: Work) -> Bool {
+  may_help = work is not :pass(_) and @is_in(who) and @is_free_for(who, job.place)
+  if not @up_to_date.has((who, job)) or not (@owns(who, job) or may_help) { return false }
+  at = @tasks.find_where(it => it.job == job) else return false
+  edit task = @tasks[at]
+  match work {
+    :tick => if not task.is_done() { (task.progress, task.was_ticked_today) = (:done(who, @now), true) }
+    :untick => if task.is_done() { task.progress = :due }
+    :pass(excuse) => {
+      if task.is_done() { return false }
+      task.progress = :passed(who)
+      if excuse is not :blank { task.notes = task.notes.filter(note => note.0 != who) + [(who, excuse)] }
+    }
+  }
+
+  true
+}
+
+// ## The manager
+
+// Returns whether it's allowed.
+pub fn Model.obey(edit self, order: Order) -> Bool {
+  match order {
+    :check_out(who) => {
+      if not @is_in(who) { return false }
+      @take_off(who, "by_manager")
+    }
+    :remove_or_add(job) => {
+      if not @places.has(job.place) { return false }
+      @up_to_date.retain(seen => seen.1 != job)
+      if @tasks.any(it => it.job == job) { @tasks.retain(it => it.job != job) } else { @tasks.push(Task { job }) }
+    }
+    :reword(job) => @tasks[@tasks.find_where(it => it.job == job) else return false].hint += "!"
+    :move_last(job) => {
+      moved = @tasks.remove(@tasks.find_where(it => it.job == job) else return false)
+      @tasks.push(moved)
+    }
+    :remove_or_add_metal_shop => {
+      if not @users(:metal).is_empty() { return false }
+      @places = Place.all.filter(place => place is not :metal or not @places.has(place))
+      @tasks.retain(it => it.job.place is not :metal)
+      @last_out.swap_remove(Place.metal)
+    }
+    :end_day_at(closing) => {
+      @end_hour = closing.hour
+      day = copy @day else return true
+      if @day_of(@now) > max(day.number, @day_of(day.began)) {
+        @end_day(day)
+      } else {
+        @day = Day { ..day, number: @day_of(@now) }
+      }
+    }
+  }
+
+  true
+}
+
+fn Model.take_off(edit self, who: Who, ending: Str) {
+  @using.retain(it => it.0 != who)
+  @book(who, ending)
+}
+
+// ## Time
+
+fn Model.day_of(self, time: Minute) -> Int { (time - @end_hour * hour) / whole_day }
+
+pub fn Model.wait(edit self, hours: Int) {
+  for _ in 0..2 * hours {
+    @now += 30
+    if copy @day is some(day) and @day_of(@now) > day.number { @end_day(day) }
+  }
+}
+
+fn Model.end_day(edit self, day: Day) {
+  forgotten = @users(:building).filter(who => @now - @last_entered[who] >= 4 * hour)
+  for who in forgotten { @take_off(who, "forgot") }
+  @nights.insert(0, Overnight {
+    day: day.number,
+    last_out: @last_out.get(Place.building).map(who => Text(who.name)),
+    forgotten: names(forgotten),
+    still_working: names(@users(:building)),
+    undone: @lines(it => @users(it.job.place).is_empty() and not it.is_done()),
+    done: @lines(it => @users(it.job.place).is_empty() and it.is_done() and it.was_ticked_today),
+  })
+
+  for edit task in @tasks { task.was_ticked_today = false }
+  @last_out.clear()
+  @day = if @using.is_empty() { none } else { Day { number: @day_of(@now), began: @now } }
+}
+
+// ## What people see
+
+pub fn Model.screens(self) -> Screens {
+  Screens {
+    sheets: Who.all.map(who => @sheet(who)),
+    board: @places.map(place => {
+      left = @tasks.count(it => it.job.place == place and not it.is_done())
+      "{names(@users(place)).join(" ")}, {left} left, last {@last_out.get(place)?.name else "nobody"}"
+    }),
+    visits: @visits,
+    nights: @nights,
+  }
+}
+
+fn Model.sheet(self, who: Who) -> Sheet {
+  Sheet {
+    is_in: @is_in(who),
+    is_last: @is_last_in(who, :building),
+    own: @lines(it => @owns(who, it.job) and (not it.is_done() or @can_undo(who, it))),
+    spare: @lines(it => @is_spare(who, it)),
+  }
+}
+
+fn Model.can_undo(self, who: Who, task: Task) -> Bool {
+  task.progress is :done(doer, at) and doer == who and @now - at < hour
+}
+
+fn Model.is_spare(self, who: Who, task: Task) -> Bool {
+  if not @is_in(who) or not @is_free_for(who, task.job.place) or @owns(who, task.job) { return false }
+  if task.is_done() { return @can_undo(who, task) }
+  task.progress is :passed(_) or not @users(:building).any(other => @owns(other, task.job))
+}
+
+fn Model.lines(self, is_listed: fn(Task) -> Bool) -> List<Text> {
+  @tasks.filter(is_listed).sorted_by(it => Int(it.job.place)).map(it => it.line())
+}
+
+fn names(people: [Who]) -> List<Text> { people.map(who => Text(who.name)) }
