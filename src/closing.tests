@@ -102,6 +102,8 @@ test "a tick that arrives after someone has come and gone is refused" {
 }
 
 test "if one person ticks just as another enters, the chore ends up due" {
+  set_time_limit(5m)
+  (slower, lag) = (each(0..2), each(0ms, 1ms, 2ms, 5ms))
   play(() => {
     (shop, ann, bo) = (small_workshop(), member("ann"), member("bo"))
     ann.send(Server.presence.enter(shop.metal))
@@ -110,7 +112,11 @@ test "if one person ticks just as another enters, the chore ends up due" {
       (bo, Server.presence.enter(shop.metal)),
     ]
     simulate(only: [], () => {
-      _ = tasks.map_index(2, i => racers[i].0.post_call(racers[i].1))
+      _ = tasks.map_index(2, i => {
+        if i == slower { wait(lag) }
+        racers[i].0.post_call(racers[i].1)
+      })
+
       expect ann.send(Server.closing.checklist(shop.metal)).chores[0].progress is :due
     })
   })

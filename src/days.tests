@@ -1,6 +1,8 @@
+import tasks
 import server/scenarios { kill, start, wait }
 import ./closing { tick }
 import ./main { play }
+import ./nights
 import ./people { member }
 import ./presence { board_of, go_home, who_is_in }
 import ./setup { small_workshop }
@@ -58,5 +60,41 @@ test "a day that ended while the server was down is ended when it starts" {
     wait(50h)
     start([])
     expect who_is_in(ann).is_empty()
+  })
+}
+
+test "a night gets one report, even if the server crashes or its disk fails as the day ends" {
+  set_time_limit(5m)
+  play(() => {
+    (shop, ann) = (small_workshop(), member("ann"))
+    ann.send(Server.presence.enter(shop.wood))
+    wait(19h - 1s)
+    simulate(() => wait(2s))
+    wait(2m)
+    expect shop.manager.send(Server.nights.history()).nights.map(night => night.undone) == [4]
+    expect ann.send(Server.visits.latest()).rows.map(visit => visit.ending) == [:forgot]
+  })
+}
+
+test "whoever is first in after an outage doesn't change the missed night's report" (lag_ms: u8) {
+  play(() => {
+    (shop, ann) = (small_workshop(), member("ann"))
+    ann.send(Server.presence.check_in())
+    tick(ann, shop.wood, "Sweep")
+    go_home(ann)
+    kill()
+    wait(24h)
+    _ = tasks.map_index(2, i => if i == 0 {
+      start([])
+    } else {
+      // Her phone keeps trying while the server starts.
+      wait(1ms * lag_ms)
+      while ann.post_call(Server.presence.enter(shop.wood)).end is :refused { wait(1ms) }
+    })
+
+    wait(2m)
+    rows = shop.manager.send(Server.nights.history()).nights
+    expect rows.size == 1 and rows[0].undone == 3 and rows[0].last_out == "ann"
+    expect who_is_in(ann) == ["ann"]
   })
 }

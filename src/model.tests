@@ -1,7 +1,6 @@
 // A plain model of the small workshop, written from SPEC.md and NOTES.md. It shares no code with
 // the server, which routes.tests compares with it.
 
-
 pub type Who = ann | bo | cy
 pub type Place = wood | metal | building
 
@@ -50,11 +49,24 @@ pub data Overnight {
   done: List<Text>,
 }
 
-// Everything that anyone can see. `visits` has how each person's ended. Those and the nights are newest first.
-pub data Screens { sheets: List<Sheet>, board: List<Text>, visits: List<List<Text>>, nights: List<Overnight> }
+// Everything that anyone can see. `visits` has how each person's ended. Those and the nights are
+// newest first.
+pub data Screens {
+  sheets: List<Sheet>,
+  board: List<Text>,
+  visits: List<List<Text>>,
+  nights: List<Overnight>,
+}
 
 type Progress = due | passed(Who) | done(Who, Minute)
-data Task { job: Job, hint: Text = "", progress: Progress = :due, notes: List<(Who, Excuse)> = [], was_ticked_today: Bool = false }
+
+data Task {
+  job: Job,
+  hint: Text = "",
+  progress: Progress = :due,
+  notes: List<(Who, Excuse)> = [],
+  was_ticked_today: Bool = false,
+}
 
 fn Task.is_done(self) -> Bool { @progress is :done(_, _) }
 
@@ -166,12 +178,16 @@ fn Model.work(edit self, who: Who, job: Job, work: Work) -> Bool {
   at = @tasks.find_where(it => it.job == job) else return false
   edit task = @tasks[at]
   match work {
-    :tick => if not task.is_done() { (task.progress, task.was_ticked_today) = (:done(who, @now), true) }
+    :tick => if not task.is_done() {
+      (task.progress, task.was_ticked_today) = (:done(who, @now), true)
+    }
     :untick => if task.is_done() { task.progress = :due }
     :pass(excuse) => {
       if task.is_done() { return false }
       task.progress = :passed(who)
-      if excuse is not :blank { task.notes = task.notes.filter(note => note.0 != who) + [(who, excuse)] }
+      if excuse is not :blank {
+        task.notes = task.notes.filter(note => note.0 != who) + [(who, excuse)]
+      }
     }
   }
 
@@ -190,7 +206,11 @@ pub fn Model.obey(edit self, order: Order) -> Bool {
     :remove_or_add(job) => {
       if not @places.has(job.place) { return false }
       @up_to_date.retain(seen => seen.1 != job)
-      if @tasks.any(it => it.job == job) { @tasks.retain(it => it.job != job) } else { @tasks.push(Task { job }) }
+      if @tasks.any(it => it.job == job) {
+        @tasks.retain(it => it.job != job)
+      } else {
+        @tasks.push(Task { job })
+      }
     }
     :reword(job) => @tasks[@tasks.find_where(it => it.job == job) else return false].hint += "!"
     :move_last(job) => {
@@ -278,7 +298,10 @@ fn Model.can_undo(self, who: Who, task: Task) -> Bool {
 }
 
 fn Model.is_spare(self, who: Who, task: Task) -> Bool {
-  if not @is_in(who) or not @is_free_for(who, task.job.place) or @owns(who, task.job) { return false }
+  if not @is_in(who) or not @is_free_for(who, task.job.place) or @owns(who, task.job) {
+    return false
+  }
+
   if task.is_done() { return @can_undo(who, task) }
   task.progress is :passed(_) or not @users(:building).any(other => @owns(other, task.job))
 }

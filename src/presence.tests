@@ -41,13 +41,21 @@ test "people stay in the order that they came in" {
   })
 }
 
+// Each run is long, so `simulate` only tries a few orders. Holding each person back in turn
+// gives it more.
 test "of four people who check out at once, exactly one is last" {
+  set_time_limit(5m)
+  (slowest, lag) = (each(0..4), each(0ms, 1ms, 3ms))
   play(() => {
     names = ["ann", "bo", "cy", "di"]
     everyone = names.map(name => member(name))
     for person in everyone { person.send(Server.presence.check_in()) }
     simulate(only: [], () => {
-      was_last = tasks.map_index(everyone.size, i => go_home(everyone[i]))
+      was_last = tasks.map_index(everyone.size, i => {
+        if i == slowest { wait(lag) }
+        go_home(everyone[i])
+      })
+
       expect was_last.count(it => it) == 1
       expect board_of(everyone[0]).building.last_out?.name == names[was_last.find(true) else never]
       endings = everyone.map(person => person.send(Server.visits.latest()).rows[0].ending)

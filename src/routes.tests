@@ -1,6 +1,8 @@
 // Three members and a manager do things in any order, while days pass and the server restarts.
 // After each step, everything that they can see is compared with the model in model.tests.
 import calls { Edit, Seen }
+import concurrency_check
+import tasks
 import server/scenarios { TestClient, kill, start, wait }
 import ./board { Arrival }
 import ./chore { Details }
@@ -221,4 +223,70 @@ test "after any steps, everyone sees just what the model says" (turns: [Turn; 14
     var scene = Scene(), plain = Model.new()
     for turn in turns { take_turn(edit scene, edit plain, turn) }
   })
+}
+
+type Move = member(Who, Act) | manager(Order) | look
+type Answer = allowed(Bool) | saw(Screens)
+
+// A whole server is too slow for `simulate` to try many orders. Here each generated input runs in
+// an order of its own.
+test "when everyone acts at once, it's as if they had taken turns" (
+  opening: [(Who, Place); 4],
+  acts: [[Act; 2]; 3],
+  order: Order,
+) with scenarios {
+  set_time_limit(10m)
+  play(() => {
+    var scene = Scene(), plain = Model.new()
+    for (who, place) in opening {
+      expect scene.act(who, :enter(place)) and plain.act(who, :enter(place))
+    }
+
+    for who in Who.all {
+      scene.reload(who)
+      plain.reload(who)
+    }
+
+    // Nobody stops to reload, so that each act is one call.
+    var racers = Who.all.map(
+      who => acts[Int(who)].map(
+        act => Move.member(who, if act is :work(job, work) { :work_unseen(job, work) } else { act })
+      )
+    )
+    racers.push([:manager(order)])
+    var made = concurrency_check.merge(
+      tasks.map_index(racers.size, i => racers[i].map(move => record(scene, move)))
+    )
+    wait(2s)
+    made.push(record(scene, :look))
+    expect made.all(call => call.result is not none)
+    expect concurrency_check.find_violation(
+      plain,
+      made,
+      (edit current, call) => call.result == expected(edit current, call.request),
+    ) is none
+  })
+}
+
+fn record(scene: Scene, move: Move) -> concurrency_check.Call<Move, Answer> {
+  concurrency_check.call(
+    move,
+    concurrency_check.Timing { gaps: [0s, 1ms] },
+    chosen => match chosen {
+      :member(who, act) => Answer.allowed(scene.act(who, act))
+      :manager(order) => {
+        var own = copy scene
+        Answer.allowed(own.obey(order))
+      }
+      :look => Answer.saw(scene.screens())
+    },
+  )
+}
+
+fn expected(edit plain: Model, move: Move) -> Answer {
+  match move {
+    :member(who, act) => :allowed(plain.act(who, act))
+    :manager(order) => :allowed(plain.obey(order))
+    :look => :saw(plain.screens())
+  }
 }
