@@ -70,7 +70,11 @@ pub State is saved_state.Stored {
       (copy tx.user_id, roles.is_member(tx.role), roles.is_manager(tx.role))
 
     only_own_name = names.all_changes(before.names, (id, _, _) => id == caller)
-    tx.guard_rule("only a manager can set someone else's name", only_own_name or is_manager)
+    kept_names =
+      tx.keeps_rule("only a manager can set someone else's name", only_own_name or is_manager)
+    proved require kept_names
+
+    // ## Chores
 
     kept_due_again = tx.keeps_rule(
       "entering an area makes its finished chores due again",
@@ -107,6 +111,8 @@ pub State is saved_state.Stored {
       is_member or in_every_area(before, after, caller, area_rules.nobody_works_on_chores),
     )
     proved require kept_members_only
+
+    // ## The board
 
     kept_recorded = tx.keeps_rule(
       "whoever leaves an area empty is recorded as last",
@@ -159,6 +165,8 @@ pub State is saved_state.Stored {
     )
     proved require kept_last_out
 
+    // ## The setup
+
     same_areas =
       areas.all_changes(before.areas, (_, was, now) => was is not none and now is not none)
     kept_setup = tx.keeps_rule(
@@ -178,6 +186,8 @@ pub State is saved_state.Stored {
       ),
     )
     proved require kept_in_use
+
+    // ## Visits and reports
 
     kept_past = tx.keeps_rule(
       "the past is never changed",
@@ -244,6 +254,7 @@ fn State.are_users_checked_in(self) -> Bool {
 
 pub proof fn new_state_is_valid() { claim State {}.is_valid() }
 
+// Whether a new visit agrees with what happened to the building. Only rules and claims may ask.
 pub fn matches_board(stored: Private<Visit>, before: Area, after: Area) -> Bool {
   visit = stored.read(private_rows.read_as(stored.owner)) else return false
   before.users.has(stored.owner)
