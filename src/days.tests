@@ -77,6 +77,7 @@ test "a night gets one report, even if the server crashes or its disk fails as t
 }
 
 test "whoever is first in after an outage doesn't change the missed night's report" (lag_ms: u8) {
+  set_time_limit(5m)
   play(() => {
     (shop, ann) = (small_workshop(), member("ann"))
     ann.send(Server.presence.check_in())

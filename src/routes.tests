@@ -247,40 +247,36 @@ test "when everyone acts at once, it's as if they had taken turns" (
       plain.reload(who)
     }
 
-    // Nobody stops to reload, so that each act is one call.
-    var racers = Who.all.map(
-      who => acts[Int(who)].map(
-        act => Move.member(who, if act is :work(job, work) { :work_unseen(job, work) } else { act })
-      )
-    )
+    var racers = Who.all.map(who => acts[Int(who)].map(act => without_reload(who, act)))
     racers.push([:manager(order)])
-    var made = concurrency_check.merge(
-      tasks.map_index(racers.size, i => racers[i].map(move => record(scene, move)))
-    )
+    records = tasks.map_index(racers.size, i => racers[i].map(move => record(scene, move)))
     wait(2s)
-    made.push(record(scene, :look))
+    made = concurrency_check.merge(records) + [record(scene, :look)]
     expect made.all(call => call.result is not none)
-    expect concurrency_check.find_violation(
-      plain,
-      made,
-      (edit current, call) => call.result == expected(edit current, call.request),
-    ) is none
+    violation = concurrency_check.find_violation(plain, made, (edit current, call) => {
+      call.result == expected(edit current, call.request)
+    })
+
+    expect violation is none
   })
 }
 
+// So that each act is one call.
+fn without_reload(who: Who, act: Act) -> Move {
+  :member(who, if act is :work(job, work) { :work_unseen(job, work) } else { act })
+}
+
 fn record(scene: Scene, move: Move) -> concurrency_check.Call<Move, Answer> {
-  concurrency_check.call(
-    move,
-    concurrency_check.Timing { gaps: [0s, 1ms] },
-    chosen => match chosen {
-      :member(who, act) => Answer.allowed(scene.act(who, act))
-      :manager(order) => {
-        var own = copy scene
-        Answer.allowed(own.obey(order))
-      }
-      :look => Answer.saw(scene.screens())
-    },
-  )
+  timing = concurrency_check.Timing { gaps: [0s, 1ms] }
+  concurrency_check.call(move, timing, chosen => actual(scene, chosen))
+}
+
+fn actual(take scene: Scene, move: Move) -> Answer {
+  match move {
+    :member(who, act) => :allowed(scene.act(who, act))
+    :manager(order) => :allowed(scene.obey(order))
+    :look => :saw(scene.screens())
+  }
 }
 
 fn expected(edit plain: Model, move: Move) -> Answer {
