@@ -5,6 +5,7 @@
 - **When is "overnight"?** The brief doesn't say. The day ends at an hour that the manager sets, which starts as 4 AM, and the report is what was undone then.
 - **Who gets a chore that's passed on?** Nobody by name. It's offered to everyone who leaves later, and it falls to the last one out.
 - **Does anyone work all night?** When the day ends, anyone who hasn't checked in or entered an area for four hours is taken to have forgotten, and is checked out. If they're really there, they have to mark their areas again.
+- **May one date have two reports?** For now it may. If a manager moves the end of the day from 4 AM to 8 AM at 5 AM, and someone is in before 8, that date is opened and reported again. Refusing that could leave a real night unreported after a change of time zone.
 
 ## Rules that always hold
 1. Entering an area makes its finished chores due again, and starts a new round, so that a tick from before then is refused.
@@ -41,4 +42,4 @@ Who may see and do what:
 - A day on which nobody was in has no report. A report leaves out the areas that someone is still working in, and then the building too.
 - "Often left" has up to five chores that are in more than one of the latest 30 reports. The screens list the latest 366 reports and 1,000 visits.
 - The day ends by the workshop's time zone, which starts as UTC. Times are shown in the device's.
-- New hours apply to the day that's under way. If its night has already passed by them, it ends at once. If they put the end back past a report that has just been made, that date can get a second one.
+- New hours apply to the day that's under way. If its night has already passed by them, it ends at once.

@@ -11,28 +11,34 @@ That needs Node 22.15 or later. Open http://127.0.0.1:8081, and sign in with tho
 To check it, run `stet prove --thorough` and `stet test --thorough --scripts`. NOTES.md has the rules and the open questions.
 
 ## What's proved
-These are proved of every change that the server can make (`State.rules` in src/state.stet), trusting Stet's store:
-- Entering an area makes its finished chores due again.
-- Nobody ticks a chore in an area that someone else is using, or in another's name.
-- Whoever leaves an area or the building empty is recorded as its last one out, and nobody else is.
-- Only someone who has been let in goes on the board, and only by their own hand. Until the day is over, only they or a manager can take them off it.
-- Only a manager changes the areas, the chores or the settings, and an area isn't removed while it's in use.
+The proofs trust Stet's store and its sign-in. They don't rule out a panic, which saves nothing, and they stop at the server's reply, so the whole page is only tested.
+
+These are proved of every change that the server can make, and are checked on each one too (`State.rules` in src/state.stet):
+- Entering an area makes its chores due again, and starts a new round.
+- Nobody ticks, unticks or passes on a chore in an area that someone else is using, in another's name, or before they've been let in. Nobody writes another's note, and it stays until its chore is removed, or is done and falls due again.
+- Whoever leaves an area or the building empty is recorded as its last one out, and nobody else is. That stays until someone enters, the day ends or the area is removed. A visit is booked as “last one out” exactly when the board says so.
+- Only someone who has been let in goes on the board, and only by their own hand. Only they or a manager can take them off it, or the end of the day if they've entered nowhere for four hours.
+- Nobody is in an area without being checked in, and a day is open whenever someone is in. Data that another release saved is checked for both at the start.
+- A day stays open until its time has come, and one that ends gets exactly one report. That it ends at the right time is only tested.
+- Only a manager changes the areas, the chores, the settings or another's name, and an area isn't removed while it's in use.
 - A past visit or report is never changed.
 
-These are proved of the function that decides. That it's given the right rows, and that its answer reaches the screen, is only tested:
-- Of the last two people in, the one whose check-out is taken second is last, and the other isn't.
-- An area accepts a tick exactly when the chore exists, nobody else is using the area, and the tick is for the area's current round. That each entry starts a new round is only tested.
-- Unless someone else is using an area, its last user and the last one out are given every chore of its that's undone. Nobody is given one as theirs that another has done.
-- An area's part of a report has every chore of its that's undone. Choosing the areas is only tested.
-- A past visit can only be read by its owner or a manager.
-
-That nobody is in an area without being checked in, and that only a manager sets another's name, are checked on every change, and not proved.
+These are proved of particular calls, so they wouldn't cover a new one:
+- A member can always check in or enter an area that exists, and can check out whenever they're in. A check-out answers “last” exactly when nobody else was in, and the board and the visit that it books say the same.
+- A member's tick or untick is accepted and takes effect exactly when the chore exists, the round is current, nobody else is using the area, and they're checked in or the chore falls to them. Only someone that it falls to can pass it on. That a pass is accepted and saved is only tested.
+- The leaving screen is sent every undone chore that falls to the person, which for the last one out is every one that remains. Nobody is given as theirs a chore that doesn't fall to them, or that another has done. The notes and names that go with a chore are only tested.
+- Of a free area's undone chores, others who are in are offered just those that were passed on, or whose owner has gone. Gathering those into the reply is only tested.
+- The report that's saved has the day's date, its last one out, and every undone chore of every area that's left empty. A manager who asks for it by its id is sent all of those chores. Finding the latest report, the chores that were done, and the figures are only tested.
+- Someone who hasn't been let in gets the same reply from the board, the chores and the visits, whatever is saved. The board and the chores don't depend on past visits or reports (src/privacy.stet), and a member's book has only their own visits. That no other call gives anything away is only tested.
 
 ## What's only tested
-Everything else is, including the whole page, the end of the day, the reports' figures, the book of visits, and that a newcomer can't tell whether anyone is in. The tests have people act at once, lose replies, crash the server, and compare it with a plain model on generated steps (src/routes.tests).
+Everything else is, including setup, accounts, finishing in one area, and that those who forgot are checked out and have a visit booked. The job that ends a day checks, each time that it runs, that the day is due and that it isn't acting for one of the people that it checks out.
+- src/routes.tests compares the server with a plain model (src/model.tests) on generated steps. Those include days passing, restarts, out-of-date screens, and the manager's check-outs and changes of setup. It also has everyone act at once, and looks for an order that explains what they saw.
+- src/state.tests breaks each rule on purpose, and src/access.tests looks for leaks through every route.
+- Other tests lose replies, and crash the server or its disk during a check-out and at the end of a day. They try a sample of the possible orders and faults.
 
 ## Reading the code
-Start with src/area.stet, which is what happens in one area, and src/duty.stet, which says whose job a chore is. src/state.stet has the saved data and its rules, and src/access.stet says who may see and do what. The screens are in site/src/.
+Start with src/area.stet, which is what happens in one area, and src/duty.stet, which says whose job a chore is. src/state.stet has the saved data and its rules, with the details in src/area_rules.stet and src/day_rules.stet, and src/access.stet says who may see and do what. The screens are in site/src/.
 
 The page uses Stet's look, data tables, sortable lists, dialogs, menus, toasts, combobox, avatars and icons. It leaves out tabs, since each screen has its own address; tooltips, since it's mostly used by touch; and relative times, since a sign-in board gives the time of day.
 
