@@ -28,11 +28,17 @@ export mutation load_sample(_manager: Staff, edit db: State, edit tx: Tx) {
   }
 
   for (name, chores) in sample.areas {
-    listed = chores.map(details => Chore { id: tx.new_id(), details })
+    listed = new_chores(edit tx, chores)
     db.areas.insert(tx.new_id(), Area { name, chores: listed })
   }
 
-  db.building.chores = sample.building_chores.map(details => Chore { id: tx.new_id(), details })
+  db.building.chores = new_chores(edit tx, sample.building_chores)
+}
+
+fn new_chores(edit tx: Tx, wanted: [Details]) -> List<Chore> {
+  claim every chore in result { chore.status is :due and chore.notes.is_empty() }
+
+  wanted.map(details => Chore { id: tx.new_id(), details })
 }
 
 // ## Areas
