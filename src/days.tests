@@ -42,6 +42,20 @@ test "a night owl who has just finished in an area isn't taken to have forgotten
   })
 }
 
+test "someone who is still in keeps the chores of an area that they finished before the day ended" {
+  play(() => {
+    (shop, ann, bo) = (small_workshop(), member("ann"), member("bo"))
+    wait(18h)
+    ann.send(Server.presence.enter(shop.metal))
+    bo.send(Server.presence.check_in())
+    wait(55m)
+    expect ann.send(Server.presence.leave(shop.metal))
+    wait(10m)
+    expect ann.send(Server.closing.leaving()).own.map(list => list.name) == ["Metal shop"]
+    expect bo.send(Server.closing.leaving()).spare.map(list => list.name) == ["Wood shop"]
+  })
+}
+
 test "last night's last one out can't tick anything the next day" {
   play(() => {
     (shop, ann) = (small_workshop(), member("ann"))
