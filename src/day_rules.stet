@@ -26,3 +26,9 @@ pub fn only_idle_leave(db: State, before: Area, after: Area, now: Moment) -> Boo
     after.users.has(id) or (since + 4h <= now and latest + 4h <= now)
   })
 }
+
+// Whoever was last to use this area still answers for it, if they're still in the building.
+pub fn keeps_owner_who_is_in(building: Area, before: Area, after: Area) -> Bool {
+  mark = before.last_out else return true
+  after.last_out == mark or not building.users.has(mark.by)
+}

@@ -159,9 +159,16 @@ pub State is saved_state.Stored {
     )
     proved require kept_leaving
 
+    keeps_owners = in_every_kept_area(
+      before,
+      after,
+      caller,
+      (was, now, _) => day_rules.keeps_owner_who_is_in(after.building, was, now),
+    )
     kept_last_out = tx.keeps_rule(
-      "the last one out stays recorded until someone enters or the day ends",
-      ends_day or in_every_kept_area(before, after, caller, area_rules.last_out_stays),
+      "the last one out stays recorded until someone enters, or a day ends after they've gone",
+      (ends_day and keeps_owners)
+        or in_every_kept_area(before, after, caller, area_rules.last_out_stays),
     )
     proved require kept_last_out
 

@@ -7,14 +7,16 @@ import ./days
 // When the sample's day ends.
 const closing_time = Moment.epoch() + 4h
 
-// Ann, Bo and a night owl are checked in, and Bo was last out of the metal shop. Ann is in the wood
-// shop, where she has ticked the first chore and left a note on the second.
+// Ann, Bo and a night owl are checked in. Bo was last out of the metal shop, and the owl of the
+// kiln. Ann is in the wood shop, where she has ticked the first chore and left a note on the
+// second.
 fn sample_state() -> State {
   var sample = State { building: used_by(["ann", "bo", "owl"]) }, wood = used_by(["ann"])
   wood.tick("saw", wood.round, mark("ann"))
   wood.chores[1].notes.push(note_by("ann"))
   sample.areas.insert("wood", wood)
   sample.areas.insert("metal", used_by(["bo"]).left_by(mark("bo")))
+  sample.areas.insert("kiln", used_by(["owl"]).left_by(mark("owl")))
   for person in ["ann", "bo", "cy"] { sample.last_entered.put(person, Moment.epoch()) }
   sample.last_entered.put("owl", closing_time - 4h + 1ms)
   visit = Visit { arrived: Moment.epoch(), left: none, ending: :by_manager }
@@ -169,6 +171,14 @@ test "a day that's over doesn't let just any change take someone off the board" 
 test "the end of the day can't take off someone who is still working" {
   expect broken_by_ending(_ => {}) == ""
   expect broken_by_ending(current => current.building.forget("owl")).contains("off the board")
+}
+
+test "the end of the day can't take an area from someone who is still in" {
+  takes_kiln = broken_by_ending(current => {
+    _ = current.areas.update("kiln", kiln => { kiln.last_out = none })
+  })
+
+  expect takes_kiln.contains("stays recorded")
 }
 
 test "a day that ends gets exactly one report, and there are no others" {
