@@ -35,6 +35,7 @@ Who may see and do what:
 - Your own tick stays on your list for an hour, so that you can undo it. It stands if you carry on working there without leaving.
 - Checking out never waits for chores. What you leave unticked is offered to the others, as if you'd passed it on.
 - After checking out, you can still tick what fell to you, until someone enters or the day ends.
+- If you're still in when the day ends, the areas that you were last to use stay yours.
 - A chore's notes stay until it has been done and falls due again. Each person has one, which a later note replaces.
 - A new chore starts out due. Rewording one doesn't make it due again.
 - Two areas can't share a name. The sample workshop only loads into an empty one.

@@ -61,13 +61,19 @@ pub fn Area.without(self, person: Str) -> Area {
   after
 }
 
-// Yesterday's last one out no longer answers for it.
-pub fn Area.next_morning(take self, forgotten: [Text]) -> Area {
+// Yesterday's last one out no longer answers for it, unless they're staying on in the building.
+pub fn Area.next_morning(take self, building: Area, forgotten: [Text]) -> Area {
   claim every id: Text {
     result.users.has(id) == (@users.has(id) and not forgotten.has(id))
   }
 
-  Area { ..self, users: @users.filter((id, _) => not forgotten.has(id)), last_out: none }
+  is_staying =
+    @last_out is some(mark) and building.users.has(mark.by) and not forgotten.has(mark.by)
+  Area {
+    ..self,
+    users: @users.filter((id, _) => not forgotten.has(id)),
+    last_out: if is_staying { @last_out } else { none },
+  }
 }
 
 // Whichever of the last two people leaves second is the last one out, and the other never is.

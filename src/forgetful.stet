@@ -47,7 +47,7 @@ pub fn clear_board(edit db: State, edit tx: Tx, forgotten: [Text]) {
   claim are_booked_right(old db, db, old db.building)
 
   clear_areas(edit db, forgotten)
-  evening = replace(edit db.building, db.building.next_morning(forgotten))
+  evening = replace(edit db.building, db.building.next_morning(db.building, forgotten))
   book_visits(edit db, edit tx, evening, forgotten)
 }
 
@@ -60,7 +60,7 @@ fn clear_areas(edit db: State, forgotten: [Text]) {
       is_cleared(old db, db, other, forgotten) or any i in done..rows.size { rows[i].0 == other }
     }
 
-    db.areas.put(id, area.next_morning(forgotten))
+    db.areas.put(id, area.next_morning(db.building, forgotten))
   }
 }
 
@@ -91,9 +91,7 @@ spec fn is_idle(db: State, person: Str, now: Moment) -> Bool {
 
 spec fn is_cleared(before: State, after: State, id: Str, forgotten: [Text]) -> Bool {
   was = before.areas.row(id) else return after.areas.row(id) is none
-  after.areas.row(id) is some(area) and every person: Text {
-    area.users.has(person) == (was.users.has(person) and not forgotten.has(person))
-  }
+  identical(after.areas.row(id), some(was.next_morning(before.building, forgotten)))
 }
 
 spec fn are_booked_right(before: State, after: State, evening: Area) -> Bool {

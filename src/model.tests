@@ -266,7 +266,8 @@ fn Model.end_day(edit self, day: Day) {
   })
 
   for edit task in @tasks { task.was_ticked_today = false }
-  @last_out.clear()
+  still_in = @users(:building)
+  @last_out.retain((_, who) => still_in.has(who))
   @day = if @using.is_empty() { none } else { Day { number: @day_of(@now), began: @now } }
 }
 
