@@ -42,6 +42,23 @@ test "a night owl who has just finished in an area isn't taken to have forgotten
   })
 }
 
+test "someone who is closing up as the day ends isn't taken to have forgotten" {
+  play(() => {
+    (shop, ann) = (small_workshop(), member("ann"))
+    ann.send(Server.presence.enter(shop.wood))
+    wait(18h + 58m)
+    match each(0..3) {
+      0 => tick(ann, shop.wood, "Sweep")
+      1 => closing.pass(ann, shop.wood, "Sweep")
+      else => _ = ann.send(Server.presence.leave(shop.wood))
+    }
+
+    wait(3m)
+    expect ann.send(Server.closing.leaving()).own.size == 3
+    expect go_home(ann)
+  })
+}
+
 test "someone who is still in keeps the chores of an area that they finished before the day ended" {
   play(() => {
     (shop, ann, bo) = (small_workshop(), member("ann"), member("bo"))
