@@ -97,6 +97,7 @@ pub type Model {
   tasks: List<Task> = Job.all.map(job => Task { job }),
   using: Set<(Who, Place)> = Set(),
   last_entered: Map<Who, Minute> = Map(),
+  last_acted: Map<Who, Minute> = Map(),
   last_out: Map<Place, Who> = Map(),
   up_to_date: Set<(Who, Job)> = Set(),
   visits: List<List<Text>> = [[], [], []],
@@ -121,7 +122,7 @@ fn Model.owns(self, who: Who, job: Job) -> Bool {
 
 // Returns whether it's allowed.
 pub fn Model.act(edit self, who: Who, act: Act) -> Bool {
-  match act {
+  is_allowed = match act {
     :enter(chosen) => @enter(who, chosen)
     :leave(chosen) => @leave(who, chosen)
     :work_unseen(job, work) => @work(who, job, work)
@@ -130,6 +131,9 @@ pub fn Model.act(edit self, who: Who, act: Act) -> Bool {
       @work(who, job, work)
     }
   }
+
+  if is_allowed { @last_acted[who] = @now }
+  is_allowed
 }
 
 pub fn Model.reload(edit self, who: Who) {
@@ -253,8 +257,12 @@ pub fn Model.wait(edit self, hours: Int) {
   }
 }
 
+fn Model.seems_present(self, who: Who) -> Bool {
+  @now - @last_entered[who] < 4 * hour or @now - @last_acted[who] < hour
+}
+
 fn Model.end_day(edit self, day: Day) {
-  forgotten = @users(:building).filter(who => @now - @last_entered[who] >= 4 * hour)
+  forgotten = @users(:building).filter(who => not @seems_present(who))
   for who in forgotten { @take_off(who, "forgot") }
   @nights.insert(0, Overnight {
     day: day.number,
