@@ -4,7 +4,7 @@
 - **May a member check out someone who has plainly gone home?** For now only a manager may, since otherwise anyone could close an area that someone else is using. The cost is that one forgotten check-out keeps the real last person from ticking that area's chores and the building's, though the board still shows them.
 - **When is "overnight"?** The brief doesn't say. The day ends at an hour that the manager sets, which starts as 4 AM, and the report is what was undone then.
 - **Who gets a chore that's passed on?** Nobody by name. It's offered to everyone who leaves later, and it falls to the last one out.
-- **Does anyone work all night?** When the day ends, anyone who hasn't checked in or entered an area for four hours is taken to have forgotten, and is checked out. If they're really there, they have to mark their areas again.
+- **Does anyone work all night?** When the day ends, anyone who hasn't checked in or entered an area for four hours, and hasn't finished in one or worked on a chore for an hour, is taken to have forgotten, and is checked out. If they're really there, they have to mark their areas again.
 - **May one date have two reports?** For now it may. If a manager moves the end of the day from 4 AM to 8 AM at 5 AM, and someone is in before 8, that date is opened and reported again. Refusing that could leave a real night unreported after a change of time zone.
 
 ## Rules that always hold
@@ -13,7 +13,7 @@
 3. Whoever empties the workshop by checking out is recorded as last, and nobody else is. So of two people who check out at once, exactly one is last. The check-out's answer and the book of visits say the same, and the record stays until someone enters or the day ends.
 4. The last one out is shown every chore that remains, and none that someone else has done. Anyone else is given just the chores of the areas that they were last to use.
 5. Nobody is in an area without being checked in.
-6. Only you can put yourself on the board, and only once you've been let in. Only you or a manager can take you off it, or the end of the day if you haven't checked in or entered an area for four hours.
+6. Only you can put yourself on the board, and only once you've been let in. Only you or a manager can take you off it, or the end of the day if you haven't checked in or entered an area for four hours, nor done anything for one.
 7. Only a manager changes the areas, the chores and the settings, and an area isn't removed while it's in use.
 8. A past visit or an overnight report is never changed.
 9. Each day that anyone was in ends with exactly one report for the managers, which has every chore that's undone in every area that's left empty.

@@ -17,7 +17,7 @@ These are proved of every change that the server can make, and are checked on ea
 - Entering an area makes its chores due again, and starts a new round.
 - Nobody ticks, unticks or passes on a chore in an area that someone else is using, in another's name, or before they've been let in. Nobody writes another's note, and it stays until its chore is removed, or is done and falls due again.
 - Whoever leaves an area or the building empty is recorded as its last one out, and nobody else is. That stays until someone enters, a day ends after they've gone, or the area is removed. A visit is booked as “last one out” exactly when the board says so.
-- Only someone who has been let in goes on the board, and only by their own hand. Only they or a manager can take them off it, or the end of the day if they've entered nowhere for four hours.
+- Only someone who has been let in goes on the board, and only by their own hand. Only they or a manager can take them off it, or the end of the day if they've entered nowhere for four hours, and haven't finished in an area or worked on a chore for one.
 - Nobody is in an area without being checked in, and a day is open whenever someone is in. Data that another release saved is checked for both at the start.
 - A day stays open until its time has come, and one that ends gets exactly one report. That it ends at the right time is only tested.
 - Only a manager changes the areas, the chores, the settings or another's name, and an area isn't removed while it's in use.

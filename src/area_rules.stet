@@ -107,6 +107,12 @@ pub fn only_caller_leaves(before: Area, after: Area, caller: Str) -> Bool {
   before.users.all((id, _) => after.users.has(id) or id == caller)
 }
 
+// Changing the setup doesn't count, since a manager can do that from home.
+pub fn caller_does_nothing(before: Area, after: Area, caller: Str) -> Bool {
+  before.users.has(caller) == after.users.has(caller)
+    and nobody_works_on_chores(before, after, caller)
+}
+
 pub fn has_same_setup(before: Area, after: Area, _caller: Str) -> Bool {
   before.name == after.name
     and before.chores.map(chore => (chore.id, chore.details))

@@ -167,6 +167,7 @@ export mutation set_done(
   var area = access.area_to_close(db, access.caller(tx), area_id, :tick)
   if is_done { area.tick(id, round, access.mark(tx)) } else { area.untick(id, round, tx.user_id) }
   db.put_area(area_id, area)
+  db.last_active.put(tx.user_id, tx.now)
 }
 
 export mutation pass_on(
@@ -187,6 +188,7 @@ export mutation pass_on(
   var area = access.area_to_close(db, access.caller(tx), area_id, :pass_on)
   area.pass_on(id, round, access.mark(tx), note)
   db.put_area(area_id, area)
+  db.last_active.put(tx.user_id, tx.now)
 }
 
 // ## The terms that the claims use

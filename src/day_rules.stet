@@ -1,5 +1,5 @@
 // How a day may end. `State.rules` asks these about every change. They share no code with
-// days.stet, which ends it, and they have their own copy of its four hours.
+// days.stet, which ends it, and they have their own copy of its limits.
 import ./area { Area }
 import ./state { State, today }
 
@@ -19,11 +19,13 @@ pub fn keeps_day_open(before: State, after: State, now: Moment, is_manager: Bool
   day == was or (is_manager and now < was.ends and day.began == was.began)
 }
 
-// Nobody goes from this area who has entered it, or anywhere else, in the last four hours.
+// Nobody goes from this area who has entered it, or anywhere else, in the last four hours, or who
+// has done anything in the last one.
 pub fn only_idle_leave(db: State, before: Area, after: Area, now: Moment) -> Bool {
   before.users.all((id, since) => {
     latest = db.last_entered.get(id) else since
-    after.users.has(id) or (since + 4h <= now and latest + 4h <= now)
+    acted = db.last_active.get(id) else since
+    after.users.has(id) or (since + 4h <= now and latest + 4h <= now and acted + 1h <= now)
   })
 }
 

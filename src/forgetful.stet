@@ -9,6 +9,9 @@ import ./state { State }
 // Someone who has entered an area this recently is taken to be working through the night.
 const still_working_for = 4h
 
+// Anything else counts for less time, since someone who ticks their chores is usually about to go.
+const still_closing_for = 1h
+
 pub fn find(db: State, now: Moment) -> List<Text> {
   claim every person: Text {
     if result.has(person) { is_idle(db, person, now) }
@@ -22,11 +25,16 @@ fn is_still_working(db: State, person: Str, now: Moment) -> Bool {
   claim if not result { is_idle(db, person, now) }
 
   is_recent(db.last_entered.get(person), now)
+    or is_closing_up(db.last_active.get(person), now)
     or db.all_areas().any(((_, area)) => is_recent(area.users.get(person), now))
 }
 
 fn is_recent(entered: Moment?, now: Moment) -> Bool {
   entered is some(since) and now < since + still_working_for
+}
+
+fn is_closing_up(acted: Moment?, now: Moment) -> Bool {
+  acted is some(at) and now < at + still_closing_for
 }
 
 // Its claims are what the proofs of `State.rules` need.
@@ -83,6 +91,7 @@ fn book_visits(edit db: State, edit tx: Tx, evening: Area, forgotten: [Text]) {
 
 spec fn is_idle(db: State, person: Str, now: Moment) -> Bool {
   not is_recent(db.last_entered.row(person), now)
+    and not is_closing_up(db.last_active.row(person), now)
     and not is_recent(db.building.users.get(person), now)
     and every id: Text {
       if db.areas.row(id) is some(area) { not is_recent(area.users.get(person), now) }

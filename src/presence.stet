@@ -22,6 +22,7 @@ fn walk_in(edit db: State, mark: Mark) {
   days.open(edit db, mark.at)
   db.building.enter(mark)
   db.last_entered.put(mark.by, mark.at)
+  db.last_active.put(mark.by, mark.at)
 }
 
 export mutation enter(edit db: State, edit tx: Tx, area_id: Text) {
@@ -43,6 +44,7 @@ export mutation leave(edit db: State, edit tx: Tx, area_id: Text) -> Bool {
   if area_id == building_id { fail calls.invalid("To leave the building, check out.") }
   area.leave(access.mark(tx))
   db.put_area(area_id, area)
+  db.last_active.put(tx.user_id, tx.now)
   area.last_out?.by == tx.user_id and area.chores.any(chore => not chore.is_done())
 }
 

@@ -65,6 +65,7 @@ pub fn past_changes_no_reply(
   db.visits = copy other.visits
   db.nights = copy other.nights
   db.last_entered = copy other.last_entered
+  db.last_active = copy other.last_active
   second = ask(user, db, now, asked)
   proof_only(identical(first, second))
 }

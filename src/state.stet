@@ -25,6 +25,9 @@ pub type State {
 
   // When each person last checked in or marked an area. An area forgets that once they've left it.
   pub last_entered: store.Table<Text, Moment> = store.Table(),
+
+  // The same, but also counting when they finished in an area or worked on a chore.
+  pub last_active: store.Table<Text, Moment> = store.Table(),
   pub visits: store.Table<Text, Private<Visit>, store.InMemory, VisitIndexes> = store.Table(),
   pub nights: store.Table<Text, Private<Night>> = store.Table(),
   pub schedule: Schedule = Schedule {},
@@ -64,8 +67,18 @@ pub State is saved_state.Stored {
   // nothing is saved.
   fn rules(before: State, after: State, edit tx: saved_state.Tx) {
     // A new table won't compile until it's listed here.
-    State { names, building: _, areas, last_entered, visits, nights, schedule, open_days: _ } =
-      after
+    State {
+      names,
+      building: _,
+      areas,
+      last_entered,
+      last_active,
+      visits,
+      nights,
+      schedule,
+      open_days: _,
+    } = after
+
     (caller, is_member, is_manager) =
       (copy tx.user_id, roles.is_member(tx.role), roles.is_manager(tx.role))
 
@@ -143,6 +156,15 @@ pub State is saved_state.Stored {
           or in_every_area(before, after, caller, area_rules.nobody_enters)),
     )
     proved require kept_entry_time
+
+    kept_active_time = tx.keeps_rule(
+      "the time of each person's latest act is kept",
+      last_active.all_changes(before.last_active, (id, _, time) => id == caller and time == tx.now)
+        and (last_active.get(caller) == tx.now
+          or not after.building.users.has(caller)
+          or in_every_area(before, after, caller, area_rules.caller_does_nothing)),
+    )
+    proved require kept_active_time
 
     ends_day = day_rules.ends_day(before, after, tx.now)
     only_idle_leave = in_every_area(

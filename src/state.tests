@@ -7,17 +7,22 @@ import ./days
 // When the sample's day ends.
 const closing_time = Moment.epoch() + 4h
 
-// Ann, Bo and a night owl are checked in. Bo was last out of the metal shop, and the owl of the
-// kiln. Ann is in the wood shop, where she has ticked the first chore and left a note on the
-// second.
+// Ann, Bo, a night owl and a late sweeper are checked in. Bo was last out of the metal shop, and
+// the owl of the kiln. Ann is in the wood shop, where she has ticked the first chore and left a
+// note on the second.
 fn sample_state() -> State {
-  var sample = State { building: used_by(["ann", "bo", "owl"]) }, wood = used_by(["ann"])
+  var sample = State { building: used_by(["ann", "bo", "owl", "sweeper"]) }, wood = used_by(["ann"])
   wood.tick("saw", wood.round, mark("ann"))
   wood.chores[1].notes.push(note_by("ann"))
   sample.areas.insert("wood", wood)
   sample.areas.insert("metal", used_by(["bo"]).left_by(mark("bo")))
   sample.areas.insert("kiln", used_by(["owl"]).left_by(mark("owl")))
-  for person in ["ann", "bo", "cy"] { sample.last_entered.put(person, Moment.epoch()) }
+  for person in ["ann", "bo", "cy"] {
+    sample.last_entered.put(person, Moment.epoch())
+    sample.last_active.put(person, Moment.epoch())
+  }
+
+  sample.last_active.put("sweeper", closing_time - 1h + 1ms)
   sample.last_entered.put("owl", closing_time - 4h + 1ms)
   visit = Visit { arrived: Moment.epoch(), left: none, ending: :by_manager }
   sample.visits.insert("1", Private("ann", visit))
@@ -114,8 +119,7 @@ test "whoever leaves an area empty is recorded as last, and nobody else is" {
   expect broken_in_wood("ann", wood => wood.forget("ann")).contains("whoever leaves")
   expect broken_in_wood("bo", :manager, wood => wood.leave(mark("ann"))).contains("nobody else")
   pushes_ahead = broken_rule("bo", :manager, current => {
-    current.building.forget("ann")
-    current.building.forget("owl")
+    for other in ["ann", "owl", "sweeper"] { current.building.forget(other) }
     current.building.leave(mark("bo"))
   })
 
@@ -170,7 +174,8 @@ test "a day that's over doesn't let just any change take someone off the board" 
 
 test "the end of the day can't take off someone who is still working" {
   expect broken_by_ending(_ => {}) == ""
-  expect broken_by_ending(current => current.building.forget("owl")).contains("off the board")
+  expect broken_by_ending(current => current.building.forget(each("owl", "sweeper")))
+    .contains("off the board")
 }
 
 test "the end of the day can't take an area from someone who is still in" {
@@ -207,6 +212,18 @@ test "the time of each person's latest entry is kept" {
   expect broken_rule("bo", :manager, current => current.last_entered.remove("owl"))
     .contains("latest entry")
   expect broken_rule("di", current => current.building.enter(mark("di"))).contains("latest entry")
+}
+
+test "the time of each person's latest act is kept" {
+  expect broken_rule("bo", :manager, current => current.last_active.remove("sweeper"))
+    .contains("latest act")
+  acts_unnoticed = broken_rule("ann", now: Moment.epoch() + 1m, current => {
+    _ = current.areas.update("wood", wood => {
+      if each(true, false) { wood.leave(mark("ann")) } else { wood.chores[0].status = :due }
+    })
+  })
+
+  expect acts_unnoticed.contains("latest act")
 }
 
 test "the last one out stays recorded until someone enters" {
