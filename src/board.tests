@@ -61,6 +61,22 @@ test "only a manager is offered to check someone else out" with test_tabs {
   })
 }
 
+test "a manager doesn't check out someone who has started work while the request was on its way"
+    with test_tabs {
+  play(() => {
+    (shop, ann) = (small_workshop(), member("ann"))
+    ann.send(Server.presence.check_in())
+    wait(5h)
+    office = shop.manager.open_tab("/")
+    office.click("Check out ann")
+    office.set_network(:late_request(5s))
+    office.click("They've gone")
+    ann.send(Server.presence.enter(shop.metal))
+    wait(20s)
+    expect who_is_in(ann) == ["ann"]
+  })
+}
+
 test "an address that doesn't exist leads back to the board" with test_tabs {
   play(() => {
     expect open_tab("/nowhere").is_visible("Sign in")
