@@ -28,9 +28,10 @@ pub table Closing | hour: u8 {
   eight           | 8
 }
 
-// What the manager does.
+// What the manager does. Like `work_unseen`, `check_out_unseen` doesn't reload their screen first.
 pub type Order =
   | check_out(Who)
+  | check_out_unseen(Who)
   | remove_or_add(Job)
   | reword(Job)
   | move_last(Job)
@@ -100,6 +101,7 @@ pub type Model {
   last_acted: Map<Who, Minute> = Map(),
   last_out: Map<Place, Who> = Map(),
   up_to_date: Set<(Who, Job)> = Set(),
+  idle_since_manager_looked: Set<Who> = Set(),
   visits: List<List<Text>> = [[], [], []],
   nights: List<Overnight> = [],
 }
@@ -132,8 +134,10 @@ pub fn Model.act(edit self, who: Who, act: Act) -> Bool {
     }
   }
 
-  if is_allowed { @last_acted[who] = @now }
-  is_allowed
+  if not is_allowed { return false }
+  @last_acted[who] = @now
+  @idle_since_manager_looked.swap_remove(who)
+  true
 }
 
 pub fn Model.reload(edit self, who: Who) {
@@ -207,6 +211,7 @@ pub fn Model.obey(edit self, order: Order) -> Bool {
       if not @is_in(who) { return false }
       @take_off(who, "by_manager")
     }
+    :check_out_unseen(who) => return @idle_since_manager_looked.has(who) and @obey(:check_out(who))
     :remove_or_add(job) => {
       if not @places.has(job.place) { return false }
       @up_to_date.retain(seen => seen.1 != job)
@@ -240,6 +245,8 @@ pub fn Model.obey(edit self, order: Order) -> Bool {
 
   true
 }
+
+pub fn Model.reload_manager(edit self) { @idle_since_manager_looked = Set.of(@users(:building)) }
 
 fn Model.take_off(edit self, who: Who, ending: Str) {
   @using.retain(it => it.0 != who)

@@ -24,6 +24,7 @@ type Scene {
 
   // Each chore's id, its area's id and its round, as a person's screen last showed them.
   shown: Map<(Who, Job), (Text, Text, Int)> = Map(),
+  shown_to_manager: List<board.PersonIn> = [],
 }
 
 fn Scene.new() -> Scene {
@@ -84,15 +85,14 @@ fn Scene.work(self, who: Who, job: Job, work: Work) {
 
 // ## The manager
 
+fn Scene.reload_manager(edit self) { @shown_to_manager = board_of(@manager).people }
+
 fn Scene.obey(edit self, order: Order) -> Bool { is_accepted(() => @send_order(order)) }
 
 fn Scene.send_order(edit self, order: Order) {
   match order {
-    :check_out(who) => {
-      listed = board_of(@manager).people.first_where(it => it.name == who.name)?.arrival
-      arrival = listed else Arrival { person_id: @members[Int(who)].1, since: Moment.epoch() }
-      @manager.send(Server.presence.check_out_other(Seen.of(arrival)))
-    }
+    :check_out(who) => @check_out(who, board_of(@manager).people)
+    :check_out_unseen(who) => @check_out(who, @shown_to_manager)
     :remove_or_add(job) => if @plan_of(job) is some(plan) {
       @manager.send(Server.setup.remove_chore(@id_of(job.place), Seen.of(plan)))
     } else {
@@ -118,6 +118,12 @@ fn Scene.send_order(edit self, order: Order) {
       })))
     }
   }
+}
+
+fn Scene.check_out(self, who: Who, shown: [board.PersonIn]) {
+  listed = shown.first_where(it => it.name == who.name)?.arrival
+  arrival = listed else Arrival { person_id: @members[Int(who)].1, since: Moment.epoch() }
+  @manager.send(Server.presence.check_out_other(Seen.of(arrival)))
 }
 
 fn Scene.area_plan(self, place: Place) -> AreaPlan? {
@@ -195,6 +201,8 @@ type Event = order(Order) | pause(Pause) | restart
 data Turn { acts: [(Who, Act); 3], event: Event }
 
 fn take_turn(edit scene: Scene, edit plain: Model, turn: Turn) {
+  scene.reload_manager()
+  plain.reload_manager()
   for (who, act) in turn.acts {
     if act is :work(_, _) { scene.reload(who) }
     expect scene.act(who, act) == plain.act(who, act)
@@ -247,8 +255,10 @@ test "when everyone acts at once, it's as if they had taken turns" (
       plain.reload(who)
     }
 
+    scene.reload_manager()
+    plain.reload_manager()
     var racers = Who.all.map(who => acts[Int(who)].map(act => without_reload(who, act)))
-    racers.push([:manager(order)])
+    racers.push([:manager(if order is :check_out(who) { :check_out_unseen(who) } else { order })])
     records = tasks.map_index(racers.size, i => racers[i].map(move => record(scene, move)))
     wait(2s)
     made = concurrency_check.merge(records) + [record(scene, :look)]
