@@ -39,6 +39,7 @@ Who may see and do what:
 - A chore's notes stay until it has been done and falls due again. Each person has one, which a later note replaces.
 - A new chore starts out due. Rewording one doesn't make it due again.
 - Two areas can't share a name. The sample workshop only loads into an empty one.
+- A manager's check-out of someone is refused if that person has done anything since the manager was asked to confirm it.
 - Someone whom a manager checks out or disables, or who forgets, isn't recorded as last, and has no time of leaving.
 - A day on which nobody was in has no report. A report leaves out the areas that someone is still working in, and then the building too.
 - "Often left" has up to five chores that are in more than one of the latest 30 reports. The screens list the latest 366 reports and 1,000 visits.

@@ -67,7 +67,7 @@ fn come_and_go(client: TestClient, area_id: Str) -> Reply {
 // two_worlds can't make these up, since they need someone to be in.
 fn try_check_outs(outsider: TestClient) {
   outsider.send(Server.presence.check_in())
-  seen = Seen.of(presence.board_of(outsider).people[0].arrival)
+  seen = Seen.of(presence.board_of(outsider).people[0].stay)
   expect outsider.send(Server.presence.check_out_other(seen)) fails e and e.kind is :forbidden
   expect presence.go_home(outsider)
   outsider.send(Server.presence.check_in())

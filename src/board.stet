@@ -13,8 +13,15 @@ pub fn Stamp.new(db: State, mark: Mark) -> Stamp {
   Stamp { name: name_of(db, mark.by), at: mark.at }
 }
 
-pub data Arrival { person_id: Text, since: Moment }
-pub data PersonIn { arrival: Arrival, name: Text, is_me: Bool, areas: List<Text> }
+// A visit that hasn't ended. It's what a manager goes by in deciding that someone has gone home.
+pub data Stay { person_id: Text, since: Moment, last_active: Moment }
+
+// Data from an earlier release has nothing in `last_active`.
+pub fn Stay.new(db: State, person_id: Str, since: Moment) -> Stay {
+  Stay { person_id, since, last_active: db.last_active.get(person_id) else since }
+}
+
+pub data PersonIn { stay: Stay, name: Text, is_me: Bool, areas: List<Text> }
 
 pub data AreaCard {
   key id: Text,
@@ -32,13 +39,11 @@ export query show(user: User, db: State) -> Board {
   member = access.member(user)
   building = access.area(db, member, building_id)
   areas = access.areas(db, member).filter(((id, _)) => id != building_id)
-  people = arrivals(building).map(arrival => PersonIn {
-    arrival,
-    name: name_of(db, arrival.person_id),
-    is_me: arrival.person_id == member.id,
-    areas: areas
-      .filter(((_, area)) => area.users.has(arrival.person_id))
-      .map(((_, area)) => Text(area.name)),
+  people = arrivals(building).map(((person, since)) => PersonIn {
+    stay: Stay(db, person, since),
+    name: name_of(db, person),
+    is_me: person == member.id,
+    areas: areas.filter(((_, area)) => area.users.has(person)).map(((_, area)) => Text(area.name)),
   })
 
   Board {
@@ -48,15 +53,15 @@ export query show(user: User, db: State) -> Board {
   }
 }
 
-fn arrivals(area: Area) -> List<Arrival> {
-  area.users.map((person_id, since) => Arrival { person_id, since }).sorted_by(it => it.since)
+fn arrivals(area: Area) -> List<(Text, Moment)> {
+  area.users.map((person, since) => (person, since)).sorted_by(((_, since)) => since)
 }
 
 fn AreaCard.new(db: State, member: Member, id: Str, area: Area) -> AreaCard {
   AreaCard {
     id,
     name: area.name,
-    users: arrivals(area).map(arrival => name_of(db, arrival.person_id)),
+    users: arrivals(area).map(((person, _)) => name_of(db, person)),
     is_mine: area.users.has(member.id),
     chores_left: area.chores.count(chore => not chore.is_done()),
     last_out: area.last_out.map(mark => Stamp(db, mark)),

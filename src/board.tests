@@ -77,6 +77,24 @@ test "a manager doesn't check out someone who has started work while the request
   })
 }
 
+test "a manager is asked again if the person starts work while the question is up" with test_tabs {
+  play(() => {
+    (shop, ann) = (small_workshop(), member("ann"))
+    ann.send(Server.presence.check_in())
+    office = shop.manager.open_tab("/")
+    office.click("Check out ann")
+    wait(2m)
+    ann.send(Server.presence.enter(shop.metal))
+    wait(5s)
+    office.click("They've gone")
+    expect who_is_in(ann) == ["ann"] and office.screen().contains("they may still be here")
+    office.click("Check out ann")
+    expect office.screen().contains("They last used the board on Mar 1, 2027, 9:02 AM.")
+    office.click("They've gone")
+    expect who_is_in(ann).is_empty()
+  })
+}
+
 test "an address that doesn't exist leads back to the board" with test_tabs {
   play(() => {
     expect open_tab("/nowhere").is_visible("Sign in")

@@ -4,7 +4,7 @@ import calls { Seen }
 import server/backend { Staff, Tx }
 import server/private_rows { Private }
 import ./access
-import ./board { Arrival }
+import ./board { Stay }
 import ./chore { Mark }
 import ./days
 import ./records { Visit }
@@ -96,9 +96,9 @@ fn walk_out(edit db: State, mark: Mark) {
   db.building.leave(mark)
 }
 
-// For someone who has gone home without checking out. If they've come back since the manager saw
-// them, it's refused.
-export mutation check_out_other(_manager: Staff, edit db: State, edit tx: Tx, seen: Seen<Arrival>) {
+// For someone who has gone home without checking out. If they've done anything since the manager
+// looked, it's refused.
+export mutation check_out_other(_manager: Staff, edit db: State, edit tx: Tx, seen: Seen<Stay>) {
   person = seen.value.person_id
   if person == tx.user_id {
     fail calls.invalid("To check yourself out, choose “I'm leaving”.")
@@ -106,8 +106,8 @@ export mutation check_out_other(_manager: Staff, edit db: State, edit tx: Tx, se
 
   since = db.building.users.get(person) else fail calls.invalid("They've already checked out.")
   seen.check_unchanged(
-    Arrival { person_id: person, since },
-    message: "They've just checked in again.",
+    Stay(db, person, since),
+    message: "They've just used the board, so they may still be here.",
   )
   take_off_board(edit db, edit tx, person)
 }

@@ -102,7 +102,7 @@ test "only a manager checks out someone else, who then isn't recorded as last" {
   play(() => {
     (shop, ann, bo) = (small_workshop(), member("ann"), member("bo"))
     ann.send(Server.presence.enter(shop.wood))
-    call = Server.presence.check_out_other(Seen.of(board_of(bo).people[0].arrival))
+    call = Server.presence.check_out_other(Seen.of(board_of(bo).people[0].stay))
     expect bo.send(call) fails e and e.kind is :forbidden
     shop.manager.send(call)
     board = board_of(bo)
@@ -115,12 +115,13 @@ test "a manager's old screen doesn't check out someone who has come back" {
   play(() => {
     (shop, ann) = (small_workshop(), member("ann"))
     ann.send(Server.presence.check_in())
-    call = Server.presence.check_out_other(Seen.of(board_of(ann).people[0].arrival))
+    call = Server.presence.check_out_other(Seen.of(board_of(ann).people[0].stay))
     go_home(ann)
     expect shop.manager.send(call) fails e and e.message == "They've already checked out."
     wait(1m)
     ann.send(Server.presence.check_in())
-    expect shop.manager.send(call) fails e and e.message == "They've just checked in again."
+    expect shop.manager.send(call) fails e
+      and e.message == "They've just used the board, so they may still be here."
   })
 }
 

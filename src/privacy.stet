@@ -61,6 +61,13 @@ pub fn past_changes_no_reply(
   claim result
 
   if asked is :visits { return proof_only(true) }
+
+  // The board does say when each person who is in was last active.
+  if asked is :board
+      and db.building.users.any((id, _) => db.last_active.get(id) != other.last_active.get(id)) {
+    return proof_only(true)
+  }
+
   first = ask(user, db, now, asked)
   db.visits = copy other.visits
   db.nights = copy other.nights

@@ -4,7 +4,7 @@ import calls { Edit, Seen }
 import concurrency_check
 import tasks
 import server/scenarios { TestClient, kill, start, wait }
-import ./board { Arrival }
+import ./board { Stay }
 import ./chore { Details }
 import ./closing { ShownChore }
 import ./hours { Hours }
@@ -121,9 +121,11 @@ fn Scene.send_order(edit self, order: Order) {
 }
 
 fn Scene.check_out(self, who: Who, shown: [board.PersonIn]) {
-  listed = shown.first_where(it => it.name == who.name)?.arrival
-  arrival = listed else Arrival { person_id: @members[Int(who)].1, since: Moment.epoch() }
-  @manager.send(Server.presence.check_out_other(Seen.of(arrival)))
+  listed = shown.first_where(it => it.name == who.name)?.stay
+  long_ago = Moment.epoch()
+  stay = listed
+    else Stay { person_id: @members[Int(who)].1, since: long_ago, last_active: long_ago }
+  @manager.send(Server.presence.check_out_other(Seen.of(stay)))
 }
 
 fn Scene.area_plan(self, place: Place) -> AreaPlan? {

@@ -16,7 +16,7 @@ test "a manager sees how each visit ended, and a member sees only their own"
     }
 
     go_home(bo)
-    manager.send(Server.presence.check_out_other(Seen.of(board_of(ann).people[0].arrival)))
+    manager.send(Server.presence.check_out_other(Seen.of(board_of(ann).people[0].stay)))
     wait(1h)
     go_home(ann)
     anns: List<Text> = ["ann", "Mar 1, 2027, 9:20 AM", "10:30 AM", "Last one out"]

@@ -39,7 +39,7 @@ view BoardScreen() at "/" in Shell {
       <h2>"Who's in"</h2>
       if @board.people.is_empty() { <p class="empty">"Nobody is checked in."</p> }
       <ul class="list people-in">
-        for person in @board.people key person.arrival.person_id {
+        for person in @board.people key person.stay.person_id {
           <PersonRow person={person} may_check_out={@is_manager and not person.is_me}/>
         }
       </ul>
@@ -70,7 +70,7 @@ view Banner(board: Board, my_chores: Int) {
         </h1>
         <p>
           if @me is some(me) {
-            "You've been in since " <When at={me.arrival.since}/> "."
+            "You've been in since " <When at={me.stay.since}/> "."
           } else if board.building.last_out is some(last) {
             "{last.name} was last out (" <When at={last.at}/> ")."
           } else {
@@ -132,12 +132,14 @@ view AreaTile(area: AreaCard) {
 }
 
 view PersonRow(person: PersonIn, may_check_out: Bool) {
-  live decision = calls.deciding_on(person.arrival)
-
   fn check_out() {
-    detail = "Only do this if they've gone home, since others can then close their areas."
+    // allow(unchecked-edit): a stay keeps changing as they work, and the dialog describes this one.
+    seen = calls.Seen.of(person.stay)
+    last_used = "They last used the board on {locale.date_time(seen.value.last_active)}."
+    detail =
+      "{last_used} Only do this if they've gone home, since others can then close their areas."
     if await dialog.confirm("Check {person.name} out?", detail: detail, accept: "They've gone") {
-      await Server.presence.check_out_other(@decision.seen)
+      await Server.presence.check_out_other(seen)
     }
   }
 
@@ -148,7 +150,7 @@ view PersonRow(person: PersonIn, may_check_out: Bool) {
         {person.name} if person.is_me { " (you)" }
       </span>
       <small>
-        "Since " <When at={person.arrival.since}/>
+        "Since " <When at={person.stay.since}/>
         if not person.areas.is_empty() { " · {person.areas.join(", ")}" }
       </small>
     </div>
