@@ -1,6 +1,6 @@
 import test_tabs
 import time
-import server/scenarios { wait }
+import server/scenarios { TestClient, wait }
 import ./account { sign_in_by_form, signed_in }
 import ./main { play }
 import ./presence
@@ -9,6 +9,11 @@ import ./setup
 import ./closing
 
 with scenarios
+
+fn set_hours(manager: TestClient, end_hour: EndHour, zone_name: Text = "UTC") {
+  saved = manager.send(Server.hours.show())
+  _ = manager.send(Server.hours.change(Edit.of(saved, Hours { zone_name, end_hour })))
+}
 
 test "a manager moves the end of a day that's under way" with test_tabs {
   play(() => {
@@ -30,11 +35,25 @@ test "moving the end of the day to an hour that has passed doesn't lose the nigh
     manager = setup.small_workshop().manager
     manager.send(Server.presence.check_in())
     wait(18h)  // It's now 3 AM on Tuesday.
-    saved = manager.send(Server.hours.show())
-    _ = manager.send(Server.hours.change(Edit.of(saved, Hours { ..saved, end_hour: 2 })))
+    set_hours(manager, 2)
     wait(6h)
     rows = manager.send(Server.nights.history()).nights
     expect rows.map(night => "{night.date}: {night.undone}") == ["2027-03-01: 4"]
+  })
+}
+
+test "moving the end of the day later doesn't report last night a second time" {
+  play(() => {
+    manager = setup.small_workshop().manager
+    manager.send(Server.presence.check_in())
+    presence.go_home(manager)
+    wait(22h)  // It's now 7 AM on Tuesday.
+    last_night = manager.send(Server.nights.report(none))
+    set_hours(manager, 8)
+    manager.send(Server.presence.check_in())
+    wait(2h)
+    expect manager.send(Server.nights.history()).habits.is_empty()
+    expect manager.send(Server.nights.report(none)) == last_night
   })
 }
 
