@@ -57,6 +57,27 @@ test "moving the end of the day later doesn't report last night a second time" {
   })
 }
 
+test "however the hour is moved during a night, that night has just one report" (
+  choices: [EndHour; 20],
+) {
+  set_time_limit(5m)
+  play(() => {
+    manager = signed_in("manager")
+    wait(14h + 30m)  // It's now 11:30 PM on Monday.
+    manager.send(Server.presence.check_in())
+    for end_hour in choices {
+      wait(30m)
+      set_hours(manager, end_hour)
+      wait(2s)
+      manager.send(Server.presence.check_in())
+    }
+
+    wait(12h)
+    days = manager.send(Server.nights.history()).nights.map(night => night.date.day)
+    expect days.count(day => day == 1) == 1
+  })
+}
+
 test "a manager who isn't in UTC is offered their own zone" with test_tabs {
   play(() => {
     manager = signed_in("manager")
