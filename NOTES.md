@@ -5,7 +5,7 @@
 - **When is "overnight"?** The brief doesn't say. The day ends at an hour that the manager sets, which starts as 4 AM, and the report is what was undone then.
 - **Who gets a chore that's passed on?** Nobody by name. It's offered to everyone who leaves later, and it falls to the last one out.
 - **Does anyone work all night?** When the day ends, anyone who hasn't checked in or entered an area for four hours, and hasn't finished in one or worked on a chore for an hour, is taken to have forgotten, and is checked out. If they're really there, they have to mark their areas again.
-- **May one date have two reports?** For now it may. If a manager moves the end of the day from 4 AM to 8 AM at 5 AM, and someone is in before 8, that date is opened and reported again. Refusing that could leave a real night unreported after a change of time zone.
+- **May a change of time zone give one date two reports?** For now it may, and "Often left" counts both. A workshop in Los Angeles that's still on UTC gets Monday's report at 8 PM, and another for the real night if the zone is then set. Refusing the second would leave that night unreported.
 
 ## Rules that always hold
 1. Entering an area makes its finished chores due again, and starts a new round, so that a tick from before then is refused.
@@ -44,4 +44,4 @@ Who may see and do what:
 - A day on which nobody was in has no report. A report leaves out the areas that someone is still working in, and then the building too.
 - "Often left" has up to five chores that are in more than one of the latest 30 reports. The screens list the latest 366 reports and 1,000 visits.
 - The day ends by the workshop's time zone, which starts as UTC. Times are shown in the device's.
-- New hours apply to the day that's under way. If its night has already passed by them, it ends at once.
+- New hours apply to the day that's under way. If its night has already passed by them, it ends at once. A later hour doesn't bring back a day that has ended.

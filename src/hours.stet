@@ -23,7 +23,7 @@ export mutation change(_manager: Staff, edit db: State, edit tx: Tx, hours: Edit
     fail calls.invalid("Choose a time zone from the list.", field: "zone_name")
   }
 
-  db.schedule = Schedule { zone_name, end_hour: typed.end_hour }
+  db.schedule = db.schedule.changed(zone_name, typed.end_hour, tx.now)
   if db.open_days.get(today) is some(day) {
     db.open_days.put(today, db.schedule.rescheduled(day, tx.now))
   }

@@ -93,6 +93,7 @@ pub type Model {
   // Everything happens at half past the hour, so that nothing ties with the end of a day.
   now: Minute = 23 * hour + 30,
   end_hour: Int = 4,
+  first_day: Int = 0,
   day: Day? = none,
   places: List<Place> = [:wood, :metal, :building],
   tasks: List<Task> = Job.all.map(job => Task { job }),
@@ -233,6 +234,7 @@ pub fn Model.obey(edit self, order: Order) -> Bool {
       @last_out.swap_remove(Place.metal)
     }
     :end_day_at(closing) => {
+      @first_day = @day_of(@now)
       @end_hour = closing.hour
       day = copy @day else return true
       if @day_of(@now) > max(day.number, @day_of(day.began)) {
@@ -255,7 +257,9 @@ fn Model.take_off(edit self, who: Who, ending: Str) {
 
 // ## Time
 
-fn Model.day_of(self, time: Minute) -> Int { (time - @end_hour * hour) / whole_day }
+fn Model.day_of(self, time: Minute) -> Int {
+  max(@first_day, (time - @end_hour * hour) / whole_day)
+}
 
 pub fn Model.wait(edit self, hours: Int) {
   for _ in 0..2 * hours {

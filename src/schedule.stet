@@ -6,7 +6,11 @@ import zone
 // It's in the small hours, so that one evening is never split between two reports.
 pub type EndHour = Int where 0 <= it <= 8, "Choose an hour from midnight to 8 AM."
 
-pub data Schedule { zone_name: Text = "UTC", end_hour: EndHour = 4 }
+pub data Schedule {
+  zone_name: Text = "UTC",
+  end_hour: EndHour = 4,
+  first_date: time.Date? = none,  // The days before this one had ended when the hour was chosen.
+}
 
 // A day that someone has come in on, and that hasn't been reported yet.
 pub data OpenDay { date: time.Date, began: Moment, ends: Moment }
@@ -17,11 +21,19 @@ pub fn Schedule.day_at(self, now: Moment) -> OpenDay {
 
   local = tzdata.load(@zone_name) else panic("a zone is checked before it's saved")
   var date = shifted(local.to_local(now).date, -1)
+  if @first_date is some(first) and date < first { date = first }
   loop {
     ends = @end_of(local, date)
     if now < ends { return OpenDay { date, began: now, ends } }
     date = shifted(date, 1)
   }
+}
+
+// A later hour doesn't bring back a day that has ended. Another zone may, since by a wrong clock
+// that day can have ended before its night.
+pub fn Schedule.changed(self, zone_name: Str, end_hour: EndHour, now: Moment) -> Schedule {
+  first_date = if zone_name == @zone_name { some(@day_at(now).date) } else { none }
+  Schedule { zone_name, end_hour, first_date }
 }
 
 // Returns a day that began under other hours, as it stands under these. If its night has already
