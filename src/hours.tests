@@ -78,6 +78,20 @@ test "however the hour is moved during a night, that night has just one report" 
   })
 }
 
+test "setting the zone on the morning after doesn't lose the night's report" {
+  play(() => {
+    manager = setup.small_workshop().manager
+    wait(19h + 30m)  // It's Tuesday in UTC, but 8:30 PM on Monday in Los Angeles.
+    manager.send(Server.presence.check_in())
+    presence.go_home(manager)
+    wait(12h)
+    set_hours(manager, 4, "America/Los_Angeles")
+    wait(1m)
+    rows = manager.send(Server.nights.history()).nights
+    expect rows.map(night => "{night.date}: {night.undone}") == ["2027-03-01: 4"]
+  })
+}
+
 test "a manager who isn't in UTC is offered their own zone" with test_tabs {
   play(() => {
     manager = signed_in("manager")
