@@ -33,3 +33,31 @@ test "setting the zone corrects a day's date, and doesn't end it in the middle" 
   expect "{day.date}" == "2027-03-02" and day.began == began
   expect day.ends == at("2027-03-02T17:00:00Z")
 }
+
+table City    | zone_name: Str {
+  honolulu    | "Pacific/Honolulu"
+  los_angeles | "America/Los_Angeles"
+  london      | "Europe/London"
+  berlin      | "Europe/Berlin"
+  auckland    | "Pacific/Auckland"
+}
+
+type HourOfDay = Int where 0 <= it < 24
+
+test "in a new zone, a day ends when that zone's clock first shows its hour, or at once if it has" (
+  cities: (City, City),
+  end_hour: EndHour,
+  start: HourOfDay,
+  elapsed: HourOfDay,
+) {
+  was = Schedule { zone_name: cities.0.zone_name, end_hour }
+  day = was.day_at(at("2027-03-01T00:30:00Z") + 1h * start)
+  now = min(day.began + 1h * elapsed, day.ends - 1m)
+  moved = was.changed(cities.1.zone_name, end_hour, now).rescheduled(day, now)
+
+  clock = tzdata.load(cities.1.zone_name) else panic("it's a real zone")
+  var night = day.began + 30m
+  while clock.to_local(night).time.hour != end_hour { night += 1h }
+  expect moved.ends == max(night, now)
+  expect moved.date == clock.to_local(night - 24h).date and moved.began == day.began
+}
