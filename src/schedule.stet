@@ -40,12 +40,8 @@ pub fn Schedule.changed(self, zone_name: Str, end_hour: EndHour, now: Moment) ->
 // passed, it ends at once, since running on into the next day would lose its report.
 pub fn Schedule.rescheduled(self, day: OpenDay, now: Moment) -> OpenDay {
   if day.ends <= now { return day }
-  current = @day_at(now)
-  if day.date < current.date and @day_at(day.began).ends <= now {
-    return OpenDay { ..day, ends: now }
-  }
-
-  OpenDay { ..current, began: day.began }
+  moved = @day_at(day.began)
+  OpenDay { ..moved, ends: max(moved.ends, now) }
 }
 
 fn Schedule.end_of(self, local: zone.Zone, date: time.Date) -> Moment {
