@@ -95,6 +95,18 @@ test "an area that someone is still working in is reported only once they go" wi
   })
 }
 
+test "the manager sees what was left by someone who came late and never checked out"
+    with test_tabs {
+  play(() => {
+    (shop, ann) = (small_workshop(), member("ann"))
+    wait(15h + 30m)
+    ann.send(Server.presence.enter(shop.metal))
+    wait(8h)
+    expect shop.manager.open_tab("/overnight").texts(css(".chore-title"))
+      == ["Sweep", "Shut windows", "Compressor off", "Lock up"]
+  })
+}
+
 test "the chore that's left most comes first, counting only the latest 30 nights" {
   set_time_limit(2m)
   play(() => {
