@@ -16,12 +16,12 @@ pub fn open(edit db: State, now: Moment) {
 pub fn end(edit db: State, edit tx: Tx, _key: Str) {
   claim day_rules.ends_day(old db, db, tx.now)
 
-  // The report that's saved has what's undone in every area that's now empty.
+  // The report that's saved has what's undone in every area, whoever is on the board.
   claim any id: Text {
     (old db).nights.row(id) is none
       and db.nights.row(id) is some(stored)
       and stored.read(private_rows.read_as(managers)) is some(night)
-      and tells_what_was_left(night, old db, db)
+      and tells_what_was_left(night, old db)
   }
 
   day = db.open_days.get(today) else panic("a day that's due is there")
@@ -32,7 +32,7 @@ pub fn end(edit db: State, edit tx: Tx, _key: Str) {
   forgetful.clear_board(edit db, edit tx, forgotten)
   db.open_days.remove(today)
   if not db.building.users.is_empty() { open(edit db, tx.now) }
-  prove tells_what_was_left(tonight, old db, db)
+  prove tells_what_was_left(tonight, old db)
   db.nights.insert(report_id, Private(managers, tonight))
 }
 
@@ -69,15 +69,12 @@ fn overnight(area: Area, day: OpenDay) -> AreaOvernight {
 
 // ## The terms that those claims use
 
-spec fn tells_what_was_left(night: Night, before: State, after: State) -> Bool {
+spec fn tells_what_was_left(night: Night, before: State) -> Bool {
   night.date == before.open_days.row(today)?.date
     and night.last_out == before.building.last_out
-    and (if after.building.users.is_empty() { is_reported(night, before.building) })
+    and is_reported(night, before.building)
     and every id: Text {
-      if before.areas.row(id) is some(area)
-          and (every person, _ in area.users { not after.is_using(id, person) }) {
-        is_reported(night, area)
-      }
+      if before.areas.row(id) is some(area) { is_reported(night, area) }
     }
 }
 
