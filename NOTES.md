@@ -16,7 +16,7 @@
 6. Only you can put yourself on the board, and only once you've been let in. Only you or a manager can take you off it, or the end of the day if you haven't checked in or entered an area for four hours, nor done anything for one.
 7. Only a manager changes the areas, the chores and the settings, and an area isn't removed while it's in use.
 8. A past visit or an overnight report is never changed.
-9. Each day that anyone was in ends with exactly one report for the managers, which has every chore that's undone in every area that's left empty.
+9. Each day that anyone was in ends with exactly one report for the managers, which has every chore that's undone then.
 
 Who may see and do what:
 
@@ -41,7 +41,7 @@ Who may see and do what:
 - Two areas can't share a name. The sample workshop only loads into an empty one.
 - A manager's check-out of someone is refused if that person has done anything since the manager was asked to confirm it.
 - Someone whom a manager checks out or disables, or who forgets, isn't recorded as last, and has no time of leaving.
-- A day on which nobody was in has no report. A report leaves out the areas that someone is still working in, and then the building too.
+- A day on which nobody was in has no report. A report lists and counts separately the areas that someone is still checked in to, including the building. Those don't count towards "Often left".
 - "Often left" has up to five chores that are in more than one of the latest 30 reports. The screens list the latest 366 reports and 1,000 visits.
 - The day ends by the workshop's time zone, which starts as UTC. Times are shown in the device's.
 - New hours apply to the day that's under way. If its night has already passed by them, it ends at once. A later hour doesn't bring back a day that has ended.

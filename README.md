@@ -28,7 +28,7 @@ These are proved of particular calls, so they wouldn't cover a new one:
 - A member's tick or untick is accepted and takes effect exactly when the chore exists, the round is current, nobody else is using the area, and they're checked in or the chore falls to them. Only someone that it falls to can pass it on. That a pass is accepted and saved is only tested.
 - The leaving screen is sent every undone chore that falls to the person, which for the last one out is every one that remains. Nobody is given as theirs a chore that doesn't fall to them, or that another has done. The notes and names that go with a chore are only tested.
 - Of a free area's undone chores, others who are in are offered just those that were passed on, or whose owner has gone. Gathering those into the reply is only tested.
-- The report that's saved has the day's date, its last one out, and every undone chore of every area that's left empty. A manager who asks for it by its id is sent all of those chores. Finding the latest report, the chores that were done, and the figures are only tested.
+- The report that's saved has the day's date, its last one out, and every undone chore of every area, even one that's still in use. A manager who asks for it by its id is sent all of those chores. Finding the latest report, the chores that were done, which areas it shows as in use, and the figures are only tested.
 - Someone who hasn't been let in gets the same reply from the board, the chores and the visits, whatever is saved. The board and the chores don't depend on past visits or reports (src/privacy.stet), and a member's book has only their own visits. That no other call gives anything away is only tested.
 
 ## What's only tested

@@ -36,34 +36,36 @@ pub fn end(edit db: State, edit tx: Tx, _key: Str) {
   db.nights.insert(report_id, Private(managers, tonight))
 }
 
-// An area that someone is still working in hasn't been left, so it isn't reported.
+// An area that's still in use is reported too, since its user may in fact have gone home.
 pub fn report(db: State, day: OpenDay, forgotten: [Text]) -> Night {
-  claim if is_left(db.building, forgotten) { is_reported(result, db.building) }
+  claim is_reported(result, db.building)
   claim every id: Text {
-    if db.areas.row(id) is some(area) and is_left(area, forgotten) { is_reported(result, area) }
+    if db.areas.row(id) is some(area) { is_reported(result, area) }
   }
 
   claim every part in result.areas {
-    any (_, area) in db.all_areas() { is_left(area, forgotten) and is_report_of(part, area) }
+    any (_, area) in db.all_areas() {
+      is_report_of(part, area) and part.is_in_use != is_left(area, forgotten)
+    }
   }
 
-  left_areas = db.all_areas().filter(((_, area)) => area.users.all((id, _) => forgotten.has(id)))
   Night {
     date: day.date,
     last_out: db.building.last_out,
     forgotten,
     still_working: db.building.users.keys().filter(person => not forgotten.has(person)),
-    areas: left_areas.map(((_, area)) => overnight(area, day)),
+    areas: db.all_areas().map(((_, area)) => overnight(area, day, forgotten)),
   }
 }
 
-fn overnight(area: Area, day: OpenDay) -> AreaOvernight {
-  claim is_report_of(result, area)
+fn overnight(area: Area, day: OpenDay, forgotten: [Text]) -> AreaOvernight {
+  claim is_report_of(result, area) and result.is_in_use != is_left(area, forgotten)
 
   AreaOvernight {
     name: area.name,
     last_users: if area.last_out is some(mark) { [mark.by] } else { area.users.keys() },
     chores: area.chores.filter(chore => not (chore.status is :done(mark) and mark.at < day.began)),
+    is_in_use: area.users.any((id, _) => not forgotten.has(id)),
   }
 }
 

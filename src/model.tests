@@ -47,6 +47,7 @@ pub data Overnight {
   forgotten: List<Text>,
   still_working: List<Text>,
   undone: List<Text>,
+  undone_in_use: List<Text>,
   done: List<Text>,
 }
 
@@ -281,7 +282,8 @@ fn Model.end_day(edit self, day: Day) {
     forgotten: names(forgotten),
     still_working: names(@users(:building)),
     undone: @lines(it => @users(it.job.place).is_empty() and not it.is_done()),
-    done: @lines(it => @users(it.job.place).is_empty() and it.is_done() and it.was_ticked_today),
+    undone_in_use: @lines(it => not @users(it.job.place).is_empty() and not it.is_done()),
+    done: @lines(it => it.is_done() and it.was_ticked_today),
   })
 
   for edit task in @tasks { task.was_ticked_today = false }

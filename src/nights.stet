@@ -9,10 +9,15 @@ import ./board { Stamp }
 import ./chore { Chore }
 import ./closing { ShownChore }
 import ./days
-import ./records { Night }
+import ./records { AreaOvernight, Night }
 import ./state { State, today }
 
-pub data ReportedArea { name: Text, last_users: List<Text>, chores: List<ShownChore> }
+pub data ReportedArea {
+  name: Text,
+  last_users: List<Text>,
+  chores: List<ShownChore>,
+  is_in_use: Bool,
+}
 
 pub data Report {
   id: Text,
@@ -85,6 +90,7 @@ fn reported_areas(db: State, night: Night, is_done: Bool) -> List<ReportedArea> 
     chores: area.chores
       .filter(chore => chore.is_done() == is_done)
       .map(chore => ShownChore(db, chore)),
+    is_in_use: area.is_in_use,
   })
 
   areas.filter(area => not area.chores.is_empty())
@@ -96,6 +102,7 @@ pub data NightRow {
   last_out: Text?,
   undone: Int,
   safety_undone: Int,
+  undone_in_use: Int,
 }
 
 pub NightRow is fields.Fields
@@ -127,14 +134,20 @@ export query history(manager: Staff, db: State) -> History {
 }
 
 fn NightRow.new(db: State, id: Str, night: Night) -> NightRow {
-  left = night.areas.flat_map(area => undone(area.chores))
+  left = left_areas(night).flat_map(area => undone(area.chores))
   NightRow {
     id,
     date: night.date,
     last_out: night.last_out.map(mark => name_of(db, mark.by)),
     undone: left.size,
     safety_undone: left.count(chore => chore.details.is_safety),
+    undone_in_use: night.areas.filter(area => area.is_in_use).sum(area => undone(area.chores).size),
   }
+}
+
+// Whoever was still using the others may have closed them later.
+fn left_areas(night: Night) -> List<AreaOvernight> {
+  night.areas.filter(area => not area.is_in_use)
 }
 
 fn undone(chores: [Chore]) -> List<Chore> { chores.filter(chore => not chore.is_done()) }
@@ -142,7 +155,7 @@ fn undone(chores: [Chore]) -> List<Chore> { chores.filter(chore => not chore.is_
 // `nights` has the newest first, so a chore that has been reworded goes by its latest title.
 fn habits(nights: [Night]) -> List<Habit> {
   var by_id = Map<Text, Habit>()
-  for area in nights.flat_map(night => night.areas) {
+  for area in nights.flat_map(left_areas) {
     for chore in undone(area.chores) {
       first = Habit { id: chore.id, title: chore.details.title, area: area.name, nights: 0 }
       by_id.get_or_insert(chore.id, first).nights += 1

@@ -36,8 +36,11 @@ test "the manager reads back three nights" with test_tabs {
 
     tab = shop.manager.open_tab("/overnight")
     expect tab.is_visible("All closed up") and tab.is_visible("2 chores done that day")
-    expect tab.texts(css("tbody :is(th, td)")).chunks(4).map(row => row.join(" | "))
-      == ["Mar 3, 2027 | ann | 0 | 0", "Mar 2, 2027 | Nobody | 2 | 2", "Mar 1, 2027 | ann | 2 | 1"]
+    expect tab.texts(css("tbody :is(th, td)")).chunks(5).map(row => row.join(" | ")) == [
+      "Mar 3, 2027 | ann | 0 | 0 | 0",
+      "Mar 2, 2027 | Nobody | 2 | 2 | 0",
+      "Mar 1, 2027 | ann | 2 | 1 | 0",
+    ]
     expect tab.texts(css(".habits :is(span, small)"))
       == ["Compressor off", "Metal shop · 2 of 3 nights"]
     expect tab.attribute(css("progress"), "value") == "2"
@@ -77,7 +80,7 @@ test "a report outlasts the next morning's ticks, a removed area and a restart" 
   })
 }
 
-test "an area that someone is still working in is reported only once they go" with test_tabs {
+test "an area that someone is still working in counts as left only once they go" with test_tabs {
   play(() => {
     (shop, owl) = (small_workshop(), member("owl"))
     wait(17h)
@@ -102,8 +105,15 @@ test "the manager sees what was left by someone who came late and never checked 
     wait(15h + 30m)
     ann.send(Server.presence.enter(shop.metal))
     wait(8h)
-    expect shop.manager.open_tab("/overnight").texts(css(".chore-title"))
-      == ["Sweep", "Shut windows", "Compressor off", "Lock up"]
+    tab = shop.manager.open_tab("/overnight")
+    expect tab.texts(css(".chore-title")) == ["Sweep", "Shut windows", "Compressor off", "Lock up"]
+    expect tab.texts(css(".in-use header small")) == ["In use by ann", "In use by ann"]
+    expect tab.is_visible("2 chores left undone")
+    expect tab.texts(css("tbody :is(th, td)")) == ["Mar 1, 2027", "Nobody", "2", "0", "2"]
+
+    wait(24h)
+    expect shop.manager.send(Server.nights.history()).habits.map(habit => habit.title)
+      == ["Sweep", "Shut windows"]
   })
 }
 

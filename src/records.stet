@@ -25,7 +25,12 @@ pub data Night {
 }
 
 // `chores` has those that were undone, and those that were done that day.
-pub data AreaOvernight { name: Text, last_users: List<Text>, chores: List<Chore> }
+pub data AreaOvernight {
+  name: Text,
+  last_users: List<Text>,
+  chores: List<Chore>,
+  is_in_use: Bool = false,
+}
 
 // The owner of every Night.
 pub const managers = "managers"

@@ -173,7 +173,12 @@ fn overnight(report: Report) -> Overnight {
     last_out: report.last_out?.name,
     forgotten: report.forgotten,
     still_working: report.still_working,
-    undone: report.undone.flat_map(area => area.chores.map(line)),
+    undone: report.undone
+      .filter(area => not area.is_in_use)
+      .flat_map(area => area.chores.map(line)),
+    undone_in_use: report.undone
+      .filter(area => area.is_in_use)
+      .flat_map(area => area.chores.map(line)),
     done: report.done.flat_map(area => area.chores.map(line)),
   }
 }

@@ -6,6 +6,10 @@ import ./wording
 
 fn count_chores(areas: [ReportedArea]) -> Int { areas.sum(area => area.chores.size) }
 
+fn left_areas(report: Report) -> List<ReportedArea> {
+  report.undone.filter(area => not area.is_in_use)
+}
+
 pub view NightReport(report: Report) {
   <div class="stack">
     <div class="banner dark">
@@ -27,12 +31,18 @@ pub view NightReport(report: Report) {
     if not report.forgotten.is_empty() {
       <p class="alert warning">"{locale.list(report.forgotten)} never checked out."</p>
     }
+    for i, area in left_areas(report) key i {
+      <div class="card undone"><AreaReport area={area}/></div>
+    }
     if not report.still_working.is_empty() {
       <p class="alert">
-        "Still working: {locale.list(report.still_working)}. Their areas and the building are left out."
+        "Still checked in: {locale.list(report.still_working)}. "
+        "If they had gone home, any chores below were left too."
       </p>
     }
-    for i, area in report.undone key i { <div class="card undone"><AreaReport area={area}/></div> }
+    for i, area in report.undone.filter(it => it.is_in_use) key i {
+      <div class="card in-use"><AreaReport area={area}/></div>
+    }
     if not report.done.is_empty() {
       <details class="finished">
         <summary>"{wording.chores(count_chores(report.done))} done that day"</summary>
@@ -43,7 +53,7 @@ pub view NightReport(report: Report) {
 }
 
 fn verdict(report: Report) -> Text {
-  undone = count_chores(report.undone)
+  undone = count_chores(left_areas(report))
   if undone > 0 { return "{wording.chores(undone)} left undone" }
   if report.still_working.is_empty() { "All closed up" } else { "Still open" }
 }
@@ -52,7 +62,10 @@ view AreaReport(area: ReportedArea) {
   <header class="card-title">
     <h3>{area.name}</h3>
     if not area.last_users.is_empty() {
-      <small class="muted">"Last used by {locale.list(area.last_users)}"</small>
+      <small class="muted">
+        if area.is_in_use { "In use by " } else { "Last used by " }
+        {locale.list(area.last_users)}
+      </small>
     }
   </header>
   <ul class="checklist reported">

@@ -66,6 +66,7 @@ view NightTable(nights: List<NightRow>, chosen_id: Text) {
     data_table.column("last_out", "Last out"),
     data_table.column("undone", "Left undone"),
     data_table.column("safety_undone", "Of those, safety"),
+    data_table.column("undone_in_use", "In areas still in use"),
   ]
   live table = data_table.table(nights, night => night.id, @columns, default_sort: "-date")
 
