@@ -1,5 +1,5 @@
 import test_tabs { open_tab }
-import server/scenarios { TestClient, anonymous, becomes_true, checkpoint }
+import server/scenarios { TestClient, anonymous, becomes_true, checkpoint, wait }
 import ./account { join_by_form, joined, mailed_code, signed_in }
 import ./main { play }
 import ./people
@@ -78,6 +78,20 @@ test "letting in someone who has since become a manager doesn't demote them" wit
     (ann, ann_id) = invited("ann", :manager)
     signed_in("manager").send(Server.people.let_in(ann_id))
     expect ann.send(Server.account.profile()).role is :manager
+  })
+}
+
+test "turning a newcomer away doesn't throw them out if they've just been let in"
+    with scenarios, test_tabs {
+  play(() => {
+    (ann, (other, _)) = (joined("ann"), invited("bo", :manager))
+    office = signed_in("manager").open_tab("/people")
+    office.set_network(:late_request(5s))
+    office.click("Turn away ann@example.com")
+    other.send(Server.people.let_in(id_of(other, "ann")))
+    ann.send(Server.presence.check_in())
+    wait(20s)
+    expect presence.who_is_in(other) == ["ann"]
   })
 }
 
