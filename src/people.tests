@@ -95,6 +95,23 @@ test "turning a newcomer away doesn't throw them out if they've just been let in
   })
 }
 
+test "a late answer to a newcomer never changes what another manager has decided"
+    with scenarios, test_tabs {
+  set_time_limit(2m)
+  (late, first) = (each("Let in", "Turn away"), each("Make member", "Make manager", "Disable"))
+  play(() => {
+    (_, (other, _)) = (joined("ann"), invited("bo", :manager))
+    (slow, quick) = (signed_in("manager").open_tab("/people"), other.open_tab("/people"))
+    slow.set_network(:late_request(5s))
+    slow.click("{late} ann@example.com")
+    quick.click("Change ann@example.com")
+    quick.click(first)
+    decided = other.send(Server.people.list())
+    wait(20s)
+    expect other.send(Server.people.list()) == decided
+  })
+}
+
 test "a manager can disable another, even the first, but not themselves" with scenarios {
   play(() => {
     ((ann, ann_id), first) = (invited("ann", :manager), signed_in("manager"))
