@@ -38,6 +38,7 @@ Who may see and do what:
 - If you're still in when the day ends, the areas that you were last to use stay yours.
 - A chore's notes stay until it has been done and falls due again. Each person has one, which a later note replaces.
 - A new chore starts out due. Rewording one doesn't make it due again.
+- If two managers answer the same newcomer, the first answer stands.
 - Two areas can't share a name. The sample workshop only loads into an empty one.
 - A manager's check-out of someone is refused if that person has done anything since the manager was asked to confirm it.
 - Someone whom a manager checks out or disables, or who forgets, isn't recorded as last, and has no time of leaving.

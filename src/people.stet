@@ -87,7 +87,14 @@ export mutation withdraw(staff: Staff, edit db: State, edit tx: Tx, id: Text) {
 export mutation let_in(staff: Staff, edit _db: State, edit tx: Tx, id: Text) {
   newcomer = tx.members.get(id) else fail calls.not_found("That account no longer exists.")
   if roles.is_member(newcomer.role) { return }
+  if newcomer.disabled { fail calls.invalid("They've just been turned away.") }
   members.set_role(edit tx, id, Role.member.rank(), members.as_staff(staff), database)
+}
+
+export mutation turn_away(staff: Staff, edit _db: State, edit tx: Tx, id: Text) {
+  newcomer = tx.members.get(id) else fail calls.not_found("That account no longer exists.")
+  if roles.is_member(newcomer.role) { fail calls.invalid("They've just been let in.") }
+  members.disable(edit tx, id, members.as_staff(staff), database)
 }
 
 export mutation set_role(staff: Staff, edit _db: State, edit tx: Tx, id: Text, role: GivenRole) {

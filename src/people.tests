@@ -34,6 +34,14 @@ test "a newcomer sees the board once a manager lets them in" with scenarios, tes
   })
 }
 
+test "a newcomer who is turned away is signed out" with scenarios, test_tabs {
+  play(() => {
+    ann = joined("ann")
+    signed_in("manager").open_tab("/people").click("Turn away ann@example.com")
+    expect ann.send(Server.account.profile()) fails e and e.kind is :signed_out
+  })
+}
+
 test "a manager invites another, demotes them, and disables them" with scenarios, test_tabs {
   play(() => {
     (office, since) = (signed_in("manager").open_tab("/account"), checkpoint())
@@ -64,6 +72,7 @@ test "only a manager can invite, let in, promote or disable anyone" with scenari
       for call in [
         Server.people.invite("cy", "cy@example.com", :member),
         Server.people.let_in(bo_id),
+        Server.people.turn_away(bo_id),
         Server.people.set_role(bo_id, :manager),
         Server.people.set_disabled(bo_id, true),
       ] {

@@ -40,7 +40,7 @@ view Newcomer(person: Person) {
     <button
       class="ghost"
       aria-label="Turn away {person.email}"
-      on.click={await Server.people.set_disabled(person.id, true)}
+      on.click={await Server.people.turn_away(person.id)}
     >
       "Turn away"
     </button>
