@@ -24,15 +24,15 @@ These are proved of every change that the server can make, and are checked on ea
 - A past visit or report is never changed.
 
 These are proved of particular calls, so they wouldn't cover a new one:
-- A member can always check in or enter an area that exists, and can check out whenever they're in. A check-out answers “last” exactly when nobody else was in, and the board and the visit that it books say the same.
-- A member's tick or untick is accepted and takes effect exactly when the chore exists, the round is current, nobody else is using the area, and they're checked in or the chore falls to them. Only someone that it falls to can pass it on. That a pass is accepted and saved is only tested.
+- A member can always check in, enter an area that exists, or finish in one without being checked out, and can check out whenever they're in. A check-out answers “last” exactly when nobody else was in, and the board and the visit that it books say the same.
+- A member's tick or untick is accepted and takes effect exactly when the chore exists, the round is current, nobody else is using the area, and they're checked in or the chore falls to them. An undone chore can be passed on by just those that it falls to, and the pass is saved with its note.
 - The leaving screen is sent every undone chore that falls to the person, which for the last one out is every one that remains. Nobody is given as theirs a chore that doesn't fall to them, or that another has done. The notes and names that go with a chore are only tested.
 - Of a free area's undone chores, others who are in are offered just those that were passed on, or whose owner has gone. Gathering those into the reply is only tested.
 - The report that's saved has the day's date, its last one out, and every undone chore of every area, even one that's still in use. A manager who asks for it by its id is sent all of those chores. Finding the latest report, the chores that were done, which areas it shows as in use, and the figures are only tested.
 - Someone who hasn't been let in gets the same reply from the board, the chores and the visits, whatever is saved. The board and the chores don't depend on past visits or reports (src/privacy.stet), and a member's book has only their own visits. That no other call gives anything away is only tested.
 
 ## What's only tested
-Everything else is, including setup, accounts, finishing in one area, and that those who forgot are checked out and have a visit booked. The job that ends a day checks, each time that it runs, that the day is due and that it isn't acting for one of the people that it checks out.
+Everything else is, including setup, accounts and the board's reply. Finding those who forgot is proved, but that they're then checked out and have a visit booked is only tested. The job that ends a day checks, each time that it runs, that the day is due and that it isn't acting for one of the people that it checks out.
 - src/routes.tests compares the server with a plain model (src/model.tests) on generated steps. Those include days passing, restarts, out-of-date screens, and the manager's check-outs and changes of setup. It also has everyone act at once, and looks for an order that explains what they saw.
 - src/state.tests breaks each rule on purpose, and src/access.tests looks for leaks through every route.
 - Other tests lose replies, and crash the server or its disk during a check-out and at the end of a day. They try a sample of the possible orders and faults.

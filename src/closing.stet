@@ -4,7 +4,7 @@ import ./access
 import ./account { name_of }
 import ./area { Area }
 import ./board { Stamp }
-import ./chore { Chore, Details, Remark }
+import ./chore { Chore, Details, Mark, Remark }
 import ./duty { Duty }
 import ./roles { Role }
 import ./state { building_id, State }
@@ -183,6 +183,24 @@ export mutation pass_on(
     (old db).area(area_id) is some(was)
       and is_open_to(was, id, round, person)
       and duty.falls_to(was, old db.building, person)
+  }
+
+  claim if tx.role >= Role.member.rank()
+      and (old db).area(area_id) is some(was)
+      and is_open_to(was, id, round, person)
+      and duty.falls_to(was, old db.building, person)
+      and (every chore in was.chores { chore.id != id or chore.status is not :done(_) }) {
+    succeeds
+  }
+
+  spec signed = Mark { by: person, at: old tx.now }
+  claim if succeeds {
+    db.area(area_id) is some(saved) and any chore in saved.chores {
+      chore.id == id
+        and chore.status == :passed_on(signed)
+        and (note.is_blank()
+          or any kept in chore.notes { kept.mark == signed and kept.text == note })
+    }
   }
 
   var area = access.area_to_close(db, access.caller(tx), area_id, :pass_on)

@@ -14,7 +14,7 @@ const still_closing_for = 1h
 
 pub fn find(db: State, now: Moment) -> List<Text> {
   claim every person: Text {
-    if result.has(person) { is_idle(db, person, now) }
+    result.has(person) == (db.building.users.has(person) and is_idle(db, person, now))
   }
 
   db.building.users.keys().filter(person => not is_still_working(db, person, now))
@@ -22,7 +22,7 @@ pub fn find(db: State, now: Moment) -> List<Text> {
 
 // This asks the areas too, since data from the first release has nothing in `last_entered`.
 fn is_still_working(db: State, person: Str, now: Moment) -> Bool {
-  claim if not result { is_idle(db, person, now) }
+  claim result != is_idle(db, person, now)
 
   is_recent(db.last_entered.get(person), now)
     or is_closing_up(db.last_active.get(person), now)

@@ -40,6 +40,11 @@ export mutation enter(edit db: State, edit tx: Tx, area_id: Text) {
 
 // Returns whether that has left them any chores, as the last to use it.
 export mutation leave(edit db: State, edit tx: Tx, area_id: Text) -> Bool {
+  claim succeeds
+    == (tx.role >= Role.member.rank() and area_id != building_id and (old db).areas.has(area_id))
+  claim if succeeds { not db.is_using(area_id, tx.user_id) }
+  claim identical(db.building, old db.building)
+
   var area = access.area(db, access.caller(tx), area_id)
   if area_id == building_id { fail calls.invalid("To leave the building, check out.") }
   area.leave(access.mark(tx))

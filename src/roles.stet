@@ -10,6 +10,9 @@ pub table Role.rank(self) -> Int {
   :manager => 5
 }
 
+// Stet gives rank 0 to whoever joins, and the claims about access rest on this order.
+claim 0 == Role.waiting.rank() and 0 < Role.member.rank() < Role.manager.rank()
+
 pub fn with_rank(rank: Int) -> Role {
   Role.all.filter(role => role.rank() <= rank).max_by(role => role.rank()) else :waiting
 }
