@@ -19,9 +19,9 @@ These are proved of every change that the server can make, and are checked on ea
 - Whoever leaves an area or the building empty is recorded as its last one out, and nobody else is. That stays until someone enters, a day ends after they've gone, or the area is removed. A visit is booked as “last one out” exactly when the board says so.
 - Only someone who has been let in goes on the board, and only by their own hand. Only they or a manager can take them off it, or the end of the day if they've entered nowhere for four hours, and haven't finished in an area or worked on a chore for one.
 - Nobody is in an area without being checked in, and a day is open whenever someone is in. Data that another release saved is checked for both at the start.
-- A day stays open until its time has come, and one that ends gets exactly one report. That it ends at the right time is only tested.
+- A day stays open until its time has come, and one that ends gets exactly one report. That it ends at the right time, and that a new hour doesn't report a date twice, are only tested.
 - Only a manager changes the areas, the chores, the settings or another's name, and an area isn't removed while it's in use.
-- A past visit or report is never changed.
+- A past visit or report is never changed. These rules go by accounts, so the name that's shown beside a tick, a visit or a report changes if its owner changes it.
 
 These are proved of particular calls, so they wouldn't cover a new one:
 - A member can always check in, enter an area that exists, or finish in one without being checked out, and can check out whenever they're in. A check-out answers “last” exactly when nobody else was in, and the board and the visit that it books say the same.
