@@ -1,15 +1,9 @@
 # Notes
 
 ## Open questions
-- **May a member check out someone who has plainly gone home?** For now only a manager may, since otherwise anyone could close an area that someone else is using. The cost is that one forgotten check-out keeps the real last person from ticking that area's chores and the building's, though the board still shows them. If they leave first, nobody is recorded as last.
-- **When is "overnight"?** The brief doesn't say. The day ends at an hour that the manager sets, which starts as 4 AM, and the report is what was undone then. So it misses what an early arrival has ticked by that hour, and who was last out before they came. Someone who checks out just before it loses their list as it strikes.
-- **Who gets a chore that's passed on?** Nobody by name. It's offered to everyone who leaves later, and it falls to the last one out.
-- **Does anyone work all night?** When the day ends, anyone who hasn't checked in or entered an area for four hours, and hasn't finished in one or worked on a chore for an hour, is taken to have forgotten, and is checked out. If they're really there, they have to mark their areas again. Someone who forgot more recently than that stays on the board for another day, unless a manager checks them out.
 - **Should a tick lapse if its maker stays on?** For now it stands until someone enters. So someone who ticks "Lock up" and works on alone, or forgets to check out and comes back, isn't asked again. It could instead fall due after an hour.
 - **May someone who has gone home undo another's tick?** For now they may, in an area that they were last to use, until the day ends. The report then has it as undone. They could instead be held to their own ticks.
 - **May two people have the same name?** For now they may, and past reports and visits show each person's present name. So a member can make what they left look like another's. Names could instead be unique, or be set by a manager.
-- **Should old visits be deleted?** For now all are kept, in memory. A member with a script can add 50,000 a day, which takes about 35 MB on the first day.
-- **May a change of time zone give one date two reports?** For now it may, and "Often left" counts both. A workshop in Los Angeles that's still on UTC gets Monday's report at 8 PM, and another for the real night if the zone is then set. Refusing the second would leave that night unreported.
 
 ## Rules that always hold
 1. Entering an area makes its finished chores due again, and starts a new round, so that a tick from before then is refused.
@@ -37,6 +31,7 @@ Who may see and do what:
 - Anyone who is checked in may tick or untick a chore in an area that nobody else is using. Only the person it falls to may pass it on.
 - A tick is refused if someone has entered the area since the screen showed it.
 - Your own tick stays on your list for an hour, so that you can undo it.
+- A chore that's passed on goes to nobody by name. It's offered to everyone who leaves later, and falls to the last one out.
 - Checking out never waits for chores. What you leave unticked is offered to the others, as if you'd passed it on.
 - After checking out, you can still tick what fell to you, until someone enters or the day ends.
 - If you're still in when the day ends, the areas that you were last to use stay yours.
@@ -46,7 +41,8 @@ Who may see and do what:
 - Two areas can't share a name. The sample workshop only loads into an empty one.
 - A manager's check-out of someone is refused if that person has done anything since the manager was asked to confirm it.
 - Someone whom a manager checks out or disables, or who forgets, isn't recorded as last, and has no time of leaving.
+- The day ends at an hour that the manager sets, which starts as 4 AM, and the report is what was undone then.
 - A day on which nobody was in has no report. A report lists and counts separately the areas that someone is still checked in to, including the building. Those don't count towards "Often left".
-- "Often left" has up to five chores that are in more than one of the latest 30 reports. The screens list the latest 366 reports and 1,000 visits.
+- "Often left" has up to five chores that are in more than one of the latest 30 reports. The screens list the latest 366 reports and 1,000 visits, though all are kept.
 - The day ends by the workshop's time zone, which starts as UTC. Times are shown in the device's.
-- New hours apply to the day that's under way. If its night has already passed by them, it ends at once. A later hour doesn't bring back a day that has ended.
+- New hours apply to the day that's under way. If its night has already passed by them, it ends at once. A later hour doesn't bring back a day that has ended, but a change of time zone may give a date two reports.
