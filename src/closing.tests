@@ -2,9 +2,10 @@ import calls { ExportCall }
 import tasks
 import server/scenarios { TestClient, wait }
 import ./main { play }
+import ./nights { Report }
 import ./people { member }
 import ./presence { go_home }
-import ./setup { small_workshop }
+import ./setup { small_workshop, Workshop }
 
 with scenarios
 
@@ -119,5 +120,43 @@ test "if one person ticks just as another enters, the chore ends up due" {
 
       expect ann.send(Server.closing.checklist(shop.metal)).chores[0].progress is :due
     })
+  })
+}
+
+// ## Old ticks
+// A scene starts just after 9 AM.
+
+// What their leaving screen asks them to do.
+fn due(client: TestClient) -> List<Text> {
+  listed = client.send(Server.closing.leaving()).own.flat_map(list => list.chores)
+  listed.filter(chore => chore.progress is :due).map(chore => Text(chore.details.title))
+}
+
+fn tick_everything(client: TestClient, shop: Workshop) {
+  for plan in shop.plans() {
+    for chore in plan.chores { tick(client, plan.id, chore.details.title) }
+  }
+}
+
+fn last_night(shop: Workshop) -> Report {
+  shop.manager.send(Server.nights.report(none)) else panic("someone was in")
+}
+
+fn left_undone(report: Report) -> List<Text> {
+  report.undone.flat_map(area => area.chores.map(chore => Text(chore.details.title)))
+}
+
+test "someone who ticks everything and stays on the board is asked again the next evening" {
+  play(() => {
+    (shop, ann) = (small_workshop(), member("ann"))
+    wait(16h)
+    ann.send(Server.presence.enter(shop.metal))
+    tick_everything(ann, shop)
+    wait(17h)
+    expect last_night(shop).is_final and left_undone(last_night(shop)).is_empty()
+    expect due(ann) == ["Compressor off", "Lock up"]
+    go_home(ann)
+    wait(11h)
+    expect left_undone(last_night(shop)) == ["Compressor off", "Lock up"]
   })
 }
