@@ -13,6 +13,14 @@ pub fn each_entry_starts_a_round(before: Area, after: Area, caller: Str) -> Bool
   after.round == if nobody_enters(before, after, caller) { before.round } else { before.round +% 1 }
 }
 
+// If the caller walks out of it, every tick of theirs that stands is under an hour old.
+pub fn leaves_no_old_tick(before: Area, after: Area, caller: Str, now: Moment) -> Bool {
+  if not before.users.has(caller) or after.users.has(caller) { return true }
+  not after.chores.any(
+    chore => chore.status is :done(mark) and mark.by == caller and mark.at + 1h <= now
+  )
+}
+
 // A chore that's newly ticked or passed on is in the caller's name, and nobody else is there.
 pub fn is_only_closed_when_free(before: Area, after: Area, caller: Str) -> Bool {
   is_free = is_free_for(before, caller) and is_free_for(after, caller)

@@ -38,8 +38,9 @@ pub type Order =
   | remove_or_add_metal_shop
   | end_day_at(Closing)
 
-// What one person is shown as they leave, with a line for each chore.
-pub data Sheet { is_in: Bool, is_last: Bool, own: List<Text>, spare: List<Text> }
+// What one person is shown, with a line for each chore. `own` and `spare` are on their leaving
+// screen, `all` is on the areas' screens, and `left` is their board's count for each area.
+pub data Sheet { is_in: Bool, is_last: Bool, own: List<Text>, spare: List<Text>, all: List<Text>, left: List<Int> }
 
 pub data Overnight {
   day: Int,  // The first Monday is 0.
@@ -122,6 +123,12 @@ fn Model.owns(self, who: Who, job: Job) -> Bool {
   @is_last_in(who, job.place) or @is_last_in(who, :building)
 }
 
+// The task as this person finds it. It's due if they've used its place for an hour since their tick.
+fn Model.as_found_by(self, who: Who, task: Task) -> Task {
+  is_old = task.progress is :done(doer, at) and doer == who and @now - at >= hour
+  if is_old and @using.has((who, task.job.place)) { Task { ..task, progress: :due } } else { task }
+}
+
 // ## Members
 
 // Returns whether it's allowed.
@@ -174,6 +181,7 @@ fn Model.leave(edit self, who: Who, chosen: Place) -> Bool {
 
   for place in Place.all.filter(it => it == chosen or chosen is :building) {
     if @users(place) == [who] { @last_out[place] = who }
+    @tasks = @tasks.map(it => if it.job.place == place { @as_found_by(who, it) } else { it })
     @using.swap_remove((who, place))
   }
 
@@ -186,6 +194,7 @@ fn Model.work(edit self, who: Who, job: Job, work: Work) -> Bool {
   may_help = work is not :pass(_) and @is_in(who) and @is_free_for(who, job.place)
   if not @up_to_date.has((who, job)) or not (@owns(who, job) or may_help) { return false }
   at = @tasks.find_where(it => it.job == job) else return false
+  @tasks[at] = @as_found_by(who, @tasks[at])
   edit task = @tasks[at]
   match work {
     :tick => if not task.is_done() {
@@ -298,7 +307,7 @@ pub fn Model.screens(self) -> Screens {
   Screens {
     sheets: Who.all.map(who => @sheet(who)),
     board: @places.map(place => {
-      left = @tasks.count(it => it.job.place == place and not it.is_done())
+      left = @count_left(place)
       "{names(@users(place)).join(" ")}, {left} left, last {@last_out.get(place)?.name else "nobody"}"
     }),
     visits: @visits,
@@ -307,12 +316,19 @@ pub fn Model.screens(self) -> Screens {
 }
 
 fn Model.sheet(self, who: Who) -> Sheet {
+  seen = Model { ..self, tasks: @tasks.map(it => @as_found_by(who, it)) }
   Sheet {
     is_in: @is_in(who),
     is_last: @is_last_in(who, :building),
-    own: @lines(it => @owns(who, it.job) and (not it.is_done() or @can_undo(who, it))),
-    spare: @lines(it => @is_spare(who, it)),
+    own: seen.lines(it => @owns(who, it.job) and (not it.is_done() or @can_undo(who, it))),
+    spare: seen.lines(it => @is_spare(who, it)),
+    all: seen.lines(_ => true),
+    left: @places.map(place => seen.count_left(place)),
   }
+}
+
+fn Model.count_left(self, place: Place) -> Int {
+  @tasks.count(it => it.job.place == place and not it.is_done())
 }
 
 fn Model.can_undo(self, who: Who, task: Task) -> Bool {

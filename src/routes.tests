@@ -158,12 +158,15 @@ fn cards(client: TestClient) -> List<board.AreaCard> {
 }
 
 fn sheet(client: TestClient) -> Sheet {
-  shown = client.send(Server.closing.leaving())
+  (shown, areas) = (client.send(Server.closing.leaving()), cards(client))
+  chores = areas.flat_map(card => client.send(Server.closing.checklist(card.id)).chores)
   Sheet {
     is_in: shown.is_in,
     is_last: shown.is_last,
     own: shown.own.flat_map(list => list.chores.map(line)),
     spare: shown.spare.flat_map(list => list.chores.map(line)),
+    all: chores.map(line),
+    left: areas.map(card => card.chores_left),
   }
 }
 
@@ -210,13 +213,18 @@ data Turn { acts: [(Who, Act); 3], event: Event }
 fn take_turn(edit scene: Scene, edit plain: Model, turn: Turn) {
   scene.reload_manager()
   plain.reload_manager()
-  for (who, act) in turn.acts {
-    if act is :work(_, _) { scene.reload(who) }
-    expect scene.act(who, act) == plain.act(who, act)
-    expect scene.screens() == plain.screens()
-  }
+  for (who, act) in turn.acts { take_step(edit scene, edit plain, who, act) }
+  let_happen(edit scene, edit plain, turn.event)
+}
 
-  match turn.event {
+fn take_step(edit scene: Scene, edit plain: Model, who: Who, act: Act) {
+  if act is :work(_, _) { scene.reload(who) }
+  expect scene.act(who, act) == plain.act(who, act)
+  expect scene.screens() == plain.screens()
+}
+
+fn let_happen(edit scene: Scene, edit plain: Model, event: Event) {
+  match event {
     :order(order) => expect scene.obey(order) == plain.obey(order)
     :pause(pause) => {
       wait(1h * pause.hours)
@@ -237,6 +245,26 @@ test "after any steps, everyone sees just what the model says" (turns: [Turn; 14
   play(() => {
     var scene = Scene(), plain = Model.new()
     for turn in turns { take_turn(edit scene, edit plain, turn) }
+  })
+}
+
+// The steps above seldom leave anyone alone for long enough to close up and then work on.
+test "after someone ticks everything and stays on, everyone sees just what the model says" (
+  using: [Place; 2],
+  acts: [Act; 3],
+  event: Event,
+  next: Turn,
+) with scenarios {
+  set_time_limit(10m)
+  stays_an_hour = each(true, false)
+  play(() => {
+    var scene = Scene(), plain = Model.new()
+    for place in using { take_step(edit scene, edit plain, :ann, :enter(place)) }
+    for job in Job.all { take_step(edit scene, edit plain, :ann, :work(job, :tick)) }
+    if stays_an_hour { let_happen(edit scene, edit plain, :pause(:short)) }
+    for act in acts { take_step(edit scene, edit plain, :ann, act) }
+    let_happen(edit scene, edit plain, event)
+    take_turn(edit scene, edit plain, next)
   })
 }
 

@@ -101,6 +101,17 @@ pub State is saved_state.Stored {
     )
     proved require kept_rounds
 
+    kept_no_old_tick = tx.keeps_rule(
+      "nobody leaves an area with an hour-old tick of theirs standing in it",
+      in_every_area(
+        before,
+        after,
+        caller,
+        (was, now, _) => area_rules.leaves_no_old_tick(was, now, caller, tx.now),
+      ),
+    )
+    proved require kept_no_old_tick
+
     kept_closing = tx.keeps_rule(
       "nobody ticks or passes on a chore in an area that someone else is using, or in another's name",
       in_every_area(before, after, caller, area_rules.is_only_closed_when_free),

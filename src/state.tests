@@ -82,6 +82,23 @@ test "each entry starts a new round, and nothing else does" {
   expect keeps_round.contains("new round")
 }
 
+// Ann walks out of the wood shop this long after her tick, and leaves the chores as they are.
+fn broken_by_leaving_tick(age: Duration) -> Text {
+  now = Moment.epoch() + age
+  broken_rule("ann", now: now, current => {
+    current.last_active.put("ann", now)
+    _ = current.areas.update("wood", wood => {
+      wood.forget("ann")
+      wood.last_out = chore.Mark { by: "ann", at: now }
+    })
+  })
+}
+
+test "nobody leaves an area with an hour-old tick of theirs standing in it" {
+  expect broken_by_leaving_tick(1h - 1ms) == ""
+  expect broken_by_leaving_tick(1h).contains("hour-old tick")
+}
+
 test "a chore isn't passed on around someone else, or in their name" {
   role = each(Role.member, Role.manager)
   expect broken_in_wood("ann", role, wood => wood.chores[1].pass_on(mark("ann"), "Sorry")) == ""
