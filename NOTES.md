@@ -1,7 +1,6 @@
 # Notes
 
 ## Open questions
-- **Should a tick lapse if its maker stays on?** For now it stands until someone enters. So someone who ticks "Lock up" and works on alone, or forgets to check out and comes back, isn't asked again. It could instead fall due after an hour.
 - **May someone who has gone home undo another's tick?** For now they may, in an area that they were last to use, until the day ends. The report then has it as undone. They could instead be held to their own ticks.
 - **May two people have the same name?** For now they may, and past reports and visits show each person's present name. So a member can make what they left look like another's. Names could instead be unique, or be set by a manager.
 
@@ -15,6 +14,7 @@
 7. Only a manager changes the areas, the chores and the settings, and an area isn't removed while it's in use.
 8. A past visit or an overnight report is never changed.
 9. Each day that anyone was in ends with exactly one report for the managers, which has every chore that's undone then.
+10. Nobody leaves an area, by finishing there or checking out, with an hour-old tick of theirs still standing in it.
 
 Who may see and do what:
 
@@ -31,11 +31,13 @@ Who may see and do what:
 - Anyone who is checked in may tick or untick a chore in an area that nobody else is using. Only the person it falls to may pass it on.
 - A tick is refused if someone has entered the area since the screen showed it.
 - Your own tick stays on your list for an hour, so that you can undo it.
+- If you're still using an area an hour after your tick there, you're shown that chore as due, and can tick it afresh or pass it on. That goes for "Whole building" too. Others and the report see the tick until you finish there or check out, when it's due for everyone.
+- Your tick stands if you weren't using its area, if you left within the hour, or if a manager or the end of the day takes you off the board.
 - A chore that's passed on goes to nobody by name. It's offered to everyone who leaves later, and falls to the last one out.
 - Checking out never waits for chores. What you leave unticked is offered to the others, as if you'd passed it on.
 - After checking out, you can still tick what fell to you, until someone enters or the day ends.
 - If you're still in when the day ends, the areas that you were last to use stay yours.
-- A chore's notes stay until it has been done and falls due again. Each person has one, which a later note replaces.
+- A chore's notes stay until someone enters its area while it's done, so they outlast a tick that lapses or is undone. Each person has one, which a later note replaces.
 - A new chore starts out due. Rewording one doesn't make it due again.
 - If two managers answer the same newcomer, the first answer stands.
 - Two areas can't share a name. The sample workshop only loads into an empty one.

@@ -22,6 +22,40 @@ pub fn Area.is_used_by_other_than(self, person: Str) -> Bool {
   @users.any((id, _) => id != person)
 }
 
+// Someone who works on for this long may well have switched things back on.
+const tick_lasts = 1h
+
+fn Area.has_lapsed(self, chore: Chore, person: Str, now: Moment) -> Bool {
+  @users.has(person)
+    and chore.status is :done(mark)
+    and mark.by == person
+    and mark.at + tick_lasts <= now
+}
+
+// Their own hour-old ticks are due to someone who is still using it. Everyone else goes on seeing
+// those ticks until they leave, since they may have closed up and gone home.
+pub fn Area.as_seen_by(self, person: Str, now: Moment) -> Area {
+  claim identical(result, Area { ..self, chores: result.chores })
+  claim result.chores.size == @chores.size
+  claim every i, chore in @chores {
+    is_old = chore.status is :done(mark) and mark.by == person and mark.at + 1h <= now
+    result.chores[i]
+      == if is_old and @users.has(person) { Chore { ..chore, status: :due } } else { chore }
+  }
+
+  chores = @chores.map(chore => if @has_lapsed(chore, person, now) {
+    Chore { ..chore, status: :due }
+  } else {
+    chore
+  })
+
+  Area { ..self, chores }
+}
+
+fn Area.is_done_for(self, chore: Chore, mark: Mark) -> Bool {
+  chore.is_done() and not @has_lapsed(chore, mark.by, mark.at)
+}
+
 // Entering twice is the same as entering once, so a second tap undoes no ticks.
 pub fn Area.enter(edit self, mark: Mark) {
   claim @users.has(mark.by)
@@ -40,8 +74,10 @@ pub fn Area.leave(edit self, mark: Mark) {
   spec was_alone = every id: Text { (old @users).has(id) == (id == mark.by) }
   claim every id: Text { @users.has(id) == ((old @users).has(id) and id != mark.by) }
   claim if was_alone { @last_out == mark } else { @last_out == old @last_out }
+  claim @chores == (old self).as_seen_by(mark.by, mark.at).chores
 
   if not @users.has(mark.by) { return }
+  @chores = @as_seen_by(mark.by, mark.at).chores
   @users.swap_remove(mark.by)
   if @users.is_empty() { @last_out = mark }
 }
@@ -52,7 +88,8 @@ pub fn Area.left_by(self, mark: Mark) -> Area {
   after
 }
 
-// For someone who went home without saying so. Nobody knows when, so they aren't recorded as last.
+// For someone who went home without saying so. Nobody knows when, so they aren't recorded as last,
+// and their ticks stand.
 pub fn Area.forget(edit self, person: Str) { @users.swap_remove(person) }
 
 pub fn Area.without(self, person: Str) -> Area {
@@ -114,7 +151,7 @@ pub fn Area.tick(edit self, chore_id: Str, round: Int, mark: Mark) {
 
   @check_can_close(mark.by, round)
   position = @position_of(chore_id)
-  if not @chores[position].is_done() { @chores[position].status = :done(mark) }
+  if not @is_done_for(@chores[position], mark) { @chores[position].status = :done(mark) }
 }
 
 pub fn Area.untick(edit self, chore_id: Str, round: Int, person: Str) {
@@ -132,7 +169,7 @@ pub fn Area.untick(edit self, chore_id: Str, round: Int, person: Str) {
 pub fn Area.pass_on(edit self, chore_id: Str, round: Int, mark: Mark, note: Remark) {
   @check_can_close(mark.by, round)
   position = @position_of(chore_id)
-  if @chores[position].is_done() { fail calls.invalid("That chore has just been done.") }
+  if @is_done_for(@chores[position], mark) { fail calls.invalid("That chore has just been done.") }
   @chores[position].pass_on(mark, note)
 }
 

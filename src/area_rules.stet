@@ -68,6 +68,10 @@ fn differ_only_in_notes_by(was: Chore, now: Chore, person: Str) -> Bool {
 
 fn is_free_for(area: Area, person: Str) -> Bool { area.users.all((id, _) => id == person) }
 
+pub fn has_ticks_only_if_free(area: Area) -> Bool {
+  not area.chores.any(chore => chore.status is :done(mark) and not is_free_for(area, mark.by))
+}
+
 fn has_status_of(area: Area, chore: Chore) -> Bool {
   area.chores.any(other => other.id == chore.id and other.status == chore.status)
 }

@@ -1,5 +1,5 @@
 // The sign-in board, which says who is in and what they're using.
-import server/backend { User }
+import server/backend { Now, User }
 import ./access { Member }
 import ./account { name_of }
 import ./area { Area }
@@ -35,7 +35,7 @@ pub data AreaCard {
 // People are in the order that they came in.
 pub data Board { people: List<PersonIn>, areas: List<AreaCard>, building: AreaCard }
 
-export query show(user: User, db: State) -> Board {
+export query show(user: User, db: State, now: Now) -> Board {
   member = access.member(user)
   building = access.area(db, member, building_id)
   areas = access.areas(db, member).filter(((id, _)) => id != building_id)
@@ -48,8 +48,8 @@ export query show(user: User, db: State) -> Board {
 
   Board {
     people,
-    areas: areas.map(((id, area)) => AreaCard(db, member, id, area)),
-    building: AreaCard(db, member, building_id, building),
+    areas: areas.map(((id, area)) => AreaCard(db, member, id, area, now)),
+    building: AreaCard(db, member, building_id, building, now),
   }
 }
 
@@ -57,13 +57,13 @@ fn arrivals(area: Area) -> List<(Text, Moment)> {
   area.users.map((person, since) => (person, since)).sorted_by(((_, since)) => since)
 }
 
-fn AreaCard.new(db: State, member: Member, id: Str, area: Area) -> AreaCard {
+fn AreaCard.new(db: State, member: Member, id: Str, area: Area, now: Moment) -> AreaCard {
   AreaCard {
     id,
     name: area.name,
     users: arrivals(area).map(((person, _)) => name_of(db, person)),
     is_mine: area.users.has(member.id),
-    chores_left: area.chores.count(chore => not chore.is_done()),
+    chores_left: area.as_seen_by(member.id, now).chores.count(chore => not chore.is_done()),
     last_out: area.last_out.map(mark => Stamp(db, mark)),
   }
 }

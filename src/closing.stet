@@ -81,7 +81,7 @@ export query leaving(user: User, db: State, now: Now) -> Leaving {
   claim if succeeds {
     every id: Text {
       if db.area(id) is some(area) and duty.falls_to(area, db.building, user.id) {
-        has_undone_of(result.own, id, area)
+        has_undone_of(result.own, id, area.as_seen_by(user.id, now))
       }
     }
   }
@@ -89,13 +89,13 @@ export query leaving(user: User, db: State, now: Now) -> Leaving {
   // For the last one out, that's every chore that remains anywhere.
   claim if succeeds and result.is_last and db.is_valid() {
     every id: Text {
-      if db.area(id) is some(area) { has_undone_of(result.own, id, area) }
+      if db.area(id) is some(area) { has_undone_of(result.own, id, area.as_seen_by(user.id, now)) }
     }
   }
 
   // Nobody is given another's area, or a chore that someone else has done.
   claim if succeeds {
-    every list in result.own { is_fairly_given(db, list, user.id) }
+    every list in result.own { is_fairly_given(db, list, user.id, now) }
   }
 
   member = access.member(user)
@@ -112,18 +112,20 @@ export query leaving(user: User, db: State, now: Now) -> Leaving {
 
 fn own_lists(db: State, areas: [(Text, Area)], person: Str, now: Moment) -> List<Checklist> {
   claim every (id, area) in areas {
-    if duty.falls_to(area, db.building, person) { has_undone_of(result, id, area) }
+    if duty.falls_to(area, db.building, person) {
+      has_undone_of(result, id, area.as_seen_by(person, now))
+    }
   }
 
   claim every list in result {
     any (id, area) in areas {
-      list.area_id == id and is_own_list(list, area, db.building, person)
+      list.area_id == id and is_own_list(list, area, db.building, person, now)
     }
   }
 
   var lists = List<Checklist>()
   for (id, area) in areas {
-    chores = duty.own_chores(area, db.building, person, now)
+    chores = duty.own_chores(area.as_seen_by(person, now), db.building, person, now)
     if not chores.is_empty() { lists.push(Checklist(db, person, id, area, chores)) }
   }
 
@@ -140,8 +142,14 @@ fn spare_lists(db: State, areas: [(Text, Area)], person: Str, now: Moment) -> Li
   lists
 }
 
-export query checklist(user: User, db: State, area_id: Text) -> Checklist {
-  area = access.area(db, access.member(user), area_id)
+export query checklist(user: User, db: State, now: Now, area_id: Text) -> Checklist {
+  claim if succeeds {
+    db.area(area_id) is some(saved) and every chore in saved.as_seen_by(user.id, now).chores {
+      any shown in result.chores { shows(shown, chore) }
+    }
+  }
+
+  area = access.area(db, access.member(user), area_id).as_seen_by(user.id, now)
   Checklist(db, user.id, area_id, area, area.chores)
 }
 
@@ -164,6 +172,16 @@ export mutation set_done(
       and any chore in saved.chores { chore.id == id and (chore.status is :done(_)) == is_done }
   }
 
+  // A tick on what they're shown as undone is a new one, even if an old one was still saved.
+  spec signed = Mark { by: person, at: old tx.now }
+  claim if succeeds
+      and is_done
+      and (old db).area(area_id) is some(was)
+      and is_undone_for(was, id, signed) {
+    db.area(area_id) is some(saved)
+      and any chore in saved.chores { chore.id == id and chore.status == :done(signed) }
+  }
+
   var area = access.area_to_close(db, access.caller(tx), area_id, :tick)
   if is_done { area.tick(id, round, access.mark(tx)) } else { area.untick(id, round, tx.user_id) }
   db.put_area(area_id, area)
@@ -179,6 +197,7 @@ export mutation pass_on(
   note: Remark,
 ) {
   spec person = old tx.user_id
+  spec signed = Mark { by: person, at: old tx.now }
   claim if succeeds {
     (old db).area(area_id) is some(was)
       and is_open_to(was, id, round, person)
@@ -189,11 +208,10 @@ export mutation pass_on(
       and (old db).area(area_id) is some(was)
       and is_open_to(was, id, round, person)
       and duty.falls_to(was, old db.building, person)
-      and (every chore in was.chores { chore.id != id or chore.status is not :done(_) }) {
+      and is_undone_for(was, id, signed) {
     succeeds
   }
 
-  spec signed = Mark { by: person, at: old tx.now }
   claim if succeeds {
     db.area(area_id) is some(saved) and any chore in saved.chores {
       chore.id == id
@@ -223,6 +241,12 @@ spec fn is_open_to(area: Area, chore_id: Str, round: Int, person: Str) -> Bool {
     and any chore in area.chores { chore.id == chore_id }
 }
 
+spec fn is_undone_for(area: Area, chore_id: Str, mark: Mark) -> Bool {
+  every chore in area.as_seen_by(mark.by, mark.at).chores {
+    chore.id != chore_id or chore.status is not :done(_)
+  }
+}
+
 // Each is listed with the round in which a tick would be accepted.
 spec fn has_undone_of(lists: [Checklist], area_id: Str, area: Area) -> Bool {
   every chore in area.chores {
@@ -234,14 +258,15 @@ spec fn has_undone_of(lists: [Checklist], area_id: Str, area: Area) -> Bool {
   }
 }
 
-spec fn is_fairly_given(db: State, list: Checklist, person: Str) -> Bool {
-  (list.area_id == building_id and is_own_list(list, db.building, db.building, person))
-    or (db.areas.row(list.area_id) is some(area) and is_own_list(list, area, db.building, person))
+spec fn is_fairly_given(db: State, list: Checklist, person: Str, now: Moment) -> Bool {
+  (list.area_id == building_id and is_own_list(list, db.building, db.building, person, now))
+    or (db.areas.row(list.area_id) is some(area)
+      and is_own_list(list, area, db.building, person, now))
 }
 
-spec fn is_own_list(list: Checklist, area: Area, building: Area, person: Str) -> Bool {
+spec fn is_own_list(list: Checklist, area: Area, building: Area, person: Str, now: Moment) -> Bool {
   duty.falls_to(area, building, person) and every shown in list.chores {
-    any chore in area.chores {
+    any chore in area.as_seen_by(person, now).chores {
       shows(shown, chore) and (if chore.status is :done(mark) { mark.by == person })
     }
   }

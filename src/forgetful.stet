@@ -53,6 +53,7 @@ pub fn clear_board(edit db: State, edit tx: Tx, forgotten: [Text]) {
 
   claim every id: Text { is_cleared(old db, db, id, forgotten) }
   claim are_booked_right(old db, db, old db.building)
+  claim if (old db).has_valid_ticks() { db.has_valid_ticks() }
 
   clear_areas(edit db, forgotten)
   evening = replace(edit db.building, db.building.next_morning(db.building, forgotten))

@@ -40,7 +40,14 @@ pub type Order =
 
 // What one person is shown, with a line for each chore. `own` and `spare` are on their leaving
 // screen, `all` is on the areas' screens, and `left` is their board's count for each area.
-pub data Sheet { is_in: Bool, is_last: Bool, own: List<Text>, spare: List<Text>, all: List<Text>, left: List<Int> }
+pub data Sheet {
+  is_in: Bool,
+  is_last: Bool,
+  own: List<Text>,
+  spare: List<Text>,
+  all: List<Text>,
+  left: List<Int>,
+}
 
 pub data Overnight {
   day: Int,  // The first Monday is 0.
@@ -123,7 +130,8 @@ fn Model.owns(self, who: Who, job: Job) -> Bool {
   @is_last_in(who, job.place) or @is_last_in(who, :building)
 }
 
-// The task as this person finds it. It's due if they've used its place for an hour since their tick.
+// The task as this person finds it. It's due if they've used its place for an hour since their
+// tick.
 fn Model.as_found_by(self, who: Who, task: Task) -> Task {
   is_old = task.progress is :done(doer, at) and doer == who and @now - at >= hour
   if is_old and @using.has((who, task.job.place)) { Task { ..task, progress: :due } } else { task }

@@ -45,6 +45,13 @@ export mutation leave(edit db: State, edit tx: Tx, area_id: Text) -> Bool {
   claim if succeeds { not db.is_using(area_id, tx.user_id) }
   claim identical(db.building, old db.building)
 
+  // Everyone now sees the chores as they did, so only their own old ticks fall due.
+  claim if succeeds {
+    (old db).area(area_id) is some(was)
+      and db.area(area_id) is some(saved)
+      and saved.chores == was.as_seen_by(tx.user_id, tx.now).chores
+  }
+
   var area = access.area(db, access.caller(tx), area_id)
   if area_id == building_id { fail calls.invalid("To leave the building, check out.") }
   area.leave(access.mark(tx))
@@ -86,6 +93,7 @@ export mutation check_out(edit db: State, edit tx: Tx) -> Bool {
 
 fn walk_out(edit db: State, mark: Mark) {
   claim every id: Text { not db.is_using(id, mark.by) }
+  claim if (old db).has_valid_ticks() { db.has_valid_ticks() }
 
   rows = db.areas.all().to_list()
   for done, (id, area) in rows {

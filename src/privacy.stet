@@ -22,9 +22,9 @@ type Outcome =
 
 fn ask(user: User, db: State, now: Now, asked: Query) -> Outcome {
   match asked {
-    :board => Outcome.board(board.show(user, db))
+    :board => Outcome.board(board.show(user, db, now))
     :leaving => Outcome.leaving(closing.leaving(user, db, now))
-    :checklist(area_id) => Outcome.checklist(closing.checklist(user, db, area_id))
+    :checklist(area_id) => Outcome.checklist(closing.checklist(user, db, now, area_id))
     :visits => Outcome.visits(visits.latest(user, db))
   } catch refusal {
     match refusal {

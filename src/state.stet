@@ -118,11 +118,14 @@ pub State is saved_state.Stored {
     )
     proved require kept_closing
 
-    kept_left_alone = tx.keeps_rule(
+    is_left_alone = in_every_area(before, after, caller, area_rules.is_left_alone_while_in_use)
+    tx.guard_rule(
       "nobody unticks a chore or changes its notes in an area that someone else is using",
-      in_every_area(before, after, caller, area_rules.is_left_alone_while_in_use),
+      is_left_alone,
     )
-    proved require kept_left_alone
+    if not tx.skips_proof {
+      proved require if before.has_valid_ticks() { is_left_alone }
+    }
 
     kept_notes = tx.keeps_rule(
       "nobody writes or removes another's note",
@@ -261,6 +264,7 @@ pub State is saved_state.Stored {
     // Each change keeps the State valid by itself, without the guards in `invariants`.
     if not tx.skips_proof {
       proved require if before.is_valid() { after.is_valid() }
+      proved require if before.has_valid_ticks() { after.has_valid_ticks() }
     }
   }
 
@@ -268,6 +272,10 @@ pub State is saved_state.Stored {
   fn invariants(_before: State, after: State, edit checks: saved_state.Checks) {
     checks.guard_rule("nobody is in an area without being checked in", after.are_users_checked_in())
     checks.guard_rule("a day is open whenever someone is in", after.has_day_if_in_use())
+    checks.guard_rule(
+      "no tick stands in an area that another is using",
+      after.has_ticks_only_if_free(),
+    )
   }
 }
 
@@ -277,6 +285,13 @@ pub spec fn State.is_valid(self) -> Bool {
     every person: Text {
       if @is_using(id, person) { @building.users.has(person) }
     }
+  }
+}
+
+// No tick stands in an area that another is using, so one never lapses around someone else.
+pub spec fn State.has_valid_ticks(self) -> Bool {
+  area_rules.has_ticks_only_if_free(@building) and every id: Text {
+    if @areas.row(id) is some(area) { area_rules.has_ticks_only_if_free(area) }
   }
 }
 
@@ -292,7 +307,13 @@ fn State.are_users_checked_in(self) -> Bool {
   @areas.all().to_list().all(((_, area)) => area.users.all((id, _) => @building.users.has(id)))
 }
 
-pub proof fn new_state_is_valid() { claim State {}.is_valid() }
+fn State.has_ticks_only_if_free(self) -> Bool {
+  claim if result { @has_valid_ticks() }
+
+  @all_areas().all(((_, area)) => area_rules.has_ticks_only_if_free(area))
+}
+
+pub proof fn new_state_is_valid() { claim State {}.is_valid() and State {}.has_valid_ticks() }
 
 // Whether a new visit agrees with what happened to the building. Only rules and claims may ask.
 pub fn matches_board(stored: Private<Visit>, before: Area, after: Area) -> Bool {

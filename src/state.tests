@@ -273,6 +273,14 @@ test "nobody is in an area without being checked in" {
   expect broken_rule("ann", current => current.building.leave(mark("ann"))).contains("checked in")
 }
 
+// No change can get here without breaking another rule first, but a start may find it saved.
+test "no tick stands in an area that another is using" {
+  var saved = sample_state(), tx = saved_state.fake_tx("", Moment.epoch())
+  _ = saved.areas.update("wood", wood => { wood.users["bo"] = Moment.epoch() })
+  saved_state.run_rules(saved, saved, edit tx)
+  expect tx.broken_rule is some(rule) and "{rule.text()}".contains("no tick stands")
+}
+
 test "the past is never changed" {
   expect broken_rule("ann", :manager, current => current.visits.remove("1")).contains("the past")
   expect broken_rule("ann", :manager, current => current.nights.remove("1")).contains("the past")
