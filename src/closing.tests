@@ -26,6 +26,11 @@ pub fn tick(client: TestClient, area_id: Str, title: Str) {
   client.send(ticking(client, area_id, title))
 }
 
+fn untick(client: TestClient, area_id: Str, title: Str) {
+  (id, round) = as_seen(client, area_id, title)
+  client.send(Server.closing.set_done(id, area_id, round, false))
+}
+
 pub fn pass(client: TestClient, area_id: Str, title: Str, note: Remark = "") {
   (id, round) = as_seen(client, area_id, title)
   client.send(Server.closing.pass_on(id, area_id, round, note))
@@ -89,6 +94,23 @@ test "the last one out can still tick after checking out, until someone else com
     bo.send(Server.presence.check_in())
     expect own(ann).is_empty() and own(bo).has("Lock up")
     expect tick(ann, shop.wood, "Sweep") fails e and e.message == "Check in first."
+  })
+}
+
+test "someone who has checked out can undo their own tick, but not another's" {
+  play(() => {
+    (shop, ann, bo) = (small_workshop(), member("ann"), member("bo"))
+    bo.send(Server.presence.check_in())
+    ann.send(Server.presence.enter(shop.wood))
+    tick(ann, shop.wood, "Sweep")
+    go_home(ann)
+    tick(bo, shop.wood, "Shut windows")
+    expect untick(ann, shop.wood, "Shut windows") fails e
+      and e.message == "Check in to undo someone else's tick."
+    untick(ann, shop.wood, "Sweep")
+    chores = bo.send(Server.closing.checklist(shop.wood)).chores
+    expect chores[0].progress is :due
+    expect chores[1].progress is :done(stamp) and stamp.name == "bo"
   })
 }
 
