@@ -50,6 +50,13 @@ pub fn nobody_works_on_chores(before: Area, after: Area, caller: Str) -> Bool {
     or after.chores.all(chore => has_progress_of(before, chore) or is_added(before, after, chore))
 }
 
+// Other people's ticks only go when someone enters, or with a chore that's removed.
+pub fn keeps_others_ticks(before: Area, after: Area, caller: Str) -> Bool {
+  nobody_works_on_chores(before, after, caller) or before.chores.all(was => {
+    was.status is not :done(_) or is_signed_by(was, caller) or has_status_of(after, was)
+  })
+}
+
 // Other people's notes only go when a chore that was done falls due again.
 pub fn keeps_others_notes(before: Area, after: Area, caller: Str) -> Bool {
   someone_enters = not nobody_enters(before, after, caller)

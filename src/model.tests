@@ -199,7 +199,8 @@ fn Model.leave(edit self, who: Who, chosen: Place) -> Bool {
 fn Model.book(edit self, who: Who, ending: Str) { @visits[Int(who)].insert(0, ending) }
 
 fn Model.work(edit self, who: Who, job: Job, work: Work) -> Bool {
-  may_help = work is not :pass(_) and @is_in(who) and @is_free_for(who, job.place)
+  is_in = @is_in(who)
+  may_help = work is not :pass(_) and is_in and @is_free_for(who, job.place)
   if not @up_to_date.has((who, job)) or not (@owns(who, job) or may_help) { return false }
   at = @tasks.find_where(it => it.job == job) else return false
   @tasks[at] = @as_found_by(who, @tasks[at])
@@ -208,7 +209,10 @@ fn Model.work(edit self, who: Who, job: Job, work: Work) -> Bool {
     :tick => if not task.is_done() {
       (task.progress, task.was_ticked_today) = (:done(who, @now), true)
     }
-    :untick => if task.is_done() { task.progress = :due }
+    :untick => if copy task.progress is :done(doer, _) {
+      if doer != who and not is_in { return false }
+      task.progress = :due
+    }
     :pass(excuse) => {
       if task.is_done() { return false }
       task.progress = :passed(who)

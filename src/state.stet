@@ -139,6 +139,13 @@ pub State is saved_state.Stored {
     )
     proved require kept_members_only
 
+    kept_others_ticks = tx.keeps_rule(
+      "someone who is checked out never undoes another's tick",
+      before.building.users.has(caller)
+        or in_every_area(before, after, caller, area_rules.keeps_others_ticks),
+    )
+    proved require kept_others_ticks
+
     // ## The board
 
     kept_recorded = tx.keeps_rule(

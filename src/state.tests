@@ -9,7 +9,8 @@ const closing_time = Moment.epoch() + 4h
 
 // Ann, Bo, a night owl and a late sweeper are checked in. Bo was last out of the metal shop, and
 // the owl of the kiln. Ann is in the wood shop, where she has ticked the first chore and left a
-// note on the second.
+// note on the second. In the empty yard, she has ticked the first, and Cy, who has gone, the
+// second.
 fn sample_state() -> State {
   var sample = State { building: used_by(["ann", "bo", "owl", "sweeper"]) }, wood = used_by(["ann"])
   wood.tick("saw", wood.round, mark("ann"))
@@ -17,6 +18,10 @@ fn sample_state() -> State {
   sample.areas.insert("wood", wood)
   sample.areas.insert("metal", used_by(["bo"]).left_by(mark("bo")))
   sample.areas.insert("kiln", used_by(["owl"]).left_by(mark("owl")))
+  var yard = used_by([])
+  yard.tick("saw", yard.round, mark("ann"))
+  yard.tick("window", yard.round, mark("cy"))
+  sample.areas.insert("yard", yard)
   for person in ["ann", "bo", "cy"] {
     sample.last_entered.put(person, Moment.epoch())
     sample.last_active.put(person, Moment.epoch())
@@ -112,6 +117,19 @@ test "a chore isn't unticked or given a note around someone else" {
   expect broken_in_wood("bo", role, wood => { wood.chores[0].status = :due }).contains("unticks")
   expect broken_in_wood("bo", role, wood => wood.chores[1].notes.push(note_by("bo")))
     .contains("unticks")
+}
+
+fn broken_by_unticking_in_yard(caller: Str, role: Role, position: Size) -> Text {
+  broken_rule(caller, role, current => {
+    _ = current.areas.update("yard", yard => { yard.chores[position].status = :due })
+  })
+}
+
+test "someone who is checked out never undoes another's tick" {
+  role = each(Role.member, Role.manager)
+  expect broken_by_unticking_in_yard("bo", role, 0) == ""
+  expect broken_by_unticking_in_yard("cy", role, 1) == ""
+  expect broken_by_unticking_in_yard("cy", role, 0).contains("checked out")
 }
 
 test "nobody writes or removes another's note" {
