@@ -1,7 +1,6 @@
 # Notes
 
 ## Open questions
-- **May someone who has gone home undo another's tick?** For now they may, in an area that they were last to use, until the day ends. The report then has it as undone. They could instead be held to their own ticks.
 - **May two people have the same name?** For now they may, and past reports and visits show each person's present name. So a member can make what they left look like another's. Names could instead be unique, or be set by a manager.
 
 ## Rules that always hold
@@ -15,6 +14,7 @@
 8. A past visit or an overnight report is never changed.
 9. Each day that anyone was in ends with exactly one report for the managers, which has every chore that's undone then.
 10. Nobody leaves an area, by finishing there or checking out, with an hour-old tick of theirs still standing in it.
+11. Someone who is checked out never undoes another's tick, and the page doesn't offer to.
 
 Who may see and do what:
 

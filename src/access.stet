@@ -4,7 +4,7 @@ import calls
 import server/backend { Staff, Tx, User }
 import server/private_rows { Private }
 import ./area { Area }
-import ./chore { Mark }
+import ./chore { Chore, Mark }
 import ./duty { Duty }
 import ./records { managers, Night, Visit }
 import ./roles
@@ -38,7 +38,7 @@ pub fn areas(db: State, _member: Member) -> List<(Text, Area)> { db.all_areas() 
 
 pub fn area(db: State, _member: Member, id: Str) -> Area { found(db.area(id)) }
 
-pub type ChoreAction = tick | pass_on
+pub type ChoreAction = tick | untick(chore_id: Text) | pass_on
 
 // The area itself refuses while someone else is using it.
 table chore_refusal(person_has: Duty, action: ChoreAction) -> Str? {
@@ -49,11 +49,25 @@ table chore_refusal(person_has: Duty, action: ChoreAction) -> Str? {
 
 pub fn area_to_close(db: State, closer: Member, id: Str, action: ChoreAction) -> Area {
   closing = found(db.area(id))
-  if chore_refusal(duty.duty_in(closing, db.building, closer.id), action) is some(reason) {
-    fail calls.forbidden(reason)
+  person_has = duty.duty_in(closing, db.building, closer.id)
+  if chore_refusal(person_has, action) is some(reason) { fail calls.forbidden(reason) }
+  if person_has is :yours
+      and action is :untick(chore_id)
+      and closing.chores.any(chore => chore.id == chore_id and is_out_of_reach(db, closer.id, chore)) {
+    fail calls.forbidden("Check in to undo someone else's tick.")
   }
 
   closing
+}
+
+// An area can still fall to someone who has checked out, but other people's ticks in it don't.
+fn is_out_of_reach(db: State, person: Str, chore: Chore) -> Bool {
+  not db.building.users.has(person) and chore.status is :done(ticked) and ticked.by != person
+}
+
+// Whether the page offers them this chore's checkbox.
+pub fn may_toggle(db: State, person: Str, person_has: Duty, chore: Chore) -> Bool {
+  person_has is :yours | :may_help and not is_out_of_reach(db, person, chore)
 }
 
 pub fn areas_to_set_up(db: State, _manager: Staff) -> List<(Text, Area)> { db.all_areas() }

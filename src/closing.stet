@@ -11,7 +11,14 @@ import ./state { building_id, State }
 
 pub type Progress = due | passed_on(Stamp) | done(Stamp)
 pub data ShownNote { author: Text, text: Text }
-pub data ShownChore { key id: Text, details: Details, progress: Progress, notes: List<ShownNote> }
+
+pub data ShownChore {
+  key id: Text,
+  details: Details,
+  progress: Progress,
+  notes: List<ShownNote>,
+  may_toggle: Bool = false,  // Whether its reader may tick or untick it. In a report, nobody may.
+}
 
 pub fn ShownChore.new(db: State, chore: Chore) -> ShownChore {
   claim shows(result, chore)
@@ -51,13 +58,17 @@ fn Checklist.new(db: State, person: Str, area_id: Str, area: Area, chores: [Chor
     any chore in chores { shows(shown, chore) }
   }
 
+  person_has = duty.duty_in(area, db.building, person)
   Checklist {
     area_id,
     name: area.name,
     round: area.round,
-    duty: duty.duty_in(area, db.building, person),
+    duty: person_has,
     other_users: others_in(db, area, person),
-    chores: chores.map(chore => ShownChore(db, chore)),
+    chores: chores.map(chore => ShownChore {
+      ..ShownChore(db, chore),
+      may_toggle: access.may_toggle(db, person, person_has, chore),
+    }),
   }
 }
 
@@ -166,7 +177,9 @@ export mutation set_done(
     == (tx.role >= Role.member.rank()
       and (old db).area(area_id) is some(was)
       and is_open_to(was, id, round, person)
-      and (duty.falls_to(was, old db.building, person) or (old db).building.users.has(person)))
+      and ((old db).building.users.has(person)
+        or (duty.falls_to(was, old db.building, person)
+          and (is_done or not is_ticked_by_another(was, id, person)))))
   claim if succeeds {
     db.area(area_id) is some(saved)
       and any chore in saved.chores { chore.id == id and (chore.status is :done(_)) == is_done }
@@ -182,7 +195,8 @@ export mutation set_done(
       and any chore in saved.chores { chore.id == id and chore.status == :done(signed) }
   }
 
-  var area = access.area_to_close(db, access.caller(tx), area_id, :tick)
+  action: access.ChoreAction = if is_done { :tick } else { :untick(id) }
+  var area = access.area_to_close(db, access.caller(tx), area_id, action)
   if is_done { area.tick(id, round, access.mark(tx)) } else { area.untick(id, round, tx.user_id) }
   db.put_area(area_id, area)
   db.last_active.put(tx.user_id, tx.now)
@@ -239,6 +253,12 @@ spec fn is_open_to(area: Area, chore_id: Str, round: Int, person: Str) -> Bool {
   duty.is_free_for(area, person)
     and round == area.round
     and any chore in area.chores { chore.id == chore_id }
+}
+
+spec fn is_ticked_by_another(area: Area, chore_id: Str, person: Str) -> Bool {
+  any chore in area.chores {
+    chore.id == chore_id and chore.status is :done(mark) and mark.by != person
+  }
 }
 
 spec fn is_undone_for(area: Area, chore_id: Str, mark: Mark) -> Bool {

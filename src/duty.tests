@@ -120,3 +120,23 @@ test "finishing in an area shows its chores, and a tick can be undone" with test
     expect tab.texts(css(".spare .chore-title")) == ["Compressor off"]
   })
 }
+
+test "another's tick is only offered for undoing to someone who is in" with test_tabs {
+  play(() => {
+    (shop, ann, bo) = (small_workshop(), member("ann"), member("bo"))
+    bo.send(Server.presence.check_in())
+    ann.send(Server.presence.enter(shop.wood))
+    tick(ann, shop.wood, "Sweep")
+    go_home(ann)
+    tab = ann.open_tab("/areas/{shop.wood}")
+    expect tab.is_enabled("Shut windows")
+    tick(bo, shop.wood, "Shut windows")
+    expect becomes_true(1s, () => tab.is_checked("Shut windows"))
+    expect tab.is_disabled("Shut windows") and tab.is_enabled("Sweep")
+
+    ann.send(Server.presence.check_in())
+    wait(2s)
+    tab.click("Shut windows")
+    expect board_of(bo).areas[0].chores_left == 1
+  })
+}

@@ -45,7 +45,7 @@ pub data Sheet {
   is_last: Bool,
   own: List<Text>,
   spare: List<Text>,
-  all: List<Text>,
+  all: List<(Text, Bool)>,  // Each says whether its checkbox is offered too.
   left: List<Int>,
 }
 
@@ -334,9 +334,15 @@ fn Model.sheet(self, who: Who) -> Sheet {
     is_last: @is_last_in(who, :building),
     own: seen.lines(it => @owns(who, it.job) and (not it.is_done() or @can_undo(who, it))),
     spare: seen.lines(it => @is_spare(who, it)),
-    all: seen.lines(_ => true),
+    all: seen.in_order().map(it => (it.line(), @may_toggle(who, it))),
     left: @places.map(place => seen.count_left(place)),
   }
+}
+
+// A checkbox is offered exactly when pressing it would be allowed.
+fn Model.may_toggle(self, who: Who, task: Task) -> Bool {
+  var trial = copy self
+  trial.act(who, :work(task.job, if task.is_done() { :untick } else { :tick }))
 }
 
 fn Model.count_left(self, place: Place) -> Int {
@@ -357,7 +363,9 @@ fn Model.is_spare(self, who: Who, task: Task) -> Bool {
 }
 
 fn Model.lines(self, is_listed: fn(Task) -> Bool) -> List<Text> {
-  @tasks.filter(is_listed).sorted_by(it => Int(it.job.place)).map(it => it.line())
+  @in_order().filter(is_listed).map(it => it.line())
 }
+
+fn Model.in_order(self) -> List<Task> { @tasks.sorted_by(it => Int(it.job.place)) }
 
 fn names(people: [Who]) -> List<Text> { people.map(who => Text(who.name)) }

@@ -165,7 +165,7 @@ fn sheet(client: TestClient) -> Sheet {
     is_last: shown.is_last,
     own: shown.own.flat_map(list => list.chores.map(line)),
     spare: shown.spare.flat_map(list => list.chores.map(line)),
-    all: chores.map(line),
+    all: chores.map(it => (line(it), it.may_toggle)),
     left: areas.map(card => card.chores_left),
   }
 }

@@ -30,7 +30,7 @@ view ChoreRow(list: Checklist, chore: ShownChore, is_last: Bool) {
         type="checkbox"
         aria-label={chore.details.title}
         checked={@is_done}
-        disabled={list.duty is :in_use | :not_here}
+        disabled={not chore.may_toggle}
         on.change={Server.closing.set_done(chore.id, list.area_id, list.round, checked)}
       />
       <ChoreText details={chore.details}/>
