@@ -1,7 +1,6 @@
 # Notes
 
 ## Open questions
-- **May two people have the same name?** For now they may, and past reports and visits show each person's present name. So a member can make what they left look like another's. Names could instead be unique, or be set by a manager.
 
 ## Rules that always hold
 1. Entering an area makes its finished chores due again, and starts a new round, so that a tick from before then is refused.
@@ -15,6 +14,7 @@
 9. Each day that anyone was in ends with exactly one report for the managers, which has every chore that's undone then.
 10. Nobody leaves an area, by finishing there or checking out, with an hour-old tick of theirs still standing in it.
 11. Someone who is checked out never undoes another's tick, and the page doesn't offer to.
+12. No renaming, invitation or letting in gives one name to two people who have been let in or invited, including those since disabled. Case and spaces are ignored.
 
 Who may see and do what:
 
@@ -40,6 +40,9 @@ Who may see and do what:
 - A chore's notes stay until someone enters its area while it's done, so they outlast a tick that lapses or is undone. Each person has one, which a later note replaces.
 - A new chore starts out due. Rewording one doesn't make it due again.
 - If two managers answer the same newcomer, the first answer stands.
+- Someone who is waiting or was turned away keeps no name from anyone, and a withdrawn invitation frees its name. Someone who is waiting may choose any name.
+- Names that already clash stay until they're changed, and a change of case or spacing doesn't count as one. A manager who is added at start-up is called "Manager", even if someone else is.
+- Spaces inside a name are ignored too, as are invisible characters, so "Bo K" and "bok" are one name. Accents count.
 - Two areas can't share a name. The sample workshop only loads into an empty one.
 - A manager's check-out of someone is refused if that person has done anything since the manager was asked to confirm it.
 - Someone whom a manager checks out or disables, or who forgets, isn't recorded as last, and has no time of leaving.

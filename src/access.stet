@@ -53,7 +53,9 @@ pub fn area_to_close(db: State, closer: Member, id: Str, action: ChoreAction) ->
   if chore_refusal(person_has, action) is some(reason) { fail calls.forbidden(reason) }
   if person_has is :yours
       and action is :untick(chore_id)
-      and closing.chores.any(chore => chore.id == chore_id and is_out_of_reach(db, closer.id, chore)) {
+      and closing.chores.any(
+        chore => chore.id == chore_id and is_out_of_reach(db, closer.id, chore)
+      ) {
     fail calls.forbidden("Check in to undo someone else's tick.")
   }
 

@@ -3,6 +3,7 @@ import calls { Edit }
 import server/backend { Password, Session, Tx, User }
 import ../share/joining { anyone_may_join }
 import ./account_mail
+import ./names
 import ./roles { Role }
 import ./state { database, State }
 
@@ -19,6 +20,7 @@ export query profile(user: User, db: State) -> Profile {
 
 export mutation rename(edit db: State, edit tx: Tx, name: Edit<UserName>) -> UserName {
   new_name = name.over(db.names.get(tx.user_id) else panic("every account is given a name"))
+  if names.has_been_let_in(tx, tx.user_id) { names.check_is_free(db, tx, tx.user_id, new_name) }
   db.names.put(tx.user_id, new_name)
   new_name
 }

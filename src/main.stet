@@ -10,6 +10,7 @@ import server/compression
 import server/config
 import server/earlier_pages
 import server/http
+import server/members
 import server/private_rows
 import server/saved_state
 import ./access
@@ -20,6 +21,9 @@ import ./state { database }
 
 // Nothing else can look inside a private row. The rules return nothing, so they can't show one.
 claim never uses private_rows.read_as except [access.read_visit, access.night, state.State.rules]
+
+// Nobody is let in without their name being checked, apart from a manager who's added at the start.
+claim never uses members.set_role except [people.give_role]
 
 fn main() {
   system.private_file_modes()  // so that this machine's other users can't read what it saves

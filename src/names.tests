@@ -1,6 +1,7 @@
 // Tries every way to give someone a name or to let them in, and judges each by the managers' list.
 import calls { CallError }
 import tasks
+import test_tabs
 import server/scenarios { TestClient, start, wait }
 import ./account { change_name, joined, signed_in }
 import ./main { play }
@@ -143,5 +144,28 @@ test "if several people go for one name at once, exactly one gets it" {
       everyone = manager.send(Server.people.list())
       expect everyone.count(it => it.name == "Bo K" and it.role is not :waiting) == 1
     })
+  })
+}
+
+test "each refusal of a name says what to do, even if its holder is disabled" with test_tabs {
+  play(() => {
+    (manager, ann, (_, bo_id)) = (signed_in("manager"), member("ann"), people.invited("bo"))
+    manager.send(Server.people.set_disabled(bo_id, true))
+    own = ann.open_tab("/account")
+    own.type("Name on the board", "B O")
+    own.click("Change name")
+    expect own.is_visible("Someone else has that name. Add a surname or an initial.")
+
+    change_name(joined("cy"), "Bo")
+    office = manager.open_tab("/people")
+    button = each("Let in cy@example.com", "Make member", "Make manager")
+    if button.starts_with("Make") { office.click("Change cy@example.com") }
+    office.click(button)
+    expect office.screen().contains("already called “Bo”. Ask this person to change their name")
+    office.click("Invite someone")
+    office.type("Their name", "BO")
+    office.type("Their email", "di@example.com")
+    office.click("Invite")
+    expect office.is_visible("Someone else has that name. Add a surname or an initial.")
   })
 }

@@ -11,6 +11,7 @@ import server/password_reset
 import ./account
 import ./account { UserName }
 import ./account_mail
+import ./names
 import ./presence
 import ./roles { Role }
 import ./state { database, State }
@@ -72,9 +73,21 @@ data Invitation { name: UserName, email: Text, role: Role }
 Invitation is backend.Change {
   fn save(self, staff: Staff, edit db: State, edit tx: Tx) {
     member = password_reset.invite(edit tx, @email, members.as_staff(staff), database)
-    members.set_role(edit tx, member.id, @role.rank(), members.as_staff(staff), database)
+    names.check_is_free(db, tx, member.id, @name)
     db.names.put(member.id, @name)
+    give_role(staff, db, edit tx, member.id, @role)
   }
+}
+
+// Giving a role to someone who is waiting lets them in, whichever button does it.
+pub fn give_role(staff: Staff, db: State, edit tx: Tx, id: Str, role: Role) {
+  name = account.name_of(db, id)
+  if names.would_clash(db, tx, id, name) {
+    advice = "Ask this person to change their name in their account, and then let them in."
+    fail calls.invalid("Someone else is already called “{name}”. {advice}")
+  }
+
+  members.set_role(edit tx, id, role.rank(), members.as_staff(staff), database)
 }
 
 // Removes someone who hasn't accepted, which ends their link and frees their address.
@@ -84,11 +97,11 @@ export mutation withdraw(staff: Staff, edit db: State, edit tx: Tx, id: Text) {
 }
 
 // This leaves alone someone who is in already, so a screen that's out of date can't demote them.
-export mutation let_in(staff: Staff, edit _db: State, edit tx: Tx, id: Text) {
+export mutation let_in(staff: Staff, edit db: State, edit tx: Tx, id: Text) {
   newcomer = tx.members.get(id) else fail calls.not_found("That account no longer exists.")
   if roles.is_member(newcomer.role) { return }
   if newcomer.disabled { fail calls.invalid("They've just been turned away.") }
-  members.set_role(edit tx, id, Role.member.rank(), members.as_staff(staff), database)
+  give_role(staff, db, edit tx, id, :member)
 }
 
 export mutation turn_away(staff: Staff, edit _db: State, edit tx: Tx, id: Text) {
@@ -97,8 +110,8 @@ export mutation turn_away(staff: Staff, edit _db: State, edit tx: Tx, id: Text) 
   members.disable(edit tx, id, members.as_staff(staff), database)
 }
 
-export mutation set_role(staff: Staff, edit _db: State, edit tx: Tx, id: Text, role: GivenRole) {
-  members.set_role(edit tx, id, role.rank(), members.as_staff(staff), database)
+export mutation set_role(staff: Staff, edit db: State, edit tx: Tx, id: Text, role: GivenRole) {
+  give_role(staff, db, edit tx, id, role)
 }
 
 // For someone who has left. They come off the board, are signed out and can't sign in.
