@@ -95,6 +95,21 @@ test "a manager is asked again if the person starts work while the question is u
   })
 }
 
+test "only a manager is sent when someone last used the board" with test_tabs {
+  play(() => {
+    (shop, ann, bo) = (small_workshop(), member("ann"), member("bo"))
+    wait(9h)
+    ann.send(Server.presence.enter(shop.metal))
+    wait(20m)
+    ann.send(Server.presence.enter(shop.wood))
+    office = shop.manager.open_tab("/")
+    office.click("Check out ann")
+    expect office.screen().contains("They last used the board on Mar 1, 2027, 6:20 PM.")
+    sent = bo.post_call(Server.board.show())
+    expect sent.contains("T18:00:") and not sent.contains("T18:20:")
+  })
+}
+
 test "an address that doesn't exist leads back to the board" with test_tabs {
   play(() => {
     expect open_tab("/nowhere").is_visible("Sign in")
