@@ -64,6 +64,33 @@ fn come_and_go(client: TestClient, area_id: Str) -> Reply {
   client.post_call(Server.presence.check_out())
 }
 
+// An area keeps its users' times of entry too, which the proofs in privacy.stet don't vary.
+test "a member can't tell who used the board last, or when" with scenarios {
+  set_time_limit(5m)
+  two_worlds.run(play, worlds => {
+    (shop, ann, bo, cy) =
+      (setup.small_workshop(), people.member("ann"), people.member("bo"), people.member("cy"))
+    try_check_outs(bo)
+    ann.send(Server.presence.check_in())
+    cy.send(Server.presence.check_in())
+    entries = [(ann, copy shop.wood), (cy, copy shop.metal)]
+    _ = worlds.secretly_either(
+      owner: shop.manager,
+      outsiders: [bo],
+      () => enter_in_turn(entries),
+      () => enter_in_turn([entries[1], entries[0]]),
+    )
+
+    expect bo.send(Server.setup.load_sample()) fails e and e.kind is :forbidden
+  })
+}
+
+fn enter_in_turn(entries: [(TestClient, Text); 2]) -> Reply {
+  entries[0].0.send(Server.presence.enter(entries[0].1))
+  wait(20m)
+  entries[1].0.post_call(Server.presence.enter(entries[1].1))
+}
+
 // two_worlds can't make these up, since they need someone to be in.
 fn try_check_outs(outsider: TestClient) {
   outsider.send(Server.presence.check_in())

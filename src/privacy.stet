@@ -62,8 +62,9 @@ pub fn past_changes_no_reply(
 
   if asked is :visits { return proof_only(true) }
 
-  // The board does say when each person who is in was last active.
+  // Only a manager's board says when each person who is in was last active.
   if asked is :board
+      and user.role >= Role.manager.rank()
       and db.building.users.any((id, _) => db.last_active.get(id) != other.last_active.get(id)) {
     return proof_only(true)
   }
