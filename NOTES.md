@@ -15,6 +15,7 @@
 10. Nobody leaves an area, by finishing there or checking out, with an hour-old tick of theirs still standing in it.
 11. Someone who is checked out never undoes another's tick, and the page doesn't offer to.
 12. No renaming, invitation or letting in gives one name to two people who have been let in or invited, including those since disabled. Case and spaces are ignored.
+13. What a member who isn't a manager is sent doesn't depend on when anyone else last used the board, beyond the arrivals, departures and chores that it shows.
 
 Who may see and do what:
 
@@ -23,10 +24,11 @@ Who may see and do what:
 | A visitor | Nothing | Joins, or signs in |
 | Someone waiting to be let in | Their own name | Changes their name and password |
 | A member | The board, every area's chores, and their own visits | Checks in and out, marks areas, ticks chores and passes them on |
-| A manager | All that, and the overnight reports, everyone's visits and email addresses | Sets up the workshop, lets people in, and checks out someone who forgot |
+| A manager | All that, and the overnight reports, everyone's visits and email addresses, and when each person who is in last used the board | Sets up the workshop, lets people in, and checks out someone who forgot |
 
 ## Other rules
 - Everyone who is checked in is using "Whole building", which has chores such as locking the door. It can't be renamed or removed.
+- The board lists people in the order that they arrived, both in the building and in each area.
 - Marking an area checks you in, and checking out takes you out of every area.
 - Anyone who is checked in may tick or untick a chore in an area that nobody else is using. Only the person it falls to may pass it on.
 - A tick is refused if someone has entered the area since the screen showed it.

@@ -83,6 +83,9 @@ fn found(take area: Area?) -> Area {
 // ## The past
 // It would show a stranger anyone's habits, so its rows are private.
 
+// A manager needs that time to judge whether someone has gone home.
+pub fn may_see_last_active(user: User) -> Bool { roles.is_manager(user.role) }
+
 pub fn latest_visits(db: State, user: User, count: Size) -> List<(Text, Private<Visit>)> {
   if roles.is_manager(user.role) { return db.visits.all().reversed().limit(count).to_list() }
   db.visits.all_with_key(it => it.person, member(user).id).reversed().limit(count).to_list()

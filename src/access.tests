@@ -3,6 +3,7 @@ import server/access_test { Customer }
 import server/scenarios { Reply, TestClient, anonymous, wait }
 import server/two_worlds
 import ./account { joined, signed_in }
+import ./board { Stay }
 import ./main { play }
 import ./people { invited }
 import ./setup
@@ -36,7 +37,7 @@ test "only a manager can tell what a member's email address is" with scenarios {
       () => manager.post_call(Server.people.invite("Ann", "amy@example.com", :member)),
     )
 
-    try_check_outs(bo)
+    try_awkward_calls(bo)
   })
 }
 
@@ -55,7 +56,7 @@ test "a member can't tell who came in yesterday" with scenarios {
 
     wait(24h)
     expect bo.send(Server.setup.load_sample()) fails e and e.kind is :forbidden
-    try_check_outs(bo)
+    try_awkward_calls(bo)
   })
 }
 
@@ -70,7 +71,7 @@ test "a member can't tell who used the board last, or when" with scenarios {
   two_worlds.run(play, worlds => {
     (shop, ann, bo, cy) =
       (setup.small_workshop(), people.member("ann"), people.member("bo"), people.member("cy"))
-    try_check_outs(bo)
+    try_awkward_calls(bo)
     ann.send(Server.presence.check_in())
     cy.send(Server.presence.check_in())
     entries = [(ann, copy shop.wood), (cy, copy shop.metal)]
@@ -91,10 +92,19 @@ fn enter_in_turn(entries: [(TestClient, Text); 2]) -> Reply {
   entries[1].0.post_call(Server.presence.enter(entries[1].1))
 }
 
-// two_worlds can't make these up, since they need someone to be in.
-fn try_check_outs(outsider: TestClient) {
+// two_worlds can't make these up. The check-outs need someone to be in.
+fn try_awkward_calls(outsider: TestClient) {
+  plan = setup.AreaPlan {
+    id: state.building_id,
+    name: "Whole building",
+    is_building: true,
+    chores: [],
+  }
+
+  expect outsider.send(Server.setup.remove_area(Seen.of(plan))) fails e and e.kind is :forbidden
   outsider.send(Server.presence.check_in())
-  seen = Seen.of(presence.board_of(outsider).people[0].stay)
+  me = copy presence.board_of(outsider).people[0]
+  seen = Seen.of(Stay { person_id: me.person_id, since: me.since, last_active: me.since })
   expect outsider.send(Server.presence.check_out_other(seen)) fails e and e.kind is :forbidden
   expect presence.go_home(outsider)
   outsider.send(Server.presence.check_in())

@@ -21,7 +21,14 @@ pub fn Stay.new(db: State, person_id: Str, since: Moment) -> Stay {
   Stay { person_id, since, last_active: db.last_active.get(person_id) else since }
 }
 
-pub data PersonIn { stay: Stay, name: Text, is_me: Bool, areas: List<Text> }
+pub data PersonIn {
+  key person_id: Text,
+  name: Text,
+  since: Moment,
+  is_me: Bool,
+  areas: List<Text>,
+  stay: Stay?,  // Only a manager is sent this.
+}
 
 pub data AreaCard {
   key id: Text,
@@ -40,10 +47,12 @@ export query show(user: User, db: State, now: Now) -> Board {
   building = access.area(db, member, building_id)
   areas = access.areas(db, member).filter(((id, _)) => id != building_id)
   people = arrivals(building).map(((person, since)) => PersonIn {
-    stay: Stay(db, person, since),
+    person_id: person,
     name: name_of(db, person),
+    since,
     is_me: person == member.id,
     areas: areas.filter(((_, area)) => area.users.has(person)).map(((_, area)) => Text(area.name)),
+    stay: if access.may_see_last_active(user) { some(Stay(db, person, since)) } else { none },
   })
 
   Board {

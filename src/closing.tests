@@ -248,11 +248,7 @@ test "the ticks of someone who is taken off the board stand" {
     wait(2h)
     how = each("forgot", "checked out", "disabled")
     if how == "disabled" { shop.manager.send(Server.people.set_disabled(ann_id, true)) }
-    if how == "checked out" {
-      stay = copy presence.board_of(shop.manager).people[0].stay
-      shop.manager.send(Server.presence.check_out_other(calls.Seen.of(stay)))
-    }
-
+    if how == "checked out" { shop.manager.send(presence.checking_out_first(shop.manager)) }
     wait(6h)
     expect last_night(shop).is_final and left_undone(last_night(shop)).is_empty()
     expect last_night(shop).forgotten.has("ann") == (how == "forgot")

@@ -12,6 +12,12 @@ with scenarios
 pub fn board_of(client: TestClient) -> Board { client.send(Server.board.show()) }
 pub fn who_is_in(client: TestClient) -> List<Text> { board_of(client).people.map(it => it.name) }
 
+// The call that checks out the first person on the manager's board.
+pub fn checking_out_first(manager: TestClient) -> calls.ExportCall<()> {
+  stay = copy board_of(manager).people[0].stay else panic("a manager is sent it")
+  Server.presence.check_out_other(Seen.of(stay))
+}
+
 // Returns whether they were the last one out.
 pub fn go_home(client: TestClient) -> ignorable Bool { client.send(Server.presence.check_out()) }
 
@@ -102,7 +108,7 @@ test "only a manager checks out someone else, who then isn't recorded as last" {
   play(() => {
     (shop, ann, bo) = (small_workshop(), member("ann"), member("bo"))
     ann.send(Server.presence.enter(shop.wood))
-    call = Server.presence.check_out_other(Seen.of(board_of(bo).people[0].stay))
+    call = checking_out_first(shop.manager)
     expect bo.send(call) fails e and e.kind is :forbidden
     shop.manager.send(call)
     board = board_of(bo)
@@ -115,7 +121,7 @@ test "a manager's old screen doesn't check out someone who has come back" {
   play(() => {
     (shop, ann) = (small_workshop(), member("ann"))
     ann.send(Server.presence.check_in())
-    call = Server.presence.check_out_other(Seen.of(board_of(ann).people[0].stay))
+    call = checking_out_first(shop.manager)
     go_home(ann)
     expect shop.manager.send(call) fails e and e.message == "They've already checked out."
     wait(1m)

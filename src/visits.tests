@@ -1,10 +1,9 @@
-import calls { Seen }
 import test_tabs { css }
 import server/scenarios { wait }
 import ./account { signed_in }
 import ./main { play }
 import ./people { member }
-import ./presence { board_of, go_home }
+import ./presence { checking_out_first, go_home }
 
 test "a manager sees how each visit ended, and a member sees only their own"
     with scenarios, test_tabs {
@@ -16,7 +15,7 @@ test "a manager sees how each visit ended, and a member sees only their own"
     }
 
     go_home(bo)
-    manager.send(Server.presence.check_out_other(Seen.of(board_of(ann).people[0].stay)))
+    manager.send(checking_out_first(manager))
     wait(1h)
     go_home(ann)
     anns: List<Text> = ["ann", "Mar 1, 2027, 9:20 AM", "10:30 AM", "Last one out"]

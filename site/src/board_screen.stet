@@ -6,7 +6,7 @@ import locale
 import router
 import widgets/dialog
 import ../../src/account
-import ../../src/board { AreaCard, Board, PersonIn }
+import ../../src/board { AreaCard, Board, PersonIn, Stay }
 import ../../src/presence
 import ./checklist { count_undone }
 import ./facade { Facade, light }
@@ -39,9 +39,7 @@ view BoardScreen() at "/" in Shell {
       <h2>"Who's in"</h2>
       if @board.people.is_empty() { <p class="empty">"Nobody is checked in."</p> }
       <ul class="list people-in">
-        for person in @board.people key person.stay.person_id {
-          <PersonRow person={person} may_check_out={@is_manager and not person.is_me}/>
-        }
+        for person in @board.people { <PersonRow person={person}/> }
       </ul>
     </div>
   </div>
@@ -70,7 +68,7 @@ view Banner(board: Board, my_chores: Int) {
         </h1>
         <p>
           if @me is some(me) {
-            "You've been in since " <When at={me.stay.since}/> "."
+            "You've been in since " <When at={me.since}/> "."
           } else if board.building.last_out is some(last) {
             "{last.name} was last out (" <When at={last.at}/> ")."
           } else {
@@ -131,10 +129,10 @@ view AreaTile(area: AreaCard) {
   </li>
 }
 
-view PersonRow(person: PersonIn, may_check_out: Bool) {
-  fn check_out() {
+view PersonRow(person: PersonIn) {
+  fn check_out(stay: Stay) {
     // allow(unchecked-edit): a stay keeps changing as they work, and the dialog describes this one.
-    seen = calls.Seen.of(person.stay)
+    seen = calls.Seen.of(stay)
     last_used = "They last used the board on {locale.date_time(seen.value.last_active)}."
     detail =
       "{last_used} Only do this if they've gone home, since others can then close their areas."
@@ -150,12 +148,12 @@ view PersonRow(person: PersonIn, may_check_out: Bool) {
         {person.name} if person.is_me { " (you)" }
       </span>
       <small>
-        "Since " <When at={person.stay.since}/>
+        "Since " <When at={person.since}/>
         if not person.areas.is_empty() { " · {person.areas.join(", ")}" }
       </small>
     </div>
-    if may_check_out {
-      <button class="ghost small" aria-label="Check out {person.name}" on.click={await check_out()}>
+    if person.stay is some(stay) and not person.is_me {
+      <button class="ghost small" aria-label="Check out {person.name}" on.click={await check_out(stay)}>
         "Check out"
       </button>
     }
