@@ -86,7 +86,11 @@ fieldset[name=code] { display: contents }
 /* Setup */
 .plans { display: grid; gap: 1rem; grid-template-columns: repeat(auto-fill, minmax(min(26rem, 100%), 1fr)) }
 .plans > * { --gap: .5rem; align-content: start }
+.plans + .card { margin-top: 1rem }
 .chore-plan { display: flex; flex: 1; align-items: center; gap: .25rem }
 .add-chore { place-self: start }
 .hours { display: flex; flex-flow: row wrap; align-items: end; gap: .75rem }
-.hours > * { margin: 0 }
+.hours > * { align-self: end; margin: 0 }
+/* A refusal gets a line of its own, so that the row stays level. */
+.hours > .zone { display: contents }
+.hours > .zone > label ~ * { order: 1; flex-basis: 100%; margin: 0 }

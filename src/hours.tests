@@ -30,6 +30,23 @@ test "a manager moves the end of a day that's under way" with test_tabs {
   })
 }
 
+test "the button that saves the time is level with its fields, even after a refusal"
+    with test_tabs {
+  play(() => {
+    tab = setup.small_workshop().manager.open_tab("/setup")
+    if each(false, true) {
+      tab.type("Time zone", "")
+      tab.press("tab")
+      tab.click("Save the time")
+      expect tab.is_visible("Choose a time zone from the list.")
+    }
+
+    button = tab.bounding_box("Save the time")
+    fields = tab.bounding_boxes(test_tabs.css(".card .hours :is(select, input)"))
+    expect fields.map(it => (it.y, it.height)) == List.filled(2, (button.y, button.height))
+  })
+}
+
 test "moving the end of the day to an hour that has passed doesn't lose the night's report" {
   play(() => {
     manager = setup.small_workshop().manager

@@ -53,7 +53,7 @@ pub view HoursForm(hours: Hours) {
         }
       </select>
     </label>
-    <div>
+    <div class="zone">
       <label>
         "Time zone"
         <SelectField

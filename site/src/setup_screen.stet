@@ -31,13 +31,13 @@ view SetupScreen() at "/setup" in Shell {
   <div class="plans">
     for area in @areas { <AreaPlanCard area={area}/> }
   </div>
-  <section>
+  <article class="card stack">
     <hgroup>
       <h2>"The end of the day"</h2>
       <p>"That's when the overnight report is made, and anyone who forgot is checked out."</p>
     </hgroup>
     <HoursForm hours={@saved_hours}/>
-  </section>
+  </article>
 }
 
 view NewAreaForm() {
