@@ -1,6 +1,7 @@
 # Notes
 
 ## Open questions
+- **Should names that only look alike be refused too?** For now "Bo." and a "Bo" with a Cyrillic "о" both differ from "Bo", so a determined member could still pass for him in a report. People shows a manager the address behind each name. A manager could instead approve each new name.
 
 ## Rules that always hold
 1. Entering an area makes its finished chores due again, and starts a new round, so that a tick from before then is refused.
@@ -32,7 +33,7 @@ Who may see and do what:
 - Marking an area checks you in, and checking out takes you out of every area.
 - Anyone who is checked in may tick or untick a chore in an area that nobody else is using. Only the person it falls to may pass it on.
 - A tick is refused if someone has entered the area since the screen showed it.
-- Your own tick stays on your list for an hour, so that you can undo it.
+- Your own tick stays on your list as done for an hour, so that you can undo it.
 - If you're still using an area an hour after your tick there, you're shown that chore as due, and can tick it afresh or pass it on. That goes for "Whole building" too. Others and the report see the tick until you finish there or check out, when it's due for everyone.
 - Your tick stands if you weren't using its area, if you left within the hour, or if a manager or the end of the day takes you off the board.
 - A chore that's passed on goes to nobody by name. It's offered to everyone who leaves later, and falls to the last one out.

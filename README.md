@@ -15,25 +15,29 @@ The proofs trust Stet's store and its sign-in. They don't rule out a panic, whic
 
 These are proved of every change that the server can make, and are checked on each one too (`State.rules` in src/state.stet):
 - Entering an area makes its chores due again, and starts a new round.
-- Nobody ticks, unticks or passes on a chore in an area that someone else is using, in another's name, or before they've been let in. Nobody writes another's note, and it stays until its chore is removed, or is done and falls due again.
+- Nobody leaves an area or the building, by finishing there or checking out, with an hour-old tick of theirs standing in it.
+- Someone who is checked out never undoes another's tick, except by coming in, or as a manager who removes its chore or area.
+- Nobody ticks, unticks or passes on a chore in an area that someone else is using, in another's name, or before they've been let in. Nobody writes another's note, and it stays until its chore is removed, or someone enters once it's done.
 - Whoever leaves an area or the building empty is recorded as its last one out, and nobody else is. That stays until someone enters, a day ends after they've gone, or the area is removed. A visit is booked as “last one out” exactly when the board says so.
 - Only someone who has been let in goes on the board, and only by their own hand. Only they or a manager can take them off it, or the end of the day if they've entered nowhere for four hours, and haven't finished in an area or worked on a chore for one.
-- Nobody is in an area without being checked in, and a day is open whenever someone is in. Data that another release saved is checked for both at the start.
+- Nobody is in an area without being checked in, a day is open whenever someone is in, and no tick stands in an area that another is using. Data that another release saved is checked for all three at the start.
 - A day stays open until its time has come, and one that ends gets exactly one report. That it ends at the right time, and that a new hour doesn't report a date twice, are only tested.
 - Only a manager changes the areas, the chores, the settings or another's name, and an area isn't removed while it's in use.
 - A past visit or report is never changed. These rules go by accounts, so the name that's shown beside a tick, a visit or a report changes if its owner changes it.
 
 These are proved of particular calls, so they wouldn't cover a new one:
 - A member can always check in, enter an area that exists, or finish in one without being checked out, and can check out whenever they're in. A check-out answers “last” exactly when nobody else was in, and the board and the visit that it books say the same.
-- A member's tick or untick is accepted and takes effect exactly when the chore exists, the round is current, nobody else is using the area, and they're checked in or the chore falls to them. An undone chore can be passed on by just those that it falls to, and the pass is saved with its note.
-- The leaving screen is sent every undone chore that falls to the person, which for the last one out is every one that remains. Nobody is given as theirs a chore that doesn't fall to them, or that another has done. The notes and names that go with a chore are only tested.
+- Finishing in an area makes just your own hour-old ticks there due. That checking out undoes no more than that is only tested.
+- A member's tick or untick is accepted and takes effect exactly when the chore exists, the round is current, nobody else is using the area, and they're checked in or the chore falls to them. To untick another's, they have to be checked in. A chore that they're shown as undone gets a new tick, with its own time. It can be passed on by just those that it falls to, and the pass is saved with its note.
+- The leaving screen is sent every undone chore that falls to the person, which for the last one out is every one that remains. Nobody is given as theirs a chore that doesn't fall to them, or that another has done. There and on an area's screen, their own hour-old tick in an area that they're still using counts as undone. The notes and names that go with a chore, and whether its checkbox is offered, are only tested.
 - Of a free area's undone chores, others who are in are offered just those that were passed on, or whose owner has gone. Gathering those into the reply is only tested.
 - The report that's saved has the day's date, its last one out, and every undone chore of every area, even one that's still in use. A manager who asks for it by its id is sent all of those chores. Finding the latest report, the chores that were done, which areas it shows as in use, and the figures are only tested.
-- Someone who hasn't been let in gets the same reply from the board, the chores and the visits, whatever is saved. The board and the chores don't depend on past visits or reports (src/privacy.stet), and a member's book has only their own visits. That no other call gives anything away is only tested.
+- Someone who hasn't been let in gets the same reply from the board, the chores and the visits, whatever is saved. A member's book has only their own visits. The board and the chores don't depend on past visits or reports (src/privacy.stet). Apart from a manager's board, they don't depend on the saved times at which people last used the board either. Each area also keeps when its users entered, and that a member isn't sent that is only tested. That no other call gives anything away is only tested.
 
 ## What's only tested
-Everything else is, including setup, accounts and the board's reply. Finding those who forgot is proved, but that they're then checked out and have a visit booked is only tested. The job that ends a day checks, each time that it runs, that the day is due and that it isn't acting for one of the people that it checks out.
+Everything else is, including setup, accounts, that no two people get one name, and what's on the board. Finding those who forgot is proved, but that they're then checked out and have a visit booked is only tested. The job that ends a day checks, each time that it runs, that the day is due and that it isn't acting for one of the people that it checks out.
 - src/routes.tests compares the server with a plain model (src/model.tests) on generated steps. Those include days passing, restarts, out-of-date screens, and the manager's check-outs and changes of setup. It also has everyone act at once, and looks for an order that explains what they saw.
+- src/names.tests tries renamings, invitations and lettings in, on generated steps and all at once.
 - src/state.tests breaks each rule on purpose, and src/access.tests looks for leaks through every route.
 - Other tests lose replies, and crash the server or its disk during a check-out and at the end of a day. They try a sample of the possible orders and faults.
 
