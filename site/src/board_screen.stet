@@ -153,7 +153,11 @@ view PersonRow(person: PersonIn) {
       </small>
     </div>
     if person.stay is some(stay) and not person.is_me {
-      <button class="ghost small" aria-label="Check out {person.name}" on.click={await check_out(stay)}>
+      <button
+        class="ghost small"
+        aria-label="Check out {person.name}"
+        on.click={await check_out(stay)}
+      >
         "Check out"
       </button>
     }
