@@ -1,22 +1,24 @@
 # Notes
 
 ## Open questions
-- **Should names that only look alike be refused too?** For now "Bo." and a "Bo" with a Cyrillic "о" both differ from "Bo", so a determined member could still pass for him in a report. People shows a manager the address behind each name. A manager could instead approve each new name.
+- **Should being taken off, or saying that you've gone, also wipe an earlier "Last used by"?** The ticket says that such a person isn't recorded as last anywhere. For now that covers the building and the areas that they were still using. An area that they had already finished in goes on naming them, since that record is true, and its chores are offered to the others all the same.
 
 ## Rules that always hold
 1. Entering an area makes its finished chores due again, and starts a new round, so that a tick from before then is refused.
-2. Nobody ticks, unticks or passes on a chore in an area that someone else is using, in another's name, or before they've been let in. Nobody changes another's note.
-3. Whoever empties the workshop by checking out is recorded as last, and nobody else is. So of two people who check out at once, exactly one is last. The check-out's answer and the book of visits say the same, and the record stays until someone enters or the day ends.
+2. Nobody ticks, unticks or passes on a chore in an area that someone else is using, in another's name, or before they've been let in. That holds whether or not that person has been asked "Still here?". Nobody changes another's note.
+3. Whoever empties the workshop by checking out is recorded as last, and nobody else is. So of two people who check out at once, exactly one is last. However people answer, take off and check out at once, each visit is booked once, and at most one person is last. The check-out's answer and the book of visits say the same, and the record stays until someone enters or the day ends.
 4. The last one out is shown every chore that remains, and none that someone else has done. Anyone else is given just the chores of the areas that they were last to use.
 5. Nobody is in an area without being checked in.
-6. Only you can put yourself on the board, and only once you've been let in. Only you or a manager can take you off it, or the end of the day if you haven't checked in or entered an area for four hours, nor done anything for one.
+6. Only you can put yourself on the board, and only once you've been let in. Only you or a manager can take you off it, or the end of the day if you haven't checked in or entered an area for four hours, nor done anything for one. Anyone else can only while they're checked in, and on a question that's still open after five minutes unanswered.
 7. Only a manager changes the areas, the chores and the settings, and an area isn't removed while it's in use.
 8. A past visit or an overnight report is never changed.
 9. Each day that anyone was in ends with exactly one report for the managers, which has every chore that's undone then.
-10. Nobody leaves an area, by finishing there or checking out, with an hour-old tick of theirs still standing in it.
+10. Nobody leaves an area, by finishing there, checking out, saying that they've gone or being taken off on a question, with an hour-old tick of theirs still standing in it.
 11. Someone who is checked out never undoes another's tick, and the page doesn't offer to.
 12. No renaming, invitation or letting in gives one name to two people who have been let in or invited, including those since disabled. Case and spaces are ignored.
-13. What a member who isn't a manager is sent doesn't depend on when anyone else last used the board, beyond the arrivals, departures and chores that it shows.
+13. What a member who isn't a manager is sent doesn't depend on when anyone else last used the board, beyond the arrivals, departures, chores, questions and answers that it shows. Only the person concerned is told who asked them or took them off.
+14. A person has one open question at most, which only someone else who is checked in can ask. It isn't restarted, and nobody is asked within ten minutes of answering.
+15. Only you can answer your question, and whenever you use the board, you do.
 
 Who may see and do what:
 
@@ -24,7 +26,7 @@ Who may see and do what:
 |-|-|-|
 | A visitor | Nothing | Joins, or signs in |
 | Someone waiting to be let in | Their own name | Changes their name and password |
-| A member | The board, every area's chores, and their own visits | Checks in and out, marks areas, ticks chores and passes them on |
+| A member | The board with its questions and answers, every area's chores, and their own visits | Checks in and out, marks areas, ticks chores and passes them on, asks and answers "Still here?", and takes off someone who doesn't answer |
 | A manager | All that, and the overnight reports, everyone's visits and email addresses, and when each person who is in last used the board | Sets up the workshop, lets people in, and checks out someone who forgot |
 
 ## Other rules
@@ -35,7 +37,7 @@ Who may see and do what:
 - A tick is refused if someone has entered the area since the screen showed it.
 - Your own tick stays on your list as done for an hour, so that you can undo it.
 - If you're still using an area an hour after your tick there, you're shown that chore as due, and can tick it afresh or pass it on. That goes for "Whole building" too. Others and the report see the tick until you finish there or check out, when it's due for everyone.
-- Your tick stands if you weren't using its area, if you left within the hour, or if a manager or the end of the day takes you off the board.
+- Your tick stands if you weren't using its area, if you left within the hour, or if a manager checks you out or the end of the day takes you off the board.
 - A chore that's passed on goes to nobody by name. It's offered to everyone who leaves later, and falls to the last one out.
 - Checking out never waits for chores. What you leave unticked is offered to the others, as if you'd passed it on.
 - After checking out, you can still tick what fell to you, until someone enters or the day ends.
@@ -45,10 +47,21 @@ Who may see and do what:
 - If two managers answer the same newcomer, the first answer stands.
 - Someone who is waiting or was turned away keeps no name from anyone, and a withdrawn invitation frees its name. Someone who is waiting may choose any name.
 - Names that already clash stay until they're changed, and a change of case or spacing doesn't count as one. A manager who is added at start-up is called "Manager", even if someone else is.
-- Spaces inside a name are ignored too, as are invisible characters, so "Bo K" and "bok" are one name. Accents count.
+- Spaces inside a name are ignored too, as are invisible characters, so "Bo K" and "bok" are one name. Accents count, and names that only look alike are accepted.
 - Two areas can't share a name. The sample workshop only loads into an empty one.
 - A manager's check-out of someone is refused if that person has done anything since the manager was asked to confirm it.
 - Someone whom a manager checks out or disables, or who forgets, isn't recorded as last, and has no time of leaving.
+- Using the board means checking in, marking or finishing in an area, working on a chore, asking, answering or taking someone off. Looking, being asked, a call that's refused and a manager's own jobs, such as checking someone out, don't count.
+- A question ends when it's answered, when that person leaves the board, or after 30 minutes. It outlasts a restart and the asker's leaving. Asking again meanwhile is accepted, and it still names the first asker.
+- "I think I'm the last" asks everyone else, apart from those who have an open question or have just answered.
+- "I'm still here" with no open question counts as using the board, but isn't shown as an answer, and doesn't stop anyone from asking.
+- An answer stays on the board for the rest of that visit, or until the next question. Its ten minutes run on even if the person leaves and comes back.
+- Someone who is asked sees it on every screen, and gets one mail. If that can't be sent before the question ends, it's dropped.
+- Taking someone off is confirmed first, with the areas to look in. It's refused if they've answered since, even if they've then been asked again.
+- "I've already gone home" is offered to anyone on the board, and is confirmed first.
+- Someone who is taken off or says that they've gone leaves every area, has no time of leaving, and isn't recorded as last by it. Their visit says how it ended, and who took them off. That day's report adds the time, and the areas that they had marked, as those were then called.
+- Someone who is taken off is told who did it and when, by one mail, and on the board until they next check in. The mail gives the time in the workshop's zone.
+- If everyone else on the board has an open question, checking out first warns that nobody may be left to lock up.
 - The day ends at an hour that the manager sets, which starts as 4 AM, and the report is what was undone then.
 - A day on which nobody was in has no report. A report lists and counts separately the areas that someone is still checked in to, including the building. Those don't count towards "Often left".
 - "Often left" has up to five chores that are in more than one of the latest 30 reports. The screens list the latest 366 reports and 1,000 visits, though all are kept.
