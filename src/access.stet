@@ -31,6 +31,17 @@ pub fn caller(tx: Tx) -> Member { admit(tx.user_id, tx.role) }
 // What the caller signs this change with.
 pub fn mark(tx: Tx) -> Mark { Mark { by: caller(tx).id, at: tx.now } }
 
+// The same, for what only someone who is checked in may do.
+pub fn mark_from_inside(db: State, tx: Tx) -> Mark {
+  if not db.building.users.has(caller(tx).id) { fail calls.forbidden("Check in first.") }
+  mark(tx)
+}
+
+// Whether the page offers to ask this person, or to take them off, when the time is right.
+pub fn may_look_for(db: State, looker: Member, person: Str) -> Bool {
+  db.building.users.has(looker.id) and person != looker.id
+}
+
 // ## Areas
 // Every member sees every area.
 

@@ -10,6 +10,7 @@ import ./setup
 import ./chore
 import ./presence
 import ./closing
+import ./questions
 
 // This fails if a user can see or change what's another's, or use what's only for managers. It
 // finds each export by itself.
@@ -20,6 +21,7 @@ test "each route keeps users apart" with scenarios {
     :shared("/_calls/reset/*"),
     :shared("/_calls/board/*"),
     :shared("/_calls/closing/*"),
+    :shared("/_calls/questions/*"),  // Any member may ask any other, who is told their name.
     :shared_input("/_calls/presence/*", "area_id"),  // Any member may use any area.
   ])
 }
@@ -92,8 +94,38 @@ fn enter_in_turn(entries: [(TestClient, Text); 2]) -> Reply {
   entries[1].0.post_call(Server.presence.enter(entries[1].1))
 }
 
+test "only the person who is asked can tell who asked" with scenarios {
+  set_time_limit(5m)
+  two_worlds.run(play, worlds => {
+    (it, di) = (questions.Evening(), people.member("di"))
+    for person in [copy it.ann, copy it.bo, copy it.cy, copy di] {
+      person.send(Server.presence.check_in())
+    }
+
+    asking = Server.questions.ask(it.ann_id)
+    _ = worlds.secretly_either(
+      owner: it.ann,
+      outsiders: [di],
+      () => it.bo.post_call(asking),
+      () => it.cy.post_call(asking),
+    )
+
+    di.send(asking)
+    try_calls_for_managers(di, it.ann_id)
+  })
+}
+
 // two_worlds can't make these up. The check-outs need someone to be in.
 fn try_awkward_calls(outsider: TestClient) {
+  outsider.send(Server.presence.check_in())
+  my_id = copy presence.board_of(outsider).people[0].person_id
+  try_calls_for_managers(outsider, my_id)
+  expect presence.go_home(outsider)
+  expect outsider.send(Server.questions.ask(my_id)) fails e and e.kind is :forbidden
+  outsider.send(Server.presence.check_in())
+}
+
+fn try_calls_for_managers(outsider: TestClient, person_id: Str) {
   plan = setup.AreaPlan {
     id: state.building_id,
     name: "Whole building",
@@ -102,18 +134,15 @@ fn try_awkward_calls(outsider: TestClient) {
   }
 
   expect outsider.send(Server.setup.remove_area(Seen.of(plan))) fails e and e.kind is :forbidden
-  outsider.send(Server.presence.check_in())
-  me = copy presence.board_of(outsider).people[0]
-  seen = Seen.of(Stay { person_id: me.person_id, since: me.since, last_active: me.since })
+  since = presence.board_of(outsider).people[0].since
+  seen = Seen.of(Stay { person_id, since, last_active: since })
   expect outsider.send(Server.presence.check_out_other(seen)) fails e and e.kind is :forbidden
-  expect presence.go_home(outsider)
-  outsider.send(Server.presence.check_in())
 }
 
 test "someone who hasn't been let in can't tell whether anyone is there" with scenarios {
   set_time_limit(5m)
   two_worlds.run(play, worlds => {
-    (shop, (ann, _), newcomer) = (setup.small_workshop(), invited("ann"), joined("mal"))
+    (shop, (ann, ann_id), newcomer) = (setup.small_workshop(), invited("ann"), joined("mal"))
     _ = worlds.secretly(owner: ann, outsiders: [newcomer, anonymous()], () => {
       ann.send(Server.presence.check_in())
       closing.pass(ann, shop.wood, "Shut windows", "The latch is broken")
@@ -121,6 +150,7 @@ test "someone who hasn't been let in can't tell whether anyone is there" with sc
     })
 
     expect newcomer.send(Server.presence.check_out()) fails e and e.kind is :forbidden
+    expect newcomer.send(Server.questions.ask(ann_id)) fails e and e.kind is :forbidden
   })
 }
 

@@ -4,6 +4,7 @@ import ./access { Member }
 import ./account { name_of }
 import ./area { Area }
 import ./chore { Mark }
+import ./questions
 import ./state { building_id, State }
 
 // A Mark as the page shows it.
@@ -21,6 +22,27 @@ pub fn Stay.new(db: State, person_id: Str, since: Moment) -> Stay {
   Stay { person_id, since, last_active: db.last_active.get(person_id) else since }
 }
 
+// What someone goes by in looking for a person who hasn't answered.
+pub data Search { person_id: Text, asked_at: Moment, areas: List<Text> }
+
+// How a person's question stands. The wait is until they may be taken off, or asked again.
+pub type Standing =
+  | unasked
+  | asked(search: Search, minutes_to_wait: Int)
+  | answered(at: Moment, minutes_to_wait: Int)
+
+fn Standing.new(db: State, person_id: Str, since: Moment, areas: [Text], now: Moment) -> Standing {
+  latest = db.questions.get(person_id) else return :unasked
+  minutes = latest.minutes_to_wait(now)
+  if latest.is_open(now) {
+    return :asked(Search { person_id, asked_at: latest.asked.at, areas }, minutes)
+  }
+
+  // An answer from an earlier visit only matters until they can be asked again.
+  at = latest.answered else return :unasked
+  if since <= at or minutes > 0 { :answered(at, minutes) } else { :unasked }
+}
+
 pub data PersonIn {
   key person_id: Text,
   name: Text,
@@ -28,6 +50,8 @@ pub data PersonIn {
   is_me: Bool,
   areas: List<Text>,
   stay: Stay?,  // Only a manager is sent this.
+  question: Standing,
+  may_ask: Bool,
 }
 
 pub data AreaCard {
@@ -46,13 +70,18 @@ export query show(user: User, db: State, now: Now) -> Board {
   member = access.member(user)
   building = access.area(db, member, building_id)
   areas = access.areas(db, member).filter(((id, _)) => id != building_id)
-  people = arrivals(building).map(((person, since)) => PersonIn {
-    person_id: person,
-    name: name_of(db, person),
-    since,
-    is_me: person == member.id,
-    areas: areas.filter(((_, area)) => area.users.has(person)).map(((_, area)) => Text(area.name)),
-    stay: if access.may_see_last_active(user) { some(Stay(db, person, since)) } else { none },
+  people = arrivals(building).map(((person, since)) => {
+    marked = marked_by(areas, person)
+    PersonIn {
+      person_id: person,
+      name: name_of(db, person),
+      since,
+      is_me: person == member.id,
+      areas: marked,
+      stay: if access.may_see_last_active(user) { some(Stay(db, person, since)) } else { none },
+      question: Standing(db, person, since, marked, now),
+      may_ask: access.may_look_for(db, member, person) and questions.can_be_asked(db, person, now),
+    }
   })
 
   Board {
@@ -60,6 +89,10 @@ export query show(user: User, db: State, now: Now) -> Board {
     areas: areas.map(((id, area)) => AreaCard(db, member, id, area, now)),
     building: AreaCard(db, member, building_id, building, now),
   }
+}
+
+pub fn marked_by(areas: [(Text, Area)], person: Str) -> List<Text> {
+  areas.filter(((_, area)) => area.users.has(person)).map(((_, area)) => Text(area.name))
 }
 
 fn arrivals(area: Area) -> List<(Text, Moment)> {

@@ -6,6 +6,7 @@ import ./area { Area }
 import ./board { Stamp }
 import ./chore { Chore, Details, Mark, Remark }
 import ./duty { Duty }
+import ./questions
 import ./roles { Role }
 import ./state { building_id, State }
 
@@ -199,7 +200,7 @@ export mutation set_done(
   var area = access.area_to_close(db, access.caller(tx), area_id, action)
   if is_done { area.tick(id, round, access.mark(tx)) } else { area.untick(id, round, tx.user_id) }
   db.put_area(area_id, area)
-  db.last_active.put(tx.user_id, tx.now)
+  questions.note_use(edit db, access.mark(tx))
 }
 
 export mutation pass_on(
@@ -238,7 +239,7 @@ export mutation pass_on(
   var area = access.area_to_close(db, access.caller(tx), area_id, :pass_on)
   area.pass_on(id, round, access.mark(tx), note)
   db.put_area(area_id, area)
-  db.last_active.put(tx.user_id, tx.now)
+  questions.note_use(edit db, access.mark(tx))
 }
 
 // ## The terms that the claims use

@@ -7,6 +7,7 @@ import ./access
 import ./board { Stay }
 import ./chore { Mark }
 import ./days
+import ./questions
 import ./records { Visit }
 import ./roles { Role }
 import ./state { building_id, State }
@@ -20,9 +21,10 @@ export mutation check_in(edit db: State, edit tx: Tx) {
 
 fn walk_in(edit db: State, mark: Mark) {
   days.open(edit db, mark.at)
+  if not db.building.users.has(mark.by) { questions.drop_unanswered(edit db, mark.by) }
   db.building.enter(mark)
   db.last_entered.put(mark.by, mark.at)
-  db.last_active.put(mark.by, mark.at)
+  questions.note_use(edit db, mark)
 }
 
 export mutation enter(edit db: State, edit tx: Tx, area_id: Text) {
@@ -56,7 +58,7 @@ export mutation leave(edit db: State, edit tx: Tx, area_id: Text) -> Bool {
   if area_id == building_id { fail calls.invalid("To leave the building, check out.") }
   area.leave(access.mark(tx))
   db.put_area(area_id, area)
-  db.last_active.put(tx.user_id, tx.now)
+  questions.note_use(edit db, access.mark(tx))
   area.last_out?.by == tx.user_id and area.chores.any(chore => not chore.is_done())
 }
 

@@ -3,19 +3,21 @@
 import calls { CallError }
 import error
 import server/backend { Now, User }
-import ./board { Board }
+import ./board { Board, Stamp }
 import ./closing { Checklist, Leaving }
+import ./questions
 import ./roles { Role }
 import ./state { State }
 import ./visits { Book }
 
 // Add a case for each new query about the workshop that doesn't take `Staff`.
-pub type Query = board | leaving | checklist(area_id: Text) | visits
+pub type Query = board | leaving | checklist(area_id: Text) | question | visits
 
 type Outcome =
   | board(Board)
   | leaving(Leaving)
   | checklist(Checklist)
+  | question(Stamp?)
   | visits(Book)
   | refused(CallError)
   | failed(error.Error)
@@ -25,6 +27,7 @@ fn ask(user: User, db: State, now: Now, asked: Query) -> Outcome {
     :board => Outcome.board(board.show(user, db, now))
     :leaving => Outcome.leaving(closing.leaving(user, db, now))
     :checklist(area_id) => Outcome.checklist(closing.checklist(user, db, now, area_id))
+    :question => Outcome.question(questions.mine(user, db, now))
     :visits => Outcome.visits(visits.latest(user, db))
   } catch refusal {
     match refusal {

@@ -11,6 +11,7 @@ import ./hours
 import ./nights
 import ./people
 import ./presence
+import ./questions
 import ./reset
 import ./setup
 import ./state { database }
@@ -32,6 +33,7 @@ pub fn add(edit router: backend.Router) {
   nights.add_routes(edit router)
   people.add_routes(edit router)
   presence.add_routes(edit router)
+  questions.add_routes(edit router)
   reset.add_routes(edit router)
   setup.add_routes(edit router)
   visits.add_routes(edit router)

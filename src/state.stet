@@ -6,7 +6,10 @@ import server/saved_state
 import server/store
 import ./area { Area }
 import ./area_rules
+import ./chore { Mark }
 import ./day_rules
+import ./question { Question }
+import ./question_rules
 import ./records { Night, Visit, VisitIndexes }
 import ./roles { Role }
 import ./schedule { OpenDay, Schedule }
@@ -26,8 +29,11 @@ pub type State {
   // When each person last checked in or marked an area. An area forgets that once they've left it.
   pub last_entered: store.Table<Text, Moment> = store.Table(),
 
-  // The same, but also counting when they finished in an area or worked on a chore.
+  // The same, but counting any use of the board, such as working on a chore or asking someone.
   pub last_active: store.Table<Text, Moment> = store.Table(),
+
+  // The latest that each person was asked, which may have ended.
+  pub questions: store.Table<Text, Question> = store.Table(),
   pub visits: store.Table<Text, Private<Visit>, store.InMemory, VisitIndexes> = store.Table(),
   pub nights: store.Table<Text, Private<Night>> = store.Table(),
   pub schedule: Schedule = Schedule {},
@@ -73,6 +79,7 @@ pub State is saved_state.Stored {
       areas,
       last_entered,
       last_active,
+      questions,
       visits,
       nights,
       schedule,
@@ -214,6 +221,27 @@ pub State is saved_state.Stored {
         or in_every_kept_area(before, after, caller, area_rules.last_out_stays),
     )
     proved require kept_last_out
+
+    // ## Questions
+
+    signed = Mark { by: caller, at: tx.now }
+    kept_questions = tx.keeps_rule(
+      "a question is only asked when it may be, and only answered by its own person",
+      questions.all_changes(
+        before.questions,
+        (id, _, now) => is_member and question_rules.is_fair_change(before, id, now, signed),
+      ),
+    )
+    proved require kept_questions
+
+    does_nothing = last_active.get(caller) == before.last_active.get(caller)
+      and questions.all_changes(before.questions, (_, _, _) => false)
+      and in_every_area(before, after, caller, area_rules.caller_does_nothing)
+    kept_answering = tx.keeps_rule(
+      "whoever uses the board is left with no open question",
+      does_nothing or not question_rules.has_open_question(after, caller, tx.now),
+    )
+    proved require kept_answering
 
     // ## The setup
 

@@ -47,7 +47,16 @@ fn broken_rule(
   now: Moment = Moment.epoch(),
   make_edit: fn(edit State),
 ) -> Text {
-  before = sample_state()
+  broken_from(sample_state(), caller, role, now, make_edit)
+}
+
+fn broken_from(
+  before: State,
+  caller: Str,
+  role: Role,
+  now: Moment,
+  make_edit: fn(edit State),
+) -> Text {
   var after = copy before, tx = saved_state.fake_tx(caller, now, role.rank())
   make_edit(edit after)
   saved_state.run_rules(before, after, edit tx)
@@ -270,6 +279,60 @@ test "the last one out stays recorded until someone enters" {
   expect broken_rule("ann", current => {
     _ = current.areas.update("metal", metal => metal.enter(mark("ann")))
   }) == ""
+}
+
+fn asked_by(asker: Str, now: Moment) -> Question { Question { asked: Mark { by: asker, at: now } } }
+
+// Bo asked Ann at the start. Returns the rule that stops this edit, this long afterwards.
+fn broken_after_asking(
+  caller: Str,
+  age: Duration,
+  answered: Moment? = none,
+  make_edit: fn(edit State, Moment),
+) -> Text {
+  var before = sample_state()
+  before.questions.put("ann", Question { asked: mark("bo"), answered })
+  now = Moment.epoch() + age
+  broken_from(before, caller, :member, now, current => make_edit(edit current, now))
+}
+
+fn broken_by_asking(asker: Str, person: Str, age: Duration, answered: Moment? = none) -> Text {
+  broken_after_asking(asker, age, answered, (current, now) => {
+    current.questions.put(person, asked_by(asker, now))
+  })
+}
+
+test "a question is only asked when it may be" {
+  expect broken_by_asking("bo", "owl", 1m) == ""
+  expect broken_by_asking("bo", each("bo", "cy"), 1m).contains("only asked")
+  expect broken_by_asking("cy", "owl", 1m).contains("only asked")
+  expect broken_by_asking("owl", "ann", 30m) == ""
+  expect broken_by_asking("owl", "ann", 30m - 1ms).contains("only asked")
+  expect broken_by_asking("owl", "ann", 10m, Moment.epoch()) == ""
+  expect broken_by_asking("owl", "ann", 10m - 1ms, Moment.epoch()).contains("only asked")
+}
+
+test "a question isn't backdated, dropped, or asked or answered in another's name" {
+  for forged in [asked_by("bo", Moment.epoch()), asked_by("ann", Moment.epoch() + 5m)] {
+    expect broken_after_asking("bo", 5m, (current, _) => current.questions.put("owl", forged))
+      .contains("only asked")
+  }
+
+  expect broken_after_asking("bo", 1m, (current, _) => current.questions.remove("ann"))
+    .contains("only asked")
+  expect broken_after_asking("ann", 1m, answer_for_ann) == ""
+  expect broken_after_asking("bo", 1m, answer_for_ann).contains("only answered")
+  expect broken_after_asking("ann", 1m, Moment.epoch(), answer_for_ann).contains("only answered")
+}
+
+fn answer_for_ann(edit current: State, now: Moment) {
+  current.questions.put("ann", Question { asked: mark("bo"), answered: now })
+}
+
+test "whoever uses the board is left with no open question" {
+  expect broken_after_asking("ann", 1m, (current, now) => current.last_active.put("ann", now))
+    .contains("no open question")
+  expect broken_by_asking("ann", "bo", 1m).contains("no open question")
 }
 
 test "only a manager sets up the workshop" {

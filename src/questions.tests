@@ -1,0 +1,170 @@
+import server/scenarios { TestClient, kill, start, wait }
+import ./board { PersonIn }
+import ./closing { pass, tick }
+import ./main { play }
+import ./people { invited }
+import ./presence { board_of, checking_out_first, go_home, who_is_in }
+import ./setup { small_workshop, Workshop }
+
+with scenarios
+
+// The small workshop and three members, at 2 PM on Monday.
+pub data Evening {
+  shop: Workshop,
+  ann: TestClient,
+  bo: TestClient,
+  cy: TestClient,
+  ann_id: Text,
+  bo_id: Text,
+  cy_id: Text,
+}
+
+pub fn Evening.new() -> Evening {
+  shop = small_workshop()
+  ((ann, ann_id), (bo, bo_id), (cy, cy_id)) = (invited("ann"), invited("bo"), invited("cy"))
+  wait(5h)
+  Evening { shop, ann, bo, cy, ann_id, bo_id, cy_id }
+}
+
+// Ann enters the metal shop at 2 PM, and Bo checks in at 6. It's then 9 PM.
+pub fn Evening.with_ann_and_bo() -> Evening {
+  evening = Evening()
+  evening.ann.send(Server.presence.enter(evening.shop.metal))
+  wait(4h)
+  evening.bo.send(Server.presence.check_in())
+  wait(3h)
+  evening
+}
+
+pub fn Evening.ask_ann(self) { @bo.send(Server.questions.ask(@ann_id)) }
+
+pub fn row_of(viewer: TestClient, name: Str) -> PersonIn {
+  copy board_of(viewer).people.first_where(it => it.name == name) else panic("not on the board")
+}
+
+fn asker_of(client: TestClient) -> Text? { client.send(Server.questions.mine())?.name }
+
+test "a question isn't restarted, and outlasts a restart and the asker's leaving" {
+  play(() => {
+    it = Evening.with_ann_and_bo()
+    it.cy.send(Server.presence.check_in())
+    expect row_of(it.bo, "ann").may_ask and not row_of(it.bo, "bo").may_ask
+    it.ask_ann()
+    expect row_of(it.cy, "ann").question is :asked(_, 5) and not row_of(it.cy, "ann").may_ask
+    wait(3m)
+    it.cy.send(Server.questions.ask(it.ann_id))
+    go_home(it.bo)
+    kill()
+    start([])
+    expect row_of(it.cy, "ann").question is :asked(_, 2)
+    expect asker_of(it.ann) == "bo" and asker_of(it.cy) is none
+  })
+}
+
+test "only someone who is checked in asks, and only of another who is on the board" {
+  play(() => {
+    it = Evening.with_ann_and_bo()
+    for outsider in [copy it.cy, copy it.shop.manager] {
+      expect not row_of(outsider, "ann").may_ask
+      for call in [Server.questions.ask(it.ann_id), Server.questions.ask_everyone()] {
+        expect outsider.send(call) fails e and e.message == "Check in first."
+      }
+    }
+
+    expect it.bo.send(Server.questions.ask(it.bo_id)) fails e and e.message.contains("yourself")
+    expect it.bo.send(Server.questions.ask(it.cy_id)) fails e and e.message.contains("no longer")
+    expect it.cy.send(Server.questions.say_still_here()) fails e
+      and e.message.contains("check in again")
+  })
+}
+
+test "any use of the board is an answer, which brings ten minutes of peace" {
+  play(() => {
+    it = Evening.with_ann_and_bo()
+    it.ask_ann()
+    wait(6m)
+    match each(0..8) {
+      0 => it.ann.send(Server.questions.say_still_here())
+      1 => tick(it.ann, it.shop.metal, "Compressor off")
+      2 => pass(it.ann, it.shop.metal, "Compressor off")
+      3 => it.ann.send(Server.presence.enter(it.shop.wood))
+      4 => _ = it.ann.send(Server.presence.leave(it.shop.metal))
+      5 => it.ann.send(Server.presence.check_in())
+      6 => it.ann.send(Server.questions.ask(it.bo_id))
+      else => it.ann.send(Server.questions.ask_everyone())
+    }
+
+    expect asker_of(it.ann) is none
+    :answered(first_use, 10) = row_of(it.bo, "ann").question else panic("she has answered")
+    wait(9m)
+
+    // A later use doesn't move the answer, or Bo would learn its time.
+    it.ann.send(Server.questions.say_still_here())
+    expect row_of(it.bo, "ann").question == :answered(first_use, 1)
+    expect it.ask_ann() fails e and e.message.contains("less than ten minutes ago")
+    wait(1m)
+    it.ask_ann()
+    expect asker_of(it.ann) == "bo"
+  })
+}
+
+test "an answer changes no area or chore, and counts for nothing once the question has ended" {
+  play(() => {
+    (it, is_late) = (Evening.with_ann_and_bo(), each(false, true))
+    tick(it.ann, it.shop.metal, "Compressor off")
+    it.ask_ann()
+    wait(29m)
+    expect asker_of(it.ann) == "bo"
+    if is_late { wait(1m) }
+    before = board_of(it.bo)
+    it.ann.send(Server.questions.say_still_here())
+    expect board_of(it.bo).areas == before.areas and board_of(it.bo).building == before.building
+    expect (board_of(it.bo) == before) == is_late and row_of(it.bo, "ann").may_ask == is_late
+  })
+}
+
+test "asking everyone leaves out those who have been asked or have just answered" {
+  play(() => {
+    it = Evening.with_ann_and_bo()
+    for other in [copy it.cy, copy it.shop.manager] { other.send(Server.presence.check_in()) }
+    it.cy.send(Server.questions.ask(it.ann_id))
+    it.bo.send(Server.questions.ask(it.cy_id))
+    it.cy.send(Server.questions.say_still_here())
+    it.bo.send(Server.questions.ask_everyone())
+    expect asker_of(it.ann) == "cy" and asker_of(it.shop.manager) == "bo"
+    expect asker_of(it.cy) is none and asker_of(it.bo) is none
+  })
+}
+
+test "a question ends however its person leaves, and doesn't come back with them" {
+  play(() => {
+    it = Evening.with_ann_and_bo()
+    wait(6h + 50m)
+    it.ask_ann()
+    match each("checks out", "is checked out", "forgets") {
+      "checks out" => _ = go_home(it.ann)
+      "is checked out" => it.shop.manager.send(checking_out_first(it.shop.manager))
+      else => wait(11m)
+    }
+
+    // Asking kept Bo on the board past 4 AM, and being asked didn't keep Ann.
+    expect who_is_in(it.bo) == ["bo"] and asker_of(it.ann) is none
+    it.ann.send(Server.presence.check_in())
+    expect row_of(it.bo, "ann").question is :unasked and row_of(it.bo, "ann").may_ask
+  })
+}
+
+test "an answer's ten minutes run on into the next visit, and it then leaves the board" {
+  play(() => {
+    it = Evening.with_ann_and_bo()
+    it.ask_ann()
+    it.ann.send(Server.questions.say_still_here())
+    wait(1m)
+    go_home(it.ann)
+    it.ann.send(Server.presence.check_in())
+    expect row_of(it.bo, "ann").question is :answered(_, 9)
+    expect it.ask_ann() fails e and e.message.contains("less than ten minutes ago")
+    wait(9m)
+    expect row_of(it.bo, "ann").question is :unasked
+  })
+}
