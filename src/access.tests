@@ -3,13 +3,14 @@ import server/access_test { Customer }
 import server/scenarios { Reply, TestClient, anonymous, wait }
 import server/two_worlds
 import ./account { joined, signed_in }
-import ./board { Stay }
+import ./board { Search, Stay }
 import ./main { play }
 import ./people { invited }
 import ./setup
 import ./chore
 import ./presence
 import ./closing
+import ./departures
 import ./questions
 
 // This fails if a user can see or change what's another's, or use what's only for managers. It
@@ -21,6 +22,7 @@ test "each route keeps users apart" with scenarios {
     :shared("/_calls/reset/*"),
     :shared("/_calls/board/*"),
     :shared("/_calls/closing/*"),
+    :shared("/_calls/departures/take_off"),  // Any member may, once a question has gone unanswered.
     :shared("/_calls/questions/*"),  // Any member may ask any other, who is told their name.
     :shared_input("/_calls/presence/*", "area_id"),  // Any member may use any area.
   ])
@@ -94,25 +96,33 @@ fn enter_in_turn(entries: [(TestClient, Text); 2]) -> Reply {
   entries[1].0.post_call(Server.presence.enter(entries[1].1))
 }
 
-test "only the person who is asked can tell who asked" with scenarios {
+test "only the person concerned can tell who asked them, or who took them off" with scenarios {
   set_time_limit(5m)
+  takes_off = each(false, true)
   two_worlds.run(play, worlds => {
     (it, di) = (questions.Evening(), people.member("di"))
     for person in [copy it.ann, copy it.bo, copy it.cy, copy di] {
       person.send(Server.presence.check_in())
     }
 
-    asking = Server.questions.ask(it.ann_id)
     _ = worlds.secretly_either(
       owner: it.ann,
       outsiders: [di],
-      () => it.bo.post_call(asking),
-      () => it.cy.post_call(asking),
+      () => look_for_ann(it, it.bo, takes_off),
+      () => look_for_ann(it, it.cy, takes_off),
     )
 
-    di.send(asking)
+    presence.go_home(di)
+    try_calls_from_outside(di, it.ann_id)
+    di.send(Server.presence.check_in())
     try_calls_for_managers(di, it.ann_id)
   })
+}
+
+fn look_for_ann(it: questions.Evening, looker: TestClient, takes_off: Bool) -> Reply {
+  asked = looker.post_call(Server.questions.ask(it.ann_id))
+  wait(5m)
+  if takes_off { looker.post_call(departures.taking_off(looker, "ann")) } else { asked }
 }
 
 // two_worlds can't make these up. The check-outs need someone to be in.
@@ -121,8 +131,15 @@ fn try_awkward_calls(outsider: TestClient) {
   my_id = copy presence.board_of(outsider).people[0].person_id
   try_calls_for_managers(outsider, my_id)
   expect presence.go_home(outsider)
-  expect outsider.send(Server.questions.ask(my_id)) fails e and e.kind is :forbidden
+  try_calls_from_outside(outsider, my_id)
   outsider.send(Server.presence.check_in())
+}
+
+fn try_calls_from_outside(outsider: TestClient, person_id: Str) {
+  search = Search { person_id, asked_at: Moment.epoch(), areas: [] }
+  for call in [Server.questions.ask(person_id), Server.departures.take_off(Seen.of(search))] {
+    expect outsider.send(call) fails e and e.kind is :forbidden
+  }
 }
 
 fn try_calls_for_managers(outsider: TestClient, person_id: Str) {
@@ -150,7 +167,7 @@ test "someone who hasn't been let in can't tell whether anyone is there" with sc
     })
 
     expect newcomer.send(Server.presence.check_out()) fails e and e.kind is :forbidden
-    expect newcomer.send(Server.questions.ask(ann_id)) fails e and e.kind is :forbidden
+    try_calls_from_outside(newcomer, ann_id)
   })
 }
 

@@ -98,6 +98,13 @@ pub fn Area.without(self, person: Str) -> Area {
   after
 }
 
+// For someone who says that they've gone, or is taken off on a question. They aren't recorded as
+// last either, but their old ticks fall due as if they had walked out.
+pub fn Area.abandon(edit self, gone: Mark) {
+  @chores = @as_seen_by(gone.by, gone.at).chores
+  @forget(gone.by)
+}
+
 // Yesterday's last one out no longer answers for it, unless they're staying on in the building.
 pub fn Area.next_morning(take self, building: Area, forgotten: [Text]) -> Area {
   claim every id: Text {

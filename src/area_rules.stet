@@ -13,11 +13,11 @@ pub fn each_entry_starts_a_round(before: Area, after: Area, caller: Str) -> Bool
   after.round == if nobody_enters(before, after, caller) { before.round } else { before.round +% 1 }
 }
 
-// If the caller walks out of it, every tick of theirs that stands is under an hour old.
-pub fn leaves_no_old_tick(before: Area, after: Area, caller: Str, now: Moment) -> Bool {
-  if not before.users.has(caller) or after.users.has(caller) { return true }
+// If this person goes from it, every tick of theirs that stands is under an hour old.
+pub fn leaves_no_old_tick(before: Area, after: Area, person: Str, now: Moment) -> Bool {
+  if not before.users.has(person) or after.users.has(person) { return true }
   not after.chores.any(
-    chore => chore.status is :done(mark) and mark.by == caller and mark.at + 1h <= now
+    chore => chore.status is :done(mark) and mark.by == person and mark.at + 1h <= now
   )
 }
 
@@ -40,8 +40,22 @@ fn is_signed_by(chore: Chore, person: Str) -> Bool {
 }
 
 // That covers unticking and notes too.
-pub fn is_left_alone_while_in_use(before: Area, after: Area, caller: Str) -> Bool {
-  is_free_for(before, caller) or nobody_works_on_chores(before, after, caller)
+pub fn is_left_alone_while_in_use(before: Area, after: Area, caller: Str, now: Moment) -> Bool {
+  is_free_for(before, caller)
+    or nobody_works_on_chores(before, after, caller)
+    or (after.users.is_empty() and only_old_ticks_lapse(before, after, now))
+}
+
+// Nothing changes, except that hour-old ticks fall due if their maker was using it.
+fn only_old_ticks_lapse(before: Area, after: Area, now: Moment) -> Bool {
+  after.chores.all(chore => {
+    has_progress_of(before, chore) or before.chores.any(was => {
+      was.status is :done(mark)
+        and before.users.has(mark.by)
+        and mark.at + 1h <= now
+        and chore == Chore { ..was, status: :due }
+    })
+  })
 }
 
 // Unless someone enters, each chore keeps its status and its notes. Chores may come and go.

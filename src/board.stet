@@ -52,6 +52,7 @@ pub data PersonIn {
   stay: Stay?,  // Only a manager is sent this.
   question: Standing,
   may_ask: Bool,
+  may_take_off: Bool,
 }
 
 pub data AreaCard {
@@ -64,7 +65,12 @@ pub data AreaCard {
 }
 
 // People are in the order that they came in.
-pub data Board { people: List<PersonIn>, areas: List<AreaCard>, building: AreaCard }
+pub data Board {
+  people: List<PersonIn>,
+  areas: List<AreaCard>,
+  building: AreaCard,
+  taken_off: Stamp?,  // Who took its reader off the board, until they next check in.
+}
 
 export query show(user: User, db: State, now: Now) -> Board {
   member = access.member(user)
@@ -72,6 +78,8 @@ export query show(user: User, db: State, now: Now) -> Board {
   areas = access.areas(db, member).filter(((id, _)) => id != building_id)
   people = arrivals(building).map(((person, since)) => {
     marked = marked_by(areas, person)
+    question = Standing(db, person, since, marked, now)
+    may_look = access.may_look_for(db, member, person)
     PersonIn {
       person_id: person,
       name: name_of(db, person),
@@ -79,8 +87,9 @@ export query show(user: User, db: State, now: Now) -> Board {
       is_me: person == member.id,
       areas: marked,
       stay: if access.may_see_last_active(user) { some(Stay(db, person, since)) } else { none },
-      question: Standing(db, person, since, marked, now),
-      may_ask: access.may_look_for(db, member, person) and questions.can_be_asked(db, person, now),
+      question,
+      may_ask: may_look and questions.can_be_asked(db, person, now),
+      may_take_off: may_look and question is :asked(_, 0),
     }
   })
 
@@ -88,6 +97,7 @@ export query show(user: User, db: State, now: Now) -> Board {
     people,
     areas: areas.map(((id, area)) => AreaCard(db, member, id, area, now)),
     building: AreaCard(db, member, building_id, building, now),
+    taken_off: db.taken_off.get(member.id).map(mark => Stamp(db, mark)),
   }
 }
 

@@ -41,7 +41,10 @@ fn titles(lists: [Checklist]) -> List<Text> {
 }
 
 fn own(client: TestClient) -> List<Text> { titles(client.send(Server.closing.leaving()).own) }
-fn spare(client: TestClient) -> List<Text> { titles(client.send(Server.closing.leaving()).spare) }
+
+pub fn spare(client: TestClient) -> List<Text> {
+  titles(client.send(Server.closing.leaving()).spare)
+}
 
 test "an area's chores go to whoever uses it last, and can't be closed before that" {
   play(() => {
@@ -150,7 +153,7 @@ test "if one person ticks just as another enters, the chore ends up due" {
 // A scene starts just after 9 AM.
 
 // What their leaving screen asks them to do.
-fn due(client: TestClient) -> List<Text> {
+pub fn due(client: TestClient) -> List<Text> {
   listed = client.send(Server.closing.leaving()).own.flat_map(list => list.chores)
   listed.filter(chore => chore.progress is :due).map(chore => Text(chore.details.title))
 }

@@ -22,6 +22,7 @@ export mutation check_in(edit db: State, edit tx: Tx) {
 fn walk_in(edit db: State, mark: Mark) {
   days.open(edit db, mark.at)
   if not db.building.users.has(mark.by) { questions.drop_unanswered(edit db, mark.by) }
+  db.taken_off.remove(mark.by)
   db.building.enter(mark)
   db.last_entered.put(mark.by, mark.at)
   questions.note_use(edit db, mark)

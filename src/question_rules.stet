@@ -1,7 +1,9 @@
 // How a question may change, and what it allows. `State.rules` asks these about every change. They
 // share no code with the mutations, and they have their own copy of the limits.
+import ./area { Area }
 import ./chore { Mark }
 import ./question { Question }
+import ./records { Visit }
 import ./state { State }
 
 pub fn has_open_question(db: State, person: Str, now: Moment) -> Bool {
@@ -27,5 +29,34 @@ pub fn is_fair_change(before: State, person: Str, changed: Question?, caller: Ma
     was_open and Mark { by: person, at } == caller and saved.asked == was?.asked
   } else {
     not was_open and saved.asked == caller and may_ask(before, person, caller)
+  }
+}
+
+pub fn may_take_off(db: State, person: Str, taker: Mark) -> Bool {
+  person != taker.by
+    and db.building.users.has(taker.by)
+    and has_open_question(db, person, taker.at)
+    and db.questions.get(person) is some(open)
+    and open.asked.at + 5m <= taker.at
+}
+
+// Anyone else who goes from this area could be taken off. They leave the whole board, and are told.
+pub fn only_silent_leave(before: State, after: State, was: Area, now: Area, caller: Mark) -> Bool {
+  was.users.all((id, _) => {
+    now.users.has(id)
+      or id == caller.by
+      or (may_take_off(before, id, caller)
+        and not after.building.users.has(id)
+        and after.taken_off.get(id) == caller)
+  })
+}
+
+// A visit that ends in one of these two ways says who really ended it, and has no time of leaving.
+pub fn is_true_ending(before: State, owner: Str, visit: Visit, caller: Mark) -> Bool {
+  match visit.ending {
+    :said_gone => visit.left is none and visit.taken_off_by is none and owner == caller.by
+    :taken_off =>
+      visit.left is none and visit.taken_off_by == caller.by and may_take_off(before, owner, caller)
+    else => visit.taken_off_by is none
   }
 }

@@ -4,10 +4,10 @@ import server/private_rows { Private }
 import server/store
 import ./chore { Chore, Mark }
 
-pub type Ending = checked_out | last_out | by_manager | forgot
+pub type Ending = checked_out | last_out | by_manager | forgot | said_gone | taken_off
 
 // A visit's owner is the person who made it. Unless they checked out, nobody knows when they left.
-pub data Visit { arrived: Moment, left: Moment?, ending: Ending }
+pub data Visit { arrived: Moment, left: Moment?, ending: Ending, taken_off_by: Text? = none }
 
 pub data VisitIndexes { person: store.Index<Text> }
 

@@ -7,6 +7,7 @@ import ./account_mail
 import ./board
 import ./closing
 import ./days
+import ./departures
 import ./hours
 import ./nights
 import ./people
@@ -29,6 +30,7 @@ pub fn add(edit router: backend.Router) {
   account.add_routes(edit router)
   board.add_routes(edit router)
   closing.add_routes(edit router)
+  departures.add_routes(edit router)
   hours.add_routes(edit router)
   nights.add_routes(edit router)
   people.add_routes(edit router)

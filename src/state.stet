@@ -34,6 +34,9 @@ pub type State {
 
   // The latest that each person was asked, which may have ended.
   pub questions: store.Table<Text, Question> = store.Table(),
+
+  // Who took each person off the board on a question, until that person next checks in.
+  pub taken_off: store.Table<Text, Mark> = store.Table(),
   pub visits: store.Table<Text, Private<Visit>, store.InMemory, VisitIndexes> = store.Table(),
   pub nights: store.Table<Text, Private<Night>> = store.Table(),
   pub schedule: Schedule = Schedule {},
@@ -80,6 +83,7 @@ pub State is saved_state.Stored {
       last_entered,
       last_active,
       questions,
+      taken_off,
       visits,
       nights,
       schedule,
@@ -88,6 +92,7 @@ pub State is saved_state.Stored {
 
     (caller, is_member, is_manager) =
       (copy tx.user_id, roles.is_member(tx.role), roles.is_manager(tx.role))
+    signed = Mark { by: caller, at: tx.now }
 
     only_own_name = names.all_changes(before.names, (id, _, _) => id == caller)
     kept_names =
@@ -110,12 +115,10 @@ pub State is saved_state.Stored {
 
     kept_no_old_tick = tx.keeps_rule(
       "nobody leaves an area with an hour-old tick of theirs standing in it",
-      in_every_area(
-        before,
-        after,
-        caller,
-        (was, now, _) => area_rules.leaves_no_old_tick(was, now, caller, tx.now),
-      ),
+      leaves_no_old_tick(before, after, caller, tx.now)
+        and in_every_new_visit(before, after, (owner, visit) => {
+          visit.ending is not :taken_off or leaves_no_old_tick(before, after, owner, tx.now)
+        }),
     )
     proved require kept_no_old_tick
 
@@ -125,7 +128,12 @@ pub State is saved_state.Stored {
     )
     proved require kept_closing
 
-    is_left_alone = in_every_area(before, after, caller, area_rules.is_left_alone_while_in_use)
+    is_left_alone = in_every_area(
+      before,
+      after,
+      caller,
+      (was, now, _) => area_rules.is_left_alone_while_in_use(was, now, caller, tx.now),
+    )
     tx.guard_rule(
       "nobody unticks a chore or changes its notes in an area that someone else is using",
       is_left_alone,
@@ -155,9 +163,14 @@ pub State is saved_state.Stored {
 
     // ## The board
 
+    says_gone = not in_every_new_visit(before, after, (_, visit) => visit.ending is not :said_gone)
     kept_recorded = tx.keeps_rule(
-      "whoever leaves an area empty is recorded as last",
-      in_every_area(before, after, caller, area_rules.last_out_is_recorded),
+      "whoever leaves an area empty is recorded as last, but not if they say that they'd gone",
+      if says_gone {
+        in_every_area(before, after, caller, (was, now, _) => now.last_out == was.last_out)
+      } else {
+        in_every_area(before, after, caller, area_rules.last_out_is_recorded)
+      },
     )
     proved require kept_recorded
 
@@ -201,10 +214,17 @@ pub State is saved_state.Stored {
       caller,
       (was, now, _) => day_rules.only_idle_leave(before, was, now, tx.now),
     )
+    only_silent_leave = in_every_area(
+      before,
+      after,
+      caller,
+      (was, now, _) => question_rules.only_silent_leave(before, after, was, now, signed),
+    )
     kept_leaving = tx.keeps_rule(
-      "only a manager takes someone else off the board, or the end of the day if they're idle",
+      "nobody is taken off the board but by a manager, the day's end or on an unanswered question",
       is_manager
         or (ends_day and only_idle_leave)
+        or (is_member and only_silent_leave)
         or in_every_area(before, after, caller, area_rules.only_caller_leaves),
     )
     proved require kept_leaving
@@ -224,7 +244,6 @@ pub State is saved_state.Stored {
 
     // ## Questions
 
-    signed = Mark { by: caller, at: tx.now }
     kept_questions = tx.keeps_rule(
       "a question is only asked when it may be, and only answered by its own person",
       questions.all_changes(
@@ -242,6 +261,16 @@ pub State is saved_state.Stored {
       does_nothing or not question_rules.has_open_question(after, caller, tx.now),
     )
     proved require kept_answering
+
+    kept_notice = tx.keeps_rule(
+      "someone who is taken off is told who did it, until they next check in",
+      taken_off.all_changes(before.taken_off, (id, _, now) => if now is none {
+        after.building.users.has(id)
+      } else {
+        now == signed and before.building.users.has(id) and not after.building.users.has(id)
+      }),
+    )
+    proved require kept_notice
 
     // ## The setup
 
@@ -283,6 +312,16 @@ pub State is saved_state.Stored {
       ),
     )
     proved require kept_visits
+
+    kept_endings = tx.keeps_rule(
+      "a visit only says “taken off” or “gone home” if that's how it ended",
+      in_every_new_visit(
+        before,
+        after,
+        (owner, visit) => question_rules.is_true_ending(before, owner, visit, signed),
+      ),
+    )
+    proved require kept_endings
 
     kept_one_report = tx.keeps_rule(
       "a day that ends gets exactly one report, and there are no others",
@@ -356,6 +395,24 @@ pub fn matches_board(stored: Private<Visit>, before: Area, after: Area) -> Bool 
   before.users.has(stored.owner)
     and not after.users.has(stored.owner)
     and (visit.ending is :last_out) == (after.last_out?.by == stored.owner)
+}
+
+// Whether `rule` allows each visit that this change books, given whose it is.
+fn in_every_new_visit(before: State, after: State, rule: fn(Str, Visit) -> Bool) -> Bool {
+  after.visits.all_changes(before.visits, (_, _, now) => {
+    stored = now else return true
+    visit = stored.read(private_rows.read_as(stored.owner)) else return true
+    rule(stored.owner, visit)
+  })
+}
+
+fn leaves_no_old_tick(before: State, after: State, person: Str, at: Moment) -> Bool {
+  in_every_area(
+    before,
+    after,
+    person,
+    (was, now, _) => area_rules.leaves_no_old_tick(was, now, person, at),
+  )
 }
 
 // This stands in for an area before it's added, and after it's removed.

@@ -335,6 +335,89 @@ test "whoever uses the board is left with no open question" {
   expect broken_by_asking("ann", "bo", 1m).contains("no open question")
 }
 
+// Takes Ann off by hand, with no check of the question.
+fn take_ann_off(edit current: State, taker: Mark) {
+  gone = Mark { by: "ann", at: taker.at }
+  current.building.abandon(gone)
+  _ = current.areas.update("wood", wood => wood.abandon(gone))
+  visit = Visit { arrived: Moment.epoch(), left: none, ending: :taken_off, taken_off_by: taker.by }
+  current.visits.insert("2", Private("ann", visit))
+  current.taken_off.put("ann", taker)
+  current.last_active.put(taker.by, taker.at)
+}
+
+fn broken_by_taking_off(taker: Str, age: Duration, answered: Moment? = none) -> Text {
+  broken_after_asking(taker, age, answered, (current, now) => {
+    take_ann_off(edit current, Mark { by: taker, at: now })
+  })
+}
+
+test "a member only takes someone off while checked in, on a question that's gone unanswered" {
+  expect broken_by_taking_off(each("bo", "owl"), each(5m, 30m - 1ms)) == ""
+  expect broken_by_taking_off("bo", each(5m - 1ms, 30m)).contains("off the board")
+  expect broken_by_taking_off("cy", 5m).contains("off the board")
+  expect broken_by_taking_off("bo", 5m, Moment.epoch()).contains("off the board")
+}
+
+// Bo rightly takes Ann off when her tick is an hour old, and then makes this further edit.
+fn broken_after_taking_off(make_edit: fn(edit State)) -> Text {
+  var before = sample_state()
+  taker = Mark { by: "bo", at: Moment.epoch() + 1h }
+  before.questions.put("ann", asked_by("bo", taker.at - 5m))
+  broken_from(before, "bo", :member, taker.at, current => {
+    take_ann_off(edit current, taker)
+    make_edit(edit current)
+  })
+}
+
+test "taking someone off makes their old ticks due, and does nothing else to their chores" {
+  expect broken_after_taking_off(_ => {}) == ""
+  leaves_tick = broken_after_taking_off(current => {
+    _ = current.areas.update("wood", wood => { wood.chores[0].status = :done(mark("ann")) })
+  })
+
+  expect leaves_tick.contains("hour-old tick")
+  undoes_fresh_tick = broken_after_asking("bo", 5m, (current, now) => {
+    take_ann_off(edit current, Mark { by: "bo", at: now })
+    _ = current.areas.update("wood", wood => { wood.chores[0].status = :due })
+  })
+
+  expect undoes_fresh_tick.contains("unticks")
+}
+
+test "someone who is taken off is told who did it, and so is the book" {
+  expect broken_after_taking_off(current => current.taken_off.remove("ann"))
+    .contains("off the board")
+  expect broken_after_taking_off(current => current.taken_off.put("cy", mark("bo")))
+    .contains("is told")
+  visit = Visit { arrived: Moment.epoch(), left: none, ending: :taken_off, taken_off_by: "bo" }
+  for forged in [
+    Visit { ..visit, taken_off_by: "owl" },
+    Visit { ..visit, left: Moment.epoch() },
+    Visit { ..visit, ending: :said_gone, taken_off_by: none },
+  ] {
+    expect broken_after_taking_off(current => current.visits.put("2", Private("ann", forged)))
+      .contains("how it ended")
+  }
+}
+
+test "someone who says that they've gone isn't recorded as last" {
+  is_recorded = each(true, false)
+  broken = broken_rule("ann", current => {
+    current.building.forget("ann")
+    _ = current.areas.update("wood", wood => if is_recorded {
+      wood.leave(mark("ann"))
+    } else {
+      wood.forget("ann")
+    })
+
+    visit = Visit { arrived: Moment.epoch(), left: none, ending: :said_gone }
+    current.visits.insert("2", Private("ann", visit))
+  })
+
+  expect if is_recorded { broken.contains("they'd gone") } else { broken == "" }
+}
+
 test "only a manager sets up the workshop" {
   expect broken_in_wood("bo", :manager, wood => wood.chores.reverse()) == ""
   expect broken_in_wood("ann", wood => wood.chores.clear()).contains("sets up")

@@ -7,7 +7,14 @@ import ./records { Ending }
 import ./roles { Role }
 import ./state { State }
 
-pub data VisitRow { key id: Text, name: Text, arrived: Moment, left: Moment?, ending: Ending }
+pub data VisitRow {
+  key id: Text,
+  name: Text,
+  arrived: Moment,
+  left: Moment?,
+  ending: Ending,
+  taken_off_by: Text?,
+}
 
 pub VisitRow is fields.Fields
 
@@ -24,8 +31,14 @@ export query latest(user: User, db: State) -> Book {
 
   var rows = access.latest_visits(db, user, max_rows + 1).filter_map(((id, stored)) => {
     visit = try access.read_visit(user, stored)
-    name = name_of(db, stored.owner)
-    some(VisitRow { id, name, arrived: visit.arrived, left: visit.left, ending: visit.ending })
+    some(VisitRow {
+      id,
+      name: name_of(db, stored.owner),
+      arrived: visit.arrived,
+      left: visit.left,
+      ending: visit.ending,
+      taken_off_by: visit.taken_off_by.map(taker => name_of(db, taker)),
+    })
   })
 
   has_older = rows.size > max_rows

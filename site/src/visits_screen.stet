@@ -11,6 +11,8 @@ table ending_label(ending: Ending) -> Str {
   :last_out    => "Last one out"
   :by_manager  => "Checked out by a manager"
   :forgot      => "Never checked out"
+  :said_gone   => "Said they'd gone home"
+  :taken_off   => "Taken off the board"
 }
 
 view VisitsScreen() at "/visits" in Shell {
@@ -42,19 +44,19 @@ view VisitsScreen() at "/visits" in Shell {
       match field {
         "arrived" => "{locale.date_time(visit.arrived)}"
         "left" => if visit.left is some(left) { {locale.moment_time(left)} } else { "Not known" }
-        "ending" => <EndingBadge ending={visit.ending}/>
+        "ending" => <EndingBadge ending={visit.ending} taken_off_by={visit.taken_off_by}/>
         else => "{visit.name}"
       }
     }
   </DataTable>
 }
 
-view EndingBadge(ending: Ending) {
+view EndingBadge(ending: Ending, taken_off_by: Text?) {
   <span
     class="badge"
     class.success={ending is :last_out}
     class.warning={ending is not :last_out | :checked_out}
   >
-    {ending_label(ending)}
+    if taken_off_by is some(taker) { "Taken off by {taker}" } else { {ending_label(ending)} }
   </span>
 }

@@ -1,0 +1,215 @@
+import calls { ExportCall }
+import tasks
+import server/scenarios { TestClient, kill, start, wait }
+import ./closing { due, spare, tick }
+import ./main { play }
+import ./presence { board_of, go_home, who_is_in }
+import ./questions { Evening, row_of }
+import ./state { building_id }
+import ./visits { VisitRow }
+
+with scenarios
+
+// The call that takes someone off, from the board as it is now.
+pub fn taking_off(viewer: TestClient, name: Str) -> ExportCall<()> {
+  :asked(search, _) = row_of(viewer, name).question else panic("they have no open question")
+  Server.departures.take_off(Seen.of(search))
+}
+
+pub fn take_ann_off(taker: TestClient) { taker.send(taking_off(taker, "ann")) }
+
+fn visits_of(client: TestClient) -> List<VisitRow> { client.send(Server.visits.latest()).rows }
+fn is_last(client: TestClient) -> Bool { client.send(Server.closing.leaving()).is_last }
+
+test "someone who doesn't answer for five minutes can be taken off, which leaves the asker last" {
+  play(() => {
+    it = Evening.with_ann_and_bo()
+    it.bo.send(Server.questions.ask_everyone())
+    wait(4m + 59s)
+    expect not row_of(it.bo, "ann").may_take_off
+    expect take_ann_off(it.bo) fails e and e.message == "Give them five minutes to answer."
+    expect tick(it.bo, it.shop.metal, "Compressor off") fails e and e.kind is :forbidden
+    wait(1s)
+    expect row_of(it.bo, "ann").may_take_off and not row_of(it.ann, "ann").may_take_off
+    expect take_ann_off(it.ann) fails e and e.message.contains("yourself")
+    expect tick(it.bo, it.shop.metal, "Compressor off") fails e and e.kind is :forbidden
+    take_ann_off(it.bo)
+    expect is_last(it.bo) and due(it.bo) == ["Sweep", "Shut windows", "Compressor off", "Lock up"]
+    expect board_of(it.bo).areas.all(area => area.last_out is none)
+    expect visits_of(it.ann).map(row => (row.ending, row.taken_off_by, row.left))
+      == [(:taken_off, "bo", none)]
+  })
+}
+
+test "an answer that gets in first refuses that search for good" {
+  play(() => {
+    it = Evening.with_ann_and_bo()
+    it.ask_ann()
+    wait(5m)
+    confirming = taking_off(it.bo, "ann")
+    wait(1m)
+    if each(true, false) {
+      it.ann.send(Server.questions.say_still_here())
+    } else {
+      tick(it.ann, it.shop.metal, "Compressor off")
+    }
+
+    expect it.bo.send(confirming) fails e and e.message.contains("They've answered")
+    wait(10m)
+    it.ask_ann()
+    wait(5m)
+    expect it.bo.send(confirming) fails e and e.message.contains("Look again")
+    take_ann_off(it.bo)
+  })
+}
+
+test "anyone who is checked in can take someone off, and that answers their own question" {
+  play(() => {
+    it = Evening.with_ann_and_bo()
+    it.cy.send(Server.presence.check_in())
+    it.bo.send(Server.questions.ask_everyone())
+    wait(4m)
+    go_home(it.bo)
+    kill()
+    start([])
+    wait(1m)
+    for outsider in [copy it.bo, copy it.shop.manager] {
+      expect not row_of(outsider, "ann").may_take_off
+      expect take_ann_off(outsider) fails e and e.message == "Check in first."
+    }
+
+    take_ann_off(it.cy)
+    expect who_is_in(it.bo) == ["cy"] and row_of(it.bo, "cy").question is :answered(_, _)
+  })
+}
+
+test "only their hour-old ticks in the areas that they were still using fall due" {
+  play(() => {
+    (it, closed_metal_shop) = (Evening(), each(false, true))
+    it.bo.send(Server.presence.check_in())
+    wait(4h)
+    it.ann.send(Server.presence.enter(it.shop.wood))
+    wait(10m)
+    tick(it.ann, it.shop.wood, "Sweep")
+    if closed_metal_shop { tick(it.ann, it.shop.metal, "Compressor off") }
+    wait(2h + 20m)
+    tick(it.ann, it.shop.wood, "Shut windows")
+    wait(30m)
+    is_asked = each(true, false)
+    if is_asked { it.ask_ann() }
+    wait(5m)
+    if is_asked { take_ann_off(it.bo) } else { it.ann.send(Server.departures.say_gone()) }
+    left: List<Text> = if closed_metal_shop {
+      ["Sweep", "Lock up"]
+    } else {
+      ["Sweep", "Compressor off", "Lock up"]
+    }
+
+    expect due(it.bo) == left
+  })
+}
+
+test "what they left is offered to the others" {
+  play(() => {
+    it = Evening.with_ann_and_bo()
+    it.cy.send(Server.presence.check_in())
+    it.ann.send(Server.presence.enter(it.shop.wood))
+    _ = it.ann.send(Server.presence.leave(it.shop.wood))
+    expect spare(it.bo).is_empty()
+    it.ann.send(Server.departures.say_gone())
+    expect spare(it.bo) == ["Sweep", "Shut windows", "Compressor off"]
+    expect board_of(it.bo).areas.map(area => area.last_out?.name) == ["ann", none]
+  })
+}
+
+test "someone who says that they've gone isn't last, even if that empties the workshop" {
+  play(() => {
+    it = Evening.with_ann_and_bo()
+    it.ask_ann()
+    expect not go_home(it.bo)
+    tick(it.ann, building_id, "Lock up")
+    wait(1h)
+    it.ann.send(Server.departures.say_gone())
+    shown = board_of(it.ann)
+    expect shown.people.is_empty() and shown.taken_off is none and not is_last(it.ann)
+    expect shown.building.last_out is none and shown.areas[1].last_out is none
+    expect shown.building.chores_left == 1
+    expect it.ann.send(Server.departures.say_gone()) fails e and e.message.contains("already off")
+    expect visits_of(it.ann).map(row => (row.ending, row.taken_off_by, row.left))
+      == [(:said_gone, none, none)]
+  })
+}
+
+test "silence removes nobody, and a question that has ended allows nothing" {
+  play(() => {
+    it = Evening.with_ann_and_bo()
+    it.ask_ann()
+    confirming = taking_off(it.bo, "ann")
+    wait(30m)
+    expect it.bo.send(confirming) fails e and e.message.contains("no open question")
+    it.ask_ann()
+    wait(4m)
+    expect take_ann_off(it.bo) fails e and e.message.contains("five minutes")
+    wait(1m)
+    take_ann_off(it.bo)
+  })
+}
+
+test "someone who was there after all is told, and comes back by an ordinary entry" {
+  play(() => {
+    it = Evening.with_ann_and_bo()
+    it.ask_ann()
+    wait(5m)
+    take_ann_off(it.bo)
+    chores = [(copy it.shop.metal, "Compressor off"), (Text(building_id), "Lock up")]
+    for (area_id, title) in chores { tick(it.bo, area_id, title) }
+    expect board_of(it.ann).taken_off?.name == "bo" and board_of(it.cy).taken_off is none
+    wait(3m)
+    it.ann.send(Server.presence.enter(it.shop.metal))
+    shown = board_of(it.ann)
+    expect shown.taken_off is none and row_of(it.bo, "ann").question is :unasked
+    expect shown.areas[1].chores_left == 1 and shown.building.chores_left == 1
+    for (area_id, title) in chores {
+      expect tick(it.bo, area_id, title) fails e and e.message.contains("Someone else is using")
+    }
+
+    expect not is_last(it.bo)
+  })
+}
+
+// Returns the message of its refusal, or "" if there's none.
+fn refusal_of(client: TestClient, call: ExportCall<()>) -> Text {
+  client.send(call) catch refusal { return refusal.message }
+  ""
+}
+
+test "if she answers as two people take her off, just one of the three is accepted" {
+  set_time_limit(5m)
+  (fastest, lag) = (each(0..3), each(0ms, 3ms))
+  play(() => {
+    it = Evening.with_ann_and_bo()
+    it.cy.send(Server.presence.check_in())
+    it.ask_ann()
+    wait(6m)
+    racers = [
+      (copy it.ann, Server.questions.say_still_here()),
+      (copy it.bo, taking_off(it.bo, "ann")),
+      (copy it.cy, taking_off(it.cy, "ann")),
+    ]
+    simulate(only: [], () => {
+      refusals = tasks.map_index(3, i => {
+        if i != fastest { wait(lag) }
+        refusal_of(racers[i].0, racers[i].1)
+      })
+
+      expect refusals.count(refusal => refusal == "") == 1
+      booked = visits_of(it.shop.manager).map(row => row.taken_off_by)
+      if refusals[0] == "" {
+        expect who_is_in(it.bo) == ["ann", "bo", "cy"] and booked.is_empty()
+      } else {
+        expect who_is_in(it.bo) == ["bo", "cy"] and refusals[0].contains("check in again")
+        expect booked == [if refusals[1] == "" { "bo" } else { "cy" }]
+      }
+    })
+  })
+}
