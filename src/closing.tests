@@ -158,7 +158,7 @@ pub fn due(client: TestClient) -> List<Text> {
   listed.filter(chore => chore.progress is :due).map(chore => Text(chore.details.title))
 }
 
-fn tick_everything(client: TestClient, shop: Workshop) {
+pub fn tick_everything(client: TestClient, shop: Workshop) {
   for plan in shop.plans() {
     for chore in plan.chores { tick(client, plan.id, chore.details.title) }
   }

@@ -30,6 +30,7 @@ pub fn end(edit db: State, edit tx: Tx, _key: Str) {
   forgotten = forgetful.find(db, tx.now)
   (report_id, tonight) = (tx.new_id(), report(db, day, forgotten))
   forgetful.clear_board(edit db, edit tx, forgotten)
+  db.departures.clear()
   db.open_days.remove(today)
   if not db.building.users.is_empty() { open(edit db, tx.now) }
   prove tells_what_was_left(tonight, old db)
@@ -55,6 +56,7 @@ pub fn report(db: State, day: OpenDay, forgotten: [Text]) -> Night {
     forgotten,
     still_working: db.building.users.keys().filter(person => not forgotten.has(person)),
     areas: db.all_areas().map(((_, area)) => overnight(area, day, forgotten)),
+    departures: db.departures.all().values(),
   }
 }
 
@@ -74,6 +76,9 @@ fn overnight(area: Area, day: OpenDay, forgotten: [Text]) -> AreaOvernight {
 spec fn tells_what_was_left(night: Night, before: State) -> Bool {
   night.date == before.open_days.row(today)?.date
     and night.last_out == before.building.last_out
+    and (every id: Text {
+      if before.departures.row(id) is some(departure) { night.departures.has(departure) }
+    })
     and is_reported(night, before.building)
     and every id: Text {
       if before.areas.row(id) is some(area) { is_reported(night, area) }

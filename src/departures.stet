@@ -7,7 +7,7 @@ import ./access
 import ./board { Search }
 import ./chore { Mark }
 import ./questions
-import ./records { Visit }
+import ./records { Departure, Visit }
 import ./state { State }
 
 export mutation say_gone(edit db: State, edit tx: Tx) {
@@ -52,8 +52,10 @@ fn depart(edit db: State, edit tx: Tx, person: Str, taken_off_by: Text?) {
     taken_off_by,
   }
 
-  db.visits.insert(tx.new_id(), Private(person, visit))
-  abandon_areas(edit db, Mark { by: person, at: tx.now })
+  (id, gone) = (tx.new_id(), Mark { by: person, at: tx.now })
+  db.visits.insert(id, Private(person, visit))
+  db.departures.insert(id, Departure { gone, taken_off_by, areas: areas_of(db, person) })
+  abandon_areas(edit db, gone)
 }
 
 fn abandon_areas(edit db: State, gone: Mark) {

@@ -1,12 +1,15 @@
 import calls { ExportCall }
 import tasks
+import test_tabs { css }
 import server/scenarios { TestClient, kill, start, wait }
 import ./closing { due, spare, tick }
+import ./hours
 import ./main { play }
 import ./presence { board_of, go_home, who_is_in }
 import ./questions { Evening, row_of }
 import ./state { building_id }
 import ./visits { VisitRow }
+import ./setup
 
 with scenarios
 
@@ -211,5 +214,56 @@ test "if she answers as two people take her off, just one of the three is accept
         expect booked == [if refusals[1] == "" { "bo" } else { "cy" }]
       }
     })
+  })
+}
+
+// ## The report
+
+test "the report and her visit say who took her off" with test_tabs {
+  play(() => {
+    it = Evening.with_ann_and_bo()
+    it.bo.send(Server.questions.ask_everyone())
+    wait(5m)
+    take_ann_off(it.bo)
+    closing.tick_everything(it.bo, it.shop)
+    wait(5m)
+    expect go_home(it.bo)
+
+    // The day's list outlasts a change of its hours, a restart and the area's renaming.
+    hours.set_hours(it.shop.manager, 3)
+    _ = it.shop.manager.send(
+      Server.setup.rename_area(it.shop.metal, calls.Edit.of("Metal shop", "Forge"))
+    )
+    kill()
+    start([])
+    if each(false, true) { wait(7h) }
+    office = it.shop.manager.open_tab("/overnight")
+    expect office.is_visible("All closed up") and office.is_visible("bo was last out, at 9:10 PM.")
+    expect office.texts(css(".alert")) == ["ann was taken off by bo at 9:05 PM, from Metal shop."]
+    expect it.ann.open_tab("/visits").texts(css("tbody :is(th, td)"))
+      == ["ann", "Mar 1, 2027, 2:00 PM", "Not known", "Taken off by bo"]
+  })
+}
+
+test "just that day's report lists someone who said that they'd gone" with test_tabs {
+  play(() => {
+    it = Evening.with_ann_and_bo()
+    it.ask_ann()
+    wait(2m)
+    expect not go_home(it.bo)
+    wait(18m)
+    it.ann.send(Server.departures.say_gone())
+    wait(12h)
+    it.cy.send(Server.presence.check_in())
+    it.cy.send(Server.departures.say_gone())
+    office = it.shop.manager.open_tab("/overnight")
+    expect office.is_visible("4 chores left undone")
+      and office.is_visible("Nobody checked out last.")
+    expect office.texts(css(".alert"))
+      == ["ann said at 9:20 PM that they'd gone home, from Metal shop."]
+    office.click("See today so far")
+    expect office.texts(css(".alert"))
+      == ["cy said at 9:20 AM that they'd gone home, with no area marked."]
+    expect it.ann.open_tab("/visits").is_visible("Said they'd gone home")
   })
 }

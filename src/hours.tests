@@ -10,7 +10,7 @@ import ./closing
 
 with scenarios
 
-fn set_hours(manager: TestClient, end_hour: EndHour, zone_name: Text = "UTC") {
+pub fn set_hours(manager: TestClient, end_hour: EndHour, zone_name: Text = "UTC") {
   saved = manager.send(Server.hours.show())
   _ = manager.send(Server.hours.change(Edit.of(saved, Hours { zone_name, end_hour })))
 }

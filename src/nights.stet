@@ -19,6 +19,8 @@ pub data ReportedArea {
   is_in_use: Bool,
 }
 
+pub data ReportedDeparture { gone: Stamp, taken_off_by: Text?, areas: List<Text> }
+
 pub data Report {
   id: Text,
   is_final: Bool,
@@ -26,6 +28,7 @@ pub data Report {
   last_out: Stamp?,
   forgotten: List<Text>,
   still_working: List<Text>,
+  departures: List<ReportedDeparture>,
   undone: List<ReportedArea>,
   done: List<ReportedArea>,
 }
@@ -74,6 +77,11 @@ fn Report.new(db: State, id: Str, night: Night) -> Report {
     last_out: night.last_out.map(mark => Stamp(db, mark)),
     forgotten: names_of(db, night.forgotten),
     still_working: names_of(db, night.still_working),
+    departures: night.departures.map(it => ReportedDeparture {
+      gone: Stamp(db, it.gone),
+      taken_off_by: it.taken_off_by.map(taker => name_of(db, taker)),
+      areas: it.areas,
+    }),
     undone: reported_areas(db, night, is_done: false),
     done: reported_areas(db, night, is_done: true),
   }

@@ -15,6 +15,9 @@ pub VisitIndexes is store.Indexes<Text, Private<Visit>> {
   fn add_keys(edit self, _id: Text, visit: Private<Visit>) { @person.add(visit.owner) }
 }
 
+// Someone who said that they'd gone, or was taken off, and the areas that they had marked.
+pub data Departure { gone: Mark, taken_off_by: Text?, areas: List<Text> }
+
 // How the workshop was left at the end of a day. People are named by their account ids.
 pub data Night {
   date: time.Date,
@@ -22,6 +25,7 @@ pub data Night {
   forgotten: List<Text>,
   still_working: List<Text>,
   areas: List<AreaOvernight>,
+  departures: List<Departure> = [],
 }
 
 // `chores` has those that were undone, and those that were done that day.

@@ -10,7 +10,7 @@ import ./chore { Mark }
 import ./day_rules
 import ./question { Question }
 import ./question_rules
-import ./records { Night, Visit, VisitIndexes }
+import ./records { Departure, Night, Visit, VisitIndexes }
 import ./roles { Role }
 import ./schedule { OpenDay, Schedule }
 
@@ -37,6 +37,9 @@ pub type State {
 
   // Who took each person off the board on a question, until that person next checks in.
   pub taken_off: store.Table<Text, Mark> = store.Table(),
+
+  // Those that are waiting for today's report, each under its visit's id.
+  pub departures: store.Table<Text, Departure> = store.Table(),
   pub visits: store.Table<Text, Private<Visit>, store.InMemory, VisitIndexes> = store.Table(),
   pub nights: store.Table<Text, Private<Night>> = store.Table(),
   pub schedule: Schedule = Schedule {},
@@ -84,6 +87,7 @@ pub State is saved_state.Stored {
       last_active,
       questions,
       taken_off,
+      departures,
       visits,
       nights,
       schedule,
@@ -323,6 +327,15 @@ pub State is saved_state.Stored {
     )
     proved require kept_endings
 
+    kept_departures = tx.keeps_rule(
+      "whoever is taken off or says that they've gone stays listed for the day's report",
+      visits.all_changes(
+        before.visits,
+        (id, _, now) => now is some(stored) and is_listed(stored, departures.get(id), tx.now),
+      ) and (ends_day or departures.all_old_rows(before.departures, _ => false)),
+    )
+    proved require kept_departures
+
     kept_one_report = tx.keeps_rule(
       "a day that ends gets exactly one report, and there are no others",
       nights.size() - before.nights.size() == if ends_day { 1 } else { 0 },
@@ -395,6 +408,15 @@ pub fn matches_board(stored: Private<Visit>, before: Area, after: Area) -> Bool 
   before.users.has(stored.owner)
     and not after.users.has(stored.owner)
     and (visit.ending is :last_out) == (after.last_out?.by == stored.owner)
+}
+
+// Whether a new visit has the departure that its ending calls for.
+fn is_listed(stored: Private<Visit>, departure: Departure?, now: Moment) -> Bool {
+  visit = stored.read(private_rows.read_as(stored.owner)) else return false
+  if visit.ending is not :said_gone | :taken_off { return true }
+  departure is some(listed)
+    and listed.gone == Mark { by: stored.owner, at: now }
+    and listed.taken_off_by == visit.taken_off_by
 }
 
 // Whether `rule` allows each visit that this change books, given whose it is.

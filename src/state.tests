@@ -342,6 +342,7 @@ fn take_ann_off(edit current: State, taker: Mark) {
   _ = current.areas.update("wood", wood => wood.abandon(gone))
   visit = Visit { arrived: Moment.epoch(), left: none, ending: :taken_off, taken_off_by: taker.by }
   current.visits.insert("2", Private("ann", visit))
+  current.departures.insert("2", Departure { gone, taken_off_by: taker.by, areas: ["Wood shop"] })
   current.taken_off.put("ann", taker)
   current.last_active.put(taker.by, taker.at)
 }
@@ -401,6 +402,14 @@ test "someone who is taken off is told who did it, and so is the book" {
   }
 }
 
+test "whoever is taken off stays listed for the day's report" {
+  expect broken_after_taking_off(current => current.departures.clear()).contains("stays listed")
+  var before = sample_state()
+  before.departures.insert("2", Departure { gone: mark("cy"), taken_off_by: none, areas: [] })
+  expect broken_from(before, "bo", :manager, Moment.epoch(), current => current.departures.clear())
+    .contains("stays listed")
+}
+
 test "someone who says that they've gone isn't recorded as last" {
   is_recorded = each(true, false)
   broken = broken_rule("ann", current => {
@@ -413,6 +422,7 @@ test "someone who says that they've gone isn't recorded as last" {
 
     visit = Visit { arrived: Moment.epoch(), left: none, ending: :said_gone }
     current.visits.insert("2", Private("ann", visit))
+    current.departures.insert("2", Departure { gone: mark("ann"), taken_off_by: none, areas: [] })
   })
 
   expect if is_recorded { broken.contains("they'd gone") } else { broken == "" }

@@ -1,6 +1,6 @@
 // How the workshop was left on one night.
 import locale
-import ../../src/nights { Report, ReportedArea }
+import ../../src/nights { Report, ReportedArea, ReportedDeparture }
 import ./chore_text { ChoreStory, ChoreText }
 import ./wording
 
@@ -31,6 +31,9 @@ pub view NightReport(report: Report) {
     if not report.forgotten.is_empty() {
       <p class="alert warning">"{locale.list(report.forgotten)} never checked out."</p>
     }
+    for i, departure in report.departures key i {
+      <p class="alert warning">{describe(departure)}</p>
+    }
     for i, area in left_areas(report) key i {
       <div class="card undone"><AreaReport area={area}/></div>
     }
@@ -56,6 +59,16 @@ fn verdict(report: Report) -> Text {
   undone = count_chores(left_areas(report))
   if undone > 0 { return "{wording.chores(undone)} left undone" }
   if report.still_working.is_empty() { "All closed up" } else { "Still open" }
+}
+
+fn describe(departure: ReportedDeparture) -> Text {
+  (name, time) = (departure.gone.name, locale.moment_time(departure.gone.at))
+  areas = if departure.areas.is_empty() { "with no area marked" } else { "from {locale.list(departure.areas)}" }
+  if departure.taken_off_by is some(taker) {
+    "{name} was taken off by {taker} at {time}, {areas}."
+  } else {
+    "{name} said at {time} that they'd gone home, {areas}."
+  }
 }
 
 view AreaReport(area: ReportedArea) {
