@@ -6,6 +6,7 @@ import server/private_rows { Private }
 import ./access
 import ./board { Search }
 import ./chore { Mark }
+import ./question_mail
 import ./questions
 import ./records { Departure, Visit }
 import ./state { State }
@@ -37,6 +38,7 @@ export mutation take_off(edit db: State, edit tx: Tx, seen: Seen<Search>) {
 
   depart(edit db, edit tx, person, taken_off_by: mark.by)
   db.taken_off.put(person, mark)
+  question_mail.tell(edit tx, person, :taken_off, mark)
   questions.note_use(edit db, mark)
 }
 

@@ -5,6 +5,7 @@ import ./access
 import ./board { Stamp }
 import ./chore { Mark }
 import ./question { Question }
+import ./question_mail
 import ./state { State }
 
 pub fn open_for(db: State, person: Str, now: Moment) -> Question? {
@@ -37,22 +38,23 @@ export mutation ask(edit db: State, edit tx: Tx, person_id: Text) {
     fail calls.invalid("They said that they're still here less than ten minutes ago.")
   }
 
-  ask_if_possible(edit db, person_id, mark)
+  ask_if_possible(edit db, edit tx, person_id, mark)
   note_use(edit db, mark)
 }
 
 export mutation ask_everyone(edit db: State, edit tx: Tx) {
   mark = access.mark_from_inside(db, tx)
   for person in db.building.users.keys() {
-    if person != mark.by { ask_if_possible(edit db, person, mark) }
+    if person != mark.by { ask_if_possible(edit db, edit tx, person, mark) }
   }
 
   note_use(edit db, mark)
 }
 
-fn ask_if_possible(edit db: State, person: Str, mark: Mark) {
+fn ask_if_possible(edit db: State, edit tx: Tx, person: Str, mark: Mark) {
   if not can_be_asked(db, person, mark.at) { return }
   db.questions.put(person, Question { asked: mark })
+  question_mail.tell(edit tx, person, :asked, mark)
 }
 
 export mutation say_still_here(edit db: State, edit tx: Tx) {

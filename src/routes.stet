@@ -12,6 +12,7 @@ import ./hours
 import ./nights
 import ./people
 import ./presence
+import ./question_mail
 import ./questions
 import ./reset
 import ./setup
@@ -45,6 +46,7 @@ pub fn add(edit router: backend.Router) {
   )
   router.background(() => account_mail.send_codes(database))
   router.background(() => account_mail.send_links(database))
+  router.background(() => question_mail.send_letters())
 }
 
 // Says who sent each request.
