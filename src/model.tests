@@ -19,8 +19,11 @@ pub table Excuse | text: Str {
 
 pub type Work = tick | untick | pass(Excuse)
 
-// `work` reloads the person's screen first, and `work_unseen` goes by what it last showed.
-pub type Act = enter(Place) | leave(Place) | work(Job, Work) | work_unseen(Job, Work)
+pub type Word = ask(Who) | ask_everyone | still_here | gone | take_off(Who) | take_off_unseen(Who)
+
+// `work` reloads the person's screen first, and `work_unseen` goes by what it last showed. So it is
+// with `take_off`.
+pub type Act = enter(Place) | leave(Place) | work(Job, Work) | work_unseen(Job, Work) | say(Word)
 
 pub table Closing | hour: u8 {
   midnight        | 0
@@ -47,6 +50,9 @@ pub data Sheet {
   spare: List<Text>,
   all: List<(Text, Bool)>,  // Each says whether its checkbox is offered too.
   left: List<Int>,
+  asked_by: Text?,
+  taken_off_by: Text?,
+  people: List<(Text, Bool, Bool)>,  // Each one's question, and the offers to ask and to take off.
 }
 
 pub data Overnight {
@@ -54,6 +60,7 @@ pub data Overnight {
   last_out: Text?,
   forgotten: List<Text>,
   still_working: List<Text>,
+  departures: List<Text>,
   undone: List<Text>,
   undone_in_use: List<Text>,
   done: List<Text>,
@@ -98,8 +105,10 @@ const whole_day = 24 * hour
 
 data Day { number: Int, began: Minute }
 
+data Asking { number: Int, by: Who, at: Minute }
+
 pub type Model {
-  // Everything happens at half past the hour, so that nothing ties with the end of a day.
+  // What people do happens just after its minute, so that nothing ties with the end of a day.
   now: Minute = 23 * hour + 30,
   end_hour: Int = 4,
   first_day: Int = 0,
@@ -112,6 +121,13 @@ pub type Model {
   last_out: Map<Place, Who> = Map(),
   up_to_date: Set<(Who, Job)> = Set(),
   idle_since_manager_looked: Set<Who> = Set(),
+  questions_asked: Int = 0,
+  open_questions: Map<Who, Asking> = Map(),
+  answered_at: Map<Who, Minute> = Map(),
+  answered_this_visit: Set<Who> = Set(),
+  questions_seen: Set<(Who, Int)> = Set(),
+  taken_off_by: Map<Who, Who> = Map(),
+  departures: List<Text> = [],
   visits: List<List<Text>> = [[], [], []],
   nights: List<Overnight> = [],
 }
@@ -149,22 +165,30 @@ pub fn Model.act(edit self, who: Who, act: Act) -> Bool {
       @reload(who)
       @work(who, job, work)
     }
+    :say(word) => @say(who, word)
   }
 
   if not is_allowed { return false }
   @last_acted[who] = @now
   @idle_since_manager_looked.swap_remove(who)
+  if @open_questions.swap_remove(who) is not none {
+    @answered_at[who] = @now
+    @answered_this_visit.add(who)
+  }
+
   true
 }
 
 pub fn Model.reload(edit self, who: Who) {
   for task in @tasks { @up_to_date.add((who, task.job)) }
+  for _, open in @open_questions { @questions_seen.add((who, open.number)) }
 }
 
 fn Model.enter(edit self, who: Who, chosen: Place) -> Bool {
   if not @places.has(chosen) { return false }
   if @day is none { @day = Day { number: @day_of(@now), began: @now } }
   @last_entered[who] = @now
+  @taken_off_by.swap_remove(who)
   for place in [Place.building, chosen] {
     if @using.has((who, place)) { continue }
     @using.add((who, place))
@@ -196,7 +220,11 @@ fn Model.leave(edit self, who: Who, chosen: Place) -> Bool {
   true
 }
 
-fn Model.book(edit self, who: Who, ending: Str) { @visits[Int(who)].insert(0, ending) }
+fn Model.book(edit self, who: Who, ending: Str) {
+  @visits[Int(who)].insert(0, ending)
+  @open_questions.swap_remove(who)
+  @answered_this_visit.swap_remove(who)
+}
 
 fn Model.work(edit self, who: Who, job: Job, work: Work) -> Bool {
   is_in = @is_in(who)
@@ -223,6 +251,70 @@ fn Model.work(edit self, who: Who, job: Job, work: Work) -> Bool {
   }
 
   true
+}
+
+// ## Questions
+
+fn Model.say(edit self, who: Who, word: Word) -> Bool {
+  if word is :take_off(_) { @reload(who) }
+  if not @is_in(who) { return false }
+  match word {
+    :ask(other) => {
+      if other == who or not @is_in(other) or @minutes_of_peace(other) > 0 { return false }
+      if @may_ask(who, other) { @ask(who, other) }
+    }
+    :ask_everyone => for other in Who.all {
+      if @may_ask(who, other) { @ask(who, other) }
+    }
+    :still_here => {}
+    :gone => @depart(who, "said_gone")
+    :take_off(other) | :take_off_unseen(other) => {
+      if not @may_take_off(who, other) { return false }
+      if not @questions_seen.has((who, @open_questions[other].number)) { return false }
+      @depart(other, "taken_off by {who.name}")
+      @taken_off_by[other] = who
+    }
+  }
+
+  true
+}
+
+fn Model.minutes_of_peace(self, who: Who) -> Int {
+  max(0, (@answered_at.get(who) else return 0) + 10 - @now)
+}
+
+fn Model.may_ask(self, who: Who, other: Who) -> Bool {
+  who != other and @is_in(who) and @is_in(other) and not @open_questions.has(other) and @minutes_of_peace(other) == 0
+}
+
+fn Model.may_take_off(self, who: Who, other: Who) -> Bool {
+  who != other and @is_in(who) and @open_questions.get(other) is some(open) and @now - open.at >= 5
+}
+
+fn Model.ask(edit self, who: Who, other: Who) {
+  @questions_asked += 1
+  @open_questions[other] = Asking { number: @questions_asked, by: who, at: @now }
+  @answered_this_visit.swap_remove(other)
+}
+
+fn Model.depart(edit self, who: Who, ending: Str) {
+  @departures.push("{who.name} {ending} from {@marked(who)}")
+  @tasks = @tasks.map(it => @as_found_by(who, it))
+  @take_off(who, ending)
+}
+
+fn Model.marked(self, who: Who) -> Text {
+  shops = [(Place.wood, "Wood shop"), (Place.metal, "Metal shop")]
+  shops.filter(((place, _)) => @using.has((who, place))).map(it => it.1).join(", ")
+}
+
+fn Model.standing(self, who: Who) -> Text {
+  if @open_questions.get(who) is some(open) {
+    return "{who.name} asked, wait {max(0, open.at + 5 - @now)}, look in {@marked(who)}"
+  }
+
+  peace = @minutes_of_peace(who)
+  if peace > 0 or @answered_this_visit.has(who) { "{who.name} answered, wait {peace}" } else { who.name }
 }
 
 // ## The manager
@@ -260,7 +352,7 @@ pub fn Model.obey(edit self, order: Order) -> Bool {
       @end_hour = closing.hour
       day = copy @day else return true
       if @day_of(@now) > max(day.number, @day_of(day.began)) {
-        @end_day(day)
+        @end_day(day, @now)
       } else {
         @day = Day { ..day, number: @day_of(@now) }
       }
@@ -283,31 +375,37 @@ fn Model.day_of(self, time: Minute) -> Int {
   max(@first_day, (time - @end_hour * hour) / whole_day)
 }
 
-pub fn Model.wait(edit self, hours: Int) {
-  for _ in 0..2 * hours {
-    @now += 30
-    if copy @day is some(day) and @day_of(@now) > day.number { @end_day(day) }
+pub fn Model.wait(edit self, minutes: Int) {
+  for _ in 0..minutes {
+    @now += 1
+    if copy @day is some(day) and @day_of(@now) > day.number { @end_day(day, @now - 1) }
   }
+
+  now = @now
+  @open_questions.retain((_, open) => now - open.at < 30)
 }
 
-fn Model.seems_present(self, who: Who) -> Bool {
-  @now - @last_entered[who] < 4 * hour or @now - @last_acted[who] < hour
+fn Model.seems_present(self, who: Who, at: Minute) -> Bool {
+  at - @last_entered[who] < 4 * hour or at - @last_acted[who] < hour
 }
 
-fn Model.end_day(edit self, day: Day) {
-  forgotten = @users(:building).filter(who => not @seems_present(who))
+// `at` is the last minute in which people could act.
+fn Model.end_day(edit self, day: Day, at: Minute) {
+  forgotten = @users(:building).filter(who => not @seems_present(who, at))
   for who in forgotten { @take_off(who, "forgot") }
   @nights.insert(0, Overnight {
     day: day.number,
     last_out: @last_out.get(Place.building).map(who => Text(who.name)),
     forgotten: names(forgotten),
     still_working: names(@users(:building)),
+    departures: @departures,
     undone: @lines(it => @users(it.job.place).is_empty() and not it.is_done()),
     undone_in_use: @lines(it => not @users(it.job.place).is_empty() and not it.is_done()),
     done: @lines(it => it.is_done() and it.was_ticked_today),
   })
 
   for edit task in @tasks { task.was_ticked_today = false }
+  @departures.clear()
   still_in = @users(:building)
   @last_out.retain((_, who) => still_in.has(who))
   @day = if @using.is_empty() { none } else { Day { number: @day_of(@now), began: @now } }
@@ -336,6 +434,9 @@ fn Model.sheet(self, who: Who) -> Sheet {
     spare: seen.lines(it => @is_spare(who, it)),
     all: seen.in_order().map(it => (it.line(), @may_toggle(who, it))),
     left: @places.map(place => seen.count_left(place)),
+    asked_by: @open_questions.get(who).map(open => Text(open.by.name)),
+    taken_off_by: @taken_off_by.get(who).map(taker => Text(taker.name)),
+    people: @users(:building).map(it => (@standing(it), @may_ask(who, it), @may_take_off(who, it))),
   }
 }
 

@@ -4,12 +4,12 @@ import calls { Edit, Seen }
 import concurrency_check
 import tasks
 import server/scenarios { TestClient, kill, start, wait }
-import ./board { Stay }
+import ./board { Search, Stay }
 import ./chore { Details }
 import ./closing { ShownChore }
 import ./hours { Hours }
 import ./main { play }
-import ./model { Act, Job, Model, Order, Overnight, Place, Screens, Sheet, Who, Work }
+import ./model { Act, Job, Model, Order, Overnight, Place, Screens, Sheet, Who, Word, Work }
 import ./nights { Report }
 import ./people { invited }
 import ./presence { board_of, go_home }
@@ -24,6 +24,7 @@ type Scene {
 
   // Each chore's id, its area's id and its round, as a person's screen last showed them.
   shown: Map<(Who, Job), (Text, Text, Int)> = Map(),
+  searches: Map<(Who, Text), Search> = Map(),  // by who was shown it, and whom it's for
   shown_to_manager: List<board.PersonIn> = [],
 }
 
@@ -61,6 +62,10 @@ fn Scene.reload(edit self, who: Who) {
       @shown[(who, job)] = (listed.id, card.id, list.round)
     }
   }
+
+  for person in board_of(@client(who)).people {
+    if person.question is :asked(search, _) { @searches[(who, person.name)] = search }
+  }
 }
 
 fn Scene.act(self, who: Who, act: Act) -> Bool {
@@ -71,6 +76,20 @@ fn Scene.act(self, who: Who, act: Act) -> Bool {
     :leave(:building) => _ = go_home(client)
     :leave(place) => _ = client.send(Server.presence.leave(@id_of(place)))
     :work(job, work) | :work_unseen(job, work) => @work(who, job, work)
+    :say(word) => @say(who, word)
+  })
+}
+
+fn Scene.say(self, who: Who, word: Word) {
+  @client(who).send(match word {
+    :ask(other) => Server.questions.ask(@members[Int(other)].1)
+    :ask_everyone => Server.questions.ask_everyone()
+    :still_here => Server.questions.say_still_here()
+    :gone => Server.departures.say_gone()
+    :take_off(other) | :take_off_unseen(other) => {
+      made_up = Search { person_id: @members[Int(other)].1, asked_at: Moment.epoch(), areas: [] }
+      Server.departures.take_off(Seen.of(@searches.get((who, Text(other.name))) else made_up))
+    }
   })
 }
 
@@ -145,11 +164,17 @@ fn Scene.screens(self) -> Screens {
       it => "{it.users.sorted().join(" ")}, {it.chores_left} left, last {it.last_out?.name else "nobody"}"
     ),
     visits: Who.all.map(
-      who => @client(who).send(Server.visits.latest()).rows.map(it => Text(it.ending.name))
+      who => @client(who)
+        .send(Server.visits.latest()).rows
+        .map(it => ending(it.ending.name, it.taken_off_by))
     ),
     nights: @manager.send(Server.nights.history()).nights
       .filter_map(row => @manager.send(Server.nights.report(row.id)).map(overnight)),
   }
+}
+
+fn ending(name: Str, taken_off_by: Text?) -> Text {
+  if taken_off_by is some(taker) { "taken_off by {taker}" } else { name }
 }
 
 fn cards(client: TestClient) -> List<board.AreaCard> {
@@ -158,7 +183,8 @@ fn cards(client: TestClient) -> List<board.AreaCard> {
 }
 
 fn sheet(client: TestClient) -> Sheet {
-  (shown, areas) = (client.send(Server.closing.leaving()), cards(client))
+  (shown, their_board) = (client.send(Server.closing.leaving()), board_of(client))
+  areas = their_board.areas + [their_board.building]
   chores = areas.flat_map(card => client.send(Server.closing.checklist(card.id)).chores)
   Sheet {
     is_in: shown.is_in,
@@ -167,6 +193,18 @@ fn sheet(client: TestClient) -> Sheet {
     spare: shown.spare.flat_map(list => list.chores.map(line)),
     all: chores.map(it => (line(it), it.may_toggle)),
     left: areas.map(card => card.chores_left),
+    asked_by: client.send(Server.questions.mine())?.name,
+    taken_off_by: their_board.taken_off?.name,
+    people: their_board.people.map(it => (standing(it), it.may_ask, it.may_take_off)).sorted(),
+  }
+}
+
+fn standing(person: board.PersonIn) -> Text {
+  match person.question {
+    :unasked => person.name
+    :asked(search, minutes) =>
+      "{person.name} asked, wait {minutes}, look in {search.areas.join(", ")}"
+    :answered(_, minutes) => "{person.name} answered, wait {minutes}"
   }
 }
 
@@ -176,6 +214,9 @@ fn overnight(report: Report) -> Overnight {
     last_out: report.last_out?.name,
     forgotten: report.forgotten,
     still_working: report.still_working,
+    departures: report.departures.map(
+      it => "{it.gone.name} {ending("said_gone", it.taken_off_by)} from {it.areas.join(", ")}"
+    ),
     undone: report.undone
       .filter(area => not area.is_in_use)
       .flat_map(area => area.chores.map(line)),
@@ -205,7 +246,14 @@ table Pause | hours: Int {
   long      | 17
 }
 
-type Event = order(Order) | pause(Pause) | restart
+table Lull    | minutes: Int {
+  one         | 1
+  four        | 4
+  five        | 5
+  twenty_five | 25
+}
+
+type Event = order(Order) | pause(Pause) | lull(Lull) | restart
 
 // Most of what happens is what members do.
 data Turn { acts: [(Who, Act); 3], event: Event }
@@ -218,7 +266,7 @@ fn take_turn(edit scene: Scene, edit plain: Model, turn: Turn) {
 }
 
 fn take_step(edit scene: Scene, edit plain: Model, who: Who, act: Act) {
-  if act is :work(_, _) { scene.reload(who) }
+  if act is :work(_, _) | :say(:take_off(_)) { scene.reload(who) }
   expect scene.act(who, act) == plain.act(who, act)
   expect scene.screens() == plain.screens()
 }
@@ -228,7 +276,11 @@ fn let_happen(edit scene: Scene, edit plain: Model, event: Event) {
     :order(order) => expect scene.obey(order) == plain.obey(order)
     :pause(pause) => {
       wait(1h * pause.hours)
-      plain.wait(pause.hours)
+      plain.wait(60 * pause.hours)
+    }
+    :lull(lull) => {
+      wait(1m * lull.minutes)
+      plain.wait(lull.minutes)
     }
     :restart => {
       kill()
@@ -268,6 +320,33 @@ test "after someone ticks everything and stays on, everyone sees just what the m
   })
 }
 
+// Nor do they often leave a question open for five minutes.
+test "while people ask and answer, everyone sees just what the model says" (
+  using: [Place; 3],
+  rounds: [(Lull, [(Who, Word); 2], (Who, Act)); 5],
+  event: Event,
+) with scenarios {
+  set_time_limit(10m)
+  play(() => {
+    var scene = Scene(), plain = Model.new()
+    for who in Who.all {
+      take_step(edit scene, edit plain, who, :enter(using[Int(who)]))
+      for job in Job.all { take_step(edit scene, edit plain, who, :work(job, :tick)) }
+    }
+
+    let_happen(edit scene, edit plain, :pause(:short))
+    take_step(edit scene, edit plain, :bo, :say(:ask_everyone))
+    for (lull, words, (actor, act)) in rounds {
+      let_happen(edit scene, edit plain, :lull(lull))
+      for (who, word) in words { take_step(edit scene, edit plain, who, :say(word)) }
+      take_step(edit scene, edit plain, actor, act)
+    }
+
+    let_happen(edit scene, edit plain, event)
+    let_happen(edit scene, edit plain, :pause(:long))
+  })
+}
+
 type Move = member(Who, Act) | manager(Order) | look
 type Answer = allowed(Bool) | saw(Screens)
 
@@ -285,30 +364,72 @@ test "when everyone acts at once, it's as if they had taken turns" (
       expect scene.act(who, :enter(place)) and plain.act(who, :enter(place))
     }
 
+    race(scene, plain, acts, order)
+  })
+}
+
+type Parting = take_off(Who) | still_here | gone | check_out
+
+test "when everyone answers, takes off and checks out at once, it's as if they had taken turns" (
+  using: [Place; 3],
+  partings: [[Parting; 2]; 3],
+  checked_out: Who,
+) with scenarios {
+  set_time_limit(10m)
+  play(() => {
+    var scene = Scene(), plain = Model.new()
     for who in Who.all {
-      scene.reload(who)
-      plain.reload(who)
+      take_step(edit scene, edit plain, who, :enter(using[Int(who)]))
     }
 
-    scene.reload_manager()
-    plain.reload_manager()
-    var racers = Who.all.map(who => acts[Int(who)].map(act => without_reload(who, act)))
-    racers.push([:manager(if order is :check_out(who) { :check_out_unseen(who) } else { order })])
-    records = tasks.map_index(racers.size, i => racers[i].map(move => record(scene, move)))
-    wait(2s)
-    made = concurrency_check.merge(records) + [record(scene, :look)]
-    expect made.all(call => call.result is not none)
-    violation = concurrency_check.find_violation(plain, made, (edit current, call) => {
-      call.result == expected(edit current, call.request)
-    })
-
-    expect violation is none
+    take_step(edit scene, edit plain, :bo, :say(:ask_everyone))
+    let_happen(edit scene, edit plain, :lull(:five))
+    race(
+      scene,
+      plain,
+      partings.map(pair => [as_act(pair[0]), as_act(pair[1])]),
+      :check_out(checked_out),
+    )
   })
+}
+
+fn as_act(parting: Parting) -> Act {
+  match parting {
+    :take_off(who) => :say(:take_off(who))
+    :still_here => :say(:still_here)
+    :gone => :say(:gone)
+    :check_out => :leave(:building)
+  }
+}
+
+fn race(take scene: Scene, take plain: Model, acts: [[Act; 2]], order: Order) {
+  for who in Who.all {
+    scene.reload(who)
+    plain.reload(who)
+  }
+
+  scene.reload_manager()
+  plain.reload_manager()
+  var racers = Who.all.map(who => acts[Int(who)].map(act => without_reload(who, act)))
+  racers.push([:manager(if order is :check_out(who) { :check_out_unseen(who) } else { order })])
+  records = tasks.map_index(racers.size, i => racers[i].map(move => record(scene, move)))
+  wait(2s)
+  made = concurrency_check.merge(records) + [record(scene, :look)]
+  expect made.all(call => call.result is not none)
+  violation = concurrency_check.find_violation(plain, made, (edit current, call) => {
+    call.result == expected(edit current, call.request)
+  })
+
+  expect violation is none
 }
 
 // So that each act is one call.
 fn without_reload(who: Who, act: Act) -> Move {
-  :member(who, if act is :work(job, work) { :work_unseen(job, work) } else { act })
+  :member(who, match act {
+    :work(job, work) => :work_unseen(job, work)
+    :say(:take_off(other)) => :say(:take_off_unseen(other))
+    else => act
+  })
 }
 
 fn record(scene: Scene, move: Move) -> concurrency_check.Call<Move, Answer> {
