@@ -35,7 +35,7 @@ fieldset[name=code] { display: contents }
 .banner hgroup { gap: 0 }
 .banner :is(h1, h2) { margin: 0; font-size: clamp(1.5rem, 4vw, 2.1rem); line-height: 1.15 }
 .banner p { margin-top: .35rem; color: #d9d8e6; font-size: 1rem }
-.banner a:not(.button) { margin-inline-start: .5rem; color: inherit; text-decoration: underline }
+.banner :is(a:not(.button), .link) { margin-inline-start: .5rem; color: inherit; text-decoration: underline }
 .lamp { min-height: 3rem; padding-inline: 1.5rem; border: 0; background: var(--lamp); color: #261a00; font-size: 1.05rem; font-weight: 600 }
 .lamp:hover { background: #fcd34d }
 .facade { flex: 0 1 28rem; width: 100%; min-width: 0; height: auto; max-height: 8.5rem }
@@ -57,6 +57,19 @@ fieldset[name=code] { display: contents }
 .area.mine { border-color: var(--warning-mark); box-shadow: 0 0 0 1px var(--warning-mark) }
 .bulb { display: flex; flex: none; align-items: center; gap: .4rem; font-size: .8rem; font-weight: 500 }
 .bulb::before { content: ""; width: .6rem; height: .6rem; border-radius: 50%; background: var(--bulb) }
+
+/* Asking whether someone is still here */
+.still-here {
+  position: sticky; top: 4.25rem; z-index: 5; display: flex; flex-wrap: wrap; justify-content: space-between; align-items: center; gap: .75rem;
+  padding: 1rem; border-radius: 1rem; background: var(--lamp); color: #261a00; box-shadow: 0 4px 16px #0004;
+}
+.still-here p { flex: 1 1 16rem; min-width: 0; margin: 0; overflow-wrap: anywhere }
+.still-here strong { display: block; font-size: 1.15rem }
+.still-here button { flex: 1 1 auto; min-height: 3rem }
+.people-in small { white-space: normal }
+.person-actions { display: grid; flex: none; gap: .25rem }
+.person-actions:empty { display: none }
+@media (pointer: coarse), (width < 40rem) { .person-actions button, .banner .link { min-height: 2.75rem } }
 
 /* Chores to tick, which are sized for a thumb */
 .sheet { width: 100%; max-width: 42rem; margin-inline: auto }

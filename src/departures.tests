@@ -267,3 +267,65 @@ test "just that day's report lists someone who said that they'd gone" with test_
     expect it.ann.open_tab("/visits").is_visible("Said they'd gone home")
   })
 }
+
+// ## The page
+
+test "having the board open is no answer, and her board then says who took her off" with test_tabs {
+  play(() => {
+    it = Evening.with_ann_and_bo()
+    it.ask_ann()
+    (phone, tab) = (it.ann.open_tab("/"), it.bo.open_tab("/"))
+    wait(5m + 5s)
+    expect tab.texts(css(".question")) == ["Asked, and hasn't answered"]
+    tab.click("Take off ann")
+    expect tab.screen().contains("Look in Metal shop.") and who_is_in(it.bo) == ["ann", "bo"]
+    tab.click("I've looked, take them off")
+    wait(3m)
+    expect tab.is_visible("You're the only one in") and not phone.is_visible("I'm still here")
+    expect phone.texts(css(".alert"))
+      == ["bo took you off the board at 9:05 PM. If you're still here, check in again."]
+    phone.click("Use Metal shop")
+    expect phone.count(css(".alert")) == 0
+  })
+}
+
+test "an answer while the confirmation is up refuses it" with test_tabs {
+  play(() => {
+    it = Evening.with_ann_and_bo()
+    it.ask_ann()
+    wait(5m)
+    tab = it.bo.open_tab("/")
+    tab.click("Take off ann")
+    wait(1m)
+    it.ann.send(Server.questions.say_still_here())
+    wait(5s)
+    tab.click("I've looked, take them off")
+    expect tab.screen().contains("They've answered that they're still here.")
+    expect who_is_in(it.bo) == ["ann", "bo"]
+  })
+}
+
+test "an answer that arrives too late tells her to check in again" with test_tabs {
+  play(() => {
+    it = Evening.with_ann_and_bo()
+    it.ask_ann()
+    wait(6m)
+    phone = it.ann.open_tab("/visits")
+    phone.set_network(:late_request(5s))
+    phone.click("I'm still here")
+    take_ann_off(it.bo)
+    wait(20s)
+    expect phone.screen().contains("If you're still here, check in again.")
+  })
+}
+
+test "anyone on the board can say that they've already gone home, asked or not" with test_tabs {
+  play(() => {
+    it = Evening.with_ann_and_bo()
+    if each(true, false) { it.ask_ann() }
+    phone = it.ann.open_tab("/")
+    phone.click("I've already gone home")
+    phone.click("Yes, I've gone")
+    expect who_is_in(it.bo) == ["bo"] and not phone.is_visible("I've already gone home")
+  })
+}

@@ -1,3 +1,4 @@
+import test_tabs { css }
 import server/scenarios { TestClient, kill, start, wait }
 import ./board { PersonIn }
 import ./closing { pass, tick }
@@ -166,5 +167,31 @@ test "an answer's ten minutes run on into the next visit, and it then leaves the
     expect it.ask_ann() fails e and e.message.contains("less than ten minutes ago")
     wait(9m)
     expect row_of(it.bo, "ann").question is :unasked
+  })
+}
+
+// ## The page
+
+test "she sees who is asking on every screen, and answers with one tap" with test_tabs {
+  play(() => {
+    it = Evening.with_ann_and_bo()
+    phone =
+      it.ann.open_tab(each("/", "/leaving", "/visits", "/account", "/areas/building", "/nowhere"))
+    tab = it.bo.open_tab("/")
+    expect not phone.is_visible("I'm still here") and not tab.is_visible("Still here? Ask bo")
+    tab.click("Still here? Ask ann")
+    wait(3s)
+    expect phone.is_visible("Still here? bo is asking.") and not tab.is_visible("I'm still here")
+    expect tab.texts(css(".question")) == ["Asked · 5 min left to wait"]
+    expect not tab.is_visible("Still here? Ask ann") and not tab.is_visible("Take off ann")
+    wait(1m)
+    expect tab.texts(css(".question")) == ["Asked · 4 min left to wait"]
+    phone.click("I'm still here")
+    wait(3s)
+    expect not phone.is_visible("I'm still here")
+    expect tab.texts(css(".question")) == ["Still here at 9:01 PM · can be asked again in 10 min"]
+    wait(10m)
+    expect tab.texts(css(".question")) == ["Still here at 9:01 PM"]
+    expect tab.is_visible("Still here? Ask ann")
   })
 }

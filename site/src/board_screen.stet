@@ -1,16 +1,15 @@
 // The first screen, which says who is in and what they're using.
-import avatar { Avatar }
-import calls
 import icons { Icon }
 import locale
 import router
-import widgets/dialog
 import ../../src/account
-import ../../src/board { AreaCard, Board, PersonIn, Stay }
+import ../../src/board { AreaCard, Board }
 import ../../src/presence
 import ./checklist { count_undone }
 import ./facade { Facade, light }
 import ./layout { Shell }
+import ./person_row { PersonRow }
+import ./still_here
 import ./wording { When }
 import ../../src/closing { Leaving }
 
@@ -20,6 +19,11 @@ view BoardScreen() at "/" in Shell {
   live me = await Server.account.profile()
   live is_manager = @me.role is :manager
 
+  if @board.taken_off is some(taken) {
+    <p class="alert warning" role="alert">
+      <span>"{taken.name} took you off the board at " <When at={taken.at}/> ". If you're still here, check in again."</span>
+    </p>
+  }
   <Banner board={@board} my_chores={count_owed(@leaving)}/>
   <div class="with-aside">
     <div class="stack">
@@ -89,6 +93,9 @@ view Banner(board: Board, my_chores: Int) {
         if my_chores > 0 {
           <a href="/leaving">"{wording.chores(my_chores)} on your list"</a>
         }
+        if @me is some(me) and me.question is not :asked(_, _) {
+          <button class="link" on.click={await still_here.say_gone()}>"I've already gone home"</button>
+        }
       </div>
     </div>
     <Facade windows={board.areas.map(light)} door={light(board.building)}/>
@@ -126,40 +133,5 @@ view AreaTile(area: AreaCard) {
         if light(area) is :left_open { "{wording.chores(area.chores_left)} left" } else { "Chores" }
       </a>
     </footer>
-  </li>
-}
-
-view PersonRow(person: PersonIn) {
-  fn check_out(stay: Stay) {
-    // allow(unchecked-edit): a stay keeps changing as they work, and the dialog describes this one.
-    seen = calls.Seen.of(stay)
-    last_used = "They last used the board on {locale.date_time(seen.value.last_active)}."
-    detail =
-      "{last_used} Only do this if they've gone home, since others can then close their areas."
-    if await dialog.confirm("Check {person.name} out?", detail: detail, accept: "They've gone") {
-      await Server.presence.check_out_other(seen)
-    }
-  }
-
-  <li>
-    <Avatar name={person.name}/>
-    <div>
-      <span>
-        {person.name} if person.is_me { " (you)" }
-      </span>
-      <small>
-        "Since " <When at={person.since}/>
-        if not person.areas.is_empty() { " · {person.areas.join(", ")}" }
-      </small>
-    </div>
-    if person.stay is some(stay) and not person.is_me {
-      <button
-        class="ghost small"
-        aria-label="Check out {person.name}"
-        on.click={await check_out(stay)}
-      >
-        "Check out"
-      </button>
-    }
   </li>
 }

@@ -7,6 +7,7 @@ import widgets/toasts
 import ../../src/account
 import ./facade { Facade }
 import ./sign_in { SignInAgain }
+import ./still_here { StillHere }
 
 // Goes around every screen.
 pub view Layout(children: view()) {
@@ -64,7 +65,10 @@ pub view Shell(children: view()) in Layout {
         </a>
       </div>
     </header>
-    <main class="flow">children()</main>
+    <main class="flow">
+      if @me.role is not :waiting { <StillHere/> }
+      children()
+    </main>
   </div>
   <dialog.ConfirmDialog/>
   <toasts.ToastList/>
