@@ -18,7 +18,7 @@ test "chores are spread over an evening, and the last one out sees only what rem
     (ann, bo) = (member("ann").open_tab("/"), member("bo").open_tab("/"))
     ann.click("Use Wood shop")
     bo.click("Use Metal shop")
-    expect ann.is_visible("2 chores on your list")
+    expect becomes_true(1s, () => ann.is_visible("2 chores on your list"))
 
     ann.click("I'm leaving")
     expect own(ann) == ["Sweep", "Shut windows"]
@@ -31,7 +31,8 @@ test "chores are spread over an evening, and the last one out sees only what rem
     ann.click("Check out")
     expect ann.is_visible("You're checked out")
     ann.click("Back to the board")
-    expect not ann.screen().contains("on your list") and bo.is_visible("3 chores on your list")
+    expect not ann.screen().contains("on your list")
+    expect becomes_true(1s, () => bo.is_visible("3 chores on your list"))
     expect bo.texts(css(".area footer a")) == ["1 chore left", "Chores"]
 
     bo.click("I'm leaving")
