@@ -66,6 +66,8 @@ fieldset[name=code] { display: contents }
 .still-here p { flex: 1 1 16rem; min-width: 0; margin: 0; overflow-wrap: anywhere }
 .still-here strong { display: block; font-size: 1.15rem }
 .still-here button { flex: 1 1 auto; min-height: 3rem }
+.roll-call { margin-top: .75rem }
+.roll-call > button { min-height: 3rem }
 .people-in small { white-space: normal }
 .person-actions { display: grid; flex: none; gap: .25rem }
 .person-actions:empty { display: none }

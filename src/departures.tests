@@ -329,3 +329,52 @@ test "anyone on the board can say that they've already gone home, asked or not" 
     expect who_is_in(it.bo) == ["bo"] and not phone.is_visible("I've already gone home")
   })
 }
+
+test "the real last person closes up from the leaving screen, with no reload" with test_tabs {
+  play(() => {
+    it = Evening.with_ann_and_bo()
+    tab = it.bo.open_tab("/leaving")
+    expect tab.is_visible("You're free to go") and not tab.screen().contains("Ask a manager")
+    tab.click("I think I'm the last")
+    wait(4m + 5s)
+    expect tab.texts(css(".question")) == ["Asked · 1 min left to wait"]
+    expect not tab.is_visible("Take off ann")
+    wait(1m)
+    if each(true, false) {
+      tab.click("Take off ann")
+      expect tab.is_visible("Look in Metal shop.")
+      tab.click("I've looked, take them off")
+    } else {
+      it.ann.send(Server.departures.say_gone())
+    }
+
+    wait(3s)
+    expect tab.is_visible("You're the last one out")
+      and not tab.is_visible("Has everyone really gone?")
+    titles: List<Text> = ["Sweep", "Shut windows", "Compressor off", "Lock up"]
+    expect tab.texts(css(".own .chore-title")) == titles
+    for title in titles { tab.click(title) }
+    tab.click("Check out")
+    expect tab.is_visible("All closed up")
+  })
+}
+
+test "checking out warns only while everyone else has an open question" with test_tabs {
+  play(() => {
+    it = Evening.with_ann_and_bo()
+    it.ask_ann()
+    wait(2m)
+    meanwhile = each("nothing", "cy comes in", "ann answers", "it ends")
+    if meanwhile == "cy comes in" { it.cy.send(Server.presence.check_in()) }
+    if meanwhile == "ann answers" { it.ann.send(Server.questions.say_still_here()) }
+    if meanwhile == "it ends" { wait(28m) }
+    tab = it.bo.open_tab("/leaving")
+    tab.click("Check out")
+    if meanwhile == "nothing" {
+      expect tab.is_visible("Nobody may be left to lock up") and who_is_in(it.bo).has("bo")
+      tab.click("Check out anyway")
+    }
+
+    expect tab.is_visible("You're checked out") and not is_last(it.bo)
+  })
+}

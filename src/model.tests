@@ -284,7 +284,11 @@ fn Model.minutes_of_peace(self, who: Who) -> Int {
 }
 
 fn Model.may_ask(self, who: Who, other: Who) -> Bool {
-  who != other and @is_in(who) and @is_in(other) and not @open_questions.has(other) and @minutes_of_peace(other) == 0
+  who != other
+    and @is_in(who)
+    and @is_in(other)
+    and not @open_questions.has(other)
+    and @minutes_of_peace(other) == 0
 }
 
 fn Model.may_take_off(self, who: Who, other: Who) -> Bool {
@@ -314,7 +318,11 @@ fn Model.standing(self, who: Who) -> Text {
   }
 
   peace = @minutes_of_peace(who)
-  if peace > 0 or @answered_this_visit.has(who) { "{who.name} answered, wait {peace}" } else { who.name }
+  if peace > 0 or @answered_this_visit.has(who) {
+    "{who.name} answered, wait {peace}"
+  } else {
+    who.name
+  }
 }
 
 // ## The manager

@@ -21,7 +21,11 @@ view BoardScreen() at "/" in Shell {
 
   if @board.taken_off is some(taken) {
     <p class="alert warning" role="alert">
-      <span>"{taken.name} took you off the board at " <When at={taken.at}/> ". If you're still here, check in again."</span>
+      <span>
+        "{taken.name} took you off the board at "
+        <When at={taken.at}/>
+        ". If you're still here, check in again."
+      </span>
     </p>
   }
   <Banner board={@board} my_chores={count_owed(@leaving)}/>
@@ -94,7 +98,9 @@ view Banner(board: Board, my_chores: Int) {
           <a href="/leaving">"{wording.chores(my_chores)} on your list"</a>
         }
         if @me is some(me) and me.question is not :asked(_, _) {
-          <button class="link" on.click={await still_here.say_gone()}>"I've already gone home"</button>
+          <button class="link" on.click={await still_here.say_gone()}>
+            "I've already gone home"
+          </button>
         }
       </div>
     </div>

@@ -2,15 +2,21 @@
 // may have slipped out just ahead of them and left them more to do.
 import icons { Icon }
 import widgets/dialog
+import ../../src/board { PersonIn }
 import ../../src/closing { Checklist, Leaving }
 import ../../src/presence
+import ../../src/questions
 import ./checklist { ChoreRows, count_undone }
 import ./layout { Shell }
+import ./person_row { PersonRow }
 import ./wording
 
 view LeavingScreen() at "/leaving" in Shell {
   live leaving = await Server.closing.leaving()
+  live board = await Server.board.show()
   live undone = count_undone(@leaving.own)
+  live others = @board.people.filter(person => not person.is_me)
+  live may_be_last = not @others.is_empty() and @others.all(it => it.question is :asked(_, _))
 
   <title>"Leaving"</title>
   <div class="stack sheet">
@@ -33,14 +39,8 @@ view LeavingScreen() at "/leaving" in Shell {
       </div>
     }
     if @leaving.is_in {
-      <CheckOutBar is_last={@leaving.is_last} undone={@undone}/>
-      if not @leaving.is_last {
-        <small class="muted">
-          "Has everyone really gone? Ask a manager to check them out, and see "
-          <a href="/">"the board"</a>
-          " for what's still open."
-        </small>
-      }
+      <CheckOutBar is_last={@leaving.is_last} may_be_last={@may_be_last} undone={@undone}/>
+      if not @leaving.is_last { <RollCall others={@others}/> }
     } else {
       <a class="button" href="/">"Back to the board"</a>
     }
@@ -93,11 +93,39 @@ view ChecklistCard(list: Checklist, is_last: Bool) {
   </article>
 }
 
-view CheckOutBar(is_last: Bool, undone: Int) {
+// For someone who finds the building empty, though the board says otherwise.
+view RollCall(others: List<PersonIn>) {
+  live asked = others.filter(person => person.question is not :unasked)
+
+  <div class="card stack roll-call">
+    <hgroup>
+      <h2>"Has everyone really gone?"</h2>
+      <p>
+        "Ask whether they're still here. After five minutes with no answer, you can look for them and take them off the board."
+      </p>
+    </hgroup>
+    if others.any(person => person.may_ask) {
+      <button on.click={await Server.questions.ask_everyone()}>"I think I'm the last"</button>
+    }
+    if not @asked.is_empty() {
+      <ul class="list people-in">
+        for person in @asked { <PersonRow person={person}/> }
+      </ul>
+    }
+  </div>
+}
+
+// `may_be_last` says that everyone else on the board has an open question.
+view CheckOutBar(is_last: Bool, may_be_last: Bool, undone: Int) {
   fn check_out() {
     if is_last and undone > 0 {
       question = "Leave {wording.chores(undone)} undone?"
       detail = "Nobody else is in, so the manager will see them in the overnight report."
+      if not await dialog.confirm(question, detail: detail, accept: "Check out anyway") { return }
+    } else if may_be_last {
+      question = "Nobody may be left to lock up"
+      detail =
+        "Everyone else on the board has been asked if they're still here, and hasn't answered."
       if not await dialog.confirm(question, detail: detail, accept: "Check out anyway") { return }
     }
 
@@ -108,7 +136,9 @@ view CheckOutBar(is_last: Bool, undone: Int) {
 
   <div class="check-out">
     <p class="muted">
-      if undone == 0 {
+      if may_be_last {
+        "Nobody else has answered yet."
+      } else if undone == 0 {
         "See you next time."
       } else if is_last {
         "{wording.chores(undone)} to go."

@@ -63,7 +63,12 @@ fn verdict(report: Report) -> Text {
 
 fn describe(departure: ReportedDeparture) -> Text {
   (name, time) = (departure.gone.name, locale.moment_time(departure.gone.at))
-  areas = if departure.areas.is_empty() { "with no area marked" } else { "from {locale.list(departure.areas)}" }
+  areas = if departure.areas.is_empty() {
+    "with no area marked"
+  } else {
+    "from {locale.list(departure.areas)}"
+  }
+
   if departure.taken_off_by is some(taker) {
     "{name} was taken off by {taker} at {time}, {areas}."
   } else {

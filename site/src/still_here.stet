@@ -14,7 +14,9 @@ pub view StillHere() {
         "If you don't answer, you may be taken off the board."
       </p>
       <div class="row">
-        <button class="primary" on.click={await Server.questions.say_still_here()}>"I'm still here"</button>
+        <button class="primary" on.click={await Server.questions.say_still_here()}>
+          "I'm still here"
+        </button>
         <button on.click={await say_gone()}>"I've already gone home"</button>
       </div>
     </div>
