@@ -101,8 +101,18 @@ pub fn Area.without(self, person: Str) -> Area {
 // For someone who says that they've gone, or is taken off on a question. They aren't recorded as
 // last either, but their old ticks fall due as if they had walked out.
 pub fn Area.abandon(edit self, gone: Mark) {
+  claim every id: Text { @users.has(id) == ((old @users).has(id) and id != gone.by) }
+  claim @last_out == old @last_out
+  claim @chores == (old self).as_seen_by(gone.by, gone.at).chores
+
   @chores = @as_seen_by(gone.by, gone.at).chores
   @forget(gone.by)
+}
+
+pub fn Area.abandoned_by(self, gone: Mark) -> Area {
+  var after = copy self
+  after.abandon(gone)
+  after
 }
 
 // Yesterday's last one out no longer answers for it, unless they're staying on in the building.

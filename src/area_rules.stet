@@ -151,3 +151,13 @@ pub fn has_same_setup(before: Area, after: Area, _caller: Str) -> Bool {
     and before.chores.map(chore => (chore.id, chore.details))
       == after.chores.map(chore => (chore.id, chore.details))
 }
+
+// What the rules ask of an area that people have only gone from, whoever the caller is. Claiming it
+// of a loop over the areas keeps the proofs of `State.rules` short.
+pub spec fn is_only_vacated(before: Area, after: Area, caller: Str) -> Bool {
+  nobody_enters(before, after, caller)
+    and after.round == before.round
+    and has_same_setup(before, after, caller)
+    and is_only_closed_when_free(before, after, caller)
+    and keeps_others_notes(before, after, caller)
+}

@@ -2,6 +2,7 @@
 import server/backend { Tx }
 import server/private_rows { Private }
 import ./area { Area }
+import ./area_rules
 import ./day_rules
 import ./records { Visit }
 import ./state { State }
@@ -52,6 +53,13 @@ pub fn clear_board(edit db: State, edit tx: Tx, forgotten: [Text]) {
   }
 
   claim every id: Text { is_cleared(old db, db, id, forgotten) }
+  claim keeps_chores(old db.building, db.building, old tx.user_id)
+  claim every id: Text {
+    if (old db).areas.row(id) is some(was) {
+      db.areas.row(id) is some(area) and keeps_chores(was, area, old tx.user_id)
+    }
+  }
+
   claim are_booked_right(old db, db, old db.building)
   claim if (old db).has_valid_ticks() { db.has_valid_ticks() }
 
@@ -99,6 +107,12 @@ spec fn is_idle(db: State, person: Str, now: Moment) -> Bool {
     }
 }
 
+spec fn keeps_chores(before: Area, after: Area, caller: Str) -> Bool {
+  area_rules.is_only_vacated(before, after, caller)
+    and area_rules.caller_does_nothing(before, after, caller)
+    and area_rules.keeps_others_ticks(before, after, caller)
+}
+
 spec fn is_cleared(before: State, after: State, id: Str, forgotten: [Text]) -> Bool {
   was = before.areas.row(id) else return after.areas.row(id) is none
   identical(after.areas.row(id), some(was.next_morning(before.building, forgotten)))
@@ -108,6 +122,9 @@ spec fn are_booked_right(before: State, after: State, evening: Area) -> Bool {
   every id: Text {
     identical(after.visits.row(id), before.visits.row(id))
       or (after.visits.row(id) is some(stored)
-        and state.matches_board(stored, evening, after.building))
+        and state.matches_board(stored, evening, after.building)
+        and stored.read(private_rows.read_as(stored.owner)) is some(visit)
+        and visit.ending is :forgot
+        and visit.taken_off_by is none)
   }
 }
