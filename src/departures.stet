@@ -9,11 +9,16 @@ import ./area_rules
 import ./board { Search }
 import ./chore { Mark }
 import ./question_mail
+import ./question_rules
 import ./questions
 import ./records { Departure, Visit }
+import ./roles { Role }
 import ./state { State }
 
 export mutation say_gone(edit db: State, edit tx: Tx) {
+  claim succeeds == (tx.role >= Role.member.rank() and (old db).building.users.has(tx.user_id))
+  claim if succeeds { has_departed(old db, db, tx.user_id) }
+
   mark = access.mark(tx)
   if not db.building.users.has(mark.by) { fail calls.invalid("You're already off the board.") }
   depart(edit db, edit tx, mark.by, taken_off_by: none)
@@ -22,6 +27,13 @@ export mutation say_gone(edit db: State, edit tx: Tx) {
 // `seen` is the search that the caller confirmed. One that has been answered stays refused, even
 // once a later question has gone unanswered.
 export mutation take_off(edit db: State, edit tx: Tx, seen: Seen<Search>) {
+  spec taker = Mark { by: old tx.user_id, at: old tx.now }
+  claim if succeeds {
+    question_rules.may_take_off(old db, seen.value.person_id, taker)
+      and (old db).questions.row(seen.value.person_id)?.asked.at == seen.value.asked_at
+      and has_departed(old db, db, seen.value.person_id)
+  }
+
   mark = access.mark_from_inside(db, tx)
   person = seen.value.person_id
   if person == mark.by { fail calls.invalid("You can't take yourself off.") }
@@ -87,7 +99,22 @@ fn abandon_areas(edit db: State, gone: Mark) {
   db.building.abandon(gone)
 }
 
-// ## The terms that those claims use
+// ## The terms that the claims use
+
+// They're off the board, everyone else is where they were, and nobody is newly recorded as last.
+spec fn has_departed(before: State, after: State, person: Str) -> Bool {
+  has_gone_from(before.building, after.building, person) and every id: Text {
+    if before.areas.row(id) is some(was) {
+      after.areas.row(id) is some(area) and has_gone_from(was, area, person)
+    }
+  }
+}
+
+spec fn has_gone_from(before: Area, after: Area, person: Str) -> Bool {
+  after.last_out == before.last_out and every id: Text {
+    after.users.has(id) == (before.users.has(id) and id != person)
+  }
+}
 
 spec fn is_row_abandoned(before: State, after: State, id: Str, gone: Mark) -> Bool {
   identical(after.areas.row(id), before.areas.row(id))
@@ -97,10 +124,7 @@ spec fn is_row_abandoned(before: State, after: State, id: Str, gone: Mark) -> Bo
 }
 
 spec fn is_abandoned(before: Area, after: Area, gone: Mark) -> Bool {
-  after.last_out == before.last_out
-    and (every id: Text {
-      after.users.has(id) == (before.users.has(id) and id != gone.by)
-    })
+  has_gone_from(before, after, gone.by)
     and area_rules.leaves_no_old_tick(before, after, gone.by, gone.at)
     and every caller: Text {
       area_rules.is_only_vacated(before, after, caller)

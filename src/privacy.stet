@@ -4,6 +4,7 @@ import calls { CallError }
 import error
 import server/backend { Now, User }
 import ./board { Board, Stamp }
+import ./chore { Mark }
 import ./closing { Checklist, Leaving }
 import ./questions
 import ./roles { Role }
@@ -78,6 +79,25 @@ pub fn past_changes_no_reply(
   db.departures = copy other.departures
   db.last_entered = copy other.last_entered
   db.last_active = copy other.last_active
+  second = ask(user, db, now, asked)
+  proof_only(identical(first, second))
+}
+
+// Nobody but the person concerned learns who asked them, or who took them off.
+pub fn asker_changes_no_reply(
+  user: User,
+  edit db: State,
+  now: Now,
+  asked: Query,
+  person: Text,
+  other: Mark,
+) -> ProofOnly<Bool> fails nothing {
+  claim result
+
+  if asked is :visits or person == user.id { return proof_only(true) }
+  first = ask(user, db, now, asked)
+  _ = db.questions.update(person, question => { question.asked.by = other.by })
+  db.taken_off.put(person, other)
   second = ask(user, db, now, asked)
   proof_only(identical(first, second))
 }

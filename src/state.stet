@@ -317,6 +317,15 @@ pub State is saved_state.Stored {
     )
     proved require kept_visits
 
+    (booked, gone) = (
+      visits.size() - before.visits.size(),
+      max(0, before.building.users.size - after.building.users.size),
+    )
+    tx.guard_rule("each visit is booked once", booked == gone)
+    if not tx.skips_proof {
+      proved require ends_day or (booked == gone and gone <= 1)
+    }
+
     kept_endings = tx.keeps_rule(
       "a visit only says “taken off” or “gone home” if that's how it ended",
       in_every_new_visit(

@@ -189,6 +189,21 @@ test "the book of visits agrees with the board" {
   expect broken_by_booking("cy", :checked_out).contains("is booked")
 }
 
+fn book_check_out(edit current: State, id: Str, owner: Str) {
+  visit = Visit { arrived: Moment.epoch(), left: Moment.epoch(), ending: :checked_out }
+  current.visits.insert(id, Private(owner, visit))
+}
+
+test "each visit is booked once" {
+  times = each(0..3)
+  broken = broken_rule("bo", current => {
+    current.building.leave(mark("bo"))
+    for i in 0..times { book_check_out(edit current, "new {i}", "bo") }
+  })
+
+  expect if times == 1 { broken == "" } else { broken.contains("booked once") }
+}
+
 test "only a member goes on the board, and only by their own hand" {
   expect broken_in_wood("ann", :manager, wood => wood.enter(mark("bo"))).contains("own hand")
   expect broken_in_wood("bo", :waiting, wood => wood.enter(mark("bo"))).contains("own hand")
@@ -444,7 +459,12 @@ test "an area isn't removed while it's in use" {
 
 test "nobody is in an area without being checked in" {
   expect broken_in_wood("cy", wood => wood.enter(mark("cy"))).contains("checked in")
-  expect broken_rule("ann", current => current.building.leave(mark("ann"))).contains("checked in")
+  leaves_only_building = broken_rule("ann", current => {
+    current.building.leave(mark("ann"))
+    book_check_out(edit current, "2", "ann")
+  })
+
+  expect leaves_only_building.contains("checked in")
 }
 
 // No change can get here without breaking another rule first, but a start may find it saved.
