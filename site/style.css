@@ -65,10 +65,10 @@ fieldset[name=code] { display: contents }
 }
 .still-here p { flex: 1 1 16rem; min-width: 0; margin: 0; overflow-wrap: anywhere }
 .still-here strong { display: block; font-size: 1.15rem }
-.still-here button { flex: 1 1 auto; min-height: 3rem }
-.roll-call { margin-top: .75rem }
+.still-here button { min-height: 3rem }
 .roll-call > button { min-height: 3rem }
 .people-in small { white-space: normal }
+.people-in .question { color: var(--foreground); font-weight: 500 }
 .person-actions { display: grid; flex: none; gap: .25rem }
 .person-actions:empty { display: none }
 @media (pointer: coarse), (width < 40rem) { .person-actions button, .banner .link { min-height: 2.75rem } }

@@ -172,6 +172,22 @@ test "an answer's ten minutes run on into the next visit, and it then leaves the
 
 // ## The page
 
+test "on a phone, the question stays in view and its answers fit a thumb" with test_tabs {
+  play(() => {
+    it = Evening.with_ann_and_bo()
+    it.ask_ann()
+    phone = it.ann.open_tab("/")
+    phone.resize(360, 640)
+    phone.hover("Still here? Ask bo")  // That scrolls to the end of the board.
+    expect phone.bounding_box(css(".banner")).y < 0.0
+    for label in ["I'm still here", "I've already gone home", "Still here? Ask bo"] {
+      box = phone.bounding_box(label)
+      expect box.height >= 40.0 and box.x + box.width <= 360.0
+      expect 0.0 <= box.y and box.y + box.height <= 640.0
+    }
+  })
+}
+
 test "she sees who is asking on every screen, and answers with one tap" with test_tabs {
   play(() => {
     it = Evening.with_ann_and_bo()

@@ -29,6 +29,7 @@ view LeavingScreen() at "/leaving" in Shell {
     <div class="stack own">
       for list in @leaving.own { <ChecklistCard list={list} is_last={@leaving.is_last}/> }
     </div>
+    if @leaving.is_in and not @leaving.is_last { <RollCall others={@others}/> }
     if not @leaving.spare.is_empty() {
       <hgroup>
         <h2>"Have a minute?"</h2>
@@ -40,7 +41,6 @@ view LeavingScreen() at "/leaving" in Shell {
     }
     if @leaving.is_in {
       <CheckOutBar is_last={@leaving.is_last} may_be_last={@may_be_last} undone={@undone}/>
-      if not @leaving.is_last { <RollCall others={@others}/> }
     } else {
       <a class="button" href="/">"Back to the board"</a>
     }
