@@ -21,7 +21,7 @@ These are proved of every change that the server can make, and are checked on ea
 - Whoever leaves an area or the building empty is recorded as its last one out, unless they say that they'd already gone, and nobody else is. That stays until someone enters, a day ends after they've gone, or the area is removed. A visit is booked as “last one out” exactly when the board says so.
 - People leave the board one at a time, and each gets exactly one visit in the book. The end of a day is the exception, where the number of visits is only checked. A visit says “taken off” or “gone home” only if that could be how it ended, names whoever took them off, and is kept for the day's report.
 - Only someone who has been let in goes on the board, and only by their own hand. Only they or a manager can take them off it, or the end of the day if they've entered nowhere for four hours, and haven't finished in an area, worked on a chore, asked, answered or taken anyone off for one. That the last three are counted there is only tested. Any other member can take them off only while checked in, and on a question that has been open for five minutes unanswered, and under 30.
-- A question is only asked by a member who is checked in, of someone else who is. An open one is never restarted, and nobody is asked within ten minutes of answering. Only its own person answers it, and whoever uses the board is left with no open question.
+- A question is only asked by a member who is checked in, of someone else who is. An open one is never restarted, and nobody is asked within ten minutes of answering. Only its own person answers it, and whoever enters or leaves anywhere, changes a chore, opens a question or takes someone off is left with no open question.
 - Nobody is in an area without being checked in, a day is open whenever someone is in, and no tick stands in an area that another is using. Data that another release saved is checked for all three at the start.
 - A day stays open until its time has come, and one that ends gets exactly one report. That it ends at the right time, and that a new hour doesn't report a date twice, are only tested.
 - Only a manager changes the areas, the chores, the settings or another's name, and an area isn't removed while it's in use.

@@ -136,6 +136,12 @@ pub fn nobody_enters(before: Area, after: Area, _caller: Str) -> Bool {
   after.users.all((id, _) => before.users.has(id))
 }
 
+// Nobody comes as another goes, so the count of its users says how many went.
+pub fn is_one_way(before: Area, after: Area) -> Bool {
+  after.users.all((id, _) => before.users.has(id))
+    or before.users.all((id, _) => after.users.has(id))
+}
+
 pub fn only_caller_leaves(before: Area, after: Area, caller: Str) -> Bool {
   before.users.all((id, _) => after.users.has(id) or id == caller)
 }

@@ -259,6 +259,7 @@ pub State is saved_state.Stored {
 
     does_nothing = last_active.get(caller) == before.last_active.get(caller)
       and questions.all_changes(before.questions, (_, _, _) => false)
+      and taken_off.all_changes(before.taken_off, (_, _, _) => false)
       and in_every_area(before, after, caller, area_rules.caller_does_nothing)
     kept_answering = tx.keeps_rule(
       "whoever uses the board is left with no open question",
@@ -317,13 +318,12 @@ pub State is saved_state.Stored {
     )
     proved require kept_visits
 
-    (booked, gone) = (
-      visits.size() - before.visits.size(),
-      max(0, before.building.users.size - after.building.users.size),
-    )
-    tx.guard_rule("each visit is booked once", booked == gone)
+    booked = visits.size() - before.visits.size()
+    gone = max(0, before.building.users.size - after.building.users.size)
+    is_booked_once = booked == gone and area_rules.is_one_way(before.building, after.building)
+    tx.guard_rule("each visit is booked once", is_booked_once)
     if not tx.skips_proof {
-      proved require ends_day or (booked == gone and gone <= 1)
+      proved require ends_day or (is_booked_once and gone <= 1)
     }
 
     kept_endings = tx.keeps_rule(

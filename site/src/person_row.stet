@@ -99,9 +99,7 @@ view QuestionStatus(standing: Standing) {
   match standing {
     :unasked => {}
     :asked(_, 0) => <small class="question">"Asked, and hasn't answered"</small>
-    :asked(_, minutes) => <small class="question">
-      "Asked · {minutes} min left to wait"
-    </small>
+    :asked(_, minutes) => <small class="question">"Asked · {minutes} min left to wait"</small>
     :answered(at, minutes) => <small class="question">
       "Still here at " <When at={at}/>
       if minutes > 0 { " · can be asked again in {minutes} min" }
