@@ -79,6 +79,10 @@ fn abandon_areas(edit db: State, gone: Mark) {
   claim every id: Text { not db.is_using(id, gone.by) }
   claim if (old db).has_valid_ticks() { db.has_valid_ticks() }
   claim is_abandoned(old db.building, db.building, gone)
+  claim if (old db).building.users.has(gone.by) {
+    db.building.users.size == (old db).building.users.size - 1
+  }
+
   claim every id: Text { is_row_abandoned(old db, db, id, gone) }
 
   rows = db.areas.all().to_list()
