@@ -1,7 +1,7 @@
 # Notes
 
 ## Open questions
-- **Should being taken off, or saying that you've gone, also wipe an earlier "Last used by"?** The ticket says that such a person isn't recorded as last anywhere. For now that covers the building and the areas that they were still using. An area that they had already finished in goes on naming them, since that record is true, and its chores are offered to the others all the same.
+- **Should a report still say "Done since" once a newer one has come?** The ticket puts those words in place of the button, which older reports don't have. So for now they have neither, and show only what was left that night.
 
 ## Rules that always hold
 1. Entering an area makes its finished chores due again, and starts a new round, so that a tick from before then is refused.
@@ -19,6 +19,9 @@
 13. What a member who isn't a manager is sent doesn't depend on when anyone else last used the board, beyond the arrivals, departures, chores, questions and answers that it shows. Only the person concerned is told who asked them or took them off.
 14. A person has one open question at most, which only someone else who is checked in can ask. It isn't restarted, and nobody is asked within ten minutes of answering.
 15. Only you can answer your question, and whenever you use the board, you do.
+16. A manager's check-out of someone changes no chore, so that person's ticks stand, even if they had an open question.
+17. Only a manager marks a chore from a report, and the tick is in their own name. They undo only their own ticks there.
+18. Marking puts nobody on the board, books no visit, and changes no other chore. The report goes on listing and counting what was left that night, with its notes.
 
 Who may see and do what:
 
@@ -27,7 +30,7 @@ Who may see and do what:
 | A visitor | Nothing | Joins, or signs in |
 | Someone waiting to be let in | Their own name | Changes their name and password |
 | A member | The board with its questions and answers, every area's chores, and their own visits | Checks in and out, marks areas, ticks chores and passes them on, asks and answers "Still here?", and takes off someone who doesn't answer |
-| A manager | All that, and the overnight reports, everyone's visits and email addresses, and when each person who is in last used the board | Sets up the workshop, lets people in, and checks out someone who forgot |
+| A manager | All that, and the overnight reports, everyone's visits and email addresses, and when each person who is in last used the board | Sets up the workshop, lets people in, checks out someone who forgot, and marks chores as done from the latest report |
 
 ## Other rules
 - Everyone who is checked in is using "Whole building", which has chores such as locking the door. It can't be renamed or removed.
@@ -51,7 +54,7 @@ Who may see and do what:
 - Two areas can't share a name. The sample workshop only loads into an empty one.
 - A manager's check-out of someone is refused if that person has done anything since the manager was asked to confirm it.
 - Someone whom a manager checks out or disables, or who forgets, isn't recorded as last, and has no time of leaving.
-- Using the board means checking in, marking or finishing in an area, working on a chore, asking, answering or taking someone off. Looking, being asked, a call that's refused and a manager's own jobs, such as checking someone out, don't count.
+- Using the board means checking in, marking or finishing in an area, working on a chore, even from a report, asking, answering or taking someone off. Looking, being asked, a call that's refused and a manager's own jobs, such as checking someone out, don't count.
 - A question ends when it's answered, when that person leaves the board, or after 30 minutes. It outlasts a restart and the asker's leaving. Asking again meanwhile is accepted, and it still names the first asker.
 - "I think I'm the last" asks everyone else, apart from those who have an open question or have just answered.
 - "I'm still here" with no open question counts as using the board, but isn't shown as an answer, and doesn't stop anyone from asking.
@@ -59,11 +62,16 @@ Who may see and do what:
 - Someone who is asked sees it on every screen, and gets one mail. If that can't be sent before the question ends, it's dropped.
 - Taking someone off is confirmed first, with the areas to look in. It's refused if they've answered since, even if they've then been asked again.
 - "I've already gone home" is offered to anyone on the board, and is confirmed first.
-- Someone who is taken off or says that they've gone leaves every area, has no time of leaving, and isn't recorded as last by it. Their visit says how it ended, and who took them off. That day's report adds the time, and the areas that they had marked, as those were then called.
+- Someone who is taken off or says that they've gone leaves every area, has no time of leaving, and isn't recorded as last by it. An area that they had already finished in keeps its "Last used by". Their visit says how it ended, and who took them off. That day's report adds the time, and the areas that they had marked, as those were then called.
 - Someone who is taken off is told who did it and when, by one mail, and on the board until they next check in. The mail gives the time in the workshop's zone.
-- If everyone else on the board has an open question, checking out first warns that nobody may be left to lock up.
+- If everyone else on the board has an open question, the leaving screen of someone who is checked in says "You may be the last", with or without chores to do, and checking out first warns that nobody may be left to lock up.
 - The day ends at an hour that the manager sets, which starts as 4 AM, and the report is what was undone then.
 - A day on which nobody was in has no report. A report lists and counts separately the areas that someone is still checked in to, including the building. Those don't count towards "Often left".
+- The latest finished report has "Mark as done" beside each chore that it lists as undone, even in an area that was still in use, unless the chore has been removed. That ticks the chore on the board, however it's worded now. The manager needn't be checked in.
+- While that chore is ticked, by anyone, the report says "Done since by" whom and when, with the date if that wasn't today. If it falls due again, the button comes back. Marking one that's already ticked is accepted, and the first to tick keeps the credit.
+- A manager can undo their own tick there, wherever they made it. The chore is then due, even if it had been passed on.
+- Marking or undoing is refused, with the reason, if someone else is using the area or has entered it since the screen showed it, if the chore has been removed, or if a newer report has come. So "Lock up" can't be marked while anyone else is checked in.
+- Marking doesn't give a day a report. If the day gets one, it lists the chore as done that day, even if it was marked before anyone came in.
 - "Often left" has up to five chores that are in more than one of the latest 30 reports. The screens list the latest 366 reports and 1,000 visits, though all are kept.
 - The day ends by the workshop's time zone, which starts as UTC. Times are shown in the device's.
 - New hours apply to the day that's under way. If its night has already passed by them, it ends at once. A later hour doesn't bring back a day that has ended, but a change of time zone may give a date two reports.
