@@ -359,6 +359,25 @@ test "the real last person closes up from the leaving screen, with no reload" wi
   })
 }
 
+test "the leaving screen says that he may be the last until she answers" with test_tabs {
+  has_chores = each(false, true)
+  play(() => {
+    it = Evening()
+    wait(4h)
+    it.ann.send(Server.presence.check_in())
+    it.bo.send(Server.presence.check_in())
+    if has_chores { it.bo.send(Server.presence.enter(it.shop.wood)) }
+    wait(3h)
+    tab = it.bo.open_tab("/leaving")
+    tab.click("I think I'm the last")
+    expect tab.texts(css("h1")) == ["You may be the last"]
+    wait(2m)
+    it.ann.send(Server.questions.say_still_here())
+    wait(3s)
+    expect tab.texts(css("h1")) == [if has_chores { "Before you go" } else { "You're free to go" }]
+  })
+}
+
 test "checking out warns only while everyone else has an open question" with test_tabs {
   play(() => {
     it = Evening.with_ann_and_bo()
@@ -369,6 +388,7 @@ test "checking out warns only while everyone else has an open question" with tes
     if meanwhile == "ann answers" { it.ann.send(Server.questions.say_still_here()) }
     if meanwhile == "it ends" { wait(28m) }
     tab = it.bo.open_tab("/leaving")
+    expect tab.is_visible("You may be the last") == (meanwhile == "nothing")
     tab.click("Check out")
     if meanwhile == "nothing" {
       expect tab.is_visible("Nobody may be left to lock up") and who_is_in(it.bo).has("bo")

@@ -22,7 +22,7 @@ view LeavingScreen() at "/leaving" in Shell {
   <div class="stack sheet">
     <div class="banner dark" id="verdict" tabindex="-1" role="status">
       <hgroup class="stack">
-        <h1>{headline(@leaving.is_in, @leaving.is_last, @undone > 0)}</h1>
+        <h1>{headline(@leaving.is_in, @leaving.is_last, @may_be_last, @undone > 0)}</h1>
         <p>{summary(@leaving, @undone)}</p>
       </hgroup>
     </div>
@@ -47,13 +47,14 @@ view LeavingScreen() at "/leaving" in Shell {
   </div>
 }
 
-table headline(is_in: Bool, is_last: Bool, has_chores: Bool) -> Str {
-  true  | true  | _     => "You're the last one out"
-  true  | false | true  => "Before you go"
-  true  | false | false => "You're free to go"
-  false | true  | true  => "You were the last one out"
-  false | true  | false => "All closed up"
-  false | false | _     => "You're checked out"
+table headline(is_in: Bool, is_last: Bool, may_be_last: Bool, has_chores: Bool) -> Str {
+  true  | true  | _     | _     => "You're the last one out"
+  true  | false | true  | _     => "You may be the last"
+  true  | false | false | true  => "Before you go"
+  true  | false | false | false => "You're free to go"
+  false | true  | _     | true  => "You were the last one out"
+  false | true  | _     | false => "All closed up"
+  false | false | _     | _     => "You're checked out"
 }
 
 fn summary(leaving: Leaving, undone: Int) -> Text {
