@@ -40,15 +40,13 @@ fn is_signed_by(chore: Chore, person: Str) -> Bool {
 }
 
 // That covers unticking and notes too.
-pub fn is_left_alone_while_in_use(before: Area, after: Area, caller: Str, now: Moment) -> Bool {
-  is_free_for(before, caller)
-    or nobody_works_on_chores(before, after, caller)
-    or (after.users.is_empty() and only_old_ticks_lapse(before, after, now))
+pub fn is_left_alone_while_in_use(before: Area, after: Area, caller: Str) -> Bool {
+  is_free_for(before, caller) or nobody_works_on_chores(before, after, caller)
 }
 
-// Nothing changes, except that hour-old ticks fall due if their maker was using it.
-fn only_old_ticks_lapse(before: Area, after: Area, now: Moment) -> Bool {
-  after.chores.all(chore => {
+// It's left empty, and no chore changes, except that its users' hour-old ticks fall due.
+pub fn only_old_ticks_lapse(before: Area, after: Area, now: Moment) -> Bool {
+  after.users.is_empty() and after.chores.all(chore => {
     has_progress_of(before, chore) or before.chores.any(was => {
       was.status is :done(mark)
         and before.users.has(mark.by)
@@ -56,6 +54,10 @@ fn only_old_ticks_lapse(before: Area, after: Area, now: Moment) -> Bool {
         and chore == Chore { ..was, status: :due }
     })
   })
+}
+
+pub fn has_same_chores(before: Area, after: Area, _caller: Str) -> Bool {
+  before.chores == after.chores
 }
 
 // Unless someone enters, each chore keeps its status and its notes. Chores may come and go.

@@ -258,6 +258,20 @@ test "the ticks of someone who is taken off the board stand" {
   })
 }
 
+test "they stand even if the manager is checked in, and has asked and had no answer" {
+  play(() => {
+    (shop, (ann, ann_id)) = (small_workshop(), people.invited("ann"))
+    ann.send(Server.presence.enter(shop.metal))
+    tick(ann, shop.metal, "Compressor off")
+    wait(2h)
+    shop.manager.send(Server.presence.check_in())
+    shop.manager.send(Server.questions.ask(ann_id))
+    wait(5m)
+    shop.manager.send(presence.checking_out_first(shop.manager))
+    expect due(shop.manager) == ["Sweep", "Shut windows", "Lock up"]
+  })
+}
+
 test "others see an old tick until its maker checks out" {
   play(() => {
     (shop, ann, bo) = (small_workshop(), member("ann"), member("bo"))

@@ -133,7 +133,8 @@ spec fn is_abandoned(before: Area, after: Area, gone: Mark) -> Bool {
     and every caller: Text {
       area_rules.is_only_vacated(before, after, caller)
         and if area_rules.has_ticks_only_if_free(before) {
-          area_rules.is_left_alone_while_in_use(before, after, caller, gone.at)
+          area_rules.is_left_alone_while_in_use(before, after, caller)
+            or area_rules.only_old_ticks_lapse(before, after, gone.at)
         }
     }
 }

@@ -10,7 +10,7 @@ import ./chore { Mark }
 import ./day_rules
 import ./question { Question }
 import ./question_rules
-import ./records { Departure, Night, Visit, VisitIndexes }
+import ./records { Departure, Ending, Night, Visit, VisitIndexes }
 import ./roles { Role }
 import ./schedule { OpenDay, Schedule }
 
@@ -132,11 +132,13 @@ pub State is saved_state.Stored {
     )
     proved require kept_closing
 
+    takes_off = books_visit(before, after, :taken_off)
     is_left_alone = in_every_area(
       before,
       after,
       caller,
-      (was, now, _) => area_rules.is_left_alone_while_in_use(was, now, caller, tx.now),
+      (was, now, _) => area_rules.is_left_alone_while_in_use(was, now, caller)
+        or (takes_off and area_rules.only_old_ticks_lapse(was, now, tx.now)),
     )
     tx.guard_rule(
       "nobody unticks a chore or changes its notes in an area that someone else is using",
@@ -145,6 +147,13 @@ pub State is saved_state.Stored {
     if not tx.skips_proof {
       proved require if before.has_valid_ticks() { is_left_alone }
     }
+
+    kept_ticks_standing = tx.keeps_rule(
+      "a manager's check-out of someone changes no chore",
+      not books_visit(before, after, :by_manager)
+        or in_every_area(before, after, caller, area_rules.has_same_chores),
+    )
+    proved require kept_ticks_standing
 
     kept_notes = tx.keeps_rule(
       "nobody writes or removes another's note",
@@ -167,7 +176,7 @@ pub State is saved_state.Stored {
 
     // ## The board
 
-    says_gone = not in_every_new_visit(before, after, (_, visit) => visit.ending is not :said_gone)
+    says_gone = books_visit(before, after, :said_gone)
     kept_recorded = tx.keeps_rule(
       "whoever leaves an area empty is recorded as last, but not if they say that they'd gone",
       if says_gone {
@@ -435,6 +444,10 @@ fn in_every_new_visit(before: State, after: State, rule: fn(Str, Visit) -> Bool)
     visit = stored.read(private_rows.read_as(stored.owner)) else return true
     rule(stored.owner, visit)
   })
+}
+
+fn books_visit(before: State, after: State, ending: Ending) -> Bool {
+  not in_every_new_visit(before, after, (_, visit) => visit.ending != ending)
 }
 
 fn leaves_no_old_tick(before: State, after: State, person: Str, at: Moment) -> Bool {

@@ -171,7 +171,7 @@ test "whoever leaves an area empty is recorded as last, and nobody else is" {
 }
 
 // Bo books this visit, after checking out or without doing so. Others are still in.
-fn broken_by_booking(owner: Str, ending: records.Ending, does_leave: Bool = true) -> Text {
+fn broken_by_booking(owner: Str, ending: Ending, does_leave: Bool = true) -> Text {
   broken_rule("bo", current => {
     if does_leave { current.building.leave(mark("bo")) }
     current.visits.insert("2", Private(owner, Visit {
@@ -375,10 +375,10 @@ test "a member only takes someone off while checked in, on a question that's gon
   expect broken_by_taking_off("bo", 5m, Moment.epoch()).contains("off the board")
 }
 
-// Bo rightly takes Ann off when her tick is an hour old, and then makes this further edit.
-fn broken_after_taking_off(make_edit: fn(edit State)) -> Text {
+// Bo rightly takes Ann off when her tick is this old, and then makes this further edit.
+fn broken_after_taking_off(age: Duration = 1h, make_edit: fn(edit State)) -> Text {
   var before = sample_state()
-  taker = Mark { by: "bo", at: Moment.epoch() + 1h }
+  taker = Mark { by: "bo", at: Moment.epoch() + age }
   before.questions.put("ann", asked_by("bo", taker.at - 5m))
   broken_from(before, "bo", :member, taker.at, current => {
     take_ann_off(edit current, taker)
@@ -401,6 +401,32 @@ test "taking someone off makes their old ticks due, and does nothing else to the
   expect undoes_fresh_tick.contains("unticks")
 }
 
+// Bo, a manager who is checked in, checks Ann out when her tick is an hour old, and she may have
+// an unanswered question too. He unticks the first chore of this area, if one is named.
+fn broken_by_checking_ann_out(ending: Ending, unticked_in: Str) -> Text {
+  var before = sample_state()
+  now = Moment.epoch() + 1h
+  if each(true, false) { before.questions.put("ann", asked_by("bo", now - 5m)) }
+  broken_from(before, "bo", :manager, now, current => {
+    current.building.forget("ann")
+    _ = current.areas.update("wood", wood => wood.forget("ann"))
+    _ = current.areas.update(unticked_in, area => { area.chores[0].status = :due })
+    visit = Visit { arrived: Moment.epoch(), left: none, ending }
+    current.visits.insert("2", Private("ann", visit))
+    current.last_active.put("bo", now)
+  })
+}
+
+test "a manager's check-out of someone leaves their ticks standing" {
+  expect broken_by_checking_ann_out(:by_manager, unticked_in: "") == ""
+  expect broken_by_checking_ann_out(:by_manager, unticked_in: "yard").contains("changes no chore")
+}
+
+test "another's old ticks only fall due when they're taken off on a question" {
+  ending = each(Ending.by_manager, Ending.forgot, Ending.checked_out)
+  expect broken_by_checking_ann_out(ending, unticked_in: "wood").contains("unticks")
+}
+
 test "someone who is taken off is told who did it, and so is the book" {
   expect broken_after_taking_off(current => current.taken_off.remove("ann"))
     .contains("off the board")
@@ -412,7 +438,7 @@ test "someone who is taken off is told who did it, and so is the book" {
     Visit { ..visit, left: Moment.epoch() },
     Visit { ..visit, ending: :said_gone, taken_off_by: none },
   ] {
-    expect broken_after_taking_off(current => current.visits.put("2", Private("ann", forged)))
+    expect broken_after_taking_off(5m, current => current.visits.put("2", Private("ann", forged)))
       .contains("how it ended")
   }
 }
