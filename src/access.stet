@@ -83,6 +83,31 @@ pub fn may_toggle(db: State, person: Str, person_has: Duty, chore: Chore) -> Boo
   person_has is :yours | :may_help and not is_out_of_reach(db, person, chore)
 }
 
+// A manager works from the latest report without being checked in, so only on their own ticks.
+pub fn may_undo_from_report(person: Str, chore: Chore) -> Bool {
+  chore.status is :done(ticked) and ticked.by == person
+}
+
+pub fn area_to_mark(
+  db: State,
+  _manager: Staff,
+  tx: Tx,
+  id: Str,
+  chore_id: Str,
+  is_done: Bool,
+) -> Area {
+  marking = found(db.area(id))
+  chore = marking.chores[marking.position_of(chore_id)]
+  if not is_done {
+    if not chore.is_done() { fail calls.invalid("That chore is no longer ticked.") }
+    if not may_undo_from_report(tx.user_id, chore) {
+      fail calls.forbidden("Someone else ticked that, and you can only undo your own tick here.")
+    }
+  }
+
+  marking
+}
+
 pub fn areas_to_set_up(db: State, _manager: Staff) -> List<(Text, Area)> { db.all_areas() }
 
 pub fn area_to_set_up(db: State, _manager: Staff, id: Str) -> Area { found(db.area(id)) }

@@ -11,6 +11,7 @@ import ./chore
 import ./presence
 import ./closing
 import ./departures
+import ./leftovers
 import ./questions
 
 // This fails if a user can see or change what's another's, or use what's only for managers. It
@@ -154,6 +155,8 @@ fn try_calls_for_managers(outsider: TestClient, person_id: Str) {
   since = presence.board_of(outsider).people[0].since
   seen = Seen.of(Stay { person_id, since, last_active: since })
   expect outsider.send(Server.presence.check_out_other(seen)) fails e and e.kind is :forbidden
+  marking = Server.leftovers.set_done("chore", "night", state.building_id, 0, true)
+  expect outsider.send(marking) fails e and e.kind is :forbidden
 }
 
 test "someone who hasn't been let in can't tell whether anyone is there" with scenarios {
@@ -194,7 +197,7 @@ fn set_up_users(name: Str) -> Customer {
     staff: [copy manager],  // They may see every member's data.
     staff_only: [
       "/_calls/hours/*", "/_calls/nights/*", "/_calls/people/*", "/_calls/setup/*",
-      "/_calls/presence/check_out_other",
+      "/_calls/leftovers/*", "/_calls/presence/check_out_other",
     ],
     refused: [(signed_out, "/_calls/account/profile"), (newcomer, only_for_members)],
     leavers: [(leaver, manager.new_call(Server.people.set_disabled(leaver_id, true)))],

@@ -9,6 +9,7 @@ import ./closing
 import ./days
 import ./departures
 import ./hours
+import ./leftovers
 import ./nights
 import ./people
 import ./presence
@@ -33,6 +34,7 @@ pub fn add(edit router: backend.Router) {
   closing.add_routes(edit router)
   departures.add_routes(edit router)
   hours.add_routes(edit router)
+  leftovers.add_routes(edit router)
   nights.add_routes(edit router)
   people.add_routes(edit router)
   presence.add_routes(edit router)
