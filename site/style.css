@@ -95,6 +95,10 @@ fieldset[name=code] { display: contents }
 #report { scroll-margin-top: 6rem }
 .reported .chore-story { padding: 0 }
 .undone .chore-title::before { content: ""; display: inline-block; width: .6rem; height: .6rem; margin-inline-end: .5rem; border-radius: 50%; background: var(--ember) }
+.undone .done-since .chore-title::before { background: var(--success-mark) }
+.since { display: flex; grid-column: 1 / -1; justify-content: space-between; align-items: center; gap: .75rem; overflow-wrap: anywhere }
+.since button { flex: none }
+@media (pointer: coarse), (width < 40rem) { .reported button { min-height: 2.75rem } }
 .finished .card { margin-top: .75rem }
 .habits progress { width: 100%; margin-top: .35rem }
 

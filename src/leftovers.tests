@@ -1,5 +1,6 @@
 import calls { Edit, ExportCall, Seen }
 import tasks
+import test_tabs { css }
 import server/scenarios { TestClient, anonymous, kill, start, wait }
 import ./account { joined }
 import ./chore { Details }
@@ -15,7 +16,7 @@ import ./visits
 
 with scenarios
 
-data Morning {
+pub data Morning {
   shop: Workshop,
   manager: TestClient,
   di: TestClient,
@@ -24,7 +25,7 @@ data Morning {
 }
 
 // Ann checked out at 9 PM on Monday, and left the windows and the compressor. It's 8 AM on Tuesday.
-fn Morning.new() -> Morning {
+pub fn Morning.new() -> Morning {
   (shop, (di, _), ann, bo) =
     (small_workshop(), invited("di", :manager), member("ann"), member("bo"))
   for area_id in [copy shop.wood, copy shop.metal] { ann.send(Server.presence.enter(area_id)) }
@@ -200,5 +201,129 @@ test "marking answers a manager's open question, and keeps them on the board at 
     expect row_of(it.bo, "Manager").question is :answered(_, _)
     wait(45m)
     expect latest(it.manager).still_working == ["Manager", "bo"]
+  })
+}
+
+// ## The page
+
+const buttons = ".reported button"
+const since = ".since small"
+
+test "one tap marks a chore, on another manager's open screen too, and after a restart"
+    with test_tabs {
+  play(() => {
+    it = Morning()
+    wait(10m)
+    (tab, dis) = (it.manager.open_tab("/overnight"), it.di.open_tab("/overnight"))
+    expect tab.texts(css(buttons)) == ["Mark as done", "Mark as done"]
+    expect tab.is_visible("Mark as done: Shut windows")
+    tab.click("Mark as done: Compressor off")
+    expect tab.texts(css(since)) == ["Done since by Manager, at 8:10 AM"]
+    wait(3s)
+    if each(false, true) {
+      kill()
+      start([])
+      dis.reload()
+    }
+
+    expect dis.texts(css(since)) == ["Done since by Manager, at 8:10 AM"]
+    expect dis.texts(css(".done-since .chore-title")) == ["Compressor off"]
+    expect dis.texts(css(buttons)) == ["Mark as done"] and dis.is_visible("2 chores left undone")
+    dis.click("Mark as done: Shut windows")
+    expect dis.is_visible("“The latch is stiff” ann") and dis.is_visible("2 chores left undone")
+    expect dis.texts(css("tbody :is(th, td)")) == ["Mar 1, 2027", "ann", "2", "1", "0"]
+  })
+}
+
+test "undoing brings the button back" with test_tabs {
+  play(() => {
+    it = Morning()
+    tab = it.manager.open_tab("/overnight")
+    tab.click("Mark as done: Compressor off")
+    wait(1m)
+    tab.click("Undo: Compressor off")
+    expect tab.is_visible("Mark as done: Compressor off") and tab.count(css(since)) == 0
+    expect chores_left(it.bo) == [1, 1, 0]
+  })
+}
+
+test "a member's tick shows as done since, with no button" with test_tabs {
+  play(() => {
+    it = Morning()
+    wait(30m)
+    it.bo.send(Server.presence.check_in())
+    wait(5m)
+    tab = it.manager.open_tab("/overnight")
+    tick(it.bo, it.shop.wood, "Shut windows")
+    go_home(it.bo)
+    wait(3s)
+    expect tab.texts(css(since)) == ["Done since by bo, at 8:35 AM"]
+    expect tab.count(css(buttons)) == 1 and tab.is_visible("Mark as done: Compressor off")
+  })
+}
+
+test "a reworded chore keeps its button, and a removed one loses it" with test_tabs {
+  play(() => {
+    it = Morning()
+    (windows, compressor) = (copy it.shop.plans()[0].chores[1], copy it.shop.plans()[1].chores[0])
+    rewording = Edit.of(windows.details, Details { title: "Latch the windows" })
+    _ = it.manager.send(Server.setup.edit_chore(it.shop.wood, windows.id, rewording))
+    it.manager.send(Server.setup.remove_chore(it.shop.metal, Seen.of(compressor)))
+    tab = it.manager.open_tab("/overnight")
+    expect tab.texts(css(".undone .chore-title")) == ["Shut windows", "Compressor off"]
+    expect tab.count(css(buttons)) == 1
+    tab.click("Mark as done: Shut windows")
+    ticked = copy it.bo.send(Server.closing.checklist(it.shop.wood)).chores[1]
+    expect ticked.details.title == "Latch the windows" and ticked.progress is :done(_)
+  })
+}
+
+test "only the latest finished report has buttons" with test_tabs {
+  play(() => {
+    it = Morning()
+    it.bo.send(Server.presence.check_in())
+    go_home(it.bo)
+    tab = it.manager.open_tab("/overnight")
+    expect tab.count(css(buttons)) == 2
+    tab.click("See today so far")
+    expect tab.is_visible("3 chores left undone") and tab.count(css(buttons)) == 0
+    tab.click("Mar 1, 2027")
+    expect tab.count(css(buttons)) == 2
+    wait(24h)
+    mark(it.manager, "Compressor off")
+    wait(3s)
+    expect tab.is_visible("2 chores left undone")
+    expect tab.count(css(buttons)) == 0 and tab.count(css(since)) == 0
+    tab.click("Mar 2, 2027")
+    expect tab.texts(css(buttons)) == ["Mark as done", "Undo", "Mark as done"]
+  })
+}
+
+test "a chore in an area that was still in use can be marked once it's free" with test_tabs {
+  play(() => {
+    (shop, owl) = (small_workshop(), member("owl"))
+    wait(17h)
+    owl.send(Server.presence.check_in())
+    wait(3h)
+    tab = shop.manager.open_tab("/overnight")
+    tab.click("Mark as done: Lock up")
+    expect tab.screen().contains("Someone else is using “Whole building”")
+    expect tab.count(css(since)) == 0
+    go_home(owl)
+    tab.click("Mark as done: Lock up")
+    expect tab.texts(css(".in-use .since small")) == ["Done since by Manager, at 5:00 AM"]
+  })
+}
+
+test "on a phone, the buttons fit a thumb" with test_tabs {
+  play(() => {
+    it = Morning()
+    mark(it.manager, "Compressor off")
+    phone = it.manager.open_tab("/overnight")
+    phone.resize(360, 640)
+    for label in ["Mark as done: Shut windows", "Undo: Compressor off"] {
+      box = phone.bounding_box(label)
+      expect box.height >= 40.0 and 0.0 <= box.x and box.x + box.width <= 360.0
+    }
   })
 }

@@ -1,8 +1,10 @@
 // How the workshop was left on one night.
 import locale
+import ../../src/closing { ShownChore }
+import ../../src/leftovers { Leftover }
 import ../../src/nights { Report, ReportedArea, ReportedDeparture }
 import ./chore_text { ChoreStory, ChoreText }
-import ./wording
+import ./wording { When }
 
 fn count_chores(areas: [ReportedArea]) -> Int { areas.sum(area => area.chores.size) }
 
@@ -10,7 +12,8 @@ fn left_areas(report: Report) -> List<ReportedArea> {
   report.undone.filter(area => not area.is_in_use)
 }
 
-pub view NightReport(report: Report) {
+// `leftovers` is by chore id, and only the latest finished report has any.
+pub view NightReport(report: Report, leftovers: Map<Text, Leftover>) {
   <div class="stack">
     <div class="banner dark">
       <hgroup class="stack">
@@ -35,7 +38,7 @@ pub view NightReport(report: Report) {
       <p class="alert warning">{describe(departure)}</p>
     }
     for i, area in left_areas(report) key i {
-      <div class="card undone"><AreaReport area={area}/></div>
+      <div class="card undone"><AreaReport area={area} leftovers={leftovers}/></div>
     }
     if not report.still_working.is_empty() {
       <p class="alert">
@@ -44,7 +47,7 @@ pub view NightReport(report: Report) {
       </p>
     }
     for i, area in report.undone.filter(it => it.is_in_use) key i {
-      <div class="card in-use"><AreaReport area={area}/></div>
+      <div class="card in-use"><AreaReport area={area} leftovers={leftovers}/></div>
     }
     if not report.done.is_empty() {
       <details class="finished">
@@ -76,7 +79,7 @@ fn describe(departure: ReportedDeparture) -> Text {
   }
 }
 
-view AreaReport(area: ReportedArea) {
+view AreaReport(area: ReportedArea, leftovers: Map<Text, Leftover> = Map()) {
   <header class="card-title">
     <h3>{area.name}</h3>
     if not area.last_users.is_empty() {
@@ -88,7 +91,29 @@ view AreaReport(area: ReportedArea) {
   </header>
   <ul class="checklist reported">
     for chore in area.chores {
-      <li><ChoreText details={chore.details}/><ChoreStory chore={chore}/></li>
+      <li class.done-since={leftovers.get(chore.id)?.done is not none}>
+        <ChoreText details={chore.details}/>
+        if leftovers.get(chore.id) is some(leftover) { <FollowUp chore={chore} leftover={leftover}/> }
+        <ChoreStory chore={chore}/>
+      </li>
     }
   </ul>
+}
+
+// It waits for the server's answer, since someone else may have ticked the chore first.
+view FollowUp(chore: ShownChore, leftover: Leftover) {
+  fn set_done(is_done: Bool) {
+    await Server.leftovers.set_done(chore.id, leftover.night_id, leftover.area_id, leftover.round, is_done)
+  }
+
+  if leftover.done is some(stamp) {
+    <div class="since">
+      <small class="success">"Done since by {stamp.name}, at " <When at={stamp.at}/></small>
+      if leftover.may_undo {
+        <button class="ghost small" aria-label="Undo: {chore.details.title}" on.click={await set_done(false)}>"Undo"</button>
+      }
+    </div>
+  } else {
+    <button class="small" aria-label="Mark as done: {chore.details.title}" on.click={await set_done(true)}>"Mark as done"</button>
+  }
 }

@@ -1,6 +1,7 @@
 // What was left undone last night, and on the nights before.
 import locale
 import extra/data_table
+import ../../src/leftovers
 import ../../src/nights { History, NightRow }
 import ./layout { Shell }
 import ./night_report { NightReport }
@@ -9,6 +10,7 @@ import ./wording { When }
 view OvernightScreen(night: Text? = none) at "/overnight" in Shell {
   live chosen = await Server.nights.report(night)
   live history = await Server.nights.history()
+  live leftovers = await Server.leftovers.show()
 
   <title>"Overnight"</title>
   <hgroup id="report">
@@ -24,7 +26,7 @@ view OvernightScreen(night: Text? = none) at "/overnight" in Shell {
   </hgroup>
   if @chosen is some(report) {
     <div class="with-aside">
-      <NightReport report={report}/>
+      <NightReport report={report} leftovers={@leftovers.filter((_, it) => it.night_id == report.id)}/>
       <Habits history={@history}/>
     </div>
     if not @history.nights.is_empty() {
