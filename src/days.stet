@@ -35,6 +35,7 @@ pub fn end(edit db: State, edit tx: Tx, _key: Str) {
   if not db.building.users.is_empty() { open(edit db, tx.now) }
   prove tells_what_was_left(tonight, old db)
   db.nights.insert(report_id, Private(managers, tonight))
+  db.last_reported = tx.now
 }
 
 // An area that's still in use is reported too, since its user may in fact have gone home.
@@ -50,23 +51,25 @@ pub fn report(db: State, day: OpenDay, forgotten: [Text]) -> Night {
     }
   }
 
+  // A manager may have marked a chore from the last report before anyone came in.
+  began = min(day.began, max(db.schedule.start_of(day.date), db.last_reported))
   Night {
     date: day.date,
     last_out: db.building.last_out,
     forgotten,
     still_working: db.building.users.keys().filter(person => not forgotten.has(person)),
-    areas: db.all_areas().map(((_, area)) => overnight(area, day, forgotten)),
+    areas: db.all_areas().map(((_, area)) => overnight(area, began, forgotten)),
     departures: db.departures.all().values(),
   }
 }
 
-fn overnight(area: Area, day: OpenDay, forgotten: [Text]) -> AreaOvernight {
+fn overnight(area: Area, began: Moment, forgotten: [Text]) -> AreaOvernight {
   claim is_report_of(result, area) and result.is_in_use != is_left(area, forgotten)
 
   AreaOvernight {
     name: area.name,
     last_users: if area.last_out is some(mark) { [mark.by] } else { area.users.keys() },
-    chores: area.chores.filter(chore => not (chore.status is :done(mark) and mark.at < day.began)),
+    chores: area.chores.filter(chore => not (chore.status is :done(mark) and mark.at < began)),
     is_in_use: area.users.any((id, _) => not forgotten.has(id)),
   }
 }

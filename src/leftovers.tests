@@ -5,6 +5,7 @@ import server/scenarios { TestClient, anonymous, kill, start, wait }
 import ./account { joined }
 import ./chore { Details }
 import ./closing { due, pass, tick }
+import ./hours
 import ./main { play }
 import ./nights { Report }
 import ./people { invited, member }
@@ -204,6 +205,41 @@ test "marking answers a manager's open question, and keeps them on the board at 
   })
 }
 
+fn done_that_day(manager: TestClient) -> List<Text> {
+  latest(manager).done.flat_map(area => area.chores.map(chore => Text(chore.details.title)))
+}
+
+test "a chore that's marked before anyone comes in was done that day, and on no other" {
+  play(() => {
+    (it, comes_on_tuesday) = (Morning(), each(true, false))
+    mark(it.manager, "Compressor off")
+    wait(if comes_on_tuesday { 10h } else { 34h })
+    it.bo.send(Server.presence.check_in())
+    go_home(it.bo)
+    wait(14h)
+    expect done_that_day(it.manager) == if comes_on_tuesday { ["Compressor off"] } else { [] }
+  })
+}
+
+test "an earlier hour doesn't put a tick that's been reported in the next report too" {
+  play(() => {
+    it = Morning()
+    it.bo.send(Server.presence.check_in())
+    wait(17h)
+    tick(it.bo, it.shop.wood, "Shut windows")
+    go_home(it.bo)
+    wait(1h)
+    hours.set_hours(it.manager, 0)
+    wait(1h)
+    expect done_that_day(it.manager) == ["Shut windows"]
+    mark(it.manager, "Compressor off")
+    wait(1h)
+    it.bo.send(Server.presence.check_in())
+    wait(24h)
+    expect done_that_day(it.manager) == ["Compressor off"]
+  })
+}
+
 // ## The page
 
 const buttons = ".reported button"
@@ -279,6 +315,7 @@ test "a reworded chore keeps its button, and a removed one loses it" with test_t
 }
 
 test "only the latest finished report has buttons" with test_tabs {
+  set_time_limit(2m)
   play(() => {
     it = Morning()
     it.bo.send(Server.presence.check_in())

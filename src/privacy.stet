@@ -76,6 +76,7 @@ pub fn past_changes_no_reply(
   first = ask(user, db, now, asked)
   db.visits = copy other.visits
   db.nights = copy other.nights
+  db.last_reported = other.last_reported
   db.departures = copy other.departures
   db.last_entered = copy other.last_entered
   db.last_active = copy other.last_active

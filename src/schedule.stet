@@ -19,7 +19,7 @@ pub data OpenDay { date: time.Date, began: Moment, ends: Moment }
 pub fn Schedule.day_at(self, now: Moment) -> OpenDay {
   claim now < result.ends
 
-  local = tzdata.load(@zone_name) else panic("a zone is checked before it's saved")
+  local = @local()
   var date = shifted(local.to_local(now).date, -1)
   if @first_date is some(first) and date < first { date = first }
   loop {
@@ -42,6 +42,12 @@ pub fn Schedule.rescheduled(self, day: OpenDay, now: Moment) -> OpenDay {
   if day.ends <= now { return day }
   moved = @day_at(day.began)
   OpenDay { ..moved, ends: max(moved.ends, now) }
+}
+
+pub fn Schedule.start_of(self, date: time.Date) -> Moment { @end_of(@local(), shifted(date, -1)) }
+
+fn Schedule.local(self) -> zone.Zone {
+  tzdata.load(@zone_name) else panic("a zone is checked before it's saved")
 }
 
 fn Schedule.end_of(self, local: zone.Zone, date: time.Date) -> Moment {

@@ -42,6 +42,7 @@ pub type State {
   pub departures: store.Table<Text, Departure> = store.Table(),
   pub visits: store.Table<Text, Private<Visit>, store.InMemory, VisitIndexes> = store.Table(),
   pub nights: store.Table<Text, Private<Night>> = store.Table(),
+  pub last_reported: Moment = Moment.epoch(),  // When the latest of those was written.
   pub schedule: Schedule = Schedule {},
 
   // This has at most one row, under `today`. It's a table so that a job can wait for its time.
@@ -90,6 +91,7 @@ pub State is saved_state.Stored {
       departures,
       visits,
       nights,
+      last_reported: _,
       schedule,
       open_days: _,
     } = after
