@@ -31,7 +31,7 @@ pub table Closing | hour: u8 {
   eight           | 8
 }
 
-// What the manager does. Like `work_unseen`, `check_out_unseen` doesn't reload their screen first.
+// What the manager does. Like `work_unseen`, those that are `unseen` don't reload their screen first.
 pub type Order =
   | check_out(Who)
   | check_out_unseen(Who)
@@ -40,6 +40,8 @@ pub type Order =
   | move_last(Job)
   | remove_or_add_metal_shop
   | end_day_at(Closing)
+  | mark(Job, is_done: Bool)
+  | mark_unseen(Job, is_done: Bool)
 
 // What one person is shown, with a line for each chore. `own` and `spare` are on their leaving
 // screen, `all` is on the areas' screens, and `left` is their board's count for each area.
@@ -73,9 +75,10 @@ pub data Screens {
   board: List<Text>,
   visits: List<List<Text>>,
   nights: List<Overnight>,
+  leftovers: List<(Text, Text?, Bool)>,  // Who has done each since, and the offer to undo it.
 }
 
-type Progress = due | passed(Who) | done(Who, Minute)
+type Progress = due | passed(Who) | done(Who, Minute) | marked(Minute)
 
 data Task {
   job: Job,
@@ -83,15 +86,25 @@ data Task {
   progress: Progress = :due,
   notes: List<(Who, Excuse)> = [],
   was_ticked_today: Bool = false,
+  was_left: Bool = false,  // by the latest report
 }
 
-fn Task.is_done(self) -> Bool { @progress is :done(_, _) }
+fn Task.is_done(self) -> Bool { @progress is :done(_, _) | :marked(_) }
+
+fn Task.doer(self) -> Text? {
+  match @progress {
+    :done(who, _) => who.name
+    :marked(_) => "Manager"
+    else => none
+  }
+}
 
 fn Task.line(self) -> Text {
   progress: Text = match @progress {
     :due => "due"
     :passed(who) => "passed on by {who.name}"
     :done(who, _) => "done by {who.name}"
+    :marked(_) => "done by Manager"
   }
 
   notes = @notes.map(((who, excuse)) => "{who.name}: {excuse.text}").join(", ")
@@ -121,6 +134,7 @@ pub type Model {
   last_out: Map<Place, Who> = Map(),
   up_to_date: Set<(Who, Job)> = Set(),
   idle_since_manager_looked: Set<Who> = Set(),
+  up_to_date_on_report: Set<Job> = Set(),
   questions_asked: Int = 0,
   open_questions: Map<Who, Asking> = Map(),
   answered_at: Map<Who, Minute> = Map(),
@@ -186,7 +200,7 @@ pub fn Model.reload(edit self, who: Who) {
 
 fn Model.enter(edit self, who: Who, chosen: Place) -> Bool {
   if not @places.has(chosen) { return false }
-  if @day is none { @day = Day { number: @day_of(@now), began: @now } }
+  if @day is none { @open_day() }
   @last_entered[who] = @now
   @taken_off_by.swap_remove(who)
   for place in [Place.building, chosen] {
@@ -194,6 +208,7 @@ fn Model.enter(edit self, who: Who, chosen: Place) -> Bool {
     @using.add((who, place))
     @last_out.swap_remove(place)
     @up_to_date.retain(((_, job)) => job.place != place)
+    @up_to_date_on_report.retain(job => job.place != place)
     for edit task in @tasks {
       if task.job.place != place { continue }
       if task.is_done() { task.notes.clear() }
@@ -202,6 +217,16 @@ fn Model.enter(edit self, who: Who, chosen: Place) -> Bool {
   }
 
   true
+}
+
+// The manager may have marked chores on earlier days, when nobody came in.
+fn Model.open_day(edit self) {
+  number = @day_of(@now)
+  @day = Day { number, began: @now }
+  start = number * whole_day + @end_hour * hour
+  for edit task in @tasks {
+    if task.progress is :marked(at) and at < start { task.was_ticked_today = false }
+  }
 }
 
 fn Model.leave(edit self, who: Who, chosen: Place) -> Bool {
@@ -237,8 +262,8 @@ fn Model.work(edit self, who: Who, job: Job, work: Work) -> Bool {
     :tick => if not task.is_done() {
       (task.progress, task.was_ticked_today) = (:done(who, @now), true)
     }
-    :untick => if copy task.progress is :done(doer, _) {
-      if doer != who and not is_in { return false }
+    :untick => if task.is_done() {
+      if task.doer() != who.name and not is_in { return false }
       task.progress = :due
     }
     :pass(excuse) => {
@@ -365,12 +390,37 @@ pub fn Model.obey(edit self, order: Order) -> Bool {
         @day = Day { ..day, number: @day_of(@now) }
       }
     }
+    :mark(job, is_done) => {
+      @reload_report()
+      return @mark(job, is_done)
+    }
+    :mark_unseen(job, is_done) => return @mark(job, is_done)
   }
 
   true
 }
 
-pub fn Model.reload_manager(edit self) { @idle_since_manager_looked = Set.of(@users(:building)) }
+fn Model.mark(edit self, job: Job, is_done: Bool) -> Bool {
+  if not @up_to_date_on_report.has(job) or not @users(job.place).is_empty() { return false }
+  edit task = @tasks[@tasks.find_where(it => it.job == job and it.was_left) else return false]
+  if not is_done {
+    if task.progress is not :marked(_) { return false }
+    task.progress = :due
+  } else if not task.is_done() {
+    (task.progress, task.was_ticked_today) = (:marked(@now), true)
+  }
+
+  true
+}
+
+pub fn Model.reload_manager(edit self) {
+  @idle_since_manager_looked = Set.of(@users(:building))
+  @reload_report()
+}
+
+fn Model.reload_report(edit self) {
+  @up_to_date_on_report = Set.of(@tasks.filter(it => it.was_left).map(it => it.job))
+}
 
 fn Model.take_off(edit self, who: Who, ending: Str) {
   @using.retain(it => it.0 != who)
@@ -412,7 +462,8 @@ fn Model.end_day(edit self, day: Day, at: Minute) {
     done: @lines(it => it.is_done() and it.was_ticked_today),
   })
 
-  for edit task in @tasks { task.was_ticked_today = false }
+  for edit task in @tasks { (task.was_ticked_today, task.was_left) = (false, not task.is_done()) }
+  @up_to_date_on_report.clear()
   @departures.clear()
   still_in = @users(:building)
   @last_out.retain((_, who) => still_in.has(who))
@@ -430,6 +481,9 @@ pub fn Model.screens(self) -> Screens {
     }),
     visits: @visits,
     nights: @nights,
+    leftovers: @in_order()
+      .filter(it => it.was_left)
+      .map(it => (Text(it.job.title), it.doer(), it.progress is :marked(_))),
   }
 }
 

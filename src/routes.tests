@@ -8,6 +8,7 @@ import ./board { Search, Stay }
 import ./chore { Details }
 import ./closing { ShownChore }
 import ./hours { Hours }
+import ./leftovers { Leftover }
 import ./main { play }
 import ./model { Act, Job, Model, Order, Overnight, Place, Screens, Sheet, Who, Word, Work }
 import ./nights { Report }
@@ -26,6 +27,7 @@ type Scene {
   shown: Map<(Who, Job), (Text, Text, Int)> = Map(),
   searches: Map<(Who, Text), Search> = Map(),  // by who was shown it, and whom it's for
   shown_to_manager: List<board.PersonIn> = [],
+  shown_on_report: List<(Text, Text, Leftover)> = [],
 }
 
 fn Scene.new() -> Scene {
@@ -104,7 +106,17 @@ fn Scene.work(self, who: Who, job: Job, work: Work) {
 
 // ## The manager
 
-fn Scene.reload_manager(edit self) { @shown_to_manager = board_of(@manager).people }
+fn Scene.reload_manager(edit self) {
+  @shown_to_manager = board_of(@manager).people
+  @shown_on_report = @leftovers()
+}
+
+// Each comes after its chore's title and id.
+fn Scene.leftovers(self) -> List<(Text, Text, Leftover)> {
+  shown = @manager.send(Server.leftovers.show())
+  chores = @manager.send(Server.setup.areas()).flat_map(plan => plan.chores)
+  chores.filter_map(it => some((Text(it.details.title), it.id, try shown.get(it.id))))
+}
 
 fn Scene.obey(edit self, order: Order) -> Bool { is_accepted(() => @send_order(order)) }
 
@@ -136,7 +148,22 @@ fn Scene.send_order(edit self, order: Order) {
         end_hour: chosen.hour,
       })))
     }
+    :mark(job, is_done) => {
+      @shown_on_report = @leftovers()
+      @mark(job, is_done)
+    }
+    :mark_unseen(job, is_done) => @mark(job, is_done)
   }
+}
+
+fn Scene.mark(self, job: Job, is_done: Bool) {
+  @manager.send(
+    if @shown_on_report.first_where(it => it.0 == job.title) is some((_, id, shown)) {
+      Server.leftovers.set_done(id, shown.night_id, shown.area_id, shown.round, is_done)
+    } else {
+      Server.leftovers.set_done("unseen", "unseen", @id_of(job.place), 0, is_done)
+    }
+  )
 }
 
 fn Scene.check_out(self, who: Who, shown: [board.PersonIn]) {
@@ -170,6 +197,7 @@ fn Scene.screens(self) -> Screens {
     ),
     nights: @manager.send(Server.nights.history()).nights
       .filter_map(row => @manager.send(Server.nights.report(row.id)).map(overnight)),
+    leftovers: @leftovers().map(((title, _, it)) => (title, it.done?.name, it.may_undo)),
   }
 }
 
@@ -271,11 +299,23 @@ fn take_step(edit scene: Scene, edit plain: Model, who: Who, act: Act) {
   expect scene.screens() == plain.screens()
 }
 
+// A long wait moves the clock in jumps, so this stops at the day's end. That would otherwise come
+// some minutes late, and take off someone who was just short of their four hours.
+fn Scene.pause(self, length: Duration) {
+  until = Clock.now() + length
+  if @manager.send(Server.nights.history()).next_report is some(ends) and ends + 1s < until {
+    wait(ends - Clock.now())
+    wait(1s)
+  }
+
+  wait(until - Clock.now())
+}
+
 fn let_happen(edit scene: Scene, edit plain: Model, event: Event) {
   match event {
     :order(order) => expect scene.obey(order) == plain.obey(order)
     :pause(pause) => {
-      wait(1h * pause.hours)
+      scene.pause(1h * pause.hours)
       plain.wait(60 * pause.hours)
     }
     :lull(lull) => {
@@ -297,6 +337,16 @@ test "after any steps, everyone sees just what the model says" (turns: [Turn; 14
   play(() => {
     var scene = Scene(), plain = Model.new()
     for turn in turns { take_turn(edit scene, edit plain, turn) }
+  })
+}
+
+test "someone who enters just after midnight is still working when the day ends" with scenarios {
+  play(() => {
+    var scene = Scene(), plain = Model.new()
+    for lull in [Lull.twenty_five, Lull.five] { let_happen(edit scene, edit plain, :lull(lull)) }
+    take_step(edit scene, edit plain, :ann, :enter(:wood))
+    let_happen(edit scene, edit plain, :pause(:long))
+    expect plain.screens().nights[0].still_working == ["ann"]
   })
 }
 
@@ -347,6 +397,36 @@ test "while people ask and answer, everyone sees just what the model says" (
   })
 }
 
+// Ann leaves every chore undone, and it's then the next evening.
+fn leave_everything_overnight(edit scene: Scene, edit plain: Model) {
+  take_step(edit scene, edit plain, :ann, :enter(:wood))
+  take_step(edit scene, edit plain, :ann, :work(:windows, :pass(:jammed)))
+  take_step(edit scene, edit plain, :ann, :leave(:building))
+  let_happen(edit scene, edit plain, :pause(:long))
+}
+
+// Nor does the manager often mark a chore that's on the report, in an area that's free.
+test "while the manager works from the report, everyone sees just what the model says" (
+  rounds: [([Job; 2], Event, (Who, Act), (Job, Bool)); 4],
+) with scenarios {
+  set_time_limit(10m)
+  play(() => {
+    var scene = Scene(), plain = Model.new()
+    leave_everything_overnight(edit scene, edit plain)
+    for (marked, event, (who, act), (job, is_done)) in rounds {
+      for done in marked {
+        let_happen(edit scene, edit plain, :order(:mark(done, true)))
+      }
+
+      let_happen(edit scene, edit plain, event)
+      take_step(edit scene, edit plain, who, act)
+      let_happen(edit scene, edit plain, :order(:mark_unseen(job, is_done)))
+    }
+
+    let_happen(edit scene, edit plain, :pause(:long))
+  })
+}
+
 type Move = member(Who, Act) | manager(Order) | look
 type Answer = allowed(Bool) | saw(Screens)
 
@@ -365,6 +445,21 @@ test "when everyone acts at once, it's as if they had taken turns" (
     }
 
     race(scene, plain, acts, order)
+  })
+}
+
+test "when the manager marks a chore as others come and work, it's as if they had taken turns" (
+  acts: [[Act; 2]; 3],
+  job: Job,
+  is_done: Bool,
+) with scenarios {
+  set_time_limit(10m)
+  play(() => {
+    var scene = Scene(), plain = Model.new()
+    leave_everything_overnight(edit scene, edit plain)
+    if not is_done { let_happen(edit scene, edit plain, :order(:mark(job, true))) }
+    take_step(edit scene, edit plain, :bo, :enter(:building))
+    race(scene, plain, acts, :mark(job, is_done))
   })
 }
 
@@ -411,7 +506,13 @@ fn race(take scene: Scene, take plain: Model, acts: [[Act; 2]], order: Order) {
   scene.reload_manager()
   plain.reload_manager()
   var racers = Who.all.map(who => acts[Int(who)].map(act => without_reload(who, act)))
-  racers.push([:manager(if order is :check_out(who) { :check_out_unseen(who) } else { order })])
+  racers.push([
+    :manager(match order {
+      :check_out(who) => :check_out_unseen(who)
+      :mark(job, is_done) => :mark_unseen(job, is_done)
+      else => order
+    }),
+  ])
   records = tasks.map_index(racers.size, i => racers[i].map(move => record(scene, move)))
   wait(2s)
   made = concurrency_check.merge(records) + [record(scene, :look)]
