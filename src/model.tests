@@ -31,7 +31,8 @@ pub table Closing | hour: u8 {
   eight           | 8
 }
 
-// What the manager does. Like `work_unseen`, those that are `unseen` don't reload their screen first.
+// What the manager does. Like `work_unseen`, those that are `unseen` don't reload their screen
+// first.
 pub type Order =
   | check_out(Who)
   | check_out_unseen(Who)
@@ -462,7 +463,10 @@ fn Model.end_day(edit self, day: Day, at: Minute) {
     done: @lines(it => it.is_done() and it.was_ticked_today),
   })
 
-  for edit task in @tasks { (task.was_ticked_today, task.was_left) = (false, not task.is_done()) }
+  for edit task in @tasks {
+    (task.was_ticked_today, task.was_left) = (false, not task.is_done())
+  }
+
   @up_to_date_on_report.clear()
   @departures.clear()
   still_in = @users(:building)

@@ -93,7 +93,9 @@ view AreaReport(area: ReportedArea, leftovers: Map<Text, Leftover> = Map()) {
     for chore in area.chores {
       <li class.done-since={leftovers.get(chore.id)?.done is not none}>
         <ChoreText details={chore.details}/>
-        if leftovers.get(chore.id) is some(leftover) { <FollowUp chore={chore} leftover={leftover}/> }
+        if leftovers.get(chore.id) is some(leftover) {
+          <FollowUp chore={chore} leftover={leftover}/>
+        }
         <ChoreStory chore={chore}/>
       </li>
     }
@@ -103,17 +105,31 @@ view AreaReport(area: ReportedArea, leftovers: Map<Text, Leftover> = Map()) {
 // It waits for the server's answer, since someone else may have ticked the chore first.
 view FollowUp(chore: ShownChore, leftover: Leftover) {
   fn set_done(is_done: Bool) {
-    await Server.leftovers.set_done(chore.id, leftover.night_id, leftover.area_id, leftover.round, is_done)
+    await Server.leftovers.set_done(
+      chore.id, leftover.night_id, leftover.area_id, leftover.round, is_done,
+    )
   }
 
   if leftover.done is some(stamp) {
     <div class="since">
       <small class="success">"Done since by {stamp.name}, at " <When at={stamp.at}/></small>
       if leftover.may_undo {
-        <button class="ghost small" aria-label="Undo: {chore.details.title}" on.click={await set_done(false)}>"Undo"</button>
+        <button
+          class="ghost small"
+          aria-label="Undo: {chore.details.title}"
+          on.click={await set_done(false)}
+        >
+          "Undo"
+        </button>
       }
     </div>
   } else {
-    <button class="small" aria-label="Mark as done: {chore.details.title}" on.click={await set_done(true)}>"Mark as done"</button>
+    <button
+      class="small"
+      aria-label="Mark as done: {chore.details.title}"
+      on.click={await set_done(true)}
+    >
+      "Mark as done"
+    </button>
   }
 }

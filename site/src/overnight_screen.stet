@@ -26,7 +26,10 @@ view OvernightScreen(night: Text? = none) at "/overnight" in Shell {
   </hgroup>
   if @chosen is some(report) {
     <div class="with-aside">
-      <NightReport report={report} leftovers={@leftovers.filter((_, it) => it.night_id == report.id)}/>
+      <NightReport
+        report={report}
+        leftovers={@leftovers.filter((_, it) => it.night_id == report.id)}
+      />
       <Habits history={@history}/>
     </div>
     if not @history.nights.is_empty() {
