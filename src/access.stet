@@ -88,14 +88,9 @@ pub fn may_undo_from_report(person: Str, chore: Chore) -> Bool {
   chore.status is :done(ticked) and ticked.by == person
 }
 
-pub fn area_to_mark(
-  db: State,
-  _manager: Staff,
-  tx: Tx,
-  id: Str,
-  chore_id: Str,
-  is_done: Bool,
-) -> Area {
+// This goes by the Tx, since a claim can't tell that a `Staff` is the one who signs the tick.
+pub fn area_to_mark(db: State, tx: Tx, id: Str, chore_id: Str, is_done: Bool) -> Area {
+  if not roles.is_manager(tx.role) { fail calls.forbidden("Only a manager can do that.") }
   marking = found(db.area(id))
   chore = marking.chores[marking.position_of(chore_id)]
   if not is_done {

@@ -250,7 +250,7 @@ pub spec fn shows(shown: ShownChore, chore: Chore) -> Bool {
     and (shown.progress is :done(_)) == (chore.status is :done(_))
 }
 
-spec fn is_open_to(area: Area, chore_id: Str, round: Int, person: Str) -> Bool {
+pub spec fn is_open_to(area: Area, chore_id: Str, round: Int, person: Str) -> Bool {
   duty.is_free_for(area, person)
     and round == area.round
     and any chore in area.chores { chore.id == chore_id }
@@ -262,7 +262,7 @@ spec fn is_ticked_by_another(area: Area, chore_id: Str, person: Str) -> Bool {
   }
 }
 
-spec fn is_undone_for(area: Area, chore_id: Str, mark: Mark) -> Bool {
+pub spec fn is_undone_for(area: Area, chore_id: Str, mark: Mark) -> Bool {
   every chore in area.as_seen_by(mark.by, mark.at).chores {
     chore.id != chore_id or chore.status is not :done(_)
   }

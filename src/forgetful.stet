@@ -53,6 +53,7 @@ pub fn clear_board(edit db: State, edit tx: Tx, forgotten: [Text]) {
   }
 
   claim every id: Text { is_cleared(old db, db, id, forgotten) }
+  claim identical(db.building, (old db).building.next_morning(old db.building, forgotten))
   claim keeps_chores(old db.building, db.building, old tx.user_id)
   claim every id: Text {
     if (old db).areas.row(id) is some(was) {
@@ -60,7 +61,18 @@ pub fn clear_board(edit db: State, edit tx: Tx, forgotten: [Text]) {
     }
   }
 
+  claim keeps_last_out(old db.building, db.building, db.building)
+  claim every id: Text {
+    if (old db).areas.row(id) is some(was) {
+      db.areas.row(id) is some(area) and keeps_last_out(was, area, db.building)
+    }
+  }
+
   claim are_booked_right(old db, db, old db.building)
+  claim every id: Text {
+    (old db).visits.row(id) is none or identical(db.visits.row(id), (old db).visits.row(id))
+  }
+
   claim if (old db).has_valid_ticks() { db.has_valid_ticks() }
 
   clear_areas(edit db, forgotten)
@@ -111,6 +123,11 @@ spec fn keeps_chores(before: Area, after: Area, caller: Str) -> Bool {
   area_rules.is_only_vacated(before, after, caller)
     and area_rules.caller_does_nothing(before, after, caller)
     and area_rules.keeps_others_ticks(before, after, caller)
+}
+
+spec fn keeps_last_out(before: Area, after: Area, building: Area) -> Bool {
+  (after.last_out is none or after.last_out == before.last_out)
+    and day_rules.keeps_owner_who_is_in(building, before, after)
 }
 
 spec fn is_cleared(before: State, after: State, id: Str, forgotten: [Text]) -> Bool {
