@@ -262,7 +262,7 @@ spec fn is_ticked_by_another(area: Area, chore_id: Str, person: Str) -> Bool {
   }
 }
 
-pub spec fn is_undone_for(area: Area, chore_id: Str, mark: Mark) -> Bool {
+spec fn is_undone_for(area: Area, chore_id: Str, mark: Mark) -> Bool {
   every chore in area.as_seen_by(mark.by, mark.at).chores {
     chore.id != chore_id or chore.status is not :done(_)
   }
