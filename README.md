@@ -1,6 +1,6 @@
 # Last One Out
 
-A shared workshop's sign-in board. Members check in and mark the areas that they're using. Anyone who leaves is shown the closing chores of the areas that they were last to use, and ticks them or passes them on with a note. The last one out sees only what remains, and the manager gets a report of what was left overnight. If someone forgot to check out, the others ask "Still here?", and after five minutes with no answer can look for them and take them off the board.
+A shared workshop's sign-in board. Members check in and mark the areas that they're using. Anyone who leaves is shown the closing chores of the areas that they were last to use, and ticks them or passes them on with a note. The last one out sees only what remains, and the manager gets a report of what was left overnight, from which they can mark each chore as done. If someone forgot to check out, the others ask "Still here?", and after five minutes with no answer can look for them and take them off the board.
 
 ## Starting it
 
@@ -17,7 +17,8 @@ These are proved of every change that the server can make, and are checked on ea
 - Entering an area makes its chores due again, and starts a new round.
 - Nobody leaves an area or the building, by finishing there, checking out, saying that they've gone or being taken off on a question, with an hour-old tick of theirs standing in it.
 - Someone who is checked out never undoes another's tick, except by coming in, or as a manager who removes its chore or area.
-- Nobody ticks, unticks or passes on a chore in an area that someone else is using, in another's name, or before they've been let in. Asking that person changes nothing there, and the one exception is that their hour-old ticks fall due as they're taken off. Nobody writes another's note, and it stays until its chore is removed, or someone enters once it's done.
+- Nobody ticks, unticks or passes on a chore in an area that someone else is using, in another's name, or before they've been let in. Asking that person changes nothing there, and the one exception is that their hour-old ticks fall due in a change that takes someone off on a question. Nobody writes another's note, and it stays until its chore is removed, or someone enters once it's done.
+- A change that books a visit as a manager's check-out changes no chore, so that person's ticks stand.
 - Whoever leaves an area or the building empty is recorded as its last one out, unless they say that they'd already gone, and nobody else is. That stays until someone enters, a day ends after they've gone, or the area is removed. A visit is booked as “last one out” exactly when the board says so.
 - People leave the board one at a time, and each gets exactly one visit in the book. The end of a day is the exception, where the number of visits is only checked. A visit says “taken off” or “gone home” only if that could be how it ended, names whoever took them off, and is kept for the day's report.
 - Only someone who has been let in goes on the board, and only by their own hand. Only they or a manager can take them off it, or the end of the day if they've entered nowhere for four hours, and haven't finished in an area, worked on a chore, asked, answered or taken anyone off for one. That the last three are counted there is only tested. Any other member can take them off only while checked in, and on a question that has been open for five minutes unanswered, and under 30.
@@ -37,18 +38,21 @@ These are proved of particular calls, so they wouldn't cover a new one:
 - The leaving screen is sent every undone chore that falls to the person, which for the last one out is every one that remains. Nobody is given as theirs a chore that doesn't fall to them, or that another has done. There and on an area's screen, their own hour-old tick in an area that they're still using counts as undone. The notes and names that go with a chore, and whether its checkbox is offered, are only tested.
 - Of a free area's undone chores, others who are in are offered just those that were passed on, or whose owner has gone. Gathering those into the reply is only tested.
 - The report that's saved has the day's date, its last one out, those who were taken off or said that they'd gone, and every undone chore of every area, even one that's still in use. A manager who asks for it by its id is sent all of those chores. Finding the latest report, sending those people with the areas that they had marked, the chores that were done, which areas it shows as in use, and the figures are only tested.
+- Only a manager marks a chore from a report, and only one that the latest report has as undone. That's accepted exactly when the chore still exists, the round is current and nobody else is using its area, whether or not they're checked in. The chore is then ticked, in their name and at that time unless a tick already stood, and another's tick is never replaced. On the same terms they can undo their own tick, and no other, which makes the chore due.
+- Marking or undoing changes nothing in any area but that chore's status, so it puts nobody on the board and leaves the notes. It books no visit, opens no day, and changes no report. Finding the latest report, which chores get a button, and "Done since" are only tested.
 - Someone who hasn't been let in gets the same reply from the board, the chores, their question and the visits, whatever is saved. A member's book has only their own visits. The board and the chores don't depend on past visits or reports (src/privacy.stet). Apart from a manager's board, they don't depend on the saved times at which people last used the board either, apart from those of a question and its answer. Nor do they depend on who asked someone else, or who took someone else off. Each area also keeps when its users entered, and that a member isn't sent that is only tested. That no other call gives anything away is only tested.
 
 ## What's only tested
-Everything else is, including setup, accounts, that no two people get one name, mail, the warning about locking up, and what's on the board. Finding those who forgot is proved, but that they're then checked out and have a visit booked is only tested. The job that ends a day checks, each time that it runs, that the day is due and that it isn't acting for one of the people that it checks out.
-- src/routes.tests compares the server with a plain model (src/model.tests) on generated steps. Those include questions and their answers, days passing, restarts, out-of-date screens, and the manager's check-outs and changes of setup. It also has everyone act at once, and looks for an order that explains what they saw.
+Everything else is, including setup, accounts, that no two people get one name, mail, the warnings that you may be the last, and what's on the board. Finding those who forgot is proved, but that they're then checked out and have a visit booked is only tested. The job that ends a day checks, each time that it runs, that the day is due and that it isn't acting for one of the people that it checks out.
+- src/routes.tests compares the server with a plain model (src/model.tests) on generated steps. Those include questions and their answers, days passing, restarts, out-of-date screens, and the manager's check-outs, marking and changes of setup. It also has everyone act at once, and looks for an order that explains what they saw.
 - src/questions.tests, src/departures.tests and src/question_mail.tests go through an evening when someone forgot, on the page too, and with mail down.
+- src/leftovers.tests goes through the morning after, on the page too.
 - src/names.tests tries renamings, invitations and lettings in, on generated steps and all at once.
 - src/state.tests breaks each rule on purpose, and src/access.tests looks for leaks through every route.
 - Other tests lose replies, and crash the server or its disk during a check-out and at the end of a day. They try a sample of the possible orders and faults.
 
 ## Reading the code
-Start with src/area.stet, which is what happens in one area, and src/duty.stet, which says whose job a chore is. src/questions.stet and src/departures.stet are how members settle that someone has gone home. src/state.stet has the saved data and its rules, with the details in src/area_rules.stet, src/day_rules.stet and src/question_rules.stet, and src/access.stet says who may see and do what. The screens are in site/src/.
+Start with src/area.stet, which is what happens in one area, and src/duty.stet, which says whose job a chore is. src/questions.stet and src/departures.stet are how members settle that someone has gone home, and src/leftovers.stet is how a manager marks chores from the report. src/state.stet has the saved data and its rules, with the details in src/area_rules.stet, src/day_rules.stet and src/question_rules.stet, and src/access.stet says who may see and do what. The screens are in site/src/.
 
 The page uses Stet's look, data tables, sortable lists, dialogs, menus, toasts, combobox, avatars and icons. It leaves out tabs, since each screen has its own address; tooltips, since it's mostly used by touch; and relative times, since a sign-in board gives the time of day.
 
