@@ -8,39 +8,72 @@ A shared workshop's sign-in board. Members check in and mark the areas that they
 
 That needs Node 22.15 or later. Open http://127.0.0.1:8081, and sign in with those details as the manager. Under Setup, add your areas or load the sample workshop, and set the time zone. Others create an account, with a code that `stet run` prints in place of mailing it, and you let them in under People. Any manager can demote or disable any other.
 
-To check it, run `stet prove --thorough` and `stet test --thorough --scripts`. NOTES.md has the rules and the open questions.
+To check it, run `stet prove --thorough` and `stet test --thorough --scripts`. NOTES.md has the rules and the open questions, and REVIEWS.md has what reviews have found.
 
 ## What's proved
-The proofs trust Stet's store and its sign-in. They don't rule out a panic, which saves nothing, and they stop at the server's reply, so the whole page is only tested.
+The proofs trust Stet's store and its sign-in. They don't rule out a panic, which saves nothing. They stop at the server's reply, so the whole page is only tested. They also go by accounts, so the names, times and notes that are sent with a chore, a question or a report are only tested. A name that's shown, even in an old report, changes if its owner changes it.
 
-These are proved of every change that the server can make, and are checked on each one too (`State.rules` in src/state.stet):
-- Entering an area makes its chores due again, and starts a new round.
-- Nobody leaves an area or the building, by finishing there, checking out, saying that they've gone or being taken off on a question, with an hour-old tick of theirs standing in it.
+A chore *falls to* the last person to use its area, and to the last one out, as long as nobody else is using that area. An *old tick* is one that was made at least an hour ago. The whole building counts as an area.
+
+### Of every change that the server can make
+These are checked on each change too (`State.rules` in src/state.stet).
+
+Chores:
+- Entering an area makes its chores due again.
+- Nobody leaves an old tick of theirs standing in an area when they finish there, check out, say that they've gone or are taken off on a question. It does stand if a manager checks them out, which changes no chore. The rule doesn't cover the end of the day either.
+- Nobody ticks, unticks or passes on a chore in an area that someone else is using, even if that person has been asked "Still here?". Taking them off may make their old ticks due.
+- Only someone who has been let in works on chores, and only in their own name.
 - Someone who is checked out never undoes another's tick, except by coming in, or as a manager who removes its chore or area.
-- Nobody ticks, unticks or passes on a chore in an area that someone else is using, in another's name, or before they've been let in. Asking that person changes nothing there, and the one exception is that their hour-old ticks fall due in a change that takes someone off on a question. Nobody writes another's note, and it stays until its chore is removed, or someone enters once it's done.
-- A change that books a visit as a manager's check-out changes no chore, so that person's ticks stand.
-- Whoever leaves an area or the building empty is recorded as its last one out, unless they say that they'd already gone, and nobody else is. That stays until someone enters, a day ends after they've gone, or the area is removed. A visit is booked as “last one out” exactly when the board says so.
-- People leave the board one at a time, and each gets exactly one visit in the book. The end of a day is the exception, where the number of visits is only checked. A visit says “taken off” or “gone home” only if that could be how it ended, names whoever took them off, and is kept for the day's report.
-- Only someone who has been let in goes on the board, and only by their own hand. Only they or a manager can take them off it, or the end of the day if they've entered nowhere for four hours, and haven't finished in an area, worked on a chore, asked, answered or taken anyone off for one. That the last three are counted there is only tested. Any other member can take them off only while checked in, and on a question that has been open for five minutes unanswered, and under 30.
-- A question is only asked by a member who is checked in, of someone else who is. An open one is never restarted, and nobody is asked within ten minutes of answering. Only its own person answers it, and whoever enters or leaves anywhere, changes a chore, opens a question or takes someone off is left with no open question.
-- Nobody is in an area without being checked in, a day is open whenever someone is in, and no tick stands in an area that another is using. Data that another release saved is checked for all three at the start.
-- A day stays open until its time has come, and one that ends gets exactly one report. That it ends at the right time, and that a new hour doesn't report a date twice, are only tested.
-- Only a manager changes the areas, the chores, the settings or another's name, and an area isn't removed while it's in use.
-- A past visit or report is never changed. These rules go by accounts, so the name that's shown beside a tick, a visit or a report changes if its owner changes it.
+- Nobody writes or changes another's note. It stays until its chore is removed, or someone enters the area once the chore is done.
 
-These are proved of particular calls, so they wouldn't cover a new one:
-- A member can always check in, enter an area that exists, or finish in one without being checked out, and can check out whenever they're in. A check-out answers “last” exactly when nobody else was in, and the board and the visit that it books say the same.
-- A member who is checked in can always ask anyone else who is in and hasn't just answered, singly or all at once, and each then has an open question. Someone is sent an asker exactly when they have one.
-- A member who is on the board can always say that they're still here, which changes no area or chore, and they then can't be taken off without a new question. They can always say that they've gone.
-- Saying that you've gone, or being taken off, takes just that person out of the building and every area, and changes no record of who was last. Taking off goes by the very question that was confirmed, even for a manager. That it's accepted once the five minutes are up is only tested.
-- Finishing in an area makes just your own hour-old ticks there due. That checking out undoes no more than that is only tested.
-- A member's tick or untick is accepted and takes effect exactly when the chore exists, the round is current, nobody else is using the area, and they're checked in or the chore falls to them. To untick another's, they have to be checked in. A chore that they're shown as undone gets a new tick, with its own time. It can be passed on by just those that it falls to, and the pass is saved with its note.
-- The leaving screen is sent every undone chore that falls to the person, which for the last one out is every one that remains. Nobody is given as theirs a chore that doesn't fall to them, or that another has done. There and on an area's screen, their own hour-old tick in an area that they're still using counts as undone. The notes and names that go with a chore, and whether its checkbox is offered, are only tested.
-- Of a free area's undone chores, others who are in are offered just those that were passed on, or whose owner has gone. Gathering those into the reply is only tested.
-- The report that's saved has the day's date, its last one out, those who were taken off or said that they'd gone, and every undone chore of every area, even one that's still in use. A manager who asks for it by its id is sent all of those chores. Finding the latest report, sending those people with the areas that they had marked, the chores that were done, which areas it shows as in use, and the figures are only tested.
-- Only a manager marks a chore from a report, and only one that the latest report has as undone. That's accepted exactly when the chore still exists, the round is current and nobody else is using its area, whether or not they're checked in. The chore is then ticked, in their name and at that time unless a tick already stood, and another's tick is never replaced. On the same terms they can undo their own tick, and no other, which makes the chore due.
-- Marking or undoing changes nothing in any area but that chore's status, so it puts nobody on the board and leaves the notes. It books no visit, opens no day, and changes no report. Finding the latest report, which chores get a button, and "Done since" are only tested.
-- Someone who hasn't been let in gets the same reply from the board, the chores, their question and the visits, whatever is saved. A member's book has only their own visits. The board and the chores don't depend on past visits or reports (src/privacy.stet). Apart from a manager's board, they don't depend on the saved times at which people last used the board either, apart from those of a question and its answer. Nor do they depend on who asked someone else, or who took someone else off. Each area also keeps when its users entered, and that a member isn't sent that is only tested. That no other call gives anything away is only tested.
+The board:
+- Only someone who has been let in goes on the board, and only by their own hand.
+- Whoever empties an area by finishing there or checking out is recorded as its last one out, and nobody else is. That stays until someone enters, a day ends after they've gone, or the area is removed.
+- You or a manager can take you off the board. Another member can only while they're checked in, and once you've left a question unanswered for between 5 and 30 minutes.
+- The end of the day can take you off only if you've entered no area for four hours, and haven't finished in one or worked on a chore for one hour. That asking, answering and taking someone off keep you on the board too is only tested.
+- Only a member who is checked in asks "Still here?", and only of someone else who is. An open question is never restarted, and nobody is asked within ten minutes of answering.
+- Only you can answer your question. You're left with none open whenever you enter or leave an area, work on a chore, open a question or take someone off.
+- Nobody is in an area without being checked in, no tick stands in an area that another is using, and a day is open whenever someone is in. Data from another release is checked for all three at the start.
+
+Visits, reports and setup:
+- People leave the board one at a time, and each gets exactly one visit in the book. At the end of a day several may leave at once, and the number of their visits is checked but not proved.
+- A visit says "last one out" exactly when the board does. It says "taken off" or "gone home" only if that could be how it ended, and then it's kept for the day's report, with whoever took them off.
+- A day stays open until its end, which a manager can move, and a day that ends gets exactly one report. That it ends at the right time, and that a new hour doesn't report a date twice, are only tested.
+- A past visit or report is never changed.
+- Only a manager changes the areas, the chores, the settings or another's name, and an area isn't removed while it's in use.
+
+### Of particular calls
+These wouldn't cover a new call.
+
+Coming and going:
+- A member can always check in, enter an area, or finish in any but the building, which doesn't check them out. They can check out whenever they're in.
+- A check-out answers "last" exactly when nobody else was in, and the board and the visit say the same.
+- A member who is in can always ask anyone else who is in and hasn't just answered, singly or all at once. Each then has an open question, and you're told that you're being asked exactly when you have one.
+- A member who is in can always say that they're still here. That changes no area or chore, and it then takes a new question, or a manager, for anyone to take them off.
+- A member who is in can always say that they've gone. That, or being taken off, takes just that person out of every area, and changes no record of who was last.
+- Taking someone off on a question goes by the very question that was confirmed, even for a manager. That it's accepted once the five minutes are up is only tested.
+- Finishing in an area makes just your own old ticks there due. That the other ways of leaving undo no more than that is only tested.
+
+Closing up:
+- A member's tick or untick takes effect exactly when the chore exists, nobody else is using the area, nobody has entered it since their screen showed it, and they're checked in or the chore falls to them. To untick another's, they have to be checked in.
+- Ticking a chore that you're shown as undone saves a new tick, with your name and the time. That the first of two members to tick keeps the credit is only tested.
+- A chore can be passed on by just those that it falls to, and the pass is saved with its note.
+- The leaving screen is sent every undone chore that falls to you, which for the last one out is every one that remains. None is given as yours that doesn't fall to you, or that another has done.
+- There and on an area's screen, your own old tick in an area that you're still using counts as undone. Which chores get a working checkbox is only tested.
+- Of the undone chores in a free area that isn't theirs, people who are in are offered just those that were passed on, or whose last user has gone. Gathering those into the reply is only tested.
+
+The overnight report:
+- The saved report has the day's date, its last one out, those who were taken off or said that they'd gone, and every undone chore of every area, even one that's still in use. Any tick that stands counts as done there, even an old one by someone who never checked out.
+- A manager who opens a report from the list is sent all of its undone chores. The rest of what they're sent is only tested, and so is finding the latest report, here and for marking.
+- Only a manager marks a chore from a report, and only one that the latest report has as undone. They needn't be checked in. It's accepted exactly when the chore still exists, nobody else is using its area, and nobody has entered it since their screen showed it.
+- The chore is then ticked, in their name and at that time unless a tick already stood. Another's tick is never replaced. On the same terms they can undo their own tick, and no other, which makes the chore due.
+- Marking or undoing changes nothing in any area but that chore's status, so it puts nobody on the board and leaves the notes. It books no visit, opens no day, and changes no report. Which chores get a button or "Done since" is only tested.
+
+Privacy (src/privacy.stet and src/visits.stet):
+- Someone who hasn't been let in learns nothing from the board, the chores, their question or the visits.
+- A member's book has only their own visits, and the board and the chores give away nothing from past visits or reports.
+- The board and the chores don't give away who asked someone else, or who took someone else off. Only a manager's board gives away the saved time at which each person last used it, though everyone sees when people arrived, ticked, were asked and answered.
+- That a member isn't sent when others entered an area inside the building, and that no other call gives anything away, are only tested.
 
 ## What's only tested
 Everything else is, including setup, accounts, that no two people get one name, mail, the warnings that you may be the last, and what's on the board. Finding those who forgot is proved, but that they're then checked out and have a visit booked is only tested. The job that ends a day checks, each time that it runs, that the day is due and that it isn't acting for one of the people that it checks out.
