@@ -37,3 +37,28 @@ NOTES.md or README.md allows each of these, or leaves it open. I saw each one ha
 5. **Should a report keep the names that people had that night?** If Ann and Bo swap names, by way of a third, Monday's report says that "bo" was last out and wrote Ann's note.
 6. **Should a report remember that a chore was done since?** The manager marks "Compressor off" at 8 AM, and Bo uses Metal shop at 10. Monday's report offers "Mark as done" again, under "Last used by ann", with no sign that it was done or that Bo has been in.
 7. **Should a visit show the date that it ended?** One from 1 AM on Tuesday to 2 AM on Wednesday is listed as "Mar 2, 2027, 1:00 AM" to "2:00 AM".
+
+## 2027-01-08, a second review, at 55fea9a
+
+The code is the same as above, so those three bugs stand. I read the server and the page, and tried what that review doesn't list:
+- **The built program, in Chromium, on the real clock and with a mail relay:** inviting and joining; asking, restarting and taking off, with both mails; a day's end with screens open; double clicks and taps; dragging a chore; legacy zone names; dark mode and small screens; and a relay that defers or refuses one address.
+- **Upgrades:** data from the releases at 0463607 and f414e9b, with someone checked in and their tab open, through to that night's report.
+- **Load and restarts:** 1,500 people and 12,000 visits, and 40 starts after the day's end was due, each racing a check-in.
+- **Scenes:** a note half typed over a reload; an offline leaving screen; a late tick before a check-out; an invited person who joins, or is invited again after a week; a manager demoted or disabled with the report open; 28 nights in the tables; and a clock that jumps.
+- **The day's end** on each day of 2027, in all 598 zones, at each hour from midnight to 3 AM.
+
+### One small bug
+
+**4. Two areas can have a name that reads the same, by a doubled space.**
+- Input: with the sample workshop loaded, the manager types "Wood  shop", with two spaces, into "New area", and presses "Add area".
+- Right answer: "There's already an area called “Wood shop”.", as for "wood shop " with a space at the end. NOTES.md says that two areas can't share a name, and the page shows these two alike.
+- What it did: it added the area. The board then has two tiles called "Wood shop". When Ann marked one and Bo the other, "Who's in" had both in "Wood shop", and Ann's leaving screen told her to switch off its dust extractor. A no-break space in place of the space is accepted too, and so is a trailing U+200B.
+
+### For the owner to decide
+NOTES.md allows each of these, or leaves it open. I saw each one happen. The examples use `small_workshop`, as above.
+
+8. **Should the report name someone whom a manager checked out?** Ann enters Metal shop at 2 PM and goes home. Bo leaves at 9 PM, and a manager then checks Ann out. The report has "Compressor off" undone, with no "Last used by", and doesn't mention Ann at all. It would have named her if she'd been left on the board, or taken off on a question.
+9. **Should undoing a tick bring back the pass that it covered?** Ann passes on "Compressor off" with the note "Valve stuck", and stays in the building. Bo ticks it by mistake under "Have a minute?", and unticks it. It vanishes from his screen, and is back on Ann's list as if she hadn't passed it on. NOTES.md says this only of a manager's undo from the report.
+10. **Should a manager be able to end a day that a wrong clock opened?** The server's clock is ten days fast while Ann checks in and out, and is then put right. Bo comes in, and forgets to check out. Five nights later there's no report and he's still on the board, since the day is to end on March 12. Changing the hour or the zone doesn't help.
+11. **Should the five minutes wait for the mail?** This adds to question 4, but needs no outage. If the relay defers Ann's "Still here?" mail just once, with a 451, it's next tried five minutes later, which is when Bo may take her off. If the relay refuses her address, she gets none. Bo is told of neither.
+12. **Should disabling a manager withdraw their invitations?** Di invites Ed as a manager, and is then disabled. Ed's link still works, and he becomes a manager.
