@@ -22,6 +22,7 @@
 16. A manager's check-out of someone changes no chore, so that person's ticks stand, even if they had an open question.
 17. Only a manager marks a chore from a report, and the tick is in their own name. They undo only their own ticks there.
 18. Marking puts nobody on the board, books no visit, and changes no other chore. The report goes on listing and counting what was left that night, with its notes.
+19. Every link that a person is shown leads where it says. Someone who is waiting is told so at any screen that's for members.
 
 Who may see and do what:
 

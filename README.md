@@ -81,6 +81,7 @@ Everything else is, including setup, accounts, that no two people get one name, 
 - src/questions.tests, src/departures.tests and src/question_mail.tests go through an evening when someone forgot, on the page too, and with mail down.
 - src/leftovers.tests goes through the morning after, on the page too.
 - src/names.tests tries renamings, invitations and lettings in, on generated steps and all at once.
+- src/links.tests presses every link, as a visitor, a newcomer, a member and a manager.
 - src/state.tests breaks each rule on purpose, and src/access.tests looks for leaks through every route.
 - Other tests lose replies, and crash the server or its disk during a check-out and at the end of a day. They try a sample of the possible orders and faults.
 

@@ -49,12 +49,12 @@ pub view Shell(children: view()) in Layout {
     <header>
       <a class="brand" href="/"><Icon name={icons.lamp_ceiling}/>"Last One Out"</a>
       <nav>
-        <NavLink section="" label="Board" icon={icons.layout_grid}/>
-        <NavLink section="visits" label="Visits" icon={icons.book_open}/>
+        <NavLink to="/" label="Board" icon={icons.layout_grid}/>
+        <NavLink to="/visits" label="Visits" icon={icons.book_open}/>
         if @me.role is :manager {
-          <NavLink section="overnight" label="Overnight" icon={icons.moon}/>
-          <NavLink section="setup" label="Setup" icon={icons.wrench}/>
-          <NavLink section="people" label="People" icon={icons.users}/>
+          <NavLink to="/overnight" label="Overnight" icon={icons.moon}/>
+          <NavLink to="/setup" label="Setup" icon={icons.wrench}/>
+          <NavLink to="/people" label="People" icon={icons.users}/>
         }
       </nav>
       <div class="row">
@@ -74,10 +74,10 @@ pub view Shell(children: view()) in Layout {
   <toasts.ToastList/>
 }
 
-view NavLink(section: Str, label: Str, icon: icons.Drawing) {
-  live is_current = (router.segments().first() else "") == section
+view NavLink(to: Href, label: Str, icon: icons.Drawing) {
+  live is_current = "/{router.segments().first() else ""}" == "{to}"
 
-  <a href="/{section}" aria-current={if @is_current { "page" }}>
+  <a href={to} aria-current={if @is_current { "page" }}>
     <Icon name={icon}/>{label}
   </a>
 }
