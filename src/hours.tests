@@ -1,12 +1,14 @@
 import test_tabs
 import time
-import server/scenarios { TestClient, wait }
+import server/scenarios { TestClient, kill, start, wait }
 import ./account { sign_in_by_form, signed_in }
 import ./main { play }
+import ./people { member }
 import ./presence
 import ./nights
 import ./setup
 import ./closing
+import ./visits
 
 with scenarios
 
@@ -106,6 +108,65 @@ test "setting the zone on the morning after doesn't lose the night's report" {
     wait(1m)
     rows = manager.send(Server.nights.history()).nights
     expect rows.map(night => "{night.date}: {night.undone}") == ["2027-03-01: 4"]
+  })
+}
+
+fn latest_report(manager: TestClient) -> nights.Report {
+  manager.send(Server.nights.report(none)) else panic("someone was in")
+}
+
+test "setting the zone in the afternoon leaves someone at their machine until the next night"
+    with test_tabs {
+  play(() => {
+    (shop, ann, bo, cy) = (setup.small_workshop(), member("ann"), member("bo"), member("cy"))
+    wait(19h + 30m)  // It's 8:30 PM on Monday in Los Angeles.
+    bo.send(Server.presence.check_in())
+    presence.go_home(bo)
+    wait(13h)
+    ann.send(Server.presence.enter(shop.metal))
+    wait(5h)
+    set_hours(shop.manager, 4, "America/Los_Angeles")
+    wait(2s)
+    monday = latest_report(shop.manager)
+    expect "{monday.date}" == "2027-03-01" and monday.is_final
+    expect monday.still_working == ["ann"] and monday.forgotten.is_empty()
+    expect presence.board_of(cy).areas[1].users == ["ann"]
+    expect ann.send(Server.visits.latest()).rows.is_empty()
+
+    cy.send(Server.presence.check_in())
+    expect not cy.send(Server.closing.leaving()).is_last
+    expect not cy.open_tab("/leaving").screen().contains("Compressor off")
+    expect not presence.go_home(cy)
+    wait(13h + 20m)
+    expect presence.who_is_in(cy) == ["ann"]
+    wait(20m)  // It's 4:10 AM on Wednesday.
+    tuesday = latest_report(shop.manager)
+    expect "{tuesday.date}" == "2027-03-02" and tuesday.forgotten == ["ann"]
+    expect presence.who_is_in(cy).is_empty()
+  })
+}
+
+test "an hour that has passed ends the day, but not the visit of someone at their machine" {
+  play(() => {
+    (shop, ann) = (setup.small_workshop(), member("ann"))
+    set_hours(shop.manager, 8)
+    wait(16h)  // It's 1 AM on Tuesday.
+    ann.send(Server.presence.enter(shop.metal))
+    wait(5h)
+    set_hours(shop.manager, 2)
+    wait(each(0s, 2s))
+    kill()
+    start([])
+    wait(2s)
+    monday = latest_report(shop.manager)
+    expect "{monday.date}" == "2027-03-01" and monday.is_final and monday.still_working == ["ann"]
+    expect presence.board_of(ann).areas[1].users == ["ann"]
+
+    wait(1h)
+    expect presence.go_home(ann)
+    [visit] = ann.send(Server.visits.latest()).rows else panic("she made one visit")
+    expect "{visit.arrived}".starts_with("2027-03-02T01:00") and visit.ending is :last_out
+    expect visit.left is some(left) and "{left}".starts_with("2027-03-02T07:00")
   })
 }
 
