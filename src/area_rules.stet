@@ -144,6 +144,10 @@ pub fn is_one_way(before: Area, after: Area) -> Bool {
     or before.users.all((id, _) => after.users.has(id))
 }
 
+pub fn nobody_leaves(before: Area, after: Area, _caller: Str) -> Bool {
+  before.users.all((id, _) => after.users.has(id))
+}
+
 pub fn only_caller_leaves(before: Area, after: Area, caller: Str) -> Bool {
   before.users.all((id, _) => after.users.has(id) or id == caller)
 }

@@ -19,6 +19,17 @@ pub fn keeps_day_open(before: State, after: State, now: Moment, is_manager: Bool
   day == was or (is_manager and now < was.ends and day.began == was.began)
 }
 
+// If the end of a day is moved, the day is saved as cut short exactly when that ends it at once.
+pub fn says_if_cut_short(before: State, after: State, now: Moment) -> Bool {
+  was = before.open_days.get(today) else return true
+  day = after.open_days.get(today) else return true
+  day == was or day.is_cut_short == (day.ends <= now)
+}
+
+pub fn is_cut_short(db: State) -> Bool {
+  db.open_days.get(today) is some(day) and day.is_cut_short
+}
+
 // Nobody goes from this area who has entered it, or anywhere else, in the last four hours, or who
 // has done anything in the last one.
 pub fn only_idle_leave(db: State, before: Area, after: Area, now: Moment) -> Bool {

@@ -386,7 +386,7 @@ pub fn Model.obey(edit self, order: Order) -> Bool {
       @end_hour = closing.hour
       day = copy @day else return true
       if @day_of(@now) > max(day.number, @day_of(day.began)) {
-        @end_day(day, @now)
+        @end_day(day, forgotten: [])
       } else {
         @day = Day { ..day, number: @day_of(@now) }
       }
@@ -437,7 +437,10 @@ fn Model.day_of(self, time: Minute) -> Int {
 pub fn Model.wait(edit self, minutes: Int) {
   for _ in 0..minutes {
     @now += 1
-    if copy @day is some(day) and @day_of(@now) > day.number { @end_day(day, @now - 1) }
+    if copy @day is some(day) and @day_of(@now) > day.number {
+      last_minute = @now - 1
+      @end_day(day, forgotten: @users(:building).filter(who => not @seems_present(who, last_minute)))
+    }
   }
 
   now = @now
@@ -448,9 +451,7 @@ fn Model.seems_present(self, who: Who, at: Minute) -> Bool {
   at - @last_entered[who] < 4 * hour or at - @last_acted[who] < hour
 }
 
-// `at` is the last minute in which people could act.
-fn Model.end_day(edit self, day: Day, at: Minute) {
-  forgotten = @users(:building).filter(who => not @seems_present(who, at))
+fn Model.end_day(edit self, day: Day, forgotten: List<Who>) {
   for who in forgotten { @take_off(who, "forgot") }
   @nights.insert(0, Overnight {
     day: day.number,

@@ -10,7 +10,9 @@ import ./closing { ShownChore }
 import ./hours { Hours }
 import ./leftovers { Leftover }
 import ./main { play }
-import ./model { Act, Job, Model, Order, Overnight, Place, Screens, Sheet, Who, Word, Work }
+import ./model {
+  Act, Closing, Job, Model, Order, Overnight, Place, Screens, Sheet, Who, Word, Work,
+}
 import ./nights { Report }
 import ./people { invited }
 import ./presence { board_of, go_home }
@@ -393,6 +395,30 @@ test "while people ask and answer, everyone sees just what the model says" (
     }
 
     let_happen(edit scene, edit plain, event)
+    let_happen(edit scene, edit plain, :pause(:long))
+  })
+}
+
+// Nor do new hours often end a day on people who have been idle for long.
+test "while the hours change in the night, everyone sees just what the model says" (
+  using: [Place; 3],
+  rounds: [(Closing, (Who, Act), Pause); 3],
+) with scenarios {
+  set_time_limit(10m)
+  play(() => {
+    var scene = Scene(), plain = Model.new()
+    let_happen(edit scene, edit plain, :order(:end_day_at(:eight)))
+    for who in Who.all {
+      take_step(edit scene, edit plain, who, :enter(using[Int(who)]))
+    }
+
+    for _ in 0..2 { let_happen(edit scene, edit plain, :pause(:medium)) }
+    for (chosen, (who, act), pause) in rounds {
+      let_happen(edit scene, edit plain, :order(:end_day_at(chosen)))
+      take_step(edit scene, edit plain, who, act)
+      let_happen(edit scene, edit plain, :pause(pause))
+    }
+
     let_happen(edit scene, edit plain, :pause(:long))
   })
 }

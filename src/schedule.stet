@@ -13,7 +13,12 @@ pub data Schedule {
 }
 
 // A day that someone has come in on, and that hasn't been reported yet.
-pub data OpenDay { date: time.Date, began: Moment, ends: Moment }
+pub data OpenDay {
+  date: time.Date,
+  began: Moment,
+  ends: Moment,
+  is_cut_short: Bool = false,  // New hours have ended it at once.
+}
 
 // Returns the day that `now` falls in.
 pub fn Schedule.day_at(self, now: Moment) -> OpenDay {

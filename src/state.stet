@@ -244,6 +244,14 @@ pub State is saved_state.Stored {
     )
     proved require kept_leaving
 
+    kept_cut_short = tx.keeps_rule(
+      "a day that ends at once because of new hours takes nobody off the board",
+      day_rules.says_if_cut_short(before, after, tx.now)
+        and (not (ends_day and day_rules.is_cut_short(before))
+          or in_every_area(before, after, caller, area_rules.nobody_leaves)),
+    )
+    proved require kept_cut_short
+
     keeps_owners = in_every_kept_area(
       before,
       after,

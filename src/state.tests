@@ -237,6 +237,35 @@ test "the end of the day can't take off someone who is still working" {
     .contains("off the board")
 }
 
+fn broken_by_ending_at_once(is_cut_short: Bool) -> Text {
+  broken_rule("bo", :manager, closing_time - 1h, current => {
+    _ = current.open_days.update(today, day => {
+      (day.ends, day.is_cut_short) = (closing_time - 1h, is_cut_short)
+    })
+  })
+}
+
+test "a day is saved as cut short exactly when new hours end it at once" {
+  expect broken_by_ending_at_once(is_cut_short: true) == ""
+  expect broken_by_ending_at_once(is_cut_short: false).contains("new hours")
+  expect broken_rule("bo", :manager, current => {
+    _ = current.open_days.update(today, day => { day.is_cut_short = true })
+  }).contains("new hours")
+}
+
+test "a day that's cut short takes nobody out of an area, however idle they are" {
+  var before = sample_state()
+  _ = before.open_days.update(today, day => { day.is_cut_short = true })
+  takes_ann_out = each(false, true)
+  broken = broken_from(before, "", :waiting, closing_time, current => {
+    var tx = saved_state.fake_tx("", closing_time)
+    days.end(edit current, edit tx, today)
+    if takes_ann_out { _ = current.areas.update("wood", wood => wood.forget("ann")) }
+  })
+
+  expect if takes_ann_out { broken.contains("new hours") } else { broken == "" }
+}
+
 test "the end of the day can't take an area from someone who is still in" {
   takes_kiln = broken_by_ending(current => {
     _ = current.areas.update("kiln", kiln => { kiln.last_out = none })
