@@ -23,6 +23,7 @@
 17. Only a manager marks a chore from a report, and the tick is in their own name. They undo only their own ticks there.
 18. Marking puts nobody on the board, books no visit, and changes no other chore. The report goes on listing and counting what was left that night, with its notes.
 19. Every link that a person is shown leads where it says. Someone who is waiting is told so at any screen that's for members.
+20. A day that ends at once because of new hours takes nobody off the board, or out of an area.
 
 Who may see and do what:
 
@@ -75,4 +76,4 @@ Who may see and do what:
 - Marking doesn't give a day a report. If the day gets one, it lists the chore as done that day, even if it was marked before anyone came in.
 - "Often left" has up to five chores that are in more than one of the latest 30 reports. The screens list the latest 366 reports and 1,000 visits, though all are kept.
 - The day ends by the workshop's time zone, which starts as UTC. Times are shown in the device's.
-- New hours apply to the day that's under way. If its night has already passed by them, it ends at once. A later hour doesn't bring back a day that has ended, but a change of time zone may give a date two reports.
+- New hours apply to the day that's under way. If its night has already passed by them, it ends at once, and its report lists everyone on the board as still checked in. The next ordinary end of a day treats them as usual, however soon it comes. A later hour doesn't bring back a day that has ended, but a change of time zone may give a date two reports.

@@ -31,6 +31,7 @@ The board:
 - Whoever empties an area by finishing there or checking out is recorded as its last one out, and nobody else is. That stays until someone enters, a day ends after they've gone, or the area is removed.
 - You or a manager can take you off the board. Another member can only while they're checked in, and once you've left a question unanswered for between 5 and 30 minutes.
 - The end of the day can take you off only if you've entered no area for four hours, and haven't finished in one or worked on a chore for one hour. That asking, answering and taking someone off keep you on the board too is only tested.
+- A day that ends at once because of new hours takes nobody off the board, or out of an area. That its report lists them as still checked in is only tested.
 - Only a member who is checked in asks "Still here?", and only of someone else who is. An open question is never restarted, and nobody is asked within ten minutes of answering.
 - Only you can answer your question. You're left with none open whenever you enter or leave an area, work on a chore, open a question or take someone off.
 - Nobody is in an area without being checked in, no tick stands in an area that another is using, and a day is open whenever someone is in. Data from another release is checked for all three at the start.

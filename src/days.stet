@@ -27,7 +27,8 @@ pub fn end(edit db: State, edit tx: Tx, _key: Str) {
   day = db.open_days.get(today) else panic("a day that's due is there")
   if tx.now < day.ends { panic("a day isn't due before it ends") }
 
-  forgotten = forgetful.find(db, tx.now)
+  // New hours can end a day in the afternoon, when hours at one machine are no sign of having gone.
+  forgotten: List<Text> = if day.is_cut_short { [] } else { forgetful.find(db, tx.now) }
   (report_id, tonight) = (tx.new_id(), report(db, day, forgotten))
   forgetful.clear_board(edit db, edit tx, forgotten)
   db.departures.clear()

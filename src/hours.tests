@@ -57,7 +57,8 @@ test "moving the end of the day to an hour that has passed doesn't lose the nigh
     set_hours(manager, 2)
     wait(6h)
     rows = manager.send(Server.nights.history()).nights
-    expect rows.map(night => "{night.date}: {night.undone}") == ["2027-03-01: 4"]
+    expect rows.map(night => "{night.date}: {night.undone}, and {night.undone_in_use} in use")
+      == ["2027-03-01: 3, and 1 in use"]
   })
 }
 

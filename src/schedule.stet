@@ -46,7 +46,7 @@ pub fn Schedule.changed(self, zone_name: Str, end_hour: EndHour, now: Moment) ->
 pub fn Schedule.rescheduled(self, day: OpenDay, now: Moment) -> OpenDay {
   if day.ends <= now { return day }
   moved = @day_at(day.began)
-  OpenDay { ..moved, ends: max(moved.ends, now) }
+  OpenDay { ..moved, ends: max(moved.ends, now), is_cut_short: moved.ends <= now }
 }
 
 pub fn Schedule.start_of(self, date: time.Date) -> Moment { @end_of(@local(), shifted(date, -1)) }

@@ -19,7 +19,7 @@ test "new hours end a day at once if its night has passed, and never put off one
   monday = Schedule {}.day_at(at("2027-03-01T09:00:00Z"))
   three_am = at("2027-03-02T03:00:00Z")
   expect Schedule { end_hour: each(2, 3) }.rescheduled(monday, three_am)
-    == OpenDay { ..monday, ends: three_am }
+    == OpenDay { ..monday, ends: three_am, is_cut_short: true }
   expect Schedule { end_hour: 8 }.rescheduled(monday, three_am).ends == at("2027-03-02T08:00:00Z")
   expect Schedule { end_hour: 8 }.rescheduled(monday, monday.ends) == monday
 }
@@ -58,6 +58,6 @@ test "in a new zone, a day ends when that zone's clock first shows its hour, or 
   clock = tzdata.load(cities.1.zone_name) else panic("it's a real zone")
   var night = day.began + 30m
   while clock.to_local(night).time.hour != end_hour { night += 1h }
-  expect moved.ends == max(night, now)
+  expect moved.ends == max(night, now) and moved.is_cut_short == (night <= now)
   expect moved.date == clock.to_local(night - 24h).date and moved.began == day.began
 }
