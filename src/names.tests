@@ -1,11 +1,12 @@
 // Tries every way to give someone a name or to let them in, and judges each by the managers' list.
-import calls { CallError }
+import calls { CallError, Edit }
 import tasks
 import test_tabs
 import server/scenarios { TestClient, start, wait }
 import ./account { change_name, joined, signed_in }
 import ./main { play }
 import ./people { member, Person }
+import ./setup { small_workshop }
 
 with scenarios
 
@@ -135,8 +136,8 @@ test "if several people go for one name at once, exactly one gets it" {
         if i == slowest { wait(lag) }
         match i {
           0 => manager.post_call(Server.people.let_in(newcomer.id))
-          1 => cy.post_call(Server.account.rename(calls.Edit.of("cy", "Bo K")))
-          2 => ann.post_call(Server.account.rename(calls.Edit.of("ann", "Bo K")))
+          1 => cy.post_call(Server.account.rename(Edit.of("cy", "Bo K")))
+          2 => ann.post_call(Server.account.rename(Edit.of("ann", "Bo K")))
           else => manager.post_call(Server.people.invite("Bo K", "ed@example.com", :member))
         }
       })
@@ -167,5 +168,60 @@ test "each refusal of a name says what to do, even if its holder is disabled" wi
     office.type("Their email", "di@example.com")
     office.click("Invite")
     expect office.is_visible("Someone else has that name. Add a surname or an initial.")
+  })
+}
+
+// ## Characters that can't be seen
+
+const false_bos: List<Text> = [
+  "Bo\u{fffc}",
+  "Bo\u{2800}",
+  "Bo\u{0}",
+  "Bo\u{7f}",
+  "Bo\u{fff9}",
+  "\u{202e}oB",
+  "\u{2800}",
+]
+
+test "nobody is renamed, invited or let in as “Bo” with a hidden character, or as a blank" {
+  set_time_limit(2m)
+  play(() => {
+    (manager, ann, _, cy) = (signed_in("manager"), member("Ann"), member("Bo"), joined("cy"))
+    newcomer = listed(manager, :cy) else panic("they've joined")
+    for name in false_bos {
+      expect change_name(ann, name) fails e and e.kind is :invalid
+      expect manager.send(Server.people.invite(name, "di@example.com", :member)) fails e
+        and e.kind is :invalid
+      change_name(cy, name)
+      expect manager.send(Server.people.let_in(newcomer.id)) fails e and e.kind is :invalid
+    }
+
+    admitted = manager.send(Server.people.list()).filter(it => it.role is not :waiting)
+    expect admitted.map(it => it.name) == ["Manager", "Ann", "Bo"]
+    for name in ["Zoë", "李明", "محمد", "O'Neil-K"] { change_name(ann, name) }
+  })
+}
+
+test "no area is added or renamed as another with other spacing, or a hidden character" {
+  play(() => {
+    shop = small_workshop()
+    for name in [
+      "Wood  shop",
+      "Wood\u{a0}shop",
+      "Wood\nshop",
+      "Wood shop\u{200b}",
+      "Woodshop",
+      "whole  BUILDING",
+    ] {
+      expect shop.manager.send(Server.setup.add_area(name)) fails e
+        and e.message.contains("already an area")
+      renaming = Server.setup.rename_area(shop.metal, Edit.of("Metal shop", name))
+      expect shop.manager.send(renaming) fails e and e.message.contains("already an area")
+    }
+
+    _ = shop.manager.send(Server.setup.add_area("Wood shop 2"))
+    _ = shop.manager.send(Server.setup.rename_area(shop.wood, Edit.of("Wood shop", "Woodshop")))
+    expect shop.plans().map(it => it.name)
+      == ["Woodshop", "Metal shop", "Wood shop 2", "Whole building"]
   })
 }
