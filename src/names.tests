@@ -2,11 +2,16 @@
 import calls { CallError, Edit }
 import tasks
 import test_tabs
+import server/members
+import server/saved_state
 import server/scenarios { TestClient, start, wait }
 import ./account { change_name, joined, signed_in }
 import ./main { play }
 import ./people { member, Person }
-import ./setup { small_workshop }
+import ./setup { small_workshop, Workshop }
+import ./state { database }
+import ./area
+import ./presence
 
 with scenarios
 
@@ -223,5 +228,189 @@ test "no area is added or renamed as another with other spacing, or a hidden cha
     _ = shop.manager.send(Server.setup.rename_area(shop.wood, Edit.of("Wood shop", "Woodshop")))
     expect shop.plans().map(it => it.name)
       == ["Woodshop", "Metal shop", "Wood shop 2", "Whole building"]
+  })
+}
+
+// Every way for a name to get on the board.
+type Way = rename | invite | let_in | give_role | add_area | rename_area
+
+data Office { shop: Workshop, ann: TestClient }
+
+// Returns whether the name was accepted. If not, no member and no area has changed.
+fn Office.try_name(self, way: Way, name: Str, newcomer: Str = "cy") -> Bool {
+  manager = @shop.manager
+  email: Text = "{newcomer}@example.com"
+  if way is :let_in | :give_role {
+    is_there = manager.send(Server.people.list()).any(it => it.email == email)
+    change_name(if is_there { signed_in(newcomer) } else { joined(newcomer) }, name)
+  }
+
+  (everyone, plans) = (manager.send(Server.people.list()), @shop.plans())
+  id = everyone.first_where(it => it.email == email)?.id else ""
+  match way {
+    :rename => change_name(@ann, name)
+    :invite => manager.send(Server.people.invite(name, "invited.{email}", :member))
+    :let_in => manager.send(Server.people.let_in(id))
+    :give_role => manager.send(Server.people.set_role(id, :manager))
+    :add_area => _ = manager.send(Server.setup.add_area(name))
+    :rename_area =>
+      _ = manager.send(Server.setup.rename_area(@shop.metal, Edit.of(plans[1].name, name)))
+  } catch refusal {
+    expect refusal.kind is :invalid
+    expect manager.send(Server.people.list()) == everyone and @shop.plans() == plans
+    return false
+  }
+
+  true
+}
+
+// What a browser may draw as nothing, or as a gap. Unicode has no property for the placeholders.
+table Unseen   | property: Str? {
+  space        | "White_Space"
+  control      | "Cc"
+  format       | "Cf"
+  ignorable    | "Default_Ignorable_Code_Point"
+  direction    | "Bidi_Control"
+  noncharacter | "Noncharacter_Code_Point"
+  placeholder  | none
+}
+
+fn Unseen.chars(self) -> List<Char> {
+  property = @property
+    else return ['\u{2800}', '\u{fffc}', '\u{3164}', '\u{13441}', '\u{16fe4}', '\u{1d159}']
+  ranges = unicode.property_ranges(property) else panic("Unicode has it")
+  var found = List<Char>()
+  for range in ranges.chunks(2) {
+    for code in range[0]..=range[1] {
+      found.push(Char.of(u32(code)) else panic("it's no surrogate"))
+    }
+  }
+
+  found
+}
+
+data Filler { kind: Unseen, pick: u16 }
+
+fn Filler.text(self) -> Text {
+  chars = @kind.chars()
+  "{chars[Int(@pick) % chars.size]}"
+}
+
+data Disguise { gaps: [Filler?; 3], is_upper: Bool }
+
+test "no way of giving a name gets past a twin, or a blank, with what can't be seen" (
+  disguises: [Disguise; 6],
+  blank: Filler,
+) {
+  set_time_limit(5m)
+  play(() => {
+    office = Office { shop: small_workshop(), ann: member("ann") }
+    expect office.try_name(:invite, "Bo K", "bo") and office.try_name(:add_area, "Bo K")
+    for way in Way.all {
+      disguise = disguises[Int(way)]
+      gaps = disguise.gaps.map(gap => gap?.text() else "")
+      twin = "{gaps[0]}Bo{gaps[1]}K{gaps[2]}"
+      expect not office.try_name(way, if disguise.is_upper { twin.upper_ascii() } else { twin })
+      expect not office.try_name(way, "\u{ad}{blank.text()}")
+    }
+  })
+}
+
+test "no way of giving a name gets past a twin by writing it backwards" {
+  set_time_limit(5m)
+  (held, backwards) = each(
+    ("Bo", "\u{202e}oB\u{202c}"),
+    ("Bo", "\u{2067}\u{2066}o\u{2069}\u{2066}B\u{2069}\u{2069}"),
+    ("\u{5d3}\u{5df}", "\u{202d}\u{5df}\u{5d3}"),
+    ("\u{5d3}\u{5df}", "\u{5df}\u{200e}\u{5d3}"),
+    ("\u{5d3}\u{5df}", "\u{5df}\u{1160}\u{5d3}"),
+    ("Bay 12", "Bay \u{200f}2\u{200f}1"),
+    ("1 2", "\u{200f}2 1"),
+  )
+  play(() => {
+    office = Office { shop: small_workshop(), ann: member("ann") }
+    expect office.try_name(:invite, held, "bo") and office.try_name(:add_area, held)
+    for way in Way.all { expect not office.try_name(way, backwards) }
+  })
+}
+
+// Several scripts need joiners or selectors, and a phone may put direction marks round a name.
+const real_names: List<Text> = [
+  "Zoë",
+  "Zoe",
+  "李明",
+  "محمد",
+  "O'Neil-K",
+  "علی\u{200c}رضا",
+  "ශ්\u{200d}රියා",
+  "葛\u{e0100}城",
+  "ᠨᠠᠷ\u{180e}ᠠ",
+  "\u{200f}שרה\u{200f}",
+  "민준",
+  "Bo",
+  "B\u{43e}",  // This only looks like the one above.
+]
+
+test "every way of giving a name accepts a real one, in any script" {
+  set_time_limit(5m)
+  way = each(Way.all)
+  play(() => {
+    office = Office { shop: small_workshop(), ann: member("ann") }
+    for i, name in real_names { expect office.try_name(way, name, "person{i}") }
+  })
+}
+
+// Saves names that an earlier release accepted, and then starts the server.
+fn main_on_old_names() -> u8 {
+  save_old_names() catch _ { return 1 }
+  main.main()
+}
+
+fn save_old_names() {
+  rank = roles.Role.manager.rank()
+  with saved_state.Store = database.open(state.store_options) {
+    members.add_admin_from_env_with("BO_EMAIL", "ADMIN_PASSWORD", database, rank, (draft, bo) => {
+      draft.state.names.insert(bo.id, "Bo")
+    })
+
+    members.add_admin_from_env_with("CY_EMAIL", "ADMIN_PASSWORD", database, rank, (draft, cy) => {
+      draft.state.names.insert(cy.id, "Bo\u{2800}")
+      draft.state.areas.insert("first", area.Area { name: "Wood shop" })
+      draft.state.areas.insert("second", area.Area { name: "Wood  shop" })
+    })
+  }
+}
+
+test "names that are already saved stay until they're changed, and a new one has to be free" {
+  settings: [Str] = [
+    "ADMIN_EMAIL=manager@example.com",
+    "ADMIN_PASSWORD=a-password",
+    "BO_EMAIL=bo@example.com",
+    "CY_EMAIL=cy@example.com",
+  ]
+
+  scenarios.run(main_on_old_names, settings: settings, () => {
+    (manager, old_bo) = (signed_in("manager"), signed_in("cy"))
+    saved = listed(manager, :cy) else panic("they were saved")
+    expect saved.name == "Bo\u{2800}"
+    manager.send(Server.people.set_role(saved.id, :member))
+    old_bo.send(Server.presence.enter("second"))
+    expect presence.board_of(old_bo).areas.map(it => it.name) == ["Wood shop", "Wood  shop"]
+    expect presence.go_home(old_bo)
+    for name in ["Bo", "BO\u{2800}"] {
+      expect change_name(old_bo, name) fails e and e.kind is :invalid
+    }
+
+    change_name(old_bo, "Bo\u{2800}")
+    change_name(old_bo, "Bob")
+
+    for name in ["Wood shop", "WOOD  shop", "Wood  shop", "Timber store"] {
+      renaming = Server.setup.rename_area("second", Edit.of("Wood  shop", name))
+      if name == "Wood  shop" or name == "Timber store" {
+        expect manager.send(renaming) == name
+      } else {
+        expect manager.send(renaming) fails e and e.message.contains("already an area")
+      }
+    }
   })
 }
