@@ -15,7 +15,7 @@
 9. Each day that anyone was in ends with exactly one report for the managers, which has every chore that's undone then.
 10. Nobody leaves an area, by finishing there, checking out, saying that they've gone or being taken off on a question, with an hour-old tick of theirs still standing in it.
 11. Someone who is checked out never undoes another's tick, and the page doesn't offer to.
-12. No renaming, invitation or letting in gives one name to two people who have been let in or invited, including those since disabled. Case and spaces are ignored.
+12. No renaming, invitation or letting in gives one name to two people who have been let in or invited, including those since disabled, and no new name of an area is another area's. Case, spacing and characters that can't be seen are ignored.
 13. What a member who isn't a manager is sent doesn't depend on when anyone else last used the board, beyond the arrivals, departures, chores, questions and answers that it shows. Only the person concerned is told who asked them or took them off.
 14. A person has one open question at most, which only someone else who is checked in can ask. It isn't restarted, and nobody is asked within ten minutes of answering.
 15. Only you can answer your question, and whenever you use the board, you do.
@@ -51,9 +51,10 @@ Who may see and do what:
 - A new chore starts out due. Rewording one doesn't make it due again.
 - If two managers answer the same newcomer, the first answer stands.
 - Someone who is waiting or was turned away keeps no name from anyone, and a withdrawn invitation frees its name. Someone who is waiting may choose any name.
-- Names that already clash stay until they're changed, and a change of case or spacing doesn't count as one. A manager who is added at start-up is called "Manager", even if someone else is.
-- Spaces inside a name are ignored too, as are invisible characters, so "Bo K" and "bok" are one name. Accents count, and names that only look alike are accepted.
-- Two areas can't share a name. The sample workshop only loads into an empty one.
+- A name that's already saved stays until it's changed, even if it would now be refused. Any change makes it a new name, even one of case or spacing. A manager who is added at start-up is called "Manager", even if someone else is.
+- Spaces inside a name are ignored too, as are tabs, line breaks, joiners and characters that Unicode gives no shape, so "Bo K" and "bok" are one name. Accents count.
+- A member's or an area's new name is refused, even if nobody has one like it, if none of it can be seen, or if it has any other control character, a blank placeholder or a character that sets the direction of text. A direction mark is allowed at its end, or before its first letter.
+- The sample workshop only loads into an empty one.
 - A manager's check-out of someone is refused if that person has done anything since the manager was asked to confirm it.
 - Someone whom a manager checks out or disables, or who forgets, isn't recorded as last, and has no time of leaving.
 - Using the board means checking in, marking or finishing in an area, working on a chore, even from a report, asking, answering or taking someone off. Looking, being asked, a call that's refused and a manager's own jobs, such as checking someone out, don't count.

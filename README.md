@@ -10,6 +10,9 @@ That needs Node 22.15 or later. Open http://127.0.0.1:8081, and sign in with tho
 
 To check it, run `stet prove --thorough` and `stet test --thorough --scripts`. NOTES.md has the rules and the open questions, and REVIEWS.md has what reviews have found.
 
+## Limits
+- Names that only look alike are accepted, such as "Bo" with a Cyrillic "о" beside "Bo", for people and for areas.
+
 ## What's proved
 The proofs trust Stet's store and its sign-in. They don't rule out a panic, which saves nothing. They stop at the server's reply, so the whole page is only tested. They also go by accounts, so the names, times and notes that are sent with a chore, a question or a report are only tested. A name that's shown, even in an old report, changes if its owner changes it.
 
@@ -77,11 +80,11 @@ Privacy (src/privacy.stet and src/visits.stet):
 - That a member isn't sent when others entered an area inside the building, and that no other call gives anything away, are only tested.
 
 ## What's only tested
-Everything else is, including setup, accounts, that no two people get one name, mail, the warnings that you may be the last, and what's on the board. Finding those who forgot is proved, but that they're then checked out and have a visit booked is only tested. The job that ends a day checks, each time that it runs, that the day is due and that it isn't acting for one of the people that it checks out.
+Everything else is, including setup, accounts, that no two people or areas get one name, mail, the warnings that you may be the last, and what's on the board. Finding those who forgot is proved, but that they're then checked out and have a visit booked is only tested. The job that ends a day checks, each time that it runs, that the day is due and that it isn't acting for one of the people that it checks out.
 - src/routes.tests compares the server with a plain model (src/model.tests) on generated steps. Those include questions and their answers, days passing, restarts, out-of-date screens, and the manager's check-outs, marking and changes of setup. It also has everyone act at once, and looks for an order that explains what they saw.
 - src/questions.tests, src/departures.tests and src/question_mail.tests go through an evening when someone forgot, on the page too, and with mail down.
 - src/leftovers.tests goes through the morning after, on the page too.
-- src/names.tests tries renamings, invitations and lettings in, on generated steps and all at once.
+- src/names.tests tries renamings, invitations and lettings in, on generated steps and all at once. It also tries every way of naming a person or an area with characters that can't be seen, and with real names in several scripts.
 - src/links.tests presses every link, as a visitor, a newcomer, a member and a manager.
 - src/state.tests breaks each rule on purpose, and src/access.tests looks for leaks through every route.
 - Other tests lose replies, and crash the server or its disk during a check-out and at the end of a day. They try a sample of the possible orders and faults.

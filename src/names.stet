@@ -1,5 +1,6 @@
 // The board and the reports tell people apart by name, so two who have been let in or invited may
-// not share one. Those who are waiting don't count, since a refusal would tell them who's a member.
+// not share one, and nor may two areas. Those who are waiting don't count, since a refusal would
+// tell them who's a member.
 import calls
 import unicode
 import server/backend { Tx }
@@ -13,22 +14,75 @@ pub fn has_been_let_in(tx: Tx, id: Str) -> Bool {
   tx.members.get(id) is some(person) and roles.is_member(person.role)
 }
 
-// Whether `id`, as a member with this name, would clash with someone that they don't already.
-pub fn would_clash(db: State, tx: Tx, id: Str, name: Str) -> Bool {
-  wanted = key(name)
-  if has_been_let_in(tx, id) and key(name_of(db, id)) == wanted { return false }
-  tx.members.list().items
-    .any(other => roles.is_member(other.role) and key(name_of(db, other.id)) == wanted)
+pub type Refusal = hidden_character | blank | taken(by: Text)
+
+// Why `id` can't be a member with this name. A member may keep the one that they have.
+pub fn refusal_for(db: State, tx: Tx, id: Str, name: Str) -> Refusal? {
+  if has_been_let_in(tx, id) and name_of(db, id) == name { return none }
+  others = tx.members.list().items.filter(other => other.id != id and roles.is_member(other.role))
+  refusal_beside(others.map(other => name_of(db, other.id)), name)
 }
 
 pub fn check_is_free(db: State, tx: Tx, id: Str, name: Str) {
-  if would_clash(db, tx, id, name) {
-    fail calls.invalid("Someone else has that name. Add a surname or an initial.", field: "name")
-  }
+  refuse(refusal_for(db, tx, id, name), _ => {
+    "Someone else has that name. Add a surname or an initial."
+  })
 }
 
-// This ignores case and every kind of space, including the characters that can't be seen.
+pub fn check_is_free_for_area(db: State, id: Str, name: Str) {
+  if db.area(id)?.name == name { return }
+  others = db.all_areas().filter(((other_id, _)) => other_id != id)
+  refuse(refusal_beside(others.map(((_, other)) => Text(other.name)), name), held => {
+    "There's already an area called “{held}”."
+  })
+}
+
+fn refuse(refusal: Refusal?, say_taken: fn(Str) -> Text) {
+  reason: Text = match refusal else return {
+    :hidden_character => "That name has a hidden character. Clear it, and type it afresh."
+    :blank => "Enter a name that can be seen."
+    :taken(held) => say_taken(held)
+  }
+
+  fail calls.invalid(reason, field: "name")
+}
+
+fn refusal_beside(others: [Text], name: Str) -> Refusal? {
+  if without_outer_marks(name).chars.any(is_forbidden) { return :hidden_character }
+  wanted = key(name)
+  if wanted.is_empty() { return :blank }
+  :taken(try others.first_where(other => key(other) == wanted))
+}
+
+// This ignores case, spacing and whatever has no shape of its own. Real names need some of those
+// characters, such as the joiners in Persian and Sinhala.
 fn key(name: Str) -> Text {
-  parts = unicode.split_where(name, c => c.is_space() or unicode.is_default_ignorable(c))
+  parts = unicode.split_where(name, c => {
+    c == ' ' or not unicode.is_printable(c) or unicode.is_default_ignorable(c) or is_placeholder(c)
+  })
+
   unicode.name_key(parts.join(""))
 }
+
+// Ignoring these isn't enough, since they can change the order that a name's letters are shown in.
+fn is_forbidden(c: Char) -> Bool {
+  is_placeholder(c) or (c.is_unsafe_to_print() and c is not '\t' | '\n' | '\r')
+}
+
+// Unicode counts most of these as letters or symbols, but they're drawn as blanks.
+table is_placeholder(c: Char) -> Bool {
+  '\u{115f}' or '\u{1160}' or '\u{3164}' or '\u{ffa0}' => true  // Hangul fillers
+  '\u{2800}'              => true  // Braille
+  '\u{fff9}'..='\u{fffc}' => true  // annotations and embedded objects
+  '\u{13441}' or '\u{13442}' or '\u{16fe4}' or '\u{1d159}' => true  // Egyptian, Khitan and music
+  else                    => false
+}
+
+// A phone may put direction marks round a name. They move nothing at its end, or before a letter.
+fn without_outer_marks(name: Str) -> Str {
+  inner = unicode.trim_where(name, is_direction_mark)
+  if inner.chars.next() is some(first) and unicode.is_letter(first) { return inner }
+  unicode.split_suffix_where(name, is_direction_mark).0
+}
+
+fn is_direction_mark(c: Char) -> Bool { c is '\u{200e}' | '\u{200f}' | '\u{61c}' }

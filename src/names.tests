@@ -414,3 +414,44 @@ test "names that are already saved stay until they're changed, and a new one has
     }
   })
 }
+
+test "each character that can't be seen is refused or ignored, wherever it is in a name" {
+  set_time_limit(2m)
+  for c in each(Unseen.all).chars() {
+    for twin in ["{c}Bo", "B{c}o", "Bo{c}"] {
+      expect refusal_beside(["Bo"], twin) is not none and refusal_beside([twin], "Bo") is not none
+    }
+
+    expect refusal_beside([], "{c}") is not none
+  }
+}
+
+test "whatever sets the direction of text is refused inside a name" {
+  for c in Unseen.direction.chars() { expect refusal_beside([], "B{c}o") == :hidden_character }
+}
+
+test "the page says why a name that can't be seen, or not all of it, is refused" with test_tabs {
+  (name, own_reason, managers_reason) = each(
+    (
+      "\u{202e}oB",
+      "That name has a hidden character. Clear it, and type it afresh.",
+      "Their name has a hidden character. Ask this person",
+    ),
+    ("\u{ad}", "Enter a name that can be seen.", "Their name can't be seen. Ask this person"),
+  )
+  play(() => {
+    own = member("ann").open_tab("/account")
+    own.type("Name on the board", name)
+    own.click("Change name")
+    expect own.is_visible(own_reason)
+
+    change_name(joined("cy"), name)
+    office = signed_in("manager").open_tab("/people")
+    office.click("Let in cy@example.com")
+    expect office.screen().contains(managers_reason)
+    office.click("Setup")
+    office.type("New area", name)
+    office.click("Add area")
+    expect office.is_visible(own_reason)
+  })
+}

@@ -82,9 +82,15 @@ Invitation is backend.Change {
 // Giving a role to someone who is waiting lets them in, whichever button does it.
 pub fn give_role(staff: Staff, db: State, edit tx: Tx, id: Str, role: Role) {
   name = account.name_of(db, id)
-  if names.would_clash(db, tx, id, name) {
+  if names.refusal_for(db, tx, id, name) is some(refusal) {
+    reason: Text = match refusal {
+      :hidden_character => "Their name has a hidden character."
+      :blank => "Their name can't be seen."
+      :taken(_) => "Someone else is already called “{name}”."
+    }
+
     advice = "Ask this person to change their name in their account, and then let them in."
-    fail calls.invalid("Someone else is already called “{name}”. {advice}")
+    fail calls.invalid("{reason} {advice}")
   }
 
   members.set_role(edit tx, id, role.rank(), members.as_staff(staff), database)

@@ -1,10 +1,10 @@
 // How a manager lists the areas and their closing chores.
 import calls { Edit, Seen }
-import unicode
 import server/backend { Staff, Tx }
 import ./access
 import ./area { Area, AreaName }
 import ./chore { Chore, Details }
+import ./names
 import ./sample
 import ./state { building_id, State }
 
@@ -45,7 +45,7 @@ fn new_chores(edit tx: Tx, wanted: [Details]) -> List<Chore> {
 
 export mutation add_area(_manager: Staff, edit db: State, edit tx: Tx, name: AreaName) -> Text {
   id = tx.new_id()
-  check_name_is_free(db, id, name)
+  names.check_is_free_for_area(db, id, name)
   db.areas.insert(id, Area { name })
   id
 }
@@ -59,17 +59,9 @@ export mutation rename_area(
   if id == building_id { fail calls.invalid("The whole building can't be renamed.") }
   var area = access.area_to_set_up(db, manager, id)
   area.name = name.over(area.name)
-  check_name_is_free(db, id, area.name)
+  names.check_is_free_for_area(db, id, area.name)
   db.put_area(id, area)
   area.name
-}
-
-fn check_name_is_free(db: State, id: Str, name: Str) {
-  for (other_id, other) in db.all_areas() {
-    if other_id != id and unicode.name_key(other.name) == unicode.name_key(name) {
-      fail calls.invalid("There's already an area called “{other.name}”.", field: "name")
-    }
-  }
 }
 
 export mutation remove_area(manager: Staff, edit db: State, seen: Seen<AreaPlan>) {
