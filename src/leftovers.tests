@@ -364,3 +364,39 @@ test "on a phone, the buttons fit a thumb" with test_tabs {
     }
   })
 }
+
+// ## Notes that are left after the day's end
+
+const notes = ".reported .note"
+
+test "a note that's left just after the day's end is on the morning's report" with test_tabs {
+  is_late = each(true, false)
+  play(() => {
+    (shop, ann) = (small_workshop(), member("ann"))
+    wait(15h + 30m)  // It's 12:30 AM on Tuesday.
+    ann.send(Server.presence.enter(shop.metal))
+    wait(3h)
+    if not is_late { pass(ann, shop.metal, "Compressor off", "Valve stuck") }
+    wait(30m)
+    wait(30m)
+    if is_late { pass(ann, shop.metal, "Compressor off", "Valve stuck") }
+    go_home(ann)
+    wait(3h + 30m)
+    tab = shop.manager.open_tab("/overnight")
+    expect tab.is_visible("2 chores left undone")
+    expect tab.texts(css(".in-use header small")) == ["In use by ann", "In use by ann"]
+    expect tab.texts(css(notes)) == ["“Valve stuck” ann"]
+    expect tab.is_visible(test_tabs.in_row("Compressor off", css(".note")))
+    expect tab.is_visible("Since this report") == is_late
+    tab.click("See today so far")
+    expect tab.texts(css(notes)) == ["“Valve stuck” ann"]
+      and not tab.is_visible("Since this report")
+
+    wait(24h)
+    tab.visit("/overnight")
+    expect tab.texts(css(notes)) == ["“Valve stuck” ann"]
+      and not tab.is_visible("Since this report")
+    tab.click("Mar 1, 2027")
+    expect tab.count(css(notes)) == if is_late { 0 } else { 1 }
+  })
+}
