@@ -1,12 +1,13 @@
 import calls { Edit, ExportCall, Seen }
 import tasks
-import test_tabs { css }
+import test_tabs { css, in_row }
 import server/scenarios { TestClient, anonymous, kill, start, wait }
 import ./account { joined }
 import ./chore { Details }
 import ./closing { due, pass, tick }
 import ./hours
 import ./main { play }
+import ./model { Excuse, Job }
 import ./nights { Report }
 import ./people { invited, member }
 import ./presence { board_of, go_home, who_is_in }
@@ -386,7 +387,7 @@ test "a note that's left just after the day's end is on the morning's report" wi
     expect tab.is_visible("2 chores left undone")
     expect tab.texts(css(".in-use header small")) == ["In use by ann", "In use by ann"]
     expect tab.texts(css(notes)) == ["“Valve stuck” ann"]
-    expect tab.is_visible(test_tabs.in_row("Compressor off", css(".note")))
+    expect tab.is_visible(in_row("Compressor off", css(".note")))
     expect tab.is_visible("Since this report") == is_late
     tab.click("See today so far")
     expect tab.texts(css(notes)) == ["“Valve stuck” ann"]
@@ -398,5 +399,41 @@ test "a note that's left just after the day's end is on the morning's report" wi
       and not tab.is_visible("Since this report")
     tab.click("Mar 1, 2027")
     expect tab.count(css(notes)) == if is_late { 0 } else { 1 }
+  })
+}
+
+data Passing { is_bo: Bool, job: Job, excuse: Excuse }
+
+test "whenever a note is left on an undone chore, the latest report shows it once" (
+  evening: [Passing; 4],
+  morning: [Passing; 4],
+) with test_tabs {
+  set_time_limit(5m)
+  play(() => {
+    (shop, ann, bo) = (small_workshop(), member("ann"), member("bo"))
+    area_ids = [copy shop.wood, copy shop.metal, building_id]
+    var latest_notes = Map<(Job, Bool), Text>(), that_night = Map<(Job, Bool), Text>()
+    for i, it in evening[..] + morning {
+      if i == evening.size {
+        that_night = copy latest_notes
+        wait(20h)
+      }
+
+      (client, name) = if it.is_bo { (copy bo, "bo") } else { (copy ann, "ann") }
+      client.send(Server.presence.check_in())
+      pass(client, area_ids[Int(it.job.place)], it.job.title, it.excuse.text)
+      go_home(client)
+      if it.excuse is not :blank {
+        latest_notes[(it.job, it.is_bo)] = "“{it.excuse.text}” {name}"
+      }
+    }
+
+    tab = shop.manager.open_tab("/overnight")
+    for job in Job.all {
+      saved = that_night.filter((key, _) => key.0 == job).values()
+      later = latest_notes.filter((key, note) => key.0 == job and not saved.has(note)).values()
+      expect tab.texts(in_row(job.title, css(".note"))).sorted() == (saved + later).sorted()
+      expect tab.texts(in_row(job.title, css(".later .note"))).sorted() == later.sorted()
+    }
   })
 }
