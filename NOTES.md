@@ -72,7 +72,8 @@ Who may see and do what:
 - A day on which nobody was in has no report. A report lists and counts separately the areas that someone is still checked in to, including the building. Those don't count towards "Often left".
 - The latest finished report has "Mark as done" beside each chore that it lists as undone, even in an area that was still in use, unless the chore has been removed. That ticks the chore on the board, however it's worded now. The manager needn't be checked in.
 - While that chore is ticked, by anyone, the report says "Done since by" whom and when, with the date if that wasn't today. If it falls due again, the button comes back. Marking one that's already ticked is accepted, and the first to tick keeps the credit.
-- A manager can undo their own tick there, wherever they made it. The chore is then due, even if it had been passed on.
+- Beside each chore that it lists as undone, the latest finished report also shows any note that the chore has now and didn't have that night, under "Since this report". The same words from the same person aren't shown twice. A note that has since been replaced stays above it.
+- A manager can undo their own tick on the latest report, wherever they made it. The chore is then due, even if it had been passed on.
 - Marking or undoing is refused, with the reason, if someone else is using the area or has entered it since the screen showed it, if the chore has been removed, or if a newer report has come. So "Lock up" can't be marked while anyone else is checked in.
 - Marking doesn't give a day a report. If the day gets one, it lists the chore as done that day, even if it was marked before anyone came in.
 - "Often left" has up to five chores that are in more than one of the latest 30 reports. The screens list the latest 366 reports and 1,000 visits, though all are kept.

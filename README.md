@@ -71,7 +71,7 @@ The overnight report:
 - A manager who opens a report from the list is sent all of its undone chores. The rest of what they're sent is only tested, and so is finding the latest report, here and for marking.
 - Only a manager marks a chore from a report, and only one that the latest report has as undone. They needn't be checked in. It's accepted exactly when the chore still exists, nobody else is using its area, and nobody has entered it since their screen showed it.
 - The chore is then ticked, in their name and at that time unless a tick already stood. Another's tick is never replaced. On the same terms they can undo their own tick, and no other, which makes the chore due.
-- Marking or undoing changes nothing in any area but that chore's status, so it puts nobody on the board and leaves the notes. It books no visit, opens no day, and changes no report. Which chores get a button or "Done since" is only tested.
+- Marking or undoing changes nothing in any area but that chore's status, so it puts nobody on the board and leaves the notes. It books no visit, opens no day, and changes no report. Which chores get a button or "Done since" is only tested, and so are the notes under "Since this report".
 
 Privacy (src/privacy.stet and src/visits.stet):
 - Someone who hasn't been let in learns nothing from the board, the chores, their question or the visits.

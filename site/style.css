@@ -94,6 +94,7 @@ fieldset[name=code] { display: contents }
 /* Overnight */
 #report { scroll-margin-top: 6rem }
 .reported .chore-story { padding: 0 }
+.reported .later { margin-top: .35rem }
 .undone .chore-title::before { content: ""; display: inline-block; width: .6rem; height: .6rem; margin-inline-end: .5rem; border-radius: 50%; background: var(--ember) }
 .undone .done-since .chore-title::before { background: var(--success-mark) }
 .since { display: flex; grid-column: 1 / -1; justify-content: space-between; align-items: center; gap: .75rem; overflow-wrap: anywhere }

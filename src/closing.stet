@@ -4,7 +4,7 @@ import ./access
 import ./account { name_of }
 import ./area { Area }
 import ./board { Stamp }
-import ./chore { Chore, Details, Mark, Remark }
+import ./chore { Chore, Details, Mark, Note, Remark }
 import ./duty { Duty }
 import ./questions
 import ./roles { Role }
@@ -12,6 +12,10 @@ import ./state { building_id, State }
 
 pub type Progress = due | passed_on(Stamp) | done(Stamp)
 pub data ShownNote { author: Text, text: Text }
+
+pub fn ShownNote.new(db: State, note: Note) -> ShownNote {
+  ShownNote { author: name_of(db, note.mark.by), text: note.text }
+}
 
 pub data ShownChore {
   key id: Text,
@@ -32,10 +36,7 @@ pub fn ShownChore.new(db: State, chore: Chore) -> ShownChore {
       :passed_on(mark) => :passed_on(Stamp(db, mark))
       :done(mark) => :done(Stamp(db, mark))
     },
-    notes: chore.notes.map(note => ShownNote {
-      author: name_of(db, note.mark.by),
-      text: note.text,
-    }),
+    notes: chore.notes.map(note => ShownNote(db, note)),
   }
 }
 

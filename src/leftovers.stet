@@ -5,29 +5,37 @@ import server/backend { Staff, Tx }
 import ./access
 import ./area { Area }
 import ./board { Stamp }
-import ./chore { Chore, Mark }
-import ./closing
+import ./chore { Chore, Mark, Note }
+import ./closing { ShownNote }
 import ./questions
 import ./records { Night }
 import ./roles { Role }
 import ./state { building_id, State }
 
-pub data Leftover { night_id: Text, area_id: Text, round: Int, done: Stamp?, may_undo: Bool }
+pub data Leftover {
+  night_id: Text,
+  area_id: Text,
+  round: Int,
+  done: Stamp?,
+  may_undo: Bool,
+  later_notes: List<ShownNote>,
+}
 
 // By chore id. One that has been removed isn't there.
 export query show(manager: Staff, db: State) -> Map<Text, Leftover> {
   var shown = Map<Text, Leftover>()
   (night_id, night) = access.latest_nights(db, manager, 1).first() else return shown
-  left = undone_ids(night)
+  left = Map.of(undone(night), chore => (chore.id, chore.notes))
   for (area_id, area) in db.all_areas() {
     for chore in area.chores {
-      if not left.has(chore.id) { continue }
+      reported_notes = left.get(chore.id) else continue
       shown[chore.id] = Leftover {
         night_id,
         area_id,
         round: area.round,
         done: if chore.status is :done(mark) { some(Stamp(db, mark)) } else { none },
         may_undo: access.may_undo_from_report(manager.id, chore),
+        later_notes: added_since(reported_notes, chore.notes).map(note => ShownNote(db, note)),
       }
     }
   }
@@ -35,11 +43,21 @@ export query show(manager: Staff, db: State) -> Map<Text, Leftover> {
   shown
 }
 
+// A note's time isn't shown, so the same words from the same person aren't news.
+fn added_since(reported: [Note], notes: [Note]) -> List<Note> {
+  notes.filter(
+    note => not reported.any(was => was.mark.by == note.mark.by and was.text == note.text)
+  )
+}
+
+fn undone(night: Night) -> List<Chore> {
+  night.areas.flat_map(area => area.chores.filter(chore => not chore.is_done()))
+}
+
 fn undone_ids(night: Night) -> Set<Text> {
   claim every id: Text { result.has(id) == was_left(night, id) }
 
-  chores = night.areas.flat_map(area => area.chores.filter(chore => not chore.is_done()))
-  Set.of(chores.map(chore => chore.id))
+  Set.of(undone(night).map(chore => chore.id))
 }
 
 export mutation set_done(

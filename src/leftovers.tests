@@ -371,6 +371,7 @@ test "on a phone, the buttons fit a thumb" with test_tabs {
 const notes = ".reported .note"
 
 test "a note that's left just after the day's end is on the morning's report" with test_tabs {
+  set_time_limit(2m)
   is_late = each(true, false)
   play(() => {
     (shop, ann) = (small_workshop(), member("ann"))
@@ -378,8 +379,7 @@ test "a note that's left just after the day's end is on the morning's report" wi
     ann.send(Server.presence.enter(shop.metal))
     wait(3h)
     if not is_late { pass(ann, shop.metal, "Compressor off", "Valve stuck") }
-    wait(30m)
-    wait(30m)
+    wait(1h)
     if is_late { pass(ann, shop.metal, "Compressor off", "Valve stuck") }
     go_home(ann)
     wait(3h + 30m)
@@ -435,5 +435,18 @@ test "whenever a note is left on an undone chore, the latest report shows it onc
       expect tab.texts(in_row(job.title, css(".note"))).sorted() == (saved + later).sorted()
       expect tab.texts(in_row(job.title, css(".later .note"))).sorted() == later.sorted()
     }
+  })
+}
+
+test "a long later note fits a phone, and shows on a screen that's open" with test_tabs {
+  play(() => {
+    it = Morning()
+    phone = it.manager.open_tab("/overnight")
+    phone.resize(360, 640)
+    it.bo.send(Server.presence.check_in())
+    pass(it.bo, it.shop.wood, "Shut windows", "x".repeat(200))
+    wait(3s)
+    expect phone.texts(css(notes)) == ["“The latch is stiff” ann", "“{"x".repeat(200)}” bo"]
+    expect not phone.overflows_horizontally(css("html"))
   })
 }

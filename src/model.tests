@@ -76,7 +76,9 @@ pub data Screens {
   board: List<Text>,
   visits: List<List<Text>>,
   nights: List<Overnight>,
-  leftovers: List<(Text, Text?, Bool)>,  // Who has done each since, and the offer to undo it.
+
+  // Who has done each since, the offer to undo it, and the notes that it has got since.
+  leftovers: List<(Text, Text?, Bool, List<Text>)>,
 }
 
 type Progress = due | passed(Who) | done(Who, Minute) | marked(Minute)
@@ -88,6 +90,7 @@ data Task {
   notes: List<(Who, Excuse)> = [],
   was_ticked_today: Bool = false,
   was_left: Bool = false,  // by the latest report
+  reported_notes: List<(Who, Excuse)> = [],
 }
 
 fn Task.is_done(self) -> Bool { @progress is :done(_, _) | :marked(_) }
@@ -98,6 +101,11 @@ fn Task.doer(self) -> Text? {
     :marked(_) => "Manager"
     else => none
   }
+}
+
+fn Task.later_notes(self) -> List<Text> {
+  later = @notes.filter(note => not @reported_notes.has(note))
+  later.map(((who, excuse)) => "{who.name}: {excuse.text}")
 }
 
 fn Task.line(self) -> Text {
@@ -466,6 +474,7 @@ fn Model.end_day(edit self, day: Day, forgotten: List<Who>) {
 
   for edit task in @tasks {
     (task.was_ticked_today, task.was_left) = (false, not task.is_done())
+    task.reported_notes = task.notes
   }
 
   @up_to_date_on_report.clear()
@@ -488,7 +497,7 @@ pub fn Model.screens(self) -> Screens {
     nights: @nights,
     leftovers: @in_order()
       .filter(it => it.was_left)
-      .map(it => (Text(it.job.title), it.doer(), it.progress is :marked(_))),
+      .map(it => (Text(it.job.title), it.doer(), it.progress is :marked(_), it.later_notes())),
   }
 }
 

@@ -199,7 +199,9 @@ fn Scene.screens(self) -> Screens {
     ),
     nights: @manager.send(Server.nights.history()).nights
       .filter_map(row => @manager.send(Server.nights.report(row.id)).map(overnight)),
-    leftovers: @leftovers().map(((title, _, it)) => (title, it.done?.name, it.may_undo)),
+    leftovers: @leftovers().map(((title, _, it)) => {
+      (title, it.done?.name, it.may_undo, it.later_notes.map(note => "{note.author}: {note.text}"))
+    }),
   }
 }
 

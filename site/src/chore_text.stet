@@ -1,6 +1,6 @@
 // How a chore is worded on every screen.
 import ../../src/chore { Details }
-import ../../src/closing { ShownChore }
+import ../../src/closing { ShownChore, ShownNote }
 import ./wording { When }
 
 pub view ChoreText(details: Details) {
@@ -23,8 +23,12 @@ pub view ChoreStory(chore: ShownChore) {
       </small>
       :done(stamp) => <small class="success">"Done by {stamp.name}, " <When at={stamp.at}/></small>
     }
-    for i, note in chore.notes key i {
-      <p class="note">"“{note.text}” " <small class="muted">{note.author}</small></p>
-    }
+    <Notes notes={chore.notes}/>
   </div>
+}
+
+pub view Notes(notes: List<ShownNote>) {
+  for i, note in notes key i {
+    <p class="note">"“{note.text}” " <small class="muted">{note.author}</small></p>
+  }
 }

@@ -3,7 +3,7 @@ import locale
 import ../../src/closing { ShownChore }
 import ../../src/leftovers { Leftover }
 import ../../src/nights { Report, ReportedArea, ReportedDeparture }
-import ./chore_text { ChoreStory, ChoreText }
+import ./chore_text { ChoreStory, ChoreText, Notes }
 import ./wording { When }
 
 fn count_chores(areas: [ReportedArea]) -> Int { areas.sum(area => area.chores.size) }
@@ -97,6 +97,12 @@ view AreaReport(area: ReportedArea, leftovers: Map<Text, Leftover> = Map()) {
           <FollowUp chore={chore} leftover={leftover}/>
         }
         <ChoreStory chore={chore}/>
+        if leftovers.get(chore.id) is some(leftover) and not leftover.later_notes.is_empty() {
+          <div class="chore-story later">
+            <small class="muted">"Since this report"</small>
+            <Notes notes={leftover.later_notes}/>
+          </div>
+        }
       </li>
     }
   </ul>
