@@ -1,7 +1,7 @@
 # Notes
 
 ## Open questions
-- **Should a report still say "Done since" once a newer one has come?** The ticket puts those words in place of the button, which older reports don't have. So for now they have neither, and show only what was left that night.
+- **Should a manager who is added at start-up get another name if "Manager" is taken?** No new name may read as another member's, but such a manager is never refused, since that's the way back in when nobody can sign in. For now they're called "Manager" regardless, and can change it.
 
 ## Rules that always hold
 1. Entering an area makes its finished chores due again, and starts a new round, so that a tick from before then is refused.
@@ -73,6 +73,7 @@ Who may see and do what:
 - The latest finished report has "Mark as done" beside each chore that it lists as undone, even in an area that was still in use, unless the chore has been removed. That ticks the chore on the board, however it's worded now. The manager needn't be checked in.
 - While that chore is ticked, by anyone, the report says "Done since by" whom and when, with the date if that wasn't today. If it falls due again, the button comes back. Marking one that's already ticked is accepted, and the first to tick keeps the credit.
 - Beside each chore that it lists as undone, the latest finished report also shows any note that the chore has now and didn't have that night, under "Since this report". The same words from the same person aren't shown twice. A note that has since been replaced stays above it.
+- Older reports show only what was saved that night, with no button, no "Done since" and no later notes.
 - A manager can undo their own tick on the latest report, wherever they made it. The chore is then due, even if it had been passed on.
 - Marking or undoing is refused, with the reason, if someone else is using the area or has entered it since the screen showed it, if the chore has been removed, or if a newer report has come. So "Lock up" can't be marked while anyone else is checked in.
 - Marking doesn't give a day a report. If the day gets one, it lists the chore as done that day, even if it was marked before anyone came in.

@@ -12,6 +12,9 @@ To check it, run `stet prove --thorough` and `stet test --thorough --scripts`. N
 
 ## Limits
 - Names that only look alike are accepted, such as "Bo" with a Cyrillic "о" beside "Bo", for people and for areas.
+- The five minutes after "Still here?" don't wait for mail. If it's late or lost, someone can be taken off before it reaches them.
+- A server clock that ran fast can hold up reports. If someone checks in while it's ahead, that day doesn't end until the real time catches up, and new hours don't help.
+- Disabling a manager leaves their invitations open. Withdraw those under People.
 
 ## What's proved
 The proofs trust Stet's store and its sign-in. They don't rule out a panic, which saves nothing. They stop at the server's reply, so the whole page is only tested. They also go by accounts, so the names, times and notes that are sent with a chore, a question or a report are only tested. A name that's shown, even in an old report, changes if its owner changes it.
