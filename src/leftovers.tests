@@ -241,6 +241,29 @@ test "an earlier hour doesn't put a tick that's been reported in the next report
   })
 }
 
+fn drop_in(client: TestClient) {
+  client.send(Server.presence.check_in())
+  go_home(client)
+}
+
+test "moving the day's end later doesn't lose a chore that was marked that morning" {
+  play(() => {
+    (shop, ann) = (small_workshop(), member("ann"))
+    drop_in(ann)
+    wait(22h)  // It's 7 AM on Tuesday.
+    mark(shop.manager, "Compressor off")
+    wait(5m)
+    hours.set_hours(shop.manager, 8)
+    wait(10h + 55m)
+    for (date, done) in [("2027-03-02", 1), ("2027-03-03", 0)] {
+      drop_in(ann)
+      wait(24h)
+      expect "{latest(shop.manager).date}" == date
+      expect done_that_day(shop.manager) == List.filled(done, Text("Compressor off"))
+    }
+  })
+}
+
 // ## The page
 
 const buttons = ".reported button"
