@@ -15,6 +15,7 @@ import ./questions { row_of }
 import ./setup { small_workshop, Workshop }
 import ./state { building_id }
 import ./visits
+import ./schedule
 
 with scenarios
 
@@ -261,6 +262,53 @@ test "moving the day's end later doesn't lose a chore that was marked that morni
       expect "{latest(shop.manager).date}" == date
       expect done_that_day(shop.manager) == List.filled(done, Text("Compressor off"))
     }
+  })
+}
+
+// It's the same day in all of these at 6 PM in UTC, whichever hour the day ends at.
+table Zone    | zone_name: Str {
+  utc         | "UTC"
+  berlin      | "Europe/Berlin"
+  new_york    | "America/New_York"
+  los_angeles | "America/Los_Angeles"
+}
+
+data NewHours { end_hour: schedule.EndHour, zone: Zone }
+
+fn change_hours(manager: TestClient, chosen: NewHours?) {
+  if chosen is some(it) { hours.set_hours(manager, it.end_hour, it.zone.zone_name) }
+  wait(30m)
+}
+
+test "however the hours change, a marked chore is done in that day's report, and in no other" (
+  before_marking: NewHours?,
+  before_visit: [NewHours?; 3],
+  after_visit: NewHours?,
+  follows_quiet_day: Bool,
+) {
+  set_time_limit(5m)
+  play(() => {
+    (shop, ann) = (small_workshop(), member("ann"))
+    drop_in(ann)
+    wait(19h + 30m)
+    if follows_quiet_day {
+      mark(shop.manager, "Sweep")  // Nobody comes in on this day, so it has no report.
+      wait(24h)
+    }
+
+    // It's 4:30 AM, so the day has begun.
+    change_hours(shop.manager, before_marking)
+    mark(shop.manager, "Compressor off")
+    for chosen in before_visit { change_hours(shop.manager, chosen) }
+    wait(11h + 30m)
+    drop_in(ann)
+    change_hours(shop.manager, after_visit)
+    wait(23h + 30m)
+    expect latest(shop.manager).date.day == if follows_quiet_day { 3 } else { 2 }
+    expect done_that_day(shop.manager) == ["Compressor off"]
+    drop_in(ann)
+    wait(24h)
+    expect done_that_day(shop.manager).is_empty()
   })
 }
 

@@ -89,11 +89,17 @@ data Task {
   progress: Progress = :due,
   notes: List<(Who, Excuse)> = [],
   was_ticked_today: Bool = false,
+  marked_on: Int = 0,  // the day's number
   was_left: Bool = false,  // by the latest report
   reported_notes: List<(Who, Excuse)> = [],
 }
 
 fn Task.is_done(self) -> Bool { @progress is :done(_, _) | :marked(_) }
+
+// The manager may have marked it on an earlier day, when nobody came in.
+fn Task.was_done_on(self, day: Day) -> Bool {
+  @is_done() and @was_ticked_today and (@progress is not :marked(_) or @marked_on >= day.number)
+}
 
 fn Task.doer(self) -> Text? {
   match @progress {
@@ -209,7 +215,7 @@ pub fn Model.reload(edit self, who: Who) {
 
 fn Model.enter(edit self, who: Who, chosen: Place) -> Bool {
   if not @places.has(chosen) { return false }
-  if @day is none { @open_day() }
+  if @day is none { @day = Day { number: @day_of(@now), began: @now } }
   @last_entered[who] = @now
   @taken_off_by.swap_remove(who)
   for place in [Place.building, chosen] {
@@ -226,16 +232,6 @@ fn Model.enter(edit self, who: Who, chosen: Place) -> Bool {
   }
 
   true
-}
-
-// The manager may have marked chores on earlier days, when nobody came in.
-fn Model.open_day(edit self) {
-  number = @day_of(@now)
-  @day = Day { number, began: @now }
-  start = number * whole_day + @end_hour * hour
-  for edit task in @tasks {
-    if task.progress is :marked(at) and at < start { task.was_ticked_today = false }
-  }
 }
 
 fn Model.leave(edit self, who: Who, chosen: Place) -> Bool {
@@ -392,6 +388,14 @@ pub fn Model.obey(edit self, order: Order) -> Bool {
     :end_day_at(closing) => {
       @first_day = @day_of(@now)
       @end_hour = closing.hour
+
+      // An earlier hour can bring a mark into the next day. A later one never puts it back.
+      for edit task in @tasks {
+        if task.progress is :marked(at) {
+          task.marked_on = max(task.marked_on, (at - Int(closing.hour) * hour) / whole_day)
+        }
+      }
+
       day = copy @day else return true
       if @day_of(@now) > max(day.number, @day_of(day.began)) {
         @end_day(day, forgotten: [])
@@ -411,12 +415,13 @@ pub fn Model.obey(edit self, order: Order) -> Bool {
 
 fn Model.mark(edit self, job: Job, is_done: Bool) -> Bool {
   if not @up_to_date_on_report.has(job) or not @users(job.place).is_empty() { return false }
+  today = @day_of(@now)
   edit task = @tasks[@tasks.find_where(it => it.job == job and it.was_left) else return false]
   if not is_done {
     if task.progress is not :marked(_) { return false }
     task.progress = :due
   } else if not task.is_done() {
-    (task.progress, task.was_ticked_today) = (:marked(@now), true)
+    (task.progress, task.was_ticked_today, task.marked_on) = (:marked(@now), true, today)
   }
 
   true
@@ -469,7 +474,7 @@ fn Model.end_day(edit self, day: Day, forgotten: List<Who>) {
     departures: @departures,
     undone: @lines(it => @users(it.job.place).is_empty() and not it.is_done()),
     undone_in_use: @lines(it => not @users(it.job.place).is_empty() and not it.is_done()),
-    done: @lines(it => it.is_done() and it.was_ticked_today),
+    done: @lines(it => it.was_done_on(day)),
   })
 
   for edit task in @tasks {

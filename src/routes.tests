@@ -455,6 +455,27 @@ test "while the manager works from the report, everyone sees just what the model
   })
 }
 
+// Nor do they often move the hour on the morning that they mark one.
+test "while the manager marks and moves the hour, everyone sees just what the model says" (
+  rounds: [(Job, Closing, Pause, (Who, Act)?); 6],
+) with scenarios {
+  set_time_limit(10m)
+  play(() => {
+    var scene = Scene(), plain = Model.new()
+    take_step(edit scene, edit plain, :ann, :enter(:building))
+    for _ in 0..2 { let_happen(edit scene, edit plain, :pause(:medium)) }
+    for (job, chosen, pause, step) in rounds {
+      let_happen(edit scene, edit plain, :order(:mark(job, true)))
+      let_happen(edit scene, edit plain, :order(:end_day_at(chosen)))
+      let_happen(edit scene, edit plain, :pause(pause))
+      if step is some((who, act)) { take_step(edit scene, edit plain, who, act) }
+    }
+
+    take_step(edit scene, edit plain, :bo, :enter(:building))
+    for _ in 0..2 { let_happen(edit scene, edit plain, :pause(:long)) }
+  })
+}
+
 type Move = member(Who, Act) | manager(Order) | look
 type Answer = allowed(Bool) | saw(Screens)
 
