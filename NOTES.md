@@ -76,7 +76,7 @@ Who may see and do what:
 - Older reports show only what was saved that night, with no button, no "Done since" and no later notes.
 - A manager can undo their own tick on the latest report, wherever they made it. The chore is then due, even if it had been passed on.
 - Marking or undoing is refused, with the reason, if someone else is using the area or has entered it since the screen showed it, if the chore has been removed, or if a newer report has come. So "Lock up" can't be marked while anyone else is checked in.
-- Marking doesn't give a day a report. If the day gets one, it lists the chore as done that day, even if it was marked before anyone came in.
+- Marking doesn't give a day a report. If the day gets one, it lists the chore as done that day, even if it was marked before anyone came in, and the hour or the zone has been changed since.
 - "Often left" has up to five chores that are in more than one of the latest 30 reports. The screens list the latest 366 reports and 1,000 visits, though all are kept.
 - The day ends by the workshop's time zone, which starts as UTC. Times are shown in the device's.
 - New hours apply to the day that's under way. If its night has already passed by them, it ends at once, and its report lists everyone on the board as still checked in. The next ordinary end of a day treats them as usual, however soon it comes. A later hour doesn't bring back a day that has ended, but a change of time zone may give a date two reports.

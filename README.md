@@ -86,7 +86,7 @@ Privacy (src/privacy.stet and src/visits.stet):
 Everything else is, including setup, accounts, that no two people or areas get one name, mail, the warnings that you may be the last, and what's on the board. Finding those who forgot is proved, but that they're then checked out and have a visit booked is only tested. The job that ends a day checks, each time that it runs, that the day is due and that it isn't acting for one of the people that it checks out.
 - src/routes.tests compares the server with a plain model (src/model.tests) on generated steps. Those include questions and their answers, days passing, restarts, out-of-date screens, and the manager's check-outs, marking and changes of setup. It also has everyone act at once, and looks for an order that explains what they saw.
 - src/questions.tests, src/departures.tests and src/question_mail.tests go through an evening when someone forgot, on the page too, and with mail down.
-- src/leftovers.tests goes through the morning after, on the page too.
+- src/leftovers.tests goes through the morning after, on the page too, with generated notes and changes of hour and zone.
 - src/names.tests tries renamings, invitations and lettings in, on generated steps and all at once. It also tries every way of naming a person or an area with characters that can't be seen, and with real names in several scripts.
 - src/links.tests presses every link, as a visitor, a newcomer, a member and a manager.
 - src/state.tests breaks each rule on purpose, and src/access.tests looks for leaks through every route.

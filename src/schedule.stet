@@ -10,6 +10,9 @@ pub data Schedule {
   zone_name: Text = "UTC",
   end_hour: EndHour = 4,
   first_date: time.Date? = none,  // The days before this one had ended when the hour was chosen.
+
+  // When a recent day started, if the hours were changed during it.
+  starts: Map<time.Date, Moment> = Map(),
 }
 
 // A day that someone has come in on, and that hasn't been reported yet.
@@ -37,8 +40,11 @@ pub fn Schedule.day_at(self, now: Moment) -> OpenDay {
 // A later hour doesn't bring back a day that has ended. Another zone may, since by a wrong clock
 // that day can have ended before its night.
 pub fn Schedule.changed(self, zone_name: Str, end_hour: EndHour, now: Moment) -> Schedule {
-  first_date = if zone_name == @zone_name { some(@day_at(now).date) } else { none }
-  Schedule { zone_name, end_hour, first_date }
+  today = @day_at(now).date
+  first_date = if zone_name == @zone_name { some(today) } else { none }
+  var starts = @starts.filter((date, _) => date >= shifted(today, -1))
+  starts[today] = @start_of(today)
+  Schedule { zone_name, end_hour, first_date, starts }
 }
 
 // Returns a day that began under other hours, as it stands under these. If its night has already
@@ -49,7 +55,11 @@ pub fn Schedule.rescheduled(self, day: OpenDay, now: Moment) -> OpenDay {
   OpenDay { ..moved, ends: max(moved.ends, now), is_cut_short: moved.ends <= now }
 }
 
-pub fn Schedule.start_of(self, date: time.Date) -> Moment { @end_of(@local(), shifted(date, -1)) }
+// New hours never move the start of a day later, or what was done before then would be in no day.
+pub fn Schedule.start_of(self, date: time.Date) -> Moment {
+  by_these_hours = @end_of(@local(), shifted(date, -1))
+  min(by_these_hours, @starts.get(date) else by_these_hours)
+}
 
 fn Schedule.local(self) -> zone.Zone {
   tzdata.load(@zone_name) else panic("a zone is checked before it's saved")
