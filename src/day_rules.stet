@@ -26,9 +26,7 @@ pub fn says_if_cut_short(before: State, after: State, now: Moment) -> Bool {
   day == was or day.is_cut_short == (day.ends <= now)
 }
 
-pub fn is_cut_short(db: State) -> Bool {
-  db.open_days.get(today) is some(day) and day.is_cut_short
-}
+pub fn is_cut_short(db: State) -> Bool { db.open_days.get(today) is some(day) and day.is_cut_short }
 
 // Nobody goes from this area who has entered it, or anywhere else, in the last four hours, or who
 // has done anything in the last one.

@@ -52,6 +52,14 @@ pub fn clear_board(edit db: State, edit tx: Tx, forgotten: [Text]) {
     }
   }
 
+  claim if forgotten.is_empty() {
+    area_rules.nobody_leaves(old db.building, db.building, old tx.user_id) and every id: Text {
+      if (old db).areas.row(id) is some(was) {
+        db.areas.row(id) is some(area) and area_rules.nobody_leaves(was, area, old tx.user_id)
+      }
+    }
+  }
+
   claim every id: Text { is_cleared(old db, db, id, forgotten) }
   claim identical(db.building, (old db).building.next_morning(old db.building, forgotten))
   claim keeps_chores(old db.building, db.building, old tx.user_id)

@@ -89,7 +89,7 @@ data Task {
   progress: Progress = :due,
   notes: List<(Who, Excuse)> = [],
   was_ticked_today: Bool = false,
-  marked_on: Int = 0,  // the day's number
+  marked_on: Int = 0,      // the day's number
   was_left: Bool = false,  // by the latest report
   reported_notes: List<(Who, Excuse)> = [],
 }
@@ -452,7 +452,10 @@ pub fn Model.wait(edit self, minutes: Int) {
     @now += 1
     if copy @day is some(day) and @day_of(@now) > day.number {
       last_minute = @now - 1
-      @end_day(day, forgotten: @users(:building).filter(who => not @seems_present(who, last_minute)))
+      @end_day(
+        day,
+        forgotten: @users(:building).filter(who => not @seems_present(who, last_minute)),
+      )
     }
   }
 

@@ -25,7 +25,7 @@ pub data OpenDay {
 
 // Returns the day that `now` falls in.
 pub fn Schedule.day_at(self, now: Moment) -> OpenDay {
-  claim now < result.ends
+  claim now < result.ends and not result.is_cut_short
 
   local = @local()
   var date = shifted(local.to_local(now).date, -1)
