@@ -52,8 +52,8 @@ Who may see and do what:
 - If two managers answer the same newcomer, the first answer stands.
 - Someone who is waiting or was turned away keeps no name from anyone, and a withdrawn invitation frees its name. Someone who is waiting may choose any name.
 - A name that's already saved stays until it's changed, even if it would now be refused. Any change makes it a new name, even one of case or spacing. A manager who is added at start-up is called "Manager", even if someone else is.
-- Spaces inside a name are ignored too, as are tabs, line breaks, joiners and characters that Unicode gives no shape, so "Bo K" and "bok" are one name. Accents count.
-- A member's or an area's new name is refused, even if nobody has one like it, if none of it can be seen, or if it has any other control character, a blank placeholder or a character that sets the direction of text. A direction mark is allowed at its end, or before its first letter.
+- Spaces inside a name are ignored too, as are line breaks, control characters, joiners and characters that Unicode gives no shape, so "Bo K" and "bok" are one name. Accents count.
+- A member's or an area's new name is refused, even if nobody has one like it, if none of it can be seen, or if it has a hidden character that can reorder its letters. Those are the ones that set the direction of text, blank placeholders, and rare separators such as U+001F. A direction mark is allowed at its end, or before its first letter.
 - The sample workshop only loads into an empty one.
 - A manager's check-out of someone is refused if that person has done anything since the manager was asked to confirm it.
 - Someone whom a manager checks out or disables, or who forgets, isn't recorded as last, and has no time of leaving.

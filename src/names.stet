@@ -48,7 +48,7 @@ fn refuse(refusal: Refusal?, say_taken: fn(Str) -> Text) {
 }
 
 fn refusal_beside(others: [Text], name: Str) -> Refusal? {
-  if without_outer_marks(name).chars.any(is_forbidden) { return :hidden_character }
+  if without_outer_marks(name).chars.any(can_reorder) { return :hidden_character }
   wanted = key(name)
   if wanted.is_empty() { return :blank }
   :taken(try others.first_where(other => key(other) == wanted))
@@ -65,17 +65,17 @@ fn key(name: Str) -> Text {
 }
 
 // Ignoring these isn't enough, since they can change the order that a name's letters are shown in.
-fn is_forbidden(c: Char) -> Bool {
-  is_placeholder(c) or (c.is_unsafe_to_print() and c is not '\t' | '\n' | '\r')
+fn can_reorder(c: Char) -> Bool {
+  sets_direction = is_direction_mark(c) or c is '\u{202a}'..='\u{202e}' | '\u{2066}'..='\u{2069}'
+  ends_a_run = c is '\u{b}' | '\u{1c}'..='\u{1f}' | '\u{85}' | '\u{2029}'
+  sets_direction or ends_a_run or is_placeholder(c)
 }
 
-// Unicode counts most of these as letters or symbols, but they're drawn as blanks.
-table is_placeholder(c: Char) -> Bool {
-  '\u{115f}' or '\u{1160}' or '\u{3164}' or '\u{ffa0}' => true  // Hangul fillers
-  '\u{2800}'              => true  // Braille
-  '\u{fff9}'..='\u{fffc}' => true  // annotations and embedded objects
-  '\u{13441}' or '\u{13442}' or '\u{16fe4}' or '\u{1d159}' => true  // Egyptian, Khitan and music
-  else                    => false
+// Unicode counts these as letters, symbols or accents, but they're drawn as blanks.
+fn is_placeholder(c: Char) -> Bool {
+  is_hangul_filler = c is '\u{115f}' | '\u{1160}' | '\u{3164}' | '\u{ffa0}'
+  is_other_blank = c is '\u{2800}' | '\u{13441}' | '\u{13442}' | '\u{16fe4}' | '\u{1d159}'
+  is_hangul_filler or is_other_blank or c is '\u{fffc}'
 }
 
 // A phone may put direction marks round a name. They move nothing at its end, or before a letter.

@@ -324,6 +324,7 @@ test "no way of giving a name gets past a twin by writing it backwards" {
     ("\u{5d3}\u{5df}", "\u{202d}\u{5df}\u{5d3}"),
     ("\u{5d3}\u{5df}", "\u{5df}\u{200e}\u{5d3}"),
     ("\u{5d3}\u{5df}", "\u{5df}\u{1160}\u{5d3}"),
+    ("\u{5d3}\u{5df}", "\u{5df}\u{1f}\u{5d3}"),
     ("Bay 12", "Bay \u{200f}2\u{200f}1"),
     ("1 2", "\u{200f}2 1"),
   )
