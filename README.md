@@ -8,7 +8,7 @@ A shared workshop's sign-in board. Members check in and mark the areas that they
 
 That needs Node 22.15 or later. Open http://127.0.0.1:8081, and sign in with those details as the manager. Under Setup, add your areas or load the sample workshop, and set the time zone. Others create an account, with a code that `stet run` prints in place of mailing it, and you let them in under People. Any manager can demote or disable any other.
 
-To check it, run `stet prove --thorough` and `stet test --thorough --scripts`. NOTES.md has the rules and the open questions, and REVIEWS.md has what reviews have found.
+To check it, run `stet prove --thorough` and `stet test --thorough --scripts`. NOTES.md has the rules.
 
 ## Limits
 - Names that only look alike are accepted, such as "Bo" with a Cyrillic "о" beside "Bo", for people and for areas.
