@@ -2,17 +2,19 @@ import calls { Seen }
 import server/access_test { Customer }
 import server/scenarios { Reply, TestClient, anonymous, wait }
 import server/two_worlds
-import ./account { joined, signed_in }
 import ./board { Search, Stay }
-import ./main { play }
-import ./people { invited }
-import ./setup
 import ./chore
-import ./presence
 import ./closing
 import ./departures
+import ./helpers {
+  board_of, Evening, go_home, invited, joined, pass, signed_in, small_workshop, taking_off,
+}
 import ./leftovers
+import ./main { play }
+import ./people
+import ./presence
 import ./questions
+import ./setup
 
 // This fails if a user can see or change what's another's, or use what's only for managers. It
 // finds each export by itself.
@@ -51,7 +53,7 @@ test "a member can't tell who came in yesterday" with scenarios {
   set_time_limit(5m)
   two_worlds.run(play, worlds => {
     (shop, ann, bo, cy) =
-      (setup.small_workshop(), people.member("ann"), people.member("bo"), people.member("cy"))
+      (small_workshop(), helpers.member("ann"), helpers.member("bo"), helpers.member("cy"))
     _ = worlds.secretly_either(
       owner: shop.manager,
       outsiders: [bo],
@@ -75,7 +77,7 @@ test "a member can't tell who used the board last, or when" with scenarios {
   set_time_limit(5m)
   two_worlds.run(play, worlds => {
     (shop, ann, bo, cy) =
-      (setup.small_workshop(), people.member("ann"), people.member("bo"), people.member("cy"))
+      (small_workshop(), helpers.member("ann"), helpers.member("bo"), helpers.member("cy"))
     try_awkward_calls(bo)
     ann.send(Server.presence.check_in())
     cy.send(Server.presence.check_in())
@@ -101,7 +103,7 @@ test "only the person concerned can tell who asked them, or who took them off" w
   set_time_limit(5m)
   takes_off = each(false, true)
   two_worlds.run(play, worlds => {
-    (it, di) = (questions.Evening(), people.member("di"))
+    (it, di) = (Evening(), helpers.member("di"))
     for person in [copy it.ann, copy it.bo, copy it.cy, copy di] {
       person.send(Server.presence.check_in())
     }
@@ -113,25 +115,25 @@ test "only the person concerned can tell who asked them, or who took them off" w
       () => look_for_ann(it, it.cy, takes_off),
     )
 
-    presence.go_home(di)
+    go_home(di)
     try_calls_from_outside(di, it.ann_id)
     di.send(Server.presence.check_in())
     try_calls_for_managers(di, it.ann_id)
   })
 }
 
-fn look_for_ann(it: questions.Evening, looker: TestClient, takes_off: Bool) -> Reply {
+fn look_for_ann(it: Evening, looker: TestClient, takes_off: Bool) -> Reply {
   asked = looker.post_call(Server.questions.ask(it.ann_id))
   wait(5m)
-  if takes_off { looker.post_call(departures.taking_off(looker, "ann")) } else { asked }
+  if takes_off { looker.post_call(taking_off(looker, "ann")) } else { asked }
 }
 
 // two_worlds can't make these up. The check-outs need someone to be in.
 fn try_awkward_calls(outsider: TestClient) {
   outsider.send(Server.presence.check_in())
-  my_id = copy presence.board_of(outsider).people[0].person_id
+  my_id = copy board_of(outsider).people[0].person_id
   try_calls_for_managers(outsider, my_id)
-  expect presence.go_home(outsider)
+  expect go_home(outsider)
   try_calls_from_outside(outsider, my_id)
   outsider.send(Server.presence.check_in())
 }
@@ -152,7 +154,7 @@ fn try_calls_for_managers(outsider: TestClient, person_id: Str) {
   }
 
   expect outsider.send(Server.setup.remove_area(Seen.of(plan))) fails e and e.kind is :forbidden
-  since = presence.board_of(outsider).people[0].since
+  since = board_of(outsider).people[0].since
   seen = Seen.of(Stay { person_id, since, last_active: since })
   expect outsider.send(Server.presence.check_out_other(seen)) fails e and e.kind is :forbidden
   marking = Server.leftovers.set_done("chore", "night", state.building_id, 0, true)
@@ -162,10 +164,10 @@ fn try_calls_for_managers(outsider: TestClient, person_id: Str) {
 test "someone who hasn't been let in can't tell whether anyone is there" with scenarios {
   set_time_limit(5m)
   two_worlds.run(play, worlds => {
-    (shop, (ann, ann_id), newcomer) = (setup.small_workshop(), invited("ann"), joined("mal"))
+    (shop, (ann, ann_id), newcomer) = (small_workshop(), invited("ann"), joined("mal"))
     _ = worlds.secretly(owner: ann, outsiders: [newcomer, anonymous()], () => {
       ann.send(Server.presence.check_in())
-      closing.pass(ann, shop.wood, "Shut windows", "The latch is broken")
+      pass(ann, shop.wood, "Shut windows", "The latch is broken")
       ann.post_call(Server.presence.enter(shop.metal))
     })
 

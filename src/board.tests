@@ -1,10 +1,8 @@
 import test_tabs { css, open_tab }
 import server/scenarios { wait }
-import ./account { sign_in_by_form }
+import ./helpers { member, sign_in_by_form, small_workshop, who_is_in }
 import ./main { play }
-import ./people { member }
-import ./presence { who_is_in }
-import ./setup { small_workshop }
+import ./presence
 
 with scenarios
 

@@ -1,50 +1,16 @@
-import calls { ExportCall }
 import tasks
 import test_tabs
 import server/scenarios { TestClient, wait }
+import ./helpers {
+  checking_out_first, due, go_home, invited, member, own_chore_titles, pass, small_workshop, spare,
+  tick, tick_everything, ticking, untick, Workshop,
+}
 import ./main { play }
 import ./nights { Report }
-import ./people { member }
-import ./presence { go_home }
-import ./setup { small_workshop, Workshop }
+import ./people
+import ./presence
 
 with scenarios
-
-// Returns a chore's id and its area's round, as this person's screen would have them now.
-fn as_seen(client: TestClient, area_id: Str, title: Str) -> (Text, Int) {
-  list = client.send(Server.closing.checklist(area_id))
-  chore = list.chores.first_where(it => it.details.title == title) else panic("not listed")
-  (chore.id, list.round)
-}
-
-fn ticking(client: TestClient, area_id: Str, title: Str) -> ExportCall<()> {
-  (id, round) = as_seen(client, area_id, title)
-  Server.closing.set_done(id, area_id, round, true)
-}
-
-pub fn tick(client: TestClient, area_id: Str, title: Str) {
-  client.send(ticking(client, area_id, title))
-}
-
-fn untick(client: TestClient, area_id: Str, title: Str) {
-  (id, round) = as_seen(client, area_id, title)
-  client.send(Server.closing.set_done(id, area_id, round, false))
-}
-
-pub fn pass(client: TestClient, area_id: Str, title: Str, note: Remark = "") {
-  (id, round) = as_seen(client, area_id, title)
-  client.send(Server.closing.pass_on(id, area_id, round, note))
-}
-
-fn titles(lists: [Checklist]) -> List<Text> {
-  lists.flat_map(list => list.chores.map(chore => Text(chore.details.title)))
-}
-
-fn own(client: TestClient) -> List<Text> { titles(client.send(Server.closing.leaving()).own) }
-
-pub fn spare(client: TestClient) -> List<Text> {
-  titles(client.send(Server.closing.leaving()).spare)
-}
 
 test "an area's chores go to whoever uses it last, and can't be closed before that" {
   play(() => {
@@ -52,7 +18,7 @@ test "an area's chores go to whoever uses it last, and can't be closed before th
     ann.send(Server.presence.enter(shop.wood))
     bo.send(Server.presence.enter(shop.wood))
     cy.send(Server.presence.check_in())
-    expect own(ann).is_empty() and own(bo).is_empty()
+    expect own_chore_titles(ann).is_empty() and own_chore_titles(bo).is_empty()
     expect tick(ann, shop.wood, "Sweep") fails e
       and e.message == "Someone else is using “Wood shop”, so it can't be closed yet."
     expect tick(cy, building_id, "Lock up") fails e and e.kind is :forbidden
@@ -60,7 +26,9 @@ test "an area's chores go to whoever uses it last, and can't be closed before th
 
     go_home(ann)
     expect bo.send(Server.presence.leave(shop.wood))
-    expect own(bo) == ["Sweep", "Shut windows"] and own(ann).is_empty() and own(cy).is_empty()
+    expect own_chore_titles(bo) == ["Sweep", "Shut windows"]
+      and own_chore_titles(ann).is_empty()
+      and own_chore_titles(cy).is_empty()
   })
 }
 
@@ -90,12 +58,12 @@ test "the last one out can still tick after checking out, until someone else com
     go_home(ann)
     expect tick(bo, shop.wood, "Sweep") fails e and e.message == "Check in first."
     tick(ann, building_id, "Lock up")
-    expect own(ann) == ["Sweep", "Shut windows", "Compressor off", "Lock up"]
+    expect own_chore_titles(ann) == ["Sweep", "Shut windows", "Compressor off", "Lock up"]
     wait(61m)
-    expect own(ann) == ["Sweep", "Shut windows", "Compressor off"]
+    expect own_chore_titles(ann) == ["Sweep", "Shut windows", "Compressor off"]
 
     bo.send(Server.presence.check_in())
-    expect own(ann).is_empty() and own(bo).has("Lock up")
+    expect own_chore_titles(ann).is_empty() and own_chore_titles(bo).has("Lock up")
     expect tick(ann, shop.wood, "Sweep") fails e and e.message == "Check in first."
   })
 }
@@ -150,19 +118,6 @@ test "if one person ticks just as another enters, the chore ends up due" {
 }
 
 // ## Old ticks
-// A scene starts just after 9 AM.
-
-// What their leaving screen asks them to do.
-pub fn due(client: TestClient) -> List<Text> {
-  listed = client.send(Server.closing.leaving()).own.flat_map(list => list.chores)
-  listed.filter(chore => chore.progress is :due).map(chore => Text(chore.details.title))
-}
-
-pub fn tick_everything(client: TestClient, shop: Workshop) {
-  for plan in shop.plans() {
-    for chore in plan.chores { tick(client, plan.id, chore.details.title) }
-  }
-}
 
 fn last_night(shop: Workshop) -> Report {
   shop.manager.send(Server.nights.report(none)) else panic("someone was in")
@@ -235,7 +190,7 @@ test "a tick stands if its maker finishes there within the hour, and otherwise f
     wait(2h + 50m)
     expect (progress_of(shop.manager, shop.metal) is :done(_)) == is_prompt
     if is_prompt {
-      expect own(ann) == ["Sweep", "Shut windows", "Lock up"]
+      expect own_chore_titles(ann) == ["Sweep", "Shut windows", "Lock up"]
     } else {
       expect due(ann) == ["Sweep", "Shut windows", "Compressor off", "Lock up"]
     }
@@ -244,14 +199,14 @@ test "a tick stands if its maker finishes there within the hour, and otherwise f
 
 test "the ticks of someone who is taken off the board stand" {
   play(() => {
-    (shop, (ann, ann_id)) = (small_workshop(), people.invited("ann"))
+    (shop, (ann, ann_id)) = (small_workshop(), invited("ann"))
     wait(12h)
     ann.send(Server.presence.enter(shop.metal))
     tick_everything(ann, shop)
     wait(2h)
     how = each("forgot", "checked out", "disabled")
     if how == "disabled" { shop.manager.send(Server.people.set_disabled(ann_id, true)) }
-    if how == "checked out" { shop.manager.send(presence.checking_out_first(shop.manager)) }
+    if how == "checked out" { shop.manager.send(checking_out_first(shop.manager)) }
     wait(6h)
     expect last_night(shop).is_final and left_undone(last_night(shop)).is_empty()
     expect last_night(shop).forgotten.has("ann") == (how == "forgot")
@@ -260,14 +215,14 @@ test "the ticks of someone who is taken off the board stand" {
 
 test "they stand even if the manager is checked in, and has asked and had no answer" {
   play(() => {
-    (shop, (ann, ann_id)) = (small_workshop(), people.invited("ann"))
+    (shop, (ann, ann_id)) = (small_workshop(), invited("ann"))
     ann.send(Server.presence.enter(shop.metal))
     tick(ann, shop.metal, "Compressor off")
     wait(2h)
     shop.manager.send(Server.presence.check_in())
     shop.manager.send(Server.questions.ask(ann_id))
     wait(5m)
-    shop.manager.send(presence.checking_out_first(shop.manager))
+    shop.manager.send(checking_out_first(shop.manager))
     expect due(shop.manager) == ["Sweep", "Shut windows", "Lock up"]
   })
 }

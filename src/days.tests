@@ -1,11 +1,10 @@
 import tasks
 import server/scenarios { kill, start, wait }
-import ./closing { tick }
+import ./closing
+import ./helpers { board_of, go_home, member, pass, small_workshop, tick, who_is_in }
 import ./main { play }
 import ./nights
-import ./people { member }
-import ./presence { board_of, go_home, who_is_in }
-import ./setup { small_workshop }
+import ./presence
 import ./visits
 
 with scenarios
@@ -49,7 +48,7 @@ test "someone who is closing up as the day ends isn't taken to have forgotten" {
     wait(18h + 58m)
     match each(0..3) {
       0 => tick(ann, shop.wood, "Sweep")
-      1 => closing.pass(ann, shop.wood, "Sweep")
+      1 => pass(ann, shop.wood, "Sweep")
       else => _ = ann.send(Server.presence.leave(shop.wood))
     }
 

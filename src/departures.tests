@@ -2,24 +2,18 @@ import calls { ExportCall }
 import tasks
 import test_tabs { css }
 import server/scenarios { TestClient, kill, start, wait }
-import ./closing { due, spare, tick }
-import ./hours
+import ./closing
+import ./helpers {
+  board_of, due, Evening, go_home, row_of, set_hours, spare, take_ann_off, taking_off, tick,
+  tick_everything, who_is_in,
+}
 import ./main { play }
-import ./presence { board_of, go_home, who_is_in }
-import ./questions { Evening, row_of }
+import ./presence
+import ./setup
 import ./state { building_id }
 import ./visits { VisitRow }
-import ./setup
 
 with scenarios
-
-// The call that takes someone off, from the board as it is now.
-pub fn taking_off(viewer: TestClient, name: Str) -> ExportCall<()> {
-  :asked(search, _) = row_of(viewer, name).question else panic("they have no open question")
-  Server.departures.take_off(Seen.of(search))
-}
-
-pub fn take_ann_off(taker: TestClient) { taker.send(taking_off(taker, "ann")) }
 
 fn visits_of(client: TestClient) -> List<VisitRow> { client.send(Server.visits.latest()).rows }
 fn is_last(client: TestClient) -> Bool { client.send(Server.closing.leaving()).is_last }
@@ -225,12 +219,12 @@ test "the report and her visit say who took her off" with test_tabs {
     it.bo.send(Server.questions.ask_everyone())
     wait(5m)
     take_ann_off(it.bo)
-    closing.tick_everything(it.bo, it.shop)
+    tick_everything(it.bo, it.shop)
     wait(5m)
     expect go_home(it.bo)
 
     // The day's list outlasts a change of its hours, a restart and the area's renaming.
-    hours.set_hours(it.shop.manager, 3)
+    set_hours(it.shop.manager, 3)
     _ = it.shop.manager.send(
       Server.setup.rename_area(it.shop.metal, calls.Edit.of("Metal shop", "Forge"))
     )

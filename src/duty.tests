@@ -1,11 +1,9 @@
 // What each person is shown as they leave, read back from the page.
 import test_tabs { BrowserTab, css }
 import server/scenarios { becomes_true, wait }
-import ./closing { tick }
+import ./helpers { board_of, go_home, member, small_workshop, tick }
 import ./main { play }
-import ./people { member }
-import ./presence { board_of, go_home }
-import ./setup { small_workshop }
+import ./presence
 
 with scenarios
 

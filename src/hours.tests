@@ -1,27 +1,23 @@
 import test_tabs
 import time
 import server/scenarios { TestClient, kill, start, wait }
-import ./account { sign_in_by_form, signed_in }
-import ./main { play }
-import ./people { member }
-import ./presence
-import ./nights
-import ./setup
 import ./closing
+import ./helpers {
+  board_of, go_home, member, set_hours, sign_in_by_form, signed_in, small_workshop, tick, Workshop,
+  who_is_in,
+}
+import ./main { play }
+import ./nights
+import ./presence
 import ./visits
 
 with scenarios
 
-pub fn set_hours(manager: TestClient, end_hour: EndHour, zone_name: Text = "UTC") {
-  saved = manager.send(Server.hours.show())
-  _ = manager.send(Server.hours.change(Edit.of(saved, Hours { zone_name, end_hour })))
-}
-
 test "a manager moves the end of a day that's under way" with test_tabs {
   play(() => {
-    setup.Workshop { manager, wood, .. } = setup.small_workshop()
+    Workshop { manager, wood, .. } = small_workshop()
     manager.send(Server.presence.check_in())
-    closing.tick(manager, wood, "Sweep")
+    tick(manager, wood, "Sweep")
     tab = manager.open_tab("/setup")
     tab.type("The day ends at", "2 AM")
     tab.type("Time zone", "new york")
@@ -35,7 +31,7 @@ test "a manager moves the end of a day that's under way" with test_tabs {
 test "the button that saves the time is level with its fields, even after a refusal"
     with test_tabs {
   play(() => {
-    tab = setup.small_workshop().manager.open_tab("/setup")
+    tab = small_workshop().manager.open_tab("/setup")
     if each(false, true) {
       tab.type("Time zone", "")
       tab.press("tab")
@@ -51,7 +47,7 @@ test "the button that saves the time is level with its fields, even after a refu
 
 test "moving the end of the day to an hour that has passed doesn't lose the night's report" {
   play(() => {
-    manager = setup.small_workshop().manager
+    manager = small_workshop().manager
     manager.send(Server.presence.check_in())
     wait(18h)  // It's now 3 AM on Tuesday.
     set_hours(manager, 2)
@@ -64,9 +60,9 @@ test "moving the end of the day to an hour that has passed doesn't lose the nigh
 
 test "moving the end of the day later doesn't report last night a second time" {
   play(() => {
-    manager = setup.small_workshop().manager
+    manager = small_workshop().manager
     manager.send(Server.presence.check_in())
-    presence.go_home(manager)
+    go_home(manager)
     wait(22h)  // It's now 7 AM on Tuesday.
     last_night = manager.send(Server.nights.report(none))
     set_hours(manager, 8)
@@ -100,10 +96,10 @@ test "however the hour is moved during a night, that night has just one report" 
 
 test "setting the zone on the morning after doesn't lose the night's report" {
   play(() => {
-    manager = setup.small_workshop().manager
+    manager = small_workshop().manager
     wait(19h + 30m)  // It's Tuesday in UTC, but 8:30 PM on Monday in Los Angeles.
     manager.send(Server.presence.check_in())
-    presence.go_home(manager)
+    go_home(manager)
     wait(12h)
     set_hours(manager, 4, "America/Los_Angeles")
     wait(1m)
@@ -119,10 +115,10 @@ fn latest_report(manager: TestClient) -> nights.Report {
 test "setting the zone in the afternoon leaves someone at their machine until the next night"
     with test_tabs {
   play(() => {
-    (shop, ann, bo, cy) = (setup.small_workshop(), member("ann"), member("bo"), member("cy"))
+    (shop, ann, bo, cy) = (small_workshop(), member("ann"), member("bo"), member("cy"))
     wait(19h + 30m)  // It's 8:30 PM on Monday in Los Angeles.
     bo.send(Server.presence.check_in())
-    presence.go_home(bo)
+    go_home(bo)
     wait(13h)
     ann.send(Server.presence.enter(shop.metal))
     wait(5h)
@@ -131,25 +127,25 @@ test "setting the zone in the afternoon leaves someone at their machine until th
     monday = latest_report(shop.manager)
     expect "{monday.date}" == "2027-03-01" and monday.is_final
     expect monday.still_working == ["ann"] and monday.forgotten.is_empty()
-    expect presence.board_of(cy).areas[1].users == ["ann"]
+    expect board_of(cy).areas[1].users == ["ann"]
     expect ann.send(Server.visits.latest()).rows.is_empty()
 
     cy.send(Server.presence.check_in())
     expect not cy.send(Server.closing.leaving()).is_last
     expect not cy.open_tab("/leaving").screen().contains("Compressor off")
-    expect not presence.go_home(cy)
+    expect not go_home(cy)
     wait(13h + 20m)
-    expect presence.who_is_in(cy) == ["ann"]
+    expect who_is_in(cy) == ["ann"]
     wait(20m)  // It's 4:10 AM on Wednesday.
     tuesday = latest_report(shop.manager)
     expect "{tuesday.date}" == "2027-03-02" and tuesday.forgotten == ["ann"]
-    expect presence.who_is_in(cy).is_empty()
+    expect who_is_in(cy).is_empty()
   })
 }
 
 test "an hour that has passed ends the day, but not the visit of someone at their machine" {
   play(() => {
-    (shop, ann) = (setup.small_workshop(), member("ann"))
+    (shop, ann) = (small_workshop(), member("ann"))
     set_hours(shop.manager, 8)
     wait(16h)  // It's 1 AM on Tuesday.
     ann.send(Server.presence.enter(shop.metal))
@@ -161,10 +157,10 @@ test "an hour that has passed ends the day, but not the visit of someone at thei
     wait(2s)
     monday = latest_report(shop.manager)
     expect "{monday.date}" == "2027-03-01" and monday.is_final and monday.still_working == ["ann"]
-    expect presence.board_of(ann).areas[1].users == ["ann"]
+    expect board_of(ann).areas[1].users == ["ann"]
 
     wait(1h)
-    expect presence.go_home(ann)
+    expect go_home(ann)
     [visit] = ann.send(Server.visits.latest()).rows else panic("she made one visit")
     expect "{visit.arrived}".starts_with("2027-03-02T01:00") and visit.ending is :last_out
     expect visit.left is some(left) and "{left}".starts_with("2027-03-02T07:00")

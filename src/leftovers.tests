@@ -2,20 +2,19 @@ import calls { Edit, ExportCall, Seen }
 import tasks
 import test_tabs { css, in_row }
 import server/scenarios { TestClient, anonymous, kill, start, wait }
-import ./account { joined }
 import ./chore { Details }
-import ./closing { due, pass, tick }
-import ./hours
+import ./helpers {
+  board_of, due, go_home, invited, joined, member, pass, row_of, set_hours, small_workshop, tick,
+  who_is_in, Workshop,
+}
 import ./main { play }
 import ./model { Excuse, Job }
 import ./nights { Report }
-import ./people { invited, member }
-import ./presence { board_of, go_home, who_is_in }
-import ./questions { row_of }
-import ./setup { small_workshop, Workshop }
+import ./presence
+import ./schedule
+import ./setup
 import ./state { building_id }
 import ./visits
-import ./schedule
 
 with scenarios
 
@@ -231,7 +230,7 @@ test "an earlier hour doesn't put a tick that's been reported in the next report
     tick(it.bo, it.shop.wood, "Shut windows")
     go_home(it.bo)
     wait(1h)
-    hours.set_hours(it.manager, 0)
+    set_hours(it.manager, 0)
     wait(1h)
     expect done_that_day(it.manager) == ["Shut windows"]
     mark(it.manager, "Compressor off")
@@ -254,7 +253,7 @@ test "moving the day's end later doesn't lose a chore that was marked that morni
     wait(22h)  // It's 7 AM on Tuesday.
     mark(shop.manager, "Compressor off")
     wait(5m)
-    hours.set_hours(shop.manager, 8)
+    set_hours(shop.manager, 8)
     wait(10h + 55m)
     for (date, done) in [("2027-03-02", 1), ("2027-03-03", 0)] {
       drop_in(ann)
@@ -276,7 +275,7 @@ table Zone    | zone_name: Str {
 data NewHours { end_hour: schedule.EndHour, zone: Zone }
 
 fn change_hours(manager: TestClient, chosen: NewHours?) {
-  if chosen is some(it) { hours.set_hours(manager, it.end_hour, it.zone.zone_name) }
+  if chosen is some(it) { set_hours(manager, it.end_hour, it.zone.zone_name) }
   wait(30m)
 }
 

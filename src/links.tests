@@ -1,9 +1,7 @@
 import test_tabs { BrowserTab, css, open_tab, role }
 import server/scenarios { wait }
-import ./account { joined }
+import ./helpers { joined, member, signed_in, small_workshop }
 import ./main { play }
-import ./people { member }
-import ./setup { small_workshop }
 import ./presence
 
 with scenarios, test_tabs
@@ -98,7 +96,7 @@ test "so does each link in a new workshop, and for a visitor" {
     visitors = open_tab("/")
     expect follow_links(visitors, ["/", "/reset"], promised => visitors.is_visible(promised)).size
       == 3
-    office = account.signed_in("manager").open_tab("/")
+    office = signed_in("manager").open_tab("/")
     office.click("Set up the workshop")
     expect office.is_visible("Load a sample workshop")
   })

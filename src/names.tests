@@ -5,13 +5,15 @@ import test_tabs
 import server/members
 import server/saved_state
 import server/scenarios { TestClient, start, wait }
-import ./account { change_name, joined, signed_in }
-import ./main { play }
-import ./people { member, Person }
-import ./setup { small_workshop, Workshop }
-import ./state { database }
 import ./area
+import ./helpers {
+  board_of, change_name, go_home, invited, joined, member, signed_in, small_workshop, Workshop,
+}
+import ./main { play }
+import ./people { Person }
 import ./presence
+import ./setup
+import ./state { database }
 
 with scenarios
 
@@ -155,7 +157,7 @@ test "if several people go for one name at once, exactly one gets it" {
 
 test "each refusal of a name says what to do, even if its holder is disabled" with test_tabs {
   play(() => {
-    (manager, ann, (_, bo_id)) = (signed_in("manager"), member("ann"), people.invited("bo"))
+    (manager, ann, (_, bo_id)) = (signed_in("manager"), member("ann"), invited("bo"))
     manager.send(Server.people.set_disabled(bo_id, true))
     own = ann.open_tab("/account")
     own.type("Name on the board", "B O")
@@ -396,8 +398,8 @@ test "names that are already saved stay until they're changed, and a new one has
     expect saved.name == "Bo\u{2800}"
     manager.send(Server.people.set_role(saved.id, :member))
     old_bo.send(Server.presence.enter("second"))
-    expect presence.board_of(old_bo).areas.map(it => it.name) == ["Wood shop", "Wood  shop"]
-    expect presence.go_home(old_bo)
+    expect board_of(old_bo).areas.map(it => it.name) == ["Wood shop", "Wood  shop"]
+    expect go_home(old_bo)
     for name in ["Bo", "BO\u{2800}"] {
       expect change_name(old_bo, name) fails e and e.kind is :invalid
     }

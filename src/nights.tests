@@ -1,11 +1,10 @@
 import calls { Seen }
 import test_tabs { css }
 import server/scenarios { kill, start, wait }
-import ./closing { pass, tick }
+import ./helpers { go_home, member, pass, signed_in, small_workshop, tick }
 import ./main { play }
-import ./people { member }
-import ./presence { go_home }
-import ./setup { small_workshop }
+import ./presence
+import ./setup
 import ./state { building_id }
 
 with scenarios
@@ -122,7 +121,7 @@ test "the chore that's left most comes first, counting only the latest 30 nights
   play(() => {
     shop = small_workshop()
     for night in 1..=32 {
-      manager = account.signed_in("manager")  // A session doesn't last that long.
+      manager = signed_in("manager")  // A session doesn't last that long.
       manager.send(Server.presence.check_in())
       if night == 4 { tick(manager, shop.wood, "Sweep") }
       if night == 10 { tick(manager, shop.wood, "Shut windows") }
@@ -130,7 +129,7 @@ test "the chore that's left most comes first, counting only the latest 30 nights
       wait(24h)
     }
 
-    habits = account.signed_in("manager").send(Server.nights.history()).habits
+    habits = signed_in("manager").send(Server.nights.history()).habits
     expect habits.map(habit => "{habit.title}: {habit.nights}")
       == ["Compressor off: 30", "Shut windows: 7"]
   })

@@ -1,26 +1,13 @@
 import test_tabs { open_tab }
-import server/scenarios { TestClient, anonymous, becomes_true, checkpoint, wait }
-import ./account { change_name, join_by_form, joined, mailed_code, signed_in }
+import server/scenarios { anonymous, becomes_true, checkpoint, wait }
+import ./board
+import ./helpers {
+  account_id_of, change_name, invited, join_by_form, joined, mailed_code, member, signed_in,
+  who_is_in,
+}
 import ./main { play }
 import ./people
 import ./reset
-import ./board
-
-// Returns someone whom the first manager has invited, and their account's id.
-pub fn invited(name: Str, role: GivenRole = :member) -> (TestClient, Text) {
-  (manager, since) = (signed_in("manager"), checkpoint())
-  manager.send(Server.people.invite(name, "{name.lower_ascii()}@example.com", role))
-  anonymous().send(Server.reset.set_password(mailed_code(name, since), "a-password"))
-  (signed_in(name), id_of(manager, name))
-}
-
-pub fn member(name: Str) -> TestClient { invited(name).0 }
-
-fn id_of(manager: TestClient, name: Str) -> Text {
-  everyone = manager.send(Server.people.list())
-  copy (everyone.first_where(it => it.email == "{name.lower_ascii()}@example.com")
-    else panic("not listed")).id
-}
 
 test "a newcomer sees the board once a manager lets them in" with scenarios, test_tabs {
   play(() => {
@@ -67,7 +54,7 @@ test "a manager invites another, demotes them, and disables them" with scenarios
 test "only a manager can invite, let in, promote or disable anyone" with scenarios {
   play(() => {
     ((ann, _), bo) = (invited("ann"), joined("bo"))
-    bo_id = id_of(signed_in("manager"), "bo")
+    bo_id = account_id_of(signed_in("manager"), "bo")
     for caller in [ann, bo] {
       for call in [
         Server.people.invite("cy", "cy@example.com", :member),
@@ -97,10 +84,10 @@ test "turning a newcomer away doesn't throw them out if they've just been let in
     office = signed_in("manager").open_tab("/people")
     office.set_network(:late_request(5s))
     office.click("Turn away ann@example.com")
-    other.send(Server.people.let_in(id_of(other, "ann")))
+    other.send(Server.people.let_in(account_id_of(other, "ann")))
     ann.send(Server.presence.check_in())
     wait(20s)
-    expect presence.who_is_in(other) == ["ann"]
+    expect who_is_in(other) == ["ann"]
   })
 }
 
@@ -124,7 +111,7 @@ test "a late answer to a newcomer never changes what another manager has decided
 test "a manager can disable another, even the first, but not themselves" with scenarios {
   play(() => {
     ((ann, ann_id), first) = (invited("ann", :manager), signed_in("manager"))
-    ann.send(Server.people.set_disabled(id_of(ann, "manager"), true))
+    ann.send(Server.people.set_disabled(account_id_of(ann, "manager"), true))
     expect first.send(Server.people.list()) fails e and e.kind is :signed_out
     expect ann.send(Server.people.set_disabled(ann_id, true)) fails e and e.kind is :forbidden
   })
@@ -144,7 +131,7 @@ test "nobody who has been let in or invited can get another's name" with scenari
     _ = anonymous().post_call(Server.account.join("Bo", "cy@example.com", "a-password", none))
     anonymous()
       .send(Server.account.join("Bo", "cy@example.com", "a-password", mailed_code("cy", since)))
-    letting_in = Server.people.let_in(id_of(manager, "cy"))
+    letting_in = Server.people.let_in(account_id_of(manager, "cy"))
     expect manager.send(letting_in) fails e and e.kind is :invalid
     change_name(signed_in("cy"), "Bo K")
     manager.send(letting_in)

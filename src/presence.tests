@@ -1,25 +1,14 @@
 import tasks
-import server/scenarios { TestClient, anonymous, kill, start, wait }
-import ./account { joined }
-import ./board { Board }
+import server/scenarios { anonymous, kill, start, wait }
+import ./helpers {
+  board_of, checking_out_first, go_home, invited, joined, member, small_workshop, who_is_in,
+}
 import ./main { play }
-import ./people { invited, member }
-import ./setup { small_workshop }
+import ./people
+import ./setup
 import ./visits
 
 with scenarios
-
-pub fn board_of(client: TestClient) -> Board { client.send(Server.board.show()) }
-pub fn who_is_in(client: TestClient) -> List<Text> { board_of(client).people.map(it => it.name) }
-
-// The call that checks out the first person on the manager's board.
-pub fn checking_out_first(manager: TestClient) -> calls.ExportCall<()> {
-  stay = copy board_of(manager).people[0].stay else panic("a manager is sent it")
-  Server.presence.check_out_other(Seen.of(stay))
-}
-
-// Returns whether they were the last one out.
-pub fn go_home(client: TestClient) -> ignorable Bool { client.send(Server.presence.check_out()) }
 
 test "marking an area checks you in, and checking out frees every area" {
   play(() => {

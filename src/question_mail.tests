@@ -1,8 +1,8 @@
 import server/scenarios { Checkpoint, checkpoint, kill, set_peer, start, wait }
-import ./departures { take_ann_off }
+import ./departures
+import ./helpers { change_name, Evening, take_ann_off, who_is_in }
 import ./main { play }
-import ./presence { who_is_in }
-import ./questions { Evening }
+import ./presence
 
 with scenarios
 
@@ -81,7 +81,7 @@ test "it all works with no mail set up, and nothing is saved up for when it is" 
 test "the asker's name can't keep the mail from being sent" {
   play(() => {
     (it, since) = (Evening.with_ann_and_bo(), checkpoint())
-    account.change_name(it.bo, each("Bö", "Bo\r\n.\r\nBcc: x", "Bo\r", "Bo\u{0}"))
+    change_name(it.bo, each("Bö", "Bo\r\n.\r\nBcc: x", "Bo\r", "Bo\u{0}"))
     it.ask_ann()
     expect mail_to("ann", since).size == 1
   })

@@ -1,47 +1,10 @@
 import test_tabs { css }
 import server/scenarios { TestClient, kill, start, wait }
-import ./board { PersonIn }
-import ./closing { pass, tick }
+import ./helpers { board_of, checking_out_first, Evening, go_home, pass, row_of, tick, who_is_in }
 import ./main { play }
-import ./people { invited }
-import ./presence { board_of, checking_out_first, go_home, who_is_in }
-import ./setup { small_workshop, Workshop }
+import ./presence
 
 with scenarios
-
-// The small workshop and three members, at 2 PM on Monday.
-pub data Evening {
-  shop: Workshop,
-  ann: TestClient,
-  bo: TestClient,
-  cy: TestClient,
-  ann_id: Text,
-  bo_id: Text,
-  cy_id: Text,
-}
-
-pub fn Evening.new() -> Evening {
-  shop = small_workshop()
-  ((ann, ann_id), (bo, bo_id), (cy, cy_id)) = (invited("ann"), invited("bo"), invited("cy"))
-  wait(5h)
-  Evening { shop, ann, bo, cy, ann_id, bo_id, cy_id }
-}
-
-// Ann enters the metal shop at 2 PM, and Bo checks in at 6. It's then 9 PM.
-pub fn Evening.with_ann_and_bo() -> Evening {
-  evening = Evening()
-  evening.ann.send(Server.presence.enter(evening.shop.metal))
-  wait(4h)
-  evening.bo.send(Server.presence.check_in())
-  wait(3h)
-  evening
-}
-
-pub fn Evening.ask_ann(self) { @bo.send(Server.questions.ask(@ann_id)) }
-
-pub fn row_of(viewer: TestClient, name: Str) -> PersonIn {
-  copy board_of(viewer).people.first_where(it => it.name == name) else panic("not on the board")
-}
 
 fn asker_of(client: TestClient) -> Text? { client.send(Server.questions.mine())?.name }
 

@@ -7,6 +7,7 @@ import server/scenarios { TestClient, kill, start, wait }
 import ./board { Search, Stay }
 import ./chore { Details }
 import ./closing { ShownChore }
+import ./helpers { board_of, go_home, invited, member, small_workshop }
 import ./hours { Hours }
 import ./leftovers { Leftover }
 import ./main { play }
@@ -14,9 +15,7 @@ import ./model {
   Act, Closing, Job, Model, Order, Overnight, Place, Screens, Sheet, Who, Word, Work,
 }
 import ./nights { Report }
-import ./people { invited }
-import ./presence { board_of, go_home }
-import ./setup { AreaPlan, ChorePlan, small_workshop }
+import ./setup { AreaPlan, ChorePlan }
 import ./visits
 
 // The real server, and the people who use it.

@@ -1,26 +1,9 @@
 import test_tabs { css }
-import server/scenarios { TestClient }
-import ./account { signed_in }
+import server/scenarios
+import ./helpers { invited, signed_in, small_workshop }
 import ./main { play }
-import ./people { invited }
 
 with scenarios
-
-// The manager, and the ids of the two areas in the scenes' small workshop.
-pub data Workshop { manager: TestClient, wood: Text, metal: Text }
-
-pub fn small_workshop() -> Workshop {
-  manager = signed_in("manager")
-  wood = manager.send(Server.setup.add_area("Wood shop"))
-  metal = manager.send(Server.setup.add_area("Metal shop"))
-  manager.send(Server.setup.add_chore(wood, Details { title: "Sweep" }))
-  manager.send(Server.setup.add_chore(wood, Details { title: "Shut windows" }))
-  manager.send(Server.setup.add_chore(metal, Details { title: "Compressor off", is_safety: true }))
-  manager.send(Server.setup.add_chore(building_id, Details { title: "Lock up", is_safety: true }))
-  Workshop { manager, wood, metal }
-}
-
-pub fn Workshop.plans(self) -> List<AreaPlan> { @manager.send(Server.setup.areas()) }
 
 fn titles(plan: AreaPlan) -> List<Text> { plan.chores.map(chore => Text(chore.details.title)) }
 

@@ -1,9 +1,8 @@
 import test_tabs { css }
 import server/scenarios { wait }
-import ./account { signed_in }
+import ./helpers { checking_out_first, go_home, member, signed_in }
 import ./main { play }
-import ./people { member }
-import ./presence { checking_out_first, go_home }
+import ./presence
 
 test "a manager sees how each visit ended, and a member sees only their own"
     with scenarios, test_tabs {
