@@ -1,6 +1,6 @@
 import ./chore { Details }
 
-pub fn mark(person: Str) -> Mark { Mark { by: person, at: Moment.epoch() } }
+pub fn signed_by(person: Str) -> Mark { Mark { by: person, at: Moment.epoch() } }
 
 // An area that these people are using, whose chores have the ids "saw" and "window".
 pub fn used_by(people: [Str]) -> Area {
@@ -10,7 +10,7 @@ pub fn used_by(people: [Str]) -> Area {
   ]
 
   var area = Area { name: "Wood shop", chores }
-  for person in people { area.enter(mark(person)) }
+  for person in people { area.enter(signed_by(person)) }
   area
 }
 
@@ -18,20 +18,21 @@ fn statuses(area: Area) -> List<chore.Status> { area.chores.map(it => it.status)
 
 test "a tick finishes just its own chore, until someone enters" {
   var area = used_by(["ann"])
-  area.tick("window", area.round, mark("ann"))
-  area.enter(mark("ann"))
-  area.leave(mark("ann"))
-  expect statuses(area) == [:due, :done(mark("ann"))]
-  area.enter(mark(each("ann", "bo")))
+  area.tick("window", area.round, signed_by("ann"))
+  area.enter(signed_by("ann"))
+  area.leave(signed_by("ann"))
+  expect statuses(area) == [:due, :done(signed_by("ann"))]
+  area.enter(signed_by(each("ann", "bo")))
   expect statuses(area) == [:due, :due] and area.last_out is none
 }
 
 test "a second tick doesn't take the credit, and a chore that's done can't be passed on" {
   var area = used_by([])
-  area.tick("saw", 0, mark("ann"))
-  area.tick("saw", 0, mark("bo"))
-  expect area.pass_on("saw", 0, mark("bo"), "") fails e and e.message.contains("just been done")
-  expect statuses(area) == [:done(mark("ann")), :due]
+  area.tick("saw", 0, signed_by("ann"))
+  area.tick("saw", 0, signed_by("bo"))
+  expect area.pass_on("saw", 0, signed_by("bo"), "") fails e
+    and e.message.contains("just been done")
+  expect statuses(area) == [:done(signed_by("ann")), :due]
   area.untick("saw", 0, "bo")
   expect statuses(area) == [:due, :due]
 }
@@ -39,27 +40,28 @@ test "a second tick doesn't take the credit, and a chore that's done can't be pa
 test "a tick from before someone came and went is refused" {
   var area = used_by([])
   seen_round = area.round
-  area.enter(mark("bo"))
-  area.leave(mark("bo"))
-  expect area.tick("saw", seen_round, mark("ann")) fails e and e.message.contains("Check it again")
+  area.enter(signed_by("bo"))
+  area.leave(signed_by("bo"))
+  expect area.tick("saw", seen_round, signed_by("ann")) fails e
+    and e.message.contains("Check it again")
 }
 
 test "notes stay with a chore until it has been done, one for each person" {
   var area = used_by([])
-  area.pass_on("window", 0, mark("ann"), "Glue is drying")
-  area.pass_on("window", 0, mark("bo"), "Can't reach")
-  area.pass_on("window", 0, mark("ann"), "It's jammed")
-  area.pass_on("window", 0, mark("bo"), " ")
-  area.enter(mark("cy"))
+  area.pass_on("window", 0, signed_by("ann"), "Glue is drying")
+  area.pass_on("window", 0, signed_by("bo"), "Can't reach")
+  area.pass_on("window", 0, signed_by("ann"), "It's jammed")
+  area.pass_on("window", 0, signed_by("bo"), " ")
+  area.enter(signed_by("cy"))
   expect area.chores[1].notes.map(note => Text(note.text)) == ["Can't reach", "It's jammed"]
-  area.tick("window", area.round, mark("cy"))
-  area.enter(mark("di"))
+  area.tick("window", area.round, signed_by("cy"))
+  area.enter(signed_by("di"))
   expect area.chores[1].notes.is_empty()
 }
 
 test "someone who was never in, or who is forgotten, isn't the last one out" {
   var area = used_by(["ann"])
   area.forget("ann")
-  area.leave(mark("bo"))
+  area.leave(signed_by("bo"))
   expect area.users.is_empty() and area.last_out is none
 }

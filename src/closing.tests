@@ -2,11 +2,10 @@ import tasks
 import test_tabs
 import server/scenarios { TestClient, wait }
 import ./helpers {
-  checking_out_first, due, go_home, invited, member, own_chore_titles, pass, small_workshop, spare,
-  tick, tick_everything, ticking, untick, Workshop,
+  checking_out_first, drop_in, due, go_home, invited, latest_report, left_undone, member,
+  own_chore_titles, pass, small_workshop, spare, tick, tick_everything, ticking, untick,
 }
 import ./main { play }
-import ./nights { Report }
 import ./people
 import ./presence
 
@@ -54,8 +53,7 @@ test "others are offered a chore once it's passed on, or its owner has gone" {
 test "the last one out can still tick after checking out, until someone else comes in" {
   play(() => {
     (shop, ann, bo) = (small_workshop(), member("ann"), member("bo"))
-    ann.send(Server.presence.check_in())
-    go_home(ann)
+    drop_in(ann)
     expect tick(bo, shop.wood, "Sweep") fails e and e.message == "Check in first."
     tick(ann, building_id, "Lock up")
     expect own_chore_titles(ann) == ["Sweep", "Shut windows", "Compressor off", "Lock up"]
@@ -119,14 +117,6 @@ test "if one person ticks just as another enters, the chore ends up due" {
 
 // ## Old ticks
 
-fn last_night(shop: Workshop) -> Report {
-  shop.manager.send(Server.nights.report(none)) else panic("someone was in")
-}
-
-fn left_undone(report: Report) -> List<Text> {
-  report.undone.flat_map(area => area.chores.map(chore => Text(chore.details.title)))
-}
-
 test "someone who ticks everything and stays on the board is asked again the next evening" {
   play(() => {
     (shop, ann) = (small_workshop(), member("ann"))
@@ -134,11 +124,11 @@ test "someone who ticks everything and stays on the board is asked again the nex
     ann.send(Server.presence.enter(shop.metal))
     tick_everything(ann, shop)
     wait(17h)
-    expect last_night(shop).is_final and left_undone(last_night(shop)).is_empty()
+    expect latest_report(shop.manager).is_final and left_undone(shop.manager).is_empty()
     expect due(ann) == ["Compressor off", "Lock up"]
     go_home(ann)
     wait(11h)
-    expect left_undone(last_night(shop)) == ["Compressor off", "Lock up"]
+    expect left_undone(shop.manager) == ["Compressor off", "Lock up"]
   })
 }
 
@@ -175,7 +165,7 @@ test "an old tick can be passed on, and others still see the one beside it" {
     wait(1h)
     pass(ann, shop.wood, "Sweep")
     expect progress_of(shop.manager, shop.wood) is :passed_on(_)
-    expect left_undone(last_night(shop)) == ["Sweep"]
+    expect left_undone(shop.manager) == ["Sweep"]
   })
 }
 
@@ -208,8 +198,8 @@ test "the ticks of someone who is taken off the board stand" {
     if how == "disabled" { shop.manager.send(Server.people.set_disabled(ann_id, true)) }
     if how == "checked out" { shop.manager.send(checking_out_first(shop.manager)) }
     wait(6h)
-    expect last_night(shop).is_final and left_undone(last_night(shop)).is_empty()
-    expect last_night(shop).forgotten.has("ann") == (how == "forgot")
+    expect latest_report(shop.manager).is_final and left_undone(shop.manager).is_empty()
+    expect latest_report(shop.manager).forgotten.has("ann") == (how == "forgot")
   })
 }
 

@@ -1,11 +1,10 @@
 import tasks
 import server/scenarios { kill, start, wait }
 import ./closing
-import ./helpers { board_of, go_home, member, pass, small_workshop, tick, who_is_in }
+import ./helpers { board_of, go_home, member, pass, small_workshop, tick, visits_of, who_is_in }
 import ./main { play }
 import ./nights
 import ./presence
-import ./visits
 
 with scenarios
 
@@ -22,7 +21,7 @@ test "whoever forgot to check out is off the board by morning, and a night owl i
     expect who_is_in(ann).size == 2
     wait(4h)
     expect who_is_in(ann) == ["owl"] and board_of(ann).areas.map(area => area.users.size) == [0, 1]
-    expect ann.send(Server.visits.latest()).rows[0].ending is :forgot
+    expect visits_of(ann)[0].ending is :forgot
     wait(24h)
     expect who_is_in(ann).is_empty()
   })
@@ -102,7 +101,7 @@ test "a night gets one report, even if the server crashes or its disk fails as t
     simulate(() => wait(2s))
     wait(2m)
     expect shop.manager.send(Server.nights.history()).nights.map(night => night.undone) == [4]
-    expect ann.send(Server.visits.latest()).rows.map(visit => visit.ending) == [:forgot]
+    expect visits_of(ann).map(visit => visit.ending) == [:forgot]
   })
 }
 

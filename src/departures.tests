@@ -5,17 +5,15 @@ import server/scenarios { TestClient, kill, start, wait }
 import ./closing
 import ./helpers {
   board_of, due, Evening, go_home, row_of, set_hours, spare, take_ann_off, taking_off, tick,
-  tick_everything, who_is_in,
+  tick_everything, visits_of, who_is_in,
 }
 import ./main { play }
 import ./presence
 import ./setup
 import ./state { building_id }
-import ./visits { VisitRow }
 
 with scenarios
 
-fn visits_of(client: TestClient) -> List<VisitRow> { client.send(Server.visits.latest()).rows }
 fn is_last(client: TestClient) -> Bool { client.send(Server.closing.leaving()).is_last }
 
 test "someone who doesn't answer for five minutes can be taken off, which leaves the asker last" {

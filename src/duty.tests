@@ -7,7 +7,7 @@ import ./presence
 
 with scenarios
 
-fn own(tab: BrowserTab) -> List<Text> { tab.texts(css(".own .chore-title")) }
+fn own_chores_on_screen(tab: BrowserTab) -> List<Text> { tab.texts(css(".own .chore-title")) }
 
 test "chores are spread over an evening, and the last one out sees only what remains"
     with test_tabs {
@@ -19,7 +19,7 @@ test "chores are spread over an evening, and the last one out sees only what rem
     expect becomes_true(1s, () => ann.is_visible("2 chores on your list"))
 
     ann.click("I'm leaving")
-    expect own(ann) == ["Sweep", "Shut windows"]
+    expect own_chores_on_screen(ann) == ["Sweep", "Shut windows"]
     ann.click("Sweep")
     expect ann.is_visible("The areas that you were last to use have 1 chore left. bo is still in.")
     expect ann.is_visible("1 left")
@@ -35,9 +35,9 @@ test "chores are spread over an evening, and the last one out sees only what rem
 
     bo.click("I'm leaving")
     expect bo.is_visible("Everyone else has gone, which leaves 3 chores.")
-    expect own(bo) == ["Shut windows", "Compressor off", "Lock up"]
+    expect own_chores_on_screen(bo) == ["Shut windows", "Compressor off", "Lock up"]
     expect bo.is_visible("Passed on by ann, 9:00 AM") and bo.is_visible("“Varnish is drying” ann")
-    for title in own(bo) { bo.click(title) }
+    for title in own_chores_on_screen(bo) { bo.click(title) }
     bo.click("Check out")
     expect bo.is_visible("All closed up")
     bo.click("Back to the board")
@@ -63,9 +63,9 @@ test "of two who check out at once, one is told that they were last, and is show
     last_name = board_of(ann).building.last_out?.name
     (last, other) = if last_name == "ann" { (slow, quick) } else { (quick, slow) }
     expect last.is_visible("You were the last one out")
-    expect own(last).filter(title => not last.is_checked(title))
+    expect own_chores_on_screen(last).filter(title => not last.is_checked(title))
       == ["Sweep", "Shut windows", "Lock up"]
-    expect other.is_visible("You're checked out") and own(other).is_empty()
+    expect other.is_visible("You're checked out") and own_chores_on_screen(other).is_empty()
   })
 }
 
@@ -80,7 +80,7 @@ test "the last one out is asked before leaving chores, and a lost reply doesn't 
     tab.set_network(:lost_reply(1))
     tab.click("Check out anyway")
     wait(45s)
-    expect tab.is_visible("You were the last one out") and own(tab).size == 4
+    expect tab.is_visible("You were the last one out") and own_chores_on_screen(tab).size == 4
     expect not tab.screen().contains("already checked out")
   })
 }

@@ -10,11 +10,12 @@ import server/scenarios {
 }
 import ../share/joining { anyone_may_join }
 import ./account { UserName }
-import ./board { Board, PersonIn }
+import ./board { AreaCard, Board, PersonIn }
 import ./chore { Details, Remark }
 import ./closing { Checklist }
 import ./departures
 import ./hours { Hours }
+import ./nights { Report, ReportedArea }
 import ./people { GivenRole }
 import ./presence
 import ./questions
@@ -22,6 +23,7 @@ import ./reset
 import ./schedule { EndHour }
 import ./setup { AreaPlan }
 import ./state { building_id }
+import ./visits { VisitRow }
 
 // ## People
 
@@ -152,8 +154,21 @@ pub fn row_of(viewer: TestClient, name: Str) -> PersonIn {
   copy board_of(viewer).people.first_where(it => it.name == name) else panic("not on the board")
 }
 
+// Each area's, and then the building's.
+pub fn cards_of(client: TestClient) -> List<AreaCard> {
+  shown = board_of(client)
+  shown.areas + [shown.building]
+}
+
+pub fn visits_of(client: TestClient) -> List<VisitRow> { client.send(Server.visits.latest()).rows }
+
 // Returns whether they were the last one out.
 pub fn go_home(client: TestClient) -> ignorable Bool { client.send(Server.presence.check_out()) }
+
+pub fn drop_in(client: TestClient) {
+  client.send(Server.presence.check_in())
+  go_home(client)
+}
 
 // The call that checks out the first person on the manager's board.
 pub fn checking_out_first(manager: TestClient) -> calls.ExportCall<()> {
@@ -229,3 +244,15 @@ pub fn set_hours(manager: TestClient, end_hour: EndHour, zone_name: Text = "UTC"
   saved = manager.send(Server.hours.show())
   _ = manager.send(Server.hours.change(Edit.of(saved, Hours { zone_name, end_hour })))
 }
+
+pub fn latest_report(manager: TestClient) -> Report {
+  manager.send(Server.nights.report(none)) else panic("someone was in")
+}
+
+fn titles_in(areas: [ReportedArea]) -> List<Text> {
+  areas.flat_map(area => area.chores.map(chore => Text(chore.details.title)))
+}
+
+// These two go by the latest report.
+pub fn left_undone(manager: TestClient) -> List<Text> { titles_in(latest_report(manager).undone) }
+pub fn done_that_day(manager: TestClient) -> List<Text> { titles_in(latest_report(manager).done) }

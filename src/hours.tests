@@ -1,15 +1,14 @@
 import test_tabs
 import time
-import server/scenarios { TestClient, kill, start, wait }
+import server/scenarios { kill, start, wait }
 import ./closing
 import ./helpers {
-  board_of, go_home, member, set_hours, sign_in_by_form, signed_in, small_workshop, tick, Workshop,
-  who_is_in,
+  board_of, drop_in, go_home, latest_report, member, set_hours, sign_in_by_form, signed_in,
+  small_workshop, tick, visits_of, who_is_in, Workshop,
 }
 import ./main { play }
 import ./nights
 import ./presence
-import ./visits
 
 with scenarios
 
@@ -24,7 +23,7 @@ test "a manager moves the end of a day that's under way" with test_tabs {
     tab.click("America/New York")
     tab.click("Save the time")
     expect manager.send(Server.nights.history()).next_report == time.parse("2027-03-02T07:00:00Z")
-    expect manager.send(Server.nights.report(none))?.done.size == 1
+    expect latest_report(manager).done.size == 1
   })
 }
 
@@ -61,8 +60,7 @@ test "moving the end of the day to an hour that has passed doesn't lose the nigh
 test "moving the end of the day later doesn't report last night a second time" {
   play(() => {
     manager = small_workshop().manager
-    manager.send(Server.presence.check_in())
-    go_home(manager)
+    drop_in(manager)
     wait(22h)  // It's now 7 AM on Tuesday.
     last_night = manager.send(Server.nights.report(none))
     set_hours(manager, 8)
@@ -98,8 +96,7 @@ test "setting the zone on the morning after doesn't lose the night's report" {
   play(() => {
     manager = small_workshop().manager
     wait(19h + 30m)  // It's Tuesday in UTC, but 8:30 PM on Monday in Los Angeles.
-    manager.send(Server.presence.check_in())
-    go_home(manager)
+    drop_in(manager)
     wait(12h)
     set_hours(manager, 4, "America/Los_Angeles")
     wait(1m)
@@ -108,17 +105,12 @@ test "setting the zone on the morning after doesn't lose the night's report" {
   })
 }
 
-fn latest_report(manager: TestClient) -> nights.Report {
-  manager.send(Server.nights.report(none)) else panic("someone was in")
-}
-
 test "setting the zone in the afternoon leaves someone at their machine until the next night"
     with test_tabs {
   play(() => {
     (shop, ann, bo, cy) = (small_workshop(), member("ann"), member("bo"), member("cy"))
     wait(19h + 30m)  // It's 8:30 PM on Monday in Los Angeles.
-    bo.send(Server.presence.check_in())
-    go_home(bo)
+    drop_in(bo)
     wait(13h)
     ann.send(Server.presence.enter(shop.metal))
     wait(5h)
@@ -128,7 +120,7 @@ test "setting the zone in the afternoon leaves someone at their machine until th
     expect "{monday.date}" == "2027-03-01" and monday.is_final
     expect monday.still_working == ["ann"] and monday.forgotten.is_empty()
     expect board_of(cy).areas[1].users == ["ann"]
-    expect ann.send(Server.visits.latest()).rows.is_empty()
+    expect visits_of(ann).is_empty()
 
     cy.send(Server.presence.check_in())
     expect not cy.send(Server.closing.leaving()).is_last
@@ -161,7 +153,7 @@ test "an hour that has passed ends the day, but not the visit of someone at thei
 
     wait(1h)
     expect go_home(ann)
-    [visit] = ann.send(Server.visits.latest()).rows else panic("she made one visit")
+    [visit] = visits_of(ann) else panic("she made one visit")
     expect "{visit.arrived}".starts_with("2027-03-02T01:00") and visit.ending is :last_out
     expect visit.left is some(left) and "{left}".starts_with("2027-03-02T07:00")
   })

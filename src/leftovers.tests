@@ -4,12 +4,11 @@ import test_tabs { css, in_row }
 import server/scenarios { TestClient, anonymous, kill, start, wait }
 import ./chore { Details }
 import ./helpers {
-  board_of, due, go_home, invited, joined, member, pass, row_of, set_hours, small_workshop, tick,
-  who_is_in, Workshop,
+  board_of, cards_of, done_that_day, drop_in, due, go_home, invited, joined, latest_report, member,
+  pass, row_of, set_hours, small_workshop, tick, who_is_in, Workshop,
 }
 import ./main { play }
 import ./model { Excuse, Job }
-import ./nights { Report }
 import ./presence
 import ./schedule
 import ./setup
@@ -40,33 +39,25 @@ pub fn Morning.new() -> Morning {
   Morning { shop, manager: shop.manager, di, ann, bo }
 }
 
-fn latest(manager: TestClient) -> Report {
-  manager.send(Server.nights.report(none)) else panic("someone was in")
-}
-
-fn id_of(manager: TestClient, title: Str) -> Text {
+fn chore_id_of(manager: TestClient, title: Str) -> Text {
   chores = manager.send(Server.setup.areas()).flat_map(plan => plan.chores)
   copy (chores.first_where(it => it.details.title == title) else panic("it's not set up")).id
 }
 
 fn leftover(manager: TestClient, title: Str) -> Leftover {
-  copy manager.send(Server.leftovers.show()).get(id_of(manager, title)) else panic("it wasn't left")
+  copy manager.send(Server.leftovers.show()).get(chore_id_of(manager, title))
+    else panic("it wasn't left")
 }
 
 // The call that the manager's screen would make now.
 fn marking(manager: TestClient, title: Str, is_done: Bool = true) -> ExportCall<()> {
   shown = leftover(manager, title)
-  id = id_of(manager, title)
+  id = chore_id_of(manager, title)
   Server.leftovers.set_done(id, shown.night_id, shown.area_id, shown.round, is_done)
 }
 
-fn mark(manager: TestClient, title: Str, is_done: Bool = true) {
+fn mark_from_report(manager: TestClient, title: Str, is_done: Bool = true) {
   manager.send(marking(manager, title, is_done))
-}
-
-fn chores_left(client: TestClient) -> List<Int> {
-  shown = board_of(client)
-  (shown.areas + [shown.building]).map(area => area.chores_left)
 }
 
 fn Morning.expect_refused(self, client: TestClient, call: ExportCall<()>, reason: Str) {
@@ -78,14 +69,15 @@ fn Morning.expect_refused(self, client: TestClient, call: ExportCall<()>, reason
 test "marking ticks just that chore, and leaves the board, the book and the report alone" {
   play(() => {
     it = Morning()
-    (report, book) = (latest(it.manager), it.manager.send(Server.visits.latest()))
+    (report, book) = (latest_report(it.manager), it.manager.send(Server.visits.latest()))
     expect it.manager.send(Server.leftovers.show()).size == 2
-    mark(it.manager, "Compressor off")
-    expect who_is_in(it.bo).is_empty() and chores_left(it.bo) == [1, 0, 0]
+    mark_from_report(it.manager, "Compressor off")
+    expect who_is_in(it.bo).is_empty()
+      and cards_of(it.bo).map(card => card.chores_left) == [1, 0, 0]
     lock = copy it.bo.send(Server.closing.checklist(building_id)).chores[0]
     expect lock.progress is :done(stamp) and stamp.name == "ann"
     wait(24h)
-    expect latest(it.manager) == report and it.manager.send(Server.visits.latest()) == book
+    expect latest_report(it.manager) == report and it.manager.send(Server.visits.latest()) == book
     expect leftover(it.di, "Compressor off").done?.name == "Manager"
   })
 }
@@ -93,7 +85,7 @@ test "marking ticks just that chore, and leaves the board, the book and the repo
 test "marked chores stay done until someone enters their area" {
   play(() => {
     it = Morning()
-    for title in ["Shut windows", "Compressor off"] { mark(it.manager, title) }
+    for title in ["Shut windows", "Compressor off"] { mark_from_report(it.manager, title) }
     wait(10h)
     it.bo.send(Server.presence.check_in())
     expect due(it.bo) == ["Lock up"]
@@ -107,12 +99,12 @@ test "a manager undoes only their own tick, even when checked in, and the chore 
   play(() => {
     it = Morning()
     if each(false, true) { it.di.send(Server.presence.check_in()) }
-    mark(it.manager, "Shut windows")
+    mark_from_report(it.manager, "Shut windows")
     expect leftover(it.manager, "Shut windows").may_undo
     expect not leftover(it.di, "Shut windows").may_undo
     undoing = marking(it.di, "Shut windows", is_done: false)
     it.expect_refused(it.di, undoing, "only undo your own")
-    mark(it.manager, "Shut windows", is_done: false)
+    mark_from_report(it.manager, "Shut windows", is_done: false)
     windows = copy it.bo.send(Server.closing.checklist(it.shop.wood)).chores[1]
     expect windows.progress is :due and windows.notes.size == 1
     it.expect_refused(
@@ -144,7 +136,7 @@ test "marking is refused for a member, a newcomer and a visitor" {
   play(() => {
     (it, is_done) = (Morning(), each(true, false))
     if each(false, true) { it.ann.send(Server.presence.check_in()) }
-    if not is_done { mark(it.manager, "Compressor off") }
+    if not is_done { mark_from_report(it.manager, "Compressor off") }
     (shown, left) = (board_of(it.manager), it.manager.send(Server.leftovers.show()))
     for (outsider, kind) in [
       (copy it.ann, calls.CallErrorKind.forbidden),
@@ -187,7 +179,7 @@ test "only what a finished report has as undone can be marked" {
     it = Morning()
     it.manager.send(Server.setup.add_chore(it.shop.wood, Details { title: "Oil the planer" }))
     shown = leftover(it.manager, "Shut windows")
-    id = id_of(it.manager, each("Sweep", "Oil the planer"))
+    id = chore_id_of(it.manager, each("Sweep", "Oil the planer"))
     call = Server.leftovers.set_done(id, shown.night_id, shown.area_id, shown.round, true)
     it.expect_refused(it.manager, call, "wasn't left undone")
   })
@@ -199,24 +191,19 @@ test "marking answers a manager's open question, and keeps them on the board at 
     for client in [copy it.manager, copy it.bo] { client.send(Server.presence.check_in()) }
     wait(19h + 30m)
     it.bo.send(Server.questions.ask_everyone())
-    mark(it.manager, "Compressor off")
+    mark_from_report(it.manager, "Compressor off")
     expect row_of(it.bo, "Manager").question is :answered(_, _)
     wait(45m)
-    expect latest(it.manager).still_working == ["Manager", "bo"]
+    expect latest_report(it.manager).still_working == ["Manager", "bo"]
   })
-}
-
-fn done_that_day(manager: TestClient) -> List<Text> {
-  latest(manager).done.flat_map(area => area.chores.map(chore => Text(chore.details.title)))
 }
 
 test "a chore that's marked before anyone comes in was done that day, and on no other" {
   play(() => {
     (it, comes_on_tuesday) = (Morning(), each(true, false))
-    mark(it.manager, "Compressor off")
+    mark_from_report(it.manager, "Compressor off")
     wait(if comes_on_tuesday { 10h } else { 34h })
-    it.bo.send(Server.presence.check_in())
-    go_home(it.bo)
+    drop_in(it.bo)
     wait(14h)
     expect done_that_day(it.manager) == if comes_on_tuesday { ["Compressor off"] } else { [] }
   })
@@ -233,7 +220,7 @@ test "an earlier hour doesn't put a tick that's been reported in the next report
     set_hours(it.manager, 0)
     wait(1h)
     expect done_that_day(it.manager) == ["Shut windows"]
-    mark(it.manager, "Compressor off")
+    mark_from_report(it.manager, "Compressor off")
     wait(1h)
     it.bo.send(Server.presence.check_in())
     wait(24h)
@@ -241,24 +228,19 @@ test "an earlier hour doesn't put a tick that's been reported in the next report
   })
 }
 
-fn drop_in(client: TestClient) {
-  client.send(Server.presence.check_in())
-  go_home(client)
-}
-
 test "moving the day's end later doesn't lose a chore that was marked that morning" {
   play(() => {
     (shop, ann) = (small_workshop(), member("ann"))
     drop_in(ann)
     wait(22h)  // It's 7 AM on Tuesday.
-    mark(shop.manager, "Compressor off")
+    mark_from_report(shop.manager, "Compressor off")
     wait(5m)
     set_hours(shop.manager, 8)
     wait(10h + 55m)
     for (date, done) in [("2027-03-02", 1), ("2027-03-03", 0)] {
       drop_in(ann)
       wait(24h)
-      expect "{latest(shop.manager).date}" == date
+      expect "{latest_report(shop.manager).date}" == date
       expect done_that_day(shop.manager) == List.filled(done, Text("Compressor off"))
     }
   })
@@ -291,19 +273,19 @@ test "however the hours change, a marked chore is done in that day's report, and
     drop_in(ann)
     wait(19h + 30m)
     if follows_quiet_day {
-      mark(shop.manager, "Sweep")  // Nobody comes in on this day, so it has no report.
+      mark_from_report(shop.manager, "Sweep")  // Nobody comes in on this day, so it has no report.
       wait(24h)
     }
 
     // It's 4:30 AM, so the day has begun.
     change_hours(shop.manager, before_marking)
-    mark(shop.manager, "Compressor off")
+    mark_from_report(shop.manager, "Compressor off")
     for chosen in before_visit { change_hours(shop.manager, chosen) }
     wait(11h + 30m)
     drop_in(ann)
     change_hours(shop.manager, after_visit)
     wait(23h + 30m)
-    expect latest(shop.manager).date.day == if follows_quiet_day { 3 } else { 2 }
+    expect latest_report(shop.manager).date.day == if follows_quiet_day { 3 } else { 2 }
     expect done_that_day(shop.manager) == ["Compressor off"]
     drop_in(ann)
     wait(24h)
@@ -350,7 +332,7 @@ test "undoing brings the button back" with test_tabs {
     wait(1m)
     tab.click("Undo: Compressor off")
     expect tab.is_visible("Mark as done: Compressor off") and tab.count(css(since)) == 0
-    expect chores_left(it.bo) == [1, 1, 0]
+    expect cards_of(it.bo).map(card => card.chores_left) == [1, 1, 0]
   })
 }
 
@@ -389,8 +371,7 @@ test "only the latest finished report has buttons" with test_tabs {
   set_time_limit(2m)
   play(() => {
     it = Morning()
-    it.bo.send(Server.presence.check_in())
-    go_home(it.bo)
+    drop_in(it.bo)
     tab = it.manager.open_tab("/overnight")
     expect tab.count(css(buttons)) == 2
     tab.click("See today so far")
@@ -398,7 +379,7 @@ test "only the latest finished report has buttons" with test_tabs {
     tab.click("Mar 1, 2027")
     expect tab.count(css(buttons)) == 2
     wait(24h)
-    mark(it.manager, "Compressor off")
+    mark_from_report(it.manager, "Compressor off")
     wait(3s)
     expect tab.is_visible("2 chores left undone")
     expect tab.count(css(buttons)) == 0 and tab.count(css(since)) == 0
@@ -426,7 +407,7 @@ test "a chore in an area that was still in use can be marked once it's free" wit
 test "on a phone, the buttons fit a thumb" with test_tabs {
   play(() => {
     it = Morning()
-    mark(it.manager, "Compressor off")
+    mark_from_report(it.manager, "Compressor off")
     phone = it.manager.open_tab("/overnight")
     phone.resize(360, 640)
     for label in ["Mark as done: Shut windows", "Undo: Compressor off"] {

@@ -405,15 +405,15 @@ pub fn Model.obey(edit self, order: Order) -> Bool {
     }
     :mark(job, is_done) => {
       @reload_report()
-      return @mark(job, is_done)
+      return @mark_from_report(job, is_done)
     }
-    :mark_unseen(job, is_done) => return @mark(job, is_done)
+    :mark_unseen(job, is_done) => return @mark_from_report(job, is_done)
   }
 
   true
 }
 
-fn Model.mark(edit self, job: Job, is_done: Bool) -> Bool {
+fn Model.mark_from_report(edit self, job: Job, is_done: Bool) -> Bool {
   if not @up_to_date_on_report.has(job) or not @users(job.place).is_empty() { return false }
   today = @day_of(@now)
   edit task = @tasks[@tasks.find_where(it => it.job == job and it.was_left) else return false]

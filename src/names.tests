@@ -159,10 +159,10 @@ test "each refusal of a name says what to do, even if its holder is disabled" wi
   play(() => {
     (manager, ann, (_, bo_id)) = (signed_in("manager"), member("ann"), invited("bo"))
     manager.send(Server.people.set_disabled(bo_id, true))
-    own = ann.open_tab("/account")
-    own.type("Name on the board", "B O")
-    own.click("Change name")
-    expect own.is_visible("Someone else has that name. Add a surname or an initial.")
+    anns = ann.open_tab("/account")
+    anns.type("Name on the board", "B O")
+    anns.click("Change name")
+    expect anns.is_visible("Someone else has that name. Add a surname or an initial.")
 
     change_name(joined("cy"), "Bo")
     office = manager.open_tab("/people")
@@ -443,10 +443,10 @@ test "the page says why a name that can't be seen, or not all of it, is refused"
     ("\u{ad}", "Enter a name that can be seen.", "Their name can't be seen. Ask this person"),
   )
   play(() => {
-    own = member("ann").open_tab("/account")
-    own.type("Name on the board", name)
-    own.click("Change name")
-    expect own.is_visible(own_reason)
+    anns = member("ann").open_tab("/account")
+    anns.type("Name on the board", name)
+    anns.click("Change name")
+    expect anns.is_visible(own_reason)
 
     change_name(joined("cy"), name)
     office = signed_in("manager").open_tab("/people")

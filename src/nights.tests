@@ -1,7 +1,7 @@
 import calls { Seen }
 import test_tabs { css }
 import server/scenarios { kill, start, wait }
-import ./helpers { go_home, member, pass, signed_in, small_workshop, tick }
+import ./helpers { drop_in, go_home, member, pass, signed_in, small_workshop, tick }
 import ./main { play }
 import ./presence
 import ./setup
@@ -61,8 +61,7 @@ test "a report outlasts the next morning's ticks, a removed area and a restart" 
   play(() => {
     (shop, ann) = (small_workshop(), member("ann"))
     expect shop.manager.send(Server.nights.report(none)) is none
-    ann.send(Server.presence.check_in())
-    go_home(ann)
+    drop_in(ann)
     expect shop.manager.send(Server.nights.report(none))?.is_final == false
     expect shop.manager.send(Server.nights.report("made-up")) fails e and e.kind is :not_found
     wait(24h)

@@ -1,12 +1,12 @@
 import tasks
 import server/scenarios { anonymous, kill, start, wait }
 import ./helpers {
-  board_of, checking_out_first, go_home, invited, joined, member, small_workshop, who_is_in,
+  board_of, checking_out_first, go_home, invited, joined, member, small_workshop, visits_of,
+  who_is_in,
 }
 import ./main { play }
 import ./people
 import ./setup
-import ./visits
 
 with scenarios
 
@@ -53,7 +53,7 @@ test "of four people who check out at once, exactly one is last" {
 
       expect was_last.count(it => it) == 1
       expect board_of(everyone[0]).building.last_out?.name == names[was_last.find(true) else never]
-      endings = everyone.map(person => person.send(Server.visits.latest()).rows[0].ending)
+      endings = everyone.map(person => visits_of(person)[0].ending)
       expect endings.map(ending => ending is :last_out) == was_last
     })
   })
@@ -79,7 +79,7 @@ test "the last one out is recorded once, even if the server crashes or its disk 
     same_call = ann.with_header("idempotency-key", "home-time")
     _ = simulate(() => same_call.post_call(Server.presence.check_out()))
     expect go_home(same_call)
-    expect ann.send(Server.visits.latest()).rows.map(visit => visit.ending) == [:last_out]
+    expect visits_of(ann).map(visit => visit.ending) == [:last_out]
   })
 }
 

@@ -7,7 +7,7 @@ import server/scenarios { TestClient, kill, start, wait }
 import ./board { Search, Stay }
 import ./chore { Details }
 import ./closing { ShownChore }
-import ./helpers { board_of, go_home, invited, member, small_workshop }
+import ./helpers { board_of, cards_of, go_home, invited, small_workshop, visits_of }
 import ./hours { Hours }
 import ./leftovers { Leftover }
 import ./main { play }
@@ -16,7 +16,6 @@ import ./model {
 }
 import ./nights { Report }
 import ./setup { AreaPlan, ChorePlan }
-import ./visits
 
 // The real server, and the people who use it.
 type Scene {
@@ -39,7 +38,7 @@ fn Scene.new() -> Scene {
 }
 
 fn Scene.client(self, who: Who) -> TestClient { @members[Int(who)].0 }
-fn Scene.id_of(self, place: Place) -> Text { @area_ids[Int(place)] }
+fn Scene.area_id_of(self, place: Place) -> Text { @area_ids[Int(place)] }
 
 fn is_accepted(send: fn() fails calls.CallError) -> Bool {
   send() catch refusal {
@@ -58,7 +57,7 @@ fn is_about_removal(message: Str) -> Bool {
 // ## Members
 
 fn Scene.reload(edit self, who: Who) {
-  for card in cards(@client(who)) {
+  for card in cards_of(@client(who)) {
     list = @client(who).send(Server.closing.checklist(card.id))
     for job in Job.all {
       listed = list.chores.first_where(it => it.details.title == job.title) else continue
@@ -75,9 +74,9 @@ fn Scene.act(self, who: Who, act: Act) -> Bool {
   client = @client(who)
   is_accepted(() => match act {
     :enter(:building) => client.send(Server.presence.check_in())
-    :enter(place) => client.send(Server.presence.enter(@id_of(place)))
+    :enter(place) => client.send(Server.presence.enter(@area_id_of(place)))
     :leave(:building) => _ = go_home(client)
-    :leave(place) => _ = client.send(Server.presence.leave(@id_of(place)))
+    :leave(place) => _ = client.send(Server.presence.leave(@area_id_of(place)))
     :work(job, work) | :work_unseen(job, work) => @work(who, job, work)
     :say(word) => @say(who, word)
   })
@@ -97,7 +96,7 @@ fn Scene.say(self, who: Who, word: Word) {
 }
 
 fn Scene.work(self, who: Who, job: Job, work: Work) {
-  (id, area_id, round) = @shown.get((who, job)) else (Text("unseen"), @id_of(job.place), 0)
+  (id, area_id, round) = @shown.get((who, job)) else (Text("unseen"), @area_id_of(job.place), 0)
   @client(who).send(match work {
     :tick => Server.closing.set_done(id, area_id, round, true)
     :untick => Server.closing.set_done(id, area_id, round, false)
@@ -126,17 +125,18 @@ fn Scene.send_order(edit self, order: Order) {
     :check_out(who) => @check_out(who, board_of(@manager).people)
     :check_out_unseen(who) => @check_out(who, @shown_to_manager)
     :remove_or_add(job) => if @plan_of(job) is some(plan) {
-      @manager.send(Server.setup.remove_chore(@id_of(job.place), Seen.of(plan)))
+      @manager.send(Server.setup.remove_chore(@area_id_of(job.place), Seen.of(plan)))
     } else {
-      @manager.send(Server.setup.add_chore(@id_of(job.place), Details { title: job.title }))
+      @manager.send(Server.setup.add_chore(@area_id_of(job.place), Details { title: job.title }))
     }
     :reword(job) => {
       plan = @plan_of(job) else ChorePlan { id: "gone", details: Details { title: job.title } }
       typed = Edit.of(plan.details, Details { ..plan.details, hint: "{plan.details.hint}!" })
-      _ = @manager.send(Server.setup.edit_chore(@id_of(job.place), plan.id, typed))
+      _ = @manager.send(Server.setup.edit_chore(@area_id_of(job.place), plan.id, typed))
     }
-    :move_last(job) =>
-      @manager.send(Server.setup.move_chore(@id_of(job.place), @plan_of(job)?.id else "gone", none))
+    :move_last(job) => @manager.send(
+      Server.setup.move_chore(@area_id_of(job.place), @plan_of(job)?.id else "gone", none)
+    )
     :remove_or_add_metal_shop => if @area_plan(:metal) is some(plan) {
       @manager.send(Server.setup.remove_area(Seen.of(plan)))
     } else {
@@ -151,18 +151,18 @@ fn Scene.send_order(edit self, order: Order) {
     }
     :mark(job, is_done) => {
       @shown_on_report = @leftovers()
-      @mark(job, is_done)
+      @mark_from_report(job, is_done)
     }
-    :mark_unseen(job, is_done) => @mark(job, is_done)
+    :mark_unseen(job, is_done) => @mark_from_report(job, is_done)
   }
 }
 
-fn Scene.mark(self, job: Job, is_done: Bool) {
+fn Scene.mark_from_report(self, job: Job, is_done: Bool) {
   @manager.send(
     if @shown_on_report.first_where(it => it.0 == job.title) is some((_, id, shown)) {
       Server.leftovers.set_done(id, shown.night_id, shown.area_id, shown.round, is_done)
     } else {
-      Server.leftovers.set_done("unseen", "unseen", @id_of(job.place), 0, is_done)
+      Server.leftovers.set_done("unseen", "unseen", @area_id_of(job.place), 0, is_done)
     }
   )
 }
@@ -176,7 +176,7 @@ fn Scene.check_out(self, who: Who, shown: [board.PersonIn]) {
 }
 
 fn Scene.area_plan(self, place: Place) -> AreaPlan? {
-  @manager.send(Server.setup.areas()).first_where(it => it.id == @id_of(place))
+  @manager.send(Server.setup.areas()).first_where(it => it.id == @area_id_of(place))
 }
 
 fn Scene.plan_of(self, job: Job) -> ChorePlan? {
@@ -188,13 +188,11 @@ fn Scene.plan_of(self, job: Job) -> ChorePlan? {
 fn Scene.screens(self) -> Screens {
   Screens {
     sheets: Who.all.map(who => sheet(@client(who))),
-    board: cards(@manager).map(
+    board: cards_of(@manager).map(
       it => "{it.users.sorted().join(" ")}, {it.chores_left} left, last {it.last_out?.name else "nobody"}"
     ),
     visits: Who.all.map(
-      who => @client(who)
-        .send(Server.visits.latest()).rows
-        .map(it => ending(it.ending.name, it.taken_off_by))
+      who => visits_of(@client(who)).map(it => ending(it.ending.name, it.taken_off_by))
     ),
     nights: @manager.send(Server.nights.history()).nights
       .filter_map(row => @manager.send(Server.nights.report(row.id)).map(overnight)),
@@ -206,11 +204,6 @@ fn Scene.screens(self) -> Screens {
 
 fn ending(name: Str, taken_off_by: Text?) -> Text {
   if taken_off_by is some(taker) { "taken_off by {taker}" } else { name }
-}
-
-fn cards(client: TestClient) -> List<board.AreaCard> {
-  shown = board_of(client)
-  shown.areas + [shown.building]
 }
 
 fn sheet(client: TestClient) -> Sheet {

@@ -1,6 +1,6 @@
 // These tests break each rule on purpose. The mutations never do, so nothing else would notice if a
 // rule were weakened or removed.
-import ./area { mark, used_by }
+import ./area { signed_by, used_by }
 import ./chore
 import ./days
 
@@ -13,14 +13,14 @@ const closing_time = Moment.epoch() + 4h
 // second.
 fn sample_state() -> State {
   var sample = State { building: used_by(["ann", "bo", "owl", "sweeper"]) }, wood = used_by(["ann"])
-  wood.tick("saw", wood.round, mark("ann"))
+  wood.tick("saw", wood.round, signed_by("ann"))
   wood.chores[1].notes.push(note_by("ann"))
   sample.areas.insert("wood", wood)
-  sample.areas.insert("metal", used_by(["bo"]).left_by(mark("bo")))
-  sample.areas.insert("kiln", used_by(["owl"]).left_by(mark("owl")))
+  sample.areas.insert("metal", used_by(["bo"]).left_by(signed_by("bo")))
+  sample.areas.insert("kiln", used_by(["owl"]).left_by(signed_by("owl")))
   var yard = used_by([])
-  yard.tick("saw", yard.round, mark("ann"))
-  yard.tick("window", yard.round, mark("cy"))
+  yard.tick("saw", yard.round, signed_by("ann"))
+  yard.tick("window", yard.round, signed_by("cy"))
   sample.areas.insert("yard", yard)
   for person in ["ann", "bo", "cy"] {
     sample.last_entered.put(person, Moment.epoch())
@@ -38,7 +38,9 @@ fn sample_state() -> State {
   sample
 }
 
-fn note_by(person: Str) -> chore.Note { chore.Note { mark: mark(person), text: "It's jammed" } }
+fn note_by(person: Str) -> chore.Note {
+  chore.Note { mark: signed_by(person), text: "It's jammed" }
+}
 
 // Returns the name of the rule that stops `caller` from making this edit, or "" if none does.
 fn broken_rule(
@@ -74,13 +76,13 @@ test "only a manager can set someone else's name" {
 }
 
 test "entering an area makes its finished chores due again" {
-  expect broken_in_wood("bo", wood => wood.enter(mark("bo"))) == ""
+  expect broken_in_wood("bo", wood => wood.enter(signed_by("bo"))) == ""
   expect broken_in_wood("bo", wood => { wood.users["bo"] = Moment.epoch() }).contains("due again")
 }
 
 test "not even a manager can close an area that someone else is using, or tick for another" {
   role = each(Role.member, Role.manager)
-  (anns, bos) = (chore.Status.done(mark("ann")), chore.Status.done(mark("bo")))
+  (anns, bos) = (chore.Status.done(signed_by("ann")), chore.Status.done(signed_by("bo")))
   expect broken_in_wood("ann", role, wood => { wood.chores[1].status = anns }) == ""
   expect broken_in_wood(each("ann", "bo"), role, wood => { wood.chores[1].status = bos })
     .contains("nobody ticks")
@@ -89,7 +91,7 @@ test "not even a manager can close an area that someone else is using, or tick f
 test "each entry starts a new round, and nothing else does" {
   expect broken_in_wood("ann", wood => { wood.round += 1 }).contains("new round")
   keeps_round = broken_in_wood("bo", wood => {
-    wood.enter(mark("bo"))
+    wood.enter(signed_by("bo"))
     wood.round -= 1
   })
 
@@ -115,9 +117,13 @@ test "nobody leaves an area with an hour-old tick of theirs standing in it" {
 
 test "a chore isn't passed on around someone else, or in their name" {
   role = each(Role.member, Role.manager)
-  expect broken_in_wood("ann", role, wood => wood.chores[1].pass_on(mark("ann"), "Sorry")) == ""
-  expect broken_in_wood(each("ann", "bo"), role, wood => wood.chores[1].pass_on(mark("bo"), ""))
-    .contains("passes on")
+  expect broken_in_wood("ann", role, wood => wood.chores[1].pass_on(signed_by("ann"), "Sorry"))
+    == ""
+  expect broken_in_wood(
+    each("ann", "bo"),
+    role,
+    wood => wood.chores[1].pass_on(signed_by("bo"), ""),
+  ).contains("passes on")
 }
 
 test "a chore isn't unticked or given a note around someone else" {
@@ -146,7 +152,7 @@ test "nobody writes or removes another's note" {
   expect broken_in_wood("ann", wood => wood.chores[1].notes.push(note_by("bo")))
     .contains("another's note")
   wipes_on_entering = broken_in_wood("bo", wood => {
-    wood.enter(mark("bo"))
+    wood.enter(signed_by("bo"))
     wood.chores[1].notes.clear()
   })
 
@@ -159,12 +165,13 @@ test "only a member works on chores" {
 }
 
 test "whoever leaves an area empty is recorded as last, and nobody else is" {
-  expect broken_in_wood("ann", wood => wood.leave(mark("ann"))) == ""
+  expect broken_in_wood("ann", wood => wood.leave(signed_by("ann"))) == ""
   expect broken_in_wood("ann", wood => wood.forget("ann")).contains("whoever leaves")
-  expect broken_in_wood("bo", :manager, wood => wood.leave(mark("ann"))).contains("nobody else")
+  expect broken_in_wood("bo", :manager, wood => wood.leave(signed_by("ann")))
+    .contains("nobody else")
   pushes_ahead = broken_rule("bo", :manager, current => {
     for other in ["ann", "owl", "sweeper"] { current.building.forget(other) }
-    current.building.leave(mark("bo"))
+    current.building.leave(signed_by("bo"))
   })
 
   expect pushes_ahead.contains("nobody else")
@@ -173,7 +180,7 @@ test "whoever leaves an area empty is recorded as last, and nobody else is" {
 // Bo books this visit, after checking out or without doing so. Others are still in.
 fn broken_by_booking(owner: Str, ending: Ending, does_leave: Bool = true) -> Text {
   broken_rule("bo", current => {
-    if does_leave { current.building.leave(mark("bo")) }
+    if does_leave { current.building.leave(signed_by("bo")) }
     current.visits.insert("2", Private(owner, Visit {
       arrived: Moment.epoch(),
       left: none,
@@ -197,7 +204,7 @@ fn book_check_out(edit current: State, id: Str, owner: Str) {
 test "each visit is booked once" {
   times = each(0..3)
   broken = broken_rule("bo", current => {
-    current.building.leave(mark("bo"))
+    current.building.leave(signed_by("bo"))
     for i in 0..times { book_check_out(edit current, "new {i}", "bo") }
   })
 
@@ -205,8 +212,8 @@ test "each visit is booked once" {
 }
 
 test "only a member goes on the board, and only by their own hand" {
-  expect broken_in_wood("ann", :manager, wood => wood.enter(mark("bo"))).contains("own hand")
-  expect broken_in_wood("bo", :waiting, wood => wood.enter(mark("bo"))).contains("own hand")
+  expect broken_in_wood("ann", :manager, wood => wood.enter(signed_by("bo"))).contains("own hand")
+  expect broken_in_wood("bo", :waiting, wood => wood.enter(signed_by("bo"))).contains("own hand")
 }
 
 test "a member can't take someone else off the board" {
@@ -299,7 +306,8 @@ test "a day stays open until it's reported" {
 test "the time of each person's latest entry is kept" {
   expect broken_rule("bo", :manager, current => current.last_entered.remove("owl"))
     .contains("latest entry")
-  expect broken_rule("di", current => current.building.enter(mark("di"))).contains("latest entry")
+  expect broken_rule("di", current => current.building.enter(signed_by("di")))
+    .contains("latest entry")
 }
 
 test "the time of each person's latest act is kept" {
@@ -307,7 +315,7 @@ test "the time of each person's latest act is kept" {
     .contains("latest act")
   acts_unnoticed = broken_rule("ann", now: Moment.epoch() + 1m, current => {
     _ = current.areas.update("wood", wood => {
-      if each(true, false) { wood.leave(mark("ann")) } else { wood.chores[0].status = :due }
+      if each(true, false) { wood.leave(signed_by("ann")) } else { wood.chores[0].status = :due }
     })
   })
 
@@ -321,7 +329,7 @@ test "the last one out stays recorded until someone enters" {
 
   expect erases.contains("stays recorded")
   expect broken_rule("ann", current => {
-    _ = current.areas.update("metal", metal => metal.enter(mark("ann")))
+    _ = current.areas.update("metal", metal => metal.enter(signed_by("ann")))
   }) == ""
 }
 
@@ -335,7 +343,7 @@ fn broken_after_asking(
   make_edit: fn(edit State, Moment),
 ) -> Text {
   var before = sample_state()
-  before.questions.put("ann", Question { asked: mark("bo"), answered })
+  before.questions.put("ann", Question { asked: signed_by("bo"), answered })
   now = Moment.epoch() + age
   broken_from(before, caller, :member, now, current => make_edit(edit current, now))
 }
@@ -370,7 +378,7 @@ test "a question isn't backdated, dropped, or asked or answered in another's nam
 }
 
 fn answer_for_ann(edit current: State, now: Moment) {
-  current.questions.put("ann", Question { asked: mark("bo"), answered: now })
+  current.questions.put("ann", Question { asked: signed_by("bo"), answered: now })
 }
 
 test "whoever uses the board is left with no open question" {
@@ -379,8 +387,8 @@ test "whoever uses the board is left with no open question" {
   expect broken_by_asking("ann", "bo", 1m).contains("no open question")
 }
 
-// Takes Ann off by hand, with no check of the question.
-fn take_ann_off(edit current: State, taker: Mark) {
+// This makes no check of the question.
+fn take_ann_off_by_hand(edit current: State, taker: Mark) {
   gone = Mark { by: "ann", at: taker.at }
   current.building.abandon(gone)
   _ = current.areas.update("wood", wood => wood.abandon(gone))
@@ -393,7 +401,7 @@ fn take_ann_off(edit current: State, taker: Mark) {
 
 fn broken_by_taking_off(taker: Str, age: Duration, answered: Moment? = none) -> Text {
   broken_after_asking(taker, age, answered, (current, now) => {
-    take_ann_off(edit current, Mark { by: taker, at: now })
+    take_ann_off_by_hand(edit current, Mark { by: taker, at: now })
   })
 }
 
@@ -410,7 +418,7 @@ fn broken_after_taking_off(age: Duration = 1h, make_edit: fn(edit State)) -> Tex
   taker = Mark { by: "bo", at: Moment.epoch() + age }
   before.questions.put("ann", asked_by("bo", taker.at - 5m))
   broken_from(before, "bo", :member, taker.at, current => {
-    take_ann_off(edit current, taker)
+    take_ann_off_by_hand(edit current, taker)
     make_edit(edit current)
   })
 }
@@ -418,12 +426,12 @@ fn broken_after_taking_off(age: Duration = 1h, make_edit: fn(edit State)) -> Tex
 test "taking someone off makes their old ticks due, and does nothing else to their chores" {
   expect broken_after_taking_off(_ => {}) == ""
   leaves_tick = broken_after_taking_off(current => {
-    _ = current.areas.update("wood", wood => { wood.chores[0].status = :done(mark("ann")) })
+    _ = current.areas.update("wood", wood => { wood.chores[0].status = :done(signed_by("ann")) })
   })
 
   expect leaves_tick.contains("hour-old tick")
   undoes_fresh_tick = broken_after_asking("bo", 5m, (current, now) => {
-    take_ann_off(edit current, Mark { by: "bo", at: now })
+    take_ann_off_by_hand(edit current, Mark { by: "bo", at: now })
     _ = current.areas.update("wood", wood => { wood.chores[0].status = :due })
   })
 
@@ -459,7 +467,7 @@ test "another's old ticks only fall due when they're taken off on a question" {
 test "someone who is taken off is told who did it, and so is the book" {
   expect broken_after_taking_off(current => current.taken_off.remove("ann"))
     .contains("off the board")
-  expect broken_after_taking_off(current => current.taken_off.put("cy", mark("bo")))
+  expect broken_after_taking_off(current => current.taken_off.put("cy", signed_by("bo")))
     .contains("is told")
   visit = Visit { arrived: Moment.epoch(), left: none, ending: :taken_off, taken_off_by: "bo" }
   for forged in [
@@ -475,7 +483,7 @@ test "someone who is taken off is told who did it, and so is the book" {
 test "whoever is taken off stays listed for the day's report" {
   expect broken_after_taking_off(current => current.departures.clear()).contains("stays listed")
   var before = sample_state()
-  before.departures.insert("2", Departure { gone: mark("cy"), taken_off_by: none, areas: [] })
+  before.departures.insert("2", Departure { gone: signed_by("cy"), taken_off_by: none, areas: [] })
   expect broken_from(before, "bo", :manager, Moment.epoch(), current => current.departures.clear())
     .contains("stays listed")
 }
@@ -485,14 +493,18 @@ test "someone who says that they've gone isn't recorded as last" {
   broken = broken_rule("ann", current => {
     current.building.forget("ann")
     _ = current.areas.update("wood", wood => if is_recorded {
-      wood.leave(mark("ann"))
+      wood.leave(signed_by("ann"))
     } else {
       wood.forget("ann")
     })
 
     visit = Visit { arrived: Moment.epoch(), left: none, ending: :said_gone }
     current.visits.insert("2", Private("ann", visit))
-    current.departures.insert("2", Departure { gone: mark("ann"), taken_off_by: none, areas: [] })
+    current.departures.insert("2", Departure {
+      gone: signed_by("ann"),
+      taken_off_by: none,
+      areas: [],
+    })
   })
 
   expect if is_recorded { broken.contains("they'd gone") } else { broken == "" }
@@ -513,9 +525,9 @@ test "an area isn't removed while it's in use" {
 }
 
 test "nobody is in an area without being checked in" {
-  expect broken_in_wood("cy", wood => wood.enter(mark("cy"))).contains("checked in")
+  expect broken_in_wood("cy", wood => wood.enter(signed_by("cy"))).contains("checked in")
   leaves_only_building = broken_rule("ann", current => {
-    current.building.leave(mark("ann"))
+    current.building.leave(signed_by("ann"))
     book_check_out(edit current, "2", "ann")
   })
 
