@@ -297,6 +297,40 @@ test "an answer while the confirmation is up refuses it" with test_tabs {
   })
 }
 
+test "if an area is renamed while the confirmation is up, he has to look again" with test_tabs {
+  play(() => {
+    it = Evening.with_ann_and_bo()
+    it.ask_ann()
+    wait(5m)
+    tab = it.bo.open_tab("/")
+    tab.click("Take off ann")
+    expect tab.is_visible("Look in Metal shop.")
+    renaming = Server.setup.rename_area(it.shop.metal, calls.Edit.of("Metal shop", "Forge"))
+    _ = it.shop.manager.send(renaming)
+    wait(5s)
+    tab.click("I've looked, take them off")
+    expect tab.screen().contains("Things have changed since you looked for them. Look again.")
+    expect who_is_in(it.bo) == ["ann", "bo"]
+    tab.click("Cancel")
+    tab.click("Take off ann")
+    expect tab.is_visible("Look in Forge.")
+    tab.click("I've looked, take them off")
+    expect who_is_in(it.bo) == ["bo"]
+  })
+}
+
+test "if she has marked no area, he's told to look everywhere" with test_tabs {
+  play(() => {
+    it = Evening()
+    for person in [copy it.ann, copy it.bo] { person.send(Server.presence.check_in()) }
+    it.ask_ann()
+    wait(5m)
+    tab = it.bo.open_tab("/")
+    tab.click("Take off ann")
+    expect tab.is_visible("They've marked no area, so look all round the building.")
+  })
+}
+
 test "an answer that arrives too late tells her to check in again" with test_tabs {
   play(() => {
     it = Evening.with_ann_and_bo()

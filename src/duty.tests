@@ -4,6 +4,7 @@ import server/scenarios { becomes_true, wait }
 import ./helpers { board_of, go_home, member, small_workshop, tick }
 import ./main { play }
 import ./presence
+import ./setup
 
 with scenarios
 
@@ -137,5 +138,45 @@ test "another's tick is only offered for undoing to someone who is in" with test
     wait(2s)
     tab.click("Shut windows")
     expect board_of(bo).areas[0].chores_left == 1
+  })
+}
+
+test "an area's screen says whether it can be closed, and by whom" with test_tabs {
+  play(() => {
+    (shop, ann, bo, cy) = (small_workshop(), member("ann"), member("bo"), member("cy"))
+    tab = cy.open_tab("/areas/{shop.metal}")
+    expect tab.is_visible("Check in to tick these.")
+    cy.send(Server.presence.check_in())
+    for user in [copy ann, copy bo] { user.send(Server.presence.enter(shop.metal)) }
+    wait(2s)
+    expect tab.is_visible("ann and bo are using it, so it can't be closed yet.")
+    go_home(ann)
+    _ = bo.send(Server.presence.leave(shop.metal))
+    wait(2s)
+    expect tab.is_visible("Nobody is using it, so you can help to close it.")
+    tab.click("Compressor off")
+    expect tab.is_visible("Everything is done, until someone uses it again.")
+    tab.visit("/areas/{shop.manager.send(Server.setup.add_area("Kiln"))}")
+    expect tab.is_visible("It has no closing chores.")
+  })
+}
+
+test "a chore that's passed on offers a note, until there's nobody to pass it to" with test_tabs {
+  play(() => {
+    (shop, ann, bo) = (small_workshop(), member("ann"), member("bo"))
+    ann.send(Server.presence.enter(shop.wood))
+    bo.send(Server.presence.check_in())
+    tab = ann.open_tab("/leaving")
+    tab.click("Pass on: Sweep")
+    tab.type("What should they know? (optional)", "No broom")
+    tab.click("Pass it on")
+    expect tab.texts(css(".own .checklist button")) == ["Add a note", "Pass on"]
+    tab.click("Add a note: Sweep")
+    expect tab.value("What should they know? (optional)") == ""
+    tab.click("Pass it on")
+    expect tab.texts(css(".note")) == ["“No broom” ann"] and not tab.is_visible("Pass it on")
+    go_home(bo)
+    wait(2s)
+    expect tab.texts(css(".own .checklist button")) == List.filled(4, Text("Can't do"))
   })
 }

@@ -1,6 +1,7 @@
 import calls { Seen }
 import test_tabs { css }
 import server/scenarios { kill, start, wait }
+import ./chore { Details }
 import ./helpers { drop_in, go_home, member, pass, signed_in, small_workshop, tick }
 import ./main { play }
 import ./presence
@@ -112,6 +113,34 @@ test "the manager sees what was left by someone who came late and never checked 
     wait(24h)
     expect shop.manager.send(Server.nights.history()).habits.map(habit => habit.title)
       == ["Sweep", "Shut windows"]
+  })
+}
+
+test "“Often left” needs two nights, and has no more than five chores" with test_tabs {
+  play(() => {
+    (shop, ann) = (small_workshop(), member("ann"))
+    shop.manager.send(Server.setup.add_chore(shop.wood, Details { title: "Oil the planer" }))
+    shop.manager.send(Server.setup.add_chore(shop.wood, Details { title: "Empty the bin" }))
+    monday = shop.manager.open_tab("/overnight")
+    expect monday.is_visible("Nobody has been in today.") and monday.count(css(".banner")) == 0
+    monday.close()  // An open tab reconnects at each jump of the clock, which looks like a loop.
+
+    drop_in(ann)
+    wait(24h)
+    tuesday = shop.manager.open_tab("/overnight")
+    expect tuesday.is_visible("No chore has been left more than once lately.")
+    tuesday.close()
+
+    drop_in(ann)
+    wait(24h)
+    rows = shop.manager.open_tab("/overnight").texts(css(".habits :is(span, small)")).chunks(2)
+    expect rows.map(row => row.join(": ")) == [
+      "Sweep: Wood shop · 2 of 2 nights",
+      "Shut windows: Wood shop · 2 of 2 nights",
+      "Oil the planer: Wood shop · 2 of 2 nights",
+      "Empty the bin: Wood shop · 2 of 2 nights",
+      "Compressor off: Metal shop · 2 of 2 nights",
+    ]
   })
 }
 
