@@ -70,48 +70,38 @@ pub fn Area.enter(edit self, mark: Mark) {
   @chores = @chores.map(chore => chore.due_again())
 }
 
-pub fn Area.leave(edit self, mark: Mark) {
-  spec was_alone = every id: Text { (old @users).has(id) == (id == mark.by) }
-  claim every id: Text { @users.has(id) == ((old @users).has(id) and id != mark.by) }
-  claim if was_alone { @last_out == mark } else { @last_out == old @last_out }
-  claim @chores == (old self).as_seen_by(mark.by, mark.at).chores
-
-  if not @users.has(mark.by) { return }
-  @chores = @as_seen_by(mark.by, mark.at).chores
-  @users.swap_remove(mark.by)
-  if @users.is_empty() { @last_out = mark }
+// The ways in which one person leaves, and the only two things that differ between them. Unless
+// they walked out, nobody knows when they went, so they aren't recorded as last.
+pub table Exit | makes_old_ticks_due: Bool | may_be_last: Bool {
+  walked_out   | true                      | true   // They finish there, or check out.
+  went_home    | true                      | false  // They say so, or are taken off on a question.
+  by_manager   | false                     | false  // A manager checks them out, or disables them.
 }
 
-pub fn Area.left_by(self, mark: Mark) -> Area {
-  var after = copy self
-  after.leave(mark)
-  after
-}
-
-// For someone who went home without saying so. Nobody knows when, so they aren't recorded as last,
-// and their ticks stand.
-pub fn Area.forget(edit self, person: Str) { @users.swap_remove(person) }
-
-pub fn Area.without(self, person: Str) -> Area {
-  var after = copy self
-  after.forget(person)
-  after
-}
-
-// For someone who says that they've gone, or is taken off on a question. They aren't recorded as
-// last either, but their old ticks fall due as if they had walked out.
-pub fn Area.abandon(edit self, gone: Mark) {
+pub fn Area.leave(edit self, gone: Mark, exit: Exit) {
+  spec was_alone = every id: Text { (old @users).has(id) == (id == gone.by) }
   claim every id: Text { @users.has(id) == ((old @users).has(id) and id != gone.by) }
-  claim @last_out == old @last_out
-  claim @chores == (old self).as_seen_by(gone.by, gone.at).chores
+  claim if was_alone and exit is :walked_out {
+    @last_out == gone
+  } else {
+    @last_out == old @last_out
+  }
 
-  @chores = @as_seen_by(gone.by, gone.at).chores
-  @forget(gone.by)
+  claim if exit is :by_manager {
+    @chores == old @chores
+  } else {
+    @chores == (old self).as_seen_by(gone.by, gone.at).chores
+  }
+
+  if not @users.has(gone.by) { return }
+  if exit.makes_old_ticks_due { @chores = @as_seen_by(gone.by, gone.at).chores }
+  @users.swap_remove(gone.by)
+  if exit.may_be_last and @users.is_empty() { @last_out = gone }
 }
 
-pub fn Area.abandoned_by(self, gone: Mark) -> Area {
+pub fn Area.left_by(self, gone: Mark, exit: Exit) -> Area {
   var after = copy self
-  after.abandon(gone)
+  after.leave(gone, exit)
   after
 }
 
@@ -134,8 +124,8 @@ pub fn Area.next_morning(take self, building: Area, forgotten: [Text]) -> Area {
 pub proof fn one_of_two_is_last(area: Area, first: Mark, second: Mark) {
   require first.by != second.by
   require every id: Text { area.users.has(id) == (id == first.by or id == second.by) }
-  claim area.left_by(first).last_out is none
-  claim area.left_by(first).left_by(second).last_out == second
+  claim area.left_by(first, :walked_out).last_out is none
+  claim area.left_by(first, :walked_out).left_by(second, :walked_out).last_out == second
 
   prove area.users.has(second.by)
 }

@@ -20,7 +20,7 @@ test "a tick finishes just its own chore, until someone enters" {
   var area = used_by(["ann"])
   area.tick("window", area.round, signed_by("ann"))
   area.enter(signed_by("ann"))
-  area.leave(signed_by("ann"))
+  area.leave(signed_by("ann"), :walked_out)
   expect statuses(area) == [:due, :done(signed_by("ann"))]
   area.enter(signed_by(each("ann", "bo")))
   expect statuses(area) == [:due, :due] and area.last_out is none
@@ -41,7 +41,7 @@ test "a tick from before someone came and went is refused" {
   var area = used_by([])
   seen_round = area.round
   area.enter(signed_by("bo"))
-  area.leave(signed_by("bo"))
+  area.leave(signed_by("bo"), :walked_out)
   expect area.tick("saw", seen_round, signed_by("ann")) fails e
     and e.message.contains("Check it again")
 }
@@ -59,9 +59,9 @@ test "notes stay with a chore until it has been done, one for each person" {
   expect area.chores[1].notes.is_empty()
 }
 
-test "someone who was never in, or who is forgotten, isn't the last one out" {
+test "someone who was never in, or whom a manager checks out, isn't the last one out" {
   var area = used_by(["ann"])
-  area.forget("ann")
-  area.leave(signed_by("bo"))
+  area.leave(signed_by("ann"), :by_manager)
+  area.leave(signed_by("bo"), :walked_out)
   expect area.users.is_empty() and area.last_out is none
 }

@@ -187,7 +187,7 @@ test "a tick stands if its maker finishes there within the hour, and otherwise f
   })
 }
 
-test "the ticks of someone who is taken off the board stand" {
+test "someone's old ticks stand if they forget to check out, or a manager does it for them" {
   play(() => {
     (shop, (ann, ann_id)) = (small_workshop(), invited("ann"))
     wait(12h)

@@ -5,9 +5,9 @@ import server/backend { Tx }
 import server/private_rows { Private }
 import ./access
 import ./area { Area }
-import ./area_rules
 import ./board { Search }
 import ./chore { Mark }
+import ./exits
 import ./question_mail
 import ./question_rules
 import ./questions
@@ -71,36 +71,7 @@ fn depart(edit db: State, edit tx: Tx, person: Str, taken_off_by: Text?) {
   (id, gone) = (tx.new_id(), Mark { by: person, at: tx.now })
   db.visits.insert(id, Private(person, visit))
   db.departures.insert(id, Departure { gone, taken_off_by, areas: areas_of(db, person) })
-  abandon_areas(edit db, gone)
-}
-
-// Its claims are what the proofs of `State.rules` need.
-fn abandon_areas(edit db: State, gone: Mark) {
-  claim every id: Text { not db.is_using(id, gone.by) }
-  claim if (old db).has_valid_ticks() { db.has_valid_ticks() }
-  claim is_abandoned(old db.building, db.building, gone)
-  claim if (old db).building.users.has(gone.by) {
-    db.building.users.size == (old db).building.users.size - 1
-  }
-
-  claim every id: Text { is_row_abandoned(old db, db, id, gone) }
-
-  rows = db.areas.all().to_list()
-  for done, (id, area) in rows {
-    invariant every other: Text {
-      if db.is_using(other, gone.by) {
-        any i in done..rows.size { rows[i].0 == other and rows[i].1.users.has(gone.by) }
-      }
-    }
-
-    invariant every other: Text { is_row_abandoned(old db, db, other, gone) }
-
-    proof abandoning_keeps_the_rules(area, gone)
-    if area.users.has(gone.by) { db.areas.put(id, area.abandoned_by(gone)) }
-  }
-
-  proof abandoning_keeps_the_rules(db.building, gone)
-  db.building.abandon(gone)
+  exits.leave_board(edit db, gone, :went_home)
 }
 
 // ## The terms that the claims use
@@ -118,27 +89,4 @@ spec fn has_gone_from(before: Area, after: Area, person: Str) -> Bool {
   after.last_out == before.last_out and every id: Text {
     after.users.has(id) == (before.users.has(id) and id != person)
   }
-}
-
-spec fn is_row_abandoned(before: State, after: State, id: Str, gone: Mark) -> Bool {
-  identical(after.areas.row(id), before.areas.row(id))
-    or (before.areas.row(id) is some(was)
-      and after.areas.row(id) is some(area)
-      and is_abandoned(was, area, gone))
-}
-
-spec fn is_abandoned(before: Area, after: Area, gone: Mark) -> Bool {
-  has_gone_from(before, after, gone.by)
-    and area_rules.leaves_no_old_tick(before, after, gone.by, gone.at)
-    and every caller: Text {
-      area_rules.is_only_vacated(before, after, caller)
-        and if area_rules.has_ticks_only_if_free(before) {
-          area_rules.is_left_alone_while_in_use(before, after, caller)
-            or area_rules.only_old_ticks_lapse(before, after, gone.at)
-        }
-    }
-}
-
-proof fn abandoning_keeps_the_rules(area: Area, gone: Mark) {
-  claim is_abandoned(area, area.abandoned_by(gone), gone)
 }

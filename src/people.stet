@@ -131,7 +131,7 @@ export mutation set_disabled(
   if id == tx.user_id { fail calls.forbidden("You can't disable your own account.") }
   if is_disabled {
     members.disable(edit tx, id, members.as_staff(staff), database)
-    presence.take_off_board(edit db, edit tx, id)
+    presence.check_out_by_manager(edit db, edit tx, id)
   } else {
     members.enable(edit tx, id, members.as_staff(staff), database)
   }

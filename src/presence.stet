@@ -7,6 +7,7 @@ import ./access
 import ./board { Stay }
 import ./chore { Mark }
 import ./days
+import ./exits
 import ./questions
 import ./records { Visit }
 import ./roles { Role }
@@ -57,7 +58,7 @@ export mutation leave(edit db: State, edit tx: Tx, area_id: Text) -> Bool {
 
   var area = access.area(db, access.caller(tx), area_id)
   if area_id == building_id { fail calls.invalid("To leave the building, check out.") }
-  area.leave(access.mark(tx))
+  area.leave(access.mark(tx), :walked_out)
   db.put_area(area_id, area)
   questions.note_use(edit db, access.mark(tx))
   area.last_out?.by == tx.user_id and area.chores.any(chore => not chore.is_done())
@@ -87,29 +88,11 @@ export mutation check_out(edit db: State, edit tx: Tx) -> Bool {
 
   mark = access.mark(tx)
   arrived = db.building.users.get(mark.by) else fail calls.invalid("You're already checked out.")
-  walk_out(edit db, mark)
+  exits.leave_board(edit db, mark, :walked_out)
   is_last = db.building.last_out == mark
   visit = Visit { arrived, left: mark.at, ending: if is_last { :last_out } else { :checked_out } }
   db.visits.insert(tx.new_id(), Private(mark.by, visit))
   is_last
-}
-
-fn walk_out(edit db: State, mark: Mark) {
-  claim every id: Text { not db.is_using(id, mark.by) }
-  claim if (old db).has_valid_ticks() { db.has_valid_ticks() }
-
-  rows = db.areas.all().to_list()
-  for done, (id, area) in rows {
-    invariant every other: Text {
-      if db.is_using(other, mark.by) {
-        any i in done..rows.size { rows[i].0 == other and rows[i].1.users.has(mark.by) }
-      }
-    }
-
-    if area.users.has(mark.by) { db.areas.put(id, area.left_by(mark)) }
-  }
-
-  db.building.leave(mark)
 }
 
 // For someone who has gone home without checking out. If they've done anything since the manager
@@ -125,28 +108,12 @@ export mutation check_out_other(_manager: Staff, edit db: State, edit tx: Tx, se
     Stay(db, person, since),
     message: "They've just used the board, so they may still be here.",
   )
-  take_off_board(edit db, edit tx, person)
+  check_out_by_manager(edit db, edit tx, person)
 }
 
-pub fn take_off_board(edit db: State, edit tx: Tx, person: Str) {
+// This does nothing if they aren't on the board.
+pub fn check_out_by_manager(edit db: State, edit tx: Tx, person: Str) {
   arrived = db.building.users.get(person) else return
   db.visits.insert(tx.new_id(), Private(person, Visit { arrived, left: none, ending: :by_manager }))
-  forget(edit db, person)
-}
-
-fn forget(edit db: State, person: Str) {
-  claim every id: Text { not db.is_using(id, person) }
-
-  rows = db.areas.all().to_list()
-  for done, (id, area) in rows {
-    invariant every other: Text {
-      if db.is_using(other, person) {
-        any i in done..rows.size { rows[i].0 == other and rows[i].1.users.has(person) }
-      }
-    }
-
-    if area.users.has(person) { db.areas.put(id, area.without(person)) }
-  }
-
-  db.building.forget(person)
+  exits.leave_board(edit db, Mark { by: person, at: tx.now }, :by_manager)
 }

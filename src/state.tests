@@ -16,8 +16,8 @@ fn sample_state() -> State {
   wood.tick("saw", wood.round, signed_by("ann"))
   wood.chores[1].notes.push(note_by("ann"))
   sample.areas.insert("wood", wood)
-  sample.areas.insert("metal", used_by(["bo"]).left_by(signed_by("bo")))
-  sample.areas.insert("kiln", used_by(["owl"]).left_by(signed_by("owl")))
+  sample.areas.insert("metal", used_by(["bo"]).left_by(signed_by("bo"), :walked_out))
+  sample.areas.insert("kiln", used_by(["owl"]).left_by(signed_by("owl"), :walked_out))
   var yard = used_by([])
   yard.tick("saw", yard.round, signed_by("ann"))
   yard.tick("window", yard.round, signed_by("cy"))
@@ -104,7 +104,7 @@ fn broken_by_leaving_tick(age: Duration) -> Text {
   broken_rule("ann", now: now, current => {
     current.last_active.put("ann", now)
     _ = current.areas.update("wood", wood => {
-      wood.forget("ann")
+      wood.leave(signed_by("ann"), :by_manager)
       wood.last_out = chore.Mark { by: "ann", at: now }
     })
   })
@@ -165,13 +165,14 @@ test "only a member works on chores" {
 }
 
 test "whoever leaves an area empty is recorded as last, and nobody else is" {
-  expect broken_in_wood("ann", wood => wood.leave(signed_by("ann"))) == ""
-  expect broken_in_wood("ann", wood => wood.forget("ann")).contains("whoever leaves")
-  expect broken_in_wood("bo", :manager, wood => wood.leave(signed_by("ann")))
+  expect broken_in_wood("ann", wood => wood.leave(signed_by("ann"), :walked_out)) == ""
+  expect broken_in_wood("ann", wood => wood.leave(signed_by("ann"), :by_manager))
+    .contains("whoever leaves")
+  expect broken_in_wood("bo", :manager, wood => wood.leave(signed_by("ann"), :walked_out))
     .contains("nobody else")
   pushes_ahead = broken_rule("bo", :manager, current => {
-    for other in ["ann", "owl", "sweeper"] { current.building.forget(other) }
-    current.building.leave(signed_by("bo"))
+    for other in ["ann", "owl", "sweeper"] { current.building.leave(signed_by(other), :by_manager) }
+    current.building.leave(signed_by("bo"), :walked_out)
   })
 
   expect pushes_ahead.contains("nobody else")
@@ -180,7 +181,7 @@ test "whoever leaves an area empty is recorded as last, and nobody else is" {
 // Bo books this visit, after checking out or without doing so. Others are still in.
 fn broken_by_booking(owner: Str, ending: Ending, does_leave: Bool = true) -> Text {
   broken_rule("bo", current => {
-    if does_leave { current.building.leave(signed_by("bo")) }
+    if does_leave { current.building.leave(signed_by("bo"), :walked_out) }
     current.visits.insert("2", Private(owner, Visit {
       arrived: Moment.epoch(),
       left: none,
@@ -204,7 +205,7 @@ fn book_check_out(edit current: State, id: Str, owner: Str) {
 test "each visit is booked once" {
   times = each(0..3)
   broken = broken_rule("bo", current => {
-    current.building.leave(signed_by("bo"))
+    current.building.leave(signed_by("bo"), :walked_out)
     for i in 0..times { book_check_out(edit current, "new {i}", "bo") }
   })
 
@@ -217,8 +218,9 @@ test "only a member goes on the board, and only by their own hand" {
 }
 
 test "a member can't take someone else off the board" {
-  expect broken_in_wood("bo", :manager, wood => wood.forget("ann")) == ""
-  expect broken_in_wood(each("bo", ""), wood => wood.forget("ann")).contains("off the board")
+  expect broken_in_wood("bo", :manager, wood => wood.leave(signed_by("ann"), :by_manager)) == ""
+  expect broken_in_wood(each("bo", ""), wood => wood.leave(signed_by("ann"), :by_manager))
+    .contains("off the board")
 }
 
 // Ends the day as it should be, apart from this further edit.
@@ -232,7 +234,7 @@ fn broken_by_ending(make_edit: fn(edit State)) -> Text {
 
 test "a day that's over doesn't let just any change take someone off the board" {
   takes_ann_off = broken_rule(each("bo", ""), now: closing_time, current => {
-    _ = current.areas.update("wood", wood => wood.forget("ann"))
+    _ = current.areas.update("wood", wood => wood.leave(signed_by("ann"), :by_manager))
   })
 
   expect takes_ann_off.contains("off the board")
@@ -240,8 +242,9 @@ test "a day that's over doesn't let just any change take someone off the board" 
 
 test "the end of the day can't take off someone who is still working" {
   expect broken_by_ending(_ => {}) == ""
-  expect broken_by_ending(current => current.building.forget(each("owl", "sweeper")))
-    .contains("off the board")
+  expect broken_by_ending(
+    current => current.building.leave(signed_by(each("owl", "sweeper")), :by_manager)
+  ).contains("off the board")
 }
 
 fn broken_by_ending_at_once(is_cut_short: Bool) -> Text {
@@ -267,7 +270,9 @@ test "a day that's cut short takes nobody out of an area, however idle they are"
   broken = broken_from(before, "", :waiting, closing_time, current => {
     var tx = saved_state.fake_tx("", closing_time)
     days.end(edit current, edit tx, today)
-    if takes_ann_out { _ = current.areas.update("wood", wood => wood.forget("ann")) }
+    if takes_ann_out {
+      _ = current.areas.update("wood", wood => wood.leave(signed_by("ann"), :by_manager))
+    }
   })
 
   expect if takes_ann_out { broken.contains("new hours") } else { broken == "" }
@@ -315,7 +320,11 @@ test "the time of each person's latest act is kept" {
     .contains("latest act")
   acts_unnoticed = broken_rule("ann", now: Moment.epoch() + 1m, current => {
     _ = current.areas.update("wood", wood => {
-      if each(true, false) { wood.leave(signed_by("ann")) } else { wood.chores[0].status = :due }
+      if each(true, false) {
+        wood.leave(signed_by("ann"), :walked_out)
+      } else {
+        wood.chores[0].status = :due
+      }
     })
   })
 
@@ -390,8 +399,8 @@ test "whoever uses the board is left with no open question" {
 // This makes no check of the question.
 fn take_ann_off_by_hand(edit current: State, taker: Mark) {
   gone = Mark { by: "ann", at: taker.at }
-  current.building.abandon(gone)
-  _ = current.areas.update("wood", wood => wood.abandon(gone))
+  current.building.leave(gone, :went_home)
+  _ = current.areas.update("wood", wood => wood.leave(gone, :went_home))
   visit = Visit { arrived: Moment.epoch(), left: none, ending: :taken_off, taken_off_by: taker.by }
   current.visits.insert("2", Private("ann", visit))
   current.departures.insert("2", Departure { gone, taken_off_by: taker.by, areas: ["Wood shop"] })
@@ -445,8 +454,8 @@ fn broken_by_checking_ann_out(ending: Ending, unticked_in: Str) -> Text {
   now = Moment.epoch() + 1h
   if each(true, false) { before.questions.put("ann", asked_by("bo", now - 5m)) }
   broken_from(before, "bo", :manager, now, current => {
-    current.building.forget("ann")
-    _ = current.areas.update("wood", wood => wood.forget("ann"))
+    current.building.leave(signed_by("ann"), :by_manager)
+    _ = current.areas.update("wood", wood => wood.leave(signed_by("ann"), :by_manager))
     _ = current.areas.update(unticked_in, area => { area.chores[0].status = :due })
     visit = Visit { arrived: Moment.epoch(), left: none, ending }
     current.visits.insert("2", Private("ann", visit))
@@ -491,11 +500,11 @@ test "whoever is taken off stays listed for the day's report" {
 test "someone who says that they've gone isn't recorded as last" {
   is_recorded = each(true, false)
   broken = broken_rule("ann", current => {
-    current.building.forget("ann")
+    current.building.leave(signed_by("ann"), :by_manager)
     _ = current.areas.update("wood", wood => if is_recorded {
-      wood.leave(signed_by("ann"))
+      wood.leave(signed_by("ann"), :walked_out)
     } else {
-      wood.forget("ann")
+      wood.leave(signed_by("ann"), :by_manager)
     })
 
     visit = Visit { arrived: Moment.epoch(), left: none, ending: :said_gone }
@@ -527,7 +536,7 @@ test "an area isn't removed while it's in use" {
 test "nobody is in an area without being checked in" {
   expect broken_in_wood("cy", wood => wood.enter(signed_by("cy"))).contains("checked in")
   leaves_only_building = broken_rule("ann", current => {
-    current.building.leave(signed_by("ann"))
+    current.building.leave(signed_by("ann"), :walked_out)
     book_check_out(edit current, "2", "ann")
   })
 
