@@ -22,7 +22,7 @@ The proofs trust Stet's store and its sign-in. They don't rule out a panic, whic
 A chore *falls to* the last person to use its area, and to the last one out, as long as nobody else is using that area. An *old tick* is one that was made at least an hour ago. The whole building counts as an area.
 
 ### Of every change that the server can make
-These are checked on each change too (`State.rules` in src/state.stet).
+These are checked on each change too (`State.rules` in src/rules.stet).
 
 Chores:
 - Entering an area makes its chores due again.
@@ -89,11 +89,11 @@ Everything else is, including setup, accounts, that no two people or areas get o
 - src/leftovers.tests goes through the morning after, on the page too, with generated notes and changes of hour and zone.
 - src/names.tests tries renamings, invitations and lettings in, on generated steps and all at once. It also tries every way of naming a person or an area with characters that can't be seen, and with real names in several scripts.
 - src/links.tests presses every link, as a visitor, a newcomer, a member and a manager.
-- src/state.tests breaks each rule on purpose, and src/access.tests looks for leaks through every route.
+- src/rules.tests breaks each rule on purpose, and src/access.tests looks for leaks through every route.
 - Other tests lose replies, and crash the server or its disk during a check-out and at the end of a day. They try a sample of the possible orders and faults.
 
 ## Reading the code
-Start with src/area.stet, which is what happens in one area, and src/duty.stet, which says whose job a chore is. src/questions.stet and src/departures.stet are how members settle that someone has gone home, and src/leftovers.stet is how a manager marks chores from the report. src/state.stet has the saved data and its rules, with the details in src/area_rules.stet, src/day_rules.stet and src/question_rules.stet, and src/access.stet says who may see and do what. The screens are in site/src/.
+Start with src/area.stet, which is what happens in one area, and src/duty.stet, which says whose job a chore is. src/questions.stet and src/departures.stet are how members settle that someone has gone home, and src/leftovers.stet is how a manager marks chores from the report. src/state.stet has the saved data and src/rules.stet its rules, with the details in src/area_rules.stet, src/day_rules.stet and src/question_rules.stet, and src/access.stet says who may see and do what. The screens are in site/src/.
 
 The page uses Stet's look, data tables, sortable lists, dialogs, menus, toasts, combobox, avatars and icons. It leaves out tabs, since each screen has its own address; tooltips, since it's mostly used by touch; and relative times, since a sign-in board gives the time of day.
 

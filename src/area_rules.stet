@@ -84,9 +84,9 @@ pub fn keeps_others_notes(before: Area, after: Area, caller: Str) -> Bool {
   })
 }
 
-fn differ_only_in_notes_by(was: Chore, now: Chore, person: Str) -> Bool {
-  was.notes.all(note => note.mark.by == person or now.notes.has(note))
-    and now.notes.all(note => note.mark.by == person or was.notes.has(note))
+fn differ_only_in_notes_by(was: Chore, chore: Chore, person: Str) -> Bool {
+  was.notes.all(note => note.mark.by == person or chore.notes.has(note))
+    and chore.notes.all(note => note.mark.by == person or was.notes.has(note))
 }
 
 fn is_free_for(area: Area, person: Str) -> Bool { area.users.all((id, _) => id == person) }

@@ -41,9 +41,9 @@ pub fn may_take_off(db: State, person: Str, taker: Mark) -> Bool {
 }
 
 // Anyone else who goes from this area could be taken off. They leave the whole board, and are told.
-pub fn only_silent_leave(before: State, after: State, was: Area, now: Area, caller: Mark) -> Bool {
+pub fn only_silent_leave(before: State, after: State, was: Area, area: Area, caller: Mark) -> Bool {
   was.users.all((id, _) => {
-    now.users.has(id)
+    area.users.has(id)
       or id == caller.by
       or (may_take_off(before, id, caller)
         and not after.building.users.has(id)
