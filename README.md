@@ -83,7 +83,7 @@ Privacy (src/privacy.stet and src/visits.stet):
 - That a member isn't sent when others entered an area inside the building, and that no other call gives anything away, are only tested.
 
 ## What's only tested
-Everything else is, including setup, accounts, that no two people or areas get one name, mail, the warnings that you may be the last, and what's on the board. Finding those who forgot is proved, but that they're then checked out and have a visit booked is only tested. The job that ends a day checks, each time that it runs, that the day is due and that it isn't acting for one of the people that it checks out.
+Everything else is, including setup, accounts, that no two people or areas get one name, mail, the warnings that you may be the last, and what's on the board. Finding those who forgot is proved, but that they're then checked out and have a visit booked is only tested. The job that ends a day checks, each time that it runs, that the day is due and that it isn't acting for anyone on the board.
 - src/routes.tests compares the server with a plain model (src/model.tests) on generated steps. Those include questions and their answers, days passing, restarts, out-of-date screens, and the manager's check-outs, marking and changes of setup. It also has everyone act at once, and looks for an order that explains what they saw.
 - src/questions.tests, src/departures.tests and src/question_mail.tests go through an evening when someone forgot, on the page too, and with mail down.
 - src/leftovers.tests goes through the morning after, on the page too, with generated notes and changes of hour and zone.

@@ -26,6 +26,7 @@ pub fn end(edit db: State, edit tx: Tx, _key: Str) {
 
   day = db.open_days.get(today) else panic("a day that's due is there")
   if tx.now < day.ends { panic("a day isn't due before it ends") }
+  if db.building.users.has(tx.user_id) { panic("no person asks for a day to end") }
 
   // New hours can end a day in the afternoon, when hours at one machine are no sign of having gone.
   forgotten: List<Text> = if day.is_cut_short { [] } else { forgetful.find(db, tx.now) }
@@ -52,25 +53,39 @@ pub fn report(db: State, day: OpenDay, forgotten: [Text]) -> Night {
     }
   }
 
-  // A manager may have marked a chore from the last report before anyone came in.
-  began = min(day.began, max(db.schedule.start_of(day.date), db.last_reported))
+  ticks_from = ticks_count_from(db, day)
   Night {
     date: day.date,
     last_out: db.building.last_out,
     forgotten,
     still_working: db.building.users.keys().filter(person => not forgotten.has(person)),
-    areas: db.all_areas().map(((_, area)) => overnight(area, began, forgotten)),
+    areas: db.all_areas().map(((_, area)) => overnight(area, ticks_from, forgotten)),
     departures: db.departures.all().values(),
   }
 }
 
-fn overnight(area: Area, began: Moment, forgotten: [Text]) -> AreaOvernight {
+// A tick was done on this day if it was made at this time or later.
+fn ticks_count_from(db: State, day: OpenDay) -> Moment {
+  // A manager may mark a chore before anyone comes in, so it goes by the clock, and not by the
+  // first check-in. If a later hour was chosen during the day, `Schedule.starts` keeps this from
+  // moving past such a tick.
+  by_the_clock = db.schedule.start_of(day.date)
+
+  // An earlier hour moves that back, over ticks that the last report has listed already.
+  unreported = max(by_the_clock, db.last_reported)
+
+  // Whatever has been ticked since the first check-in counts, even if the server's clock has been
+  // put back, or the hour was moved by a release that didn't save `starts`.
+  min(unreported, day.began)
+}
+
+fn overnight(area: Area, ticks_from: Moment, forgotten: [Text]) -> AreaOvernight {
   claim is_report_of(result, area) and result.is_in_use != is_left(area, forgotten)
 
   AreaOvernight {
     name: area.name,
     last_users: if area.last_out is some(mark) { [mark.by] } else { area.users.keys() },
-    chores: area.chores.filter(chore => not (chore.status is :done(mark) and mark.at < began)),
+    chores: area.chores.filter(chore => not (chore.status is :done(mark) and mark.at < ticks_from)),
     is_in_use: area.users.any((id, _) => not forgotten.has(id)),
   }
 }

@@ -38,49 +38,15 @@ fn is_closing_up(acted: Moment?, now: Moment) -> Bool {
   acted is some(at) and now < at + still_closing_for
 }
 
-// Its claims are what the proofs of `State.rules` need.
 pub fn clear_board(edit db: State, edit tx: Tx, forgotten: [Text]) {
-  require not forgotten.has(tx.user_id)  // No person asks for this change.
+  proved require not forgotten.has(tx.user_id)
   proved require every person: Text {
     if forgotten.has(person) { is_idle(db, person, tx.now) }
   }
 
-  claim day_rules.only_idle_leave(old db, old db.building, db.building, old tx.now)
-  claim every id: Text {
-    if (old db).areas.row(id) is some(was) {
-      db.areas.row(id) is some(area) and day_rules.only_idle_leave(old db, was, area, old tx.now)
-    }
-  }
-
-  claim if forgotten.is_empty() {
-    area_rules.nobody_leaves(old db.building, db.building, old tx.user_id) and every id: Text {
-      if (old db).areas.row(id) is some(was) {
-        db.areas.row(id) is some(area) and area_rules.nobody_leaves(was, area, old tx.user_id)
-      }
-    }
-  }
-
-  claim every id: Text { is_cleared(old db, db, id, forgotten) }
-  claim identical(db.building, (old db).building.next_morning(old db.building, forgotten))
-  claim keeps_chores(old db.building, db.building, old tx.user_id)
-  claim every id: Text {
-    if (old db).areas.row(id) is some(was) {
-      db.areas.row(id) is some(area) and keeps_chores(was, area, old tx.user_id)
-    }
-  }
-
-  claim keeps_last_out(old db.building, db.building, db.building)
-  claim every id: Text {
-    if (old db).areas.row(id) is some(was) {
-      db.areas.row(id) is some(area) and keeps_last_out(was, area, db.building)
-    }
-  }
-
+  // These are what the proofs of `State.rules` need.
+  claim is_board_cleared(old db, db, forgotten, old tx.user_id, old tx.now)
   claim are_booked_right(old db, db, old db.building)
-  claim every id: Text {
-    (old db).visits.row(id) is none or identical(db.visits.row(id), (old db).visits.row(id))
-  }
-
   claim if (old db).has_valid_ticks() { db.has_valid_ticks() }
 
   clear_areas(edit db, forgotten)
@@ -127,26 +93,54 @@ spec fn is_idle(db: State, person: Str, now: Moment) -> Bool {
     }
 }
 
-spec fn keeps_chores(before: Area, after: Area, caller: Str) -> Bool {
-  area_rules.is_only_vacated(before, after, caller)
-    and area_rules.caller_does_nothing(before, after, caller)
-    and area_rules.keeps_others_ticks(before, after, caller)
-}
-
-spec fn keeps_last_out(before: Area, after: Area, building: Area) -> Bool {
-  (after.last_out is none or after.last_out == before.last_out)
-    and day_rules.keeps_owner_who_is_in(building, before, after)
-}
-
 spec fn is_cleared(before: State, after: State, id: Str, forgotten: [Text]) -> Bool {
   was = before.areas.row(id) else return after.areas.row(id) is none
   identical(after.areas.row(id), some(was.next_morning(before.building, forgotten)))
 }
 
+spec fn is_board_cleared(
+  before: State,
+  after: State,
+  forgotten: [Text],
+  caller: Str,
+  now: Moment,
+) -> Bool {
+  identical(after.building, before.building.next_morning(before.building, forgotten))
+    and is_fair_morning(before, after, before.building, after.building, forgotten, caller, now)
+    and every id: Text {
+      is_cleared(before, after, id, forgotten)
+        and if before.areas.row(id) is some(was) {
+          after.areas.row(id) is some(area)
+            and is_fair_morning(before, after, was, area, forgotten, caller, now)
+        }
+    }
+}
+
+// What the rules ask of one area, or of the building, as a day ends.
+spec fn is_fair_morning(
+  before: State,
+  after: State,
+  was: Area,
+  area: Area,
+  forgotten: [Text],
+  caller: Str,
+  now: Moment,
+) -> Bool {
+  day_rules.only_idle_leave(before, was, area, now)
+    and (if forgotten.is_empty() { area_rules.nobody_leaves(was, area, caller) })
+    and area_rules.is_only_vacated(was, area, caller)
+    and area_rules.caller_does_nothing(was, area, caller)
+    and area_rules.keeps_others_ticks(was, area, caller)
+    and (area.last_out is none or area.last_out == was.last_out)
+    and day_rules.keeps_owner_who_is_in(after.building, was, area)
+}
+
+// No past visit changes, and each new one is of someone who forgot.
 spec fn are_booked_right(before: State, after: State, evening: Area) -> Bool {
   every id: Text {
     identical(after.visits.row(id), before.visits.row(id))
-      or (after.visits.row(id) is some(stored)
+      or (before.visits.row(id) is none
+        and after.visits.row(id) is some(stored)
         and state.matches_board(stored, evening, after.building)
         and stored.read(private_rows.read_as(stored.owner)) is some(visit)
         and visit.ending is :forgot

@@ -11,13 +11,15 @@ pub data Schedule {
   end_hour: EndHour = 4,
   first_date: time.Date? = none,  // The days before this one had ended when the hour was chosen.
 
-  // When a recent day started, if the hours were changed during it.
+  // When a recent day started, if the hours were changed during it. `days.ticks_count_from` says
+  // why.
   starts: Map<time.Date, Moment> = Map(),
 }
 
 // A day that someone has come in on, and that hasn't been reported yet.
 pub data OpenDay {
   date: time.Date,
+  // When the first person checked in, or the day before ended with someone still in.
   began: Moment,
   ends: Moment,
   is_cut_short: Bool = false,  // New hours have ended it at once.
@@ -55,7 +57,7 @@ pub fn Schedule.rescheduled(self, day: OpenDay, now: Moment) -> OpenDay {
   OpenDay { ..moved, ends: max(moved.ends, now), is_cut_short: moved.ends <= now }
 }
 
-// New hours never move the start of a day later, or what was done before then would be in no day.
+// When a day started by the clock. New hours can move that earlier, but never later.
 pub fn Schedule.start_of(self, date: time.Date) -> Moment {
   by_these_hours = @end_of(@local(), shifted(date, -1))
   min(by_these_hours, @starts.get(date) else by_these_hours)

@@ -44,7 +44,9 @@ pub type State {
   pub departures: store.Table<Text, Departure> = store.Table(),
   pub visits: store.Table<Text, Private<Visit>, store.InMemory, VisitIndexes> = store.Table(),
   pub nights: store.Table<Text, Private<Night>> = store.Table(),
-  pub last_reported: Moment = Moment.epoch(),  // When the latest of those was written.
+
+  // When the latest of those was written, for `days.ticks_count_from`.
+  pub last_reported: Moment = Moment.epoch(),
   pub schedule: Schedule = Schedule {},
 
   // This has at most one row, under `today`. It's a table so that a job can wait for its time.
