@@ -198,10 +198,23 @@ export mutation set_done(
   }
 
   action: access.ChoreAction = if is_done { :tick } else { :untick(id) }
-  var area = access.area_to_close(db, access.caller(tx), area_id, action)
-  if is_done { area.tick(id, round, access.mark(tx)) } else { area.untick(id, round, tx.user_id) }
+  area = access.area_to_close(db, access.caller(tx), area_id, action)
+  save_tick(edit db, area_id, area, id, round, is_done, access.mark(tx))
+}
+
+// Ticks or unticks a chore, in an area that access.stet has given the caller for that.
+pub fn save_tick(
+  edit db: State,
+  area_id: Str,
+  take area: Area,
+  chore_id: Str,
+  round: Int,
+  is_done: Bool,
+  mark: Mark,
+) {
+  if is_done { area.tick(chore_id, round, mark) } else { area.untick(chore_id, round, mark.by) }
   db.put_area(area_id, area)
-  questions.note_use(edit db, access.mark(tx))
+  questions.note_use(edit db, mark)
 }
 
 export mutation pass_on(

@@ -254,5 +254,9 @@ fn titles_in(areas: [ReportedArea]) -> List<Text> {
 }
 
 // These two go by the latest report.
-pub fn left_undone(manager: TestClient) -> List<Text> { titles_in(latest_report(manager).undone) }
+pub fn left_undone(manager: TestClient) -> List<Text> {
+  report = latest_report(manager)
+  titles_in(report.left + report.in_use)
+}
+
 pub fn done_that_day(manager: TestClient) -> List<Text> { titles_in(latest_report(manager).done) }

@@ -7,7 +7,6 @@ import ./area { Area }
 import ./board { Stamp }
 import ./chore { Chore, Mark, Note }
 import ./closing { ShownNote }
-import ./questions
 import ./records { Night }
 import ./roles { Role }
 import ./state { building_id, State }
@@ -25,7 +24,7 @@ pub data Leftover {
 export query show(manager: Staff, db: State) -> Map<Text, Leftover> {
   var shown = Map<Text, Leftover>()
   (night_id, night) = access.latest_nights(db, manager, 1).first() else return shown
-  left = Map.of(undone(night), chore => (chore.id, chore.notes))
+  left = Map.of(night.undone(), chore => (chore.id, chore.notes))
   for (area_id, area) in db.all_areas() {
     for chore in area.chores {
       reported_notes = left.get(chore.id) else continue
@@ -50,14 +49,10 @@ fn added_since(reported: [Note], notes: [Note]) -> List<Note> {
   )
 }
 
-fn undone(night: Night) -> List<Chore> {
-  night.areas.flat_map(area => area.chores.filter(chore => not chore.is_done()))
-}
-
 fn undone_ids(night: Night) -> Set<Text> {
   claim every id: Text { result.has(id) == was_left(night, id) }
 
-  Set.of(undone(night).map(chore => chore.id))
+  Set.of(night.undone().map(chore => chore.id))
 }
 
 export mutation set_done(
@@ -110,10 +105,8 @@ export mutation set_done(
     and identical(db.open_days, old db.open_days)
 
   check_is_left_over(db, manager, night_id, id)
-  var area = access.area_to_mark(db, tx, area_id, id, is_done)
-  if is_done { area.tick(id, round, access.mark(tx)) } else { area.untick(id, round, tx.user_id) }
-  db.put_area(area_id, area)
-  questions.note_use(edit db, access.mark(tx))
+  area = access.area_to_mark(db, tx, area_id, id, is_done)
+  closing.save_tick(edit db, area_id, area, id, round, is_done, access.mark(tx))
 }
 
 fn check_is_left_over(db: State, manager: Staff, night_id: Str, chore_id: Str) {

@@ -14,6 +14,7 @@ import ./schedule
 import ./setup
 import ./state { building_id }
 import ./visits
+import ./questions
 
 with scenarios
 

@@ -6,10 +6,9 @@ import server/backend { Staff }
 import ./access
 import ./account { name_of }
 import ./board { Stamp }
-import ./chore { Chore }
 import ./closing { ShownChore }
 import ./days
-import ./records { AreaOvernight, Night }
+import ./records { Night, Outcome }
 import ./state { State, today }
 
 pub data ReportedArea {
@@ -29,7 +28,10 @@ pub data Report {
   forgotten: List<Text>,
   still_working: List<Text>,
   departures: List<ReportedDeparture>,
-  undone: List<ReportedArea>,
+
+  // Each has the chores with that `Outcome`, and leaves out an area that has none.
+  left: List<ReportedArea>,
+  in_use: List<ReportedArea>,
   done: List<ReportedArea>,
 }
 
@@ -40,7 +42,7 @@ export query report(manager: Staff, db: State, id: Text?) -> Report? {
   claim if id is some(asked)
       and asked != today
       and access.night(db, manager, asked) is some(saved) {
-    succeeds and result is some(shown) and shows_undone(shown.undone, saved)
+    succeeds and result is some(shown) and shows_undone(shown, saved)
   }
 
   if id is some(asked) and asked != today { return saved_report(db, manager, asked) }
@@ -57,18 +59,8 @@ fn saved_report(db: State, manager: Staff, id: Str) -> Report {
   Report(db, id, night)
 }
 
-spec fn shows_undone(areas: [ReportedArea], night: Night) -> Bool {
-  every part in night.areas {
-    every chore in part.chores {
-      chore.status is :done(_) or any area in areas {
-        area.name == part.name and any shown in area.chores { closing.shows(shown, chore) }
-      }
-    }
-  }
-}
-
 fn Report.new(db: State, id: Str, night: Night) -> Report {
-  claim shows_undone(result.undone, night)
+  claim shows_undone(result, night)
 
   Report {
     id,
@@ -82,26 +74,27 @@ fn Report.new(db: State, id: Str, night: Night) -> Report {
       taken_off_by: it.taken_off_by.map(taker => name_of(db, taker)),
       areas: it.areas,
     }),
-    undone: reported_areas(db, night, is_done: false),
-    done: reported_areas(db, night, is_done: true),
+    left: reported_areas(db, night, :left),
+    in_use: reported_areas(db, night, :in_use),
+    done: reported_areas(db, night, :done),
   }
 }
 
 fn names_of(db: State, ids: [Text]) -> List<Text> { ids.map(id => name_of(db, id)).sorted() }
 
-fn reported_areas(db: State, night: Night, is_done: Bool) -> List<ReportedArea> {
-  claim is_done or shows_undone(result, night)
+fn reported_areas(db: State, night: Night, outcome: Outcome) -> List<ReportedArea> {
+  claim outcome is :done or lists_undone(result, night, outcome is :in_use)
 
-  areas = night.areas.map(area => ReportedArea {
-    name: area.name,
-    last_users: names_of(db, area.last_users),
-    chores: area.chores
-      .filter(chore => chore.is_done() == is_done)
-      .map(chore => ShownChore(db, chore)),
-    is_in_use: area.is_in_use,
+  night.areas.filter_map(area => {
+    chores = area.chores_with(outcome)
+    if chores.is_empty() { return none }
+    some(ReportedArea {
+      name: area.name,
+      last_users: names_of(db, area.last_users),
+      chores: chores.map(chore => ShownChore(db, chore)),
+      is_in_use: area.is_in_use,
+    })
   })
-
-  areas.filter(area => not area.chores.is_empty())
 }
 
 pub data NightRow {
@@ -142,35 +135,47 @@ export query history(manager: Staff, db: State) -> History {
 }
 
 fn NightRow.new(db: State, id: Str, night: Night) -> NightRow {
-  left = left_areas(night).flat_map(area => undone(area.chores))
+  left = night.chores_with(:left)
   NightRow {
     id,
     date: night.date,
     last_out: night.last_out.map(mark => name_of(db, mark.by)),
     undone: left.size,
     safety_undone: left.count(chore => chore.details.is_safety),
-    undone_in_use: night.areas.filter(area => area.is_in_use).sum(area => undone(area.chores).size),
+    undone_in_use: night.chores_with(:in_use).size,
   }
 }
-
-// Whoever was still using the others may have closed them later.
-fn left_areas(night: Night) -> List<AreaOvernight> {
-  night.areas.filter(area => not area.is_in_use)
-}
-
-fn undone(chores: [Chore]) -> List<Chore> { chores.filter(chore => not chore.is_done()) }
 
 // `nights` has the newest first, so a chore that has been reworded goes by its latest title.
 fn habits(nights: [Night]) -> List<Habit> {
   var by_id = Map<Text, Habit>()
-  for area in nights.flat_map(left_areas) {
-    for chore in undone(area.chores) {
-      first = Habit { id: chore.id, title: chore.details.title, area: area.name, nights: 0 }
-      by_id.get_or_insert(chore.id, first).nights += 1
+  for night in nights {
+    for area in night.areas {
+      for chore in area.chores_with(:left) {
+        first = Habit { id: chore.id, title: chore.details.title, area: area.name, nights: 0 }
+        by_id.get_or_insert(chore.id, first).nights += 1
+      }
     }
   }
 
   var repeated = by_id.values().filter(habit => habit.nights > 1).sorted_by(habit => -habit.nights)
   repeated.truncate(habits_listed)
   repeated
+}
+
+// ## The terms that the claims use
+
+spec fn shows_undone(shown: Report, night: Night) -> Bool {
+  lists_undone(shown.left, night, false) and lists_undone(shown.in_use, night, true)
+}
+
+// It has every undone chore of the areas that were still in use, or of those that weren't.
+spec fn lists_undone(areas: [ReportedArea], night: Night, is_in_use: Bool) -> Bool {
+  every part in night.areas {
+    every chore in part.chores {
+      part.is_in_use != is_in_use or chore.status is :done(_) or any area in areas {
+        area.name == part.name and any shown in area.chores { closing.shows(shown, chore) }
+      }
+    }
+  }
 }

@@ -67,7 +67,7 @@ test "a report outlasts the next morning's ticks, a removed area and a restart" 
     expect shop.manager.send(Server.nights.report("made-up")) fails e and e.kind is :not_found
     wait(24h)
     as_written = shop.manager.send(Server.nights.report(none))
-    expect as_written?.undone.size == 3
+    expect as_written?.left.size == 3 and as_written?.in_use.size == 0
 
     ann.send(Server.presence.check_in())
     tick(ann, shop.wood, "Sweep")

@@ -36,5 +36,25 @@ pub data AreaOvernight {
   is_in_use: Bool = false,
 }
 
+// How a chore stood at the end of a day. A report lists these apart.
+pub type Outcome =
+  | done
+  | left    // It was undone, and nobody was there to do it.
+  | in_use  // It was undone, but whoever was still using its area may have done it later.
+
+fn AreaOvernight.outcome_of(self, chore: Chore) -> Outcome {
+  if chore.is_done() { :done } else if @is_in_use { :in_use } else { :left }
+}
+
+pub fn AreaOvernight.chores_with(self, outcome: Outcome) -> List<Chore> {
+  @chores.filter(chore => @outcome_of(chore) == outcome)
+}
+
+pub fn Night.chores_with(self, outcome: Outcome) -> List<Chore> {
+  @areas.flat_map(area => area.chores_with(outcome))
+}
+
+pub fn Night.undone(self) -> List<Chore> { @chores_with(:left) + @chores_with(:in_use) }
+
 // The owner of every Night.
 pub const managers = "managers"

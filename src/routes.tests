@@ -241,12 +241,8 @@ fn overnight(report: Report) -> Overnight {
     departures: report.departures.map(
       it => "{it.gone.name} {ending("said_gone", it.taken_off_by)} from {it.areas.join(", ")}"
     ),
-    undone: report.undone
-      .filter(area => not area.is_in_use)
-      .flat_map(area => area.chores.map(line)),
-    undone_in_use: report.undone
-      .filter(area => area.is_in_use)
-      .flat_map(area => area.chores.map(line)),
+    undone: report.left.flat_map(area => area.chores.map(line)),
+    undone_in_use: report.in_use.flat_map(area => area.chores.map(line)),
     done: report.done.flat_map(area => area.chores.map(line)),
   }
 }

@@ -8,10 +8,6 @@ import ./wording { When }
 
 fn count_chores(areas: [ReportedArea]) -> Int { areas.sum(area => area.chores.size) }
 
-fn left_areas(report: Report) -> List<ReportedArea> {
-  report.undone.filter(area => not area.is_in_use)
-}
-
 // `leftovers` is by chore id, and only the latest finished report has any.
 pub view NightReport(report: Report, leftovers: Map<Text, Leftover>) {
   <div class="stack">
@@ -37,7 +33,7 @@ pub view NightReport(report: Report, leftovers: Map<Text, Leftover>) {
     for i, departure in report.departures key i {
       <p class="alert warning">{describe(departure)}</p>
     }
-    for i, area in left_areas(report) key i {
+    for i, area in report.left key i {
       <div class="card undone"><AreaReport area={area} leftovers={leftovers}/></div>
     }
     if not report.still_working.is_empty() {
@@ -46,7 +42,7 @@ pub view NightReport(report: Report, leftovers: Map<Text, Leftover>) {
         "If they had gone home, any chores below were left too."
       </p>
     }
-    for i, area in report.undone.filter(it => it.is_in_use) key i {
+    for i, area in report.in_use key i {
       <div class="card in-use"><AreaReport area={area} leftovers={leftovers}/></div>
     }
     if not report.done.is_empty() {
@@ -59,7 +55,7 @@ pub view NightReport(report: Report, leftovers: Map<Text, Leftover>) {
 }
 
 fn verdict(report: Report) -> Text {
-  undone = count_chores(left_areas(report))
+  undone = count_chores(report.left)
   if undone > 0 { return "{wording.chores(undone)} left undone" }
   if report.still_working.is_empty() { "All closed up" } else { "Still open" }
 }
