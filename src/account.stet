@@ -20,7 +20,7 @@ export query profile(user: User, db: State) -> Profile {
 
 export mutation rename(edit db: State, edit tx: Tx, name: Edit<UserName>) -> UserName {
   new_name = name.over(db.names.get(tx.user_id) else panic("every account is given a name"))
-  if names.has_been_let_in(tx, tx.user_id) { names.check_is_free(db, tx, tx.user_id, new_name) }
+  if names.has_been_let_in(tx, tx.user_id) { names.check_for_member(db, tx, tx.user_id, new_name) }
   db.names.put(tx.user_id, new_name)
   new_name
 }

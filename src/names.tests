@@ -2,6 +2,7 @@
 import calls { CallError, Edit }
 import tasks
 import test_tabs
+import unicode
 import server/members
 import server/saved_state
 import server/scenarios { TestClient, start, wait }

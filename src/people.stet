@@ -73,7 +73,7 @@ data Invitation { name: UserName, email: Text, role: Role }
 Invitation is backend.Change {
   fn save(self, staff: Staff, edit db: State, edit tx: Tx) {
     member = password_reset.invite(edit tx, @email, members.as_staff(staff), database)
-    names.check_is_free(db, tx, member.id, @name)
+    names.check_for_member(db, tx, member.id, @name)
     db.names.put(member.id, @name)
     give_role(staff, db, edit tx, member.id, @role)
   }
@@ -81,18 +81,7 @@ Invitation is backend.Change {
 
 // Giving a role to someone who is waiting lets them in, whichever button does it.
 pub fn give_role(staff: Staff, db: State, edit tx: Tx, id: Str, role: Role) {
-  name = account.name_of(db, id)
-  if names.refusal_for(db, tx, id, name) is some(refusal) {
-    reason: Text = match refusal {
-      :hidden_character => "Their name has a hidden character."
-      :blank => "Their name can't be seen."
-      :taken(_) => "Someone else is already called “{name}”."
-    }
-
-    advice = "Ask this person to change their name in their account, and then let them in."
-    fail calls.invalid("{reason} {advice}")
-  }
-
+  names.check_for_letting_in(db, tx, id)
   members.set_role(edit tx, id, role.rank(), members.as_staff(staff), database)
 }
 

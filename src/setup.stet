@@ -45,7 +45,7 @@ fn new_chores(edit tx: Tx, wanted: [Details]) -> List<Chore> {
 
 export mutation add_area(_manager: Staff, edit db: State, edit tx: Tx, name: AreaName) -> Text {
   id = tx.new_id()
-  names.check_is_free_for_area(db, id, name)
+  names.check_for_area(db, id, name)
   db.areas.insert(id, Area { name })
   id
 }
@@ -59,7 +59,7 @@ export mutation rename_area(
   if id == building_id { fail calls.invalid("The whole building can't be renamed.") }
   var area = access.area_to_set_up(db, manager, id)
   area.name = name.over(area.name)
-  names.check_is_free_for_area(db, id, area.name)
+  names.check_for_area(db, id, area.name)
   db.put_area(id, area)
   area.name
 }
