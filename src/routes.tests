@@ -40,6 +40,18 @@ fn Scene.new() -> Scene {
 fn Scene.client(self, who: Who) -> TestClient { @members[Int(who)].0 }
 fn Scene.area_id_of(self, place: Place) -> Text { @area_ids[Int(place)] }
 
+// A long wait moves the clock in jumps, so this stops at the day's end. That would otherwise come
+// some minutes late, and take off someone who was just short of their four hours.
+fn Scene.pause(self, length: Duration) {
+  until = Clock.now() + length
+  if @manager.send(Server.nights.history()).next_report is some(ends) and ends + 1s < until {
+    wait(ends - Clock.now())
+    wait(1s)
+  }
+
+  wait(until - Clock.now())
+}
+
 fn is_accepted(send: fn() fails calls.CallError) -> Bool {
   send() catch refusal {
     expect refusal.kind is :forbidden | :invalid
@@ -258,7 +270,7 @@ fn line(shown: ShownChore) -> Text {
   "{shown.details.title}{shown.details.hint}, {progress} ({notes})"
 }
 
-// ## The tests
+// ## Taking steps
 
 table Pause | hours: Int {
   short     | 1
@@ -278,41 +290,34 @@ type Event = order(Order) | pause(Pause) | lull(Lull) | restart
 // Most of what happens is what members do.
 data Turn { acts: [(Who, Act); 3], event: Event }
 
-fn take_turn(edit scene: Scene, edit plain: Model, turn: Turn) {
-  scene.reload_manager()
-  plain.reload_manager()
-  for (who, act) in turn.acts { take_step(edit scene, edit plain, who, act) }
-  let_happen(edit scene, edit plain, turn.event)
+// The server and the model, which take each step together and have to agree after it.
+type Trial { scene: Scene, plain: Model }
+
+fn Trial.new() -> Trial { Trial { scene: Scene(), plain: Model.new() } }
+
+fn Trial.take_turn(edit self, turn: Turn) {
+  @scene.reload_manager()
+  @plain.reload_manager()
+  for (who, act) in turn.acts { @take_step(who, act) }
+  @let_happen(turn.event)
 }
 
-fn take_step(edit scene: Scene, edit plain: Model, who: Who, act: Act) {
-  if act is :work(_, _) | :say(:take_off(_)) { scene.reload(who) }
-  expect scene.act(who, act) == plain.act(who, act)
-  expect scene.screens() == plain.screens()
+fn Trial.take_step(edit self, who: Who, act: Act) {
+  if act is :work(_, _) | :say(:take_off(_)) { @scene.reload(who) }
+  expect @scene.act(who, act) == @plain.act(who, act)
+  expect @scene.screens() == @plain.screens()
 }
 
-// A long wait moves the clock in jumps, so this stops at the day's end. That would otherwise come
-// some minutes late, and take off someone who was just short of their four hours.
-fn Scene.pause(self, length: Duration) {
-  until = Clock.now() + length
-  if @manager.send(Server.nights.history()).next_report is some(ends) and ends + 1s < until {
-    wait(ends - Clock.now())
-    wait(1s)
-  }
-
-  wait(until - Clock.now())
-}
-
-fn let_happen(edit scene: Scene, edit plain: Model, event: Event) {
+fn Trial.let_happen(edit self, event: Event) {
   match event {
-    :order(order) => expect scene.obey(order) == plain.obey(order)
+    :order(order) => expect @scene.obey(order) == @plain.obey(order)
     :pause(pause) => {
-      scene.pause(1h * pause.hours)
-      plain.wait(60 * pause.hours)
+      @scene.pause(1h * pause.hours)
+      @plain.wait(60 * pause.hours)
     }
     :lull(lull) => {
       wait(1m * lull.minutes)
-      plain.wait(lull.minutes)
+      @plain.wait(lull.minutes)
     }
     :restart => {
       kill()
@@ -321,24 +326,26 @@ fn let_happen(edit scene: Scene, edit plain: Model, event: Event) {
   }
 
   wait(2s)  // New hours may end the day, which is done in the background.
-  expect scene.screens() == plain.screens()
+  expect @scene.screens() == @plain.screens()
 }
+
+// ## One step at a time
 
 test "after any steps, everyone sees just what the model says" (turns: [Turn; 14]) with scenarios {
   set_time_limit(10m)
   play(() => {
-    var scene = Scene(), plain = Model.new()
-    for turn in turns { take_turn(edit scene, edit plain, turn) }
+    var trial = Trial()
+    for turn in turns { trial.take_turn(turn) }
   })
 }
 
 test "someone who enters just after midnight is still working when the day ends" with scenarios {
   play(() => {
-    var scene = Scene(), plain = Model.new()
-    for lull in [Lull.twenty_five, Lull.five] { let_happen(edit scene, edit plain, :lull(lull)) }
-    take_step(edit scene, edit plain, :ann, :enter(:wood))
-    let_happen(edit scene, edit plain, :pause(:long))
-    expect plain.screens().nights[0].still_working == ["ann"]
+    var trial = Trial()
+    for lull in [Lull.twenty_five, Lull.five] { trial.let_happen(:lull(lull)) }
+    trial.take_step(:ann, :enter(:wood))
+    trial.let_happen(:pause(:long))
+    expect trial.plain.screens().nights[0].still_working == ["ann"]
   })
 }
 
@@ -352,13 +359,13 @@ test "after someone ticks everything and stays on, everyone sees just what the m
   set_time_limit(10m)
   stays_an_hour = each(true, false)
   play(() => {
-    var scene = Scene(), plain = Model.new()
-    for place in using { take_step(edit scene, edit plain, :ann, :enter(place)) }
-    for job in Job.all { take_step(edit scene, edit plain, :ann, :work(job, :tick)) }
-    if stays_an_hour { let_happen(edit scene, edit plain, :pause(:short)) }
-    for act in acts { take_step(edit scene, edit plain, :ann, act) }
-    let_happen(edit scene, edit plain, event)
-    take_turn(edit scene, edit plain, next)
+    var trial = Trial()
+    for place in using { trial.take_step(:ann, :enter(place)) }
+    for job in Job.all { trial.take_step(:ann, :work(job, :tick)) }
+    if stays_an_hour { trial.let_happen(:pause(:short)) }
+    for act in acts { trial.take_step(:ann, act) }
+    trial.let_happen(event)
+    trial.take_turn(next)
   })
 }
 
@@ -370,22 +377,22 @@ test "while people ask and answer, everyone sees just what the model says" (
 ) with scenarios {
   set_time_limit(10m)
   play(() => {
-    var scene = Scene(), plain = Model.new()
+    var trial = Trial()
     for who in Who.all {
-      take_step(edit scene, edit plain, who, :enter(using[Int(who)]))
-      for job in Job.all { take_step(edit scene, edit plain, who, :work(job, :tick)) }
+      trial.take_step(who, :enter(using[Int(who)]))
+      for job in Job.all { trial.take_step(who, :work(job, :tick)) }
     }
 
-    let_happen(edit scene, edit plain, :pause(:short))
-    take_step(edit scene, edit plain, :bo, :say(:ask_everyone))
+    trial.let_happen(:pause(:short))
+    trial.take_step(:bo, :say(:ask_everyone))
     for (lull, words, (actor, act)) in rounds {
-      let_happen(edit scene, edit plain, :lull(lull))
-      for (who, word) in words { take_step(edit scene, edit plain, who, :say(word)) }
-      take_step(edit scene, edit plain, actor, act)
+      trial.let_happen(:lull(lull))
+      for (who, word) in words { trial.take_step(who, :say(word)) }
+      trial.take_step(actor, act)
     }
 
-    let_happen(edit scene, edit plain, event)
-    let_happen(edit scene, edit plain, :pause(:long))
+    trial.let_happen(event)
+    trial.let_happen(:pause(:long))
   })
 }
 
@@ -396,29 +403,26 @@ test "while the hours change in the night, everyone sees just what the model say
 ) with scenarios {
   set_time_limit(10m)
   play(() => {
-    var scene = Scene(), plain = Model.new()
-    let_happen(edit scene, edit plain, :order(:end_day_at(:eight)))
-    for who in Who.all {
-      take_step(edit scene, edit plain, who, :enter(using[Int(who)]))
-    }
-
-    for _ in 0..2 { let_happen(edit scene, edit plain, :pause(:medium)) }
+    var trial = Trial()
+    trial.let_happen(:order(:end_day_at(:eight)))
+    for who in Who.all { trial.take_step(who, :enter(using[Int(who)])) }
+    for _ in 0..2 { trial.let_happen(:pause(:medium)) }
     for (chosen, (who, act), pause) in rounds {
-      let_happen(edit scene, edit plain, :order(:end_day_at(chosen)))
-      take_step(edit scene, edit plain, who, act)
-      let_happen(edit scene, edit plain, :pause(pause))
+      trial.let_happen(:order(:end_day_at(chosen)))
+      trial.take_step(who, act)
+      trial.let_happen(:pause(pause))
     }
 
-    let_happen(edit scene, edit plain, :pause(:long))
+    trial.let_happen(:pause(:long))
   })
 }
 
 // Ann leaves every chore undone, and it's then the next evening.
-fn leave_everything_overnight(edit scene: Scene, edit plain: Model) {
-  take_step(edit scene, edit plain, :ann, :enter(:wood))
-  take_step(edit scene, edit plain, :ann, :work(:windows, :pass(:jammed)))
-  take_step(edit scene, edit plain, :ann, :leave(:building))
-  let_happen(edit scene, edit plain, :pause(:long))
+fn Trial.leave_everything_overnight(edit self) {
+  @take_step(:ann, :enter(:wood))
+  @take_step(:ann, :work(:windows, :pass(:jammed)))
+  @take_step(:ann, :leave(:building))
+  @let_happen(:pause(:long))
 }
 
 // Nor does the manager often mark a chore that's on the report, in an area that's free.
@@ -427,19 +431,16 @@ test "while the manager works from the report, everyone sees just what the model
 ) with scenarios {
   set_time_limit(10m)
   play(() => {
-    var scene = Scene(), plain = Model.new()
-    leave_everything_overnight(edit scene, edit plain)
+    var trial = Trial()
+    trial.leave_everything_overnight()
     for (marked, event, (who, act), (job, is_done)) in rounds {
-      for done in marked {
-        let_happen(edit scene, edit plain, :order(:mark(done, true)))
-      }
-
-      let_happen(edit scene, edit plain, event)
-      take_step(edit scene, edit plain, who, act)
-      let_happen(edit scene, edit plain, :order(:mark_unseen(job, is_done)))
+      for done in marked { trial.let_happen(:order(:mark(done, true))) }
+      trial.let_happen(event)
+      trial.take_step(who, act)
+      trial.let_happen(:order(:mark_unseen(job, is_done)))
     }
 
-    let_happen(edit scene, edit plain, :pause(:long))
+    trial.let_happen(:pause(:long))
   })
 }
 
@@ -449,20 +450,22 @@ test "while the manager marks and moves the hour, everyone sees just what the mo
 ) with scenarios {
   set_time_limit(10m)
   play(() => {
-    var scene = Scene(), plain = Model.new()
-    take_step(edit scene, edit plain, :ann, :enter(:building))
-    for _ in 0..2 { let_happen(edit scene, edit plain, :pause(:medium)) }
+    var trial = Trial()
+    trial.take_step(:ann, :enter(:building))
+    for _ in 0..2 { trial.let_happen(:pause(:medium)) }
     for (job, chosen, pause, step) in rounds {
-      let_happen(edit scene, edit plain, :order(:mark(job, true)))
-      let_happen(edit scene, edit plain, :order(:end_day_at(chosen)))
-      let_happen(edit scene, edit plain, :pause(pause))
-      if step is some((who, act)) { take_step(edit scene, edit plain, who, act) }
+      trial.let_happen(:order(:mark(job, true)))
+      trial.let_happen(:order(:end_day_at(chosen)))
+      trial.let_happen(:pause(pause))
+      if step is some((who, act)) { trial.take_step(who, act) }
     }
 
-    take_step(edit scene, edit plain, :bo, :enter(:building))
-    for _ in 0..2 { let_happen(edit scene, edit plain, :pause(:long)) }
+    trial.take_step(:bo, :enter(:building))
+    for _ in 0..2 { trial.let_happen(:pause(:long)) }
   })
 }
+
+// ## Everyone at once
 
 type Move = member(Who, Act) | manager(Order) | look
 type Answer = allowed(Bool) | saw(Screens)
@@ -476,12 +479,12 @@ test "when everyone acts at once, it's as if they had taken turns" (
 ) with scenarios {
   set_time_limit(10m)
   play(() => {
-    var scene = Scene(), plain = Model.new()
+    var trial = Trial()
     for (who, place) in opening {
-      expect scene.act(who, :enter(place)) and plain.act(who, :enter(place))
+      expect trial.scene.act(who, :enter(place)) and trial.plain.act(who, :enter(place))
     }
 
-    race(scene, plain, acts, order)
+    trial.race(acts, order)
   })
 }
 
@@ -492,11 +495,11 @@ test "when the manager marks a chore as others come and work, it's as if they ha
 ) with scenarios {
   set_time_limit(10m)
   play(() => {
-    var scene = Scene(), plain = Model.new()
-    leave_everything_overnight(edit scene, edit plain)
-    if not is_done { let_happen(edit scene, edit plain, :order(:mark(job, true))) }
-    take_step(edit scene, edit plain, :bo, :enter(:building))
-    race(scene, plain, acts, :mark(job, is_done))
+    var trial = Trial()
+    trial.leave_everything_overnight()
+    if not is_done { trial.let_happen(:order(:mark(job, true))) }
+    trial.take_step(:bo, :enter(:building))
+    trial.race(acts, :mark(job, is_done))
   })
 }
 
@@ -509,19 +512,11 @@ test "when everyone answers, takes off and checks out at once, it's as if they h
 ) with scenarios {
   set_time_limit(10m)
   play(() => {
-    var scene = Scene(), plain = Model.new()
-    for who in Who.all {
-      take_step(edit scene, edit plain, who, :enter(using[Int(who)]))
-    }
-
-    take_step(edit scene, edit plain, :bo, :say(:ask_everyone))
-    let_happen(edit scene, edit plain, :lull(:five))
-    race(
-      scene,
-      plain,
-      partings.map(pair => [as_act(pair[0]), as_act(pair[1])]),
-      :check_out(checked_out),
-    )
+    var trial = Trial()
+    for who in Who.all { trial.take_step(who, :enter(using[Int(who)])) }
+    trial.take_step(:bo, :say(:ask_everyone))
+    trial.let_happen(:lull(:five))
+    trial.race(partings.map(pair => [as_act(pair[0]), as_act(pair[1])]), :check_out(checked_out))
   })
 }
 
@@ -534,14 +529,14 @@ fn as_act(parting: Parting) -> Act {
   }
 }
 
-fn race(take scene: Scene, take plain: Model, acts: [[Act; 2]], order: Order) {
+fn Trial.race(edit self, acts: [[Act; 2]], order: Order) {
   for who in Who.all {
-    scene.reload(who)
-    plain.reload(who)
+    @scene.reload(who)
+    @plain.reload(who)
   }
 
-  scene.reload_manager()
-  plain.reload_manager()
+  @scene.reload_manager()
+  @plain.reload_manager()
   var racers = Who.all.map(who => acts[Int(who)].map(act => without_reload(who, act)))
   racers.push([
     :manager(match order {
@@ -550,11 +545,11 @@ fn race(take scene: Scene, take plain: Model, acts: [[Act; 2]], order: Order) {
       else => order
     }),
   ])
-  records = tasks.map_index(racers.size, i => racers[i].map(move => record(scene, move)))
+  records = tasks.map_index(racers.size, i => racers[i].map(move => record(@scene, move)))
   wait(2s)
-  made = concurrency_check.merge(records) + [record(scene, :look)]
+  made = concurrency_check.merge(records) + [record(@scene, :look)]
   expect made.all(call => call.result is not none)
-  violation = concurrency_check.find_violation(plain, made, (edit current, call) => {
+  violation = concurrency_check.find_violation(@plain, made, (edit current, call) => {
     call.result == expected(edit current, call.request)
   })
 
