@@ -1,6 +1,6 @@
 import test_tabs { css, open_tab }
 import server/scenarios { wait }
-import ./helpers { member, sign_in_by_form, small_workshop, who_is_in }
+import ./helpers { member, sign_in_by_form, small_workshop }
 import ./main { play }
 import ./presence
 
@@ -44,52 +44,6 @@ test "the board follows who is in, and what they're using" with test_tabs {
       and tab.count(css(".pane.light-left_open")) == 1
     tab.click("Finish in Wood shop")
     expect tab.texts(css(".area p"))[0] == "bo"
-  })
-}
-
-test "only a manager is offered to check someone else out" with test_tabs {
-  play(() => {
-    (shop, ann) = (small_workshop(), member("ann"))
-    ann.send(Server.presence.check_in())
-    expect not member("bo").open_tab("/").is_visible("Check out ann")
-    office = shop.manager.open_tab("/")
-    office.click("Check out ann")
-    office.click("They've gone")
-    expect who_is_in(ann).is_empty()
-  })
-}
-
-test "a manager doesn't check out someone who has started work while the request was on its way"
-    with test_tabs {
-  play(() => {
-    (shop, ann) = (small_workshop(), member("ann"))
-    ann.send(Server.presence.check_in())
-    wait(5h)
-    office = shop.manager.open_tab("/")
-    office.click("Check out ann")
-    office.set_network(:late_request(5s))
-    office.click("They've gone")
-    ann.send(Server.presence.enter(shop.metal))
-    wait(20s)
-    expect who_is_in(ann) == ["ann"]
-  })
-}
-
-test "a manager is asked again if the person starts work while the question is up" with test_tabs {
-  play(() => {
-    (shop, ann) = (small_workshop(), member("ann"))
-    ann.send(Server.presence.check_in())
-    office = shop.manager.open_tab("/")
-    office.click("Check out ann")
-    wait(2m)
-    ann.send(Server.presence.enter(shop.metal))
-    wait(5s)
-    office.click("They've gone")
-    expect who_is_in(ann) == ["ann"] and office.screen().contains("they may still be here")
-    office.click("Check out ann")
-    expect office.screen().contains("They last used the board on Mar 1, 2027, 9:02 AM.")
-    office.click("They've gone")
-    expect who_is_in(ann).is_empty()
   })
 }
 

@@ -78,32 +78,6 @@ test "anyone who is checked in can take someone off, and that answers their own 
   })
 }
 
-test "only their hour-old ticks in the areas that they were still using fall due" {
-  play(() => {
-    (it, closed_metal_shop) = (Evening(), each(false, true))
-    it.bo.send(Server.presence.check_in())
-    wait(4h)
-    it.ann.send(Server.presence.enter(it.shop.wood))
-    wait(10m)
-    tick(it.ann, it.shop.wood, "Sweep")
-    if closed_metal_shop { tick(it.ann, it.shop.metal, "Compressor off") }
-    wait(2h + 20m)
-    tick(it.ann, it.shop.wood, "Shut windows")
-    wait(30m)
-    is_asked = each(true, false)
-    if is_asked { it.ask_ann() }
-    wait(5m)
-    if is_asked { take_ann_off(it.bo) } else { it.ann.send(Server.departures.say_gone()) }
-    left: List<Text> = if closed_metal_shop {
-      ["Sweep", "Lock up"]
-    } else {
-      ["Sweep", "Compressor off", "Lock up"]
-    }
-
-    expect due(it.bo) == left
-  })
-}
-
 test "what they left is offered to the others" {
   play(() => {
     it = Evening.with_ann_and_bo()

@@ -10,11 +10,11 @@ import ./helpers {
 import ./main { play }
 import ./model { Excuse, Job }
 import ./presence
+import ./questions
 import ./schedule
 import ./setup
 import ./state { building_id }
 import ./visits
-import ./questions
 
 with scenarios
 
@@ -198,6 +198,8 @@ test "marking answers a manager's open question, and keeps them on the board at 
     expect latest_report(it.manager).still_working == ["Manager", "bo"]
   })
 }
+
+// ## Which day a marked chore was done on
 
 test "a chore that's marked before anyone comes in was done that day, and on no other" {
   play(() => {

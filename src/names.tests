@@ -1,14 +1,15 @@
-// Tries every way to give someone a name or to let them in, and judges each by the managers' list.
+// Tries every way to name a person or an area, and judges each by what a manager is then sent.
 import calls { CallError, Edit }
 import tasks
 import test_tabs
 import unicode
 import server/members
 import server/saved_state
-import server/scenarios { TestClient, start, wait }
+import server/scenarios { TestClient, anonymous, checkpoint, start, wait }
 import ./area
 import ./helpers {
-  board_of, change_name, go_home, invited, joined, member, signed_in, small_workshop, Workshop,
+  account_id_of, board_of, change_name, go_home, invited, joined, mailed_code, member, signed_in,
+  small_workshop, Workshop,
 }
 import ./main { play }
 import ./people { Person }
@@ -17,6 +18,65 @@ import ./setup
 import ./state { database }
 
 with scenarios
+
+// ## Names that clash
+
+test "nobody who has been let in or invited can get another's name" {
+  play(() => {
+    (manager, ann, _) = (signed_in("manager"), member("Ann"), member("Bo"))
+    expect change_name(ann, " bO ") fails e and e.kind is :invalid
+    expect manager.send(Server.people.invite("BO", "di@example.com", :member)) fails e
+      and e.kind is :invalid
+    change_name(ann, "ANN")
+
+    since = checkpoint()
+    _ = anonymous().post_call(Server.account.join("Bo", "cy@example.com", "a-password", none))
+    anonymous()
+      .send(Server.account.join("Bo", "cy@example.com", "a-password", mailed_code("cy", since)))
+    letting_in = Server.people.let_in(account_id_of(manager, "cy"))
+    expect manager.send(letting_in) fails e and e.kind is :invalid
+    change_name(signed_in("cy"), "Bo K")
+    manager.send(letting_in)
+    expect manager.send(Server.people.list()).map(it => "{it.name}: {it.role.name}")
+      == ["Manager: manager", "ANN: member", "Bo: member", "Bo K: member"]
+  })
+}
+
+test "two areas can't have the same name, however it's typed" {
+  play(() => {
+    shop = small_workshop()
+    expect shop.manager.send(Server.setup.add_area(" wood SHOP")) fails e
+      and e.message == "There's already an area called “Wood shop”."
+    expect shop.manager.send(
+      Server.setup.rename_area(shop.metal, Edit.of("Metal shop", "Wood shop"))
+    ) fails _
+    _ = shop.manager.send(Server.setup.rename_area(shop.wood, Edit.of("Wood shop", "Wood Shop")))
+  })
+}
+
+test "no area is added or renamed as another with other spacing, or a hidden character" {
+  play(() => {
+    shop = small_workshop()
+    for name in [
+      "Wood  shop",
+      "Wood\u{a0}shop",
+      "Wood\nshop",
+      "Wood shop\u{200b}",
+      "Woodshop",
+      "whole  BUILDING",
+    ] {
+      expect shop.manager.send(Server.setup.add_area(name)) fails e
+        and e.message.contains("already an area")
+      renaming = Server.setup.rename_area(shop.metal, Edit.of("Metal shop", name))
+      expect shop.manager.send(renaming) fails e and e.message.contains("already an area")
+    }
+
+    _ = shop.manager.send(Server.setup.add_area("Wood shop 2"))
+    _ = shop.manager.send(Server.setup.rename_area(shop.wood, Edit.of("Wood shop", "Woodshop")))
+    expect shop.plans().map(it => it.name)
+      == ["Woodshop", "Metal shop", "Wood shop 2", "Whole building"]
+  })
+}
 
 // Those with the same `reads_as` are one name.
 table Spelling | text: Str          | reads_as: Str {
@@ -210,30 +270,6 @@ test "nobody is renamed, invited or let in as “Bo” with a hidden character, 
   })
 }
 
-test "no area is added or renamed as another with other spacing, or a hidden character" {
-  play(() => {
-    shop = small_workshop()
-    for name in [
-      "Wood  shop",
-      "Wood\u{a0}shop",
-      "Wood\nshop",
-      "Wood shop\u{200b}",
-      "Woodshop",
-      "whole  BUILDING",
-    ] {
-      expect shop.manager.send(Server.setup.add_area(name)) fails e
-        and e.message.contains("already an area")
-      renaming = Server.setup.rename_area(shop.metal, Edit.of("Metal shop", name))
-      expect shop.manager.send(renaming) fails e and e.message.contains("already an area")
-    }
-
-    _ = shop.manager.send(Server.setup.add_area("Wood shop 2"))
-    _ = shop.manager.send(Server.setup.rename_area(shop.wood, Edit.of("Wood shop", "Woodshop")))
-    expect shop.plans().map(it => it.name)
-      == ["Woodshop", "Metal shop", "Wood shop 2", "Whole building"]
-  })
-}
-
 // Every way for a name to get on the board.
 type Way = rename | invite | let_in | give_role | add_area | rename_area
 
@@ -364,6 +400,49 @@ test "every way of giving a name accepts a real one, in any script" {
   })
 }
 
+test "each character that can't be seen is refused or ignored, wherever it is in a name" {
+  set_time_limit(2m)
+  for c in each(Unseen.all).chars() {
+    for twin in ["{c}Bo", "B{c}o", "Bo{c}"] {
+      expect refusal_beside(["Bo"], twin) is not none and refusal_beside([twin], "Bo") is not none
+    }
+
+    expect refusal_beside([], "{c}") is not none
+  }
+}
+
+test "whatever sets the direction of text is refused inside a name" {
+  for c in Unseen.direction.chars() { expect refusal_beside([], "B{c}o") == :hidden_character }
+}
+
+test "the page says why a name that can't be seen, or not all of it, is refused" with test_tabs {
+  (name, own_reason, managers_reason) = each(
+    (
+      "\u{202e}oB",
+      "That name has a hidden character. Clear it, and type it afresh.",
+      "Their name has a hidden character. Ask this person",
+    ),
+    ("\u{ad}", "Enter a name that can be seen.", "Their name can't be seen. Ask this person"),
+  )
+  play(() => {
+    anns = member("ann").open_tab("/account")
+    anns.type("Name on the board", name)
+    anns.click("Change name")
+    expect anns.is_visible(own_reason)
+
+    change_name(joined("cy"), name)
+    office = signed_in("manager").open_tab("/people")
+    office.click("Let in cy@example.com")
+    expect office.screen().contains(managers_reason)
+    office.click("Setup")
+    office.type("New area", name)
+    office.click("Add area")
+    expect office.is_visible(own_reason)
+  })
+}
+
+// ## Names that are already saved
+
 // Saves names that an earlier release accepted, and then starts the server.
 fn main_on_old_names() -> u8 {
   save_old_names() catch _ { return 1 }
@@ -416,46 +495,5 @@ test "names that are already saved stay until they're changed, and a new one has
         expect manager.send(renaming) fails e and e.message.contains("already an area")
       }
     }
-  })
-}
-
-test "each character that can't be seen is refused or ignored, wherever it is in a name" {
-  set_time_limit(2m)
-  for c in each(Unseen.all).chars() {
-    for twin in ["{c}Bo", "B{c}o", "Bo{c}"] {
-      expect refusal_beside(["Bo"], twin) is not none and refusal_beside([twin], "Bo") is not none
-    }
-
-    expect refusal_beside([], "{c}") is not none
-  }
-}
-
-test "whatever sets the direction of text is refused inside a name" {
-  for c in Unseen.direction.chars() { expect refusal_beside([], "B{c}o") == :hidden_character }
-}
-
-test "the page says why a name that can't be seen, or not all of it, is refused" with test_tabs {
-  (name, own_reason, managers_reason) = each(
-    (
-      "\u{202e}oB",
-      "That name has a hidden character. Clear it, and type it afresh.",
-      "Their name has a hidden character. Ask this person",
-    ),
-    ("\u{ad}", "Enter a name that can be seen.", "Their name can't be seen. Ask this person"),
-  )
-  play(() => {
-    anns = member("ann").open_tab("/account")
-    anns.type("Name on the board", name)
-    anns.click("Change name")
-    expect anns.is_visible(own_reason)
-
-    change_name(joined("cy"), name)
-    office = signed_in("manager").open_tab("/people")
-    office.click("Let in cy@example.com")
-    expect office.screen().contains(managers_reason)
-    office.click("Setup")
-    office.type("New area", name)
-    office.click("Add area")
-    expect office.is_visible(own_reason)
   })
 }

@@ -1,10 +1,7 @@
 import test_tabs { open_tab }
 import server/scenarios { anonymous, becomes_true, checkpoint, wait }
 import ./board
-import ./helpers {
-  account_id_of, change_name, invited, join_by_form, joined, mailed_code, member, signed_in,
-  who_is_in,
-}
+import ./helpers { account_id_of, invited, join_by_form, joined, mailed_code, signed_in, who_is_in }
 import ./main { play }
 import ./people
 import ./reset
@@ -114,28 +111,5 @@ test "a manager can disable another, even the first, but not themselves" with sc
     ann.send(Server.people.set_disabled(account_id_of(ann, "manager"), true))
     expect first.send(Server.people.list()) fails e and e.kind is :signed_out
     expect ann.send(Server.people.set_disabled(ann_id, true)) fails e and e.kind is :forbidden
-  })
-}
-
-// ## Names
-
-test "nobody who has been let in or invited can get another's name" with scenarios {
-  play(() => {
-    (manager, ann, _) = (signed_in("manager"), member("Ann"), member("Bo"))
-    expect change_name(ann, " bO ") fails e and e.kind is :invalid
-    expect manager.send(Server.people.invite("BO", "di@example.com", :member)) fails e
-      and e.kind is :invalid
-    change_name(ann, "ANN")
-
-    since = checkpoint()
-    _ = anonymous().post_call(Server.account.join("Bo", "cy@example.com", "a-password", none))
-    anonymous()
-      .send(Server.account.join("Bo", "cy@example.com", "a-password", mailed_code("cy", since)))
-    letting_in = Server.people.let_in(account_id_of(manager, "cy"))
-    expect manager.send(letting_in) fails e and e.kind is :invalid
-    change_name(signed_in("cy"), "Bo K")
-    manager.send(letting_in)
-    expect manager.send(Server.people.list()).map(it => "{it.name}: {it.role.name}")
-      == ["Manager: manager", "ANN: member", "Bo: member", "Bo K: member"]
   })
 }

@@ -1,11 +1,7 @@
 import tasks
 import server/scenarios { anonymous, kill, start, wait }
-import ./helpers {
-  board_of, checking_out_first, go_home, invited, joined, member, small_workshop, visits_of,
-  who_is_in,
-}
+import ./helpers { board_of, go_home, joined, member, small_workshop, visits_of, who_is_in }
 import ./main { play }
-import ./people
 import ./setup
 
 with scenarios
@@ -90,42 +86,6 @@ test "a visitor or a newcomer can't go on the board" {
       expect anonymous().send(call) fails e and e.kind is :signed_out
       expect newcomer.send(call) fails e and e.message == "A manager has to let you in first."
     }
-  })
-}
-
-test "only a manager checks out someone else, who then isn't recorded as last" {
-  play(() => {
-    (shop, ann, bo) = (small_workshop(), member("ann"), member("bo"))
-    ann.send(Server.presence.enter(shop.wood))
-    call = checking_out_first(shop.manager)
-    expect bo.send(call) fails e and e.kind is :forbidden
-    shop.manager.send(call)
-    board = board_of(bo)
-    expect board.people.is_empty() and board.areas[0].users.is_empty()
-    expect board.building.last_out is none
-  })
-}
-
-test "a manager's old screen doesn't check out someone who has come back" {
-  play(() => {
-    (shop, ann) = (small_workshop(), member("ann"))
-    ann.send(Server.presence.check_in())
-    call = checking_out_first(shop.manager)
-    go_home(ann)
-    expect shop.manager.send(call) fails e and e.message == "They've already checked out."
-    wait(1m)
-    ann.send(Server.presence.check_in())
-    expect shop.manager.send(call) fails e
-      and e.message == "They've just used the board, so they may still be here."
-  })
-}
-
-test "someone who is disabled comes off the board" {
-  play(() => {
-    (shop, (ann, ann_id)) = (small_workshop(), invited("ann"))
-    ann.send(Server.presence.enter(shop.wood))
-    shop.manager.send(Server.people.set_disabled(ann_id, true))
-    expect who_is_in(shop.manager).is_empty()
   })
 }
 

@@ -16,18 +16,6 @@ test "the sample is only loaded into an empty workshop" {
   })
 }
 
-test "two areas can't have the same name, however it's typed" {
-  play(() => {
-    shop = small_workshop()
-    expect shop.manager.send(Server.setup.add_area(" wood SHOP")) fails e
-      and e.message == "There's already an area called “Wood shop”."
-    expect shop.manager.send(
-      Server.setup.rename_area(shop.metal, Edit.of("Metal shop", "Wood shop"))
-    ) fails _
-    _ = shop.manager.send(Server.setup.rename_area(shop.wood, Edit.of("Wood shop", "Wood Shop")))
-  })
-}
-
 test "the whole building can't be renamed or removed" {
   play(() => {
     shop = small_workshop()
