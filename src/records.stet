@@ -54,7 +54,9 @@ pub fn Night.chores_with(self, outcome: Outcome) -> List<Chore> {
   @areas.flat_map(area => area.chores_with(outcome))
 }
 
-pub fn Night.undone(self) -> List<Chore> { @chores_with(:left) + @chores_with(:in_use) }
+pub fn Night.undone(self) -> List<Chore> {
+  @areas.flat_map(area => area.chores.filter(chore => area.outcome_of(chore) is not :done))
+}
 
 // The owner of every Night.
 pub const managers = "managers"
