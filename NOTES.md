@@ -9,7 +9,7 @@
 6. **There are just four ways off the board,** which are in the table below. They decide who is recorded as last, and whether your *old ticks* fall due. Those are the ticks that you made at least an hour ago, in the areas that you're leaving. No other tick changes.
 7. **A person has one open question at most.** Only someone else who is checked in can ask it, it isn't restarted, and nobody is asked within ten minutes of answering. Only you can answer yours, and whenever you use the board, you do.
 8. **Each day that anyone was in ends with exactly one report,** which has every chore that's undone then. A past report or visit is never changed.
-9. **Marking a chore from a report changes only that chore's tick.** Only a manager does it, in their own name, and they undo only their own ticks there.
+9. **Marking a chore from a report changes no other chore,** puts nobody on the board and books no visit. Only a manager does it, in their own name, and they undo only their own ticks there.
 10. **Only a manager changes the areas, the chores and the settings,** and an area isn't removed while it's in use.
 11. **No new name reads as another's.** That goes for areas, and for people who have been let in or invited, even if they've since been disabled. The one exception is a manager who is added at start-up, who is always called "Manager".
 12. **Only a manager learns when someone else last used the board,** beyond the arrivals, departures, chores, questions and answers that it shows. Only the person concerned is told who asked them or took them off.
@@ -40,7 +40,7 @@
 ### Chores
 - Anyone who is checked in may tick or untick a chore in an area that nobody else is using. After checking out, you can still tick what fell to you, until someone enters or the day ends. The page only offers a checkbox that you may use.
 - Your own tick stays on your list for an hour, so that you can undo it. If you're still using its area after that, even "Whole building", you're shown the chore as due, and can tick it afresh or pass it on. Others and the report see the tick until it falls due by rule 6.
-- Only the person that a chore falls to may pass it on, and it goes to nobody by name. It's offered to everyone who leaves later, and falls to the last one out. Checking out never waits for chores, and what you leave unticked is offered in the same way.
+- A chore *falls to* the last person to use its area, and to the last one out, while nobody else is using that area. Only they may pass it on, and it goes to nobody by name. It's offered to everyone who leaves later, and falls to the last one out. Checking out never waits for chores, and what you leave unticked is offered in the same way.
 - Each person has one note on a chore, which a later one replaces unless that's blank. Notes stay until someone enters the area while the chore is done.
 - A new chore starts out due, and rewording one doesn't make it due again. The sample workshop only loads into an empty one.
 
@@ -54,7 +54,7 @@
 - Someone who is taken off is told who did it and when, by one mail, and on the board until they next check in.
 
 ### Days and reports
-- The day ends at an hour that the manager sets, in the workshop's time zone. Those start as 4 AM and UTC. Mail gives times in that zone, and screens in the device's.
+- The day ends at an hour that the manager sets, in the workshop's time zone. Mail gives times in that zone, and screens in the device's.
 - If you're still in when the day ends, the areas that you were last to use stay yours.
 - New hours apply to the day that's under way. If its night has already passed by them, it ends at once, and its report lists everyone on the board as still checked in. A later hour doesn't bring back a day that has ended, but a change of zone may give a date two reports.
 - A day on which nobody was in has no report. A report lists and counts separately the areas that someone is still checked in to, including the building.

@@ -35,16 +35,16 @@ These hold for every change that the server can make, including any that's added
 - Nobody ticks, unticks or passes on a chore in an area that someone else is using. Only members work on chores, and only in their own name.
 - Whoever empties an area by finishing there or checking out is recorded as its last one out, and nobody else is.
 - A tick that's an hour old doesn't stand once its maker finishes in its area, or goes from it by checking out, by saying that they've gone or by being taken off on a question. A manager's check-out of someone changes no chore.
-- Only you can put yourself on the board. You or a manager can take you off it. Another member can only once you've left "Still here?" unanswered for five minutes, and the end of the day only if you've entered no area for four hours.
+- Only you can put yourself on the board. You or a manager can check you out. Another member can only take you off once you've left "Still here?" unanswered for five minutes, and the end of the day only removes you if you've entered no area for four hours.
 - A day that ends gets exactly one report, and a past report or visit is never changed.
-- Only a manager changes the areas, the chores and the settings.
+- Only a manager adds, edits or removes areas and chores, or sets when the day ends.
 
 These hold for the calls that there are today:
 - A member can always check in, and can check out whenever they're in. A check-out answers "last" exactly when nobody else was in, so of two people who check out at once, just one is last.
 - The leaving screen is sent every undone chore of the free areas that you were last to use, and for the last one out, every one that remains. No chore that another has done is given as yours.
 - A tick by a member who is checked in is accepted exactly when the chore exists, nobody else is using its area, and nobody has entered that since their screen showed it.
 - A night's report has every chore that was undone as the day ended, and a manager who opens it from the list is sent them all. Marking one as done changes no other chore, and puts nobody on the board.
-- Someone who hasn't been let in learns nothing from the board, the chores or the visits. A member is sent no past visit but their own, and the board doesn't say who asked someone else.
+- Someone who hasn't been let in learns nothing from the board, the chores or the visits. A member's list of visits has only their own, and the board doesn't say who asked someone else.
 
 `stet prove --list-claims` lists every claim.
 

@@ -334,7 +334,7 @@ fn Model.ask(edit self, who: Who, other: Who) {
 fn Model.depart(edit self, who: Who, ending: Str) {
   @departures.push("{who.name} {ending} from {@marked(who)}")
   @tasks = @tasks.map(it => @as_found_by(who, it))
-  @take_off(who, ending)
+  @remove_from_board(who, ending)
 }
 
 fn Model.marked(self, who: Who) -> Text {
@@ -362,7 +362,7 @@ pub fn Model.obey(edit self, order: Order) -> Bool {
   match order {
     :check_out(who) => {
       if not @is_in(who) { return false }
-      @take_off(who, "by_manager")
+      @remove_from_board(who, "by_manager")
     }
     :check_out_unseen(who) => return @idle_since_manager_looked.has(who) and @obey(:check_out(who))
     :remove_or_add(job) => {
@@ -436,7 +436,7 @@ fn Model.reload_report(edit self) {
   @up_to_date_on_report = Set.of(@tasks.filter(it => it.was_left).map(it => it.job))
 }
 
-fn Model.take_off(edit self, who: Who, ending: Str) {
+fn Model.remove_from_board(edit self, who: Who, ending: Str) {
   @using.retain(it => it.0 != who)
   @book(who, ending)
 }
@@ -468,7 +468,7 @@ fn Model.seems_present(self, who: Who, at: Minute) -> Bool {
 }
 
 fn Model.end_day(edit self, day: Day, forgotten: List<Who>) {
-  for who in forgotten { @take_off(who, "forgot") }
+  for who in forgotten { @remove_from_board(who, "forgot") }
   @nights.insert(0, Overnight {
     day: day.number,
     last_out: @last_out.get(Place.building).map(who => Text(who.name)),
